@@ -1,0 +1,48 @@
+// Small formulas for generated tests, and a plain way to evaluate a formula.
+import ./formula { Formula }
+import ./fraction { Fraction, ratio, whole }
+import ./term { Factor }
+
+pub const names: List<Text> = ["n", "m", "i"]
+
+pub type Small = Int where 0 <= it <= 9
+pub type Power = Int where 0 <= it <= 2
+pub type Coefficient = Int where -6 <= it <= 6
+
+// halves / 2 * n^a * m^b * i^c
+pub data SampleTerm { halves: Coefficient, powers: [Power; 3] }
+pub type Sample = List<SampleTerm> where it.size <= 4
+
+pub fn polynomial(sample: [SampleTerm]) -> Formula {
+  var total = formula.zero()
+  for part in sample {
+    var product = term.one()
+    for symbol, power in part.powers { product = product.with_factor(Factor { symbol, power }) }
+    total.add_term(product, ratio(part.halves, 2))
+  }
+
+  total
+}
+
+pub fn binary_digits(number: Int) -> Int {
+  if number == 0 { 0 } else { 1 + binary_digits(number / 2) }
+}
+
+// This is exact, except that a fractional power is rounded down to a millionth.
+pub fn evaluate(subject: Formula, values: [Int]) -> Fraction {
+  var total = whole(0)
+  for product, coefficient in subject.terms {
+    var value = coefficient
+    for factor in product.factors {
+      x = values[factor.symbol]
+      root = (F64(x).pow(F64(factor.hundredths) / 100.0) * 1e6).to_int() else panic("it's small")
+      value = value.mul(whole(x).pow(factor.power)).mul(ratio(root, 1_000_000))
+      value = value.mul(whole(binary_digits(x)).pow(factor.logs))
+      if factor.is_exponential() { value = value.mul(factor.base.pow(x)) }
+    }
+
+    total = total.add(value)
+  }
+
+  total
+}

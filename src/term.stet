@@ -1,0 +1,115 @@
+// A term of a formula without its coefficient, such as n^2 log(m).
+import ./fraction { Fraction, whole }
+
+// A whole number that's at least 0, such as a list's length or a loop's counter. Since no symbol is
+// negative, no term is, and every term rises with its symbols.
+pub type Symbol = Size
+
+// base^x * x^(power + hundredths / 100) * log(x)^logs, where x is the symbol, and log(x) is its
+// number of binary digits.
+pub data Factor {
+  symbol: Symbol,
+  power: Size = 0,
+  hundredths: Hundredths = 0,
+  logs: Size = 0,
+  base: Fraction = whole(1),
+}
+
+pub type Hundredths = Int where 0 <= it < 100
+
+pub fn Factor.is_exponential(self) -> Bool { @base != whole(1) }
+
+// Whether it's just a whole power of its symbol.
+pub fn Factor.is_polynomial(self) -> Bool {
+  @hundredths == 0 and @logs == 0 and not @is_exponential()
+}
+
+fn Factor.is_one(self) -> Bool { @power == 0 and @is_polynomial() }
+
+fn Factor.mul(self, other: Factor) -> Factor {
+  hundredths = @hundredths + other.hundredths
+  Factor {
+    symbol: @symbol,
+    power: @power + other.power + hundredths / 100,
+    hundredths: hundredths % 100,
+    logs: @logs + other.logs,
+    base: @base.mul(other.base),
+  }
+}
+
+// The factors are in the order of their symbols, with one for each, so equal terms are `==`.
+pub type Term { pub readonly factors: List<Factor> }
+
+pub fn one() -> Term { Term { factors: [] } }
+
+pub fn of(factor: Factor) -> Term {
+  if factor.is_one() { one() } else { Term { factors: [factor] } }
+}
+
+pub fn Term.is_one(self) -> Bool { @factors.is_empty() }
+
+pub fn Term.is_polynomial(self) -> Bool { @factors.all(factor => factor.is_polynomial()) }
+
+pub fn Term.mentions(self, symbol: Symbol) -> Bool {
+  @factors.any(factor => factor.symbol == symbol)
+}
+
+// Returns the symbol, if the term is nothing more than that.
+pub fn Term.as_symbol(self) -> Symbol? {
+  [factor] = @factors else return none
+  if factor.power == 1 and factor.is_polynomial() { factor.symbol } else { none }
+}
+
+// Returns the factor for this symbol, which is 1 if the term doesn't mention it.
+pub fn Term.factor(self, symbol: Symbol) -> Factor {
+  @factors.first_where(factor => factor.symbol == symbol) else Factor { symbol }
+}
+
+pub fn Term.without(self, symbol: Symbol) -> Term {
+  Term { factors: @factors.filter(factor => factor.symbol != symbol) }
+}
+
+// Returns the term with `factor` in place of the one that it has for that symbol.
+pub fn Term.with_factor(self, factor: Factor) -> Term { @without(factor.symbol).mul(of(factor)) }
+
+pub fn Term.mul(self, other: Term) -> Term {
+  var factors = @factors
+  for factor in other.factors {
+    at = factors.partition_point(earlier => earlier.symbol < factor.symbol)
+    if at < factors.size and factors[at].symbol == factor.symbol {
+      factors[at] = factors[at].mul(factor)
+    } else {
+      factors.insert(at, factor)
+    }
+  }
+
+  Term { factors }
+}
+
+// Puts the terms that grow fastest first, as a reader expects.
+pub fn Term.sort_key(self) -> (Int, Int, Int, List<(Int, Int)>) {
+  (
+    -@factors.count(factor => factor.is_exponential()),
+    -@factors.sum(factor => 100 * factor.power + factor.hundredths),
+    -@factors.sum(factor => factor.logs),
+    @factors.map(factor => (Int(factor.symbol), -factor.power)),
+  )
+}
+
+// `names` has the name of each symbol.
+pub fn Term.text(self, names: [Text]) -> Text {
+  var powers = List<Text>(), logs = List<Text>(), exponentials = List<Text>()
+  for factor in @factors {
+    name = names[factor.symbol]
+    degree = fraction.ratio(100 * factor.power + factor.hundredths, 100)
+    if degree.sign() > 0 { powers.push(raised(name, degree)) }
+    if factor.logs > 0 { logs.push(raised("log({name})", whole(factor.logs))) }
+    if factor.is_exponential() { exponentials.push("{factor.base.decimal_text()}^{name}") }
+  }
+
+  if @is_one() { "1" } else { (powers + logs + exponentials).join(" ") }
+}
+
+fn raised(base: Str, exponent: Fraction) -> Text {
+  if exponent == whole(1) { base } else { "{base}^{exponent.decimal_text()}" }
+}
