@@ -1,0 +1,165 @@
+// Substitutions that can't be exact, such as one into a logarithm. They all round up.
+import ./formula { Formula, TooLarge, constant, number }
+import ./fraction { Fraction, ratio, whole }
+import ./term { Factor, Hundredths, Symbol, Term }
+
+// Returns a formula without `symbol` that's at least `subject` wherever symbol <= limit.
+pub fn replace_with_limit(subject: Formula, symbol: Symbol, limit: Formula) -> Formula {
+  var total = formula.zero()
+  for product, coefficient in subject.terms {
+    if not product.mentions(symbol) {
+      total.add_term(product, coefficient)
+    } else if coefficient.sign() > 0 {
+      factor = product.factor(symbol)
+      rest = formula.of_term(product.without(symbol), coefficient)
+      total.increase(rest.mul(limit.pow(factor.power)).mul(curve_at_most(factor, limit)))
+    }
+  }
+
+  total
+}
+
+// Returns a formula that's at least `subject` where each symbol s has the value `values[s]`. It's
+// exact for a polynomial. The values are polynomials, and have to be at least 0.
+pub fn apply(subject: Formula, values: [Formula]) -> Formula {
+  var total = formula.zero()
+  for curves, multiplier in group_by_curves(subject) {
+    var part = apply_exactly(multiplier, values)
+
+    // Rounding a curve up would lower the total if what multiplies it were negative.
+    if not curves.is_one() and not multiplier.has_no_minus() { part = part.positive_part() }
+    for factor in curves.factors {
+      part = part.mul(curve_at_most(factor, values[factor.symbol]))
+    }
+
+    total.increase(part)
+  }
+
+  total
+}
+
+// Gives the polynomial that multiplies each product of logarithms, roots and exponentials.
+fn group_by_curves(subject: Formula) -> Map<Term, Formula> {
+  var groups = Map<Term, Formula>()
+  for product, coefficient in subject.terms {
+    var curves = term.one(), powers = term.one()
+    for factor in product.factors {
+      curves = curves.with_factor(Factor { ..factor, power: 0 })
+      powers = powers.with_factor(Factor { symbol: factor.symbol, power: factor.power })
+    }
+
+    groups.get_or_insert(curves, formula.zero()).add_term(powers, coefficient)
+  }
+
+  groups
+}
+
+fn apply_exactly(polynomial: Formula, values: [Formula]) -> Formula {
+  var total = formula.zero()
+  for product, coefficient in polynomial.terms {
+    var part = constant(coefficient)
+    for factor in product.factors { part = part.mul(values[factor.symbol].pow(factor.power)) }
+    total.increase(part)
+  }
+
+  total
+}
+
+// Bounds all of a factor but its whole power, where its symbol is at most the polynomial `limit`.
+pub fn curve_at_most(factor: Factor, limit: Formula) -> Formula {
+  require limit.is_polynomial()
+
+  rising = limit.positive_part()
+  var bound = log_at_most(rising).pow(factor.logs)
+  if factor.hundredths > 0 { bound = bound.mul(root_at_most(rising, factor.hundredths)) }
+  if factor.is_exponential() { bound = bound.mul(exponential_at_most(factor.base, rising)) }
+  bound
+}
+
+// Neither a sum nor a product has more binary digits than its two parts have together. The terms
+// that aren't constant add up to at most the largest of them times the sum of their coefficients.
+fn log_at_most(limit: Formula) -> Formula {
+  var degrees = Map<Symbol, Int>(), weight = whole(0)
+  for product, coefficient in limit.terms {
+    if not product.is_one() { weight = weight.add(coefficient) }
+    for factor in product.factors {
+      edit degree = degrees.get_or_insert(factor.symbol, 0)
+      degree = max(degree, factor.power)
+    }
+  }
+
+  var bound = number(binary_digits(limit.constant_part().ceil()))
+  if weight.sign() > 0 {
+    bound = bound.plus(binary_digits(weight.ceil().sub(whole(1))))
+  }
+
+  for symbol, degree in degrees {
+    bound.add_term(term.of(Factor { symbol, logs: 1 }), whole(degree))
+  }
+
+  bound
+}
+
+fn binary_digits(count: Fraction) -> Int { count.top.magnitude.bit_length() }
+
+// The root of a sum is at most the sum of the roots.
+fn root_at_most(limit: Formula, hundredths: Hundredths) -> Formula {
+  var bound = formula.zero()
+  for product, coefficient in limit.terms {
+    var root = term.one()
+    for factor in product.factors {
+      degree = factor.power * hundredths
+      root = root.with_factor(Factor { ..factor, power: degree / 100, hundredths: degree % 100 })
+    }
+
+    bound.add_term(root, power_at_most(coefficient, ratio(hundredths, 100), 100))
+  }
+
+  bound
+}
+
+fn exponential_at_most(base: Fraction, limit: Formula) -> Formula {
+  var bound = number(1)
+  for product, coefficient in limit.terms {
+    raised = power_at_most(base, coefficient, 100)
+    if product.is_one() {
+      bound = bound.mul(constant(raised))
+    } else {
+      symbol = product.as_symbol() else fail TooLarge {}  // No formula can say 2^(n^2).
+      bound = bound.mul(formula.of_factor(Factor { symbol, base: raised }))
+    }
+  }
+
+  bound
+}
+
+// Returns at least base^exponent, for a positive base. The exponent is at least 0, and is a whole
+// number of hundredths unless the base is 1 or more. A root is rounded up to a multiple of 1/grid.
+pub fn power_at_most(base: Fraction, exponent: Fraction, grid: Int) -> Fraction {
+  require 1 <= grid <= 1_000_000
+
+  in_hundredths = exponent.mul(whole(100)).ceil().to_int() else fail TooLarge {}
+  if in_hundredths / 100 > formula.max_bits / base.bit_length() + 1 { fail TooLarge {} }
+  whole_part = base.pow(in_hundredths / 100)
+  if in_hundredths % 100 == 0 { return whole_part }
+
+  // The root lies between the base and 1. That's close enough if the base is beyond an Int.
+  highest = base.ceil().mul(whole(grid)).to_int() else return whole_part.mul(base)
+  goal = base.pow(in_hundredths % 100)
+  root = least_where(0, highest, steps => not ratio(steps, grid).pow(100).is_below(goal))
+  whole_part.mul(ratio(root, grid))
+}
+
+// Returns the least number above `low` that passes a test, or `high` if no smaller one does. Once a
+// number passes, so must those above it.
+pub fn least_where<E>(low: Int, high: Int, passes: fn(Int) -> Bool fails E) -> Int fails E {
+  require 0 <= low < high
+
+  var failing = low, passing = high
+  while passing - failing > 1 {
+    middle = failing + (passing - failing) / 2
+    if passes(middle) { passing = middle } else { failing = middle }
+  }
+
+  passing
+}
