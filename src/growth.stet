@@ -1,0 +1,93 @@
+// Compares how fast terms grow, when all their symbols are large.
+import ./formula { Formula }
+import ./term { Factor, Term }
+
+// An exponential outgrows every power, and a power outgrows every logarithm.
+spec fn no_faster(a: Factor, b: Factor) -> Bool {
+  left = a.base.top.value() * b.base.bottom.value()
+  right = b.base.top.value() * a.base.bottom.value()
+  degree_gap = 100 * (b.power - a.power) + b.hundredths - a.hundredths
+  left < right or (left == right and (degree_gap > 0 or (degree_gap == 0 and a.logs <= b.logs)))
+}
+
+// Whether `slow` is O(`fast`). A term holds only factors that grow, so each needs its match.
+pub spec fn within(slow: Term, fast: Term) -> Bool {
+  every a in slow.factors {
+    any b in fast.factors { a.symbol == b.symbol and no_faster(a, b) }
+  }
+}
+
+fn is_no_faster(a: Factor, b: Factor) -> Bool {
+  claim result == no_faster(a, b)
+
+  if a.base.is_below(b.base) { return true }
+  if b.base.is_below(a.base) { return false }
+  (a.power, a.hundredths, a.logs) <= (b.power, b.hundredths, b.logs)
+}
+
+pub fn is_within(slow: Term, fast: Term) -> Bool {
+  claim result == within(slow, fast)
+
+  slow.factors.all(a => fast.factors.any(b => a.symbol == b.symbol and is_no_faster(a, b)))
+}
+
+proof fn within_is_transitive(a: Term, b: Term, c: Term) {
+  claim if within(a, b) and within(b, c) { within(a, c) }
+}
+
+// Returns the terms that no other outgrows. There can be several, as in n^2 + n m.
+pub fn fastest(terms: [Term]) -> List<Term> {
+  // A rate of growth leaves out nothing that outgrows it, and makes nothing up.
+  claim every each in terms {
+    any kept in result { within(each, kept) }
+  }
+
+  claim every kept in result { terms.has(kept) }
+
+  var leaders = List<Term>()
+  for at, candidate in terms {
+    invariant every each in terms[..at] {
+      any kept in leaders { within(each, kept) }
+    }
+
+    invariant every kept in leaders { terms.has(kept) }
+
+    if leaders.any(leader => is_within(candidate, leader)) { continue }
+    prove every each in terms[..at] {
+      every kept in leaders {
+        if within(each, kept) and within(kept, candidate) { within(each, candidate) }
+      }
+    } by {
+      within_is_transitive(each, kept, candidate)
+    }
+
+    leaders.retain(leader => not is_within(leader, candidate))
+    leaders.push(candidate)
+  }
+
+  leaders
+}
+
+// Returns the terms that are within no term of the target.
+pub fn beyond(terms: [Term], target: [Term]) -> List<Term> {
+  claim every each in terms {
+    result.has(each) == not any allowed in target { within(each, allowed) }
+  }
+
+  claim every excess in result { terms.has(excess) }
+
+  terms.filter(each => not target.any(allowed => is_within(each, allowed)))
+}
+
+// The terms of a formula's O(...). Negative terms only lower it, so they're left out.
+pub fn rate(subject: Formula) -> List<Term> {
+  fastest(subject.positive_part().terms.keys().sorted_by(product => product.sort_key()))
+}
+
+pub fn text(terms: [Term], names: [Text]) -> Text {
+  if terms.is_empty() {
+    "O(1)"
+  } else {
+    "O({terms.map(product => product.text(names)).join(" + ")})"
+  }
+}
