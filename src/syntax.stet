@@ -73,10 +73,11 @@ pub table Operator | token: Str | precedence: Int {
   remainder        | "%"        | 6
 }
 
-// What formulas call the size of each parameter.
+// What formulas call the size of each parameter. A bool has no size.
 pub fn Signature.size_names(self) -> List<Text> {
-  @parameters.map(parameter => {
-    if parameter.kind != :list { return parameter.name }
-    parameter.length_name else "len({parameter.name})"
+  @parameters.map(parameter => match parameter.kind {
+    :int | :nat => parameter.name
+    :list => parameter.length_name else "len({parameter.name})"
+    :bool => ""
   })
 }

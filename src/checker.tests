@@ -1,0 +1,48 @@
+fn mistake(source: Str) -> Text {
+  _ = load(source) catch e { return "{e.line}: {e.message}" }
+  "none"
+}
+
+// A semicolon in `body` starts a new line.
+fn mistake_in(body: Str) -> Text {
+  mistake("function f(xs: list[n], k: nat) -> int:\n {body.replace(";", "\n ")}")
+}
+
+test "a variable needs a value on every path" {
+  expect mistake_in("if k > n:; a = 1;else:; a = 2;return a") == "none"
+  expect mistake_in("if k > n:; return 1;else:; a = 2;return a") == "none"
+  expect mistake_in("if k > n:; a = 1;return a") == "4: `a` may have no value here"
+  expect mistake_in("for x in xs:; a = 1;return a") == "4: `a` may have no value here"
+}
+
+test "types have to agree" {
+  expect mistake_in("return len(sort(xs + [k])[1..]) + n") == "none"
+  expect mistake_in("k = xs") == "2: expected a number, but found a list"
+  expect mistake_in("if xs == xs:; return 1") == "2: `==` doesn't take a list and a list"
+  expect mistake_in("if k > n:; a = 1;else:; a = []") == "2: the branches give `a` different types"
+  expect mistake_in("return") == "2: this function has to return a number"
+  expect mistake_in("return print(1)") == "2: `print` returns nothing"
+  expect mistake_in("return sum()") == "2: `sum` takes 1 argument"
+}
+
+test "nothing can change a loop's counter" {
+  expect mistake_in("for i in 0..n:; i -= 1")
+    == "3: `i` is set by its loop, and can't be assigned to"
+  expect mistake_in("for k in 0..n:; print(k)")
+    == "2: `k` is in use, so this loop needs another name"
+}
+
+test "other mistakes" {
+  expect mistake_in("shuffle(xs)") == "2: there's no function or library call named `shuffle`"
+  expect mistake_in("break") == "2: this line isn't in a loop"
+  expect mistake_in("return 1;return 2") == "3: this line can never run"
+  expect mistake_in("return 1{" + 1".repeat(600)}") == "2: this expression is too long"
+  expect mistake("library f(a: list[n], b: list[n]) costs n") == "1: `n` is declared twice"
+  expect mistake("function f():\n return\nlibrary f() costs 1") == "3: `f` is declared twice"
+}
+
+test "an exercise's own name hides a standard one" {
+  expect load("").libraries.any(library => library.signature.name == "sort")
+  expect load("function sort():\n sort()").libraries
+    .all(library => library.signature.name != "sort")
+}
