@@ -1,0 +1,123 @@
+// The symbols of one function, and the most that each can be.
+//
+// Every number and every list's length is followed as a polynomial that *equals* it. Where no
+// polynomial of the sizes does, a new symbol stands for the part that's missing. For example, n / 2
+// is (n - r) / 2, with r at most 1. Symbols are whole numbers, and a limit mentions only earlier
+// symbols, so any formula can be bounded by replacing its symbols from the last to the first.
+import ./estimate
+import ./facts
+import ./formula { Formula, TooLarge, variable }
+import ./fraction { Fraction }
+import ./term { Symbol }
+
+// Why something has no bound. The reason is a clause, as in "a `while` loop has no count".
+pub data Unknown { line: Int, reason: Text }
+
+pub type Bound = at_most(Formula) | unknown(Unknown)
+
+// The sizes come first, and have no limit, since bounds are written in terms of them.
+pub type Symbols {
+  pub readonly names: List<Text>,
+  pub readonly size_count: Size,
+  limits: Map<Symbol, Bound> = Map(),
+  name_uses: Map<Text, Int> = Map(),
+}
+
+pub fn Symbols.new(size_names: [Text]) -> Symbols {
+  Symbols {
+    names: size_names,
+    size_count: size_names.size,
+    name_uses: Map.of(size_names, name => (name, 1)),
+  }
+}
+
+pub fn too_large(line: Int) -> Unknown {
+  Unknown { line, reason: "the formula for this line is too large to work with" }
+}
+
+// The symbol that will be added next.
+pub fn Symbols.next(self) -> Symbol { @names.size }
+
+// Adds a symbol. A name that's taken gets a number, as in i#2.
+pub fn Symbols.add(edit self, name: Str, take limit: Bound) -> Formula {
+  symbol = @next()
+  edit uses = @name_uses.get_or_insert(name, 0)
+  uses += 1
+  @names.push(if uses == 1 { name } else { "{name}#{uses}" })
+  @set_limit(symbol, limit)
+  variable(symbol)
+}
+
+pub fn Symbols.set_limit(edit self, symbol: Symbol, take limit: Bound) {
+  require symbol >= @size_count
+  require limit is not :at_most(most) or most.symbols().all(earlier => earlier < symbol)
+
+  @limits[symbol] = limit
+}
+
+pub fn Symbols.limit(self, symbol: Symbol) -> Bound {
+  @limits.get(symbol) else panic("only a size has no limit")
+}
+
+pub fn Symbols.text(self, subject: Formula) -> Text { subject.text(@names) }
+
+// Returns a formula that's at least `subject`, and doesn't mention the symbol.
+pub fn Symbols.remove(self, subject: Formula, symbol: Symbol) -> Formula {
+  match @limit(symbol) {
+    :at_most(most) => estimate.replace_with_limit(subject, symbol, most)
+    :unknown(why) => {
+      if subject.positive_part().mentions(symbol) { fail why }
+      subject.filter((product, _) => not product.mentions(symbol))
+    }
+  }
+}
+
+// Bounds `subject` by a formula whose symbols all come before `first_removed`.
+pub fn Symbols.highest(self, subject: Formula, first_removed: Symbol, line: Int) -> Bound {
+  var bound = subject
+  while bound.symbols().last() is some(last) and last >= first_removed {
+    bound = @remove(bound, last) catch e {
+      return :unknown(match e {
+        Unknown(why) => why
+        TooLarge(_) => too_large(line)
+      })
+    }
+  }
+
+  :at_most(bound)
+}
+
+pub fn Symbols.is_bounded(self, subject: Formula) -> Bool {
+  @highest(subject, @size_count, 0) is :at_most(_)
+}
+
+pub fn Symbols.is_unknown(self, symbol: Symbol) -> Bool { @limits.get(symbol) is some(:unknown(_)) }
+
+// Leaves out what unknown amounts take away. That can only raise the formula, and it keeps
+// (n - unknown)^2 from turning into n^2 + unknown^2.
+pub fn Symbols.without_unknown_losses(self, subject: Formula) -> Formula {
+  subject.filter((product, coefficient) => {
+    coefficient.sign() > 0 or not product.factors.any(factor => @is_unknown(factor.symbol))
+  })
+}
+
+// Returns a number that `goal` is never below, given the facts and the symbols' limits.
+pub fn Symbols.lowest(self, goal: Formula, known: [Formula]) -> Fraction? {
+  var all: List<Formula> = known
+  var waiting = goal.symbols() + known.flat_map(fact => fact.symbols()), seen = Set<Symbol>()
+  while waiting.pop() is some(symbol) {
+    if seen.has(symbol) { continue }
+    seen.add(symbol)
+    if @limits.get(symbol) is some(:at_most(most)) {
+      all.push(most.sub(variable(symbol)))
+      waiting.append(most.symbols())
+    }
+  }
+
+  facts.lowest(goal, all)
+}
+
+// Whether `goal` is at least 0. It has to be a whole number, so being above -1 is enough.
+pub fn Symbols.shows(self, goal: Formula, known: [Formula]) -> Bool {
+  goal.has_no_minus() or (@lowest(goal, known) is some(least) and least.ceil().sign() >= 0)
+}
