@@ -91,3 +91,8 @@ pub fn text(terms: [Term], names: [Text]) -> Text {
     "O({terms.map(product => product.text(names)).join(" + ")})"
   }
 }
+
+// Whether `a` is O(`b`), and not the other way around.
+pub fn is_slower(a: Formula, b: Formula) -> Bool {
+  beyond(rate(a), rate(b)).is_empty() and not beyond(rate(b), rate(a)).is_empty()
+}

@@ -1,0 +1,181 @@
+// Adds up one line's steps over the loops around it, from the innermost out.
+//
+// Along the way, a formula only has to be right if the line runs at all. For example, a line in
+// `for i in 1..n` runs n - 1 times, though that's -1 when n is 0. Before such a formula is added
+// to anything, it's *lifted*: raised if need be, so that it's never negative.
+import ./estimate
+import ./facts
+import ./formula { Formula, variable }
+import ./fraction { whole }
+import ./growth
+import ./sums
+import ./symbols { Symbols }
+import ./term { Symbol }
+
+// The counter takes each whole number from `from`, which is at least 0, up to but not including
+// `to`. Both mention only earlier symbols, and later symbols belong to a single pass.
+pub data Loop { counter: Symbol, from: Formula, to: Formula }
+
+// Either it takes no steps, or it takes at most `steps` and each formula in `given` is at least 0.
+pub data Work { steps: Formula, given: List<Formula> = [] }
+
+// Totals work that's done once in each pass of the innermost loop. The result mentions only sizes.
+// Each stage of the derivation is added to `working`.
+pub fn total(each_time: Work, loops: [Loop], symbols: Symbols, edit working: List<Text>) -> Work {
+  var steps = each_time.steps, given = each_time.given, is_lifted = false
+  for depth, current in reverse loops {
+    if remove_symbols(edit steps, current.counter + 1, symbols, edit working) { is_lifted = false }
+    if not is_lifted {
+      lifted = lift(steps, loops[..depth + 1])
+      if lifted != steps {
+        working.push("raised, so that it's never negative: {symbols.text(lifted)}")
+      }
+
+      steps = lifted
+    }
+
+    is_lifted =
+      is_polynomial_in(steps, current.counter) and is_never_backward(current, loops[..depth])
+    steps = sum(steps, loops[..depth + 1])
+    given.push(current.to.sub(current.from).plus(-1))
+    range = "{symbols.text(current.from)}..{symbols.text(current.to)}"
+    working.push("summed over {symbols.names[current.counter]} in {range}: {symbols.text(steps)}")
+  }
+
+  _ = remove_symbols(edit steps, symbols.size_count, symbols, edit working)
+  given.retain(fact => fact.symbols().all(symbol => symbol < symbols.size_count))
+  Work { steps, given }
+}
+
+// Replaces the symbols from `first` on with their limits, and returns whether there were any.
+fn remove_symbols(
+  edit steps: Formula,
+  first: Symbol,
+  symbols: Symbols,
+  edit working: List<Text>,
+) -> Bool {
+  var has_removed = false
+  while steps.symbols().last() is some(last) and last >= first {
+    limit = if steps.positive_part().mentions(last) and symbols.limit(last) is :at_most(most) {
+      "at most {symbols.text(most)}"
+    } else {
+      "at least 0"
+    }
+
+    steps = symbols.remove(steps, last)
+    working.push("as {symbols.names[last]} is {limit}: {symbols.text(steps)}")
+    has_removed = true
+  }
+
+  has_removed
+}
+
+fn is_polynomial_in(steps: Formula, counter: Symbol) -> Bool {
+  steps.terms.all((product, _) => product.factor(counter).is_polynomial())
+}
+
+// Whether the loop's ends are whole numbers in order, even in a pass of the outer loops that
+// doesn't reach it. Its sum then needs no lifting.
+fn is_never_backward(inner: Loop, outer: [Loop]) -> Bool {
+  known = range_facts(outer)
+  inner.from.has_whole_coefficients()
+    and inner.to.has_whole_coefficients()
+    and facts.imply(known, inner.from)
+    and facts.imply(known, inner.to.sub(inner.from))
+}
+
+// What the loops say about their counters, innermost first.
+fn range_facts(loops: [Loop]) -> List<Formula> {
+  var known = List<Formula>()
+  for each in loops.reversed() {
+    counter = variable(each.counter)
+    known.append([counter.sub(each.from), each.to.sub(counter).plus(-1)])
+  }
+
+  known
+}
+
+// Sums lifted steps over the last of the loops. That's exact for a polynomial in its counter.
+pub fn sum(steps: Formula, loops: [Loop]) -> Formula {
+  Loop { counter, from, to } = loops[loops.size - 1]
+  if is_polynomial_in(steps, counter) { return sums.sum_over(steps, counter, from, to) }
+
+  last = to.plus(-1)
+  var summand = formula.zero(), geometric = formula.zero()
+  for product, coefficient in steps.terms {
+    factor = product.factor(counter)
+    if factor.is_polynomial() {
+      summand.add_term(product, coefficient)
+    } else if coefficient.sign() > 0 and factor.is_exponential() {
+      // A geometric series is less than its last term times base / (base - 1).
+      share = coefficient.mul(factor.base).div(factor.base.sub(whole(1)))
+      geometric.increase(
+        estimate.replace_with_limit(formula.of_term(product, share), counter, last)
+      )
+    } else if coefficient.sign() > 0 {
+      powers = product.with_factor(term.Factor { symbol: counter, power: factor.power })
+      summand.increase(
+        formula.of_term(powers, coefficient).mul(estimate.curve_at_most(factor, last))
+      )
+    }
+  }
+
+  sums.sum_over(lift(summand, loops), counter, from, to).add(geometric)
+}
+
+// Returns a formula that's at least `steps` and at least 0, in every pass of the loops.
+pub fn lift(steps: Formula, loops: [Loop]) -> Formula {
+  if sums.never_negative(steps) == steps { return steps }
+  var known = range_facts(loops)
+  if facts.imply(known, steps) { return steps }
+
+  // If n > i, then n is i + 1 + gap, for a gap that's at least 0. Written in such gaps, most counts
+  // have no negative terms to lose.
+  var shifted = steps, gaps = List<Gap>()
+  for at in 0..known.size {
+    gap = as_gap(known[at]) else continue
+    shifted = gap.enter(shifted)
+    for edit fact in known { fact = gap.enter(fact) }
+    gaps.push(gap)
+  }
+
+  var lifted = sums.never_negative(shifted)
+  for gap in gaps.reversed() {
+    lifted = lifted.substitute(gap.symbol, variable(gap.symbol).sub(gap.floor))
+  }
+
+  lifted
+}
+
+// The fact that symbol >= floor.
+data Gap { symbol: Symbol, floor: Formula }
+
+fn as_gap(fact: Formula) -> Gap? {
+  gains = fact.positive_part().filter((product, _) => not product.is_one())
+  [symbol] = gains.symbols() else return none
+  floor = variable(symbol).sub(fact)
+  if floor.mentions(symbol) or floor.positive_part().is_zero() { return none }
+  Gap { symbol, floor }
+}
+
+// In the result, the symbol stands for how far it is above its floor.
+fn Gap.enter(self, subject: Formula) -> Formula {
+  subject.substitute(@symbol, variable(@symbol).add(@floor))
+}
+
+// Returns a bound that holds for all sizes, whether or not the work is done.
+pub fn Work.bound(self) -> Formula {
+  var best = sums.never_negative(@steps)
+  if best == @steps { return best }
+
+  // (high - low)^2 would be lifted to high^2 + low^2. Given low < high, it's at most high^2.
+  for fact in @given {
+    gap = as_gap(fact) else continue
+    widest = variable(gap.symbol).sub(formula.constant(gap.floor.constant_part().ceil()))
+    rising = sums.never_negative(gap.enter(@steps))
+    other = sums.never_negative(rising.substitute(gap.symbol, widest))
+    if growth.is_slower(other, best) { best = other }
+  }
+
+  best
+}
