@@ -37,7 +37,7 @@ pub fn Formula.increase(edit self, other: Formula) {
   for product, coefficient in other.terms { @add_term(product, coefficient) }
 }
 
-pub fn Formula.add(self, other: Formula) -> Formula {
+pub fn Formula.add(take self, other: Formula) -> Formula {
   var sum = self
   sum.increase(other)
   sum
@@ -115,15 +115,21 @@ pub fn Formula.substitute(self, symbol: Symbol, value: Formula) -> Formula {
 }
 
 pub fn Formula.filter(self, should_keep: fn(Term, Fraction) -> Bool) -> Formula {
-  var kept = @terms
-  kept.retain(should_keep)
-  Formula { terms: kept }
+  var kept = zero()
+  for product, coefficient in @terms {
+    if should_keep(product, coefficient) { kept.add_term(product, coefficient) }
+  }
+
+  kept
 }
 
 // The result is at least the formula and at least 0, and it rises with every symbol.
 pub fn Formula.positive_part(self) -> Formula {
   @filter((_, coefficient) => coefficient.sign() > 0)
 }
+
+// Takes the larger coefficient of each term, so it's at least both formulas.
+pub fn Formula.max(self, other: Formula) -> Formula { @add(other.sub(self).positive_part()) }
 
 pub fn Formula.coefficient(self, product: Term) -> Fraction { @terms.get(product) else whole(0) }
 

@@ -44,7 +44,7 @@ pub fn Symbols.add(edit self, name: Str, take limit: Bound) -> Formula {
   edit uses = @name_uses.get_or_insert(name, 0)
   uses += 1
   @names.push(if uses == 1 { name } else { "{name}#{uses}" })
-  @set_limit(symbol, limit)
+  @set_limit(symbol, limit)  // allow(slow-guard): it only reads the limit once
   variable(symbol)
 }
 

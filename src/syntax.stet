@@ -73,6 +73,8 @@ pub table Operator | token: Str | precedence: Int {
   remainder        | "%"        | 6
 }
 
+pub fn Operator.is_arithmetic(self) -> Bool { @precedence >= Operator.add.precedence }
+
 // What formulas call the size of each parameter. A bool has no size.
 pub fn Signature.size_names(self) -> List<Text> {
   @parameters.map(parameter => match parameter.kind {

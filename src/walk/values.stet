@@ -1,0 +1,210 @@
+// The sizes of expressions, and what conditions say about them.
+part of walk
+
+// The least and the most that a size can be.
+data Span { low: Formula?, high: Bound }
+
+// The facts that hold if a condition is true, and if it's false.
+data Outcome { if_true: List<Formula> = [], if_false: List<Formula> = [] }
+
+fn number(take size: Formula) -> Value { Value { kind: :int, size } }
+
+fn truth() -> Value { Value { kind: :bool, size: formula.zero() } }
+
+// Returns a span that holds each of the values, and has no symbol from `first_removed` on.
+fn Walker.span_of(self, values: [Value], first_removed: Symbol) -> Span {
+  opposites = values.map(value => value.size.neg())
+  low: Formula? = match @highest_of(opposites, first_removed) {
+    :at_most(most) => most.neg()
+    :unknown(_) => none
+  }
+
+  Span { low, high: @highest_of(values.map(value => value.size), first_removed) }
+}
+
+fn Walker.highest_of(self, sizes: [Formula], first_removed: Symbol) -> Bound {
+  var highest: Formula? = none
+  for size in sizes {
+    bound = @symbols.highest(size, first_removed, @line)
+    :at_most(most) = bound else return bound
+    highest = if highest is some(earlier) { earlier.max(most) } else { most }
+  }
+
+  :at_most(highest else formula.zero())
+}
+
+// Makes a value that stands for anything in the span.
+fn Walker.value_within(edit self, span: Span, kind: Type, name: Str) -> Value {
+  if kind == :bool { return truth() }
+  stored_kind: Type = if kind == :list { :list } else { :int }
+  if span.low is some(low) and span.high == :at_most(low) {
+    return Value { kind: stored_kind, size: low }
+  }
+
+  // Symbols are whole numbers, so what one is added to has to be whole too.
+  var base = span.low.map(low => low.map_coefficients(coefficient => coefficient.floor()))
+  if kind != :int and not (base is some(low) and low.has_no_minus()) { base = formula.zero() }
+
+  label = if kind == :list { "len({name})" } else { "{name}" }
+  if base is some(low) {
+    room: Bound = if span.high is :at_most(high) { :at_most(high.sub(low)) } else { span.high }
+    extra = @symbols.add(if low.is_zero() { label } else { "extra({name})" }, room)
+    return Value { kind: stored_kind, size: low.add(extra) }
+  }
+
+  above = @symbols.add(
+    label,
+    if span.high is :at_most(high) { :at_most(high.positive_part()) } else { span.high },
+  )
+  why = if span.high is :unknown(_) { span.high } else { @unknown("`{name}` may be far below 0") }
+  number(above.sub(@symbols.add("below_zero({name})", why)))
+}
+
+fn Walker.unknown_value(edit self, kind: Type, name: Str, take why: Bound) -> Value {
+  @value_within(Span { low: none, high: why }, kind, name)
+}
+
+fn Walker.evaluate(edit self, expression: Expression, edit state: State) -> Value {
+  match expression {
+    :number(value) => number(formula.constant(value))
+    :variable(name) => state.value(name)
+    :items(items) => {
+      for item in items { _ = @evaluate(item, edit state) }
+      @new_list("making a list", formula.number(items.size))
+    }
+    :binary(operator, left, right) if operator.is_arithmetic() => {
+      first = @evaluate(left, edit state)
+      second = @evaluate(right, edit state)
+      @calculate(operator, first, second.size)
+    }
+    :truth(_) => truth()
+    :opposite(_) | :binary(_, _, _) => {
+      _ = @test(expression, edit state)
+      truth()
+    }
+    :length(source) => number(@evaluate(source, edit state).size)
+    :item(source, index) => {
+      _ = @evaluate(source, edit state)
+      _ = @evaluate(index, edit state)
+      @list_item("item")
+    }
+    :slice(source, from, to) => {
+      length = @evaluate(source, edit state).size
+      start = if from is some(index) { @evaluate(index, edit state).size } else { formula.zero() }
+      end = if to is some(index) { @evaluate(index, edit state).size } else { length }
+      var size = end.sub(start)
+      if not @symbols.is_bounded(size) { size = @symbols.add("len(slice)", :at_most(length)) }
+      @new_list("copying a slice", size)
+    }
+    :call(name, _) => {
+      why = @unknown("calls aren't analyzed")
+      @charge("calling `{name}`", why)
+      @unknown_value(:int, name, why)
+    }
+  }
+}
+
+fn Walker.list_item(edit self, name: Str) -> Value {
+  @unknown_value(:int, name, @unknown("an item of a list can be any number"))
+}
+
+fn Walker.new_list(edit self, cause: Str, take size: Formula) -> Value {
+  if not size.is_zero() { @charge(cause, :at_most(size)) }
+  Value { kind: :list, size }
+}
+
+fn Walker.calculate(edit self, operator: Operator, left: Value, right: Formula) -> Value {
+  match operator {
+    :add if left.kind == :list => @new_list("joining lists", left.size.add(right))
+    :add => number(left.size.add(right))
+    :subtract => number(left.size.sub(right))
+    :multiply => number(left.size.mul(right)) catch TooLarge(_) {
+      @unknown_value(:int, "product", :unknown(too_large(@line)))
+    }
+    :divide => {
+      if right.as_constant() is some(divisor) and divisor.sign() > 0 {
+        return number(@quotient(left.size, divisor))
+      }
+
+      @unknown_value(:int, "quotient", @unknown("a divisor has to be a constant above 0"))
+    }
+    :remainder => number(@symbols.add("remainder", :at_most(right.plus(-1))))
+    else => panic("this operator isn't arithmetic")
+  }
+}
+
+fn Walker.quotient(edit self, dividend: Formula, divisor: Fraction) -> Formula {
+  if dividend.as_constant() is some(value) { return formula.constant(value.div(divisor).floor()) }
+  if divisor == whole(1) { return dividend }
+  remainder = @symbols.add("remainder", :at_most(formula.constant(divisor).plus(-1)))
+  dividend.sub(remainder).scale(whole(1).div(divisor))
+}
+
+fn Walker.test(edit self, condition: Expression, edit state: State) -> Outcome {
+  match condition {
+    :opposite(inner) => @test(inner, edit state).reversed()
+    :binary(:both, left, right) => {
+      first = @test(left, edit state)
+      second = @test_given(first.if_true, right, edit state)
+      Outcome { if_true: first.if_true + second.if_true }
+    }
+    :binary(:either, left, right) => {
+      first = @test(left, edit state)
+      second = @test_given(first.if_false, right, edit state)
+      Outcome { if_false: first.if_false + second.if_false }
+    }
+    :binary(operator, left, right) => {
+      first = @evaluate(left, edit state)
+      second = @evaluate(right, edit state)
+      if operator == :is_in { @charge("searching a list", :at_most(second.size)) }
+      if second.kind == :int {
+        @compare(operator, second.size.sub(first.size), state)
+      } else {
+        Outcome {}
+      }
+    }
+    else => {
+      _ = @evaluate(condition, edit state)
+      Outcome {}
+    }
+  }
+}
+
+fn Walker.test_given(
+  edit self,
+  known: [Formula],
+  condition: Expression,
+  edit state: State,
+) -> Outcome {
+  earlier = state.facts.size
+  state.facts.extend(known)
+  outcome = @test(condition, edit state)
+  state.facts.truncate(earlier)
+  outcome
+}
+
+// `gap` is the right side minus the left.
+fn Walker.compare(self, operator: Operator, gap: Formula, state: State) -> Outcome {
+  match operator {
+    :below => is_positive(gap)
+    :above => is_positive(gap.neg())
+    :at_least => is_positive(gap).reversed()
+    :at_most => is_positive(gap.neg()).reversed()
+    :equal => @is_zero(gap, state)
+    :unequal => @is_zero(gap, state).reversed()
+    else => panic("this operator isn't a comparison")
+  }
+}
+
+fn is_positive(size: Formula) -> Outcome {
+  Outcome { if_true: [size.plus(-1)], if_false: [size.neg()] }
+}
+
+// If n >= 0, then n != 0 means n >= 1.
+fn Walker.is_zero(self, size: Formula, state: State) -> Outcome {
+  sides: List<Formula> = [size, size.neg()]
+  settled = sides.filter(side => @symbols.shows(side, state.facts))
+  Outcome { if_true: sides, if_false: settled.map(side => side.plus(-1)) }
+}
+
+fn Outcome.reversed(take self) -> Outcome { Outcome { if_true: @if_false, if_false: @if_true } }

@@ -1,0 +1,136 @@
+// Goes through a function once, following the size of each value, and lists what each line is
+// charged for. Both sides of an `if` are charged, as though each were always taken.
+part values
+
+import /src/formula { Formula, TooLarge, variable }
+import /src/fraction { Fraction, whole }
+import /src/symbols { Bound, Symbols, Unknown, too_large }
+import /src/syntax { Action, Arm, Expression, Function, Operator, Range, Repetition }
+import /src/syntax { Signature, Statement, Type }
+import /src/tally { Loop }
+import /src/term { Symbol }
+
+// One thing that a line pays for, each time that it runs.
+pub data Charge { line: Int, cause: Text, steps: Bound, loops: List<Loop> }
+
+pub data Findings { symbols: Symbols, charges: List<Charge> }
+
+// `size` equals a number's value or a list's length. A bool's is 0.
+data Value { kind: Type, size: Formula }
+
+// What's known at one point in the function. Each fact is a whole number that's at least 0.
+data State { values: Map<Text, Value> = Map(), facts: List<Formula> = [] }
+
+type Walker { symbols: Symbols, line: Int, charges: List<Charge> = [], loops: List<Loop> = [] }
+
+pub fn walk(function: Function) -> Findings {
+  signature = function.signature
+  var walker = Walker { symbols: Symbols(signature.size_names()), line: signature.line }
+  start = walker.enter(signature)
+  _ = walker.walk_block(function.body, start)
+  Findings { symbols: walker.symbols, charges: walker.charges }
+}
+
+fn Walker.enter(edit self, signature: Signature) -> State {
+  var state = State {}
+  for symbol, parameter in signature.parameters {
+    name = parameter.name
+    size = variable(symbol)
+    state.values[name] = match parameter.kind {
+      :nat => number(size)
+      :int => {
+        why = @unknown("`{name}` may be far below 0. If it can't be, declare it a `nat`")
+        number(size.sub(@symbols.add("below_zero({name})", why)))
+      }
+      :list => Value { kind: :list, size }
+      :bool => truth()
+    }
+
+    if parameter.length_name is some(length) { state.values[length] = number(size) }
+  }
+
+  state
+}
+
+fn Walker.unknown(self, reason: Str) -> Bound { :unknown(Unknown { line: @line, reason }) }
+
+fn Walker.charge(edit self, cause: Str, take steps: Bound) {
+  @charges.push(Charge { line: @line, cause, steps, loops: @loops })
+}
+
+fn Walker.charge_step(edit self, cause: Str) { @charge(cause, :at_most(formula.number(1))) }
+
+// Returns the state at the end of the block, or none if it never gets there.
+fn Walker.walk_block(edit self, block: [Statement], take state: State) -> State? {
+  for statement in block {
+    @line = statement.line
+    state = try @walk_action(statement.action, state)
+  }
+
+  state
+}
+
+fn Walker.walk_action(edit self, action: Action, take state: State) -> State? {
+  if action is not :choose(_, _) and action is not :repeat(_, _) { @charge_step("the statement") }
+  match action {
+    :assign(name, expression) => {
+      value = @evaluate(expression, edit state)
+      state.values[name] = value
+    }
+    :set_item(_, index, item) => {
+      _ = @evaluate(index, edit state)
+      _ = @evaluate(item, edit state)
+    }
+    :append(name, item) => {
+      _ = @evaluate(item, edit state)
+      state.values[name] = Value { kind: :list, size: state.value(name).size.plus(1) }
+    }
+    :evaluate(call) => _ = @evaluate(call, edit state)
+    :choose(arms, otherwise) => return @walk_choice(arms, otherwise, state)
+    :repeat(_, _) => @charge("the loop", @unknown("loops aren't analyzed yet"))
+    :finish(result) => {
+      if result is some(expression) { _ = @evaluate(expression, edit state) }
+      return none
+    }
+    :exit_loop | :next_pass => return none
+  }
+
+  state
+}
+
+fn State.value(self, name: Str) -> Value {
+  @values.get(name) else panic("the checker has seen that a variable has a value")
+}
+
+fn Walker.walk_choice(edit self, arms: [Arm], otherwise: [Statement], take state: State) -> State? {
+  first_line = @line
+  first_local = @symbols.next()
+  shared_facts = state.facts.size
+  var ends = List<State>()
+  for arm in arms {
+    @line = arm.line
+    @charge_step("the test")
+    outcome = @test(arm.condition, edit state)
+    taken = State { ..state, facts: state.facts + outcome.if_true }
+    if @walk_block(arm.body, taken) is some(end) { ends.push(end) }
+    state.facts.append(outcome.if_false)
+  }
+
+  if @walk_block(otherwise, state) is some(end) { ends.push(end) }
+  if ends.size <= 1 { return ends.pop() }
+
+  @line = first_line
+  var merged = State { facts: ends[0].facts[..shared_facts] }
+  for name, value in ends[0].values {
+    values = ends.filter_map(end => end.values.get(name))
+    if values.size < ends.size { continue }
+    if values.all(other => other == value) {
+      merged.values[name] = value
+    } else {
+      span = @span_of(values, first_local)
+      merged.values[name] = @value_within(span, value.kind, name)
+    }
+  }
+
+  merged
+}
