@@ -1,6 +1,6 @@
 // Goes through a function once, following the size of each value, and lists what each line is
 // charged for. Both sides of an `if` are charged, as though each were always taken.
-part values
+part values, loops
 
 import /src/formula { Formula, TooLarge, variable }
 import /src/fraction { Fraction, whole }
@@ -87,7 +87,7 @@ fn Walker.walk_action(edit self, action: Action, take state: State) -> State? {
     }
     :evaluate(call) => _ = @evaluate(call, edit state)
     :choose(arms, otherwise) => return @walk_choice(arms, otherwise, state)
-    :repeat(_, _) => @charge("the loop", @unknown("loops aren't analyzed yet"))
+    :repeat(repetition, body) => @walk_loop(repetition, body, edit state)
     :finish(result) => {
       if result is some(expression) { _ = @evaluate(expression, edit state) }
       return none

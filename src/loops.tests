@@ -1,0 +1,67 @@
+import ./checks { bound_of, rate_of }
+
+// Returns the last line's bound, for a body in which a semicolon starts a new line.
+fn last_line(body: Str) -> Text {
+  function = checks.checked("function f(xs: list[n], m: nat, k: int):\n {body.replace(";", "\n ")}")
+  match function.lines[function.lines.size - 1].steps {
+    :at_most(steps) => steps.text(function.signature.size_names())
+    :unknown(why) => "unknown at line {why.line}: {why.reason}"
+  }
+}
+
+test "bubble sort" {
+  expect bound_of("""
+    function bubble_sort(xs: list[n]) -> list:
+        for i in 0..n - 1:
+            for j in 0..n - 1 - i:
+                if xs[j] > xs[j + 1]:
+                    held = xs[j]
+                    xs[j] = xs[j + 1]
+                    xs[j + 1] = held
+        return xs
+    """)
+    == "5/2 n^2 - 1/2 n + 2"
+}
+
+test "nested loops are counted exactly" {
+  expect last_line("for i in 0..n:; for j in 0..m:;  a = 1") == "n m"
+  expect last_line("for i in 1..n:; for j in reverse 0..i:;  a = 1") == "1/2 n^2 - 1/2 n"
+  expect last_line("for i in 0..n:; for j in 0..i * i:;  a = 1") == "1/3 n^3 - 1/2 n^2 + 1/6 n"
+  expect last_line("for i in 0..n:; for j in i - 2..i + 3:;  a = 1") == "5 n"
+  expect last_line("for x in xs:; for y in xs + xs:;  a = 1") == "2 n^2"
+  expect last_line("for a in 0..n:; for b in 0..m:;  for c in a..n:;   for d in b..m:;    e = 1")
+    == "1/4 n^2 m^2 + 1/4 n^2 m + 1/4 n m^2 + 1/4 n m"
+}
+
+test "steps, halves and remainders" {
+  expect last_line("for i in 0..n by 3:; a = 1") == "1/3 n + 2/3"
+  expect last_line("for i in 0..n / 2:; a = 1") == "1/2 n"
+  expect last_line("for i in n / 2..n:; a = 1") == "1/2 n + 1/2"
+  expect last_line("for x in xs:; for i in 0..x % 10:;  a = 1") == "9 n"
+}
+
+test "ranges that may be empty or negative" {
+  expect last_line("for i in 5..2:; a = 1") == "0"
+  expect last_line("for i in m..n:; a = 1") == "n"
+  expect last_line("for i in -n..n:; a = 1") == "2 n"
+  expect last_line("for i in 0..k:; for j in i + 1..k:;  a = 1") == "1/2 k^2 - 1/2 k"
+  expect last_line("for i in k..n:; a = 1")
+    == "unknown at line 1: `k` may be far below 0. If it can't be, declare it a `nat`"
+}
+
+test "a search or a slice in a loop adds a factor" {
+  expect rate_of("function f(xs: list, ys: list):\n for x in xs:\n  a = x in ys")
+    == "O(len(xs) len(ys))"
+  expect last_line("for i in 0..n:; a = xs[i..]") == "1/2 n^2 + 3/2 n"
+}
+
+test "a loop without a known count is unknown" {
+  expect last_line("while m > 0:; m -= 1")
+    == "unknown at line 2: a `while` loop has no count of its passes"
+  expect last_line("for x in xs:; for i in 0..x:;  a = 1")
+    == "unknown at line 2: an item of a list can be any number"
+  expect last_line("for i in 1..n:; for j in 0..n / i:;  a = 1")
+    == "unknown at line 3: a divisor has to be a constant above 0"
+  expect last_line("for x in xs:; m *= 2;for i in 0..m:; a = 1")
+    .starts_with("unknown at line 2: `m`")
+}
