@@ -65,3 +65,32 @@ test "a loop without a known count is unknown" {
   expect last_line("for x in xs:; m *= 2;for i in 0..m:; a = 1")
     .starts_with("unknown at line 2: `m`")
 }
+
+test "a list that a loop fills is no longer than the passes so far" {
+  expect last_line("seen = [];for x in xs:; if x not in seen:;  seen.append(x);a = 0 in seen")
+    == "n + 1"
+  expect last_line("seen = [];for x in xs:; seen = seen + [x]") == "1/2 n^2 + 5/2 n"
+  expect last_line("seen = [];for i in reverse 0..n:; seen.append(i); a = 0 in seen")
+    == "1/2 n^2 + 3/2 n"
+  expect last_line("ys = [];for i in 0..n:; for j in 0..i:;  ys.append(j);for y in ys:; a = 1")
+    == "1/2 n^2 - 1/2 n"
+}
+
+test "a pass that leaves early still counts" {
+  expect last_line("for i in 0..m:; if i % 2 == 0:;  xs = xs + [1, 2, 3];  continue;a = 0 in xs")
+    == "n + 3 m + 1"
+  expect last_line("for i in 0..m:; xs.append(i); break;a = 0 in xs") == "n + m + 1"
+}
+
+test "counts, totals and positions can bound later loops" {
+  expect last_line("c = 0;for x in xs:; if x > 0:;  c += 1;for i in 0..c:; a = 1") == "n"
+  expect last_line("c = 0;t = 0;for x in xs:; c += 2; t += c;for i in 0..t:; a = 1") == "n^2 + n"
+  expect last_line("best = 0;for j in 0..n:; if xs[j] > 3:;  best = j;for i in 0..best:; a = 1")
+    == "n"
+  expect last_line("c = n;for x in xs:; c -= 2;for i in c..n:; a = 1") == "2 n"
+}
+
+test "a list that doubles has no polynomial length" {
+  expect last_line("for i in 0..m:; xs = xs + xs")
+    == "unknown at line 2: `xs` doesn't change by a known amount in each pass of this loop"
+}

@@ -10,9 +10,11 @@ fn Walker.walk_loop(edit self, repetition: Repetition, body: [Statement], edit s
   passes = @open_loop(repetition, edit state)
   var inner = passes.state
   @loops.push(passes.counted)
-  changed = changed_names(body, state)
-  for name in changed {
-    inner.values[name] = @changing_value(name, state.value(name))
+  var carried = List<Carried>()
+  for name in changed_names(body, state) {
+    changing = @carry(name, state.value(name))
+    inner.values[name] = changing.value()
+    carried.push(changing)
   }
 
   if repetition is :as_long_as(condition) {
@@ -23,18 +25,22 @@ fn Walker.walk_loop(edit self, repetition: Repetition, body: [Statement], edit s
     @charge_step("each pass")
   }
 
-  _ = @walk_block(body, inner)
+  outer_jumps = replace(edit @jumps, [])
+  first_assignment = @assignments.size
+  if @walk_block(body, inner) is some(end) { @jumps.push(end) }
+  effects = Effects {
+    ends: replace(edit @jumps, outer_jumps),
+    first_assignment,
+    is_reversed: passes.is_reversed,
+  }
+
   @line = header
-  for name in changed {
-    value = @changing_value(name, state.value(name))
-    state.values[name] = value
+  for changing in carried {
+    value = @settle(changing, effects)
+    state.values[changing.name] = value
   }
 
   _ = @loops.pop()
-}
-
-fn Walker.changing_value(edit self, name: Str, before: Value) -> Value {
-  @unknown_value(before.kind, name, @unknown("`{name}` changes in this loop"))
 }
 
 fn Walker.open_loop(edit self, repetition: Repetition, edit state: State) -> Passes {
@@ -91,25 +97,4 @@ fn Walker.count_passes(edit self, name: Str, from: Formula, to: Formula) -> Loop
   counter = @symbols.next()
   _ = @symbols.add(name, :at_most(end.plus(-1)))
   Loop { counter, from, to: end }
-}
-
-// Returns the numbers and lists from before a loop whose size its body may change.
-fn changed_names(body: [Statement], before: State) -> List<Text> {
-  var names = Set<Text>()
-  collect_changes(body, edit names)
-  names.keys().filter(name => before.values.get(name) is some(value) and value.kind != :bool)
-}
-
-fn collect_changes(block: [Statement], edit names: Set<Text>) {
-  for statement in block {
-    match statement.action {
-      :assign(name, _) | :append(name, _) => names.add(name)
-      :choose(arms, otherwise) => {
-        for arm in arms { collect_changes(arm.body, edit names) }
-        collect_changes(otherwise, edit names)
-      }
-      :repeat(_, body) => collect_changes(body, edit names)
-      :set_item(_, _, _) | :evaluate(_) | :finish(_) | :exit_loop | :next_pass => {}
-    }
-  }
 }

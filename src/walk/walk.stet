@@ -1,6 +1,6 @@
 // Goes through a function once, following the size of each value, and lists what each line is
 // charged for. Both sides of an `if` are charged, as though each were always taken.
-part values, loops
+part values, loops, carried
 
 import /src/formula { Formula, TooLarge, variable }
 import /src/fraction { Fraction, whole }
@@ -21,7 +21,14 @@ data Value { kind: Type, size: Formula }
 // What's known at one point in the function. Each fact is a whole number that's at least 0.
 data State { values: Map<Text, Value> = Map(), facts: List<Formula> = [] }
 
-type Walker { symbols: Symbols, line: Int, charges: List<Charge> = [], loops: List<Loop> = [] }
+type Walker {
+  symbols: Symbols,
+  line: Int,
+  charges: List<Charge> = [],
+  loops: List<Loop> = [],
+  jumps: List<State> = [],  // At each `break` and `continue` so far in the innermost loop.
+  assignments: List<(Text, Formula)> = [],  // Each size that has been given to a variable.
+}
 
 pub fn walk(function: Function) -> Findings {
   signature = function.signature
@@ -75,7 +82,7 @@ fn Walker.walk_action(edit self, action: Action, take state: State) -> State? {
   match action {
     :assign(name, expression) => {
       value = @evaluate(expression, edit state)
-      state.values[name] = value
+      @assign(name, value, edit state)
     }
     :set_item(_, index, item) => {
       _ = @evaluate(index, edit state)
@@ -83,7 +90,8 @@ fn Walker.walk_action(edit self, action: Action, take state: State) -> State? {
     }
     :append(name, item) => {
       _ = @evaluate(item, edit state)
-      state.values[name] = Value { kind: :list, size: state.value(name).size.plus(1) }
+      longer = Value { kind: :list, size: state.value(name).size.plus(1) }
+      @assign(name, longer, edit state)
     }
     :evaluate(call) => _ = @evaluate(call, edit state)
     :choose(arms, otherwise) => return @walk_choice(arms, otherwise, state)
@@ -92,10 +100,18 @@ fn Walker.walk_action(edit self, action: Action, take state: State) -> State? {
       if result is some(expression) { _ = @evaluate(expression, edit state) }
       return none
     }
-    :exit_loop | :next_pass => return none
+    :exit_loop | :next_pass => {
+      @jumps.push(state)
+      return none
+    }
   }
 
   state
+}
+
+fn Walker.assign(edit self, name: Str, take value: Value, edit state: State) {
+  @assignments.push((name, value.size))
+  state.values[name] = value
 }
 
 fn State.value(self, name: Str) -> Value {

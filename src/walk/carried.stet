@@ -1,0 +1,120 @@
+// Variables that a loop changes, such as a list that it appends to.
+//
+// The body is walked with symbols for how far each one has moved. Only afterward is it known what a
+// pass does to it, so that's when the symbols get their limits.
+part of walk
+
+// At the top of a pass, a list's length is `gain`. A number is `gain` above its starting value, or
+// `loss` below it.
+data Carried { name: Text, start: Value, gain: Symbol, loss: Symbol? }
+
+// What a walk of the body found: the state at each way out of a pass, and where the body's part of
+// the walker's `assignments` begins.
+data Effects { ends: List<State>, first_assignment: Size, is_reversed: Bool }
+
+// The most that a gain or a loss can be.
+data Drift { at_top: Bound, at_exit: Bound }
+
+fn Walker.carry(edit self, name: Str, take start: Value) -> Carried {
+  why = @unknown("`{name}` doesn't change by a known amount in each pass of this loop")
+  gain = @symbols.next()
+  if start.kind == :list {
+    _ = @symbols.add("len({name})", why)
+    return Carried { name, start, gain, loss: none }
+  }
+
+  _ = @symbols.add("gain({name})", why)
+  _ = @symbols.add("loss({name})", why)
+  Carried { name, start, gain, loss: gain + 1 }
+}
+
+fn Carried.value(self) -> Value {
+  loss = @loss else return Value { kind: :list, size: variable(@gain) }
+  number(@start.size.add(variable(@gain)).sub(variable(loss)))
+}
+
+// The gain or the loss that it has, if its size is `size`. A negative one counts as 0.
+fn Carried.distance(self, symbol: Symbol, size: Formula) -> Formula {
+  if @loss is none {
+    size
+  } else if symbol == @gain {
+    size.sub(@start.size)
+  } else {
+    @start.size.sub(size)
+  }
+}
+
+// Limits the variable's symbols, and returns its value after the innermost loop.
+fn Walker.settle(edit self, carried: Carried, effects: Effects) -> Value {
+  gain = @settle_symbol(carried, carried.gain, effects)
+  loss = carried.loss else return Value { kind: :list, size: gain }
+  number(carried.start.size.add(gain).sub(@settle_symbol(carried, loss, effects)))
+}
+
+// Returns what takes the symbol's place after the loop.
+fn Walker.settle_symbol(edit self, carried: Carried, symbol: Symbol, effects: Effects) -> Formula {
+  drift = @drift(carried, symbol, effects) catch TooLarge(_) {
+    unchanging(:unknown(too_large(@line)))
+  }
+
+  @symbols.set_limit(symbol, drift.at_top)  // allow(slow-guard): it only reads the limit once
+  if drift.at_exit == :at_most(formula.zero()) { return formula.zero() }
+  name: Text = @symbols.names[symbol].cut('#').0
+  @symbols.add(name, drift.at_exit)
+}
+
+fn unchanging(limit: Bound) -> Drift { Drift { at_top: limit, at_exit: limit } }
+
+fn Walker.drift(self, carried: Carried, symbol: Symbol, effects: Effects) -> Drift {
+  current = @loops[@loops.size - 1]
+  outer = @loops[..@loops.size - 1]
+  initial = carried.distance(symbol, carried.start.size)
+
+  // If all that's assigned to it has a bound, as in `best = i`, it's at most the largest of those.
+  assigned = @assignments[effects.first_assignment..].filter(((name, _)) => name == carried.name)
+  distances = assigned.map(((_, size)) => carried.distance(symbol, size))
+  if @highest_of(distances, current.counter) is :at_most(most) {
+    return unchanging(:at_most(initial.max(most)))
+  }
+
+  // Otherwise, add up the most that each pass can move it.
+  moves = effects.ends.map(
+    end => carried.distance(symbol, end.value(carried.name).size).sub(variable(symbol))
+  )
+  largest_move = @highest_of(moves, current.counter + 1)
+  :at_most(move) = largest_move else return unchanging(largest_move)
+  per_pass = tally.lift(move, @loops)
+
+  now = variable(current.counter)
+  earlier = if effects.is_reversed {
+    Loop { ..current, from: now.plus(1) }
+  } else {
+    Loop { ..current, to: now }
+  }
+
+  Drift {
+    at_top: :at_most(initial.add(tally.sum(per_pass, [earlier]))),
+    at_exit: :at_most(initial.add(tally.lift(tally.sum(per_pass, [current]), outer))),
+  }
+}
+
+// Returns the numbers and lists from before a loop whose size its body may change.
+fn changed_names(body: [Statement], before: State) -> List<Text> {
+  var names = Set<Text>()
+  collect_changes(body, edit names)
+  names.keys().filter(name => before.values.get(name) is some(value) and value.kind != :bool)
+}
+
+fn collect_changes(block: [Statement], edit names: Set<Text>) {
+  for statement in block {
+    match statement.action {
+      :assign(name, _) | :append(name, _) => names.add(name)
+      :choose(arms, otherwise) => {
+        for arm in arms { collect_changes(arm.body, edit names) }
+        collect_changes(otherwise, edit names)
+      }
+      :repeat(_, body) => collect_changes(body, edit names)
+      :set_item(_, _, _) | :evaluate(_) | :finish(_) | :exit_loop | :next_pass => {}
+    }
+  }
+}
