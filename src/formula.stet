@@ -43,9 +43,9 @@ pub fn Formula.add(take self, other: Formula) -> Formula {
   sum
 }
 
-pub fn Formula.sub(self, other: Formula) -> Formula { @add(other.neg()) }
+pub fn Formula.sub(take self, other: Formula) -> Formula { @add(other.neg()) }
 
-pub fn Formula.plus(self, amount: Int) -> Formula { @add(number(amount)) }
+pub fn Formula.plus(take self, amount: Int) -> Formula { @add(number(amount)) }
 
 pub fn Formula.neg(self) -> Formula { @map_coefficients(coefficient => coefficient.neg()) }
 

@@ -81,7 +81,16 @@ pub fn beyond(terms: [Term], target: [Term]) -> List<Term> {
 
 // The terms of a formula's O(...). Negative terms only lower it, so they're left out.
 pub fn rate(subject: Formula) -> List<Term> {
-  fastest(subject.positive_part().terms.keys().sorted_by(product => product.sort_key()))
+  claim every each, coefficient in subject.terms {
+    if coefficient.top.value() > 0 {
+      any kept in result { within(each, kept) }
+    }
+  }
+
+  claim every kept in result { subject.terms.has(kept) }
+
+  positive = subject.terms.keys().filter(product => subject.coefficient(product).sign() > 0)
+  fastest(positive.sorted_by(product => product.sort_key()))
 }
 
 pub fn text(terms: [Term], names: [Text]) -> Text {

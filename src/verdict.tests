@@ -1,0 +1,22 @@
+import ./checks
+
+fn verdict(target: Str, body: Str) -> Text {
+  function =
+    checks.checked("function f(n: nat, m: nat):\n target O({target})\n {body.replace(";", "\n ")}")
+  match judge(function.total(), function.target else panic("it has a target")) {
+    :met => "met"
+    :missed(excess) => "missed by {growth.text(excess, ["n", "m"])}"
+    :unknown => "unknown"
+  }
+}
+
+const pairs = "for i in 0..n:; for j in 0..i:;  a = 1"
+
+expect verdict("n^2", pairs) == "met"
+expect verdict("n^2 / 1000", pairs) == "met"
+expect verdict("2^n", pairs) == "met"
+expect verdict("n^1.99 log(n)^5", pairs) == "missed by O(n^2)"
+expect verdict("n m", pairs) == "missed by O(n^2)"
+expect verdict("n^2", "{pairs};for i in 0..m:; a = 1") == "missed by O(m)"
+expect verdict("1", "for i in 0..1000000:; a = 1") == "met"
+expect verdict("2^n", "while n > 0:; n -= 1") == "unknown"
