@@ -35,10 +35,8 @@ fn analyze_function(function: Function) -> Analysis {
 }
 
 fn opening(charge: Charge, symbols: Symbols) -> Text {
-  match charge.steps {
-    :at_most(steps) => "{charge.cause}: {symbols.text(steps)}"
-    :unknown(_) => "{charge.cause}: unknown"
-  }
+  steps = if charge.steps is :at_most(each_time) { symbols.text(each_time) } else { "unknown" }
+  "{charge.cause}{if charge.ends_loop { ", in its loop's last pass" } else { "" }}: {steps}"
 }
 
 fn total_charge(charge: Charge, symbols: Symbols, edit working: List<Text>) -> Bound {

@@ -1,4 +1,5 @@
 import ./checks { bound_of, rate_of }
+import ./formula
 
 // Returns the last line's bound, for a body in which a semicolon starts a new line.
 fn last_line(body: Str) -> Text {
@@ -93,4 +94,25 @@ test "counts, totals and positions can bound later loops" {
 test "a list that doubles has no polynomial length" {
   expect last_line("for i in 0..m:; xs = xs + xs")
     == "unknown at line 2: `xs` doesn't change by a known amount in each pass of this loop"
+}
+
+test "a line that leads out of a loop runs in only one pass" {
+  pairs = "for i in 0..n:; for j in 0..m:;  if xs[i] == j:;   "
+  expect last_line("{pairs}return") == "1"
+  expect last_line("{pairs}break") == "n"
+  expect last_line("{pairs}continue") == "n m"
+  expect bound_of("function f(n: nat):\n for i in 0..n:\n  for j in 0..i:\n   a = 1\n  return")
+    == "3 n + 3"
+}
+
+test "a line isn't the last in its loop if a `continue` can follow it" {
+  function = checks.checked("""
+    function f(xs: list[n]):
+        for x in xs:
+            if x > 0:
+                continue
+            return
+    """)
+  expect function.lines.map(cost => cost.steps == :at_most(formula.variable(0)))
+    == [false, true, true, false]
 }

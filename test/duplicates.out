@@ -1,14 +1,14 @@
 function has_duplicate(xs: list[n]) -> bool
   Bound:     O(n^2)
-  Steps:     at most 3/2 n^2 + 1/2 n + 2
-  Dominant:  n^2, from lines 6, 7 and 8
+  Steps:     at most n^2 + n + 3
+  Dominant:  n^2, from lines 6 and 7
   Target:    O(n log(n)) is NOT met, since it doesn't allow n^2
 
     Line  Steps, at most   Code
        5  n + 1            for i in 0..n:
  *     6  1/2 n^2 + 1/2 n      for j in i + 1..n:
  *     7  1/2 n^2 - 1/2 n          if xs[i] == xs[j]:
- *     8  1/2 n^2 - 1/2 n              return true
+       8  1                            return true
        9  1                return false
 
   Derivation
@@ -26,9 +26,5 @@ function has_duplicate(xs: list[n]) -> bool
       in all: 1/2 n^2 + 1/2 n
     Line 7: if xs[i] == xs[j]:
       the test: 1
-        summed over j in i + 1..n: n - i - 1
-        summed over i in 0..n: 1/2 n^2 - 1/2 n
-    Line 8: return true
-      the statement: 1
         summed over j in i + 1..n: n - i - 1
         summed over i in 0..n: 1/2 n^2 - 1/2 n

@@ -27,9 +27,9 @@ fn Walker.walk_loop(edit self, repetition: Repetition, body: [Statement], edit s
 
   outer_jumps = replace(edit @jumps, [])
   first_assignment = @assignments.size
-  if @walk_block(body, inner) is some(end) { @jumps.push(end) }
+  if @walk_block(body, inner) is some(end) { @jumps.push(Jump { state: end, is_break: false }) }
   effects = Effects {
-    ends: replace(edit @jumps, outer_jumps),
+    ends: replace(edit @jumps, outer_jumps).map(jump => jump.state),
     first_assignment,
     is_reversed: passes.is_reversed,
   }
@@ -41,6 +41,33 @@ fn Walker.walk_loop(edit self, repetition: Repetition, body: [Statement], edit s
   }
 
   _ = @loops.pop()
+}
+
+// How many charges and jumps there were when a statement began.
+data Progress { charges: Size, jumps: Size }
+
+// Takes the statements of a block that never reaches its end. One that can only be followed by a
+// `return` runs in just one pass of every loop, and with a `break`, in one pass of the innermost.
+fn Walker.charge_once(edit self, statements: [Progress]) {
+  innermost = (@loops.last() else return).counter
+  var end = Progress { charges: @charges.size, jumps: @jumps.size }, may_break = false
+  for start in statements.reversed() {
+    jumps = @jumps[start.jumps..end.jumps]
+    if jumps.any(jump => not jump.is_break) { return }
+    may_break = may_break or not jumps.is_empty()
+    for edit charge in @charges[start.charges..end.charges] {
+      before = charge.loops.size
+      charge.loops.retain(each => if may_break {
+        each.counter != innermost
+      } else {
+        each.counter > innermost
+      })
+
+      if charge.loops.size < before { charge.ends_loop = true }
+    }
+
+    end = start
+  }
 }
 
 fn Walker.open_loop(edit self, repetition: Repetition, edit state: State) -> Passes {

@@ -10,8 +10,9 @@ import /src/syntax { Signature, Statement, Type }
 import /src/tally { Loop }
 import /src/term { Symbol }
 
-// One thing that a line pays for, each time that it runs.
-pub data Charge { line: Int, cause: Text, steps: Bound, loops: List<Loop> }
+// One thing that a line pays for, in each pass of `loops`. If it `ends_loop`, they leave out a loop
+// that can't go on after it.
+pub data Charge { line: Int, cause: Text, steps: Bound, loops: List<Loop>, ends_loop: Bool = false }
 
 pub data Findings { symbols: Symbols, charges: List<Charge> }
 
@@ -21,12 +22,14 @@ data Value { kind: Type, size: Formula }
 // What's known at one point in the function. Each fact is a whole number that's at least 0.
 data State { values: Map<Text, Value> = Map(), facts: List<Formula> = [] }
 
+data Jump { state: State, is_break: Bool }
+
 type Walker {
   symbols: Symbols,
   line: Int,
   charges: List<Charge> = [],
   loops: List<Loop> = [],
-  jumps: List<State> = [],  // At each `break` and `continue` so far in the innermost loop.
+  jumps: List<Jump> = [],  // Each `break` and `continue` so far in the innermost loop.
   assignments: List<(Text, Formula)> = [],  // Each size that has been given to a variable.
 }
 
@@ -69,9 +72,14 @@ fn Walker.charge_step(edit self, cause: Str) { @charge(cause, :at_most(formula.n
 
 // Returns the state at the end of the block, or none if it never gets there.
 fn Walker.walk_block(edit self, block: [Statement], take state: State) -> State? {
+  var starts = List<Progress>()
   for statement in block {
     @line = statement.line
-    state = try @walk_action(statement.action, state)
+    starts.push(Progress { charges: @charges.size, jumps: @jumps.size })
+    state = @walk_action(statement.action, state) else {
+      @charge_once(starts)
+      return none
+    }
   }
 
   state
@@ -101,7 +109,7 @@ fn Walker.walk_action(edit self, action: Action, take state: State) -> State? {
       return none
     }
     :exit_loop | :next_pass => {
-      @jumps.push(state)
+      @jumps.push(Jump { state, is_break: action is :exit_loop })
       return none
     }
   }
