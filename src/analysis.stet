@@ -1,4 +1,5 @@
 // Finds a bound for each line of each function, and keeps how it was derived.
+import ./callees { Callee, Cost }
 import ./formula { Formula, TooLarge }
 import ./symbols { Bound, Symbols, Unknown, too_large }
 import ./syntax { Exercise, Function, Signature }
@@ -14,14 +15,33 @@ pub data LineCost { line: Int, steps: Bound, derivations: List<Derivation> = [] 
 // time.
 pub data Derivation { opening: Text, working: List<Text> }
 
-pub fn analyze(exercise: Exercise) -> List<Analysis> { exercise.functions.map(analyze_function) }
+// Returns the functions in the order that they were written.
+pub fn analyze(exercise: Exercise) -> List<Analysis> {
+  var known =
+    Map.of(exercise.libraries, library => (library.signature.name, callees.of_library(library)))
+  var analyses = List<Analysis>()
+  for group in callees.in_order(exercise.functions) {
+    for at in group {
+      signature = exercise.functions[at].signature
+      known[signature.name] = callees.in_progress(signature)
+    }
 
-fn analyze_function(function: Function) -> Analysis {
-  findings = walk.walk(function)
-  var lines = Map<Int, LineCost>()
+    for (analysis, callee) in group.map(at => analyze_function(exercise.functions[at], known)) {
+      analyses.push(analysis)
+      known[callee.signature.name] = callee
+    }
+  }
+
+  analyses.sort_by(analysis => analysis.signature.line)
+  analyses
+}
+
+fn analyze_function(function: Function, known: Map<Text, Callee>) -> (Analysis, Callee) {
+  findings = walk.walk(function, known)
+  var lines = Map<Int, LineCost>(), works = List<(Work, Formula)>()
   for charge in findings.charges {
     var derivation = Derivation { opening: opening(charge, findings.symbols), working: [] }
-    steps = total_charge(charge, findings.symbols, edit derivation.working)
+    steps = total_charge(charge, findings.symbols, edit derivation.working, edit works)
     edit cost = lines.get_or_insert(charge.line, LineCost {
       line: charge.line,
       steps: :at_most(formula.zero()),
@@ -31,7 +51,15 @@ fn analyze_function(function: Function) -> Analysis {
     cost.derivations.push(derivation)
   }
 
-  Analysis { signature: function.signature, target: function.target, lines: lines.values() }
+  signature = function.signature
+  analysis = Analysis { signature, target: function.target, lines: lines.values() }
+  cost: Cost = if analysis.total() is :at_most(_) {
+    :sum_of(callees.condense(works))
+  } else {
+    :unknown
+  }
+
+  (analysis, Callee { signature, cost, result: findings.result })
 }
 
 fn opening(charge: Charge, symbols: Symbols) -> Text {
@@ -39,15 +67,27 @@ fn opening(charge: Charge, symbols: Symbols) -> Text {
   "{charge.cause}{if charge.ends_loop { ", in its loop's last pass" } else { "" }}: {steps}"
 }
 
-fn total_charge(charge: Charge, symbols: Symbols, edit working: List<Text>) -> Bound {
+// Returns the charge's bound, and adds the work behind it to `works`.
+fn total_charge(
+  charge: Charge,
+  symbols: Symbols,
+  edit working: List<Text>,
+  edit works: List<(Work, Formula)>,
+) -> Bound {
   :at_most(each_time) = charge.steps else return charge.steps
   {
-    work = tally.total(Work { steps: each_time }, charge.loops, symbols, edit working)
+    work = tally.total(
+      Work { steps: each_time, given: charge.given },
+      charge.loops,
+      symbols,
+      edit working,
+    )
     bound = work.bound()
     if bound != work.steps {
       working.push("raised, so that it's never negative: {symbols.text(bound)}")
     }
 
+    works.push((work, bound))
     :at_most(bound)
   } catch e {
     :unknown(match e {

@@ -15,6 +15,9 @@ pub data Unknown { line: Int, reason: Text }
 
 pub type Bound = at_most(Formula) | unknown(Unknown)
 
+// The least and the most that a size can be.
+pub data Span { low: Formula?, high: Bound }
+
 // The sizes come first, and have no limit, since bounds are written in terms of them.
 pub type Symbols {
   pub readonly names: List<Text>,

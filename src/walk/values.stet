@@ -1,9 +1,6 @@
 // The sizes of expressions, and what conditions say about them.
 part of walk
 
-// The least and the most that a size can be.
-data Span { low: Formula?, high: Bound }
-
 // The facts that hold if a condition is true, and if it's false.
 data Outcome { if_true: List<Formula> = [], if_false: List<Formula> = [] }
 
@@ -96,11 +93,7 @@ fn Walker.evaluate(edit self, expression: Expression, edit state: State) -> Valu
       if not @symbols.is_bounded(size) { size = @symbols.add("len(slice)", :at_most(length)) }
       @new_list("copying a slice", size)
     }
-    :call(name, _) => {
-      why = @unknown("calls aren't analyzed")
-      @charge("calling `{name}`", why)
-      @unknown_value(:int, name, why)
-    }
+    :call(name, arguments) => @call(name, arguments, edit state)
   }
 }
 

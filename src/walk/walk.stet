@@ -1,20 +1,29 @@
 // Goes through a function once, following the size of each value, and lists what each line is
 // charged for. Both sides of an `if` are charged, as though each were always taken.
-part values, loops, carried
+part values, loops, carried, calls
 
+import /src/callees { Callee }
+import /src/estimate
 import /src/formula { Formula, TooLarge, variable }
 import /src/fraction { Fraction, whole }
-import /src/symbols { Bound, Symbols, Unknown, too_large }
+import /src/symbols { Bound, Span, Symbols, Unknown, too_large }
 import /src/syntax { Action, Arm, Expression, Function, Operator, Range, Repetition }
-import /src/syntax { Signature, Statement, Type }
+import /src/syntax { Parameter, Signature, Statement, Type }
 import /src/tally { Loop }
 import /src/term { Symbol }
 
 // One thing that a line pays for, in each pass of `loops`. If it `ends_loop`, they leave out a loop
-// that can't go on after it.
-pub data Charge { line: Int, cause: Text, steps: Bound, loops: List<Loop>, ends_loop: Bool = false }
+// that can't go on after it. `steps` and `given` only have to hold in a pass where it takes steps.
+pub data Charge {
+  line: Int,
+  cause: Text,
+  steps: Bound,
+  given: List<Formula> = [],
+  loops: List<Loop>,
+  ends_loop: Bool = false,
+}
 
-pub data Findings { symbols: Symbols, charges: List<Charge> }
+pub data Findings { symbols: Symbols, charges: List<Charge>, result: Span }
 
 // `size` equals a number's value or a list's length. A bool's is 0.
 data Value { kind: Type, size: Formula }
@@ -25,20 +34,23 @@ data State { values: Map<Text, Value> = Map(), facts: List<Formula> = [] }
 data Jump { state: State, is_break: Bool }
 
 type Walker {
+  callees: read Map<Text, Callee>,
   symbols: Symbols,
   line: Int,
   charges: List<Charge> = [],
   loops: List<Loop> = [],
   jumps: List<Jump> = [],  // Each `break` and `continue` so far in the innermost loop.
   assignments: List<(Text, Formula)> = [],  // Each size that has been given to a variable.
+  results: List<Value> = [],
 }
 
-pub fn walk(function: Function) -> Findings {
+pub fn walk(function: Function, callees: Map<Text, Callee>) -> Findings {
   signature = function.signature
-  var walker = Walker { symbols: Symbols(signature.size_names()), line: signature.line }
+  var walker = Walker { callees, symbols: Symbols(signature.size_names()), line: signature.line }
   start = walker.enter(signature)
   _ = walker.walk_block(function.body, start)
-  Findings { symbols: walker.symbols, charges: walker.charges }
+  result = walker.span_of(walker.results, walker.symbols.size_count)
+  Findings { symbols: walker.symbols, charges: walker.charges, result }
 }
 
 fn Walker.enter(edit self, signature: Signature) -> State {
@@ -105,7 +117,11 @@ fn Walker.walk_action(edit self, action: Action, take state: State) -> State? {
     :choose(arms, otherwise) => return @walk_choice(arms, otherwise, state)
     :repeat(repetition, body) => @walk_loop(repetition, body, edit state)
     :finish(result) => {
-      if result is some(expression) { _ = @evaluate(expression, edit state) }
+      if result is some(expression) {
+        value = @evaluate(expression, edit state)
+        @results.push(value)
+      }
+
       return none
     }
     :exit_loop | :next_pass => {

@@ -1,0 +1,73 @@
+// Calls of libraries and of other functions.
+part of walk
+
+fn Walker.call(edit self, name: Str, arguments: [Expression], edit state: State) -> Value {
+  callees = @callees
+  callee = callees.get(name) else panic("a callee is analyzed before its callers")
+  var sizes = List<Formula>()
+  for at, parameter in callee.signature.parameters {
+    value = @evaluate(arguments[at], edit state)
+    sizes.push(@size_as(parameter, value.size, state))
+  }
+
+  @charge_call(callee, sizes) catch TooLarge(_) {
+    @charge("calling `{name}`", :unknown(too_large(@line)))
+  }
+
+  kind = callee.signature.returns else return truth()
+  span = @result_span(callee, sizes) catch TooLarge(_) {
+    Span { low: none, high: :unknown(too_large(@line)) }
+  }
+
+  @value_within(span, kind, "{name}()")
+}
+
+// Returns what the parameter's size is, if it's given this argument and the call goes ahead.
+fn Walker.size_as(edit self, parameter: Parameter, argument: Formula, state: State) -> Formula {
+  label = "argument({parameter.name})"
+  if parameter.kind == :int and not @symbols.shows(argument, state.facts) {
+    return @symbols.add(label, :at_most(argument.positive_part()))
+  }
+
+  most = @symbols.without_unknown_losses(argument)
+  if most != argument and @symbols.is_bounded(most) {
+    @symbols.add(label, :at_most(most))
+  } else {
+    argument
+  }
+}
+
+fn Walker.charge_call(edit self, callee: Callee, sizes: [Formula]) {
+  name = callee.signature.name
+  :sum_of(parts) = callee.cost else {
+    why = if callee.cost is :in_progress {
+      "leads back to this function"
+    } else {
+      "has no known bound"
+    }
+
+    return @charge("calling `{name}`", @unknown("`{name}` {why}"))
+  }
+
+  for part in parts {
+    cost = part.steps.text(callee.signature.size_names())
+    steps = estimate.apply(part.steps, sizes)
+    cause = if cost == @symbols.text(steps) {
+      "calling `{name}`"
+    } else {
+      "calling `{name}`, at {cost} in its own sizes"
+    }
+
+    given = part.given.map(fact => estimate.apply(fact, sizes))
+    @charges.push(Charge { line: @line, cause, steps: :at_most(steps), given, loops: @loops })
+  }
+}
+
+fn Walker.result_span(self, callee: Callee, sizes: [Formula]) -> Span {
+  high: Bound = match callee.result.high {
+    :at_most(most) => :at_most(estimate.apply(most, sizes))
+    :unknown(_) => @unknown("nothing limits the size of what `{callee.signature.name}` returns")
+  }
+
+  Span { low: callee.result.low.map(least => estimate.apply(least, sizes)), high }
+}
