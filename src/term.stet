@@ -17,6 +17,9 @@ pub data Factor {
 
 pub type Hundredths = Int where 0 <= it < 100
 
+// The symbol's power, in hundredths.
+pub fn Factor.degree(self) -> Int { 100 * @power + @hundredths }
+
 pub fn Factor.is_exponential(self) -> Bool { @base != whole(1) }
 
 // Whether it's just a whole power of its symbol.
@@ -90,7 +93,7 @@ pub fn Term.mul(self, other: Term) -> Term {
 pub fn Term.sort_key(self) -> (Int, Int, Int, List<(Int, Int)>) {
   (
     -@factors.count(factor => factor.is_exponential()),
-    -@factors.sum(factor => 100 * factor.power + factor.hundredths),
+    -@factors.sum(factor => factor.degree()),
     -@factors.sum(factor => factor.logs),
     @factors.map(factor => (Int(factor.symbol), -factor.power)),
   )
@@ -101,7 +104,7 @@ pub fn Term.text(self, names: [Text]) -> Text {
   var powers = List<Text>(), logs = List<Text>(), exponentials = List<Text>()
   for factor in @factors {
     name = names[factor.symbol]
-    degree = fraction.ratio(100 * factor.power + factor.hundredths, 100)
+    degree = fraction.ratio(factor.degree(), 100)
     if degree.sign() > 0 { powers.push(raised(name, degree)) }
     if factor.logs > 0 { logs.push(raised("log({name})", whole(factor.logs))) }
     if factor.is_exponential() { exponentials.push("{factor.base.decimal_text()}^{name}") }
