@@ -1,12 +1,19 @@
 // Finds a bound for each line of each function, and keeps how it was derived.
 import ./callees { Callee, Cost }
-import ./formula { Formula, TooLarge }
-import ./symbols { Bound, Symbols, Unknown, too_large }
+import ./formula { Formula }
+import ./recursion/recurrence { Recurrence }
+import ./symbols { Bound, Symbols, Unknown, at_line }
 import ./syntax { Exercise, Function, Signature }
 import ./tally { Work }
-import ./walk/walk { Charge }
+import ./walk/walk { Charge, Findings }
 
-pub data Analysis { signature: Signature, target: Formula?, lines: List<LineCost> }
+// `recursion` explains how the function calls itself, if it does and that was solved.
+pub data Analysis {
+  signature: Signature,
+  target: Formula?,
+  lines: List<LineCost>,
+  recursion: List<Text>,
+}
 
 // All the steps that a line takes, in one call of its function.
 pub data LineCost { line: Int, steps: Bound, derivations: List<Derivation> = [] }
@@ -36,12 +43,32 @@ pub fn analyze(exercise: Exercise) -> List<Analysis> {
   analyses
 }
 
+type Recursion = absent | solved(Recurrence) | unsolved(Unknown)
+
+fn solve_recursion(findings: Findings) -> Recursion {
+  if findings.indirect is some(why) { return :unsolved(why) }
+  first = findings.sites.first() else return :absent
+  solved = at_line(first.line, () => recurrence.solve(findings)) catch why { return :unsolved(why) }
+  :solved(solved)
+}
+
 fn analyze_function(function: Function, known: Map<Text, Callee>) -> (Analysis, Callee) {
   findings = walk.walk(function, known)
+  recursion = solve_recursion(findings)
   var lines = Map<Int, LineCost>(), works = List<(Work, Formula)>()
   for charge in findings.charges {
     var derivation = Derivation { opening: opening(charge, findings.symbols), working: [] }
-    steps = total_charge(charge, findings.symbols, edit derivation.working, edit works)
+    var steps = Bound.at_most(formula.zero())
+    parts = at_line(
+      charge.line,
+      () => total_charge(charge, findings.symbols, recursion, edit derivation.working),
+    ) catch why {
+      steps = :unknown(why)
+      []
+    }
+
+    for (_, bound) in parts { steps = add(steps, :at_most(bound)) }
+    works.append(parts)
     edit cost = lines.get_or_insert(charge.line, LineCost {
       line: charge.line,
       steps: :at_most(formula.zero()),
@@ -52,7 +79,13 @@ fn analyze_function(function: Function, known: Map<Text, Callee>) -> (Analysis, 
   }
 
   signature = function.signature
-  analysis = Analysis { signature, target: function.target, lines: lines.values() }
+  analysis = Analysis {
+    signature,
+    target: function.target,
+    lines: lines.values(),
+    recursion: if recursion is :solved(solved) { solved.explanation() } else { [] },
+  }
+
   cost: Cost = if analysis.total() is :at_most(_) {
     :sum_of(callees.condense(works))
   } else {
@@ -67,33 +100,37 @@ fn opening(charge: Charge, symbols: Symbols) -> Text {
   "{charge.cause}{if charge.ends_loop { ", in its loop's last pass" } else { "" }}: {steps}"
 }
 
-// Returns the charge's bound, and adds the work behind it to `works`.
+// Returns the parts of the charge's total, each with its bound.
 fn total_charge(
   charge: Charge,
   symbols: Symbols,
+  recursion: Recursion,
   edit working: List<Text>,
-  edit works: List<(Work, Formula)>,
-) -> Bound {
-  :at_most(each_time) = charge.steps else return charge.steps
-  {
-    work = tally.total(
-      Work { steps: each_time, given: charge.given },
-      charge.loops,
-      symbols,
-      edit working,
-    )
-    bound = work.bound()
-    if bound != work.steps {
-      working.push("raised, so that it's never negative: {symbols.text(bound)}")
-    }
+) -> List<(Work, Formula)> {
+  each_time = match charge.steps {
+    :at_most(steps) => Work { steps, given: charge.given }
+    :unknown(why) => fail why
+  }
 
-    works.push((work, bound))
-    :at_most(bound)
-  } catch e {
-    :unknown(match e {
-      Unknown(why) => why
-      TooLarge(_) => too_large(charge.line)
-    })
+  work = tally.total(each_time, charge.loops, symbols, edit working)
+  match recursion {
+    :absent => {
+      bound = work.bound()
+      if bound != work.steps {
+        working.push("raised, so that it's never negative: {symbols.text(bound)}")
+      }
+
+      [(work, bound)]
+    }
+    :solved(solved) => {
+      spread = solved.spread(work, charge.facts, charge.line)
+      parts = spread.parts.map(part => (part, part.bound()))
+      var total = formula.zero()
+      for (_, bound) in parts { total.increase(bound) }
+      working.push("summed over {spread.method}: {symbols.text(total)}")
+      parts
+    }
+    :unsolved(why) => fail why
   }
 }
 

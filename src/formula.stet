@@ -26,7 +26,7 @@ pub fn number(value: Int) -> Formula { constant(whole(value)) }
 
 pub fn of_factor(factor: Factor) -> Formula { of_term(term.of(factor)) }
 
-pub fn variable(symbol: Symbol) -> Formula { of_factor(Factor { symbol, power: 1 }) }
+pub fn variable(symbol: Symbol) -> Formula { of_term(term.of_symbol(symbol)) }
 
 pub fn Formula.add_term(edit self, product: Term, coefficient: Fraction) {
   sum = if @terms.get(product) is some(earlier) { earlier.add(coefficient) } else { coefficient }
@@ -43,7 +43,7 @@ pub fn Formula.add(take self, other: Formula) -> Formula {
   sum
 }
 
-pub fn Formula.sub(take self, other: Formula) -> Formula { @add(other.neg()) }
+pub fn Formula.sub(self, other: Formula) -> Formula { other.neg().add(self) }
 
 pub fn Formula.plus(take self, amount: Int) -> Formula { @add(number(amount)) }
 

@@ -107,8 +107,13 @@ pub fn larger(a: Fraction, b: Fraction) -> Fraction {
   if a.is_below(b) { b } else { a }
 }
 
-pub fn smaller(a: Fraction, b: Fraction) -> Fraction {
-  if b.is_below(a) { b } else { a }
+pub fn smallest(fractions: [Fraction]) -> Fraction {
+  var least = fractions[0]
+  for each in fractions {
+    if each.is_below(least) { least = each }
+  }
+
+  least
 }
 
 pub fn Fraction.floor(self) -> Fraction {

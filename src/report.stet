@@ -101,7 +101,7 @@ fn listing(function: Analysis, dominant: [Term], source: [Str]) -> Text {
 
 // Leaves out the lines that have one charge and nothing to add up.
 fn derivations(function: Analysis, source: [Str]) -> Text {
-  var text = ""
+  var text = function.recursion.map(sentence => "    {sentence}\n").join("")
   for cost in function.lines {
     if cost.derivations is [only] and only.working.is_empty() { continue }
     text.add("    Line {cost.line}: {code_at(source, cost.line).trim_start()}\n")

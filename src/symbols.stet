@@ -38,6 +38,11 @@ pub fn too_large(line: Int) -> Unknown {
   Unknown { line, reason: "the formula for this line is too large to work with" }
 }
 
+// Runs `work`, and turns a formula that's too large into an Unknown at this line.
+pub fn at_line<T>(line: Int, work: fn() -> T fails Unknown | TooLarge) -> T {
+  work() catch TooLarge(_) { fail too_large(line) }
+}
+
 // The symbol that will be added next.
 pub fn Symbols.next(self) -> Symbol { @names.size }
 
@@ -79,12 +84,7 @@ pub fn Symbols.remove(self, subject: Formula, symbol: Symbol) -> Formula {
 pub fn Symbols.highest(self, subject: Formula, first_removed: Symbol, line: Int) -> Bound {
   var bound = subject
   while bound.symbols().last() is some(last) and last >= first_removed {
-    bound = @remove(bound, last) catch e {
-      return :unknown(match e {
-        Unknown(why) => why
-        TooLarge(_) => too_large(line)
-      })
-    }
+    bound = at_line(line, () => @remove(bound, last)) catch why { return :unknown(why) }
   }
 
   :at_most(bound)

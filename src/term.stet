@@ -49,6 +49,8 @@ pub fn of(factor: Factor) -> Term {
   if factor.is_one() { one() } else { Term { factors: [factor] } }
 }
 
+pub fn of_symbol(symbol: Symbol) -> Term { of(Factor { symbol, power: 1 }) }
+
 pub fn Term.is_one(self) -> Bool { @factors.is_empty() }
 
 pub fn Term.is_polynomial(self) -> Bool { @factors.all(factor => factor.is_polynomial()) }

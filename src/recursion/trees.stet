@@ -31,16 +31,12 @@ const longest_step = 100
 
 // Each call is smaller than its caller by at least its step, which is 1 or more.
 pub fn subtracting(calls: Calls, steps: [Fraction]) -> Tree {
-  if not whole(1).is_below(calls.most()) {
-    var shortest = steps[0]
-    for step in steps { shortest = fraction.smaller(shortest, step) }
-    return :chain(shortest)
-  }
+  if not whole(1).is_below(calls.most()) { return :chain(fraction.smallest(steps)) }
 
   // Find a base such that base^size, summed over a call's callees, is at most its own. Then the
   // same goes for any calls that aren't ancestors of each other, such as all those of one size.
   powers = steps.map(
-    step => fraction.smaller(step, whole(longest_step)).to_int() else panic("steps are whole")
+    step => fraction.smallest([step, whole(longest_step)]).to_int() else panic("steps are whole")
   )
   highest = calls.most().mul(whole(100)).to_int() else fail TooLarge {}
   hundredths = least_where(100, highest, base => {

@@ -4,14 +4,19 @@ part of walk
 fn Walker.call(edit self, name: Str, arguments: [Expression], edit state: State) -> Value {
   callees = @callees
   callee = callees.get(name) else panic("a callee is analyzed before its callers")
+  values = arguments.map(argument => @evaluate(argument, edit state).size)
   var sizes = List<Formula>()
   for at, parameter in callee.signature.parameters {
-    value = @evaluate(arguments[at], edit state)
-    sizes.push(@size_as(parameter, value.size, state))
+    sizes.push(@size_as(parameter, values[at], state))
   }
 
-  @charge_call(callee, sizes) catch TooLarge(_) {
-    @charge("calling `{name}`", :unknown(too_large(@line)))
+  if name == @name {
+    state.point = @paths.add_call(state.point, @sites.size)
+    @sites.push(Site { line: @line, arguments: values, facts: state.facts, loops: @loops })
+  } else {
+    @charge_call(callee, sizes) catch TooLarge(_) {
+      @charge("calling `{name}`", :unknown(too_large(@line)))
+    }
   }
 
   kind = callee.signature.returns else return truth()
@@ -39,16 +44,13 @@ fn Walker.size_as(edit self, parameter: Parameter, argument: Formula, state: Sta
 
 fn Walker.charge_call(edit self, callee: Callee, sizes: [Formula]) {
   name = callee.signature.name
-  :sum_of(parts) = callee.cost else {
-    why = if callee.cost is :in_progress {
-      "leads back to this function"
-    } else {
-      "has no known bound"
-    }
-
-    return @charge("calling `{name}`", @unknown("`{name}` {why}"))
+  if callee.cost is :in_progress {
+    @indirect = Unknown { line: @line, reason: "`{name}` leads back to this function" }
+    return
   }
 
+  :sum_of(parts) =
+    callee.cost else return @charge("calling `{name}`", @unknown("`{name}` has no known bound"))
   for part in parts {
     cost = part.steps.text(callee.signature.size_names())
     steps = estimate.apply(part.steps, sizes)
@@ -58,8 +60,7 @@ fn Walker.charge_call(edit self, callee: Callee, sizes: [Formula]) {
       "calling `{name}`, at {cost} in its own sizes"
     }
 
-    given = part.given.map(fact => estimate.apply(fact, sizes))
-    @charges.push(Charge { line: @line, cause, steps: :at_most(steps), given, loops: @loops })
+    @charge(cause, :at_most(steps), part.given.map(fact => estimate.apply(fact, sizes)))
   }
 }
 

@@ -35,6 +35,7 @@ fn Walker.walk_loop(edit self, repetition: Repetition, body: [Statement], edit s
   }
 
   @line = header
+  state.point = @paths.join(effects.ends.map(end => end.point) + [state.point])
   for changing in carried {
     value = @settle(changing, effects)
     state.values[changing.name] = value

@@ -6,6 +6,7 @@ import /src/callees { Callee }
 import /src/estimate
 import /src/formula { Formula, TooLarge, variable }
 import /src/fraction { Fraction, whole }
+import /src/recursion/paths { Paths, Point }
 import /src/symbols { Bound, Span, Symbols, Unknown, too_large }
 import /src/syntax { Action, Arm, Expression, Function, Operator, Range, Repetition }
 import /src/syntax { Parameter, Signature, Statement, Type }
@@ -21,36 +22,67 @@ pub data Charge {
   given: List<Formula> = [],
   loops: List<Loop>,
   ends_loop: Bool = false,
+  facts: List<Formula>,
 }
 
-pub data Findings { symbols: Symbols, charges: List<Charge>, result: Span }
+// A place where the function calls itself, with the size of each argument.
+pub data Site { line: Int, arguments: List<Formula>, facts: List<Formula>, loops: List<Loop> }
+
+pub data Findings {
+  symbols: Symbols,
+  parameters: List<Formula>,  // What each one equals. For an int, that isn't just its size.
+  first_local: Symbol,        // The parameters' values mention only the symbols before this one.
+  charges: List<Charge>,
+  result: Span,
+  sites: List<Site>,
+  paths: Paths,
+  indirect: Unknown?,  // A call that leads back to this function through another.
+}
 
 // `size` equals a number's value or a list's length. A bool's is 0.
 data Value { kind: Type, size: Formula }
 
 // What's known at one point in the function. Each fact is a whole number that's at least 0.
-data State { values: Map<Text, Value> = Map(), facts: List<Formula> = [] }
+data State {
+  values: Map<Text, Value> = Map(),
+  facts: List<Formula> = [],
+  point: Point = paths.start,
+}
 
 data Jump { state: State, is_break: Bool }
 
 type Walker {
   callees: read Map<Text, Callee>,
+  name: Text,
   symbols: Symbols,
   line: Int,
+  facts: List<Formula> = [],  // What's known at the start of that line.
   charges: List<Charge> = [],
   loops: List<Loop> = [],
   jumps: List<Jump> = [],  // Each `break` and `continue` so far in the innermost loop.
   assignments: List<(Text, Formula)> = [],  // Each size that has been given to a variable.
   results: List<Value> = [],
+  sites: List<Site> = [],
+  paths: Paths = Paths(),
+  indirect: Unknown? = none,
 }
 
 pub fn walk(function: Function, callees: Map<Text, Callee>) -> Findings {
   signature = function.signature
-  var walker = Walker { callees, symbols: Symbols(signature.size_names()), line: signature.line }
+  var walker = Walker {
+    callees,
+    name: signature.name,
+    symbols: Symbols(signature.size_names()),
+    line: signature.line,
+  }
+
   start = walker.enter(signature)
+  parameters = signature.parameters.map(parameter => start.value(parameter.name).size)
+  first_local = walker.symbols.next()
   _ = walker.walk_block(function.body, start)
   result = walker.span_of(walker.results, walker.symbols.size_count)
-  Findings { symbols: walker.symbols, charges: walker.charges, result }
+  Walker { symbols, charges, sites, paths, indirect, .. } = take walker
+  Findings { symbols, parameters, first_local, charges, result, sites, paths, indirect }
 }
 
 fn Walker.enter(edit self, signature: Signature) -> State {
@@ -76,8 +108,13 @@ fn Walker.enter(edit self, signature: Signature) -> State {
 
 fn Walker.unknown(self, reason: Str) -> Bound { :unknown(Unknown { line: @line, reason }) }
 
-fn Walker.charge(edit self, cause: Str, take steps: Bound) {
-  @charges.push(Charge { line: @line, cause, steps, loops: @loops })
+fn Walker.move_to(edit self, line: Int, state: State) {
+  @line = line
+  @facts = state.facts
+}
+
+fn Walker.charge(edit self, cause: Str, take steps: Bound, take given: List<Formula> = []) {
+  @charges.push(Charge { line: @line, cause, steps, given, loops: @loops, facts: @facts })
 }
 
 fn Walker.charge_step(edit self, cause: Str) { @charge(cause, :at_most(formula.number(1))) }
@@ -86,7 +123,7 @@ fn Walker.charge_step(edit self, cause: Str) { @charge(cause, :at_most(formula.n
 fn Walker.walk_block(edit self, block: [Statement], take state: State) -> State? {
   var starts = List<Progress>()
   for statement in block {
-    @line = statement.line
+    @move_to(statement.line, state)
     starts.push(Progress { charges: @charges.size, jumps: @jumps.size })
     state = @walk_action(statement.action, state) else {
       @charge_once(starts)
@@ -148,7 +185,7 @@ fn Walker.walk_choice(edit self, arms: [Arm], otherwise: [Statement], take state
   shared_facts = state.facts.size
   var ends = List<State>()
   for arm in arms {
-    @line = arm.line
+    @move_to(arm.line, state)
     @charge_step("the test")
     outcome = @test(arm.condition, edit state)
     taken = State { ..state, facts: state.facts + outcome.if_true }
@@ -160,7 +197,11 @@ fn Walker.walk_choice(edit self, arms: [Arm], otherwise: [Statement], take state
   if ends.size <= 1 { return ends.pop() }
 
   @line = first_line
-  var merged = State { facts: ends[0].facts[..shared_facts] }
+  var merged = State {
+    facts: ends[0].facts[..shared_facts],
+    point: @paths.join(ends.map(end => end.point)),
+  }
+
   for name, value in ends[0].values {
     values = ends.filter_map(end => end.values.get(name))
     if values.size < ends.size { continue }

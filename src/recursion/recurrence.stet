@@ -1,0 +1,157 @@
+// Turns the work that a line does in one call into its work in the whole recursion.
+import /src/estimate
+import /src/formula { Formula, constant, variable }
+import /src/fraction { Fraction, whole }
+import /src/symbols { Unknown }
+import /src/tally { Work }
+import /src/term { Symbol }
+import /src/walk/walk { Findings, Site }
+import ./measure { Measure }
+import ./trees { Calls, Tree }
+
+// A call's size in the tree is its measure less the floor.
+pub type Recurrence { findings: read Findings, measure: Measure, most_calls: Fraction, tree: Tree }
+
+// Fails with why, if the recursion isn't of a form that can be solved.
+pub fn solve(findings: Findings) -> Recurrence {
+  require not findings.sites.is_empty()
+
+  calls = Calls {
+    paths: findings.paths,
+    repeats: findings.sites.map(site => repeats(site, findings)),
+  }
+
+  found = measure.find(findings)
+  tree = match found.shrinking {
+    :by_steps(steps) => trees.subtracting(calls, steps)
+    :by_ratios(ratios) => trees.dividing(calls, ratios)
+  }
+
+  Recurrence { findings, measure: found, most_calls: calls.most(), tree }
+}
+
+// The most times that one run of the body makes this call.
+fn repeats(site: Site, findings: Findings) -> Fraction {
+  symbols = findings.symbols
+  var product = whole(1)
+  for each in site.loops {
+    passes = symbols.highest(each.to.sub(each.from), symbols.size_count, site.line)
+    count = (if passes is :at_most(most) { most.as_constant() } else { none }) else fail Unknown {
+      line: site.line,
+      reason: "a recursive call is in a loop whose count isn't a constant",
+    }
+
+    product = product.mul(fraction.larger(count.floor(), whole(0)))
+  }
+
+  product
+}
+
+// Work mentions only sizes, so the next two symbols are free for a call's size and the first
+// call's.
+fn Recurrence.size(self) -> Symbol { @findings.symbols.size_count }
+
+fn Recurrence.first(self) -> Symbol { @size() + 1 }
+
+// Work in all the calls, and how it was summed.
+pub data Spread { parts: List<Work>, method: Text }
+
+// `work` is what a line does in one call. The facts hold whenever that line is reached.
+pub fn Recurrence.spread(self, work: Work, facts: [Formula], line: Int) -> Spread {
+  symbols = @findings.symbols
+  known = facts + work.given
+  excess = @measure.value.sub(constant(@measure.floor))
+  each_call = @in_terms_of_size(work.steps, excess, known).positive_part()
+
+  var counted = formula.zero(), total = formula.zero()
+  if not symbols.shows(excess.neg(), known) { counted.increase(each_call) }
+  if not symbols.shows(excess.plus(-1), known) {
+    // The tree leaves out the calls at or below the floor. There's one of those, and each call that
+    // branches adds more.
+    total = estimate.replace_with_limit(each_call, @size(), formula.zero())
+    counted.increase(total.scale(fraction.larger(@most_calls.sub(whole(1)), whole(0))))
+  }
+
+  total.increase(@tree.sum(counted, @size(), @first()))
+  always = total.filter((product, _) => not product.mentions(@first()))
+  for symbol in total.symbols().filter(symbol => symbol < @size()) {
+    growth = @growth(symbol, line)
+    if growth.sign() > 0 {
+      total = estimate.replace_with_limit(
+        total,
+        symbol,
+        variable(@first()).scale(growth).add(variable(symbol)),
+      )
+    }
+  }
+
+  parts: List<Work> = [Work { steps: always }, @if_recursing(total.sub(always))]
+  Spread { parts, method: @tree.describe(counted, @size()) }
+}
+
+// Rewrites one call's steps with its size in the tree, or 0 if that's negative, where it can.
+fn Recurrence.in_terms_of_size(self, steps: Formula, excess: Formula, known: [Formula]) -> Formula {
+  sizes = @measure.formula
+  if sizes.symbols() is [only] and sizes == variable(only) {
+    limit = variable(@size()).add(constant(fraction.larger(@measure.floor, whole(0))))
+    return estimate.replace_with_limit(steps, only, limit)
+  }
+
+  // For high - low, put high - size in place of low. That's exact if none of them is negative.
+  symbols = @findings.symbols
+  subtracted =
+    sizes.symbols().first_where(symbol => sizes.coefficient(term.of_symbol(symbol)) == whole(-1))
+  low = subtracted else return steps
+  is_exact = symbols.shows(excess, known)
+    and sizes.symbols().all(symbol => symbols.shows(@findings.parameters[symbol], known))
+  if not is_exact { return steps }
+  steps.substitute(
+    low,
+    sizes.add(variable(low)).sub(constant(@measure.floor)).sub(variable(@size())),
+  )
+}
+
+// The most that a size rises from one call to the next. A chain of calls is no longer than the
+// first call's size, but that would be far too much for one that divides.
+fn Recurrence.growth(self, symbol: Symbol, line: Int) -> Fraction {
+  name = @findings.symbols.names[symbol]
+  why = Unknown { line, reason: "the steps depend on {name}, which may grow from call to call" }
+  var most = whole(0)
+  for site in @findings.sites {
+    fall = @findings.symbols.lowest(variable(symbol).sub(site.arguments[symbol]), site.facts)
+      else fail why
+    most = fraction.larger(most, fall.neg().floor())
+  }
+
+  if most.sign() > 0 and @measure.shrinking is :by_ratios(_) { fail why }
+  most
+}
+
+// Writes in the function's own sizes the steps that are only taken if the first call recurses.
+fn Recurrence.if_recursing(self, steps: Formula) -> Work {
+  first_size = @measure.formula.sub(constant(@measure.floor))
+  values = List.filled_by(@first(), symbol => variable(symbol)) + [first_size]
+  Work { steps: estimate.apply(steps, values), given: [first_size.plus(-1)] }
+}
+
+// Explains the recursion, a sentence at a time.
+pub fn Recurrence.explanation(self) -> List<Text> {
+  name = @findings.symbols.text(@measure.formula)
+  var sentences: List<Text> = [
+    "Only a call with {name} above {@measure.floor} recurses, and it makes at most {@most_calls} more.",
+  ]
+  for at, site in @findings.sites {
+    next = match @measure.shrinking {
+      :by_steps(steps) => @measure.formula.sub(constant(steps[at]))
+      :by_ratios(ratios) => @measure.formula.scale(ratios[at])
+        .add(constant(@measure.floor.mul(whole(1).sub(ratios[at]))))
+    }
+
+    sentences.push(
+      "A call on line {site.line} shrinks {name} to at most {@findings.symbols.text(next)}."
+    )
+  }
+
+  sentences.dedup()
+  sentences
+}

@@ -1,0 +1,98 @@
+import /src/checks { bound_of, rate_of }
+
+// A semicolon in `body` starts a new line.
+fn function(parameters: Str, body: Str) -> Text {
+  "function f({parameters}) -> int:\n {body.replace(";", "\n ")}"
+}
+
+fn rate(parameters: Str, body: Str) -> Text { rate_of(function(parameters, body)) }
+
+test "one call that subtracts a constant" {
+  expect bound_of(function("n: nat", "if n == 0:; return 1;return n * f(n - 1)")) == "2 n + 2"
+  expect rate("n: int", "if n < -5:; return 1;return f(n - 3)") == "O(n)"
+  expect rate("xs: list[n]", "if n == 0:; return 0;return xs[0] + f(xs[1..])") == "O(n^2)"
+  expect rate("xs: list[n], i: nat", "if i >= n:; return 0;return xs[i] + f(xs, i + 1)") == "O(n)"
+  expect rate("i: nat, j: nat", "if i >= j:; return 1;return f(i + 1, j - 1)") == "O(j)"
+  expect rate("i: nat", "if i < 100:; return f(i + 1);return 0") == "O(1)"
+}
+
+test "several calls that subtract a constant" {
+  expect rate("n: nat", "if n == 0 or n == 1:; return n;return f(n - 1) + f(n - 2)") == "O(1.62^n)"
+  expect rate("n: nat", "if n > 0:; return f(n - 1) + f(n - 1);return 1") == "O(2^n)"
+  expect rate("n: nat", "if n < 3:; return 1;for k in 1..4:; a = f(n - k);return 0") == "O(3^n)"
+  expect rate("n: nat, m: nat", "if n == 0 or m == 0:; return 1;return f(n - 1, m) + f(n, m - 1)")
+    == "O(2^n 2^m)"
+}
+
+test "calls in different branches aren't both made" {
+  expect rate(
+    "n: nat",
+    "if n < 2:; return 1;if n % 2 == 0:; a = f(n - 1);else:; a = f(n - 2);return a",
+  ) == "O(n)"
+  expect rate("n: nat", "if n < 2:; return 1;if n % 2 == 0:; a = f(n - 1);return f(n - 1)")
+    == "O(2^n)"
+}
+
+test "calls that divide" {
+  expect rate("x: int, n: nat", "if n == 0:; return 1;half = f(x, n / 2);return half * half")
+    == "O(log(n))"
+  expect rate("x: int, n: nat", "if n == 0:; return 1;return f(x, n / 2) * f(x, n / 2)") == "O(n)"
+  expect rate("xs: list[n]", "if n <= 1:; return 0;return f(xs[..n / 2]) + f(xs[n / 2..])")
+    == "O(n log(n))"
+  expect rate("n: nat", "if n < 2:; return 0;for i in 0..3:; a = f((n + 1) / 2);return 0")
+    == "O(n^1.59)"
+}
+
+test "binary search, with or without its upper end" {
+  search = "middle = (low + high) / 2;if xs[middle] < 5:; return f(xs, middle + 1, high);return f(xs, low, "
+  expect rate("xs: list, low: nat, high: nat", "if low >= high:; return low;{search}middle)")
+    == "O(log(high))"
+  expect rate("xs: list, low: nat, high: int", "if low > high:; return low;{search}middle - 1)")
+    == "O(log(high))"
+}
+
+test "work between two ends shrinks with them" {
+  body = "if high - low < 2:; return 0;for i in low..high:; a = i;middle = (low + high) / 2"
+  expect rate("low: nat, high: nat", "{body};return f(low, middle) + f(middle, high)")
+    == "O(high log(high))"
+}
+
+test "other sizes may stay the same, or rise by a constant" {
+  expect rate("n: nat, ys: list[m]", "if n == 0 or 1 in ys:; return 0;return f(n - 1, ys)")
+    == "O(n m)"
+  expect rate("n: nat, ys: list[m]", "if n == 0:; return 0;return f(n - 1, ys + [n])")
+    == "O(n^2 + n m)"
+  expect rate("n: nat, ys: list[m]", "if n == 0:; return 0;return f(n - 1, ys + ys)")
+    == "unknown at line 4: the steps depend on m, which may grow from call to call"
+}
+
+test "a recursion that may never reach its base case is unknown" {
+  below_zero = "this call may take n below 0, so a base case is missing"
+  expect rate("n: nat", "return f(n - 1)") == "unknown at line 2: {below_zero}"
+  expect rate("n: nat", "if n == 0:; return 0;return f(n - 2)") == "unknown at line 4: {below_zero}"
+  expect rate("n: int", "if n == 0:; return 0;return f(n - 1)")
+    == "unknown at line 4: no base case, such as one with `<=`, stops n from falling"
+
+  stuck = "unknown at line 4: this call may not shrink n when it's small, so a base case is missing"
+  expect rate("n: nat", "if n > 99:; return 0;return f(n / 2)") == stuck
+  expect rate("n: nat", "if n <= 1:; return 0;return f(n / 2 + 1)") == stuck
+}
+
+test "other forms of recursion are unknown" {
+  no_size =
+    "unknown at line 4: no size shrinks by a constant or a fixed fraction in every recursive call"
+  expect rate("n: nat", "if n == 0:; return 0;return f(n)") == no_size
+  expect rate("a: nat, b: nat", "if b == 0:; return a;return f(b, a % b)") == no_size
+  expect rate("n: nat", "if n == 0:; return 0;return f(f(n - 1))") == no_size
+  expect rate("n: nat", "if n == 0:; return 0;return f(n - 1) + f(n / 2)")
+    == "unknown at line 4: some calls subtract from n and others divide it"
+  expect rate("n: nat", "for i in 0..n:; a = f(n - 1);return 0")
+    == "unknown at line 3: a recursive call is in a loop whose count isn't a constant"
+}
+
+test "a first call that doesn't recurse is charged in full, though a size would have grown" {
+  doubling = "function g(k: nat):\n if k > 0:\n  g(k - 1)\n  g(k - 1)\n"
+  expect rate_of(
+    doubling + function("n: nat, m: nat", "g(m);if n < 9:; return 0;return f(n - 1, m + 1)")
+  ) == "O(n 2^n 2^m)"
+}
