@@ -2,6 +2,7 @@
 import ./callees { Callee, Cost }
 import ./formula { Formula }
 import ./recursion/recurrence { Recurrence }
+import ./recursion/results
 import ./symbols { Bound, Symbols, Unknown, at_line }
 import ./syntax { Exercise, Function, Signature }
 import ./tally { Work }
@@ -53,7 +54,7 @@ fn solve_recursion(findings: Findings) -> Recursion {
 }
 
 fn analyze_function(function: Function, known: Map<Text, Callee>) -> (Analysis, Callee) {
-  findings = walk.walk(function, known)
+  findings = results.walk_with_limit(function, known)
   recursion = solve_recursion(findings)
   var lines = Map<Int, LineCost>(), works = List<(Work, Formula)>()
   for charge in findings.charges {

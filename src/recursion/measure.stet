@@ -37,7 +37,7 @@ pub fn find(findings: Findings) -> Measure {
 }
 
 // Tries each size, then what the base cases compare, such as high - low, and then sums of those.
-fn candidates(findings: Findings) -> List<Formula> {
+pub fn candidates(findings: Findings) -> List<Formula> {
   size_count = findings.symbols.size_count
   var guarded = List<Formula>()
   for fact in findings.sites[0].facts {

@@ -20,7 +20,7 @@ fn Walker.call(edit self, name: Str, arguments: [Expression], edit state: State)
   }
 
   kind = callee.signature.returns else return truth()
-  span = @result_span(callee, sizes) catch TooLarge(_) {
+  span = @result_span(callee, sizes, state) catch TooLarge(_) {
     Span { low: none, high: :unknown(too_large(@line)) }
   }
 
@@ -64,7 +64,15 @@ fn Walker.charge_call(edit self, callee: Callee, sizes: [Formula]) {
   }
 }
 
-fn Walker.result_span(self, callee: Callee, sizes: [Formula]) -> Span {
+fn Walker.result_span(self, callee: Callee, sizes: [Formula], state: State) -> Span {
+  if callee.signature.name == @name and @promise is some(limit) {
+    most = estimate.apply(limit, sizes)
+    return Span {
+      low: none,
+      high: :at_most(if @symbols.shows(most, state.facts) { most } else { most.positive_part() }),
+    }
+  }
+
   high: Bound = match callee.result.high {
     :at_most(most) => :at_most(estimate.apply(most, sizes))
     :unknown(_) => @unknown("nothing limits the size of what `{callee.signature.name}` returns")

@@ -8,15 +8,15 @@ fn number(take size: Formula) -> Value { Value { kind: :int, size } }
 
 fn truth() -> Value { Value { kind: :bool, size: formula.zero() } }
 
-// Returns a span that holds each of the values, and has no symbol from `first_removed` on.
-fn Walker.span_of(self, values: [Value], first_removed: Symbol) -> Span {
-  opposites = values.map(value => value.size.neg())
+// Returns a span that holds each of the sizes, and has no symbol from `first_removed` on.
+fn Walker.span_of(self, sizes: [Formula], first_removed: Symbol) -> Span {
+  opposites = sizes.map(size => size.neg())
   low: Formula? = match @highest_of(opposites, first_removed) {
     :at_most(most) => most.neg()
     :unknown(_) => none
   }
 
-  Span { low, high: @highest_of(values.map(value => value.size), first_removed) }
+  Span { low, high: @highest_of(sizes, first_removed) }
 }
 
 fn Walker.highest_of(self, sizes: [Formula], first_removed: Symbol) -> Bound {

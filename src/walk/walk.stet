@@ -28,11 +28,15 @@ pub data Charge {
 // A place where the function calls itself, with the size of each argument.
 pub data Site { line: Int, arguments: List<Formula>, facts: List<Formula>, loops: List<Loop> }
 
+// The size of a returned value, and what's known there.
+pub data Returned { size: Formula, facts: List<Formula> }
+
 pub data Findings {
   symbols: Symbols,
   parameters: List<Formula>,  // What each one equals. For an int, that isn't just its size.
   first_local: Symbol,        // The parameters' values mention only the symbols before this one.
   charges: List<Charge>,
+  returns: List<Returned>,
   result: Span,
   sites: List<Site>,
   paths: Paths,
@@ -54,6 +58,7 @@ data Jump { state: State, is_break: Bool }
 type Walker {
   callees: read Map<Text, Callee>,
   name: Text,
+  promise: Formula?,
   symbols: Symbols,
   line: Int,
   facts: List<Formula> = [],  // What's known at the start of that line.
@@ -61,17 +66,19 @@ type Walker {
   loops: List<Loop> = [],
   jumps: List<Jump> = [],  // Each `break` and `continue` so far in the innermost loop.
   assignments: List<(Text, Formula)> = [],  // Each size that has been given to a variable.
-  results: List<Value> = [],
+  returns: List<Returned> = [],
   sites: List<Site> = [],
   paths: Paths = Paths(),
   indirect: Unknown? = none,
 }
 
-pub fn walk(function: Function, callees: Map<Text, Callee>) -> Findings {
+// If there's a `promise`, a recursive call is supposed to return a size that's at most that, or 0.
+pub fn walk(function: Function, callees: Map<Text, Callee>, promise: Formula? = none) -> Findings {
   signature = function.signature
   var walker = Walker {
     callees,
     name: signature.name,
+    promise,
     symbols: Symbols(signature.size_names()),
     line: signature.line,
   }
@@ -80,9 +87,9 @@ pub fn walk(function: Function, callees: Map<Text, Callee>) -> Findings {
   parameters = signature.parameters.map(parameter => start.value(parameter.name).size)
   first_local = walker.symbols.next()
   _ = walker.walk_block(function.body, start)
-  result = walker.span_of(walker.results, walker.symbols.size_count)
-  Walker { symbols, charges, sites, paths, indirect, .. } = take walker
-  Findings { symbols, parameters, first_local, charges, result, sites, paths, indirect }
+  result = walker.span_of(walker.returns.map(returned => returned.size), walker.symbols.size_count)
+  Walker { symbols, charges, returns, sites, paths, indirect, .. } = take walker
+  Findings { symbols, parameters, first_local, charges, returns, result, sites, paths, indirect }
 }
 
 fn Walker.enter(edit self, signature: Signature) -> State {
@@ -156,7 +163,7 @@ fn Walker.walk_action(edit self, action: Action, take state: State) -> State? {
     :finish(result) => {
       if result is some(expression) {
         value = @evaluate(expression, edit state)
-        @results.push(value)
+        @returns.push(Returned { size: value.size, facts: state.facts })
       }
 
       return none
@@ -208,7 +215,7 @@ fn Walker.walk_choice(edit self, arms: [Arm], otherwise: [Statement], take state
     if values.all(other => other == value) {
       merged.values[name] = value
     } else {
-      span = @span_of(values, first_local)
+      span = @span_of(values.map(other => other.size), first_local)
       merged.values[name] = @value_within(span, value.kind, name)
     }
   }
