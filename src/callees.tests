@@ -14,7 +14,7 @@ test "a library call is charged what it declares" {
             print(i)
     """)
   expect analysis.analyze(exercise)[0].total() is :at_most(steps)
-    and steps.text(["n", "k"]) == "5 2^k + 4/3 n^2 + 8 n + 1"
+    and steps.text(["n", "k"]) == "5 * 2^k + 4/3 n^2 + 8 n + 1"
 }
 
 test "a call in a loop is summed over its arguments" {

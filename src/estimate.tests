@@ -62,7 +62,7 @@ test "curves keep their rate of growth" {
   expect apply(Curve.log.formula(), [n.mul(n).add(variable(1))]).text(names)
     == "2 log(n) + log(m) + 1"
   expect apply(Curve.root.formula(), [n.mul(n)]).text(names) == "n^1.18"
-  expect apply(Curve.exponential.formula(), [n.add(n).plus(1)]).text(names) == "3/2 2.25^n"
+  expect apply(Curve.exponential.formula(), [n.add(n).plus(1)]).text(names) == "3/2 * 2.25^n"
 }
 
 expect power_at_most(whole(2), ratio(3, 2), 100) == ratio(284, 100)

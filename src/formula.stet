@@ -183,7 +183,8 @@ pub fn Formula.text(self, names: [Text]) -> Text {
     } else if magnitude == whole(1) {
       text.add(product.text(names))
     } else {
-      text.add("{magnitude} {product.text(names)}")
+      written = product.text(names)
+      text.add("{magnitude}{if written[0].is_digit() { " * " } else { " " }}{written}")
     }
   }
 

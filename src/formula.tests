@@ -22,7 +22,7 @@ test "the fastest terms are written first" {
 
   root = of_factor(Factor { symbol: 0, hundredths: 79 })
   others = of_factor(Factor { symbol: 1, power: 1, logs: 2, base: fraction.ratio(3, 2) })
-  expect root.pow(2).add(others).plus(3).text(names) == "m log(m)^2 1.5^m + n^1.58 + 3"
+  expect root.pow(2).add(others).plus(3).text(names) == "m log(m)^2 * 1.5^m + n^1.58 + 3"
 }
 
 test "a formula can't grow without limit" {

@@ -4,6 +4,9 @@ import server/scenarios { CommandResult, run_command, start_command }
 
 const duplicates: Str = embed "../examples/duplicates.algo"
 const duplicates_report: Str = embed "../test/duplicates.out"
+const sorting: Str = embed "../examples/sorting.algo"
+const sorting_report: Str = embed "../test/sorting.out"
+const recursion: Str = embed "../examples/recursion.algo"
 const quick = "function f(n: nat):\n\ttarget O(1)\n\treturn  # at once\n"
 
 fn with_tool(scene: fn()) {
@@ -18,6 +21,16 @@ fn with_tool(scene: fn()) {
 test "a missed target is explained, and exits with 1" with scenarios {
   with_tool(() => {
     expect run_command("slow") == CommandResult { exit_code: 1, stdout: duplicates_report }
+  })
+}
+
+test "the examples of sorting and recursion" with scenarios {
+  with_tool(() => {
+    expect run_command("", input: sorting) == CommandResult { exit_code: 1, stdout: sorting_report }
+    bounds = run_command("", input: recursion).stdout
+      .lines()
+      .filter_map(line => line.strip_prefix("  Bound:     "))
+    expect bounds == ["O(1.62^n)", "O(log(n))", "O(n)", "unknown"]
   })
 }
 

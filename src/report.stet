@@ -55,7 +55,7 @@ fn comparison(total: Bound, target: Formula, names: [Text]) -> Text {
   wanted = growth.text(growth.rate(target), names)
   match verdict.judge(total, target) {
     :met => "{wanted} is met"
-    :missed(excess) => "{wanted} is NOT met, since it doesn't allow {excess.map(product => product.text(names)).join(" or ")}"
+    :missed(excess) => "{wanted} is NOT met: this bound has {excess.map(product => product.text(names)).join(" and ")}, which the target doesn't allow"
     :unknown => "{wanted} can't be checked without a bound"
   }
 }

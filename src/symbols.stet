@@ -46,14 +46,19 @@ pub fn at_line<T>(line: Int, work: fn() -> T fails Unknown | TooLarge) -> T {
 // The symbol that will be added next.
 pub fn Symbols.next(self) -> Symbol { @names.size }
 
-// Adds a symbol. A name that's taken gets a number, as in i#2.
 pub fn Symbols.add(edit self, name: Str, take limit: Bound) -> Formula {
   symbol = @next()
-  edit uses = @name_uses.get_or_insert(name, 0)
-  uses += 1
-  @names.push(if uses == 1 { name } else { "{name}#{uses}" })
+  @names.push("")
+  @rename(symbol, name)
   @set_limit(symbol, limit)  // allow(slow-guard): it only reads the limit once
   variable(symbol)
+}
+
+// A name that's taken gets a number, as in i#2.
+pub fn Symbols.rename(edit self, symbol: Symbol, name: Str) {
+  edit uses = @name_uses.get_or_insert(name, 0)
+  uses += 1
+  @names[symbol] = if uses == 1 { name } else { "{name}#{uses}" }
 }
 
 pub fn Symbols.set_limit(edit self, symbol: Symbol, take limit: Bound) {

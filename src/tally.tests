@@ -46,7 +46,7 @@ test "logarithms and exponentials of a counter are summed" {
   logarithm = formula.of_factor(term.Factor { symbol: 2, power: 1, logs: 1 })
   expect counters().text(bound(logarithm, range)) == "1/2 n^2 log(n) - 1/2 n log(n)"
   doubling = formula.of_factor(term.Factor { symbol: 2, base: whole(2) })
-  expect counters().text(bound(doubling, range)) == "2 2^n"
+  expect counters().text(bound(doubling, range)) == "2 * 2^n"
 }
 
 // One of n, m and the outer counters, plus a constant.

@@ -112,7 +112,14 @@ pub fn Term.text(self, names: [Text]) -> Text {
     if factor.is_exponential() { exponentials.push("{factor.base.decimal_text()}^{name}") }
   }
 
-  if @is_one() { "1" } else { (powers + logs + exponentials).join(" ") }
+  // With only a space before it, an exponential's base would look like part of another number.
+  parts = if powers.is_empty() and logs.is_empty() {
+    exponentials
+  } else {
+    [(powers + logs).join(" ")] + exponentials
+  }
+
+  if @is_one() { "1" } else { parts.join(" * ") }
 }
 
 fn raised(base: Str, exponent: Fraction) -> Text {

@@ -2,7 +2,7 @@ function has_duplicate(xs: list[n]) -> bool
   Bound:     O(n^2)
   Steps:     at most n^2 + n + 3
   Dominant:  n^2, from lines 6 and 7
-  Target:    O(n log(n)) is NOT met, since it doesn't allow n^2
+  Target:    O(n log(n)) is NOT met: this bound has n^2, which the target doesn't allow
 
     Line  Steps, at most   Code
        5  n + 1            for i in 0..n:

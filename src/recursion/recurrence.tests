@@ -21,7 +21,7 @@ test "several calls that subtract a constant" {
   expect rate("n: nat", "if n > 0:; return f(n - 1) + f(n - 1);return 1") == "O(2^n)"
   expect rate("n: nat", "if n < 3:; return 1;for k in 1..4:; a = f(n - k);return 0") == "O(3^n)"
   expect rate("n: nat, m: nat", "if n == 0 or m == 0:; return 1;return f(n - 1, m) + f(n, m - 1)")
-    == "O(2^n 2^m)"
+    == "O(2^n * 2^m)"
 }
 
 test "calls in different branches aren't both made" {
@@ -94,5 +94,5 @@ test "a first call that doesn't recurse is charged in full, though a size would 
   doubling = "function g(k: nat):\n if k > 0:\n  g(k - 1)\n  g(k - 1)\n"
   expect rate_of(
     doubling + function("n: nat, m: nat", "g(m);if n < 9:; return 0;return f(n - 1, m + 1)")
-  ) == "O(n 2^n 2^m)"
+  ) == "O(n * 2^n * 2^m)"
 }

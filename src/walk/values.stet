@@ -8,6 +8,10 @@ fn number(take size: Formula) -> Value { Value { kind: :int, size } }
 
 fn truth() -> Value { Value { kind: :bool, size: formula.zero() } }
 
+fn size_name(kind: Type, name: Str) -> Text {
+  if kind == :list { "len({name})" } else { name }
+}
+
 // Returns a span that holds each of the sizes, and has no symbol from `first_removed` on.
 fn Walker.span_of(self, sizes: [Formula], first_removed: Symbol) -> Span {
   opposites = sizes.map(size => size.neg())
@@ -42,7 +46,7 @@ fn Walker.value_within(edit self, span: Span, kind: Type, name: Str) -> Value {
   var base = span.low.map(low => low.map_coefficients(coefficient => coefficient.floor()))
   if kind != :int and not (base is some(low) and low.has_no_minus()) { base = formula.zero() }
 
-  label = if kind == :list { "len({name})" } else { "{name}" }
+  label = size_name(kind, name)
   if base is some(low) {
     room: Bound = if span.high is :at_most(high) { :at_most(high.sub(low)) } else { span.high }
     extra = @symbols.add(if low.is_zero() { label } else { "extra({name})" }, room)

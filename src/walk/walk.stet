@@ -145,7 +145,12 @@ fn Walker.walk_action(edit self, action: Action, take state: State) -> State? {
   if action is not :choose(_, _) and action is not :repeat(_, _) { @charge_step("the statement") }
   match action {
     :assign(name, expression) => {
+      first_new = @symbols.next()
       value = @evaluate(expression, edit state)
+      if @symbols.next() > first_new and value.size == variable(@symbols.next() - 1) {
+        @symbols.rename(@symbols.next() - 1, size_name(value.kind, name))
+      }
+
       @assign(name, value, edit state)
     }
     :set_item(_, index, item) => {
