@@ -68,10 +68,10 @@ fn easiest_unknown(rows: [Row]) -> Term? {
   (try signs.entry_list().min_by(entry => entry.value.0 * entry.value.1)).key
 }
 
-fn eliminate(unknown: Term, rows: [Row]) -> List<Row> {
+fn eliminate(unknown: Term, take rows: List<Row>) -> List<Row> {
   var floors: List<Row> = [Row { rest: formula.of_term(unknown), weight: whole(0) }]
   var ceilings = List<Row>(), kept = List<Row>()
-  for row in rows {
+  for row in take rows {
     coefficient = row.rest.coefficient(unknown)
     if coefficient.sign() > 0 {
       floors.push(row.divided_by(coefficient))

@@ -72,7 +72,12 @@ fn Parser.read_function(edit self, edit header: Line) -> Function {
   if @is_next(indent, "target") and @unread.last() is some(first) and first.peek(1) == "O" {
     var line = @next_line()
     for token in ["target", "O", "("] { line.need(token) }
-    target = notation.read(edit line, signature.size_names())
+    rate = notation.read(edit line, signature.size_names())
+    if rate.is_zero() {
+      fail line.mistake("a target can't be 0. For constant time, write O(1)")
+    }
+
+    target = rate
     line.need(")")
     line.need_end()
   }

@@ -48,6 +48,7 @@ test "a mistake is reported at its line" {
     == "3: this line's indentation doesn't match its block"
   expect mistake("function f():\n else:\n  return") == "2: expected a statement, but found `else`"
   expect mistake("function f():\n for i in 0..9 by 0:\n  return") == "2: a loop can't count by 0"
+  expect mistake("function f():\n target O(0)").starts_with("2: a target can't be 0")
   expect mistake("function f():\n target O(1)") == "1: this function has no statements"
   expect mistake("function f():\n x = {"(".repeat(200)}") == "2: this is nested too deeply"
 }

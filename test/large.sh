@@ -1,0 +1,27 @@
+#!/bin/sh
+# Runs the built program, $PROGRAM, on exercises far larger than a student's.
+set -eu
+
+# Each function calls the one before it twice, so following each call would never end.
+awk 'BEGIN {
+  print "function f0(xs: list[n]):\n xs = sort(xs)"
+  for (i = 1; i < 2000; i++) printf "function f%d(xs: list[n]):\n f%d(xs)\n f%d(xs)\n", i, i - 1, i - 1
+}' > chain.algo
+"$PROGRAM" chain.algo > out
+test "$(grep -c 'Bound: *O(n log(n))$' out)" = 2000
+
+# Choosing 21 of n items gives a coefficient of 1/21!, whose denominator is beyond 64 bits.
+awk 'BEGIN {
+  print "function f(n: nat):\n for i0 in 0..n:"
+  for (i = 1; i < 21; i++) printf "%" (i + 1) "sfor i%d in i%d + 1..n:\n", "", i, i - 1
+  printf "%22scontinue\n", ""
+}' > nest.algo
+"$PROGRAM" nest.algo > out
+grep -q 'summed over i0 in 0..n: 1/51090942171709440000 n^21 ' out
+
+# A line with a million operators is refused, and doesn't overflow the stack.
+awk 'BEGIN { printf "function f():\n x = 1"; for (i = 0; i < 1000000; i++) printf "+1" }' > sum.algo
+code=0
+"$PROGRAM" sum.algo 2> err || code=$?
+test "$code" = 2
+grep -q 'sum.algo:2: this expression is too long' err
