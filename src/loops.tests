@@ -116,3 +116,9 @@ test "a line isn't the last in its loop if a `continue` can follow it" {
   expect function.lines.map(cost => cost.steps == :at_most(formula.variable(0)))
     == [false, true, true, false]
 }
+
+test "what a list holds so far depends on which way the loop runs" {
+  filling = "0..n:; a = 0 in ys; ys = ys + xs[..i]; a = 0 in ys"
+  expect last_line("ys = [];for i in {filling}") == "1/6 n^3 + 5/6 n"
+  expect last_line("ys = [];for i in reverse {filling}") == "1/3 n^3 + 2/3 n"
+}
