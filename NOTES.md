@@ -2,7 +2,11 @@
 
 ## Open questions
 SPEC.md names neither the teaching language nor the cost model, so this project defines both. If the
-course already has its own, they would have to replace these.
+course already has its own, they would have to replace these. Three choices matter
+most to a student:
+- Lists are values, and passing or assigning one is free. In Python, two names can share a list.
+- Arithmetic is free, however large the numbers are.
+- Every `while` loop is unknown, since SPEC.md speaks only of counted loops.
 
 ## Rules that must always hold
 1. My function never takes more steps than its reported bound, on any input, and nor does any line.
@@ -13,3 +17,22 @@ course already has its own, they would have to replace these.
 5. I'm told that I meet the target only if no term of my bound grows faster than the target.
 6. The lines' bounds add up to the function's, and the marked lines are those that produce its
    fastest-growing terms.
+
+## Other rules
+- A function with no target never changes the exit code, even if its bound is unknown.
+- With several files, a mistake in one doesn't stop the others, and the exit code is the highest. A
+  file's first mistake is the only one that's reported.
+- Growth is compared with every size large, so O(n m) allows n. It's compared a term at a time, so
+  O(n^2 + m^2) doesn't allow n m, though O((n + m)^2) does.
+- An irrational base or exponent is rounded up to two decimal places, as in 1.62^n and n^1.59.
+- A library's cost with `log` or a root of anything but a single size is rounded up to a formula of
+  the same growth. So log(n + m) is charged as log(n) + log(m) + 1.
+- A line that can only be followed by a `return` or a `break` is charged for one pass of its loop.
+- A recursion that would only end in an error, by taking a `nat` or a list's length below 0, is
+  unknown. So is one that both subtracts and divides, or that calls itself in a loop whose count
+  isn't a constant.
+- A recursion that can't be solved makes every line of its function unknown.
+- A line is unknown if its formula would need a power above 100, more than 1,000 terms, a
+  coefficient of more than 4,096 bits, or an exponent that isn't linear.
+- Blocks and brackets nest up to 100 deep, and an expression's operators up to 500. More than that is
+  a mistake in the file.
