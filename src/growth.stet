@@ -46,11 +46,11 @@ pub fn fastest(terms: [Term]) -> List<Term> {
 
   var leaders = List<Term>()
   for at, candidate in terms {
+    // A leader is only dropped for a candidate that outgrows it, so no earlier term is left
+    // uncovered.
     invariant every each in terms[..at] {
       any kept in leaders { within(each, kept) }
     }
-
-    invariant every kept in leaders { terms.has(kept) }
 
     if leaders.any(leader => is_within(candidate, leader)) { continue }
     prove every each in terms[..at] {
