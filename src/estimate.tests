@@ -40,7 +40,14 @@ test "replacing a symbol with its limit never lowers a value" (
   }
 
   expect not bound.mentions(0)
-  expect not evaluate(bound, [0, m, i]).is_below(evaluate(subject, [n, m, i]))
+  expect not evaluate(bound, [0, m, i], rounds_up: true).is_below(evaluate(subject, [n, m, i]))
+}
+
+test "a root's bound can equal it, though neither is a fraction" {
+  bound = replace_with_limit(Curve.root.formula(), 0, variable(2).pow(2))
+  expect bound.text(names) == "i^1.18"
+  expect not evaluate(bound, [0, 0, 2], rounds_up: true)
+    .is_below(evaluate(Curve.root.formula(), [4]))
 }
 
 test "applying a formula to arguments never lowers its value" (
@@ -52,7 +59,7 @@ test "applying a formula to arguments never lowers its value" (
   subject = curve.formula().mul(polynomial(multiplier))
   applied = apply(subject, [variable(0).add(variable(1)).plus(1), variable(0), number(2)])
   actual = evaluate(subject, [n + m + 1, n, 2])
-  expect not evaluate(applied, [n, m]).is_below(actual)
+  expect not evaluate(applied, [n, m], rounds_up: true).is_below(actual)
   if curve == :plain { expect evaluate(applied, [n, m]) == actual }
 }
 

@@ -28,14 +28,22 @@ pub fn binary_digits(number: Int) -> Int {
   if number == 0 { 0 } else { 1 + binary_digits(number / 2) }
 }
 
-// This is exact, except that a fractional power is rounded down to a millionth.
-pub fn evaluate(subject: Formula, values: [Int]) -> Fraction {
+// This is exact, except that fractional powers are rounded to a millionth, so as to lower the
+// result or, if it `rounds_up`, to raise it.
+pub fn evaluate(subject: Formula, values: [Int], rounds_up: Bool = false) -> Fraction {
   var total = whole(0)
   for product, coefficient in subject.terms {
     var value = coefficient
     for factor in product.factors {
       x = values[factor.symbol]
-      root = (F64(x).pow(F64(factor.hundredths) / 100.0) * 1e6).to_int() else panic("it's small")
+      millionths = F64(x).pow(F64(factor.hundredths) / 100.0) * 1e6
+      rounded = if rounds_up == (coefficient.sign() > 0) {
+        millionths.ceil()
+      } else {
+        millionths.floor()
+      }
+
+      root = rounded.to_int() else panic("it's small")
       value = value.mul(whole(x).pow(factor.power)).mul(ratio(root, 1_000_000))
       value = value.mul(whole(binary_digits(x)).pow(factor.logs))
       if factor.is_exponential() { value = value.mul(factor.base.pow(x)) }
