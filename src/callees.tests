@@ -73,3 +73,43 @@ test "what's unknown stays unknown in its callers" {
   expect bound_of("function g():\n f()\nfunction f():\n g()")
     == "unknown at line 4: `g` leads back to this function"
 }
+
+// A statement for each place where a call can be. A semicolon starts a new line.
+const calling_statements: List<Text> = [
+  "later(n)",
+  "a = later(n)",
+  "xs[later(n)] = 1",
+  "xs[0] = later(n)",
+  "xs.append(later(n))",
+  "return [later(n)]",
+  "return xs[..later(n)]",
+  "return xs[later(n)..]",
+  "return [1, later(n)][1..]",
+  "a = xs[later(n)]",
+  "a = [later(n)][0]",
+  "a = len([later(n)])",
+  "a = later(n) + 1",
+  "a = 1 + later(n)",
+  "a = not later(n) > 0",
+  "a = min(1, later(n))",
+  "if later(n) > 0:; a = 1",
+  "if n > 0:; later(n)",
+  "if n == 0:; a = 1;elif later(n) > 0:; a = 1",
+  "if n == 0:; a = 1;elif n > 0:; later(n)",
+  "if n == 0:; a = 1;else:; later(n)",
+  "for i in later(n)..1:; a = 1",
+  "for i in 0..later(n):; a = 1",
+  "for x in [later(n)]:; a = 1",
+  "for i in 0..1:; later(n)",
+  "while later(n) > 0:; a = 1",
+  "while n > 0:; later(n)",
+]
+
+test "a function that's defined further down is charged, wherever it's called" {
+  statement = each(calling_statements)
+  caller = "function f(xs: list[n]) -> list:\n {statement.replace(";", "\n ")}\n"
+  callee = "function later(k: nat) -> nat:\n for i in 0..k * k:\n  continue\n return 0\n"
+  _ = checks.checked(caller + callee)
+  expect rate_of(callee + caller)
+    .starts_with(if statement.starts_with("while") { "unknown" } else { "O(n^2)" })
+}

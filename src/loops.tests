@@ -122,3 +122,13 @@ test "what a list holds so far depends on which way the loop runs" {
   expect last_line("ys = [];for i in {filling}") == "1/6 n^3 + 5/6 n"
   expect last_line("ys = [];for i in reverse {filling}") == "1/3 n^3 + 2/3 n"
 }
+
+test "a list that grows anywhere in a loop is longer after it" {
+  growing = each(
+    "if i < 0:;  a = 1; elif i >= 0:;  xs.append(i)",
+    "if i < 0:;  a = 1; else:;  xs = xs + [i]",
+    "for j in 0..1:;  xs.append(i)",
+    "for x in [i]:;  if x == i:;   xs.append(i)",
+  )
+  expect last_line("for i in 0..m:; {growing};a = 0 in xs") == "n + m + 1"
+}

@@ -96,3 +96,18 @@ test "a first call that doesn't recurse is charged in full, though a size would 
     doubling + function("n: nat, m: nat", "g(m);if n < 9:; return 0;return f(n - 1, m + 1)")
   ) == "O(n * 2^n * 2^m)"
 }
+
+test "a call in several loops is made in every pass of each" {
+  call_in = "if n == 0:; return 0;for a in 0..3:; for b in 0..2:;  "
+  expect rate("n: nat", "{call_in}c = f(n - 1);return 0") == "O(6^n)"
+  expect rate("n: nat", "{call_in}for c in 1..6:;   d = f(n - 1);return 0") == "O(30^n)"
+  expect rate("n: nat", "{call_in}c = f(n - 1); d = f(n - 1);return 0") == "O(9^n)"
+  expect rate("n: nat", "{call_in}c = f(n / 2);return 0") == "O(n^2.59)"
+}
+
+test "a call is unknown if any loop around it has no constant count" {
+  (outer, inner) = each(("0..n", "0..2"), ("0..2", "0..n"))
+  body = "if n == 0:; return 0;for a in {outer}:; for b in {inner}:;  c = f(n - 1);return 0"
+  expect rate("n: nat", body)
+    == "unknown at line 6: a recursive call is in a loop whose count isn't a constant"
+}
