@@ -1,5 +1,5 @@
 import ./checker
-import ./checks { bound_of, understated_line }
+import ./checks { bound_of, report_on, understated_line }
 
 test "making and searching lists is charged by the item" {
   expect bound_of("""
@@ -34,9 +34,11 @@ test "a number too large to follow only matters if it's used as a size" {
 }
 
 test "the interpreter catches a bound that's too low" {
-  exercise = checker.load("function f(xs: list[n]) -> bool:\n return 0 in xs")
+  source = "function f(xs: list[n]) -> bool:\n return 0 in xs"
+  exercise = checker.load(source)
   var function = copy analyze(exercise)[0]
-  expect understated_line(exercise, function, [:list([1, 2])]) is none
+  expect understated_line(exercise, "f", report_on(function, source), [:list([1, 2])]) is none
   function.lines[0].steps = :at_most(formula.variable(0))
-  expect understated_line(exercise, function, [:list([1, 2])]) == "line 2 took 3 steps, over n"
+  expect understated_line(exercise, "f", report_on(function, source), [:list([1, 2])])
+    == "line 2 took 3 steps, over n"
 }

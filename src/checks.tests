@@ -5,8 +5,10 @@ import ./checker
 import ./fraction { whole }
 import ./growth
 import ./machine { Datum }
-import ./samples { evaluate }
+import ./printed { Printed }
+import ./report
 import ./syntax { Exercise, Type }
+import ./written
 
 // Returns the last function's bound, or why it has none.
 pub fn bound_of(source: Str) -> Text {
@@ -27,16 +29,24 @@ pub fn rate_of(source: Str) -> Text {
 }
 
 // Analyzes the exercise, and returns its last function. It also runs each function on a range of
-// inputs, and panics if a line takes more steps than its bound.
+// inputs, and panics if a line takes more steps than the report says, or the report is at odds with
+// itself.
 pub fn checked(source: Str, runs: Int = 40) -> Analysis {
   exercise = checker.load(source) catch e { panic("line {e.line}: {e.message}\n{source}") }
   var analyses = analysis.analyze(exercise), rng = random.new(source.size)
   for function in analyses {
+    told = report_on(function, source)
+    if told.contradiction() is some(complaint) { panic("{complaint}\n{source}") }
+    if function.total() is :at_most(steps) {
+      rate = growth.text(growth.rate(steps), function.signature.size_names())
+      if told.rate != rate { panic("{told.rate} is printed for {rate}\n{source}") }
+    }
+
     for run in 0..runs {
       largest = 1 + 16 * run / runs
       arguments =
         function.signature.parameters.map(parameter => draw(parameter.kind, largest, edit rng))
-      if understated_line(exercise, function, arguments) is some(complaint) {
+      if understated_line(exercise, function.signature.name, told, arguments) is some(complaint) {
         panic("{complaint}, with {arguments}\n{source}")
       }
     }
@@ -54,24 +64,27 @@ fn draw(kind: Type, largest: Int, edit rng: random.Rng) -> Datum {
   }
 }
 
-pub fn understated_line(exercise: Exercise, function: Analysis, arguments: [Datum]) -> Text? {
+pub fn report_on(function: Analysis, source: Str) -> Printed {
+  printed.read(report.write(function, source.lines()), function.signature.size_names())
+}
+
+pub fn understated_line(exercise: Exercise, name: Str, told: Printed, arguments: [Datum]) -> Text? {
   sizes = arguments.map(argument => match argument {
     :number(value) => max(value, 0)
     :list(items) => items.size
     :truth(_) | :nothing => 0
   })
 
-  counts = machine.run(exercise, function.signature.name, arguments)
+  counts = machine.run(exercise, name, arguments)
   for line, _ in counts {
-    if function.lines.all(cost => cost.line != line) { return "line {line} ran, but isn't listed" }
+    if told.rows.all(row => row.line != line) { return "line {line} ran, but isn't listed" }
   }
 
-  for cost in function.lines {
-    :at_most(bound) = cost.steps else continue
-    taken = counts.get(cost.line) else 0
-    if evaluate(bound, sizes).is_below(whole(taken)) {
-      return "line {cost.line} took {taken} steps, over {bound.text(function.signature.size_names())}"
-    }
+  for row in told.rows {
+    bound = row.steps else continue
+    taken = counts.get(row.line) else 0
+    most = bound.value(sizes) catch written.Astronomical(_) { continue }
+    if most.is_below(whole(taken)) { return "line {row.line} took {taken} steps, over {row.text}" }
   }
 
   none
