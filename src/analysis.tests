@@ -1,5 +1,7 @@
 import ./checker
 import ./checks { bound_of, report_on, understated_line }
+import ./machine
+import ./items
 
 test "making and searching lists is charged by the item" {
   expect bound_of("""
@@ -36,9 +38,10 @@ test "a number too large to follow only matters if it's used as a size" {
 test "the interpreter catches a bound that's too low" {
   source = "function f(xs: list[n]) -> bool:\n return 0 in xs"
   exercise = checker.load(source)
+  arguments: List<machine.Datum> = [:list(items.of([1, 2]))]
   var function = copy analyze(exercise)[0]
-  expect understated_line(exercise, "f", report_on(function, source), [:list([1, 2])]) is none
+  expect understated_line(exercise, "f", report_on(function, source), arguments) is none
   function.lines[0].steps = :at_most(formula.variable(0))
-  expect understated_line(exercise, "f", report_on(function, source), [:list([1, 2])])
+  expect understated_line(exercise, "f", report_on(function, source), arguments)
     == "line 2 took 3 steps, over n"
 }

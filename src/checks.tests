@@ -1,14 +1,19 @@
 // Helpers that analyze an exercise, and hold its bounds against the interpreter's counts.
+import big { Integer }
 import random
 import ./analysis { Analysis }
 import ./checker
-import ./fraction { whole }
+import ./fraction
 import ./growth
+import ./items
 import ./machine { Datum }
 import ./printed { Printed }
 import ./report
 import ./syntax { Exercise, Type }
 import ./written
+
+// Loops can only run at the first of these. At the last, n log(n) has outgrown 50 n.
+const large_sizes: List<Int> = [40, 100, 1 << 12, 1 << 30, 1 << 58, 1 << 58]
 
 // Returns the last function's bound, or why it has none.
 pub fn bound_of(source: Str) -> Text {
@@ -42,8 +47,7 @@ pub fn checked(source: Str, runs: Int = 40) -> Analysis {
       if told.rate != rate { panic("{told.rate} is printed for {rate}\n{source}") }
     }
 
-    for run in 0..runs {
-      largest = 1 + 16 * run / runs
+    for largest in List.filled_by(runs, run => 1 + 16 * run / runs) + large_sizes {
       arguments =
         function.signature.parameters.map(parameter => draw(parameter.kind, largest, edit rng))
       if understated_line(exercise, function.signature.name, told, arguments) is some(complaint) {
@@ -60,7 +64,16 @@ fn draw(kind: Type, largest: Int, edit rng: random.Rng) -> Datum {
     :nat => :number(rng.between(0, largest))
     :int => :number(rng.between(-largest, largest))
     :bool => :truth(rng.chance(0.5))
-    :list => :list(List.filled_by(rng.between(0, largest), _ => rng.between(-3, 12)))
+    :list => {
+      // A long list is made of a few runs.
+      times = if largest > 100 { rng.between(largest / 16, largest / 3) } else { 1 }
+      var list = items.of([])
+      for _ in 0..if largest > 100 { 3 } else { rng.between(0, largest) } {
+        list.add(rng.between(-3, 12), times)
+      }
+
+      :list(list)
+    }
   }
 }
 
@@ -71,7 +84,7 @@ pub fn report_on(function: Analysis, source: Str) -> Printed {
 pub fn understated_line(exercise: Exercise, name: Str, told: Printed, arguments: [Datum]) -> Text? {
   sizes = arguments.map(argument => match argument {
     :number(value) => max(value, 0)
-    :list(items) => items.size
+    :list(list) => list.size
     :truth(_) | :nothing => 0
   })
 
@@ -84,7 +97,9 @@ pub fn understated_line(exercise: Exercise, name: Str, told: Printed, arguments:
     bound = row.steps else continue
     taken = counts.get(row.line) else 0
     most = bound.value(sizes) catch written.Astronomical(_) { continue }
-    if most.is_below(whole(taken)) { return "line {row.line} took {taken} steps, over {row.text}" }
+    if most.is_below(fraction.of_integer(Integer.from_i128(taken))) {
+      return "line {row.line} took {taken} steps, over {row.text}"
+    }
   }
 
   none

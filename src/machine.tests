@@ -1,38 +1,58 @@
 // A plain interpreter that counts steps, written from COST-MODEL.txt and LANGUAGE.md. It shares the
 // parser with the analyzer, and nothing else.
+//
+// It remembers what each call returned and took, and charges for a list without going through it.
+// So a recursion can run at sizes where log(n) is 60, and far beyond any constant in its bound.
 import ./checker
+import ./items { Items }
 import ./samples { binary_digits }
-import ./syntax { Action, Exercise, Expression, Operator, Repetition, Statement }
+import ./syntax { Action, Exercise, Expression, Function, Operator, Repetition, Statement }
 
-pub type Datum = number(Int) | truth(Bool) | list(List<Int>) | nothing
+pub type Datum = number(Int) | truth(Bool) | list(Items) | nothing
+
+// The steps taken at each line.
+pub type Steps = Map<Int, i128>
 
 // The run met an error, or outgrew this interpreter. Either way, it took at least the steps so far.
 data Stopped {}
 
+const max_number = 1 << 61
+const max_steps: i128 = i128(max_number) * max_number
+const max_calls_deep = 120
+
 type Flow = onward | broke | continued | returned(Datum)
 type Variables = Map<Text, Datum>
 
+// `result` is none if the call stopped.
+data Outcome { result: Datum?, steps: Steps }
+
+// `name`, `line` and `steps` are those of the innermost call.
 type Machine {
   exercise: read Exercise,
-  subject: Text,
+  name: Text,
   line: Int = 0,
+  steps: Steps = Map(),
   depth: Int = 0,
-  fuel: Int = 20_000,
-  steps: Map<Int, Int> = Map(),
+  fuel: Int = 20_000,  // The work that's left for this interpreter, whatever it charges.
+  outcomes: Map<(Text, List<Datum>), Outcome> = Map(),
 }
 
 // Returns the steps taken at each line of the function. A call's steps count toward the line that
 // made it, unless the function is calling itself.
-pub fn run(exercise: Exercise, name: Str, arguments: [Datum]) -> Map<Int, Int> {
-  var machine = Machine { exercise, subject: name }
+pub fn run(exercise: Exercise, name: Str, arguments: [Datum]) -> Steps {
+  var machine = Machine { exercise, name }
   _ = machine.call(name, arguments) catch Stopped(_) { :nothing }
   machine.steps
 }
 
-fn Machine.charge(edit self, steps: Int) {
-  @steps.get_or_insert(@line, 0) += steps
-  @fuel -= steps
+fn Machine.use_fuel(edit self, amount: Int) {
+  @fuel -= amount
   if @fuel < 0 { fail Stopped {} }
+}
+
+fn Machine.charge(edit self, steps: i128) {
+  @steps.get_or_insert(@line, 0) += steps
+  @use_fuel(1)
 }
 
 fn Machine.call(edit self, name: Str, arguments: [Datum]) -> Datum {
@@ -40,6 +60,24 @@ fn Machine.call(edit self, name: Str, arguments: [Datum]) -> Datum {
   function = exercise.functions.first_where(known => known.signature.name == name)
     else return @call_library(name, arguments)
 
+  key: (Text, List<Datum>) = (name, arguments)
+  if not @outcomes.has(key) {
+    caller = (replace(edit @name, name), @line, replace(edit @steps, Map()))
+    result: Datum? = @run_function(function, arguments) catch Stopped(_) { none }
+    @outcomes[key] = Outcome { result, steps: @steps }
+    (@name, @line, @steps) = caller
+  }
+
+  outcome = @outcomes.get(key) else panic("it has just been saved")
+  for line, steps in outcome.steps {
+    @steps.get_or_insert(if name == @name { line } else { @line }, 0) += min(steps, max_steps)
+  }
+
+  if @steps.any((_, steps) => steps > max_steps) { fail Stopped {} }
+  outcome.result else fail Stopped {}
+}
+
+fn Machine.run_function(edit self, function: Function, arguments: [Datum]) -> Datum {
   var variables = Variables()
   for at, parameter in function.signature.parameters {
     if parameter.kind == :nat { _ = arguments[at].nat() }
@@ -49,12 +87,10 @@ fn Machine.call(edit self, name: Str, arguments: [Datum]) -> Datum {
     }
   }
 
-  if @depth == 60 { fail Stopped {} }
-  caller_line = @line
+  if @depth == max_calls_deep { fail Stopped {} }
   @depth += 1
-  flow = @run_block(function.body, edit variables, name == @subject)
+  flow = @run_block(function.body, edit variables)
   @depth -= 1
-  @line = caller_line
 
   result: Datum = if flow is :returned(value) { value } else { :nothing }
   if function.signature.returns is not none and result == :nothing { fail Stopped {} }
@@ -63,71 +99,73 @@ fn Machine.call(edit self, name: Str, arguments: [Datum]) -> Datum {
 }
 
 fn Machine.call_library(edit self, name: Str, arguments: [Datum]) -> Datum {
-  (cost, result): (Int, Datum) = match (name, arguments) {
+  (cost, result): (i128, Datum) = match (name, arguments) {
     ("print", _) => (1, :nothing)
     ("abs", [:number(x)]) => (1, :number(x.abs()))
     ("min", [:number(a), :number(b)]) => (1, :number(min(a, b)))
-    ("filled", [size, :number(item)]) => {
-      if size.nat() > @fuel { fail Stopped {} }
-      (size.nat(), :list(List.filled(size.nat(), item)))
-    }
+    ("filled", [size, :number(item)]) => (size.nat(), :list(items.filled(size.nat(), item)))
     ("count", [:list(xs), :number(item)]) => (xs.size, :number(xs.count(x => x == item)))
-    ("sort", [:list(xs)]) => (xs.size * binary_digits(xs.size), :list(xs.sorted()))
-    ("merge", [:list(xs), :list(ys)]) => (xs.size + ys.size, :list((xs + ys).sorted()))
+    ("sort", [:list(xs)]) => (i128(xs.size) * binary_digits(xs.size), :list(xs.sorted()))
+    ("merge", [:list(xs), :list(ys)]) => (xs.size + ys.size, :list(xs.join(ys).sorted()))
     ("lower_bound", [:list(xs), :number(item)]) =>
       (binary_digits(xs.size), :number(xs.count(x => x < item)))
     else => panic("this interpreter has no {name}")
   }
 
   @charge(cost)
-  result
+  @within_limits(result)
 }
 
-fn Machine.run_block(
-  edit self,
-  block: [Statement],
-  edit variables: Variables,
-  is_subject: Bool,
-) -> Flow {
+fn Machine.within_limits(edit self, take value: Datum) -> Datum {
+  if value is :number(number) and not (-max_number <= number <= max_number) { fail Stopped {} }
+  if value is :list(list) {
+    if list.size > max_number { fail Stopped {} }
+    @use_fuel(list.run_count())
+  }
+
+  value
+}
+
+fn Machine.run_block(edit self, block: [Statement], edit variables: Variables) -> Flow {
   for statement in block {
-    if is_subject { @line = statement.line }
-    flow = @act(statement.action, edit variables, is_subject)
+    @line = statement.line
+    flow = @act(statement.action, edit variables)
     if flow != :onward { return flow }
   }
 
   :onward
 }
 
-fn Machine.act(edit self, action: Action, edit variables: Variables, is_subject: Bool) -> Flow {
+fn Machine.act(edit self, action: Action, edit variables: Variables) -> Flow {
   if action is not :choose(_, _) and action is not :repeat(_, _) { @charge(1) }
   match action {
     :assign(name, value) => variables[name] = @evaluate(value, variables)
     :set_item(name, index, value) => {
-      var items = @evaluate(:variable(name), variables).items()
+      list = @evaluate(:variable(name), variables).items()
       at = @evaluate(index, variables).nat()
       item = @evaluate(value, variables).int()
-      if at >= items.size { fail Stopped {} }
-      items[at] = item
-      variables[name] = :list(items)
+      if at >= list.size { fail Stopped {} }
+      changed = list.slice(0, at).join(items.of([item])).join(list.slice(at + 1, list.size))
+      variables[name] = :list(changed)
     }
     :append(name, value) => {
-      var items = @evaluate(:variable(name), variables).items()
-      items.push(@evaluate(value, variables).int())
-      variables[name] = :list(items)
+      var list = @evaluate(:variable(name), variables).items()
+      list.add(@evaluate(value, variables).int(), 1)
+      variables[name] = :list(list)
     }
     :evaluate(value) => _ = @evaluate(value, variables)
     :choose(arms, otherwise) => {
       for arm in arms {
-        if is_subject { @line = arm.line }
+        @line = arm.line
         @charge(1)
         if @evaluate(arm.condition, variables) == :truth(true) {
-          return @run_block(arm.body, edit variables, is_subject)
+          return @run_block(arm.body, edit variables)
         }
       }
 
-      return @run_block(otherwise, edit variables, is_subject)
+      return @run_block(otherwise, edit variables)
     }
-    :repeat(repetition, body) => return @run_loop(repetition, body, edit variables, is_subject)
+    :repeat(repetition, body) => return @run_loop(repetition, body, edit variables)
     :finish(some(value)) => return :returned(@evaluate(value, variables))
     :finish(none) => return :returned(:nothing)
     :exit_loop => return :broke
@@ -142,14 +180,15 @@ fn Machine.run_loop(
   repetition: Repetition,
   body: [Statement],
   edit variables: Variables,
-  is_subject: Bool,
 ) -> Flow {
   header = @line
   var counter = "", values = List<Int>()
   if repetition is not :as_long_as(_) { @charge(1) }
   if repetition is :visit(item, source) {
     counter = item
-    values = @evaluate(source, variables).items().reversed()
+    list = @evaluate(source, variables).items()
+    if list.size > @fuel { fail Stopped {} }
+    values = list.reversed().list()
   } else if repetition is :count(range) {
     counter = range.counter
     var next = @evaluate(range.from, variables).int()
@@ -173,7 +212,7 @@ fn Machine.run_loop(
       @charge(1)
     }
 
-    flow = @run_block(body, edit variables, is_subject)
+    flow = @run_block(body, edit variables)
     if flow == :broke { return :onward }
     if flow is :returned(_) { return flow }
   }
@@ -184,9 +223,9 @@ fn Machine.evaluate(edit self, expression: Expression, variables: Variables) -> 
     :number(value) => :number(value.to_int() else fail Stopped {})
     :truth(value) => :truth(value)
     :variable(name) => variables.get(name) else panic("{name} has no value")
-    :items(items) => {
-      values = items.map(item => @evaluate(item, variables).int())
-      @new_list(values)
+    :items(parts) => {
+      values = parts.map(part => @evaluate(part, variables).int())
+      @new_list(items.of(values))
     }
     :opposite(condition) => :truth(@evaluate(condition, variables) == :truth(false))
     :binary(operator, left, right) => {
@@ -197,15 +236,15 @@ fn Machine.evaluate(edit self, expression: Expression, variables: Variables) -> 
     }
     :length(source) => :number(@evaluate(source, variables).items().size)
     :item(source, index) => {
-      items = @evaluate(source, variables).items()
-      :number(items.get(@evaluate(index, variables).int()) else fail Stopped {})
+      list = @evaluate(source, variables).items()
+      :number(list.get(@evaluate(index, variables).int()) else fail Stopped {})
     }
     :slice(source, from, to) => {
-      items = @evaluate(source, variables).items()
+      list = @evaluate(source, variables).items()
       start = if from is some(index) { @evaluate(index, variables).int() } else { 0 }
-      end = if to is some(index) { @evaluate(index, variables).int() } else { items.size }
-      if not (0 <= start <= end <= items.size) { fail Stopped {} }
-      @new_list(items[start..end])
+      end = if to is some(index) { @evaluate(index, variables).int() } else { list.size }
+      if not (0 <= start <= end <= list.size) { fail Stopped {} }
+      @new_list(list.slice(start, end))
     }
     :call(name, arguments) => {
       values = arguments.map(argument => @evaluate(argument, variables))
@@ -214,9 +253,9 @@ fn Machine.evaluate(edit self, expression: Expression, variables: Variables) -> 
   }
 }
 
-fn Machine.new_list(edit self, items: [Int]) -> Datum {
-  @charge(items.size)
-  :list(items)
+fn Machine.new_list(edit self, take list: Items) -> Datum {
+  @charge(list.size)
+  @within_limits(:list(list))
 }
 
 fn Machine.operate(edit self, operator: Operator, left: Datum, right: Datum) -> Datum {
@@ -231,18 +270,17 @@ fn Machine.operate(edit self, operator: Operator, left: Datum, right: Datum) -> 
     :at_least => :truth(left.int() >= right.int())
     :is_in => {
       @charge(right.items().size)
-      :truth(right.items().has(left.int()))
+      :truth(right.items().count(item => item == left.int()) > 0)
     }
-    :add if left is :list(items) => @new_list(items + right.items())
+    :add if left is :list(list) => @new_list(list.join(right.items()))
     :add => :number(left.int() + right.int())
     :subtract => :number(left.int() - right.int())
-    :multiply => :number(left.int() * right.int())
+    :multiply => :number(left.int().checked_mul(right.int()) else fail Stopped {})
     :divide => :number(left.int().floor_div(right.int()))
     :remainder => :number(left.int().floor_mod(right.int()))
   }
 
-  if result is :number(value) and value.abs() > 1_000_000_000 { fail Stopped {} }
-  result
+  @within_limits(result)
 }
 
 fn Datum.int(self) -> Int {
@@ -253,8 +291,8 @@ fn Datum.nat(self) -> Int {
   if @int() < 0 { fail Stopped {} } else { @int() }
 }
 
-fn Datum.items(self) -> List<Int> {
-  if self is :list(items) { items } else { panic("expected a list") }
+fn Datum.items(self) -> Items {
+  if self is :list(list) { list } else { panic("expected a list") }
 }
 
 test "steps are counted as the cost model says" {
@@ -270,6 +308,21 @@ test "steps are counted as the cost model says" {
     """)
 
   // Line 4 searches 0, 1 and 2 items. Line 5 makes lists of 1 and 1 items, and then of 1 and 2.
-  expect run(exercise, "unique", [:list([7, 5, 7])])
+  expect run(exercise, "unique", [:list(items.of([7, 5, 7]))])
     == Map.of_pairs([(2, 1), (3, 1 + 3), (4, 3 + 3), (5, 2 + 5), (6, 1 + 1 + 2 * 2)])
+}
+
+test "a recursion is counted at a size that could never really run" {
+  exercise = checker.load("""
+    function split(xs: list[n]):
+        if n > 1:
+            split(xs[..n / 2])
+            split(xs[n / 2..])
+    """)
+
+  // There are n - 1 calls that recurse, and each of the 60 levels copies n / 2 items on each line.
+  n = 1 << 60
+  copying = i128(30) * n + n - 1
+  expect run(exercise, "split", [:list(items.filled(n, 7))])
+    == Map.of_pairs([(2, i128(2 * n - 1)), (3, copying), (4, copying)])
 }
