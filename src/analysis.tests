@@ -1,4 +1,3 @@
-import ./checker
 import ./checks { bound_of, report_on, understated_line }
 import ./machine
 import ./items
@@ -37,11 +36,11 @@ test "a number too large to follow only matters if it's used as a size" {
 
 test "the interpreter catches a bound that's too low" {
   source = "function f(xs: list[n]) -> bool:\n return 0 in xs"
-  exercise = checker.load(source)
+  program = machine.load(source)
   arguments: List<machine.Datum> = [:list(items.of([1, 2]))]
-  var function = copy analyze(exercise)[0]
-  expect understated_line(exercise, "f", report_on(function, source), arguments) is none
+  var function = copy analyze(program.exercise)[0]
+  expect understated_line(program, "f", report_on(function, source), arguments) is none
   function.lines[0].steps = :at_most(formula.variable(0))
-  expect understated_line(exercise, "f", report_on(function, source), arguments)
+  expect understated_line(program, "f", report_on(function, source), arguments)
     == "line 2 took 3 steps, over n"
 }

@@ -17,6 +17,42 @@ test "a library call is charged what it declares" {
     and steps.text(["n", "k"]) == "5 * 2^k + 4/3 n^2 + 8 n + 1"
 }
 
+// What a statement takes beyond its own step, and then the length of the list `ys`.
+fn cost_and_length(statement: Str, libraries: Str = "") -> Text {
+  function = checks.checked(
+    "{libraries}\nfunction f(xs: list[n], zs: list[m], k: nat):\n ys = []\n {statement}\n a = 0 in ys"
+  )
+  function.lines[1..]
+    .map(cost => match cost.steps {
+      :at_most(steps) => steps.plus(-1).text(["n", "m", "k"])
+      :unknown(_) => "unknown"
+    })
+    .join("; ")
+}
+
+test "each standard call is charged just what it declares, and returns no more" {
+  (statement, expected) = each(
+    ("print(k)", "1; 0"),
+    ("b = abs(k) + min(n, k) + max(n, k)", "3; 0"),
+    ("b = sum(xs) + smallest(zs) + largest(zs)", "n + 2 m; 0"),
+    ("b = equal(xs, zs)", "n; 0"),
+    ("ys = filled(k, 9)", "k; k"),
+    ("ys = filled(count(xs, 1), 9)", "2 n; n"),
+    ("ys = filled(lower_bound(xs, 99), 9)", "n + log(n); n"),
+    ("ys = reversed(xs)", "n; n"),
+    ("ys = insert(xs, 0, k)", "n + 1; n + 1"),
+    ("ys = remove(xs, 0)", "n; n"),
+    ("ys = sort(xs)", "n log(n); n"),
+    ("ys = merge(xs, zs)", "n + m; n + m"),
+  )
+  expect cost_and_length(statement) == expected
+}
+
+test "an exercise's own library is charged in place of a standard one" {
+  own = "library sort(xs: list[a]) -> list[2 a] costs a^2 / 3"
+  expect cost_and_length("ys = sort(zs)", own) == "1/3 m^2; 2 m"
+}
+
 test "a call in a loop is summed over its arguments" {
   expect rate_of("function f(xs: list[n]):\n for i in 0..n:\n  ys = sort(xs[..i])")
     == "O(n^2 log(n))"

@@ -2,14 +2,13 @@
 import big { Integer }
 import random
 import ./analysis { Analysis }
-import ./checker
 import ./fraction
 import ./growth
 import ./items
-import ./machine { Datum }
+import ./machine { Datum, Program }
 import ./printed { Printed }
 import ./report
-import ./syntax { Exercise, Type }
+import ./syntax { Type }
 import ./written
 
 // Loops can only run at the first of these. At the last, n log(n) has outgrown 50 n.
@@ -37,8 +36,8 @@ pub fn rate_of(source: Str) -> Text {
 // inputs, and panics if a line takes more steps than the report says, or the report is at odds with
 // itself.
 pub fn checked(source: Str, runs: Int = 40) -> Analysis {
-  exercise = checker.load(source) catch e { panic("line {e.line}: {e.message}\n{source}") }
-  var analyses = analysis.analyze(exercise), rng = random.new(source.size)
+  program = machine.load(source) catch e { panic("line {e.line}: {e.message}\n{source}") }
+  var analyses = analysis.analyze(program.exercise), rng = random.new(source.size)
   for function in analyses {
     told = report_on(function, source)
     if told.contradiction() is some(complaint) { panic("{complaint}\n{source}") }
@@ -50,7 +49,7 @@ pub fn checked(source: Str, runs: Int = 40) -> Analysis {
     for largest in List.filled_by(runs, run => 1 + 16 * run / runs) + large_sizes {
       arguments =
         function.signature.parameters.map(parameter => draw(parameter.kind, largest, edit rng))
-      if understated_line(exercise, function.signature.name, told, arguments) is some(complaint) {
+      if understated_line(program, function.signature.name, told, arguments) is some(complaint) {
         panic("{complaint}, with {arguments}\n{source}")
       }
     }
@@ -81,14 +80,9 @@ pub fn report_on(function: Analysis, source: Str) -> Printed {
   printed.read(report.write(function, source.lines()), function.signature.size_names())
 }
 
-pub fn understated_line(exercise: Exercise, name: Str, told: Printed, arguments: [Datum]) -> Text? {
-  sizes = arguments.map(argument => match argument {
-    :number(value) => max(value, 0)
-    :list(list) => list.size
-    :truth(_) | :nothing => 0
-  })
-
-  counts = machine.run(exercise, name, arguments)
+pub fn understated_line(program: Program, name: Str, told: Printed, arguments: [Datum]) -> Text? {
+  sizes = machine.sizes(arguments)
+  counts = machine.run(program, name, arguments)
   for line, _ in counts {
     if told.rows.all(row => row.line != line) { return "line {line} ran, but isn't listed" }
   }

@@ -6,9 +6,15 @@
 import ./checker
 import ./items { Items }
 import ./samples { binary_digits }
-import ./syntax { Action, Exercise, Expression, Function, Operator, Repetition, Statement }
+import ./syntax { Action, Exercise, Expression, Function, Operator, Repetition }
+import ./syntax { Signature, Statement, Type }
+import ./written { Sum }
 
 pub type Datum = number(Int) | truth(Bool) | list(Items) | nothing
+
+// An exercise, with its own libraries as their declarations read.
+pub data Program { exercise: Exercise, declared: Map<Text, Declared> }
+pub data Declared { returns: Type?, result_limit: Sum?, cost: Sum }
 
 // The steps taken at each line.
 pub type Steps = Map<Int, i128>
@@ -28,7 +34,7 @@ data Outcome { result: Datum?, steps: Steps }
 
 // `name`, `line` and `steps` are those of the innermost call.
 type Machine {
-  exercise: read Exercise,
+  program: read Program,
   name: Text,
   line: Int = 0,
   steps: Steps = Map(),
@@ -37,10 +43,38 @@ type Machine {
   outcomes: Map<(Text, List<Datum>), Outcome> = Map(),
 }
 
+pub fn load(source: Str) -> Program {
+  exercise = checker.load(source)
+  var declared = Map<Text, Declared>()
+  for library in exercise.libraries {
+    Signature { name, returns, .. } = library.signature
+    line = source.lines().first_where(line => line.starts_with("library {name}(")) else continue
+    (head, cost) = line.cut_text(" costs ")
+    limit = (head.cut_text("->").1 else "").cut('[').1
+    names = library.signature.size_names()
+    declared[name] = Declared {
+      returns,
+      result_limit: limit.map(text => written.read(text.trim_suffix("]"), names)),
+      cost: written.read(cost else panic("a library has a cost"), names),
+    }
+  }
+
+  Program { exercise, declared }
+}
+
+// The size of each argument, as a formula means it.
+pub fn sizes(arguments: [Datum]) -> List<Int> {
+  arguments.map(argument => match argument {
+    :number(value) => max(value, 0)
+    :list(list) => list.size
+    :truth(_) | :nothing => 0
+  })
+}
+
 // Returns the steps taken at each line of the function. A call's steps count toward the line that
 // made it, unless the function is calling itself.
-pub fn run(exercise: Exercise, name: Str, arguments: [Datum]) -> Steps {
-  var machine = Machine { exercise, name }
+pub fn run(program: Program, name: Str, arguments: [Datum]) -> Steps {
+  var machine = Machine { program, name }
   _ = machine.call(name, arguments) catch Stopped(_) { :nothing }
   machine.steps
 }
@@ -56,8 +90,9 @@ fn Machine.charge(edit self, steps: i128) {
 }
 
 fn Machine.call(edit self, name: Str, arguments: [Datum]) -> Datum {
-  exercise = @exercise
-  function = exercise.functions.first_where(known => known.signature.name == name)
+  program = @program
+  if program.declared.get(name) is some(declared) { return @call_declared(declared, arguments) }
+  function = program.exercise.functions.first_where(known => known.signature.name == name)
     else return @call_library(name, arguments)
 
   key: (Text, List<Datum>) = (name, arguments)
@@ -98,11 +133,39 @@ fn Machine.run_function(edit self, function: Function, arguments: [Datum]) -> Da
   result
 }
 
+// A library of the exercise's own returns the most that it may, or now and then less.
+fn Machine.call_declared(edit self, declared: Declared, arguments: [Datum]) -> Datum {
+  given = sizes(arguments)
+  @charge(whole_value(declared.cost, given))
+  most = if declared.result_limit is some(limit) { whole_value(limit, given) } else { 50 }
+  size = if given.sum(each => each % 4) % 4 == 3 { most / 3 } else { most }
+  @within_limits(match declared.returns {
+    some(:list) => :list(items.filled(size, 4))
+    some(:nat | :int) => :number(size)
+    some(:bool) => :truth(true)
+    none => :nothing
+  })
+}
+
+fn whole_value(formula: Sum, given: [Int]) -> Int {
+  value = formula.value(given) catch written.Astronomical(_) { fail Stopped {} }
+  value.floor().to_int() else fail Stopped {}
+}
+
 fn Machine.call_library(edit self, name: Str, arguments: [Datum]) -> Datum {
   (cost, result): (i128, Datum) = match (name, arguments) {
     ("print", _) => (1, :nothing)
     ("abs", [:number(x)]) => (1, :number(x.abs()))
     ("min", [:number(a), :number(b)]) => (1, :number(min(a, b)))
+    ("max", [:number(a), :number(b)]) => (1, :number(max(a, b)))
+    ("sum", [:list(xs)]) => (xs.size, :number(xs.sum() else fail Stopped {}))
+    ("smallest", [:list(xs)]) => (xs.size, :number(xs.sorted().get(0) else 0))
+    ("largest", [:list(xs)]) => (xs.size, :number(xs.sorted().get(xs.size - 1) else 0))
+    ("equal", [:list(xs), :list(ys)]) => (xs.size, :truth(xs == ys))
+    ("reversed", [:list(xs)]) => (xs.size, :list(xs.reversed()))
+    ("insert", [:list(xs), at, :number(item)]) =>
+      (xs.size + 1, :list(splice(xs, at.nat(), at.nat(), [item])))
+    ("remove", [:list(xs), at]) => (xs.size, :list(splice(xs, at.nat(), at.nat() + 1, [])))
     ("filled", [size, :number(item)]) => (size.nat(), :list(items.filled(size.nat(), item)))
     ("count", [:list(xs), :number(item)]) => (xs.size, :number(xs.count(x => x == item)))
     ("sort", [:list(xs)]) => (i128(xs.size) * binary_digits(xs.size), :list(xs.sorted()))
@@ -114,6 +177,12 @@ fn Machine.call_library(edit self, name: Str, arguments: [Datum]) -> Datum {
 
   @charge(cost)
   @within_limits(result)
+}
+
+// Returns the list with `middle` in place of from..to.
+fn splice(list: Items, from: Int, to: Int, middle: [Int]) -> Items {
+  if to > list.size { fail Stopped {} }
+  list.slice(0, from).join(items.of(middle)).join(list.slice(to, list.size))
 }
 
 fn Machine.within_limits(edit self, take value: Datum) -> Datum {
@@ -144,9 +213,7 @@ fn Machine.act(edit self, action: Action, edit variables: Variables) -> Flow {
       list = @evaluate(:variable(name), variables).items()
       at = @evaluate(index, variables).nat()
       item = @evaluate(value, variables).int()
-      if at >= list.size { fail Stopped {} }
-      changed = list.slice(0, at).join(items.of([item])).join(list.slice(at + 1, list.size))
-      variables[name] = :list(changed)
+      variables[name] = :list(splice(list, at, at + 1, [item]))
     }
     :append(name, value) => {
       var list = @evaluate(:variable(name), variables).items()
@@ -296,7 +363,7 @@ fn Datum.items(self) -> Items {
 }
 
 test "steps are counted as the cost model says" {
-  exercise = checker.load("""
+  program = load("""
     function unique(xs: list) -> list:
         seen = []
         for x in xs:
@@ -308,12 +375,12 @@ test "steps are counted as the cost model says" {
     """)
 
   // Line 4 searches 0, 1 and 2 items. Line 5 makes lists of 1 and 1 items, and then of 1 and 2.
-  expect run(exercise, "unique", [:list(items.of([7, 5, 7]))])
+  expect run(program, "unique", [:list(items.of([7, 5, 7]))])
     == Map.of_pairs([(2, 1), (3, 1 + 3), (4, 3 + 3), (5, 2 + 5), (6, 1 + 1 + 2 * 2)])
 }
 
 test "a recursion is counted at a size that could never really run" {
-  exercise = checker.load("""
+  program = load("""
     function split(xs: list[n]):
         if n > 1:
             split(xs[..n / 2])
@@ -323,6 +390,6 @@ test "a recursion is counted at a size that could never really run" {
   // There are n - 1 calls that recurse, and each of the 60 levels copies n / 2 items on each line.
   n = 1 << 60
   copying = i128(30) * n + n - 1
-  expect run(exercise, "split", [:list(items.filled(n, 7))])
+  expect run(program, "split", [:list(items.filled(n, 7))])
     == Map.of_pairs([(2, i128(2 * n - 1)), (3, copying), (4, copying)])
 }
