@@ -32,10 +32,15 @@ pub fn rate_of(source: Str) -> Text {
   }
 }
 
-// Analyzes the exercise, and returns its last function. It also runs each function on a range of
+// Returns the last function of `checked_all`.
+pub fn checked(source: Str) -> Analysis {
+  checked_all(source).last() else panic("the exercise has no function")
+}
+
+// Analyzes the exercise, and returns its functions. It also runs each function on a range of
 // inputs, and panics if a line takes more steps than the report says, or the report is at odds with
 // itself.
-pub fn checked(source: Str, runs: Int = 40) -> Analysis {
+pub fn checked_all(source: Str, runs: Int = 40) -> List<Analysis> {
   program = machine.load(source) catch e { panic("line {e.line}: {e.message}\n{source}") }
   var analyses = analysis.analyze(program.exercise), rng = random.new(source.size)
   for function in analyses {
@@ -55,7 +60,7 @@ pub fn checked(source: Str, runs: Int = 40) -> Analysis {
     }
   }
 
-  analyses.pop() else panic("the exercise has no function")
+  analyses
 }
 
 fn draw(kind: Type, largest: Int, edit rng: random.Rng) -> Datum {

@@ -56,8 +56,17 @@ const recursions: List<Recursion> = [
   Recursion { base_cases: ["a == 0 or b == 0"], calls: ["xs, a - 1, b, k", "xs, a, b - 1, k"] },
 ]
 
+// The parts of a library's cost, in its sizes u, v and w.
+const costs: List<Text> = [
+  "3", "u", "v", "w", "u v / 2", "v^2", "log u", "log(v)^2", "v log v", "u log(u + w)", "sqrt(v)",
+  "u^1.59", "sqrt(2 u v + 3)", "log(v^2 + 5)",
+]
+
+const result_limits: List<Text> = ["u", "v + 2", "u + w", "u / 2", "2 v / 3 + 1", "u v"]
+
 type Writer {
   rng: random.Rng,
+  has_long_loops: Bool,  // Without them, an exercise can be run at huge sizes.
   lines: List<Text> = [],
   counters: List<Text> = [],
   returns_list: Bool = false,
@@ -86,9 +95,16 @@ fn Writer.number(edit self, depth: Int) -> Text {
     12..=13 => "({left} / {@rng.between(2, 4)})"
     14 => "({left} % {@pick(["3", "(b + 1)"])})"
     15 => @pick([
-      "count(ys, 1)", "lower_bound(xs, 5)", "min(a, b)", "(n - count(xs, 2))", "(a - abs(k))",
+      "count(ys, 1)",
+      "lower_bound(xs, 5)",
+      "min(a, b)",
+      "(n - count(xs, 2))",
+      "(a - abs(k))",
+      "(xs + [k])[0] % 4",
+      "(-{left})",
     ])
     16..=17 if @helper_returns_list == false => @helper_call()
+    18 => @library_call("measure")
     else => left
   }
 }
@@ -97,7 +113,7 @@ fn Writer.any_number(edit self) -> Text { @number(@rng.below(3)) }
 
 fn Writer.items(edit self) -> Text {
   first = @pick(["xs", "ys", "zs"])
-  match @rng.below(14) {
+  match @rng.below(17) {
     0 => "[]"
     1..=2 => "{first} + [{@number(0)}]"
     3 => "{first} + xs"
@@ -107,21 +123,37 @@ fn Writer.items(edit self) -> Text {
     7 => "merge({first}, xs)"
     8 => "filled({@number(@rng.below(2))}, 1)"
     9..=11 if @helper_returns_list == true => @helper_call()
+    12 => @library_call("build")
+    13 => "{first}[..{@any_number()} % (len({first}) + 1)]"
+    14 => @pick(["insert({first}, 0, 1)", "reversed({first})", "({first} + xs)[1..n / 2 + 1]"])
     else => first
   }
 }
 
+fn Writer.library_call(edit self, name: Str) -> Text {
+  "{name}({@pick(["xs", "ys", "zs"])}, {@number(@rng.below(2))}, {@number(@rng.below(2))})"
+}
+
+fn Writer.library(edit self, name: Str, returns: Str) {
+  var cost = @pick(costs)
+  if @rng.chance(0.4) { cost.add(" + {@pick(costs)}") }
+  if @rng.chance(0.08) { cost.add(@pick([" + 2^v", " * 1.5^w"])) }
+  result = "{returns}[{@pick(result_limits)}]"
+  @add(0, "library {name}(us: list[u], v: nat, w: int) -> {result} costs {cost}")
+}
+
 fn Writer.helper_call(edit self) -> Text {
-  "g({@pick(["xs", "ys", "zs + [1]"])}, {@number(0)}, {@number(@rng.below(2))}, {@number(@rng.below(2))})"
+  "g(t, {@pick(["xs", "ys", "zs + [1]"])}, {@number(0)}, {@number(@rng.below(2))}, {@number(@rng.below(2))})"
 }
 
 fn Writer.condition(edit self) -> Text {
   comparison = "{@any_number()} {@pick(["<", "<=", ">", ">=", "==", "!="])} {@number(0)}"
-  match @rng.below(8) {
+  match @rng.below(10) {
     0 => "{comparison} and {@condition()}"
     1 => "{comparison} or {@condition()}"
     2 => "not ({@condition()})"
     3 => "{@number(0)} in {@items()}"
+    4 => @pick(["t", "not t", "s", "s == t", "s != ({comparison})", "(t or {comparison})"])
     else => comparison
   }
 }
@@ -151,13 +183,19 @@ fn Writer.branch(edit self, depth: Int, take header: Text, may_leave: Bool) {
 }
 
 fn Writer.statement(edit self, depth: Int) {
-  match @rng.below(if depth < 5 { 16 } else { 9 }) {
-    0..=1 => @add(depth, "{@pick(["p", "q"])} {@pick(["=", "+=", "+=", "-="])} {@any_number()}")
-    2..=3 => @add(depth, "{@pick(["ys", "zs"])} = {@items()}")
-    4..=5 => @add(depth, "{@pick(["ys", "zs"])}.append(1)")
-    6..=8 if not @own_calls.is_empty() and @counters.is_empty() => @recurse(depth)
-    6..=8 => @add(depth, if @helper_returns_list is none { "print(p)" } else { @helper_call() })
-    9..=11 => {
+  match @rng.below(if depth < 5 { 19 } else { 12 }) {
+    0..=2 => @add(depth, @number_assignment())
+    3..=4 => @add(depth, "{@pick(["ys", "ys", "zs", "zs", "xs"])} = {@items()}")
+    5..=6 => @add(depth, "{@pick(["ys", "ys", "zs", "zs", "xs"])}.append(1)")
+    7 => @add(depth, "{@pick(["s", "t"])} = {@condition()}")
+    8 => @add(
+      depth,
+      if @rng.chance(0.2) { "zs[0] = {@any_number()}" } else { @library_call("build") },
+    )
+    9..=11 if not @own_calls.is_empty() and (@counters.is_empty() or not @has_long_loops) =>
+      @recurse(depth)
+    9..=11 => @add(depth, if @helper_returns_list is none { "print(p)" } else { @helper_call() })
+    12..=14 => {
       @branch(depth, "if {@condition()}:", true)
       if @rng.chance(0.2) { @branch(depth, "elif {@condition()}:", true) }
       if @rng.chance(0.4) { @branch(depth, "else:", false) }
@@ -166,12 +204,30 @@ fn Writer.statement(edit self, depth: Int) {
   }
 }
 
-fn Writer.repeat(edit self, depth: Int) {
-  counter = "i{depth}"
+fn Writer.number_assignment(edit self) -> Text {
+  name = if @rng.chance(0.45) { @pick(["a", "a", "b", "k", "n"]) } else { @pick(["p", "q"]) }
+  match @rng.below(8) {
+    0 => "{name} *= {@number(0)}"
+    1 => "{name} {@pick(["/=", "/=", "%="])} {@pick(["2", "2", "3", "b + 1"])}"
+    else => "{name} {@pick(["=", "+=", "+=", "-="])} {@any_number()}"
+  }
+}
+
+// What a loop with a constant count goes over.
+fn Writer.short_range(edit self) -> Text {
+  @pick(["0..2", "0..3", "1..3", "reverse 0..5 by 2", "a..a + 2", "[p, q]", "0..b % 3", "0..1"])
+}
+
+fn Writer.long_range(edit self) -> Text {
+  if @rng.chance(0.2) { return @items() }
   from = if @rng.chance(0.4) { "0" } else { @number(@rng.below(2)) }
-  range =
-    "{@pick(["", "", "reverse "])}{from}..{@any_number()}{@pick(["", "", "", " by 2", " by 3"])}"
-  header = "for {counter} in {if @rng.chance(0.2) { @items() } else { range }}:"
+  "{@pick(["", "", "reverse "])}{from}..{@any_number()}{@pick(["", "", "", " by 2", " by 3"])}"
+}
+
+fn Writer.repeat(edit self, depth: Int) {
+  if @rng.chance(0.02) { return @branch(depth, "while {@condition()}:", true) }
+  counter = "i{depth}"
+  header = "for {counter} in {if @has_long_loops { @long_range() } else { @short_range() }}:"
   @counters.push(counter)
   @branch(depth, header, @rng.chance(0.3))
   _ = @counters.pop()
@@ -179,56 +235,69 @@ fn Writer.repeat(edit self, depth: Int) {
 
 fn Writer.recurse(edit self, depth: Int) {
   call = "{if @returns_list { @pick(["ys", "zs"]) } else { @pick(["p", "q"]) }} = {@pick(copy @own_calls)}"
-  if @rng.chance(0.85) { return @add(depth, call) }
-  @add(depth, "for again in 0..2:")
-  @add(depth + 1, call)
+  loops = if @rng.chance(0.75) { 0 } else { @rng.between(1, 3) }
+  for nested in 0..loops {
+    @add(depth + nested, "for again{nested} in {@short_range()}:")
+  }
+
+  @add(depth + loops, call)
 }
 
-fn Writer.function(edit self, name: Str) {
+// Returns the function's lines.
+fn Writer.function(edit self, name: Str) -> List<Text> {
   @returns_list = @rng.chance(0.5)
   @own_calls = []
-  @add(
-    0,
-    "function {name}(xs: list[n], a: nat, b: nat, k: int) -> {if @returns_list { "list" } else { "int" }}:",
-  )
-  for start in ["p = 0", "q = {@pick(["a", "n / 2", "k"])}", "ys = []", "zs = xs"] {
+  returns = if @returns_list { "list" } else { @pick(["int", "int", "nat"]) }
+  @add(0, "function {name}(t: bool, xs: list[n], a: nat, b: nat, k: int) -> {returns}:")
+  for start in ["p = 0", "q = {@pick(["a", "n / 2", "k"])}", "ys = []", "zs = xs", "s = a < b"] {
     @add(1, start)
   }
 
-  if @rng.chance(0.5) {
+  if @rng.chance(if @has_long_loops { 0.5 } else { 0.8 }) {
     recursion = @rng.choice(recursions) else panic("there's a choice")
     if @rng.chance(0.3) { @block(1) }
     @add(1, "if {@pick(recursion.base_cases)}:")
     if @rng.chance(0.3) { @block(2) }
     @add(2, "return {@result()}")
-    @own_calls = recursion.calls.map(arguments => "{name}({arguments})")
+    @own_calls = recursion.calls.map(arguments => "{name}({@pick(["t", "not t"])}, {arguments})")
     @recurse(1)
   }
 
   @block(1)
   @add(1, "return {@result()}")
+  replace(edit @lines, [])
 }
 
+// The function f may call g, which is above or below it.
 fn exercise(seed: Int) -> Text {
-  var writer = Writer { rng: random.new(seed) }
-  writer.function("g")
+  var writer = Writer { rng: random.new(seed), has_long_loops: seed % 3 != 0 }
+  writer.library("measure", "nat")
+  writer.library("build", "list")
+  helper = writer.function("g")
   writer.helper_returns_list = writer.returns_list
-  writer.function("f")
-  writer.lines.join("\n")
+  caller = writer.function("f")
+  (if writer.rng.chance(0.5) { helper + caller } else { caller + helper }).join("\n")
 }
+
+// Each of these has to turn up in an exercise that gets a bound.
+const forms: List<Text> = [
+  " a += ", " xs = ", " *= ", " /= ", " t = ", "measure(xs", "build(xs", "for again1 ",
+]
 
 test "no generated exercise takes more steps than its bound" {
   set_time_limit(120s)
-  batch = each(0..6)
-  var bounded = 0, solved = 0
-  for seed in 100 * batch..100 * (batch + 1) {
-    function = checks.checked(exercise(seed), runs: 25)
-    if function.total() is :at_most(_) {
-      bounded += 1
-      if not function.recursion.is_empty() { solved += 1 }
+  batch = each(0..8)
+  var bounded = List<Text>(), solved = 0
+  for seed in 150 * batch..150 * (batch + 1) {
+    source = exercise(seed)
+    functions = checks.checked_all(source, runs: 25)
+    if functions.all(function => function.total() is :at_most(_)) {
+      bounded.push(source)
+      if functions.any(function => not function.recursion.is_empty()) { solved += 1 }
     }
   }
 
   // An analyzer that always said "unknown" would pass the check above.
-  expect bounded >= 20 and solved >= 3
+  expect bounded.size >= 30 and solved >= 15
+  for form in forms { expect bounded.any(source => source.contains(form)) }
 }

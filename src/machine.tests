@@ -7,14 +7,14 @@ import ./checker
 import ./items { Items }
 import ./samples { binary_digits }
 import ./syntax { Action, Exercise, Expression, Function, Operator, Repetition }
-import ./syntax { Signature, Statement, Type }
+import ./syntax { Signature, Statement }
 import ./written { Sum }
 
 pub type Datum = number(Int) | truth(Bool) | list(Items) | nothing
 
 // An exercise, with its own libraries as their declarations read.
 pub data Program { exercise: Exercise, declared: Map<Text, Declared> }
-pub data Declared { returns: Type?, result_limit: Sum?, cost: Sum }
+pub data Declared { signature: Signature, result_limit: Sum?, cost: Sum }
 
 // The steps taken at each line.
 pub type Steps = Map<Int, i128>
@@ -47,13 +47,13 @@ pub fn load(source: Str) -> Program {
   exercise = checker.load(source)
   var declared = Map<Text, Declared>()
   for library in exercise.libraries {
-    Signature { name, returns, .. } = library.signature
+    name = library.signature.name
     line = source.lines().first_where(line => line.starts_with("library {name}(")) else continue
     (head, cost) = line.cut_text(" costs ")
     limit = (head.cut_text("->").1 else "").cut('[').1
     names = library.signature.size_names()
     declared[name] = Declared {
-      returns,
+      signature: library.signature,
       result_limit: limit.map(text => written.read(text.trim_suffix("]"), names)),
       cost: written.read(cost else panic("a library has a cost"), names),
     }
@@ -113,9 +113,9 @@ fn Machine.call(edit self, name: Str, arguments: [Datum]) -> Datum {
 }
 
 fn Machine.run_function(edit self, function: Function, arguments: [Datum]) -> Datum {
+  check_nats(function.signature, arguments)
   var variables = Variables()
   for at, parameter in function.signature.parameters {
-    if parameter.kind == :nat { _ = arguments[at].nat() }
     variables[parameter.name] = arguments[at]
     if parameter.length_name is some(length) {
       variables[length] = :number(arguments[at].items().size)
@@ -133,13 +133,20 @@ fn Machine.run_function(edit self, function: Function, arguments: [Datum]) -> Da
   result
 }
 
+fn check_nats(signature: Signature, arguments: [Datum]) {
+  for at, parameter in signature.parameters {
+    if parameter.kind == :nat { _ = arguments[at].nat() }
+  }
+}
+
 // A library of the exercise's own returns the most that it may, or now and then less.
 fn Machine.call_declared(edit self, declared: Declared, arguments: [Datum]) -> Datum {
+  check_nats(declared.signature, arguments)
   given = sizes(arguments)
   @charge(whole_value(declared.cost, given))
   most = if declared.result_limit is some(limit) { whole_value(limit, given) } else { 50 }
   size = if given.sum(each => each % 4) % 4 == 3 { most / 3 } else { most }
-  @within_limits(match declared.returns {
+  @within_limits(match declared.signature.returns {
     some(:list) => :list(items.filled(size, 4))
     some(:nat | :int) => :number(size)
     some(:bool) => :truth(true)
