@@ -1,6 +1,7 @@
 import ./analysis
 import ./checker
 import ./checks { bound_of, rate_of }
+import ./machine
 
 test "a library call is charged what it declares" {
   expect bound_of("function f(xs: list[n]) -> list:\n return sort(xs)") == "n log(n) + 1"
@@ -148,4 +149,12 @@ test "a function that's defined further down is charged, wherever it's called" {
   _ = checks.checked(caller + callee)
   expect rate_of(callee + caller)
     .starts_with(if statement.starts_with("while") { "unknown" } else { "O(n^2)" })
+}
+
+test "a cost can equal its bound, though the bound's roots aren't fractions" {
+  source = "library roots(v: nat) costs sqrt(v)\nfunction f(a: nat, b: nat):\n roots(a * b)"
+  program = machine.load(source)
+  told = checks.report_on(analysis.analyze(program.exercise)[0], source)
+  expect told.rows[0].text == "a^0.5 b^0.5 + 1"
+  expect checks.understated_line(program, "f", told, [:number(2), :number(2)]) is none
 }

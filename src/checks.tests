@@ -95,7 +95,7 @@ pub fn understated_line(program: Program, name: Str, told: Printed, arguments: [
   for row in told.rows {
     bound = row.steps else continue
     taken = counts.get(row.line) else 0
-    most = bound.value(sizes) catch written.Astronomical(_) { continue }
+    most = bound.value(sizes, rounds_up: true) catch written.Astronomical(_) { continue }
     if most.is_below(fraction.of_integer(Integer.from_i128(taken))) {
       return "line {row.line} took {taken} steps, over {row.text}"
     }

@@ -104,13 +104,14 @@ pub fn Sum.coefficient(self, pieces: [Piece]) -> Fraction {
   @products.first_where(product => product.pieces == pieces)?.coefficient else whole(0)
 }
 
-// This is exact, except that a root is rounded to a millionth, so as to lower the result.
-pub fn Sum.value(self, sizes: [Int]) -> Fraction {
+// This is exact, except that a root is rounded to a millionth, so as to lower the result or, if it
+// `rounds_up`, to raise it.
+pub fn Sum.value(self, sizes: [Int], rounds_up: Bool = false) -> Fraction {
   var total = whole(0)
   for product in @products {
     var value = product.coefficient
     for piece in product.pieces {
-      value = value.mul(piece.value(sizes, rounds_up: product.coefficient.sign() < 0))
+      value = value.mul(piece.value(sizes, rounds_up == (product.coefficient.sign() > 0)))
     }
 
     total = total.add(value)
@@ -122,7 +123,7 @@ pub fn Sum.value(self, sizes: [Int]) -> Fraction {
 fn Piece.value(self, sizes: [Int], rounds_up: Bool) -> Fraction {
   match self {
     :size(at) => whole(sizes[at])
-    :brackets(sum) => sum.value(sizes)
+    :brackets(sum) => sum.value(sizes, rounds_up)
     :logarithm(inner) => whole(inner.value(sizes, rounds_up).floor().top.magnitude.bit_length())
     :power(base, exponent) => raise(base.value(sizes, rounds_up), exponent, rounds_up)
     :exponential(base, at) => {
