@@ -1,5 +1,8 @@
 // Exact fractions of any size.
+part proofs/fraction
+
 import big { Integer }
+import ./meaning/rational { Rational }
 
 // A fraction is kept in lowest terms, so `==` compares values.
 pub type Fraction { pub readonly top: Integer, pub readonly bottom: Integer }
@@ -10,17 +13,33 @@ spec fn equals_ratio(fraction: Fraction, top: Int, bottom: Int) -> Bool {
   fraction.top.value() * bottom == top * fraction.bottom.value()
 }
 
+pub spec fn Fraction.value(self) -> Rational {
+  opaque
+
+  claim result.is_ratio(@top.value(), @bottom.value())
+  claim result.top.sign() == @top.value().sign()
+
+  rational.of(@top.value(), @bottom.value())
+}
+
 pub fn of_integer(take number: Integer) -> Fraction {
   claim result.top.value() == (old number).value() and result.bottom.value() == 1
 
   Fraction { top: number, bottom: Integer.from_int(1) }
 }
 
-pub fn whole(number: Int) -> Fraction { of_integer(Integer.from_int(number)) }
+pub fn whole(number: Int) -> Fraction {
+  claim result.value() == rational.whole(number)
+
+  of_integer(Integer.from_int(number))
+}
 
 pub fn ratio(top: Int, bottom: Int) -> Fraction {
   require bottom > 0
   claim equals_ratio(result, top, bottom)
+  claim result.value() == rational.of(top, bottom) by {
+    has_value(result, rational.of(top, bottom), top, bottom)
+  }
 
   reduced(Integer.from_int(top), Integer.from_int(bottom))
 }
@@ -48,12 +67,14 @@ pub fn Fraction.add(self, other: Fraction) -> Fraction {
     @top.value() * other.bottom.value() + other.top.value() * @bottom.value(),
     @bottom.value() * other.bottom.value(),
   )
+  claim result.value() == @value().add(other.value()) by { arithmetic(self, other, result) }
 
   reduced(@top.mul(other.bottom).add(other.top.mul(@bottom)), @bottom.mul(other.bottom))
 }
 
 pub fn Fraction.neg(self) -> Fraction {
   claim equals_ratio(result, -@top.value(), @bottom.value())
+  claim result.value() == @value().neg() by { arithmetic(self, self, result) }
 
   Fraction { top: @top.neg(), bottom: @bottom }
 }
@@ -64,6 +85,7 @@ pub fn Fraction.sub(self, other: Fraction) -> Fraction {
     @top.value() * other.bottom.value() - other.top.value() * @bottom.value(),
     @bottom.value() * other.bottom.value(),
   )
+  claim result.value() == @value().sub(other.value()) by { arithmetic(self, other, result) }
 
   reduced(@top.mul(other.bottom).sub(other.top.mul(@bottom)), @bottom.mul(other.bottom))
 }
@@ -74,6 +96,7 @@ pub fn Fraction.mul(self, other: Fraction) -> Fraction {
     @top.value() * other.top.value(),
     @bottom.value() * other.bottom.value(),
   )
+  claim result.value() == @value().mul(other.value()) by { arithmetic(self, other, result) }
 
   reduced(@top.mul(other.top), @bottom.mul(other.bottom))
 }
@@ -85,20 +108,31 @@ pub fn Fraction.div(self, other: Fraction) -> Fraction {
     @top.value() * other.bottom.value(),
     @bottom.value() * other.top.value(),
   )
+  claim result.value().mul(other.value()) == @value() by { arithmetic(self, other, result) }
 
   reduced(@top.mul(other.bottom), @bottom.mul(other.top))
 }
 
 pub fn Fraction.pow(self, exponent: Size) -> Fraction {
+  claim result.value() == @value().power(exponent) by {
+    rational.power_ratio(@value(), @top.value(), @bottom.value(), exponent)
+    has_value(result, @value().power(exponent), result.top.value(), result.bottom.value())
+  }
+
   Fraction { top: @top.pow(exponent), bottom: @bottom.pow(exponent) }
 }
 
-pub fn Fraction.sign(self) -> Int { @top.sign() }
+pub fn Fraction.sign(self) -> Int {
+  claim result == @value().top.sign()
+
+  @top.sign()
+}
 
 pub fn Fraction.is_whole(self) -> Bool { @bottom.to_int() == 1 }
 
 pub fn Fraction.is_below(self, other: Fraction) -> Bool {
   claim result == (@top.value() * other.bottom.value() < other.top.value() * @bottom.value())
+  claim result == not other.value().at_most(@value()) by { order_of_values(other, self) }
 
   @top.mul(other.bottom).compare(other.top.mul(@bottom)) < 0
 }
@@ -119,6 +153,7 @@ pub fn smallest(fractions: [Fraction]) -> Fraction {
 pub fn Fraction.floor(self) -> Fraction {
   claim result.bottom.value() == 1
   claim 0 <= @top.value() - result.top.value() * @bottom.value() < @bottom.value()
+  claim result.value().at_most(@value()) by { order_of_values(result, self) }
 
   division = @top.div_rem_floor(@bottom) else panic("a denominator isn't zero")
   of_integer(division.quotient)
@@ -127,6 +162,7 @@ pub fn Fraction.floor(self) -> Fraction {
 pub fn Fraction.ceil(self) -> Fraction {
   claim result.bottom.value() == 1
   claim 0 <= result.top.value() * @bottom.value() - @top.value() < @bottom.value()
+  claim @value().at_most(result.value()) by { order_of_values(self, result) }
 
   @neg().floor().neg()
 }

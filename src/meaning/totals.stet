@@ -1,0 +1,40 @@
+// Sums of lists of rationals.
+part of rational
+
+pub spec fn total(parts: [Rational]) -> Rational {
+  if parts.is_empty() {
+    whole(0)
+  } else {
+    total(parts[..parts.size - 1]).add(parts[parts.size - 1])
+  }
+}
+
+pub proof fn total_with_item(parts: [Rational], at: Int, more: Rational) {
+  require 0 <= at < parts.size
+  claim total(parts.with_item_at(at, parts[at].add(more))) == total(parts).add(more)
+
+  last = parts.size - 1
+  changed = parts.with_item_at(at, parts[at].add(more))
+  if at < last {
+    total_with_item(parts[..last], at, more)
+    prove changed[..last] == parts[..last].with_item_at(at, parts[at].add(more))
+    add_regroups(total(parts[..last]), more, parts[last])
+  } else {
+    prove changed[..last] == parts[..last]
+  }
+
+  add_regroups(total(parts[..last]), parts[last], more)
+}
+
+pub proof fn total_without_zero(parts: [Rational], at: Int) {
+  require 0 <= at < parts.size, parts[at] == whole(0)
+  claim total(parts.swap_removed(at)) == total(parts)
+
+  last = parts.size - 1
+  if at < last {
+    total_with_item(parts[..last], at, parts[last])
+    prove parts.swap_removed(at) == parts[..last].with_item_at(at, parts[at].add(parts[last]))
+  } else {
+    prove parts.swap_removed(at) == parts[..last]
+  }
+}
