@@ -1,9 +1,30 @@
 // Sums of terms with exact coefficients. Nothing here rounds.
+//
+// A claim about `value(at)` says what a formula comes to, for any values of its symbols.
+part proofs/formula
+
 import ./fraction { Fraction, whole }
+import ./meaning/point { Point }
+import ./meaning/rational { Rational, total }
 import ./term { Factor, Symbol, Term }
 
 // No coefficient is zero, so equal formulas are `==`.
 pub type Formula { pub readonly terms: Map<Term, Fraction> }
+  claim every _, coefficient in @terms { coefficient.value().top != 0 }
+
+pub spec fn Formula.value(self, at: Point) -> Rational {
+  opaque
+  total(parts(@terms.entry_list(), at))
+}
+
+// The value of a term's coefficient.
+pub spec fn Formula.weight(self, product: Term) -> Rational {
+  if @terms.get(product) is some(coefficient) { coefficient.value() } else { rational.whole(0) }
+}
+
+pub spec fn Formula.is_all_positive(self) -> Bool {
+  every _, coefficient in @terms { coefficient.value().top > 0 }
+}
 
 // A few lines that square a number again and again would otherwise use up all the memory.
 pub data TooLarge {}
@@ -12,50 +33,197 @@ pub const max_power = 100
 pub const max_bits = 4096
 const max_terms = 1000
 
-pub fn zero() -> Formula { Formula { terms: Map() } }
+pub fn zero() -> Formula {
+  claim result.terms.is_empty()
+  claim every at: Point { result.value(at) == rational.whole(0) }
 
-pub fn of_term(product: Term, coefficient: Fraction = whole(1)) -> Formula {
-  var result = zero()
-  result.add_term(product, coefficient)
-  result
+  Formula { terms: Map() }
 }
 
-pub fn constant(value: Fraction) -> Formula { of_term(term.one(), value) }
+pub fn of_term(product: Term, coefficient: Fraction = whole(1)) -> Formula {
+  claim every at: Point {
+    result.value(at) == coefficient.value().mul(product.value(at))
+  }
 
-pub fn number(value: Int) -> Formula { constant(whole(value)) }
+  claim every each, _ in result.terms { each == product }
 
-pub fn of_factor(factor: Factor) -> Formula { of_term(term.of(factor)) }
+  var single = zero()
+  single.add_term(product, coefficient)
+  single
+}
 
-pub fn variable(symbol: Symbol) -> Formula { of_term(term.of_symbol(symbol)) }
+pub fn constant(value: Fraction) -> Formula {
+  claim every at: Point { result.value(at) == value.value() }
+
+  of_term(term.one(), value)
+}
+
+pub fn number(value: Int) -> Formula {
+  claim every at: Point { result.value(at) == rational.whole(value) }
+
+  constant(whole(value))
+}
+
+pub fn of_factor(factor: Factor) -> Formula {
+  claim every at: Point { result.value(at) == factor.value(at) }
+
+  of_term(term.of(factor))
+}
+
+pub fn variable(symbol: Symbol) -> Formula {
+  claim every at: Point { result.value(at) == at.reading(symbol).size }
+
+  of_term(term.of_symbol(symbol))
+}
 
 pub fn Formula.add_term(edit self, product: Term, coefficient: Fraction) {
+  claim every at: Point {
+    @value(at) == (old self).value(at).add(coefficient.value().mul(product.value(at)))
+  }
+
+  claim @weight(product) == (old self).weight(product).add(coefficient.value())
+  claim if not (old @terms).has(product) and coefficient.value().top != 0 {
+    @terms.get(product) == coefficient
+  }
+
+  claim every other: Term {
+    other == product or @terms.get(other) == (old @terms).get(other)
+  }
+
+  spec before = @terms.entry_list()
   sum = if @terms.get(product) is some(earlier) { earlier.add(coefficient) } else { coefficient }
   if sum.sign() == 0 { _ = @terms.swap_remove(product) } else { @terms[product] = sum }
+  prove every at: Point {
+    total(parts(@terms.entry_list(), at))
+      == total(parts(before, at)).add(coefficient.value().mul(product.value(at)))
+  } by {
+    value_after_adding(before, @terms.entry_list(), product, coefficient, sum, at)
+  }
 }
 
 pub fn Formula.increase(edit self, other: Formula) {
-  for product, coefficient in other.terms { @add_term(product, coefficient) }
+  claim every at: Point { @value(at) == (old self).value(at).add(other.value(at)) }
+  claim every each: Term {
+    @weight(each) == (old self).weight(each).add(other.weight(each))
+  }
+
+  claim every each, _ in @terms { (old @terms).has(each) or other.terms.has(each) }
+
+  for product, coefficient in other.terms {
+    spec done = other.terms.size - _rest.size()
+
+    invariant every at: Point {
+      @value(at) == (old self).value(at).add(other.value_so_far(done, at))
+    }
+
+    invariant every each: Term {
+      @weight(each)
+        == if _rest.has(each) {
+          (old self).weight(each)
+        } else {
+          (old self).weight(each).add(other.weight(each))
+        }
+    }
+
+    invariant every each, _ in @terms { (old @terms).has(each) or other.terms.has(each) }
+
+    @add_term(product, coefficient)
+    prove every at: Point {
+      @value(at) == (old self).value(at).add(other.value_so_far(done + 1, at))
+    } by {
+      rational.add_regroups(
+        (old self).value(at),
+        other.value_so_far(done, at),
+        other.value_of_entry(done, at),
+      )
+    }
+  }
 }
 
 pub fn Formula.add(take self, other: Formula) -> Formula {
+  claim every at: Point { result.value(at) == @value(at).add(other.value(at)) }
+  claim every each: Term { result.weight(each) == @weight(each).add(other.weight(each)) }
+
   var sum = self
   sum.increase(other)
   sum
 }
 
-pub fn Formula.sub(self, other: Formula) -> Formula { other.neg().add(self) }
+pub fn Formula.sub(self, other: Formula) -> Formula {
+  claim every at: Point { result.value(at) == @value(at).sub(other.value(at)) }
 
-pub fn Formula.plus(take self, amount: Int) -> Formula { @add(number(amount)) }
+  other.neg().add(self)
+}
 
-pub fn Formula.neg(self) -> Formula { @map_coefficients(coefficient => coefficient.neg()) }
+pub fn Formula.plus(take self, amount: Int) -> Formula {
+  claim every at: Point { result.value(at) == @value(at).add(rational.whole(amount)) }
+
+  @add(number(amount))
+}
+
+pub fn Formula.neg(self) -> Formula {
+  claim every at: Point { result.value(at) == @value(at).neg() } by {
+    prove is_multiple(result, self, rational.whole(-1))
+  }
+
+  @map_coefficients(coefficient => coefficient.neg())
+}
 
 pub fn Formula.scale(self, multiplier: Fraction) -> Formula {
+  claim every at: Point { result.value(at) == @value(at).mul(multiplier.value()) } by {
+    prove is_multiple(result, self, multiplier.value())
+  }
+
   @map_coefficients(coefficient => coefficient.mul(multiplier))
 }
 
+pub spec fn is_multiple(multiple: Formula, subject: Formula, times: Rational) -> Bool {
+  opaque
+  every at: Point { multiple.value(at) == subject.value(at).mul(times) }
+}
+
 pub fn Formula.map_coefficients(self, change: fn(Fraction) -> Fraction) -> Formula {
+  claim every times: Rational {
+    if every _, each in @terms {
+      if change(each) returns new { new.value() == each.value().mul(times) }
+    } {
+      is_multiple(result, self, times)
+    }
+  }
+
+  claim every each, _ in result.terms { @terms.has(each) }
+
   var changed = zero()
-  for product, coefficient in @terms { changed.add_term(product, change(coefficient)) }
+  for product, coefficient in @terms {
+    spec done = @terms.size - _rest.size()
+
+    invariant every at: Point {
+      every times: Rational {
+        if every _, each in @terms {
+          if change(each) returns new { new.value() == each.value().mul(times) }
+        } {
+          changed.value(at) == @value_so_far(done, at).mul(times)
+        }
+      }
+    }
+
+    invariant every each, _ in changed.terms { @terms.has(each) }
+
+    changed.add_term(product, change(coefficient))
+    prove every at: Point {
+      every times: Rational {
+        if every _, each in @terms {
+          if change(each) returns new { new.value() == each.value().mul(times) }
+        } {
+          changed.value(at) == @value_so_far(done + 1, at).mul(times)
+        }
+      }
+    } by {
+      rational.mul_regroups(times, coefficient.value(), product.value(at))
+      rational.mul_distributes(@value_so_far(done, at), @value_of_entry(done, at), times)
+    }
+  }
+
   changed
 }
 
@@ -115,9 +283,41 @@ pub fn Formula.substitute(self, symbol: Symbol, value: Formula) -> Formula {
 }
 
 pub fn Formula.filter(self, should_keep: fn(Term, Fraction) -> Bool) -> Formula {
+  claim every each, coefficient in result.terms {
+    @terms.get(each) == coefficient and should_keep(each, coefficient)
+  }
+
+  // Dropping only negative terms lowers no value.
+  spec keeps_positives = every each, coefficient in @terms {
+    coefficient.value().top < 0 or should_keep(each, coefficient)
+  }
+
+  claim every at: Point {
+    if keeps_positives and at.is_natural() { @value(at).at_most(result.value(at)) }
+  }
+
   var kept = zero()
   for product, coefficient in @terms {
+    spec done = @terms.size - _rest.size()
+
+    invariant every each, value in kept.terms {
+      not _rest.has(each) and @terms.get(each) == value and should_keep(each, value)
+    }
+
+    invariant every at: Point {
+      if keeps_positives and at.is_natural() { @value_so_far(done, at).at_most(kept.value(at)) }
+    }
+
+    spec before = kept
     if should_keep(product, coefficient) { kept.add_term(product, coefficient) }
+    prove every at: Point {
+      if keeps_positives and at.is_natural() { @value_so_far(done + 1, at).at_most(kept.value(at)) }
+    } by {
+      entry = @value_of_entry(done, at)
+      rational.order_of_zero(entry)
+      rational.sum_grows(@value_so_far(done, at), entry, before.value(at), entry)
+      rational.sum_grows(@value_so_far(done, at), entry, before.value(at), rational.whole(0))
+    }
   }
 
   kept
@@ -125,11 +325,37 @@ pub fn Formula.filter(self, should_keep: fn(Term, Fraction) -> Bool) -> Formula 
 
 // The result is at least the formula and at least 0, and it rises with every symbol.
 pub fn Formula.positive_part(self) -> Formula {
+  claim result.is_all_positive()
+  claim every at: Point {
+    if at.is_natural() { @value(at).at_most(result.value(at)) }
+  }
+
+  claim every at: Point {
+    if at.is_natural() { result.value(at).top >= 0 }
+  } by {
+    no_minus_is_never_negative(result, at)
+  }
+
   @filter((_, coefficient) => coefficient.sign() > 0)
 }
 
 // Takes the larger coefficient of each term, so it's at least both formulas.
-pub fn Formula.max(self, other: Formula) -> Formula { @add(other.sub(self).positive_part()) }
+pub fn Formula.max(self, other: Formula) -> Formula {
+  claim every at: Point {
+    if at.is_natural() {
+      @value(at).at_most(result.value(at)) and other.value(at).at_most(result.value(at))
+    }
+  } by {
+    gap = other.value(at).sub(@value(at))
+    rise = other.sub(self).positive_part().value(at)
+    rational.order_of_zero(rise)
+    rational.sub_undoes_add(other.value(at), @value(at))
+    rational.sum_grows(@value(at), rational.whole(0), @value(at), rise)
+    rational.sum_grows(@value(at), gap, @value(at), rise)
+  }
+
+  @add(other.sub(self).positive_part())
+}
 
 pub fn Formula.coefficient(self, product: Term) -> Fraction { @terms.get(product) else whole(0) }
 

@@ -1,5 +1,8 @@
 // A term of a formula without its coefficient, such as n^2 log(m).
+import big { bit_size }
 import ./fraction { Fraction, whole }
+import ./meaning/point { Point }
+import ./meaning/rational { Rational }
 
 // A whole number that's at least 0, such as a list's length or a loop's counter. Since no symbol is
 // negative, no term is, and every term rises with its symbols.
@@ -13,9 +16,24 @@ pub data Factor {
   hundredths: Hundredths = 0,
   logs: Size = 0,
   base: Fraction = whole(1),
-}
+} where base.sign() > 0
 
 pub type Hundredths = Int where 0 <= it < 100
+
+pub spec fn Factor.value(self, at: Point) -> Rational {
+  claim if at.is_natural() { result.top >= 0 }
+
+  at.reading(@symbol).power(@power).mul(@curve(at))
+}
+
+// The value of all but its whole power.
+pub spec fn Factor.curve(self, at: Point) -> Rational {
+  claim if at.is_natural() { result.top >= 0 }
+
+  x = at.reading(@symbol)
+  logarithms = rational.whole(bit_size(x.inner)).power(@logs)
+  x.root.power(@hundredths).mul(logarithms).mul(@base.value().power(x.inner))
+}
 
 // The symbol's power, in hundredths.
 pub fn Factor.degree(self) -> Int { 100 * @power + @hundredths }
@@ -43,9 +61,30 @@ fn Factor.mul(self, other: Factor) -> Factor {
 // The factors are in the order of their symbols, with one for each, so equal terms are `==`.
 pub type Term { pub readonly factors: List<Factor> }
 
-pub fn one() -> Term { Term { factors: [] } }
+pub spec fn Term.value(self, at: Point) -> Rational {
+  opaque
+
+  claim if at.is_natural() { result.top >= 0 }
+
+  product_of(@factors, at)
+}
+
+pub spec fn product_of(factors: [Factor], at: Point) -> Rational {
+  claim if at.is_natural() { result.top >= 0 }
+
+  if factors.is_empty() { return rational.whole(1) }
+  product_of(factors[..factors.size - 1], at).mul(factors[factors.size - 1].value(at))
+}
+
+pub fn one() -> Term {
+  claim every at: Point { result.value(at) == rational.whole(1) }
+
+  Term { factors: [] }
+}
 
 pub fn of(factor: Factor) -> Term {
+  claim every at: Point { result.value(at) == factor.value(at) }
+
   if factor.is_one() { one() } else { Term { factors: [factor] } }
 }
 

@@ -108,6 +108,11 @@ pub proof fn sub_undoes_add(a: Rational, b: Rational) {
   add_regroups(a, b.neg(), b)
 }
 
+pub proof fn at_most_itself(a: Rational, b: Rational) {
+  about a.at_most(b)
+  claim if a == b { a.at_most(b) }
+}
+
 pub proof fn order_is_total(a: Rational, b: Rational) {
   claim a.at_most(b) or b.at_most(a)
   claim (a.at_most(b) and b.at_most(a)) == (a == b)

@@ -101,6 +101,7 @@ pub spec fn Rational.at_most(self, other: Rational) -> Bool {
 pub spec fn Rational.power(self, exponent: Int) -> Rational {
   claim if @top >= 0 { result.top >= 0 }
   claim if @top > 0 { result.top > 0 }
+  claim if self == whole(1) { result == whole(1) }
 
   if exponent <= 0 { whole(1) } else { @power(exponent - 1).mul(self) }
 }

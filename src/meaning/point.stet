@@ -1,0 +1,56 @@
+// A value for every symbol, at which claims can work out a formula. None of this is built.
+import ./rational { Rational, whole }
+
+// What a symbol stands for. Ordinarily `inner` equals `size`, and `is_falling` is false.
+//
+// A root such as n^0.59 is seldom rational, so it's read as `root`^59, and a claim says what it
+// needs to know of `root`.
+pub spec data Reading {
+  size: Rational,    // in a whole power
+  inner: Int,        // in a logarithm or an exponent
+  root: Rational,    // to the power 0.01
+  is_falling: Bool,  // whether x^k stands for x(x - 1)...(x - k + 1), as it does inside sums.stet
+}
+
+// At the origin, every symbol is 0.
+pub spec type Point = origin | moved(from: Point, symbol: Int, to: Reading)
+
+pub spec fn Point.reading(self, symbol: Int) -> Reading {
+  match self {
+    :origin => Reading { size: whole(0), inner: 0, root: whole(0), is_falling: false }
+    :moved(from, changed, to) => if changed == symbol { to } else { from.reading(symbol) }
+  }
+}
+
+// Whether every symbol is a whole number that's at least 0, as in any real run.
+pub spec fn Point.is_natural(self) -> Bool {
+  every symbol: Size { @reading(symbol).is_natural() }
+}
+
+pub spec fn Reading.is_natural(self) -> Bool {
+  @size.bottom == 1 and @size.top >= 0 and @root.top >= 0
+}
+
+pub spec fn Reading.power(self, exponent: Int) -> Rational {
+  claim if @is_natural() { result.top >= 0 } by {
+    if @is_natural() { falling_sign(@size.top, exponent) }
+  }
+
+  if @is_falling { falling(@size, exponent) } else { @size.power(exponent) }
+}
+
+// x(x - 1)...(x - count + 1)
+pub spec fn falling(x: Rational, count: Int) -> Rational {
+  if count <= 0 { whole(1) } else { falling(x, count - 1).mul(x.add(whole(1 - count))) }
+}
+
+proof fn falling_sign(x: Int, count: Int) {
+  require x >= 0
+  decreases max(count, 0)
+  claim falling(whole(x), count).top.sign() == if count > x { 0 } else { 1 }
+
+  if count > 0 {
+    falling_sign(x, count - 1)
+    rational.whole_arithmetic(x, 1 - count)
+  }
+}

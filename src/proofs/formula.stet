@@ -1,0 +1,106 @@
+// Lemmas about a formula's value.
+part of formula
+
+// The value of each entry.
+spec fn parts(entries: [MapEntry<Term, Fraction>], at: Point) -> [Rational] {
+  entries.map(entry => entry.value.value().mul(entry.key.value(at)))
+}
+
+// The value of the first `count` terms.
+pub spec fn Formula.value_so_far(self, count: Int, at: Point) -> Rational {
+  require 0 <= count <= @terms.size
+
+  if count == 0 { return rational.whole(0) }
+  @value_so_far(count - 1, at).add(@value_of_entry(count - 1, at))
+}
+
+pub spec fn Formula.value_of_entry(self, index: Int, at: Point) -> Rational {
+  require 0 <= index < @terms.size
+
+  entry = @terms.entry_list()[index]
+  entry.value.value().mul(entry.key.value(at))
+}
+
+proof fn so_far_is_total(subject: Formula, count: Int, at: Point) {
+  require 0 <= count <= subject.terms.size
+  claim subject.value_so_far(count, at) == total(parts(subject.terms.entry_list(), at)[..count])
+
+  if count > 0 {
+    so_far_is_total(subject, count - 1, at)
+    all = parts(subject.terms.entry_list(), at)
+    prove all[..count][..count - 1] == all[..count - 1]
+  }
+}
+
+pub proof fn value_of_all(subject: Formula, at: Point) {
+  about subject.value(at)
+  claim subject.value(at) == subject.value_so_far(subject.terms.size, at)
+
+  so_far_is_total(subject, subject.terms.size, at)
+  all = parts(subject.terms.entry_list(), at)
+  prove all[..subject.terms.size] == all
+}
+
+// The ways that adding to one coefficient can change the entries.
+proof fn value_after_adding(
+  before: [MapEntry<Term, Fraction>],
+  later: [MapEntry<Term, Fraction>],
+  product: Term,
+  coefficient: Fraction,
+  sum: Fraction,
+  at: Point,
+) {
+  spec index = map_index(before, product)
+
+  require sum.value()
+    == if index < 0 {
+      coefficient.value()
+    } else {
+      before[index].value.value().add(coefficient.value())
+    }
+
+  require later
+    == if sum.value().top == 0 {
+      map_without_key(before, product)
+    } else {
+      map_with_entry(before, product, sum)
+    }
+
+  claim total(parts(later, at))
+    == total(parts(before, at)).add(coefficient.value().mul(product.value(at)))
+
+  more = coefficient.value().mul(product.value(at))
+  if index >= 0 {
+    rational.mul_distributes(before[index].value.value(), coefficient.value(), product.value(at))
+    changed = parts(before, at).with_item_at(index, parts(before, at)[index].add(more))
+    rational.total_with_item(parts(before, at), index, more)
+    if sum.value().top == 0 {
+      rational.total_without_zero(changed, index)
+      prove parts(later, at) == changed.swap_removed(index)
+    } else {
+      prove parts(later, at) == changed
+    }
+  } else if sum.value().top != 0 {
+    prove parts(later, at) == parts(before, at) + [more]
+    prove parts(later, at)[..before.size] == parts(before, at)
+  }
+}
+
+// A formula with no minus sign is never negative.
+pub proof fn no_minus_is_never_negative(subject: Formula, at: Point) {
+  claim if at.is_natural() and subject.is_all_positive() { subject.value(at).top >= 0 }
+
+  if at.is_natural() and subject.is_all_positive() {
+    so_far_is_never_negative(subject, subject.terms.size, at)
+  }
+}
+
+proof fn so_far_is_never_negative(subject: Formula, count: Int, at: Point) {
+  require 0 <= count <= subject.terms.size, at.is_natural(), subject.is_all_positive()
+  claim subject.value_so_far(count, at).top >= 0
+
+  if count > 0 {
+    so_far_is_never_negative(subject, count - 1, at)
+    prove subject.value_of_entry(count - 1, at).top >= 0
+  }
+}
