@@ -1,11 +1,14 @@
 // Finds a bound for each line of each function, and keeps how it was derived.
 import ./callees { Callee, Cost }
 import ./formula { Formula }
+import ./meaning/point { Point }
+import ./meaning/rational { Rational }
 import ./recursion/recurrence { Recurrence }
 import ./recursion/results
 import ./symbols { Bound, Symbols, Unknown, at_line }
 import ./syntax { Exercise, Function, Signature }
 import ./tally { Work }
+import ./term { Term }
 import ./walk/walk { Charge, Findings }
 
 // `recursion` explains how the function calls itself, if it does and that was solved.
@@ -137,9 +140,34 @@ fn total_charge(
 
 fn add(take sum: Bound, more: Bound) -> Bound {
   claim (result is :unknown(_)) == (old sum is :unknown(_) or more is :unknown(_))
+  claim if result is :at_most(both) and old sum is :at_most(first) and more is :at_most(second) {
+    (every each: Term {
+      both.weight(each) == first.weight(each).add(second.weight(each))
+    }) and every at: Point { both.value(at) == first.value(at).add(second.value(at)) }
+  }
 
   :at_most(earlier) = sum else return sum
   if more is :at_most(steps) { :at_most(earlier.add(steps)) } else { more }
+}
+
+// A term's coefficient in the line's bound.
+pub spec fn LineCost.weight(self, product: Term) -> Rational {
+  if @steps is :at_most(steps) { steps.weight(product) } else { rational.whole(0) }
+}
+
+pub spec fn total_weight(lines: [LineCost], product: Term) -> Rational {
+  claim if result.top > 0 {
+    any cost in lines { cost.weight(product).top > 0 }
+  }
+
+  last = lines.last() else return rational.whole(0)
+  total_weight(lines[..lines.size - 1], product).add(last.weight(product))
+}
+
+pub spec fn total_value(lines: [LineCost], at: Point) -> Rational {
+  last = lines.last() else return rational.whole(0)
+  earlier = total_value(lines[..lines.size - 1], at)
+  if last.steps is :at_most(steps) { earlier.add(steps.value(at)) } else { earlier }
 }
 
 // The function's bound.
@@ -147,7 +175,21 @@ pub fn Analysis.total(self) -> Bound {
   // One line without a bound leaves the function without one.
   claim (result is :unknown(_)) == any cost in @lines { cost.steps is :unknown(_) }
 
+  // Otherwise it's the sum of the lines' bounds, in each coefficient and at any sizes.
+  claim if result is :at_most(steps) {
+    (every each: Term { steps.weight(each) == total_weight(@lines, each) })
+      and every at: Point { steps.value(at) == total_value(@lines, at) }
+  }
+
   var sum = Bound.at_most(formula.zero())
-  for cost in @lines { sum = add(sum, cost.steps) }
+  for done, cost in @lines {
+    invariant if sum is :at_most(steps) {
+      (every each: Term { steps.weight(each) == total_weight(@lines[..done], each) })
+        and every at: Point { steps.value(at) == total_value(@lines[..done], at) }
+    }
+
+    sum = add(sum, cost.steps)
+  }
+
   sum
 }

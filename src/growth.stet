@@ -31,8 +31,17 @@ pub fn is_within(slow: Term, fast: Term) -> Bool {
   slow.factors.all(a => fast.factors.any(b => a.symbol == b.symbol and is_no_faster(a, b)))
 }
 
-proof fn within_is_transitive(a: Term, b: Term, c: Term) {
+pub proof fn within_is_transitive(a: Term, b: Term, c: Term) {
   claim if within(a, b) and within(b, c) { within(a, c) }
+}
+
+// Whether no term is within another, as n is in O(n^2 + n).
+pub spec fn has_no_spare_term(terms: [Term]) -> Bool {
+  every j in 0..terms.size {
+    every i in 0..j {
+      not within(terms[i], terms[j]) and not within(terms[j], terms[i])
+    }
+  }
 }
 
 // Returns the terms that no other outgrows. There can be several, as in n^2 + n m.
@@ -44,6 +53,15 @@ pub fn fastest(terms: [Term]) -> List<Term> {
 
   claim every kept in result { terms.has(kept) }
 
+  // It keeps nothing that another term outgrows, and nothing twice.
+  claim every kept in result {
+    every each in terms {
+      if within(kept, each) { within(each, kept) }
+    }
+  }
+
+  claim has_no_spare_term(result)
+
   var leaders = List<Term>()
   for at, candidate in terms {
     // A leader is only dropped for a candidate that outgrows it, so no earlier term is left
@@ -51,6 +69,8 @@ pub fn fastest(terms: [Term]) -> List<Term> {
     invariant every each in terms[..at] {
       any kept in leaders { within(each, kept) }
     }
+
+    invariant has_no_spare_term(leaders)
 
     if leaders.any(leader => is_within(candidate, leader)) { continue }
     prove every each in terms[..at] {
@@ -63,6 +83,16 @@ pub fn fastest(terms: [Term]) -> List<Term> {
 
     leaders.retain(leader => not is_within(leader, candidate))
     leaders.push(candidate)
+  }
+
+  prove every kept in leaders {
+    every each in terms {
+      every other in leaders {
+        if within(kept, each) and within(each, other) { within(kept, other) }
+      }
+    }
+  } by {
+    within_is_transitive(kept, each, other)
   }
 
   leaders
@@ -87,7 +117,14 @@ pub fn rate(subject: Formula) -> List<Term> {
     }
   }
 
-  claim every kept in result { subject.terms.has(kept) }
+  // Each is a positive term of the formula that no other outgrows.
+  claim every kept in result {
+    subject.weight(kept).top > 0 and every each, coefficient in subject.terms {
+      if coefficient.top.value() > 0 and within(kept, each) { within(each, kept) }
+    }
+  }
+
+  claim has_no_spare_term(result)
 
   positive = subject.terms.keys().filter(product => subject.coefficient(product).sign() > 0)
   fastest(positive.sorted_by(product => product.sort_key()))

@@ -28,6 +28,12 @@ const output_lost: u8 = 3
 data Reviewed { text: Text, meets_targets: Bool }
 
 fn review(contents: [u8]) -> Reviewed {
+  claim if succeeds {
+    any analysis.analyze(_) returned functions {
+      result.meets_targets == every function in functions { verdict.passes(function) }
+    }
+  }
+
   source = contents.utf8_lossy().trim_prefix("\u{FEFF}")
   exercise = checker.load(source)
   if exercise.functions.is_empty() {
@@ -44,6 +50,10 @@ fn review(contents: [u8]) -> Reviewed {
 
 // Reads standard input if there's no file. Returns the exit code, and fails if it can't print.
 fn review_file(file: cli.File?, heading: Str) -> u8 {
+  claim if succeeds {
+    (result == 0) == any review(_) returned reviewed { reviewed.meets_targets }
+  }
+
   contents = io.reader_or_stdin(file?.path()).read_all() catch e {
     return io.report(bad_input, "growth: {e}")
   }
@@ -58,6 +68,10 @@ fn review_file(file: cli.File?, heading: Str) -> u8 {
 }
 
 fn run(options: Options) -> u8 {
+  claim if succeeds {
+    every review_file(_, _) returned code { code <= result }
+  }
+
   if options.cost_model {
     io.write_stdout("{cost_model_text}\nThe standard library\n\n{checker.standard_library}")
     return 0

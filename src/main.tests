@@ -82,6 +82,17 @@ test "bad input exits with 2, and the other files are still analyzed" with scena
   })
 }
 
+test "one missed target is enough to exit with 1, wherever it comes" with scenarios {
+  with_tool(() => {
+    for files in ["slow quick", "quick slow"] { expect run_command(files).exit_code == 1 }
+    for source in [duplicates + quick, quick + duplicates] {
+      expect run_command("", input: source).exit_code == 1
+    }
+
+    for files in ["bad slow", "slow bad"] { expect run_command(files).exit_code == 2 }
+  })
+}
+
 test "the cost model is published with the library's costs" with scenarios {
   with_tool(() => {
     printed = run_command("--cost-model").stdout

@@ -8,40 +8,75 @@ import ./term { Term }
 // `missed` holds the bound's fastest terms that the target doesn't allow.
 pub type Verdict = met | missed(List<Term>) | unknown
 
+// Whether each positive term of `steps` is within some term of the target.
+pub spec fn keeps_to(steps: Formula, target: Formula) -> Bool {
+  every each, coefficient in steps.terms {
+    if coefficient.top.value() > 0 {
+      any allowed, _ in target.terms { within(each, allowed) }
+    }
+  }
+}
+
 pub fn judge(bound: Bound, target: Formula) -> Verdict {
   claim (result is :unknown) == (bound is :unknown(_))
 
-  // Nobody is told that they've met the target while any term of their bound outgrows it.
-  claim if result is :met and bound is :at_most(steps) {
-    every each, coefficient in steps.terms {
-      if coefficient.top.value() > 0 {
-        any allowed, _ in target.terms { within(each, allowed) }
-      }
-    }
-  }
+  // A target is met exactly when no term of the bound outgrows it.
+  claim if bound is :at_most(steps) { (result is :met) == keeps_to(steps, target) }
 
   // Nobody is told that they've missed it, except for terms of their bound that are within none of
   // its own.
   claim if result is :missed(excess) and bound is :at_most(steps) {
     excess.size > 0 and every each in excess {
-      steps.terms.has(each) and every allowed, _ in target.terms { not within(each, allowed) }
+      steps.weight(each).top > 0 and every allowed, _ in target.terms { not within(each, allowed) }
     }
   }
 
   :at_most(steps) = bound else return :unknown
-  excess = growth.beyond(growth.rate(steps), target.terms.keys())
+  rate = growth.rate(steps)
+  excess = growth.beyond(rate, target.terms.keys())
+  prove every each, _ in steps.terms {
+    every kept in rate {
+      every allowed, _ in target.terms {
+        if within(each, kept) and within(kept, allowed) { within(each, allowed) }
+      }
+    }
+  } by {
+    growth.within_is_transitive(each, kept, allowed)
+  }
+
   if excess.is_empty() { :met } else { :missed(excess) }
 }
 
 // Whether the function has no target, or is known to meet it.
 pub fn passes(function: Analysis) -> Bool {
+  claim if function.target is none { result }
+  claim if function.target is some(target) {
+    result == (function.total() is :at_most(steps) and keeps_to(steps, target))
+  }
+
+  // Nobody passes while one of their lines may take any number of steps.
+  claim if result and function.target is not none {
+    every cost in function.lines { cost.steps is :at_most(_) }
+  }
+
   target = function.target else return true
   judge(function.total(), target) == :met
 }
 
 // Returns the numbers of the lines whose bounds add to this term of the total.
 pub fn lines_producing(product: Term, lines: [LineCost]) -> List<Int> {
+  claim result == lines.filter(cost => cost.weight(product).top > 0).map(cost => cost.line)
+
   lines
     .filter(cost => cost.steps is :at_most(steps) and steps.coefficient(product).sign() > 0)
     .map(cost => cost.line)
+}
+
+// Some line produces each term of a function's O(...).
+pub proof fn each_rate_has_a_line(function: Analysis, product: Term) {
+  claim if function.total() returns :at_most(steps)
+      and growth.rate(steps) returns rate
+      and rate.has(product) {
+    any cost in function.lines { cost.weight(product).top > 0 }
+  }
 }

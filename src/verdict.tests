@@ -20,3 +20,10 @@ expect verdict("n m", pairs) == "missed by O(n^2)"
 expect verdict("n^2", "{pairs};for i in 0..m:; a = 1") == "missed by O(m)"
 expect verdict("1", "for i in 0..1000000:; a = 1") == "met"
 expect verdict("2^n", "while n > 0:; n -= 1") == "unknown"
+
+test "a line that takes from a term doesn't produce it" {
+  n = formula.variable(0)
+  bounds: List<Bound> = [:at_most(n), :at_most(n.mul(n).sub(n)), :at_most(formula.number(1))]
+  lines = List.filled_by(3, at => LineCost { line: at + 1, steps: bounds[at] })
+  expect lines_producing(term.of_symbol(0), lines) == [1]
+}

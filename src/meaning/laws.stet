@@ -135,6 +135,8 @@ pub proof fn signs_add(a: Rational, b: Rational) {
     a.add(b).top >= 0 and (a.top > 0 or b.top > 0) == (a.add(b).top > 0)
   }
 
+  claim if a.top <= 0 and b.top <= 0 { a.add(b).top <= 0 }
+
   add_ratios(a, b, a.top, a.bottom, b.top, b.bottom)
 }
 
