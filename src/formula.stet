@@ -5,7 +5,7 @@ part proofs/formula
 
 import ./fraction { Fraction, whole }
 import ./meaning/point { Point }
-import ./meaning/rational { Rational, total }
+import ./meaning/rational { Rational }
 import ./term { Factor, Symbol, Term }
 
 // No coefficient is zero, so equal formulas are `==`.
@@ -14,7 +14,7 @@ pub type Formula { pub readonly terms: Map<Term, Fraction> }
 
 pub spec fn Formula.value(self, at: Point) -> Rational {
   opaque
-  total(parts(@terms.entry_list(), at))
+  rational.total(parts(@terms.entry_list(), at))
 }
 
 // The value of a term's coefficient.
@@ -24,6 +24,17 @@ pub spec fn Formula.weight(self, product: Term) -> Rational {
 
 pub spec fn Formula.is_all_positive(self) -> Bool {
   every _, coefficient in @terms { coefficient.value().top > 0 }
+}
+
+// Whether it has no root and no falling power. Any formula can be multiplied by such a one.
+pub spec fn Formula.is_plain(self, at: Point) -> Bool {
+  every product, _ in @terms { product.is_plain(at) }
+}
+
+pub spec fn Formula.can_multiply(self, other: Formula, at: Point) -> Bool {
+  every left, _ in @terms {
+    every right, _ in other.terms { left.can_multiply(right, at) }
+  }
 }
 
 // A few lines that square a number again and again would otherwise use up all the memory.
@@ -54,12 +65,14 @@ pub fn of_term(product: Term, coefficient: Fraction = whole(1)) -> Formula {
 
 pub fn constant(value: Fraction) -> Formula {
   claim every at: Point { result.value(at) == value.value() }
+  claim every at: Point { result.is_plain(at) }
 
   of_term(term.one(), value)
 }
 
 pub fn number(value: Int) -> Formula {
   claim every at: Point { result.value(at) == rational.whole(value) }
+  claim every at: Point { result.is_plain(at) }
 
   constant(whole(value))
 }
@@ -94,8 +107,8 @@ pub fn Formula.add_term(edit self, product: Term, coefficient: Fraction) {
   sum = if @terms.get(product) is some(earlier) { earlier.add(coefficient) } else { coefficient }
   if sum.sign() == 0 { _ = @terms.swap_remove(product) } else { @terms[product] = sum }
   prove every at: Point {
-    total(parts(@terms.entry_list(), at))
-      == total(parts(before, at)).add(coefficient.value().mul(product.value(at)))
+    rational.total(parts(@terms.entry_list(), at))
+      == rational.total(parts(before, at)).add(coefficient.value().mul(product.value(at)))
   } by {
     value_after_adding(before, @terms.entry_list(), product, coefficient, sum, at)
   }
@@ -228,13 +241,87 @@ pub fn Formula.map_coefficients(self, change: fn(Fraction) -> Fraction) -> Formu
 }
 
 pub fn Formula.mul(self, other: Formula) -> Formula {
+  claim every at: Point {
+    if succeeds and @can_multiply(other, at) { result.value(at) == @value(at).mul(other.value(at)) }
+  }
+
+  claim every at: Point {
+    if succeeds and @is_plain(at) and other.is_plain(at) { result.is_plain(at) }
+  }
+
   var total = zero()
   for left, left_coefficient in @terms {
+    spec row = @terms.size - _rest.size()
+
+    invariant every at: Point {
+      if @can_multiply(other, at) {
+        total.value(at) == @value_so_far(row, at).mul(other.value(at))
+      }
+    }
+
+    invariant every at: Point {
+      if @is_plain(at) and other.is_plain(at) { total.is_plain(at) }
+    }
+
+    spec start = total
+    spec this_row = row
     for right, right_coefficient in other.terms {
+      spec column = other.terms.size - _rest.size()
+
+      invariant every at: Point {
+        if @can_multiply(other, at) {
+          total.value(at) == start.value(at)
+            .add(@value_of_entry(this_row, at).mul(other.value_so_far(column, at)))
+        }
+      }
+
+      invariant every at: Point {
+        if @is_plain(at) and other.is_plain(at) { total.is_plain(at) }
+      }
+
       product = left.mul(right)
       coefficient = left_coefficient.mul(right_coefficient)
       total.add_term(product, coefficient)
       if is_too_large(product, coefficient) or total.terms.size > max_terms { fail TooLarge {} }
+      prove every at: Point {
+        if left.is_plain(at) and right.is_plain(at) { product.is_plain(at) }
+      }
+
+      prove every at: Point {
+        if @can_multiply(other, at) {
+          total.value(at) == start.value(at)
+            .add(@value_of_entry(this_row, at).mul(other.value_so_far(column + 1, at)))
+        }
+      } by {
+        entry = @value_of_entry(this_row, at)
+        prove left.can_multiply(right, at)
+        rational.mul_pairs(
+          left_coefficient.value(),
+          right_coefficient.value(),
+          left.value(at),
+          right.value(at),
+        )
+        prove coefficient.value().mul(product.value(at))
+          == entry.mul(other.value_of_entry(column, at))
+        rational.add_multiple(
+          start.value(at),
+          entry,
+          other.value_so_far(column, at),
+          other.value_of_entry(column, at),
+        )
+      }
+    }
+
+    prove every at: Point {
+      if @can_multiply(other, at) {
+        total.value(at) == @value_so_far(this_row + 1, at).mul(other.value(at))
+      }
+    } by {
+      rational.mul_distributes(
+        @value_so_far(this_row, at),
+        @value_of_entry(this_row, at),
+        other.value(at),
+      )
     }
   }
 
@@ -248,9 +335,24 @@ fn is_too_large(product: Term, coefficient: Fraction) -> Bool {
 }
 
 pub fn Formula.pow(self, exponent: Size) -> Formula {
+  claim every at: Point {
+    if succeeds and @is_plain(at) {
+      result.is_plain(at) and result.value(at) == @value(at).power(exponent)
+    }
+  }
+
   if exponent > max_bits { fail TooLarge {} }
   var product = number(1)
-  for _ in 0..exponent { product = product.mul(self) }
+  for done in 0..exponent {
+    invariant every at: Point {
+      if @is_plain(at) {
+        product.is_plain(at) and product.value(at) == @value(at).power(done)
+      }
+    }
+
+    product = product.mul(self)
+  }
+
   product
 }
 

@@ -1,4 +1,6 @@
 // A term of a formula without its coefficient, such as n^2 log(m).
+part proofs/term
+
 import big { bit_size }
 import ./fraction { Fraction, whole }
 import ./meaning/point { Point }
@@ -47,7 +49,29 @@ pub fn Factor.is_polynomial(self) -> Bool {
 
 fn Factor.is_one(self) -> Bool { @power == 0 and @is_polynomial() }
 
+pub spec fn Factor.is_product_of(self, a: Factor, b: Factor) -> Bool {
+  @symbol == a.symbol
+    and 100 * @power + @hundredths == 100 * (a.power + b.power) + a.hundredths + b.hundredths
+    and @logs == a.logs + b.logs
+    and @base.value() == a.base.value().mul(b.base.value())
+}
+
+// Whether the point reads them so that their exponents add up. That's so in any real run, but a
+// claim has to be told that n^0.5 n^0.5 is n.
+pub spec fn Factor.can_multiply(self, other: Factor, at: Point) -> Bool {
+  x = at.reading(@symbol)
+  has_carry = @hundredths + other.hundredths >= 100
+  @symbol != other.symbol
+    or if x.is_falling {
+      not has_carry and (@power == 0 or other.power == 0)
+    } else {
+      not has_carry or x.root.power(100) == x.size
+    }
+}
+
 fn Factor.mul(self, other: Factor) -> Factor {
+  claim result.is_product_of(self, other)
+
   hundredths = @hundredths + other.hundredths
   Factor {
     symbol: @symbol,
@@ -60,6 +84,26 @@ fn Factor.mul(self, other: Factor) -> Factor {
 
 // The factors are in the order of their symbols, with one for each, so equal terms are `==`.
 pub type Term { pub readonly factors: List<Factor> }
+  claim is_in_order(@factors)
+
+pub spec fn is_in_order(factors: [Factor]) -> Bool {
+  every j in 0..factors.size {
+    every i in 0..j { factors[i].symbol < factors[j].symbol }
+  }
+}
+
+pub spec fn Term.can_multiply(self, other: Term, at: Point) -> Bool {
+  every a in @factors {
+    every b in other.factors { a.can_multiply(b, at) }
+  }
+}
+
+// Whether it has no root and no falling power. Any term can be multiplied by such a one.
+pub spec fn Term.is_plain(self, at: Point) -> Bool {
+  every factor in @factors {
+    factor.hundredths == 0 and not at.reading(factor.symbol).is_falling
+  }
+}
 
 pub spec fn Term.value(self, at: Point) -> Rational {
   opaque
@@ -116,14 +160,53 @@ pub fn Term.without(self, symbol: Symbol) -> Term {
 // Returns the term with `factor` in place of the one that it has for that symbol.
 pub fn Term.with_factor(self, factor: Factor) -> Term { @without(factor.symbol).mul(of(factor)) }
 
+pub spec fn Factor.comes_from(self, left: [Factor], right: [Factor]) -> Bool {
+  left.has(self) or right.has(self) or any a in left {
+    any b in right { a.symbol == b.symbol and @is_product_of(a, b) }
+  }
+}
+
 pub fn Term.mul(self, other: Term) -> Term {
+  claim every point: Point {
+    if @can_multiply(other, point) { result.value(point) == @value(point).mul(other.value(point)) }
+  }
+
+  claim every each in result.factors { each.comes_from(@factors, other.factors) }
+
   var factors = @factors
-  for factor in other.factors {
+  for done, factor in other.factors {
+    invariant is_in_order(factors)
+    invariant every each in factors { each.comes_from(@factors, other.factors[..done]) }
+    invariant every point: Point {
+      if @can_multiply(other, point) {
+        product_of(factors, point) == @value(point).mul(product_of(other.factors[..done], point))
+      }
+    }
+
+    spec before = factors
     at = factors.partition_point(earlier => earlier.symbol < factor.symbol)
     if at < factors.size and factors[at].symbol == factor.symbol {
+      prove @factors.has(factors[at])
       factors[at] = factors[at].mul(factor)
+      prove factors.without(at) == before.without(at)
     } else {
       factors.insert(at, factor)
+      prove factors.without(at) == before
+    }
+
+    prove every point: Point {
+      if @can_multiply(other, point) {
+        product_of(factors, point)
+          == @value(point).mul(product_of(other.factors[..done + 1], point))
+      }
+    } by {
+      product_with_factor(before, factors, at, factor, point)
+      prove other.factors[..done + 1][..done] == other.factors[..done]
+      rational.mul_regroups(
+        @value(point),
+        product_of(other.factors[..done], point),
+        factor.value(point),
+      )
     }
   }
 

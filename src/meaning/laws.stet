@@ -96,6 +96,13 @@ pub proof fn mul_distributes(a: Rational, b: Rational, c: Rational) {
   )
 }
 
+pub proof fn add_multiple(start: Rational, times: Rational, a: Rational, b: Rational) {
+  claim start.add(times.mul(a)).add(times.mul(b)) == start.add(times.mul(a.add(b)))
+
+  mul_distributes(a, b, times)
+  add_regroups(start, times.mul(a), times.mul(b))
+}
+
 pub proof fn sub_undoes_add(a: Rational, b: Rational) {
   claim b.sub(b) == whole(0)
   claim a.add(b).sub(b) == a
@@ -200,5 +207,26 @@ pub proof fn power_ratio(a: Rational, top: Int, bottom: Int, exponent: Int) {
     lower = exponent - 1
     power_ratio(a, top, bottom, lower)
     mul_ratios(a.power(lower), a, big.power(top, lower), big.power(bottom, lower), top, bottom)
+  }
+}
+
+pub proof fn exponents_add(a: Rational, m: Int, n: Int) {
+  require m >= 0, n >= 0
+  decreases n
+  claim a.power(m + n) == a.power(m).mul(a.power(n))
+
+  if n > 0 {
+    exponents_add(a, m, n - 1)
+    mul_regroups(a.power(m), a.power(n - 1), a)
+  }
+}
+
+pub proof fn power_of_product(a: Rational, b: Rational, n: Int) {
+  decreases max(n, 0)
+  claim a.mul(b).power(n) == a.power(n).mul(b.power(n))
+
+  if n > 0 {
+    power_of_product(a, b, n - 1)
+    mul_pairs(a.power(n - 1), b.power(n - 1), a, b)
   }
 }

@@ -23,7 +23,8 @@ pub spec fn Formula.value_of_entry(self, index: Int, at: Point) -> Rational {
 
 proof fn so_far_is_total(subject: Formula, count: Int, at: Point) {
   require 0 <= count <= subject.terms.size
-  claim subject.value_so_far(count, at) == total(parts(subject.terms.entry_list(), at)[..count])
+  claim subject.value_so_far(count, at)
+    == rational.total(parts(subject.terms.entry_list(), at)[..count])
 
   if count > 0 {
     so_far_is_total(subject, count - 1, at)
@@ -66,8 +67,8 @@ proof fn value_after_adding(
       map_with_entry(before, product, sum)
     }
 
-  claim total(parts(later, at))
-    == total(parts(before, at)).add(coefficient.value().mul(product.value(at)))
+  claim rational.total(parts(later, at))
+    == rational.total(parts(before, at)).add(coefficient.value().mul(product.value(at)))
 
   more = coefficient.value().mul(product.value(at))
   if index >= 0 {
@@ -103,4 +104,9 @@ proof fn so_far_is_never_negative(subject: Formula, count: Int, at: Point) {
     so_far_is_never_negative(subject, count - 1, at)
     prove subject.value_of_entry(count - 1, at).top >= 0
   }
+}
+
+pub proof fn plain_can_multiply(subject: Formula, plain: Formula, at: Point) {
+  about subject.can_multiply(plain, at)
+  claim if plain.is_plain(at) or subject.is_plain(at) { subject.can_multiply(plain, at) }
 }
