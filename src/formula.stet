@@ -4,7 +4,7 @@
 part proofs/formula
 
 import ./fraction { Fraction, whole }
-import ./meaning/point { Point }
+import ./meaning/point { Point, Reading }
 import ./meaning/rational { Rational }
 import ./term { Factor, Symbol, Term }
 
@@ -35,6 +35,19 @@ pub spec fn Formula.can_multiply(self, other: Formula, at: Point) -> Bool {
   every left, _ in @terms {
     every right, _ in other.terms { left.can_multiply(right, at) }
   }
+}
+
+pub spec fn Formula.has_no_power_of(self, symbol: Symbol) -> Bool {
+  every product, _ in @terms { product.has_no_power_of(symbol) }
+}
+
+pub spec fn Formula.is_in_powers_of(self, symbol: Symbol) -> Bool {
+  every product, _ in @terms { product.is_power_of(symbol) }
+}
+
+// Whether the formula, read at `at`, is what symbol^power is at `to`.
+pub spec fn Formula.stands_for(self, symbol: Symbol, power: Size, at: Point, to: Point) -> Bool {
+  @value(at) == to.reading(symbol).power(power) and (@is_plain(at) or @is_in_powers_of(symbol))
 }
 
 // A few lines that square a number again and again would otherwise use up all the memory.
@@ -363,24 +376,114 @@ pub fn Formula.replace_powers(
   symbol: Symbol,
   replacement: fn(Size) -> Formula fails TooLarge,
 ) -> Formula {
-  var by_power = Map<Size, Formula>()
-  for product, coefficient in @terms {
-    factor = product.factor(symbol)
-    rest = product.with_factor(Factor { ..factor, power: 0 })
-    by_power.get_or_insert(factor.power, zero()).add_term(rest, coefficient)
+  by_power = @group_by_power(symbol)
+  ungroup(by_power, symbol, by_power.keys().map(replacement))
+}
+
+// Multiplies each group by the replacement for its power, and adds them up.
+fn ungroup(by_power: Map<Size, Formula>, symbol: Symbol, replacements: [Formula]) -> Formula {
+  proved require replacements.size == by_power.size
+  proved require every _, rest in by_power { rest.has_no_power_of(symbol) }
+  claim every at: Point {
+    every to: Point {
+      if succeeds and all_stand_for(replacements, by_power, symbol, at, to) {
+        result.value(at) == grouped_value(by_power, symbol, by_power.size, at, to)
+      }
+    }
   }
 
-  var total = zero()
-  for power, rest in by_power {
-    total.increase(rest.mul(replacement(power)))
+  var total = zero(), done = 0
+  for _, rest in by_power {
+    invariant done == by_power.size - _rest.size()
+    invariant every at: Point {
+      every to: Point {
+        if all_stand_for(replacements, by_power, symbol, at, to) {
+          total.value(at) == grouped_value(by_power, symbol, done, at, to)
+        }
+      }
+    }
+
+    total.increase(rest.mul(replacements[done]))
     if total.terms.size > max_terms { fail TooLarge {} }
+    prove every at: Point {
+      every to: Point {
+        if all_stand_for(replacements, by_power, symbol, at, to) {
+          total.value(at) == grouped_value(by_power, symbol, done + 1, at, to)
+        }
+      }
+    } by {
+      values = group_values(by_power.entry_list(), to.reading(symbol), at)
+      prove replacements[done].stands_for(symbol, by_power.entry_list()[done].key, at, to)
+      prove rest.can_multiply(replacements[done], at)
+      prove values[done] == rest.value(at).mul(replacements[done].value(at))
+      prove values[..done + 1][..done] == values[..done]
+    }
+
+    done += 1
   }
 
   total
 }
 
+// Gives what multiplies each whole power of the symbol.
+fn Formula.group_by_power(self, symbol: Symbol) -> Map<Size, Formula> {
+  claim every _, rest in result { rest.has_no_power_of(symbol) }
+  claim every at: Point {
+    every to: Point {
+      if at.matches(to, symbol) {
+        grouped_value(result, symbol, result.size, at, to) == @value(to)
+      }
+    }
+  }
+
+  var by_power = Map<Size, Formula>()
+  for product, coefficient in @terms {
+    spec done = @terms.size - _rest.size()
+
+    invariant every _, rest in by_power { rest.has_no_power_of(symbol) }
+    invariant every at: Point {
+      every to: Point {
+        if at.matches(to, symbol) {
+          rational.total(group_values(by_power.entry_list(), to.reading(symbol), at))
+            == @value_so_far(done, to)
+        }
+      }
+    }
+
+    spec before = by_power.entry_list()
+    factor = product.factor(symbol)
+    spec taken = factor
+    rest = product.with_factor(Factor { ..factor, power: 0 })
+    by_power.get_or_insert(factor.power, zero()).add_term(rest, coefficient)
+    prove every at: Point {
+      every to: Point {
+        if at.matches(to, symbol) {
+          rational.total(group_values(by_power.entry_list(), to.reading(symbol), at))
+            == @value_so_far(done + 1, to)
+        }
+      }
+    } by {
+      power_comes_out(product, taken, rest, coefficient.value(), at, to)
+      more = coefficient.value().mul(rest.value(at))
+      groups_after_adding(before, by_power.entry_list(), taken.power, more, to.reading(symbol), at)
+    }
+  }
+
+  by_power
+}
+
 // Puts `value` in place of the symbol, but only in its whole powers, as `replace_powers` does.
 pub fn Formula.substitute(self, symbol: Symbol, value: Formula) -> Formula {
+  claim every at: Point {
+    if succeeds and value.is_plain(at) {
+      result.value(at) == @value(at.with_size(symbol, value.value(at)))
+    }
+  } by {
+    to = at.with_size(symbol, value.value(at))
+    prove at.matches(to, symbol)
+    if not @mentions(symbol) { so_far_ignores_powers(self, @terms.size, symbol, at, to) }
+  }
+
   if @mentions(symbol) { @replace_powers(symbol, power => value.pow(power)) } else { self }
 }
 

@@ -120,6 +120,22 @@ pub spec fn product_of(factors: [Factor], at: Point) -> Rational {
   product_of(factors[..factors.size - 1], at).mul(factors[factors.size - 1].value(at))
 }
 
+pub spec fn Term.value_without(self, symbol: Symbol, at: Point) -> Rational {
+  opaque
+
+  claim if at.is_natural() { result.top >= 0 }
+
+  product_of(@factors.filter(factor => factor.symbol != symbol), at)
+}
+
+pub spec fn Term.has_no_power_of(self, symbol: Symbol) -> Bool {
+  every factor in @factors { factor.symbol != symbol or factor.power == 0 }
+}
+
+pub spec fn Term.is_power_of(self, symbol: Symbol) -> Bool {
+  every factor in @factors { factor.symbol == symbol and factor.hundredths == 0 }
+}
+
 pub fn one() -> Term {
   claim every at: Point { result.value(at) == rational.whole(1) }
 
@@ -128,6 +144,7 @@ pub fn one() -> Term {
 
 pub fn of(factor: Factor) -> Term {
   claim every at: Point { result.value(at) == factor.value(at) }
+  claim every each in result.factors { each == factor }
 
   if factor.is_one() { one() } else { Term { factors: [factor] } }
 }
@@ -150,15 +167,36 @@ pub fn Term.as_symbol(self) -> Symbol? {
 
 // Returns the factor for this symbol, which is 1 if the term doesn't mention it.
 pub fn Term.factor(self, symbol: Symbol) -> Factor {
+  claim result.symbol == symbol
+  claim @factors.has(result) or (result.power == 0 and result.hundredths == 0 and result.logs == 0)
+  claim every at: Point {
+    @value(at) == @value_without(symbol, at).mul(result.value(at))
+  } by {
+    product_by_symbol(@factors, symbol, result, at)
+  }
+
   @factors.first_where(factor => factor.symbol == symbol) else Factor { symbol }
 }
 
 pub fn Term.without(self, symbol: Symbol) -> Term {
+  claim every at: Point { result.value(at) == @value_without(symbol, at) }
+  claim every each in result.factors { each.symbol != symbol and @factors.has(each) }
+
   Term { factors: @factors.filter(factor => factor.symbol != symbol) }
 }
 
 // Returns the term with `factor` in place of the one that it has for that symbol.
-pub fn Term.with_factor(self, factor: Factor) -> Term { @without(factor.symbol).mul(of(factor)) }
+pub fn Term.with_factor(self, factor: Factor) -> Term {
+  claim every at: Point {
+    result.value(at) == @value_without(factor.symbol, at).mul(factor.value(at))
+  }
+
+  claim every each in result.factors {
+    each == factor or (each.symbol != factor.symbol and @factors.has(each))
+  }
+
+  @without(factor.symbol).mul(of(factor))
+}
 
 pub spec fn Factor.comes_from(self, left: [Factor], right: [Factor]) -> Bool {
   left.has(self) or right.has(self) or any a in left {

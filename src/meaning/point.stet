@@ -22,6 +22,18 @@ pub spec fn Point.reading(self, symbol: Int) -> Reading {
   }
 }
 
+// The same point, except that the symbol's whole powers are those of `size`.
+pub spec fn Point.with_size(self, symbol: Int, size: Rational) -> Point {
+  :moved(self, symbol, Reading { ..@reading(symbol), size, is_falling: false })
+}
+
+// Whether they differ in nothing but what the symbol's whole powers stand for.
+pub spec fn Point.matches(self, other: Point, symbol: Int) -> Bool {
+  @reading(symbol).inner == other.reading(symbol).inner
+    and @reading(symbol).root == other.reading(symbol).root
+    and every each: Size { each == symbol or @reading(each) == other.reading(each) }
+}
+
 // Whether every symbol is a whole number that's at least 0, as in any real run.
 pub spec fn Point.is_natural(self) -> Bool {
   every symbol: Size { @reading(symbol).is_natural() }

@@ -110,3 +110,97 @@ pub proof fn plain_can_multiply(subject: Formula, plain: Formula, at: Point) {
   about subject.can_multiply(plain, at)
   claim if plain.is_plain(at) or subject.is_plain(at) { subject.can_multiply(plain, at) }
 }
+
+proof fn so_far_ignores_powers(subject: Formula, count: Int, symbol: Symbol, at: Point, to: Point) {
+  require 0 <= count <= subject.terms.size, subject.has_no_power_of(symbol), at.matches(to, symbol)
+  claim subject.value_so_far(count, at) == subject.value_so_far(count, to)
+
+  if count > 0 {
+    so_far_ignores_powers(subject, count - 1, symbol, at, to)
+    term.ignores_powers(subject.terms.entry_list()[count - 1].key, symbol, at, to)
+  }
+}
+
+// The value of each group of terms, times the power of `x` that was taken out of them.
+spec fn group_values(groups: [MapEntry<Size, Formula>], x: Reading, at: Point) -> [Rational] {
+  groups.map(group => group.value.value(at).mul(x.power(group.key)))
+}
+
+// What the first `count` groups come to, with their powers read at `to` and the rest at `at`.
+spec fn grouped_value(
+  groups: Map<Size, Formula>,
+  symbol: Symbol,
+  count: Int,
+  at: Point,
+  to: Point,
+) -> Rational {
+  require 0 <= count <= groups.size
+
+  rational.total(group_values(groups.entry_list(), to.reading(symbol), at)[..count])
+}
+
+spec fn all_stand_for(
+  replacements: [Formula],
+  groups: Map<Size, Formula>,
+  symbol: Symbol,
+  at: Point,
+  to: Point,
+) -> Bool {
+  replacements.size == groups.size and every i, group in groups.entry_list() {
+    replacements[i].stands_for(symbol, group.key, at, to)
+  }
+}
+
+proof fn groups_after_adding(
+  before: [MapEntry<Size, Formula>],
+  later: [MapEntry<Size, Formula>],
+  power: Size,
+  more: Rational,
+  x: Reading,
+  at: Point,
+) {
+  spec index = map_index(before, power)
+  spec place = if index < 0 { before.size } else { index }
+
+  require later.size == max(before.size, place + 1), later[place].key == power
+  require every i in 0..before.size { i == place or identical(later[i], before[i]) }
+  require later[place].value.value(at)
+    == if index < 0 { more } else { before[index].value.value(at).add(more) }
+
+  claim rational.total(group_values(later, x, at))
+    == rational.total(group_values(before, x, at)).add(more.mul(x.power(power)))
+
+  values = group_values(before, x, at)
+  added = more.mul(x.power(power))
+  if index >= 0 {
+    rational.mul_distributes(before[index].value.value(at), more, x.power(power))
+    rational.total_with_item(values, index, added)
+    prove group_values(later, x, at) == values.with_item_at(index, values[index].add(added))
+  } else {
+    prove group_values(later, x, at)[..before.size] == values
+  }
+}
+
+// `rest` is `product` without its power of the symbol.
+proof fn power_comes_out(
+  product: Term,
+  factor: Factor,
+  rest: Term,
+  times: Rational,
+  at: Point,
+  to: Point,
+) {
+  spec others = product.value_without(factor.symbol, to)
+
+  require product.value(to) == others.mul(factor.value(to)),
+    rest.value(to) == others.mul(factor.curve(to))
+  require rest.has_no_power_of(factor.symbol), at.matches(to, factor.symbol)
+
+  claim times.mul(rest.value(at)).mul(to.reading(factor.symbol).power(factor.power))
+    == times.mul(product.value(to))
+
+  power = to.reading(factor.symbol).power(factor.power)
+  term.ignores_powers(rest, factor.symbol, at, to)
+  rational.mul_regroups(others, factor.curve(to), power)
+  rational.mul_regroups(times, rest.value(at), power)
+}

@@ -105,3 +105,44 @@ proof fn product_with_factor(
     )
   }
 }
+
+proof fn product_by_symbol(factors: [Factor], symbol: Symbol, found: Factor, at: Point) {
+  require is_in_order(factors), found.symbol == symbol
+  require factors.has(found)
+    or (found.value(at) == rational.whole(1) and every each in factors { each.symbol != symbol })
+  claim product_of(factors, at)
+    == product_of(factors.filter(factor => factor.symbol != symbol), at).mul(found.value(at))
+
+  others = factors.filter(factor => factor.symbol != symbol)
+  if factors.find(found) is some(index) {
+    product_around(factors, index, at)
+    prove factors == factors[..index] + [found] + factors[index + 1..]
+    prove factors[..index].filter(factor => factor.symbol != symbol) == factors[..index]
+    prove factors[index + 1..].filter(factor => factor.symbol != symbol) == factors[index + 1..]
+    prove others == factors.without(index)
+  } else {
+    prove others == factors
+  }
+}
+
+// A term with no power of a symbol doesn't depend on what those stand for.
+pub proof fn ignores_powers(product: Term, symbol: Symbol, at: Point, to: Point) {
+  claim if product.has_no_power_of(symbol) and at.matches(to, symbol) {
+    product.value(at) == product.value(to)
+  }
+
+  if product.has_no_power_of(symbol) and at.matches(to, symbol) {
+    factors_ignore_powers(product.factors, symbol, at, to)
+  }
+}
+
+proof fn factors_ignore_powers(factors: [Factor], symbol: Symbol, at: Point, to: Point) {
+  require at.matches(to, symbol),
+    every factor in factors { factor.symbol != symbol or factor.power == 0 }
+  claim product_of(factors, at) == product_of(factors, to)
+
+  if factors.last() is some(last) {
+    factors_ignore_powers(factors[..factors.size - 1], symbol, at, to)
+    prove last.value(at) == last.value(to)
+  }
+}
