@@ -98,6 +98,7 @@ pub fn of_factor(factor: Factor) -> Formula {
 
 pub fn variable(symbol: Symbol) -> Formula {
   claim every at: Point { result.value(at) == at.reading(symbol).size }
+  claim every at: Point { at.reading(symbol).is_falling or result.is_plain(at) }
 
   of_term(term.of_symbol(symbol))
 }
@@ -169,6 +170,7 @@ pub fn Formula.increase(edit self, other: Formula) {
 pub fn Formula.add(take self, other: Formula) -> Formula {
   claim every at: Point { result.value(at) == @value(at).add(other.value(at)) }
   claim every each: Term { result.weight(each) == @weight(each).add(other.weight(each)) }
+  claim every each, _ in result.terms { @terms.has(each) or other.terms.has(each) }
 
   var sum = self
   sum.increase(other)
@@ -183,6 +185,9 @@ pub fn Formula.sub(self, other: Formula) -> Formula {
 
 pub fn Formula.plus(take self, amount: Int) -> Formula {
   claim every at: Point { result.value(at) == @value(at).add(rational.whole(amount)) }
+  claim every at: Point {
+    if @is_plain(at) { result.is_plain(at) }
+  }
 
   @add(number(amount))
 }
@@ -570,7 +575,13 @@ pub fn Formula.as_constant(self) -> Fraction? {
   if @terms.all((product, _) => product.is_one()) { @constant_part() } else { none }
 }
 
-pub fn Formula.is_zero(self) -> Bool { @terms.is_empty() }
+pub fn Formula.is_zero(self) -> Bool {
+  claim every at: Point {
+    if result { @value(at) == rational.whole(0) }
+  }
+
+  @terms.is_empty()
+}
 
 pub fn Formula.is_polynomial(self) -> Bool { @terms.all((product, _) => product.is_polynomial()) }
 

@@ -112,13 +112,21 @@ pub proof fn plain_can_multiply(subject: Formula, plain: Formula, at: Point) {
 }
 
 proof fn so_far_ignores_powers(subject: Formula, count: Int, symbol: Symbol, at: Point, to: Point) {
-  require 0 <= count <= subject.terms.size, subject.has_no_power_of(symbol), at.matches(to, symbol)
+  require 0 <= count <= subject.terms.size, at.matches(to, symbol)
+  require subject.has_no_power_of(symbol) or at.reading(symbol) == to.reading(symbol)
   claim subject.value_so_far(count, at) == subject.value_so_far(count, to)
 
   if count > 0 {
     so_far_ignores_powers(subject, count - 1, symbol, at, to)
     term.ignores_powers(subject.terms.entry_list()[count - 1].key, symbol, at, to)
   }
+}
+
+pub proof fn same_readings(subject: Formula, symbol: Symbol, at: Point, to: Point) {
+  require at.matches(to, symbol), at.reading(symbol) == to.reading(symbol)
+  claim subject.value(at) == subject.value(to)
+
+  so_far_ignores_powers(subject, subject.terms.size, symbol, at, to)
 }
 
 // The value of each group of terms, times the power of `x` that was taken out of them.

@@ -125,24 +125,20 @@ proof fn product_by_symbol(factors: [Factor], symbol: Symbol, found: Factor, at:
   }
 }
 
-// A term with no power of a symbol doesn't depend on what those stand for.
+// A term only depends on what a symbol's powers stand for if it has one of them.
 pub proof fn ignores_powers(product: Term, symbol: Symbol, at: Point, to: Point) {
-  claim if product.has_no_power_of(symbol) and at.matches(to, symbol) {
-    product.value(at) == product.value(to)
-  }
+  require at.matches(to, symbol)
+  require product.has_no_power_of(symbol) or at.reading(symbol) == to.reading(symbol)
+  claim product.value(at) == product.value(to)
 
-  if product.has_no_power_of(symbol) and at.matches(to, symbol) {
-    factors_ignore_powers(product.factors, symbol, at, to)
-  }
+  prove every factor in product.factors { factor.value(at) == factor.value(to) }
+
+  same_factors(product.factors, at, to)
 }
 
-proof fn factors_ignore_powers(factors: [Factor], symbol: Symbol, at: Point, to: Point) {
-  require at.matches(to, symbol),
-    every factor in factors { factor.symbol != symbol or factor.power == 0 }
+proof fn same_factors(factors: [Factor], at: Point, to: Point) {
+  require every factor in factors { factor.value(at) == factor.value(to) }
   claim product_of(factors, at) == product_of(factors, to)
 
-  if factors.last() is some(last) {
-    factors_ignore_powers(factors[..factors.size - 1], symbol, at, to)
-    prove last.value(at) == last.value(to)
-  }
+  if not factors.is_empty() { same_factors(factors[..factors.size - 1], at, to) }
 }
