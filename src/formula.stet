@@ -585,7 +585,11 @@ pub fn Formula.is_zero(self) -> Bool {
 
 pub fn Formula.is_polynomial(self) -> Bool { @terms.all((product, _) => product.is_polynomial()) }
 
-pub fn Formula.has_no_minus(self) -> Bool { @terms.all((_, coefficient) => coefficient.sign() > 0) }
+pub fn Formula.has_no_minus(self) -> Bool {
+  claim result == @is_all_positive()
+
+  @terms.all((_, coefficient) => coefficient.sign() > 0)
+}
 
 pub fn Formula.has_whole_coefficients(self) -> Bool {
   @terms.all((_, coefficient) => coefficient.is_whole())
@@ -597,6 +601,10 @@ pub fn Formula.mentions(self, symbol: Symbol) -> Bool {
 
 // Returns the symbols that it mentions, in order.
 pub fn Formula.symbols(self) -> List<Symbol> {
+  claim every j in 0..result.size {
+    every i in 0..j { result[i] < result[j] }
+  }
+
   var found = List<Symbol>()
   for product, _ in @terms {
     for factor in product.factors { found.push(factor.symbol) }

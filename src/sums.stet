@@ -6,7 +6,7 @@ part proofs/sums
 
 import ./formula { Formula, variable }
 import ./fraction { Fraction, ratio, whole }
-import ./meaning/point { Point }
+import ./meaning/point { Point, Reading, falling }
 import ./meaning/rational { Rational }
 import ./term { Factor, Symbol }
 
@@ -67,43 +67,167 @@ pub fn sum_over(summand: Formula, counter: Symbol, from: Formula, to: Formula) -
 // Returns a formula that's at least `subject`, and at least 0, wherever the symbols are whole
 // numbers. It changes less than `positive_part` does: n^2 - n stays as it is.
 pub fn never_negative(subject: Formula) -> Formula {
+  claim every at: Point {
+    if succeeds and at.is_ordinary() {
+      result.value(at).top >= 0 and subject.value(at).at_most(result.value(at))
+    }
+  } by {
+    formula.no_minus_is_never_negative(subject, at)
+  }
+
   if subject.has_no_minus() { return subject }
 
   symbols = subject.symbols()
   var lifted = subject
-  for symbol in symbols { lifted = to_falling(lifted, symbol) }
+  for done, symbol in symbols {
+    invariant every at: Point {
+      if at.is_ordinary() {
+        lifted.value(falling_in(symbols, 0, done, at)) == subject.value(at)
+      }
+    }
+
+    lifted = to_falling(lifted, symbol)
+    prove every at: Point {
+      if at.is_ordinary() {
+        lifted.value(falling_in(symbols, 0, done + 1, at)) == subject.value(at)
+      }
+    } by {
+      prove falling_in(symbols, 0, done + 1, at)
+        .is_falling_form_of(falling_in(symbols, 0, done, at), symbol)
+    }
+  }
+
   lifted = lifted.positive_part()
-  for symbol in symbols {
-    lifted = lifted.replace_powers(symbol, power => falling_power(symbol, power))
+  spec raised = lifted
+  prove every at: Point {
+    if at.is_ordinary() { falling_in(symbols, 0, symbols.size, at).is_natural() }
+  }
+
+  for done, symbol in symbols {
+    invariant every at: Point {
+      if at.is_ordinary() {
+        lifted.value(falling_in(symbols, done, symbols.size, at))
+          == raised.value(falling_in(symbols, 0, symbols.size, at))
+      }
+    }
+
+    lifted = from_falling(lifted, symbol)
+    prove every at: Point {
+      if at.is_ordinary() {
+        lifted.value(falling_in(symbols, done + 1, symbols.size, at))
+          == raised.value(falling_in(symbols, 0, symbols.size, at))
+      }
+    } by {
+      prove falling_in(symbols, done, symbols.size, at)
+        .is_falling_form_of(falling_in(symbols, done + 1, symbols.size, at), symbol)
+    }
+  }
+
+  prove every at: Point {
+    if at.is_ordinary() {
+      lifted.value(at).top >= 0 and subject.value(at).at_most(lifted.value(at))
+    }
+  } by {
+    prove falling_in(symbols, symbols.size, symbols.size, at) == at
+    prove lifted.value(at) == raised.value(falling_in(symbols, 0, symbols.size, at))
   }
 
   lifted
 }
 
 fn falling_power(symbol: Symbol, power: Size) -> Formula {
+  claim every at: Point {
+    if succeeds and not at.reading(symbol).is_falling {
+      result.is_plain(at) and result.value(at) == falling(at.reading(symbol).size, power)
+    }
+  }
+
   var product = formula.number(1)
-  for taken in 0..power { product = product.mul(variable(symbol).plus(-taken)) }
+  for taken in 0..power {
+    invariant every at: Point {
+      if not at.reading(symbol).is_falling {
+        product.is_plain(at) and product.value(at) == falling(at.reading(symbol).size, taken)
+      }
+    }
+
+    product = product.mul(variable(symbol).plus(-taken))
+  }
+
   product
 }
 
 // In the result, symbol^k stands for the kth falling power.
 fn to_falling(subject: Formula, symbol: Symbol) -> Formula {
-  subject.replace_powers(symbol, degree => {
-    var expansion = formula.zero()
-    for power, coefficient in stirling_numbers(degree) {
-      expansion.add_term(term.of(Factor { symbol, power }), coefficient)
+  claim every at: Point {
+    every plain: Point {
+      if succeeds and at.is_falling_form_of(plain, symbol) {
+        result.value(at) == subject.value(plain)
+      }
+    }
+  }
+
+  subject.replace_powers(symbol, degree => in_falling_powers(symbol, degree))
+}
+
+// Undoes `to_falling`.
+fn from_falling(subject: Formula, symbol: Symbol) -> Formula {
+  claim every at: Point {
+    every plain: Point {
+      if succeeds and at.is_falling_form_of(plain, symbol) {
+        result.value(plain) == subject.value(at)
+      }
+    }
+  }
+
+  subject.replace_powers(symbol, power => falling_power(symbol, power))
+}
+
+// Writes symbol^degree as `to_falling` does.
+fn in_falling_powers(symbol: Symbol, degree: Size) -> Formula {
+  claim result.is_in_powers_of(symbol)
+  claim every at: Point {
+    if at.reading(symbol).is_falling { result.value(at) == at.reading(symbol).size.power(degree) }
+  } by {
+    power_in_falling_powers(at.reading(symbol).size, degree)
+  }
+
+  var expansion = formula.zero()
+  for power, coefficient in stirling_numbers(degree) {
+    invariant expansion.is_in_powers_of(symbol)
+    invariant every at: Point {
+      if at.reading(symbol).is_falling {
+        expansion.value(at) == stirling_sum(at.reading(symbol).size, degree, power)
+      }
     }
 
-    expansion
-  })
+    expansion.add_term(term.of(Factor { symbol, power }), coefficient)
+  }
+
+  expansion
 }
 
 // Item k is the coefficient of the kth falling power in x^degree.
 fn stirling_numbers(degree: Size) -> List<Fraction> {
+  claim result.size == degree + 1
+  claim every k, each in result { each.value() == rational.whole(stirling(degree, k)) }
+
   var row: List<Fraction> = [whole(1)]
-  for _ in 0..degree {
+  for done in 0..degree {
+    invariant row.size == done + 1
+    invariant every k, each in row { each.value() == rational.whole(stirling(done, k)) }
+
     row.push(whole(0))
-    for k in reverse 1..row.size { row[k] = row[k].mul(whole(k)).add(row[k - 1]) }
+    for k in reverse 1..row.size {
+      invariant row.size == done + 2
+      invariant every i, each in row {
+        each.value() == rational.whole(stirling(if i < k { done } else { done + 1 }, i))
+      }
+
+      proof rational.whole_arithmetic(stirling(done, k), k)
+      proof rational.whole_arithmetic(stirling(done, k) * k, stirling(done, k - 1))
+      row[k] = row[k].mul(whole(k)).add(row[k - 1])
+    }
+
     row[0] = whole(0)
   }
 

@@ -34,7 +34,22 @@ pub spec fn Point.matches(self, other: Point, symbol: Int) -> Bool {
     and every each: Size { each == symbol or @reading(each) == other.reading(each) }
 }
 
-// Whether every symbol is a whole number that's at least 0, as in any real run.
+// Whether it reads the symbol's powers as falling ones, and is otherwise the same as `plain`.
+pub spec fn Point.is_falling_form_of(self, plain: Point, symbol: Int) -> Bool {
+  @matches(plain, symbol)
+    and @reading(symbol).size == plain.reading(symbol).size
+    and @reading(symbol).is_falling
+    and not plain.reading(symbol).is_falling
+}
+
+// Whether it could be the sizes of a real run.
+pub spec fn Point.is_ordinary(self) -> Bool {
+  @is_natural() and every symbol: Size {
+    not @reading(symbol).is_falling and @reading(symbol).inner == @reading(symbol).size.top
+  }
+}
+
+// Whether every symbol is a whole number that's at least 0, so that no term is negative.
 pub spec fn Point.is_natural(self) -> Bool {
   every symbol: Size { @reading(symbol).is_natural() }
 }
