@@ -1,6 +1,9 @@
 // Substitutions that can't be exact, such as one into a logarithm. They all round up.
+part proofs/estimate
+
 import ./formula { Formula, TooLarge, constant, number }
 import ./fraction { Fraction, ratio, whole }
+import ./meaning/rational { Rational }
 import ./term { Factor, Hundredths, Symbol, Term }
 
 // Returns a formula without `symbol` that's at least `subject` wherever symbol <= limit.
@@ -137,17 +140,74 @@ fn exponential_at_most(base: Fraction, limit: Formula) -> Formula {
 // number of hundredths unless the base is 1 or more. A root is rounded up to a multiple of 1/grid.
 pub fn power_at_most(base: Fraction, exponent: Fraction, grid: Int) -> Fraction {
   require 1 <= grid <= 1_000_000
+  spec is_allowed = base.value().top > 0
+    and exponent.value().top >= 0
+    and (exponent.value().mul(rational.whole(100)).bottom == 1
+      or rational.whole(1).at_most(base.value()))
+  claim if succeeds and is_allowed { result.value().covers_power(base.value(), exponent.value()) }
 
   in_hundredths = exponent.mul(whole(100)).ceil().to_int() else fail TooLarge {}
   if in_hundredths / 100 > formula.max_bits / base.bit_length() + 1 { fail TooLarge {} }
   whole_part = base.pow(in_hundredths / 100)
-  if in_hundredths % 100 == 0 { return whole_part }
+  root = root_up_to(base, in_hundredths % 100, grid)
+  proof if is_allowed {
+    rational.stays_above_zero(
+      exponent.value().mul(rational.whole(100)),
+      rational.whole(in_hundredths),
+    )
+    whole_part_and_root(
+      whole_part.value().mul(root.value()),
+      base.value(),
+      exponent.value(),
+      in_hundredths,
+      root.value(),
+    )
+  }
+
+  whole_part.mul(root)
+}
+
+// Returns at least base^(hundredths / 100).
+fn root_up_to(base: Fraction, hundredths: Hundredths, grid: Int) -> Fraction {
+  require 1 <= grid <= 1_000_000
+  claim if base.value().top > 0 {
+    result.value().top >= 0 and base.value().power(hundredths).at_most(result.value().power(100))
+  }
+
+  if hundredths == 0 { return whole(1) }
 
   // The root lies between the base and 1. That's close enough if the base is beyond an Int.
-  highest = base.ceil().mul(whole(grid)).to_int() else return whole_part.mul(base)
-  goal = base.pow(in_hundredths % 100)
-  root = least_where(0, highest, steps => not ratio(steps, grid).pow(100).is_below(goal))
-  whole_part.mul(ratio(root, grid))
+  ceiling = base.ceil()
+  proof rational.whole_arithmetic(ceiling.top.value(), grid)
+  proof rational.stays_above_zero(base.value(), ceiling.value())
+  highest = ceiling.mul(whole(grid)).to_int() else {
+    proof if base.value().top > 0 {
+      prove ceiling.top.value() > 1
+      prove base.top.value() >= base.bottom.value()
+      above_every_root(base.value(), base.value(), hundredths)
+    }
+
+    return base
+  }
+
+  proof if base.value().top > 0 {
+    rational.equal_ratios(rational.of(highest, grid), ceiling.value(), highest, grid)
+    above_every_root(ceiling.value(), base.value(), hundredths)
+  }
+
+  goal = base.pow(hundredths)
+  spec var best = highest
+  least = least_where(0, highest, steps => {
+    invariant if base.value().top > 0 { goal.value().at_most(rational.of(best, grid).power(100)) }
+
+    is_enough = not ratio(steps, grid).pow(100).is_below(goal)
+    spec best = if is_enough { steps } else { best }
+    is_enough
+  })
+
+  prove least == best and least > 0
+  prove rational.of(least, grid).top > 0
+  ratio(least, grid)
 }
 
 // Returns the least number above `low` that passes a test, or `high` if no smaller one does. Once a

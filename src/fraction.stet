@@ -163,12 +163,15 @@ pub fn Fraction.ceil(self) -> Fraction {
   claim result.bottom.value() == 1
   claim 0 <= result.top.value() * @bottom.value() - @top.value() < @bottom.value()
   claim @value().at_most(result.value()) by { order_of_values(self, result) }
+  claim if @value().bottom == 1 { result.value() == @value() }
 
   @neg().floor().neg()
 }
 
 // Returns none unless it's a whole number that fits in an Int.
 pub fn Fraction.to_int(self) -> Int? {
+  claim if result is some(number) { @value() == rational.whole(number) }
+
   if @is_whole() { @top.to_int() } else { none }
 }
 

@@ -1,7 +1,7 @@
 // Rational numbers for claims, and the laws of their arithmetic. None of this is built.
 //
 // It shares nothing with fraction.stet, whose results are claimed to have these values.
-part laws, totals
+part laws, powers, totals
 
 import big
 

@@ -1,0 +1,133 @@
+// Powers, including those with a fractional exponent. Such a power is seldom rational, so claims
+// only say what's at least it.
+part of rational
+
+// Whether it's at least base^exponent. For x^(p/q), that's when its qth power is at least x^p.
+pub spec fn Rational.covers_power(self, base: Rational, exponent: Rational) -> Bool {
+  opaque
+  @top >= 0
+    and base.top >= 0
+    and exponent.top >= 0
+    and base.power(exponent.top).at_most(@power(exponent.bottom))
+}
+
+pub proof fn power_of_power(a: Rational, m: Int, n: Int) {
+  require m >= 0, n >= 0
+  decreases n
+  claim a.power(m).power(n) == a.power(m * n)
+
+  if n > 0 {
+    power_of_power(a, m, n - 1)
+    exponents_add(a, m * (n - 1), m)
+  }
+}
+
+pub proof fn product_grows(a: Rational, b: Rational, most_a: Rational, most_b: Rational) {
+  require a.top >= 0, b.top >= 0, a.at_most(most_a), b.at_most(most_b)
+  claim a.mul(b).at_most(most_a.mul(most_b))
+
+  stays_above_zero(a, most_a)
+  multiple_grows(a, most_a, b)
+  multiple_grows(b, most_b, most_a)
+  order_chains(a.mul(b), most_a.mul(b), most_a.mul(most_b))
+}
+
+pub proof fn stays_above_zero(a: Rational, b: Rational) {
+  claim if a.at_most(b) { a.top.sign() <= b.top.sign() }
+
+  unfold a.at_most(b)
+}
+
+pub proof fn power_keeps_order(a: Rational, b: Rational, n: Int) {
+  require a.top >= 0, b.top >= 0, n >= 0
+  decreases n
+  claim if a.at_most(b) { a.power(n).at_most(b.power(n)) }
+  claim if n > 0 and a.power(n).at_most(b.power(n)) { a.at_most(b) }
+
+  if n > 0 {
+    power_keeps_order(a, b, n - 1)
+    if a.at_most(b) {
+      product_grows(a.power(n - 1), a, b.power(n - 1), b)
+    } else {
+      order_is_total(a, b)
+      power_keeps_order(b, a, n - 1)
+      prove a.top > 0 by {
+        order_of_zero(a)
+        order_of_zero(b)
+        order_chains(a, whole(0), b)
+      }
+
+      multiple_grows(b.power(n - 1), a.power(n - 1), b)
+      order_chains(a.power(n), b.power(n), a.power(n - 1).mul(b))
+      factor_cancels(a, b, a.power(n - 1))
+    }
+  }
+}
+
+pub proof fn factor_cancels(a: Rational, b: Rational, c: Rational) {
+  require c.top > 0
+  claim if a.mul(c).at_most(b.mul(c)) { a.at_most(b) }
+
+  order_by_difference(a, b)
+  order_by_difference(a.mul(c), b.mul(c))
+  mul_distributes(b, a.neg(), c)
+  mul_regroups(whole(-1), a, c)
+}
+
+pub proof fn power_grows(a: Rational, m: Int, n: Int) {
+  require whole(1).at_most(a), 0 <= m <= n
+  claim a.power(m).at_most(a.power(n))
+
+  stays_above_zero(whole(1), a)
+  exponents_add(a, m, n - m)
+  power_keeps_order(whole(1), a, n - m)
+  multiple_grows(whole(1), a.power(n - m), a.power(m))
+}
+
+// If bound^q is at least base^p, the same goes for any r/s that equals p/q, or that's lower where
+// the base is at least 1.
+pub proof fn change_exponent(bound: Rational, base: Rational, p: Int, q: Int, r: Int, s: Int) {
+  require bound.top >= 0, base.top >= 0, p >= 0, q > 0, r >= 0, s > 0
+  require r * q == p * s or (r * q <= p * s and whole(1).at_most(base))
+  require base.power(p).at_most(bound.power(q))
+  claim base.power(r).at_most(bound.power(s))
+
+  power_keeps_order(base.power(p), bound.power(q), s)
+  power_of_power(base, p, s)
+  power_of_power(bound, q, s)
+  power_of_power(base, r, q)
+  power_of_power(bound, s, q)
+  if r * q != p * s { power_grows(base, r * q, p * s) }
+  order_chains(base.power(r * q), base.power(p * s), bound.power(q * s))
+  power_keeps_order(base.power(r), bound.power(s), q)
+}
+
+pub proof fn covering_by_ratio(
+  bound: Rational,
+  base: Rational,
+  exponent: Rational,
+  p: Int,
+  q: Int,
+) {
+  require exponent.is_ratio(p, q), p >= 0
+  claim bound.covers_power(base, exponent)
+    == (bound.top >= 0 and base.top >= 0 and base.power(p).at_most(bound.power(q)))
+
+  prove exponent.top >= 0
+
+  if bound.covers_power(base, exponent) {
+    change_exponent(bound, base, exponent.top, exponent.bottom, p, q)
+  }
+
+  if bound.top >= 0 and base.top >= 0 and base.power(p).at_most(bound.power(q)) {
+    change_exponent(bound, base, p, q, exponent.top, exponent.bottom)
+  }
+}
+
+pub proof fn covers_lower_power(bound: Rational, base: Rational, high: Rational, low: Rational) {
+  require bound.covers_power(base, high), whole(1).at_most(base), low.top >= 0, low.at_most(high)
+  claim bound.covers_power(base, low)
+
+  unfold low.at_most(high)
+  change_exponent(bound, base, high.top, high.bottom, low.top, low.bottom)
+}
