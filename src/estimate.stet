@@ -1,8 +1,10 @@
 // Substitutions that can't be exact, such as one into a logarithm. They all round up.
 part proofs/estimate
 
+import big { bit_size }
 import ./formula { Formula, TooLarge, constant, number }
 import ./fraction { Fraction, ratio, whole }
+import ./meaning/point { Point }
 import ./meaning/rational { Rational }
 import ./term { Factor, Hundredths, Symbol, Term }
 
@@ -82,28 +84,116 @@ pub fn curve_at_most(factor: Factor, limit: Formula) -> Formula {
 // Neither a sum nor a product has more binary digits than its two parts have together. The terms
 // that aren't constant add up to at most the largest of them times the sum of their coefficients.
 fn log_at_most(limit: Formula) -> Formula {
+  proved require limit.is_all_positive() and limit.has_whole_powers()
+  claim every at: Point {
+    if at.is_ordinary() {
+      result.is_plain(at)
+        and rational.whole(bit_size(limit.value(at).floor())).at_most(result.value(at))
+    }
+  }
+
   var degrees = Map<Symbol, Int>(), weight = whole(0)
   for product, coefficient in limit.terms {
+    spec done = limit.terms.size - _rest.size()
+
+    invariant weight.value() == rising_weight(limit, done)
+    invariant every _, degree in degrees { degree >= 0 }
+    invariant every each, _ in limit.terms { _rest.has(each) or are_within(each.factors, degrees) }
+
     if not product.is_one() { weight = weight.add(coefficient) }
-    for factor in product.factors {
+    spec earlier = degrees
+    for index, factor in product.factors {
+      invariant every _, degree in degrees { degree >= 0 }
+      invariant every symbol, degree in earlier {
+        degrees.get(symbol) is some(now) and degree <= now
+      }
+
+      invariant are_within(product.factors[..index], degrees)
+
       edit degree = degrees.get_or_insert(factor.symbol, 0)
       degree = max(degree, factor.power)
     }
   }
 
-  var bound = number(binary_digits(limit.constant_part().ceil()))
-  if weight.sign() > 0 {
-    bound = bound.plus(binary_digits(weight.ceil().sub(whole(1))))
+  constant_part = limit.constant_part()
+  proof rising_weight_sign(limit, limit.terms.size)
+  held = digits_to_hold(constant_part)
+  digits = held + digits_to_multiply(weight)
+  var bound = number(digits)
+  for symbol, degree in degrees {
+    spec done = degrees.size - _rest.size()
+
+    invariant every at: Point {
+      if at.is_ordinary() {
+        bound.is_plain(at)
+          and bound.value(at)
+            == rational.whole(digits + digits_of(degrees.entry_list()[..done], at))
+      }
+    }
+
+    bound.add_term(term.of(Factor { symbol, logs: 1 }), whole(degree))
+    prove every at: Point {
+      if at.is_ordinary() {
+        bound.value(at) == rational.whole(digits + digits_of(degrees.entry_list()[..done + 1], at))
+      }
+    } by {
+      logarithm = bit_size(at.reading(symbol).inner)
+      rational.whole_arithmetic(degree, logarithm)
+      rational.whole_arithmetic(
+        digits + digits_of(degrees.entry_list()[..done], at),
+        degree * logarithm,
+      )
+    }
   }
 
-  for symbol, degree in degrees {
-    bound.add_term(term.of(Factor { symbol, logs: 1 }), whole(degree))
+  prove every at: Point {
+    if at.is_ordinary() {
+      rational.whole(bit_size(limit.value(at).floor())).at_most(bound.value(at))
+    }
+  } by {
+    digits_suffice(limit, degrees, constant_part.value(), held, digits - held, at)
+    rational.whole_arithmetic(
+      bit_size(limit.value(at).floor()),
+      digits + digits_of(degrees.entry_list(), at),
+    )
   }
 
   bound
 }
 
-fn binary_digits(count: Fraction) -> Int { count.top.magnitude.bit_length() }
+// The binary digits of a number, once it's rounded up.
+fn digits_to_hold(number: Fraction) -> Int {
+  claim result >= 0 and number.value().at_most(rational.whole(two_to(result) - 1))
+
+  ceiling = number.ceil()
+  digits = ceiling.top.magnitude.bit_length()
+  proof {
+    rational.whole_arithmetic(ceiling.top.value(), two_to(digits) - 1)
+    rational.order_chains(number.value(), ceiling.value(), rational.whole(two_to(digits) - 1))
+  }
+
+  digits
+}
+
+// The most digits that multiplying by `weight` adds.
+fn digits_to_multiply(weight: Fraction) -> Int {
+  claim result >= 0 and weight.value().at_most(rational.whole(two_to(result)))
+
+  if weight.sign() <= 0 { return 0 }
+  digits = digits_to_hold(weight.sub(whole(1)))
+  proof {
+    rational.sub_undoes_add(weight.value(), rational.whole(1))
+    rational.whole_arithmetic(two_to(digits) - 1, 1)
+    rational.sum_grows(
+      weight.value().sub(rational.whole(1)),
+      rational.whole(1),
+      rational.whole(two_to(digits) - 1),
+      rational.whole(1),
+    )
+  }
+
+  digits
+}
 
 // The root of a sum is at most the sum of the roots.
 fn root_at_most(limit: Formula, hundredths: Hundredths) -> Formula {

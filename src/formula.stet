@@ -536,6 +536,7 @@ pub fn Formula.filter(self, should_keep: fn(Term, Fraction) -> Bool) -> Formula 
 // The result is at least the formula and at least 0, and it rises with every symbol.
 pub fn Formula.positive_part(self) -> Formula {
   claim result.is_all_positive()
+  claim every product, _ in result.terms { @terms.has(product) }
   claim every at: Point {
     if at.is_natural() { @value(at).at_most(result.value(at)) }
   }
@@ -569,7 +570,13 @@ pub fn Formula.max(self, other: Formula) -> Formula {
 
 pub fn Formula.coefficient(self, product: Term) -> Fraction { @terms.get(product) else whole(0) }
 
-pub fn Formula.constant_part(self) -> Fraction { @coefficient(term.one()) }
+pub fn Formula.constant_part(self) -> Fraction {
+  claim every product: Term {
+    if product.factors.is_empty() { result.value() == @weight(product) }
+  }
+
+  @coefficient(term.one())
+}
 
 pub fn Formula.as_constant(self) -> Fraction? {
   if @terms.all((product, _) => product.is_one()) { @constant_part() } else { none }
@@ -583,7 +590,15 @@ pub fn Formula.is_zero(self) -> Bool {
   @terms.is_empty()
 }
 
-pub fn Formula.is_polynomial(self) -> Bool { @terms.all((product, _) => product.is_polynomial()) }
+pub spec fn Formula.has_whole_powers(self) -> Bool {
+  every product, _ in @terms { product.has_whole_powers() }
+}
+
+pub fn Formula.is_polynomial(self) -> Bool {
+  claim result == @has_whole_powers()
+
+  @terms.all((product, _) => product.is_polynomial())
+}
 
 pub fn Formula.has_no_minus(self) -> Bool {
   claim result == @is_all_positive()

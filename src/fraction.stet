@@ -128,6 +128,16 @@ pub fn Fraction.sign(self) -> Int {
   @top.sign()
 }
 
+// Returns -1, 0 or 1, as it's below, equal to or above 1.
+pub fn Fraction.compare_with_one(self) -> Int {
+  claim result == (@value().top - @value().bottom).sign()
+  claim (result == 0) == (@value() == rational.whole(1)) by {
+    if result == 0 { rational.equal_by_cross(@value(), rational.whole(1)) }
+  }
+
+  @top.compare(@bottom)
+}
+
 pub fn Fraction.is_whole(self) -> Bool { @bottom.to_int() == 1 }
 
 pub fn Fraction.is_below(self, other: Fraction) -> Bool {

@@ -18,7 +18,7 @@ pub data Factor {
   hundredths: Hundredths = 0,
   logs: Size = 0,
   base: Fraction = whole(1),
-} where base.sign() > 0
+} where base.compare_with_one() >= 0
 
 pub type Hundredths = Int where 0 <= it < 100
 
@@ -40,10 +40,16 @@ pub spec fn Factor.curve(self, at: Point) -> Rational {
 // The symbol's power, in hundredths.
 pub fn Factor.degree(self) -> Int { 100 * @power + @hundredths }
 
-pub fn Factor.is_exponential(self) -> Bool { @base != whole(1) }
+pub fn Factor.is_exponential(self) -> Bool { @base.compare_with_one() > 0 }
+
+pub spec fn Factor.is_whole_power(self) -> Bool {
+  @hundredths == 0 and @logs == 0 and @base.value() == rational.whole(1)
+}
 
 // Whether it's just a whole power of its symbol.
 pub fn Factor.is_polynomial(self) -> Bool {
+  claim result == @is_whole_power()
+
   @hundredths == 0 and @logs == 0 and not @is_exponential()
 }
 
@@ -71,6 +77,17 @@ pub spec fn Factor.can_multiply(self, other: Factor, at: Point) -> Bool {
 
 fn Factor.mul(self, other: Factor) -> Factor {
   claim result.is_product_of(self, other)
+  claim if result.power == 0 and result.is_whole_power() { @power == 0 and @is_whole_power() } by {
+    rational.mul_ratios(
+      @base.value(),
+      other.base.value(),
+      @base.value().top,
+      @base.value().bottom,
+      other.base.value().top,
+      other.base.value().bottom,
+    )
+    if result.is_whole_power() { rational.equal_by_cross(@base.value(), rational.whole(1)) }
+  }
 
   hundredths = @hundredths + other.hundredths
   Factor {
@@ -85,6 +102,8 @@ fn Factor.mul(self, other: Factor) -> Factor {
 // The factors are in the order of their symbols, with one for each, so equal terms are `==`.
 pub type Term { pub readonly factors: List<Factor> }
   claim is_in_order(@factors)
+  // A factor that's just 1 is left out.
+  claim every factor in @factors { factor.power > 0 or not factor.is_whole_power() }
 
 pub spec fn is_in_order(factors: [Factor]) -> Bool {
   every j in 0..factors.size {
@@ -153,6 +172,10 @@ pub fn of_symbol(symbol: Symbol) -> Term { of(Factor { symbol, power: 1 }) }
 
 pub fn Term.is_one(self) -> Bool { @factors.is_empty() }
 
+pub spec fn Term.has_whole_powers(self) -> Bool {
+  every factor in @factors { factor.is_whole_power() }
+}
+
 pub fn Term.is_polynomial(self) -> Bool { @factors.all(factor => factor.is_polynomial()) }
 
 pub fn Term.mentions(self, symbol: Symbol) -> Bool {
@@ -214,6 +237,7 @@ pub fn Term.mul(self, other: Term) -> Term {
   var factors = @factors
   for done, factor in other.factors {
     invariant is_in_order(factors)
+    invariant every each in factors { each.power > 0 or not each.is_whole_power() }
     invariant every each in factors { each.comes_from(@factors, other.factors[..done]) }
     invariant every point: Point {
       if @can_multiply(other, point) {

@@ -131,3 +131,13 @@ pub proof fn covers_lower_power(bound: Rational, base: Rational, high: Rational,
   unfold low.at_most(high)
   change_exponent(bound, base, high.top, high.bottom, low.top, low.bottom)
 }
+
+pub proof fn power_of_whole(a: Int, n: Int) {
+  decreases max(n, 0)
+  claim whole(a).power(n) == whole(a.power(n))
+
+  if n > 0 {
+    power_of_whole(a, n - 1)
+    whole_arithmetic(a.power(n - 1), a)
+  }
+}

@@ -106,6 +106,9 @@ pub spec fn Rational.power(self, exponent: Int) -> Rational {
   if exponent <= 0 { whole(1) } else { @power(exponent - 1).mul(self) }
 }
 
+// Rounds down.
+pub spec fn Rational.floor(self) -> Int { @top.floor_div(@bottom) }
+
 pub proof fn add_ratios(a: Rational, b: Rational, p: Int, q: Int, r: Int, s: Int) {
   require a.is_ratio(p, q), b.is_ratio(r, s)
   claim a.add(b).is_ratio(p * s + r * q, q * s)
