@@ -197,33 +197,160 @@ fn digits_to_multiply(weight: Fraction) -> Int {
 
 // The root of a sum is at most the sum of the roots.
 fn root_at_most(limit: Formula, hundredths: Hundredths) -> Formula {
+  proved require limit.is_all_positive() and limit.has_whole_powers() and hundredths > 0
+  claim every at: Point {
+    if succeeds and at.is_ordinary() and at.rounds_roots_up() {
+      result.value(at).covers_root(limit.value(at), hundredths)
+    }
+  }
+
   var bound = formula.zero()
+  proof rational.root_of_zero(rational.whole(0), hundredths)
   for product, coefficient in limit.terms {
-    var root = term.one()
-    for factor in product.factors {
-      degree = factor.power * hundredths
-      root = root.with_factor(Factor { ..factor, power: degree / 100, hundredths: degree % 100 })
+    spec done = limit.terms.size - _rest.size()
+
+    invariant every at: Point {
+      if at.is_ordinary() and at.rounds_roots_up() {
+        bound.value(at).covers_root(limit.value_so_far(done, at), hundredths)
+      }
     }
 
-    bound.add_term(root, power_at_most(coefficient, ratio(hundredths, 100), 100))
+    spec before = bound
+    root = root_of_term(product, hundredths)
+    multiple = power_at_most(coefficient, ratio(hundredths, 100), 100)
+    proof root_is_power(multiple.value(), coefficient.value(), hundredths)
+    bound.add_term(root, multiple)
+    prove every at: Point {
+      if at.is_ordinary() and at.rounds_roots_up() {
+        bound.value(at).covers_root(limit.value_so_far(done + 1, at), hundredths)
+      }
+    } by {
+      rational.root_of_product(
+        multiple.value(),
+        root.value(at),
+        coefficient.value(),
+        product.value(at),
+        hundredths,
+      )
+      rational.root_of_sum(
+        before.value(at),
+        multiple.value().mul(root.value(at)),
+        limit.value_so_far(done, at),
+        limit.value_of_entry(done, at),
+        hundredths,
+      )
+    }
   }
 
   bound
 }
 
+fn root_of_term(product: Term, hundredths: Hundredths) -> Term {
+  proved require product.has_whole_powers()
+  claim every at: Point {
+    if at.is_ordinary() and at.rounds_roots_up() {
+      result.value(at).covers_root(product.value(at), hundredths)
+    }
+  }
+
+  var root = term.one()
+  for done, factor in product.factors {
+    invariant every each in root.factors {
+      any i in 0..done { product.factors[i].symbol == each.symbol }
+    }
+
+    invariant every at: Point {
+      if at.is_ordinary() and at.rounds_roots_up() {
+        root.value(at).covers_root(term.product_of(product.factors[..done], at), hundredths)
+      }
+    }
+
+    spec before = root
+    degree = factor.power * hundredths
+    lowered = Factor { ..factor, power: degree / 100, hundredths: degree % 100 }
+    root = root.with_factor(lowered)
+    prove every each in before.factors { each.symbol != factor.symbol }
+    prove every at: Point {
+      if at.is_ordinary() and at.rounds_roots_up() {
+        root.value(at).covers_root(term.product_of(product.factors[..done + 1], at), hundredths)
+      }
+    } by {
+      root_of_factor(factor, lowered, hundredths, at)
+      prove product.factors[..done + 1][..done] == product.factors[..done]
+      rational.root_of_product(
+        before.value(at),
+        lowered.value(at),
+        term.product_of(product.factors[..done], at),
+        factor.value(at),
+        hundredths,
+      )
+    }
+  }
+
+  root
+}
+
 fn exponential_at_most(base: Fraction, limit: Formula) -> Formula {
+  proved require limit.is_all_positive() and rational.whole(1).at_most(base.value())
+  claim every at: Point {
+    if succeeds and at.is_ordinary() {
+      result.is_plain(at) and result.value(at).covers_power(base.value(), limit.value(at))
+    }
+  }
+
   var bound = number(1)
+  proof rational.stays_above_zero(rational.whole(1), base.value())
   for product, coefficient in limit.terms {
+    spec done = limit.terms.size - _rest.size()
+
+    invariant every at: Point {
+      if at.is_ordinary() {
+        bound.is_plain(at)
+          and bound.value(at).covers_power(base.value(), limit.value_so_far(done, at))
+      }
+    }
+
+    spec before = bound
     raised = power_at_most(base, coefficient, 100)
-    if product.is_one() {
-      bound = bound.mul(constant(raised))
-    } else {
-      symbol = product.as_symbol() else fail TooLarge {}  // No formula can say 2^(n^2).
-      bound = bound.mul(formula.of_factor(Factor { symbol, base: raised }))
+    part = exponential_of_term(raised, product)
+    bound = bound.mul(part)
+    prove every at: Point {
+      if at.is_ordinary() {
+        bound.value(at).covers_power(base.value(), limit.value_so_far(done + 1, at))
+      }
+    } by {
+      rational.covers_multiple_of_exponent(
+        raised.value(),
+        base.value(),
+        coefficient.value(),
+        product.value(at).top,
+      )
+      prove product.value(at) == rational.whole(product.value(at).top)
+      rational.covers_sum_of_exponents(
+        before.value(at),
+        part.value(at),
+        base.value(),
+        limit.value_so_far(done, at),
+        limit.value_of_entry(done, at),
+      )
     }
   }
 
   bound
+}
+
+fn exponential_of_term(base: Fraction, exponent: Term) -> Formula {
+  claim every at: Point {
+    if succeeds and at.is_ordinary() {
+      exponent.value(at).bottom == 1
+        and result.is_plain(at)
+        and result.value(at) == base.value().power(exponent.value(at).top)
+    }
+  }
+
+  if exponent.is_one() { return constant(base) }
+  symbol = exponent.as_symbol() else fail TooLarge {}  // No formula can say 2^(n^2).
+  formula.of_factor(Factor { symbol, base })
 }
 
 // Returns at least base^exponent, for a positive base. The exponent is at least 0, and is a whole

@@ -92,6 +92,9 @@ pub fn number(value: Int) -> Formula {
 
 pub fn of_factor(factor: Factor) -> Formula {
   claim every at: Point { result.value(at) == factor.value(at) }
+  claim every at: Point {
+    if factor.hundredths == 0 and not at.reading(factor.symbol).is_falling { result.is_plain(at) }
+  }
 
   of_term(term.of(factor))
 }

@@ -184,6 +184,10 @@ pub fn Term.mentions(self, symbol: Symbol) -> Bool {
 
 // Returns the symbol, if the term is nothing more than that.
 pub fn Term.as_symbol(self) -> Symbol? {
+  claim if result is some(symbol) {
+    every at: Point { @value(at) == at.reading(symbol).power(1) }
+  }
+
   [factor] = @factors else return none
   if factor.power == 1 and factor.is_polynomial() { factor.symbol } else { none }
 }
@@ -216,6 +220,16 @@ pub fn Term.with_factor(self, factor: Factor) -> Term {
 
   claim every each in result.factors {
     each == factor or (each.symbol != factor.symbol and @factors.has(each))
+  }
+
+  claim every at: Point {
+    if every each in @factors { each.symbol != factor.symbol } {
+      result.value(at) == @value(at).mul(factor.value(at))
+    }
+  } by {
+    if every each in @factors { each.symbol != factor.symbol } {
+      prove @factors.filter(each => each.symbol != factor.symbol) == @factors
+    }
   }
 
   @without(factor.symbol).mul(of(factor))

@@ -49,6 +49,13 @@ pub spec fn Point.is_ordinary(self) -> Bool {
   }
 }
 
+// Whether each `root` is at least the true one. It may be as close to that as you like.
+pub spec fn Point.rounds_roots_up(self) -> Bool {
+  every symbol: Size {
+    @reading(symbol).size.at_most(@reading(symbol).root.power(100))
+  }
+}
+
 // Whether every symbol is a whole number that's at least 0, so that no term is negative.
 pub spec fn Point.is_natural(self) -> Bool {
   every symbol: Size { @reading(symbol).is_natural() }

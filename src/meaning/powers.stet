@@ -11,6 +11,12 @@ pub spec fn Rational.covers_power(self, base: Rational, exponent: Rational) -> B
     and base.power(exponent.top).at_most(@power(exponent.bottom))
 }
 
+// Whether it's at least base^(hundredths / 100).
+pub spec fn Rational.covers_root(self, base: Rational, hundredths: Int) -> Bool {
+  opaque
+  @top >= 0 and base.top >= 0 and base.power(hundredths).at_most(@power(100))
+}
+
 pub proof fn power_of_power(a: Rational, m: Int, n: Int) {
   require m >= 0, n >= 0
   decreases n
@@ -140,4 +146,120 @@ pub proof fn power_of_whole(a: Int, n: Int) {
     power_of_whole(a, n - 1)
     whole_arithmetic(a.power(n - 1), a)
   }
+}
+
+pub proof fn root_of_product(a: Rational, b: Rational, left: Rational, right: Rational, h: Int) {
+  require a.covers_root(left, h), b.covers_root(right, h)
+  claim a.mul(b).covers_root(left.mul(right), h)
+
+  power_of_product(a, b, 100)
+  power_of_product(left, right, h)
+  product_grows(left.power(h), right.power(h), a.power(100), b.power(100))
+}
+
+pub proof fn root_of_less(a: Rational, high: Rational, low: Rational, h: Int) {
+  require a.covers_root(high, h), low.top >= 0, low.at_most(high), h >= 0
+  claim a.covers_root(low, h)
+
+  power_keeps_order(low, high, h)
+  order_chains(low.power(h), high.power(h), a.power(100))
+}
+
+pub proof fn root_of_zero(a: Rational, h: Int) {
+  require a.top >= 0, h > 0
+  claim a.covers_root(whole(0), h)
+
+  order_of_zero(a.power(100))
+}
+
+// The root of a sum is at most the sum of the roots.
+pub proof fn root_of_sum(a: Rational, b: Rational, left: Rational, right: Rational, h: Int) {
+  require a.covers_root(left, h), b.covers_root(right, h), 0 < h <= 100
+  claim a.add(b).covers_root(left.add(right), h)
+
+  if a.top == 0 {
+    prove a.power(100).top == 0
+    stays_above_zero(left.power(h), a.power(100))
+    prove left.top == 0
+  } else {
+    if b.top == 0 {
+      prove b.power(100).top == 0
+      stays_above_zero(right.power(h), b.power(100))
+      prove right.top == 0
+    } else {
+      order_is_total(a.mul(right), b.mul(left))
+      if a.mul(right).at_most(b.mul(left)) {
+        root_by_share(a, b, left, right, h)
+      } else {
+        root_by_share(b, a, right, left, h)
+      }
+    }
+  }
+}
+
+// One of the two roots has no larger a share of their sum than its number has of theirs.
+proof fn root_by_share(a: Rational, b: Rational, left: Rational, right: Rational, h: Int) {
+  require a.covers_root(left, h), a.top > 0, b.top >= 0, right.top >= 0, 0 < h <= 100
+  require a.mul(right).at_most(b.mul(left))
+  claim a.add(b).covers_root(left.add(right), h)
+
+  roots = a.add(b)
+  both = left.add(right)
+  mul_distributes(left, right, a)
+  mul_distributes(a, b, left)
+  sum_grows(a.mul(left), a.mul(right), a.mul(left), b.mul(left))
+  power_keeps_order(both.mul(a), left.mul(roots), h)
+  power_of_product(both, a, h)
+  power_of_product(left, roots, h)
+  multiple_grows(left.power(h), a.power(100), roots.power(h))
+  order_chains(
+    both.power(h).mul(a.power(h)),
+    left.power(h).mul(roots.power(h)),
+    a.power(100).mul(roots.power(h)),
+  )
+
+  exponents_add(a, h, 100 - h)
+  mul_regroups(a.power(h), a.power(100 - h), roots.power(h))
+  factor_cancels(both.power(h), a.power(100 - h).mul(roots.power(h)), a.power(h))
+
+  order_of_zero(b)
+  sum_grows(a, whole(0), a, b)
+  power_keeps_order(a, roots, 100 - h)
+  multiple_grows(a.power(100 - h), roots.power(100 - h), roots.power(h))
+  exponents_add(roots, 100 - h, h)
+  order_chains(both.power(h), a.power(100 - h).mul(roots.power(h)), roots.power(100))
+}
+
+pub proof fn covers_sum_of_exponents(
+  a: Rational,
+  b: Rational,
+  base: Rational,
+  m: Rational,
+  n: Rational,
+) {
+  require a.covers_power(base, m), b.covers_power(base, n)
+  claim a.mul(b).covers_power(base, m.add(n))
+
+  bottom = m.bottom * n.bottom
+  first = m.top * n.bottom
+  second = n.top * m.bottom
+  covering_by_ratio(a, base, m, first, bottom)
+  covering_by_ratio(b, base, n, second, bottom)
+  add_ratios(m, n, m.top, m.bottom, n.top, n.bottom)
+  covering_by_ratio(a.mul(b), base, m.add(n), first + second, bottom)
+  exponents_add(base, first, second)
+  power_of_product(a, b, bottom)
+  product_grows(base.power(first), base.power(second), a.power(bottom), b.power(bottom))
+}
+
+pub proof fn covers_multiple_of_exponent(a: Rational, base: Rational, m: Rational, times: Int) {
+  require a.covers_power(base, m), times >= 0
+  claim a.power(times).covers_power(base, m.mul(whole(times)))
+
+  mul_ratios(m, whole(times), m.top, m.bottom, times, 1)
+  covering_by_ratio(a.power(times), base, m.mul(whole(times)), m.top * times, m.bottom)
+  power_keeps_order(base.power(m.top), a.power(m.bottom), times)
+  power_of_power(base, m.top, times)
+  power_of_power(a, m.bottom, times)
+  power_of_power(a, times, m.bottom)
 }

@@ -283,3 +283,44 @@ proof fn total_fits(
   prove highest < two_to(held + added + digits)
   big.bit_size_at_most(value.floor(), held + added + digits)
 }
+
+proof fn root_is_power(root: Rational, base: Rational, hundredths: Int) {
+  require hundredths >= 0
+
+  spec exponent = rational.of(hundredths, 100)
+  claim exponent.top >= 0 and exponent.mul(rational.whole(100)).bottom == 1
+  claim root.covers_power(base, exponent) == root.covers_root(base, hundredths)
+
+  rational.mul_ratios(exponent, rational.whole(100), hundredths, 100, 100, 1)
+  rational.equal_ratios(
+    exponent.mul(rational.whole(100)),
+    rational.whole(hundredths),
+    hundredths * 100,
+    100,
+  )
+  rational.covering_by_ratio(root, base, exponent, hundredths, 100)
+}
+
+proof fn root_of_factor(factor: Factor, lowered: Factor, hundredths: Int, at: Point) {
+  require at.is_ordinary(), at.rounds_roots_up(), factor.is_whole_power(), hundredths >= 0
+  require lowered.symbol == factor.symbol, lowered.logs == 0, lowered.base == factor.base
+  require 100 * lowered.power + lowered.hundredths == factor.power * hundredths
+  claim lowered.value(at).covers_root(factor.value(at), hundredths)
+
+  x = at.reading(factor.symbol)
+  whole_part = x.size.power(lowered.power)
+  prove factor.value(at) == x.size.power(factor.power)
+  prove lowered.value(at) == whole_part.mul(x.root.power(lowered.hundredths))
+  rational.power_of_power(x.size, factor.power, hundredths)
+  rational.exponents_add(x.size, 100 * lowered.power, lowered.hundredths)
+  rational.power_of_power(x.size, lowered.power, 100)
+  rational.power_of_product(whole_part, x.root.power(lowered.hundredths), 100)
+  rational.power_of_power(x.root, lowered.hundredths, 100)
+  rational.power_of_power(x.root, 100, lowered.hundredths)
+  rational.power_keeps_order(x.size, x.root.power(100), lowered.hundredths)
+  rational.multiple_grows(
+    x.size.power(lowered.hundredths),
+    x.root.power(100).power(lowered.hundredths),
+    whole_part.power(100),
+  )
+}
