@@ -10,18 +10,115 @@ import ./term { Factor, Hundredths, Symbol, Term }
 
 // Returns a formula without `symbol` that's at least `subject` wherever symbol <= limit.
 pub fn replace_with_limit(subject: Formula, symbol: Symbol, limit: Formula) -> Formula {
+  // This leaves out formulas with roots, which are only tested.
+  claim every at: Point {
+    if succeeds and can_replace(subject, symbol, limit, at) {
+      result.is_plain(at) and subject.value(at).at_most(result.value(at))
+    }
+  }
+
   var total = formula.zero()
   for product, coefficient in subject.terms {
+    spec done = subject.terms.size - _rest.size()
+
+    invariant every at: Point {
+      if can_replace(subject, symbol, limit, at) {
+        total.is_plain(at) and subject.value_so_far(done, at).at_most(total.value(at))
+      }
+    }
+
+    spec before = total
     if not product.mentions(symbol) {
       total.add_term(product, coefficient)
+      prove every at: Point {
+        if can_replace(subject, symbol, limit, at) {
+          subject.value_so_far(done + 1, at).at_most(total.value(at))
+        }
+      } by {
+        entry = subject.value_of_entry(done, at)
+        rational.sum_grows(subject.value_so_far(done, at), entry, before.value(at), entry)
+      }
     } else if coefficient.sign() > 0 {
-      factor = product.factor(symbol)
-      rest = formula.of_term(product.without(symbol), coefficient)
-      total.increase(rest.mul(limit.pow(factor.power)).mul(curve_at_most(factor, limit)))
+      part = term_at_most(product, coefficient, symbol, limit)
+      total.increase(part)
+      prove every at: Point {
+        if can_replace(subject, symbol, limit, at) {
+          subject.value_so_far(done + 1, at).at_most(total.value(at))
+        }
+      } by {
+        rational.sum_grows(
+          subject.value_so_far(done, at),
+          subject.value_of_entry(done, at),
+          before.value(at),
+          part.value(at),
+        )
+      }
+    } else {
+      prove every at: Point {
+        if can_replace(subject, symbol, limit, at) {
+          subject.value_so_far(done + 1, at).at_most(total.value(at))
+        }
+      } by {
+        entry = subject.value_of_entry(done, at)
+        rational.order_of_zero(entry)
+        rational.sum_grows(
+          subject.value_so_far(done, at),
+          entry,
+          before.value(at),
+          rational.whole(0),
+        )
+      }
     }
   }
 
   total
+}
+
+pub spec fn can_replace(subject: Formula, symbol: Symbol, limit: Formula, at: Point) -> Bool {
+  at.is_ordinary() and subject.is_plain(at) and at.reading(symbol).size.at_most(limit.value(at))
+}
+
+// The same, for one positive term.
+fn term_at_most(product: Term, coefficient: Fraction, symbol: Symbol, limit: Formula) -> Formula {
+  proved require coefficient.value().top > 0
+  claim every at: Point {
+    if succeeds
+        and at.is_ordinary()
+        and product.is_plain(at)
+        and at.reading(symbol).size.at_most(limit.value(at)) {
+      result.is_plain(at) and coefficient.value().mul(product.value(at)).at_most(result.value(at))
+    }
+  }
+
+  factor = product.factor(symbol)
+  rest = formula.of_term(product.without(symbol), coefficient)
+  power = limit.pow(factor.power)
+  curve = curve_at_most(factor, limit)
+  bound = rest.mul(power).mul(curve)
+  prove every at: Point {
+    if at.is_ordinary()
+        and product.is_plain(at)
+        and at.reading(symbol).size.at_most(limit.value(at)) {
+      bound.is_plain(at) and coefficient.value().mul(product.value(at)).at_most(bound.value(at))
+    }
+  } by {
+    x = at.reading(symbol).size
+    prove limit.is_plain(at) and rest.is_plain(at)
+    prove is_within_limit(factor, at, limit, at)
+    rational.stays_above_zero(x, limit.value(at))
+    rational.power_keeps_order(x, limit.value(at), factor.power)
+    rational.product_grows(
+      x.power(factor.power),
+      factor.curve(at),
+      power.value(at),
+      curve.value(at),
+    )
+    rational.multiple_grows(factor.value(at), power.value(at).mul(curve.value(at)), rest.value(at))
+    rational.mul_regroups(coefficient.value(), product.value_without(symbol, at), factor.value(at))
+    rational.mul_regroups(rest.value(at), power.value(at), curve.value(at))
+  }
+
+  bound
 }
 
 // Returns a formula that's at least `subject` where each symbol s has the value `values[s]`. It's
@@ -70,14 +167,77 @@ fn apply_exactly(polynomial: Formula, values: [Formula]) -> Formula {
   total
 }
 
+// Whether the factor's symbol, read at `actual`, is at most the limit, read at `at`. Roots may be
+// as close to the true ones as you like: from below for the factor, and from above for its bound.
+pub spec fn is_within_limit(factor: Factor, actual: Point, limit: Formula, at: Point) -> Bool {
+  x = actual.reading(factor.symbol)
+  at.is_ordinary()
+    and actual.is_ordinary()
+    and x.size.at_most(limit.value(at))
+    and (factor.hundredths == 0 or (x.root.power(100).at_most(x.size) and at.rounds_roots_up()))
+}
+
 // Bounds all of a factor but its whole power, where its symbol is at most the polynomial `limit`.
 pub fn curve_at_most(factor: Factor, limit: Formula) -> Formula {
   require limit.is_polynomial()
+  claim every at: Point {
+    every actual: Point {
+      if succeeds and is_within_limit(factor, actual, limit, at) {
+        factor.curve(actual).at_most(result.value(at))
+      }
+    }
+  }
+
+  claim every at: Point {
+    if succeeds and at.is_ordinary() and factor.hundredths == 0 { result.is_plain(at) }
+  }
 
   rising = limit.positive_part()
-  var bound = log_at_most(rising).pow(factor.logs)
-  if factor.hundredths > 0 { bound = bound.mul(root_at_most(rising, factor.hundredths)) }
-  if factor.is_exponential() { bound = bound.mul(exponential_at_most(factor.base, rising)) }
+  digits = log_at_most(rising)
+  logarithms = digits.pow(factor.logs)
+  root = if factor.hundredths > 0 { root_at_most(rising, factor.hundredths) } else { number(1) }
+  prove rational.whole(1).at_most(factor.base.value()) by {
+    unfold rational.whole(1).at_most(factor.base.value())
+  }
+
+  exponential = if factor.is_exponential() {
+    exponential_at_most(factor.base, rising)
+  } else {
+    number(1)
+  }
+
+  bound = logarithms.mul(root).mul(exponential)
+  prove every at: Point {
+    every actual: Point {
+      if is_within_limit(factor, actual, limit, at) {
+        factor.curve(actual).at_most(bound.value(at))
+      }
+    }
+  } by {
+    x = actual.reading(factor.symbol)
+    prove x.size == rational.whole(x.inner) and x.inner >= 0
+    rational.order_chains(x.size, limit.value(at), rising.value(at))
+    logarithm_rises(x.inner, rising.value(at), digits.value(at), factor.logs)
+    if factor.hundredths > 0 {
+      root_rises(x.root, x.size, rising.value(at), root.value(at), factor.hundredths)
+    }
+
+    if factor.base.value() != rational.whole(1) {
+      exponential_rises(factor.base.value(), x.inner, rising.value(at), exponential.value(at))
+    }
+
+    prove bound.value(at) == root.value(at).mul(logarithms.value(at)).mul(exponential.value(at))
+    actual_root = x.root.power(factor.hundredths)
+    actual_logarithms = rational.whole(bit_size(x.inner)).power(factor.logs)
+    rational.product_grows(actual_root, actual_logarithms, root.value(at), logarithms.value(at))
+    rational.product_grows(
+      actual_root.mul(actual_logarithms),
+      factor.base.value().power(x.inner),
+      root.value(at).mul(logarithms.value(at)),
+      exponential.value(at),
+    )
+  }
+
   bound
 }
 

@@ -324,3 +324,53 @@ proof fn root_of_factor(factor: Factor, lowered: Factor, hundredths: Int, at: Po
     whole_part.power(100),
   )
 }
+
+proof fn logarithm_rises(x: Int, limit: Rational, digits: Rational, logs: Int) {
+  require logs >= 0,
+    rational.whole(x).at_most(limit),
+    rational.whole(bit_size(limit.floor())).at_most(digits)
+  claim rational.whole(bit_size(x)).power(logs).at_most(digits.power(logs))
+
+  prove x <= limit.floor() by { unfold rational.whole(x).at_most(limit) }
+
+  big.bit_size_is_monotonic(x, limit.floor())
+  rational.whole_arithmetic(bit_size(x), bit_size(limit.floor()))
+  rational.order_chains(
+    rational.whole(bit_size(x)),
+    rational.whole(bit_size(limit.floor())),
+    digits,
+  )
+  rational.stays_above_zero(rational.whole(bit_size(x)), digits)
+  rational.power_keeps_order(rational.whole(bit_size(x)), digits, logs)
+}
+
+proof fn root_rises(
+  root: Rational,
+  x: Rational,
+  limit: Rational,
+  bound: Rational,
+  hundredths: Int,
+) {
+  require root.top >= 0,
+    hundredths >= 0,
+    root.power(100).at_most(x),
+    x.at_most(limit),
+    bound.covers_root(limit, hundredths)
+  claim root.power(hundredths).at_most(bound)
+
+  rational.order_chains(root.power(100), x, limit)
+  rational.root_of_less(bound, limit, root.power(100), hundredths)
+  rational.power_of_power(root, 100, hundredths)
+  rational.power_of_power(root, hundredths, 100)
+  rational.power_keeps_order(root.power(hundredths), bound, 100)
+}
+
+proof fn exponential_rises(base: Rational, x: Int, limit: Rational, bound: Rational) {
+  require x >= 0,
+    rational.whole(1).at_most(base),
+    rational.whole(x).at_most(limit),
+    bound.covers_power(base, limit)
+  claim base.power(x).at_most(bound)
+
+  rational.covers_lower_power(bound, base, limit, rational.whole(x))
+}
