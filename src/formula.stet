@@ -496,6 +496,10 @@ pub fn Formula.substitute(self, symbol: Symbol, value: Formula) -> Formula {
 }
 
 pub fn Formula.filter(self, should_keep: fn(Term, Fraction) -> Bool) -> Formula {
+  claim every each, coefficient in @terms {
+    if should_keep(each, coefficient) { result.terms.has(each) }
+  }
+
   claim every each, coefficient in result.terms {
     @terms.get(each) == coefficient and should_keep(each, coefficient)
   }
@@ -512,6 +516,10 @@ pub fn Formula.filter(self, should_keep: fn(Term, Fraction) -> Bool) -> Formula 
   var kept = zero()
   for product, coefficient in @terms {
     spec done = @terms.size - _rest.size()
+
+    invariant every each, value in @terms {
+      _rest.has(each) or not should_keep(each, value) or kept.terms.has(each)
+    }
 
     invariant every each, value in kept.terms {
       not _rest.has(each) and @terms.get(each) == value and should_keep(each, value)
@@ -539,6 +547,10 @@ pub fn Formula.filter(self, should_keep: fn(Term, Fraction) -> Bool) -> Formula 
 // The result is at least the formula and at least 0, and it rises with every symbol.
 pub fn Formula.positive_part(self) -> Formula {
   claim result.is_all_positive()
+  claim every product, coefficient in @terms {
+    if coefficient.value().top > 0 { result.terms.has(product) }
+  }
+
   claim every product, _ in result.terms { @terms.has(product) }
   claim every at: Point {
     if at.is_natural() { @value(at).at_most(result.value(at)) }
@@ -582,6 +594,12 @@ pub fn Formula.constant_part(self) -> Fraction {
 }
 
 pub fn Formula.as_constant(self) -> Fraction? {
+  claim if result is some(fixed) {
+    every at: Point { @value(at) == fixed.value() }
+  } by {
+    if result is some(found) { constant_value(self, found.value(), at) }
+  }
+
   if @terms.all((product, _) => product.is_one()) { @constant_part() } else { none }
 }
 

@@ -174,6 +174,11 @@ pub fn Fraction.ceil(self) -> Fraction {
   claim 0 <= result.top.value() * @bottom.value() - @top.value() < @bottom.value()
   claim @value().at_most(result.value()) by { order_of_values(self, result) }
   claim if @value().bottom == 1 { result.value() == @value() }
+  claim every other: Rational {
+    if other.bottom == 1 and @value().at_most(other) { result.top.value() <= other.top }
+  } by {
+    unfold @value().at_most(other)
+  }
 
   @neg().floor().neg()
 }

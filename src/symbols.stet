@@ -8,6 +8,8 @@ import ./estimate
 import ./facts
 import ./formula { Formula, TooLarge, variable }
 import ./fraction { Fraction }
+import ./meaning/point { Point }
+import ./meaning/rational
 import ./term { Symbol }
 
 // Why something has no bound. The reason is a clause, as in "a `while` loop has no count".
@@ -24,6 +26,13 @@ pub type Symbols {
   pub readonly size_count: Size,
   limits: Map<Symbol, Bound> = Map(),
   name_uses: Map<Text, Int> = Map(),
+}
+
+// Whether no symbol is above its limit. It's the walk's job to see to that, which is only tested.
+pub spec fn Symbols.allows(self, at: Point) -> Bool {
+  at.is_ordinary() and every symbol, limit in @limits {
+    if limit is :at_most(most) { at.reading(symbol).size.at_most(most.value(at)) }
+  }
 }
 
 pub fn Symbols.new(size_names: [Text]) -> Symbols {
@@ -76,6 +85,12 @@ pub fn Symbols.text(self, subject: Formula) -> Text { subject.text(@names) }
 
 // Returns a formula that's at least `subject`, and doesn't mention the symbol.
 pub fn Symbols.remove(self, subject: Formula, symbol: Symbol) -> Formula {
+  claim every at: Point {
+    if succeeds and @allows(at) and subject.is_plain(at) {
+      result.is_plain(at) and subject.value(at).at_most(result.value(at))
+    }
+  }
+
   match @limit(symbol) {
     :at_most(most) => estimate.replace_with_limit(subject, symbol, most)
     :unknown(why) => {
@@ -87,9 +102,27 @@ pub fn Symbols.remove(self, subject: Formula, symbol: Symbol) -> Formula {
 
 // Bounds `subject` by a formula whose symbols all come before `first_removed`.
 pub fn Symbols.highest(self, subject: Formula, first_removed: Symbol, line: Int) -> Bound {
+  claim if result is :at_most(most) {
+    every at: Point {
+      if @allows(at) and subject.is_plain(at) { subject.value(at).at_most(most.value(at)) }
+    }
+  }
+
   var bound = subject
   while bound.symbols().last() is some(last) and last >= first_removed {
+    invariant every at: Point {
+      if @allows(at) and subject.is_plain(at) {
+        bound.is_plain(at) and subject.value(at).at_most(bound.value(at))
+      }
+    }
+
+    spec before = bound
     bound = at_line(line, () => @remove(bound, last)) catch why { return :unknown(why) }
+    prove every at: Point {
+      if @allows(at) and subject.is_plain(at) { subject.value(at).at_most(bound.value(at)) }
+    } by {
+      rational.order_chains(subject.value(at), before.value(at), bound.value(at))
+    }
   }
 
   :at_most(bound)
@@ -111,12 +144,28 @@ pub fn Symbols.without_unknown_losses(self, subject: Formula) -> Formula {
 
 // Returns a number that `goal` is never below, given the facts and the symbols' limits.
 pub fn Symbols.lowest(self, goal: Formula, known: [Formula]) -> Fraction? {
+  claim if result is some(least) {
+    every at: Point {
+      if @allows(at) and facts.all_hold(known, at) { least.value().at_most(goal.value(at)) }
+    }
+  }
+
   var all: List<Formula> = known
   var waiting = goal.symbols() + known.flat_map(fact => fact.symbols()), seen = Set<Symbol>()
   while waiting.pop() is some(symbol) {
+    invariant every at: Point {
+      if @allows(at) and facts.all_hold(known, at) { facts.all_hold(all, at) }
+    }
+
     if seen.has(symbol) { continue }
     seen.add(symbol)
     if @limits.get(symbol) is some(:at_most(most)) {
+      prove every at: Point {
+        if @allows(at) { most.value(at).sub(at.reading(symbol).size).top >= 0 }
+      } by {
+        rational.order_by_difference(at.reading(symbol).size, most.value(at))
+      }
+
       all.push(most.sub(variable(symbol)))
       waiting.append(most.symbols())
     }
@@ -127,5 +176,13 @@ pub fn Symbols.lowest(self, goal: Formula, known: [Formula]) -> Fraction? {
 
 // Whether `goal` is at least 0. It has to be a whole number, so being above -1 is enough.
 pub fn Symbols.shows(self, goal: Formula, known: [Formula]) -> Bool {
+  claim every at: Point {
+    if result and @allows(at) and facts.all_hold(known, at) and goal.value(at).bottom == 1 {
+      goal.value(at).top >= 0
+    }
+  } by {
+    formula.no_minus_is_never_negative(goal, at)
+  }
+
   goal.has_no_minus() or (@lowest(goal, known) is some(least) and least.ceil().sign() >= 0)
 }

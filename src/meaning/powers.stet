@@ -39,6 +39,7 @@ pub proof fn product_grows(a: Rational, b: Rational, most_a: Rational, most_b: R
 }
 
 pub proof fn stays_above_zero(a: Rational, b: Rational) {
+  about a.at_most(b)
   claim if a.at_most(b) { a.top.sign() <= b.top.sign() }
 
   unfold a.at_most(b)

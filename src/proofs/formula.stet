@@ -212,3 +212,18 @@ proof fn power_comes_out(
   rational.mul_regroups(others, factor.curve(to), power)
   rational.mul_regroups(times, rest.value(at), power)
 }
+
+pub proof fn constant_value(subject: Formula, fixed: Rational, at: Point) {
+  require every product, _ in subject.terms { product.factors.is_empty() }
+  require every product: Term {
+    if product.factors.is_empty() { fixed == subject.weight(product) }
+  }
+
+  claim subject.value(at) == fixed
+
+  entries = subject.terms.entry_list()
+  if entries.size > 1 { prove entries[0].key == entries[1].key }
+  prove entries.size <= 1
+  prove fixed == subject.weight(term.one())
+  if entries.size == 1 { prove subject.value_of_entry(0, at) == fixed }
+}
