@@ -252,15 +252,48 @@ fn log_at_most(limit: Formula) -> Formula {
     }
   }
 
-  var degrees = Map<Symbol, Int>(), weight = whole(0)
-  for product, coefficient in limit.terms {
-    spec done = limit.terms.size - _rest.size()
+  constant_part = limit.constant_part()
+  held = digits_to_hold(constant_part)
+  added = digits_to_multiply(weight_of(limit))
+  degrees = highest_powers(limit)
+  bound = logarithms_of(degrees).plus(held + added)
+  prove every at: Point {
+    if at.is_ordinary() {
+      rational.whole(bit_size(limit.value(at).floor())).at_most(bound.value(at))
+    }
+  } by {
+    digits = digits_of(degrees.entry_list(), at)
+    digits_suffice(limit, degrees, constant_part.value(), held, added, at)
+    rational.whole_arithmetic(digits, held + added)
+    rational.whole_arithmetic(bit_size(limit.value(at).floor()), digits + (held + added))
+  }
 
-    invariant weight.value() == rising_weight(limit, done)
+  bound
+}
+
+// The sum of the coefficients, but for the constant.
+fn weight_of(limit: Formula) -> Fraction {
+  claim result.value() == rising_weight(limit, limit.terms.size)
+
+  var weight = whole(0)
+  for product, coefficient in limit.terms {
+    invariant weight.value() == rising_weight(limit, limit.terms.size - _rest.size())
+
+    if not product.is_one() { weight = weight.add(coefficient) }
+  }
+
+  weight
+}
+
+fn highest_powers(limit: Formula) -> Map<Symbol, Int> {
+  claim every _, degree in result { degree >= 0 }
+  claim every product, _ in limit.terms { are_within(product.factors, result) }
+
+  var degrees = Map<Symbol, Int>()
+  for product, _ in limit.terms {
     invariant every _, degree in degrees { degree >= 0 }
     invariant every each, _ in limit.terms { _rest.has(each) or are_within(each.factors, degrees) }
 
-    if not product.is_one() { weight = weight.add(coefficient) }
     spec earlier = degrees
     for index, factor in product.factors {
       invariant every _, degree in degrees { degree >= 0 }
@@ -275,50 +308,48 @@ fn log_at_most(limit: Formula) -> Formula {
     }
   }
 
-  constant_part = limit.constant_part()
-  proof rising_weight_sign(limit, limit.terms.size)
-  held = digits_to_hold(constant_part)
-  digits = held + digits_to_multiply(weight)
-  var bound = number(digits)
+  degrees
+}
+
+// The sum of each symbol's logarithm, times its degree.
+fn logarithms_of(degrees: Map<Symbol, Int>) -> Formula {
+  claim every at: Point {
+    if at.has_plain_powers() {
+      result.is_plain(at)
+        and result.value(at) == rational.whole(digits_of(degrees.entry_list(), at))
+    }
+  }
+
+  var sum = formula.zero()
   for symbol, degree in degrees {
     spec done = degrees.size - _rest.size()
 
     invariant every at: Point {
-      if at.is_ordinary() {
-        bound.is_plain(at)
-          and bound.value(at)
-            == rational.whole(digits + digits_of(degrees.entry_list()[..done], at))
-      }
+      if at.has_plain_powers() { sum.is_plain(at) }
     }
 
-    bound.add_term(term.of(Factor { symbol, logs: 1 }), whole(degree))
+    invariant every at: Point {
+      sum.value(at) == rational.whole(digits_of(degrees.entry_list()[..done], at))
+    }
+
+    logarithm = term.of(Factor { symbol, logs: 1 })
     prove every at: Point {
-      if at.is_ordinary() {
-        bound.value(at) == rational.whole(digits + digits_of(degrees.entry_list()[..done + 1], at))
-      }
+      logarithm.value(at) == rational.whole(bit_size(at.reading(symbol).inner))
+    }
+
+    sum.add_term(logarithm, whole(degree))
+    prove every at: Point {
+      sum.value(at) == rational.whole(digits_of(degrees.entry_list()[..done + 1], at))
     } by {
-      logarithm = bit_size(at.reading(symbol).inner)
-      rational.whole_arithmetic(degree, logarithm)
-      rational.whole_arithmetic(
-        digits + digits_of(degrees.entry_list()[..done], at),
-        degree * logarithm,
-      )
+      digits = bit_size(at.reading(symbol).inner)
+      earlier = digits_of(degrees.entry_list()[..done], at)
+      prove digits_of(degrees.entry_list()[..done + 1], at) == earlier + degree * digits
+      rational.whole_arithmetic(degree, digits)
+      rational.whole_arithmetic(earlier, degree * digits)
     }
   }
 
-  prove every at: Point {
-    if at.is_ordinary() {
-      rational.whole(bit_size(limit.value(at).floor())).at_most(bound.value(at))
-    }
-  } by {
-    digits_suffice(limit, degrees, constant_part.value(), held, digits - held, at)
-    rational.whole_arithmetic(
-      bit_size(limit.value(at).floor()),
-      digits + digits_of(degrees.entry_list(), at),
-    )
-  }
-
-  bound
+  sum
 }
 
 // The binary digits of a number, once it's rounded up.

@@ -116,6 +116,10 @@ pub fn Formula.add_term(edit self, product: Term, coefficient: Fraction) {
     @terms.get(product) == coefficient
   }
 
+  claim every at: Point {
+    if (old self).is_plain(at) and product.is_plain(at) { @is_plain(at) }
+  }
+
   claim every other: Term {
     other == product or @terms.get(other) == (old @terms).get(other)
   }
@@ -182,6 +186,7 @@ pub fn Formula.add(take self, other: Formula) -> Formula {
 
 pub fn Formula.sub(self, other: Formula) -> Formula {
   claim every at: Point { result.value(at) == @value(at).sub(other.value(at)) }
+  claim every each, _ in result.terms { @terms.has(each) or other.terms.has(each) }
 
   other.neg().add(self)
 }
@@ -393,6 +398,10 @@ fn ungroup(by_power: Map<Size, Formula>, symbol: Symbol, replacements: [Formula]
   proved require replacements.size == by_power.size
   proved require every _, rest in by_power { rest.has_no_power_of(symbol) }
   claim every at: Point {
+    if succeeds and are_plain(by_power, replacements, at) { result.is_plain(at) }
+  }
+
+  claim every at: Point {
     every to: Point {
       if succeeds and all_stand_for(replacements, by_power, symbol, at, to) {
         result.value(at) == grouped_value(by_power, symbol, by_power.size, at, to)
@@ -403,6 +412,10 @@ fn ungroup(by_power: Map<Size, Formula>, symbol: Symbol, replacements: [Formula]
   var total = zero(), done = 0
   for _, rest in by_power {
     invariant done == by_power.size - _rest.size()
+    invariant every at: Point {
+      if are_plain(by_power, replacements, at) { total.is_plain(at) }
+    }
+
     invariant every at: Point {
       every to: Point {
         if all_stand_for(replacements, by_power, symbol, at, to) {
@@ -437,6 +450,12 @@ fn ungroup(by_power: Map<Size, Formula>, symbol: Symbol, replacements: [Formula]
 fn Formula.group_by_power(self, symbol: Symbol) -> Map<Size, Formula> {
   claim every _, rest in result { rest.has_no_power_of(symbol) }
   claim every at: Point {
+    if @is_plain(at) {
+      every _, rest in result { rest.is_plain(at) }
+    }
+  }
+
+  claim every at: Point {
     every to: Point {
       if at.matches(to, symbol) {
         grouped_value(result, symbol, result.size, at, to) == @value(to)
@@ -450,6 +469,12 @@ fn Formula.group_by_power(self, symbol: Symbol) -> Map<Size, Formula> {
 
     invariant every _, rest in by_power { rest.has_no_power_of(symbol) }
     invariant every at: Point {
+      if @is_plain(at) {
+        every _, rest in by_power { rest.is_plain(at) }
+      }
+    }
+
+    invariant every at: Point {
       every to: Point {
         if at.matches(to, symbol) {
           rational.total(group_values(by_power.entry_list(), to.reading(symbol), at))
@@ -462,6 +487,12 @@ fn Formula.group_by_power(self, symbol: Symbol) -> Map<Size, Formula> {
     factor = product.factor(symbol)
     spec taken = factor
     rest = product.with_factor(Factor { ..factor, power: 0 })
+    prove every at: Point {
+      if @is_plain(at) { rest.is_plain(at) }
+    } by {
+      if @is_plain(at) { prove product.is_plain(at) }
+    }
+
     by_power.get_or_insert(factor.power, zero()).add_term(rest, coefficient)
     prove every at: Point {
       every to: Point {
@@ -482,6 +513,7 @@ fn Formula.group_by_power(self, symbol: Symbol) -> Map<Size, Formula> {
 
 // Puts `value` in place of the symbol, but only in its whole powers, as `replace_powers` does.
 pub fn Formula.substitute(self, symbol: Symbol, value: Formula) -> Formula {
+  claim if succeeds and @is_plain(:origin) and value.is_plain(:origin) { result.is_plain(:origin) }
   claim every at: Point {
     if succeeds and value.is_plain(at) {
       result.value(at) == @value(at.with_size(symbol, value.value(at)))

@@ -68,7 +68,7 @@ pub fn sum_over(summand: Formula, counter: Symbol, from: Formula, to: Formula) -
 // numbers. It changes less than `positive_part` does: n^2 - n stays as it is.
 pub fn never_negative(subject: Formula) -> Formula {
   claim every at: Point {
-    if succeeds and at.is_ordinary() {
+    if succeeds and at.is_natural() and at.has_plain_powers() {
       result.value(at).top >= 0 and subject.value(at).at_most(result.value(at))
     }
   } by {
@@ -81,14 +81,14 @@ pub fn never_negative(subject: Formula) -> Formula {
   var lifted = subject
   for done, symbol in symbols {
     invariant every at: Point {
-      if at.is_ordinary() {
+      if at.is_natural() and at.has_plain_powers() {
         lifted.value(falling_in(symbols, 0, done, at)) == subject.value(at)
       }
     }
 
     lifted = to_falling(lifted, symbol)
     prove every at: Point {
-      if at.is_ordinary() {
+      if at.is_natural() and at.has_plain_powers() {
         lifted.value(falling_in(symbols, 0, done + 1, at)) == subject.value(at)
       }
     } by {
@@ -100,12 +100,14 @@ pub fn never_negative(subject: Formula) -> Formula {
   lifted = lifted.positive_part()
   spec raised = lifted
   prove every at: Point {
-    if at.is_ordinary() { falling_in(symbols, 0, symbols.size, at).is_natural() }
+    if at.is_natural() and at.has_plain_powers() {
+      falling_in(symbols, 0, symbols.size, at).is_natural()
+    }
   }
 
   for done, symbol in symbols {
     invariant every at: Point {
-      if at.is_ordinary() {
+      if at.is_natural() and at.has_plain_powers() {
         lifted.value(falling_in(symbols, done, symbols.size, at))
           == raised.value(falling_in(symbols, 0, symbols.size, at))
       }
@@ -113,7 +115,7 @@ pub fn never_negative(subject: Formula) -> Formula {
 
     lifted = from_falling(lifted, symbol)
     prove every at: Point {
-      if at.is_ordinary() {
+      if at.is_natural() and at.has_plain_powers() {
         lifted.value(falling_in(symbols, done + 1, symbols.size, at))
           == raised.value(falling_in(symbols, 0, symbols.size, at))
       }
@@ -124,7 +126,7 @@ pub fn never_negative(subject: Formula) -> Formula {
   }
 
   prove every at: Point {
-    if at.is_ordinary() {
+    if at.is_natural() and at.has_plain_powers() {
       lifted.value(at).top >= 0 and subject.value(at).at_most(lifted.value(at))
     }
   } by {

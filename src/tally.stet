@@ -3,11 +3,15 @@
 // Along the way, a formula only has to be right if the line runs at all. For example, a line in
 // `for i in 1..n` runs n - 1 times, though that's -1 when n is 0. Before such a formula is added
 // to anything, it's *lifted*: raised if need be, so that it's never negative.
+part proofs/tally
+
 import ./estimate
 import ./facts
 import ./formula { Formula, variable }
 import ./fraction { whole }
 import ./growth
+import ./meaning/point { Point }
+import ./meaning/rational
 import ./sums
 import ./symbols { Symbols }
 import ./term { Symbol }
@@ -15,6 +19,18 @@ import ./term { Symbol }
 // The counter takes each whole number from `from`, which is at least 0, up to but not including
 // `to`. Both mention only earlier symbols, and later symbols belong to a single pass.
 pub data Loop { counter: Symbol, from: Formula, to: Formula }
+
+// Whether it could be a pass of the loops, whose ends are whole numbers with no root in them.
+pub spec fn is_pass_of(loops: [Loop], at: Point) -> Bool {
+  at.is_ordinary() and every each in loops {
+    (from, to) = (each.from.value(at), each.to.value(at))
+    each.from.is_plain(:origin)
+      and each.to.is_plain(:origin)
+      and from.bottom == 1
+      and to.bottom == 1
+      and from.top <= at.reading(each.counter).size.top < to.top
+  }
+}
 
 // Either it takes no steps, or it takes at most `steps` and each formula in `given` is at least 0.
 pub data Work { steps: Formula, given: List<Formula> = [] }
@@ -86,10 +102,28 @@ fn is_never_backward(inner: Loop, outer: [Loop]) -> Bool {
 
 // What the loops say about their counters, innermost first.
 fn range_facts(loops: [Loop]) -> List<Formula> {
+  claim every at: Point {
+    if is_pass_of(loops, at) { are_counts(result, at) }
+  }
+
   var known = List<Formula>()
   for each in loops.reversed() {
+    invariant every at: Point {
+      if is_pass_of(loops, at) { are_counts(known, at) }
+    }
+
     counter = variable(each.counter)
-    known.append([counter.sub(each.from), each.to.sub(counter).plus(-1)])
+    passed = counter.sub(each.from)
+    left = each.to.sub(counter).plus(-1)
+    prove every at: Point {
+      if is_pass_of(loops, at) { is_count(passed, at) and is_count(left, at) }
+    } by {
+      prove counter.is_plain(:origin)
+      rational.whole_arithmetic(each.from.value(at).top, -1)
+      rational.whole_arithmetic(counter.value(at).top, -1)
+    }
+
+    known.append([passed, left])
   }
 
   known
@@ -125,32 +159,97 @@ pub fn sum(steps: Formula, loops: [Loop]) -> Formula {
 
 // Returns a formula that's at least `steps` and at least 0, in every pass of the loops.
 pub fn lift(steps: Formula, loops: [Loop]) -> Formula {
-  if sums.never_negative(steps) == steps { return steps }
+  claim every at: Point {
+    if succeeds and is_pass_of(loops, at) {
+      result.value(at).top >= 0 and steps.value(at).at_most(result.value(at))
+    }
+  }
+
+  everywhere = sums.never_negative(steps)
+  prove every at: Point {
+    if everywhere == steps { everywhere.value(at) == steps.value(at) }
+  } by {
+    formula.equal_values(everywhere, steps, at)
+  }
+
+  if everywhere == steps { return steps }
   var known = range_facts(loops)
+  prove every at: Point {
+    if is_pass_of(loops, at) { facts.all_hold(known, at) }
+  }
+
   if facts.imply(known, steps) { return steps }
 
   // If n > i, then n is i + 1 + gap, for a gap that's at least 0. Written in such gaps, most counts
   // have no negative terms to lose.
   var shifted = steps, gaps = List<Gap>()
-  for at in 0..known.size {
-    gap = as_gap(known[at]) else continue
+  for index in 0..known.size {
+    invariant every at: Point {
+      if is_pass_of(loops, at) {
+        moved_by(gaps, at).is_natural()
+          and are_counts(known, moved_by(gaps, at))
+          and shifted.value(moved_by(gaps, at)) == steps.value(at)
+          and every gap in gaps { gap.floor.is_plain(:origin) }
+      }
+    }
+
+    spec earlier = gaps
+    spec count = known[index]
+    gap = as_gap(known[index]) else continue
+    spec latest = gap
     shifted = gap.enter(shifted)
-    for edit fact in known { fact = gap.enter(fact) }
+    known = gap.enter_all(known)
     gaps.push(gap)
+    prove every at: Point {
+      if is_pass_of(loops, at) {
+        moved_by(gaps, at) == latest.moved(moved_by(earlier, at))
+          and moved_by(gaps, at).is_natural()
+      }
+    } by {
+      prove gaps[..gaps.size - 1] == earlier
+      prove is_count(count, moved_by(earlier, at))
+    }
   }
 
   var lifted = sums.never_negative(shifted)
-  for gap in gaps.reversed() {
-    lifted = lifted.substitute(gap.symbol, variable(gap.symbol).sub(gap.floor))
+  spec raised = lifted
+  prove gaps[..gaps.size] == gaps
+  for index, gap in reverse gaps {
+    invariant every at: Point {
+      if is_pass_of(loops, at) {
+        lifted.value(moved_by(gaps[..index], at)) == raised.value(moved_by(gaps, at))
+      }
+    }
+
+    lifted = gap.leave(lifted)
+    prove gaps[..index + 1][..index] == gaps[..index]
+    prove every at: Point {
+      moved_by(gaps[..index + 1], at) == gap.moved(moved_by(gaps[..index], at))
+    }
   }
 
+  prove every at: Point { moved_by(gaps[..0], at) == at }
   lifted
 }
 
 // The fact that symbol >= floor.
-data Gap { symbol: Symbol, floor: Formula }
+type Gap { symbol: Symbol, floor: Formula }
+  claim @floor.has_no_power_of(@symbol)
 
 fn as_gap(fact: Formula) -> Gap? {
+  claim if result is some(gap) and fact.is_plain(:origin) { gap.floor.is_plain(:origin) }
+  claim if result is some(gap) {
+    every at: Point {
+      at.reading(gap.symbol).size.sub(gap.floor.value(at)) == fact.value(at)
+    }
+  } by {
+    if result is some(found) {
+      size = at.reading(found.symbol).size
+      rational.sub_undoes_add(size, fact.value(at))
+      rational.sub_undoes_add(fact.value(at), found.floor.value(at))
+    }
+  }
+
   gains = fact.positive_part().filter((product, _) => not product.is_one())
   [symbol] = gains.symbols() else return none
   floor = variable(symbol).sub(fact)
@@ -160,7 +259,41 @@ fn as_gap(fact: Formula) -> Gap? {
 
 // In the result, the symbol stands for how far it is above its floor.
 fn Gap.enter(self, subject: Formula) -> Formula {
+  claim if succeeds and @floor.is_plain(:origin) and subject.is_plain(:origin) {
+    result.is_plain(:origin)
+  }
+
+  claim every at: Point {
+    if succeeds and @floor.is_plain(:origin) and at.has_plain_powers() {
+      result.value(@moved(at)) == subject.value(at)
+    }
+  } by {
+    moves_back(self, subject, at)
+  }
+
   subject.substitute(@symbol, variable(@symbol).add(@floor))
+}
+
+fn Gap.enter_all(self, known: [Formula]) -> List<Formula> {
+  claim if succeeds { result.size == known.size }
+  claim every at: Point {
+    if succeeds and @floor.is_plain(:origin) and at.has_plain_powers() and are_counts(known, at) {
+      are_counts(result, @moved(at))
+    }
+  }
+
+  known.map(fact => @enter(fact))
+}
+
+// Undoes `enter`.
+fn Gap.leave(self, subject: Formula) -> Formula {
+  claim every at: Point {
+    if succeeds and @floor.is_plain(:origin) and at.has_plain_powers() {
+      result.value(at) == subject.value(@moved(at))
+    }
+  }
+
+  subject.substitute(@symbol, variable(@symbol).sub(@floor))
 }
 
 // Returns a bound that holds for all sizes, whether or not the work is done.

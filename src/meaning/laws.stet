@@ -40,6 +40,15 @@ pub proof fn whole_arithmetic(a: Int, b: Int) {
   equal_by_cross(whole(a).mul(whole(b)), whole(a * b))
 }
 
+pub proof fn sum_of_wholes(a: Rational, b: Rational) {
+  about a.add(b)
+  claim if a.bottom == 1 and b.bottom == 1 {
+    a.add(b).bottom == 1 and a.add(b).top == a.top + b.top
+  }
+
+  whole_arithmetic(a.top, b.top)
+}
+
 pub proof fn add_regroups(a: Rational, b: Rational, c: Rational) {
   claim a.add(b).add(c) == a.add(b.add(c))
 

@@ -44,9 +44,13 @@ pub spec fn Point.is_falling_form_of(self, plain: Point, symbol: Int) -> Bool {
 
 // Whether it could be the sizes of a real run.
 pub spec fn Point.is_ordinary(self) -> Bool {
-  @is_natural() and every symbol: Size {
-    not @reading(symbol).is_falling and @reading(symbol).inner == @reading(symbol).size.top
-  }
+  @is_natural()
+    and @has_plain_powers()
+    and every symbol: Size { @reading(symbol).inner == @reading(symbol).size.top }
+}
+
+pub spec fn Point.has_plain_powers(self) -> Bool {
+  every symbol: Size { not @reading(symbol).is_falling }
 }
 
 // Whether each `root` is at least the true one. It may be as close to that as you like.

@@ -38,3 +38,33 @@ pub proof fn total_without_zero(parts: [Rational], at: Int) {
     prove parts.swap_removed(at) == parts[..last]
   }
 }
+
+pub proof fn total_in_any_order(parts: [Rational], others: [Rational]) {
+  require is_permutation(parts, others)
+  decreases parts.size
+  claim total(parts) == total(others)
+
+  if parts.last() is some(last) {
+    prove others.has(last)
+    at = others.find(last) else 0
+    prove is_permutation(parts[..parts.size - 1], others.without(at))
+    total_in_any_order(parts[..parts.size - 1], others.without(at))
+    total_around(others, at)
+  }
+}
+
+proof fn total_around(parts: [Rational], at: Int) {
+  require 0 <= at < parts.size
+  claim total(parts) == total(parts.without(at)).add(parts[at])
+
+  last = parts.size - 1
+  if at < last {
+    total_around(parts[..last], at)
+    others = parts[..last].without(at)
+    prove parts.without(at)[..last - 1] == others
+    add_regroups(total(others), parts[at], parts[last])
+    add_regroups(total(others), parts[last], parts[at])
+  } else {
+    prove parts.without(at) == parts[..last]
+  }
+}

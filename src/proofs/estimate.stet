@@ -59,13 +59,6 @@ spec fn rising_weight(limit: Formula, count: Int) -> Rational {
   if last.key.factors.is_empty() { earlier } else { earlier.add(last.value.value()) }
 }
 
-proof fn rising_weight_sign(limit: Formula, count: Int) {
-  require 0 <= count <= limit.terms.size, limit.is_all_positive()
-  claim rising_weight(limit, count).top >= 0
-
-  if count > 0 { rising_weight_sign(limit, count - 1) }
-}
-
 spec fn are_within(factors: [Factor], degrees: Map<Symbol, Int>) -> Bool {
   every factor in factors {
     degrees.get(factor.symbol) is some(degree) and factor.power <= degree

@@ -122,6 +122,24 @@ proof fn so_far_ignores_powers(subject: Formula, count: Int, symbol: Symbol, at:
   }
 }
 
+pub proof fn ignores_powers(subject: Formula, symbol: Symbol, at: Point, to: Point) {
+  require subject.has_no_power_of(symbol), at.matches(to, symbol)
+  claim subject.value(at) == subject.value(to)
+
+  so_far_ignores_powers(subject, subject.terms.size, symbol, at, to)
+}
+
+// Equal formulas may have their terms in different orders.
+pub proof fn equal_values(a: Formula, b: Formula, at: Point) {
+  claim if a == b { a.value(at) == b.value(at) }
+
+  if a == b {
+    permutation_of_equal_maps(a.terms, b.terms)
+    prove is_permutation(parts(a.terms.entry_list(), at), parts(b.terms.entry_list(), at))
+    rational.total_in_any_order(parts(a.terms.entry_list(), at), parts(b.terms.entry_list(), at))
+  }
+}
+
 pub proof fn same_readings(subject: Formula, symbol: Symbol, at: Point, to: Point) {
   require at.matches(to, symbol), at.reading(symbol) == to.reading(symbol)
   claim subject.value(at) == subject.value(to)
@@ -145,6 +163,11 @@ spec fn grouped_value(
   require 0 <= count <= groups.size
 
   rational.total(group_values(groups.entry_list(), to.reading(symbol), at)[..count])
+}
+
+spec fn are_plain(groups: Map<Size, Formula>, replacements: [Formula], at: Point) -> Bool {
+  (every _, rest in groups { rest.is_plain(at) })
+    and every each in replacements { each.is_plain(at) }
 }
 
 spec fn all_stand_for(
