@@ -256,7 +256,7 @@ fn log_at_most(limit: Formula) -> Formula {
   held = digits_to_hold(constant_part)
   added = digits_to_multiply(weight_of(limit))
   degrees = highest_powers(limit)
-  bound = logarithms_of(degrees).plus(held + added)
+  bound = number(held + added).add(logarithms_of(degrees))
   prove every at: Point {
     if at.is_ordinary() {
       rational.whole(bit_size(limit.value(at).floor())).at_most(bound.value(at))
@@ -264,7 +264,7 @@ fn log_at_most(limit: Formula) -> Formula {
   } by {
     digits = digits_of(degrees.entry_list(), at)
     digits_suffice(limit, degrees, constant_part.value(), held, added, at)
-    rational.whole_arithmetic(digits, held + added)
+    rational.whole_arithmetic(held + added, digits)
     rational.whole_arithmetic(bit_size(limit.value(at).floor()), digits + (held + added))
   }
 

@@ -56,6 +56,7 @@ fn read_power(edit line: Line, names: [Text]) -> Formula {
 
   symbol = read_size(edit line, names)
   if base.as_constant() is some(rate) and whole(1).is_below(rate) {
+    // allow(slow-guard): it only compares the rate's top and bottom once
     return formula.of_factor(Factor { symbol, base: rate })
   }
 
