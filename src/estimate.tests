@@ -1,23 +1,5 @@
 import ./formula { variable }
-import ./samples { Sample, Small, evaluate, names, polynomial }
-
-table Curve   | logs: Size | hundredths: Hundredths | base_in_halves: Int {
-  plain       | 0          | 0                      | 2
-  log         | 1          | 0                      | 2
-  log_squared | 2          | 0                      | 2
-  root        | 0          | 59                     | 2
-  exponential | 0          | 0                      | 3
-}
-
-// The curve, as a formula of symbol 0.
-fn Curve.formula(self) -> Formula {
-  formula.of_factor(Factor {
-    symbol: 0,
-    logs: @logs,
-    hundredths: @hundredths,
-    base: ratio(@base_in_halves, 2),
-  })
-}
+import ./samples { Curve, Sample, Small, evaluate, names, polynomial }
 
 type Tiny = Int where 0 <= it <= 3
 
@@ -29,7 +11,7 @@ test "replacing a symbol with its limit never lowers a value" (
   i: Tiny,
   slack: Small,
 ) {
-  subject = curve.formula().mul(polynomial(multiplier))
+  subject = curve.of(0).mul(polynomial(multiplier))
   highest = polynomial(limit).substitute(0, number(1))
   n = (evaluate(highest, [0, m, i]).floor().to_int() else panic("it's small")) - slack
   if n < 0 { return }
@@ -44,10 +26,9 @@ test "replacing a symbol with its limit never lowers a value" (
 }
 
 test "a root's bound can equal it, though neither is a fraction" {
-  bound = replace_with_limit(Curve.root.formula(), 0, variable(2).pow(2))
+  bound = replace_with_limit(Curve.root.of(0), 0, variable(2).pow(2))
   expect bound.text(names) == "i^1.18"
-  expect not evaluate(bound, [0, 0, 2], rounds_up: true)
-    .is_below(evaluate(Curve.root.formula(), [4]))
+  expect not evaluate(bound, [0, 0, 2], rounds_up: true).is_below(evaluate(Curve.root.of(0), [4]))
 }
 
 test "applying a formula to arguments never lowers its value" (
@@ -56,7 +37,7 @@ test "applying a formula to arguments never lowers its value" (
   n: Small,
   m: Small,
 ) {
-  subject = curve.formula().mul(polynomial(multiplier))
+  subject = curve.of(0).mul(polynomial(multiplier))
   applied = apply(subject, [variable(0).add(variable(1)).plus(1), variable(0), number(2)])
   actual = evaluate(subject, [n + m + 1, n, 2])
   expect not evaluate(applied, [n, m], rounds_up: true).is_below(actual)
@@ -65,11 +46,10 @@ test "applying a formula to arguments never lowers its value" (
 
 test "curves keep their rate of growth" {
   n = variable(0)
-  expect apply(Curve.log.formula(), [n]).text(names) == "log(n)"
-  expect apply(Curve.log.formula(), [n.mul(n).add(variable(1))]).text(names)
-    == "2 log(n) + log(m) + 1"
-  expect apply(Curve.root.formula(), [n.mul(n)]).text(names) == "n^1.18"
-  expect apply(Curve.exponential.formula(), [n.add(n).plus(1)]).text(names) == "3/2 * 2.25^n"
+  expect apply(Curve.log.of(0), [n]).text(names) == "log(n)"
+  expect apply(Curve.log.of(0), [n.mul(n).add(variable(1))]).text(names) == "2 log(n) + log(m) + 1"
+  expect apply(Curve.root.of(0), [n.mul(n)]).text(names) == "n^1.18"
+  expect apply(Curve.exponential.of(0), [n.add(n).plus(1)]).text(names) == "3/2 * 2.25^n"
 }
 
 expect power_at_most(whole(2), ratio(3, 2), 100) == ratio(284, 100)

@@ -132,3 +132,13 @@ test "a list that grows anywhere in a loop is longer after it" {
   )
   expect last_line("for i in 0..m:; {growing};a = 0 in xs") == "n + m + 1"
 }
+
+test "a pass that doesn't reach an inner loop takes away no steps" {
+  late = "for i in 0..9:; if i > 5:;  "
+  expect last_line("{late}for j in i - 6..i:;   a = filled(j, 0)") == "270"
+  expect last_line("{late}for j in 0..m % (i - 5):;   a = 1") == "36"
+}
+
+test "a number that's one of two may be the smaller" {
+  expect last_line("if k > 0:; c = n / 2;else:; c = n;for i in c..n:; a = 1") == "n + 1"
+}

@@ -1,7 +1,7 @@
 // Small formulas for generated tests, and a plain way to evaluate a formula.
 import ./formula { Formula }
 import ./fraction { Fraction, ratio, whole }
-import ./term { Factor }
+import ./term { Factor, Hundredths, Symbol }
 
 pub const names: List<Text> = ["n", "m", "i"]
 
@@ -22,6 +22,23 @@ pub fn polynomial(sample: [SampleTerm]) -> Formula {
   }
 
   total
+}
+
+pub table Curve | logs: Size | hundredths: Hundredths | base_in_halves: Int {
+  plain         | 0          | 0                      | 2
+  log           | 1          | 0                      | 2
+  log_squared   | 2          | 0                      | 2
+  root          | 0          | 59                     | 2
+  exponential   | 0          | 0                      | 3
+}
+
+pub fn Curve.of(self, symbol: Symbol) -> Formula {
+  formula.of_factor(Factor {
+    symbol,
+    logs: @logs,
+    hundredths: @hundredths,
+    base: ratio(@base_in_halves, 2),
+  })
 }
 
 pub fn binary_digits(number: Int) -> Int {

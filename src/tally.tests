@@ -1,5 +1,5 @@
 import ./formula { number }
-import ./samples { Coefficient, Small, evaluate }
+import ./samples { Coefficient, Curve, Small, evaluate }
 
 // The sizes are n and m, and the counters are i, j and k.
 fn counters() -> Symbols {
@@ -70,4 +70,29 @@ test "no nest runs more often than its bound" (drawn: [(End, End); 3], n: Small,
   ends = drawn.map(((from, to)) => (End { ..from, offset: from.offset.abs() % 3 }, to))
   ranges = List.filled_by(3, depth => (ends[depth].0.formula(depth), ends[depth].1.formula(depth)))
   expect not evaluate(bound(number(1), ranges), [n, m]).is_below(whole(count_passes(ends, [n, m])))
+}
+
+test "no sum of a curve is above its bound" {
+  steps = each(Curve.all).of(2).mul(variable(2).pow(each(0..=2)))
+  summed = bound(steps, [(variable(1), variable(0))])
+  for from in 0..4 {
+    var actual = whole(0)
+    for to in from..30 {
+      expect not evaluate(summed, [to, from], rounds_up: true).is_below(actual)
+      actual = actual.add(evaluate(steps, [0, 0, to]))
+    }
+  }
+}
+
+test "what's given about the sizes is true whenever a nest runs" {
+  ends = [(End { symbol: 1, offset: 0 }, End { symbol: 0, offset: each(-1..=1) })]
+  var working = List<Text>()
+  loops = nest(ends.map(((from, to)) => (from.formula(0), to.formula(0)))[..])
+  given = total(Work { steps: number(1) }, loops, counters(), edit working).given
+  for n in 0..5 {
+    for m in 0..5 {
+      expect given.all(fact => evaluate(fact, [n, m]).sign() >= 0)
+        == (count_passes(ends, [n, m]) > 0)
+    }
+  }
 }

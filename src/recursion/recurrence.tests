@@ -111,3 +111,13 @@ test "a call is unknown if any loop around it has no constant count" {
   expect rate("n: nat", body)
     == "unknown at line 6: a recursive call is in a loop whose count isn't a constant"
 }
+
+test "a recursion goes on down to the lowest base case of any call" {
+  body = "if n > 9:; return f(n - 1);if n > 0:; return f(n - 1);return 0"
+  expect bound_of(function("n: nat", body)) == "4 n + 3"
+}
+
+test "a size that grows while another is halved is unknown" {
+  expect rate("n: nat, ys: list[m]", "if n == 0:; return 0;return f(n / 2, ys + [n])")
+    == "unknown at line 4: the steps depend on m, which may grow from call to call"
+}

@@ -37,3 +37,18 @@ test "a result that outgrows every guess is unknown" {
     """)
     == "unknown at line 4: nothing limits the size of what `f` returns"
 }
+
+test "a call that overshoots its base case doesn't return a list of negative length" {
+  expect rate_of("""
+    function threes(low: nat, high: nat) -> list:
+        if low >= high:
+            return []
+        rest = threes(low + 3, high)
+        for i in 0..3:
+            rest.append(i)
+        return rest
+    function f(n: nat) -> bool:
+        return 0 in threes(0, n)
+    """)
+    == "unknown at line 9: nothing limits the size of what `threes` returns"
+}

@@ -1,5 +1,5 @@
 import /src/growth
-import /src/samples { Power, evaluate, names }
+import /src/samples { Curve, Power, evaluate, names }
 
 // Calls that are all made, one after another.
 fn in_a_row(count: Int) -> Calls {
@@ -53,6 +53,30 @@ test "no tree does more work than its bound" (amounts: Amounts, power: Power, su
     }
 
     expect not evaluate(bound, [size]).is_below(sum)
+    sums.push(sum)
+  }
+}
+
+test "logarithms, roots and exponentials are summed over a tree" {
+  work = each(Curve.all).of(1).mul(variable(1).pow(each(0..=1)))
+  amounts: List<Int> = each([1], [3], [1, 1], [1, 2], [3, 3], [2, 4], [3, 3, 3])
+  subtracts = each(true, false)
+  calls = in_a_row(amounts.size)
+  tree = if subtracts {
+    subtracting(calls, amounts.map(whole))
+  } else {
+    dividing(calls, amounts.map(sixths => ratio(sixths, 6)))
+  }
+
+  bound = tree.sum(work, 1, 0)
+  var sums: List<Fraction> = [whole(0)]
+  for size in 1..=40 {
+    var sum = evaluate(work, [0, size])
+    for amount in amounts {
+      sum = sum.add(sums[if subtracts { max(size - amount, 0) } else { size * amount / 6 }])
+    }
+
+    expect not evaluate(bound, [size], rounds_up: true).is_below(sum)
     sums.push(sum)
   }
 }
