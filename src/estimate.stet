@@ -78,7 +78,7 @@ pub spec fn can_replace(subject: Formula, symbol: Symbol, limit: Formula, at: Po
   at.is_ordinary() and subject.is_plain(at) and at.reading(symbol).size.at_most(limit.value(at))
 }
 
-// The same, for one positive term.
+// Does for one positive term what `replace_with_limit` does.
 fn term_at_most(product: Term, coefficient: Fraction, symbol: Symbol, limit: Formula) -> Formula {
   proved require coefficient.value().top > 0
   claim every at: Point {
@@ -262,10 +262,7 @@ fn log_at_most(limit: Formula) -> Formula {
       rational.whole(bit_size(limit.value(at).floor())).at_most(bound.value(at))
     }
   } by {
-    digits = digits_of(degrees.entry_list(), at)
     digits_suffice(limit, degrees, constant_part.value(), held, added, at)
-    rational.whole_arithmetic(held + added, digits)
-    rational.whole_arithmetic(bit_size(limit.value(at).floor()), digits + (held + added))
   }
 
   bound
@@ -358,10 +355,6 @@ fn digits_to_hold(number: Fraction) -> Int {
 
   ceiling = number.ceil()
   digits = ceiling.top.magnitude.bit_length()
-  proof {
-    rational.whole_arithmetic(ceiling.top.value(), two_to(digits) - 1)
-    rational.order_chains(number.value(), ceiling.value(), rational.whole(two_to(digits) - 1))
-  }
 
   digits
 }
@@ -374,7 +367,6 @@ fn digits_to_multiply(weight: Fraction) -> Int {
   digits = digits_to_hold(weight.sub(whole(1)))
   proof {
     rational.sub_undoes_add(weight.value(), rational.whole(1))
-    rational.whole_arithmetic(two_to(digits) - 1, 1)
     rational.sum_grows(
       weight.value().sub(rational.whole(1)),
       rational.whole(1),
@@ -396,7 +388,6 @@ fn root_at_most(limit: Formula, hundredths: Hundredths) -> Formula {
   }
 
   var bound = formula.zero()
-  proof rational.root_of_zero(rational.whole(0), hundredths)
   for product, coefficient in limit.terms {
     spec done = limit.terms.size - _rest.size()
 
@@ -450,12 +441,6 @@ fn root_of_term(product: Term, hundredths: Hundredths) -> Term {
       any i in 0..done { product.factors[i].symbol == each.symbol }
     }
 
-    invariant every at: Point {
-      if at.is_ordinary() and at.rounds_roots_up() {
-        root.value(at).covers_root(term.product_of(product.factors[..done], at), hundredths)
-      }
-    }
-
     spec before = root
     degree = factor.power * hundredths
     lowered = Factor { ..factor, power: degree / 100, hundredths: degree % 100 }
@@ -467,7 +452,6 @@ fn root_of_term(product: Term, hundredths: Hundredths) -> Term {
       }
     } by {
       root_of_factor(factor, lowered, hundredths, at)
-      prove product.factors[..done + 1][..done] == product.factors[..done]
       rational.root_of_product(
         before.value(at),
         lowered.value(at),
@@ -490,7 +474,6 @@ fn exponential_at_most(base: Fraction, limit: Formula) -> Formula {
   }
 
   var bound = number(1)
-  proof rational.stays_above_zero(rational.whole(1), base.value())
   for product, coefficient in limit.terms {
     spec done = limit.terms.size - _rest.size()
 
@@ -559,10 +542,6 @@ pub fn power_at_most(base: Fraction, exponent: Fraction, grid: Int) -> Fraction 
   whole_part = base.pow(in_hundredths / 100)
   root = root_up_to(base, in_hundredths % 100, grid)
   proof if is_allowed {
-    rational.stays_above_zero(
-      exponent.value().mul(rational.whole(100)),
-      rational.whole(in_hundredths),
-    )
     whole_part_and_root(
       whole_part.value().mul(root.value()),
       base.value(),
@@ -586,14 +565,8 @@ fn root_up_to(base: Fraction, hundredths: Hundredths, grid: Int) -> Fraction {
 
   // The root lies between the base and 1. That's close enough if the base is beyond an Int.
   ceiling = base.ceil()
-  proof rational.whole_arithmetic(ceiling.top.value(), grid)
-  proof rational.stays_above_zero(base.value(), ceiling.value())
   highest = ceiling.mul(whole(grid)).to_int() else {
-    proof if base.value().top > 0 {
-      prove ceiling.top.value() > 1
-      prove base.top.value() >= base.bottom.value()
-      above_every_root(base.value(), base.value(), hundredths)
-    }
+    proof if base.value().top > 0 { prove base.top.value() >= base.bottom.value() }
 
     return base
   }
@@ -614,7 +587,6 @@ fn root_up_to(base: Fraction, hundredths: Hundredths, grid: Int) -> Fraction {
   })
 
   prove least == best and least > 0
-  prove rational.of(least, grid).top > 0
   ratio(least, grid)
 }
 

@@ -42,13 +42,7 @@ pub fn lowest(goal: Formula, facts: [Formula]) -> Fraction? {
     rational.sub_undoes_add(goal.value(at), goal.value(at))
   }
 
-  for fact in relevant(goal, facts) {
-    invariant every at: Point {
-      if all_hold(facts, at) { rows_hold(rows, goal.value(at), at) }
-    }
-
-    rows.push(Row { rest: fact, weight: whole(0) })
-  }
+  for fact in relevant(goal, facts) { rows.push(Row { rest: fact, weight: whole(0) }) }
 
   while easiest_unknown(rows) is some(unknown) {
     invariant every at: Point {
@@ -114,10 +108,6 @@ fn relevant(goal: Formula, facts: [Formula]) -> List<Formula> {
 
     found = chosen.size
     for at, fact in reverse facts {
-      invariant every point: Point {
-        if all_hold(facts, point) { all_hold(chosen, point) }
-      }
-
       if is_chosen[at] or chosen.size == max_rows { continue }
       if fact.terms.any((unknown, _) => not unknown.is_one() and linked.has(unknown)) {
         is_chosen[at] = true
@@ -196,15 +186,7 @@ fn eliminate(unknown: Term, take rows: List<Row>) -> List<Row> {
       }
     }
 
-    for floor in floors {
-      invariant every at: Point {
-        every goal: Rational {
-          if at.is_natural() and rows_hold(old rows, goal, at) { rows_hold(kept, goal, at) }
-        }
-      }
-
-      kept.push(floor.add(ceiling))
-    }
+    for floor in floors { kept.push(floor.add(ceiling)) }
   }
 
   // A row that says nothing about the goal is no use if it always holds, or has no unknown left.

@@ -17,6 +17,11 @@ pub spec fn Formula.value(self, at: Point) -> Rational {
   rational.total(parts(@terms.entry_list(), at))
 }
 
+// The value of each entry.
+spec fn parts(entries: [MapEntry<Term, Fraction>], at: Point) -> [Rational] {
+  entries.map(entry => entry.value.value().mul(entry.key.value(at)))
+}
+
 // The value of a term's coefficient.
 pub spec fn Formula.weight(self, product: Term) -> Rational {
   if @terms.get(product) is some(coefficient) { coefficient.value() } else { rational.whole(0) }
@@ -209,9 +214,7 @@ pub fn Formula.neg(self) -> Formula {
 }
 
 pub fn Formula.scale(self, multiplier: Fraction) -> Formula {
-  claim every at: Point { result.value(at) == @value(at).mul(multiplier.value()) } by {
-    prove is_multiple(result, self, multiplier.value())
-  }
+  claim every at: Point { result.value(at) == @value(at).mul(multiplier.value()) }
 
   @map_coefficients(coefficient => coefficient.mul(multiplier))
 }
@@ -245,8 +248,6 @@ pub fn Formula.map_coefficients(self, change: fn(Fraction) -> Fraction) -> Formu
         }
       }
     }
-
-    invariant every each, _ in changed.terms { @terms.has(each) }
 
     changed.add_term(product, change(coefficient))
     prove every at: Point {
@@ -285,10 +286,6 @@ pub fn Formula.mul(self, other: Formula) -> Formula {
       }
     }
 
-    invariant every at: Point {
-      if @is_plain(at) and other.is_plain(at) { total.is_plain(at) }
-    }
-
     spec start = total
     spec this_row = row
     for right, right_coefficient in other.terms {
@@ -299,10 +296,6 @@ pub fn Formula.mul(self, other: Formula) -> Formula {
           total.value(at) == start.value(at)
             .add(@value_of_entry(this_row, at).mul(other.value_so_far(column, at)))
         }
-      }
-
-      invariant every at: Point {
-        if @is_plain(at) and other.is_plain(at) { total.is_plain(at) }
       }
 
       product = left.mul(right)
@@ -433,11 +426,7 @@ fn ungroup(by_power: Map<Size, Formula>, symbol: Symbol, replacements: [Formula]
         }
       }
     } by {
-      values = group_values(by_power.entry_list(), to.reading(symbol), at)
-      prove replacements[done].stands_for(symbol, by_power.entry_list()[done].key, at, to)
-      prove rest.can_multiply(replacements[done], at)
-      prove values[done] == rest.value(at).mul(replacements[done].value(at))
-      prove values[..done + 1][..done] == values[..done]
+      one_more_group(by_power, replacements, done, symbol, at, to)
     }
 
     done += 1
@@ -606,7 +595,6 @@ pub fn Formula.max(self, other: Formula) -> Formula {
   } by {
     gap = other.value(at).sub(@value(at))
     rise = other.sub(self).positive_part().value(at)
-    rational.order_of_zero(rise)
     rational.sub_undoes_add(other.value(at), @value(at))
     rational.sum_grows(@value(at), rational.whole(0), @value(at), rise)
     rational.sum_grows(@value(at), gap, @value(at), rise)

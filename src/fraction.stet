@@ -131,9 +131,7 @@ pub fn Fraction.sign(self) -> Int {
 // Returns -1, 0 or 1, as it's below, equal to or above 1.
 pub fn Fraction.compare_with_one(self) -> Int {
   claim result == (@value().top - @value().bottom).sign()
-  claim (result == 0) == (@value() == rational.whole(1)) by {
-    if result == 0 { rational.equal_by_cross(@value(), rational.whole(1)) }
-  }
+  claim (result == 0) == (@value() == rational.whole(1))
 
   @top.compare(@bottom)
 }
@@ -142,7 +140,7 @@ pub fn Fraction.is_whole(self) -> Bool { @bottom.to_int() == 1 }
 
 pub fn Fraction.is_below(self, other: Fraction) -> Bool {
   claim result == (@top.value() * other.bottom.value() < other.top.value() * @bottom.value())
-  claim result == not other.value().at_most(@value()) by { order_of_values(other, self) }
+  claim result == not other.value().at_most(@value())
 
   @top.mul(other.bottom).compare(other.top.mul(@bottom)) < 0
 }
@@ -163,7 +161,7 @@ pub fn smallest(fractions: [Fraction]) -> Fraction {
 pub fn Fraction.floor(self) -> Fraction {
   claim result.bottom.value() == 1
   claim 0 <= @top.value() - result.top.value() * @bottom.value() < @bottom.value()
-  claim result.value().at_most(@value()) by { order_of_values(result, self) }
+  claim result.value().at_most(@value())
 
   division = @top.div_rem_floor(@bottom) else panic("a denominator isn't zero")
   of_integer(division.quotient)
@@ -172,12 +170,10 @@ pub fn Fraction.floor(self) -> Fraction {
 pub fn Fraction.ceil(self) -> Fraction {
   claim result.bottom.value() == 1
   claim 0 <= result.top.value() * @bottom.value() - @top.value() < @bottom.value()
-  claim @value().at_most(result.value()) by { order_of_values(self, result) }
+  claim @value().at_most(result.value())
   claim if @value().bottom == 1 { result.value() == @value() }
   claim every other: Rational {
     if other.bottom == 1 and @value().at_most(other) { result.top.value() <= other.top }
-  } by {
-    unfold @value().at_most(other)
   }
 
   @neg().floor().neg()

@@ -73,6 +73,8 @@ pub fn fastest(terms: [Term]) -> List<Term> {
     invariant has_no_spare_term(leaders)
 
     if leaders.any(leader => is_within(candidate, leader)) { continue }
+
+    // Whatever a dropped leader covered, the candidate covers.
     prove every each in terms[..at] {
       every kept in leaders {
         if within(each, kept) and within(kept, candidate) { within(each, candidate) }
@@ -85,6 +87,7 @@ pub fn fastest(terms: [Term]) -> List<Term> {
     leaders.push(candidate)
   }
 
+  // A term that outgrew one leader would be within another, which would outgrow the first.
   prove every kept in leaders {
     every each in terms {
       every other in leaders {

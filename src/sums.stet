@@ -42,6 +42,7 @@ pub fn sum_over(summand: Formula, counter: Symbol, from: Formula, to: Formula) -
     panic("a closed form doesn't match its sum")
   }
 
+  // The proof knows nothing of the running total but what that check has shown.
   prove is_antidifference(running_total, shifted, summand, counter)
 
   sum = running_total.substitute(counter, to).sub(running_total.substitute(counter, from))
@@ -53,7 +54,6 @@ pub fn sum_over(summand: Formula, counter: Symbol, from: Formula, to: Formula) -
     }
   } by {
     (low, high) = (from.value(at).top, to.value(at).top)
-    prove from.value(at) == rational.whole(low) and to.value(at) == rational.whole(high)
     telescopes(running_total, shifted, summand, counter, low, high, at)
     rational.sub_undoes_add(
       added_up(summand, counter, low, high, at),
@@ -80,13 +80,9 @@ pub fn never_negative(subject: Formula) -> Formula {
   symbols = subject.symbols()
   var lifted = subject
   for done, symbol in symbols {
-    invariant every at: Point {
-      if at.is_natural() and at.has_plain_powers() {
-        lifted.value(falling_in(symbols, 0, done, at)) == subject.value(at)
-      }
-    }
-
     lifted = to_falling(lifted, symbol)
+
+    // Read with falling powers of the symbols so far, it still has the subject's value.
     prove every at: Point {
       if at.is_natural() and at.has_plain_powers() {
         lifted.value(falling_in(symbols, 0, done + 1, at)) == subject.value(at)
@@ -106,14 +102,9 @@ pub fn never_negative(subject: Formula) -> Formula {
   }
 
   for done, symbol in symbols {
-    invariant every at: Point {
-      if at.is_natural() and at.has_plain_powers() {
-        lifted.value(falling_in(symbols, done, symbols.size, at))
-          == raised.value(falling_in(symbols, 0, symbols.size, at))
-      }
-    }
-
     lifted = from_falling(lifted, symbol)
+
+    // Read with falling powers of the symbols that are left, it still has the raised value.
     prove every at: Point {
       if at.is_natural() and at.has_plain_powers() {
         lifted.value(falling_in(symbols, done + 1, symbols.size, at))
@@ -123,15 +114,6 @@ pub fn never_negative(subject: Formula) -> Formula {
       prove falling_in(symbols, done, symbols.size, at)
         .is_falling_form_of(falling_in(symbols, done + 1, symbols.size, at), symbol)
     }
-  }
-
-  prove every at: Point {
-    if at.is_natural() and at.has_plain_powers() {
-      lifted.value(at).top >= 0 and subject.value(at).at_most(lifted.value(at))
-    }
-  } by {
-    prove falling_in(symbols, symbols.size, symbols.size, at) == at
-    prove lifted.value(at) == raised.value(falling_in(symbols, 0, symbols.size, at))
   }
 
   lifted
@@ -145,15 +127,7 @@ fn falling_power(symbol: Symbol, power: Size) -> Formula {
   }
 
   var product = formula.number(1)
-  for taken in 0..power {
-    invariant every at: Point {
-      if not at.reading(symbol).is_falling {
-        product.is_plain(at) and product.value(at) == falling(at.reading(symbol).size, taken)
-      }
-    }
-
-    product = product.mul(variable(symbol).plus(-taken))
-  }
+  for taken in 0..power { product = product.mul(variable(symbol).plus(-taken)) }
 
   product
 }
@@ -220,13 +194,11 @@ fn stirling_numbers(degree: Size) -> List<Fraction> {
 
     row.push(whole(0))
     for k in reverse 1..row.size {
-      invariant row.size == done + 2
       invariant every i, each in row {
         each.value() == rational.whole(stirling(if i < k { done } else { done + 1 }, i))
       }
 
       proof rational.whole_arithmetic(stirling(done, k), k)
-      proof rational.whole_arithmetic(stirling(done, k) * k, stirling(done, k - 1))
       row[k] = row[k].mul(whole(k)).add(row[k - 1])
     }
 

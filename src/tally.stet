@@ -174,9 +174,6 @@ pub fn lift(steps: Formula, loops: [Loop]) -> Formula {
 
   if everywhere == steps { return steps }
   var known = range_facts(loops)
-  prove every at: Point {
-    if is_pass_of(loops, at) { facts.all_hold(known, at) }
-  }
 
   if facts.imply(known, steps) { return steps }
 
@@ -193,27 +190,14 @@ pub fn lift(steps: Formula, loops: [Loop]) -> Formula {
       }
     }
 
-    spec earlier = gaps
-    spec count = known[index]
     gap = as_gap(known[index]) else continue
-    spec latest = gap
     shifted = gap.enter(shifted)
     known = gap.enter_all(known)
     gaps.push(gap)
-    prove every at: Point {
-      if is_pass_of(loops, at) {
-        moved_by(gaps, at) == latest.moved(moved_by(earlier, at))
-          and moved_by(gaps, at).is_natural()
-      }
-    } by {
-      prove gaps[..gaps.size - 1] == earlier
-      prove is_count(count, moved_by(earlier, at))
-    }
   }
 
   var lifted = sums.never_negative(shifted)
   spec raised = lifted
-  prove gaps[..gaps.size] == gaps
   for index, gap in reverse gaps {
     invariant every at: Point {
       if is_pass_of(loops, at) {
@@ -222,13 +206,8 @@ pub fn lift(steps: Formula, loops: [Loop]) -> Formula {
     }
 
     lifted = gap.leave(lifted)
-    prove gaps[..index + 1][..index] == gaps[..index]
-    prove every at: Point {
-      moved_by(gaps[..index + 1], at) == gap.moved(moved_by(gaps[..index], at))
-    }
   }
 
-  prove every at: Point { moved_by(gaps[..0], at) == at }
   lifted
 }
 

@@ -267,7 +267,6 @@ pub fn Term.mul(self, other: Term) -> Term {
       prove factors.without(at) == before.without(at)
     } else {
       factors.insert(at, factor)
-      prove factors.without(at) == before
     }
 
     prove every point: Point {
@@ -277,7 +276,6 @@ pub fn Term.mul(self, other: Term) -> Term {
       }
     } by {
       product_with_factor(before, factors, at, factor, point)
-      prove other.factors[..done + 1][..done] == other.factors[..done]
       rational.mul_regroups(
         @value(point),
         product_of(other.factors[..done], point),

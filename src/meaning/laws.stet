@@ -14,30 +14,18 @@ pub proof fn mul_commutes(a: Rational, b: Rational) {
 pub proof fn add_zero(a: Rational, b: Rational) {
   about a.add(b)
   claim if b.top == 0 { a.add(b) == a }
-
-  if b.top == 0 {
-    add_ratios(a, b, a.top, a.bottom, 0, 1)
-    equal_by_cross(a.add(b), a)
-  }
 }
 
 pub proof fn mul_zero_or_one(a: Rational, b: Rational) {
   about a.mul(b)
   claim if b.top == 0 { a.mul(b) == whole(0) }
   claim if b == whole(1) { a.mul(b) == a }
-
-  mul_ratios(a, b, a.top, a.bottom, b.top, b.bottom)
-  if b.top == 0 { equal_by_cross(a.mul(b), whole(0)) }
-  if b == whole(1) { equal_by_cross(a.mul(b), a) }
 }
 
 pub proof fn whole_arithmetic(a: Int, b: Int) {
   claim whole(a).add(whole(b)) == whole(a + b)
   claim whole(a).mul(whole(b)) == whole(a * b)
   claim whole(a).at_most(whole(b)) == (a <= b)
-
-  equal_by_cross(whole(a).add(whole(b)), whole(a + b))
-  equal_by_cross(whole(a).mul(whole(b)), whole(a * b))
 }
 
 pub proof fn sum_of_wholes(a: Rational, b: Rational) {
@@ -45,15 +33,11 @@ pub proof fn sum_of_wholes(a: Rational, b: Rational) {
   claim if a.bottom == 1 and b.bottom == 1 {
     a.add(b).bottom == 1 and a.add(b).top == a.top + b.top
   }
-
-  whole_arithmetic(a.top, b.top)
 }
 
 pub proof fn add_regroups(a: Rational, b: Rational, c: Rational) {
   claim a.add(b).add(c) == a.add(b.add(c))
 
-  add_ratios(a, b, a.top, a.bottom, b.top, b.bottom)
-  add_ratios(b, c, b.top, b.bottom, c.top, c.bottom)
   left = a.top * b.bottom + b.top * a.bottom
   right = b.top * c.bottom + c.top * b.bottom
   add_ratios(a.add(b), c, left, a.bottom * b.bottom, c.top, c.bottom)
@@ -65,8 +49,6 @@ pub proof fn add_regroups(a: Rational, b: Rational, c: Rational) {
 pub proof fn mul_regroups(a: Rational, b: Rational, c: Rational) {
   claim a.mul(b).mul(c) == a.mul(b.mul(c))
 
-  mul_ratios(a, b, a.top, a.bottom, b.top, b.bottom)
-  mul_ratios(b, c, b.top, b.bottom, c.top, c.bottom)
   mul_ratios(a.mul(b), c, a.top * b.top, a.bottom * b.bottom, c.top, c.bottom)
   mul_ratios(a, b.mul(c), a.top, a.bottom, b.top * c.top, b.bottom * c.bottom)
   top = a.top * b.top * c.top
@@ -78,17 +60,7 @@ pub proof fn mul_distributes(a: Rational, b: Rational, c: Rational) {
 
   top = a.top * b.bottom + b.top * a.bottom
   bottom = a.bottom * b.bottom
-  add_ratios(a, b, a.top, a.bottom, b.top, b.bottom)
   mul_ratios(a.add(b), c, top, bottom, c.top, c.bottom)
-  same_ratio(
-    a.add(b).mul(c),
-    top * c.top,
-    bottom * c.bottom,
-    top * c.top * c.bottom,
-    bottom * c.bottom * c.bottom,
-  )
-  mul_ratios(a, c, a.top, a.bottom, c.top, c.bottom)
-  mul_ratios(b, c, b.top, b.bottom, c.top, c.bottom)
   add_ratios(
     a.mul(c),
     b.mul(c),
@@ -117,10 +89,7 @@ pub proof fn sub_undoes_add(a: Rational, b: Rational) {
   claim a.add(b).sub(b) == a
   claim a.sub(b).add(b) == a
 
-  whole_arithmetic(1, -1)
   mul_distributes(whole(1), whole(-1), b)
-  prove b.sub(b) == whole(0)
-  add_regroups(a, b, b.neg())
   add_regroups(a, b.neg(), b)
 }
 
@@ -152,15 +121,11 @@ pub proof fn signs_add(a: Rational, b: Rational) {
   }
 
   claim if a.top <= 0 and b.top <= 0 { a.add(b).top <= 0 }
-
-  add_ratios(a, b, a.top, a.bottom, b.top, b.bottom)
 }
 
 pub proof fn signs_multiply(a: Rational, b: Rational) {
   about a.mul(b)
   claim a.mul(b).top.sign() == a.top.sign() * b.top.sign()
-
-  mul_ratios(a, b, a.top, a.bottom, b.top, b.bottom)
 }
 
 pub proof fn order_by_difference(a: Rational, b: Rational) {
@@ -174,18 +139,13 @@ pub proof fn add_pairs(a: Rational, b: Rational, c: Rational, d: Rational) {
   claim a.add(b).add(c.add(d)) == a.add(c).add(b.add(d))
 
   add_regroups(a, b, c.add(d))
-  add_regroups(b, c, d)
-  add_regroups(c, b, d)
-  add_regroups(a, c, b.add(d))
 }
 
 pub proof fn mul_pairs(a: Rational, b: Rational, c: Rational, d: Rational) {
   claim a.mul(b).mul(c.mul(d)) == a.mul(c).mul(b.mul(d))
 
   mul_regroups(a, b, c.mul(d))
-  mul_regroups(b, c, d)
   mul_regroups(c, b, d)
-  mul_regroups(a, c, b.mul(d))
 }
 
 pub proof fn sum_grows(a: Rational, b: Rational, most_a: Rational, most_b: Rational) {
@@ -193,7 +153,6 @@ pub proof fn sum_grows(a: Rational, b: Rational, most_a: Rational, most_b: Ratio
 
   order_by_difference(a, most_a)
   order_by_difference(b, most_b)
-  order_by_difference(a.add(b), most_a.add(most_b))
   mul_distributes(a, b, whole(-1))
   add_pairs(most_a, most_b, a.neg(), b.neg())
 }
@@ -202,7 +161,6 @@ pub proof fn multiple_grows(a: Rational, most: Rational, c: Rational) {
   claim if a.at_most(most) and c.top >= 0 { a.mul(c).at_most(most.mul(c)) }
 
   order_by_difference(a, most)
-  order_by_difference(a.mul(c), most.mul(c))
   mul_distributes(most, a.neg(), c)
   mul_regroups(whole(-1), a, c)
 }

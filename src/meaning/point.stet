@@ -53,6 +53,17 @@ pub spec fn Point.has_plain_powers(self) -> Bool {
   every symbol: Size { not @reading(symbol).is_falling }
 }
 
+// Claims about ordinary points leave out no sizes, and no way to round their roots up.
+pub proof fn any_size_can_be_read(at: Point, symbol: Size, size: Int, root: Rational) {
+  require size >= 0, root.top >= 0
+
+  spec next =
+    Point.moved(at, symbol, Reading { size: whole(size), inner: size, root, is_falling: false })
+  claim Point.origin.is_ordinary() and Point.origin.rounds_roots_up()
+  claim if at.is_ordinary() { next.is_ordinary() }
+  claim if at.rounds_roots_up() and whole(size).at_most(root.power(100)) { next.rounds_roots_up() }
+}
+
 // Whether each `root` is at least the true one. It may be as close to that as you like.
 pub spec fn Point.rounds_roots_up(self) -> Bool {
   every symbol: Size {
@@ -87,8 +98,5 @@ proof fn falling_sign(x: Int, count: Int) {
   decreases max(count, 0)
   claim falling(whole(x), count).top.sign() == if count > x { 0 } else { 1 }
 
-  if count > 0 {
-    falling_sign(x, count - 1)
-    rational.whole_arithmetic(x, 1 - count)
-  }
+  if count > 0 { falling_sign(x, count - 1) }
 }

@@ -32,17 +32,13 @@ pub proof fn product_grows(a: Rational, b: Rational, most_a: Rational, most_b: R
   require a.top >= 0, b.top >= 0, a.at_most(most_a), b.at_most(most_b)
   claim a.mul(b).at_most(most_a.mul(most_b))
 
-  stays_above_zero(a, most_a)
   multiple_grows(a, most_a, b)
   multiple_grows(b, most_b, most_a)
-  order_chains(a.mul(b), most_a.mul(b), most_a.mul(most_b))
 }
 
 pub proof fn stays_above_zero(a: Rational, b: Rational) {
   about a.at_most(b)
   claim if a.at_most(b) { a.top.sign() <= b.top.sign() }
-
-  unfold a.at_most(b)
 }
 
 pub proof fn power_keeps_order(a: Rational, b: Rational, n: Int) {
@@ -56,13 +52,7 @@ pub proof fn power_keeps_order(a: Rational, b: Rational, n: Int) {
     if a.at_most(b) {
       product_grows(a.power(n - 1), a, b.power(n - 1), b)
     } else {
-      order_is_total(a, b)
       power_keeps_order(b, a, n - 1)
-      prove a.top > 0 by {
-        order_of_zero(a)
-        order_of_zero(b)
-        order_chains(a, whole(0), b)
-      }
 
       multiple_grows(b.power(n - 1), a.power(n - 1), b)
       order_chains(a.power(n), b.power(n), a.power(n - 1).mul(b))
@@ -75,7 +65,6 @@ pub proof fn factor_cancels(a: Rational, b: Rational, c: Rational) {
   require c.top > 0
   claim if a.mul(c).at_most(b.mul(c)) { a.at_most(b) }
 
-  order_by_difference(a, b)
   order_by_difference(a.mul(c), b.mul(c))
   mul_distributes(b, a.neg(), c)
   mul_regroups(whole(-1), a, c)
@@ -85,10 +74,7 @@ pub proof fn power_grows(a: Rational, m: Int, n: Int) {
   require whole(1).at_most(a), 0 <= m <= n
   claim a.power(m).at_most(a.power(n))
 
-  stays_above_zero(whole(1), a)
-  exponents_add(a, m, n - m)
   power_keeps_order(whole(1), a, n - m)
-  multiple_grows(whole(1), a.power(n - m), a.power(m))
 }
 
 // If bound^q is at least base^p, the same goes for any r/s that equals p/q, or that's lower where
@@ -101,8 +87,6 @@ pub proof fn change_exponent(bound: Rational, base: Rational, p: Int, q: Int, r:
 
   power_keeps_order(base.power(p), bound.power(q), s)
   power_of_power(base, p, s)
-  power_of_power(bound, q, s)
-  power_of_power(base, r, q)
   power_of_power(bound, s, q)
   if r * q != p * s { power_grows(base, r * q, p * s) }
   order_chains(base.power(r * q), base.power(p * s), bound.power(q * s))
@@ -120,8 +104,6 @@ pub proof fn covering_by_ratio(
   claim bound.covers_power(base, exponent)
     == (bound.top >= 0 and base.top >= 0 and base.power(p).at_most(bound.power(q)))
 
-  prove exponent.top >= 0
-
   if bound.covers_power(base, exponent) {
     change_exponent(bound, base, exponent.top, exponent.bottom, p, q)
   }
@@ -135,7 +117,6 @@ pub proof fn covers_lower_power(bound: Rational, base: Rational, high: Rational,
   require bound.covers_power(base, high), whole(1).at_most(base), low.top >= 0, low.at_most(high)
   claim bound.covers_power(base, low)
 
-  unfold low.at_most(high)
   change_exponent(bound, base, high.top, high.bottom, low.top, low.bottom)
 }
 
@@ -143,10 +124,7 @@ pub proof fn power_of_whole(a: Int, n: Int) {
   decreases max(n, 0)
   claim whole(a).power(n) == whole(a.power(n))
 
-  if n > 0 {
-    power_of_whole(a, n - 1)
-    whole_arithmetic(a.power(n - 1), a)
-  }
+  if n > 0 { power_of_whole(a, n - 1) }
 }
 
 pub proof fn root_of_product(a: Rational, b: Rational, left: Rational, right: Rational, h: Int) {
@@ -166,13 +144,6 @@ pub proof fn root_of_less(a: Rational, high: Rational, low: Rational, h: Int) {
   order_chains(low.power(h), high.power(h), a.power(100))
 }
 
-pub proof fn root_of_zero(a: Rational, h: Int) {
-  require a.top >= 0, h > 0
-  claim a.covers_root(whole(0), h)
-
-  order_of_zero(a.power(100))
-}
-
 // The root of a sum is at most the sum of the roots.
 pub proof fn root_of_sum(a: Rational, b: Rational, left: Rational, right: Rational, h: Int) {
   require a.covers_root(left, h), b.covers_root(right, h), 0 < h <= 100
@@ -180,20 +151,14 @@ pub proof fn root_of_sum(a: Rational, b: Rational, left: Rational, right: Ration
 
   if a.top == 0 {
     prove a.power(100).top == 0
-    stays_above_zero(left.power(h), a.power(100))
     prove left.top == 0
   } else {
     if b.top == 0 {
       prove b.power(100).top == 0
-      stays_above_zero(right.power(h), b.power(100))
       prove right.top == 0
     } else {
       order_is_total(a.mul(right), b.mul(left))
-      if a.mul(right).at_most(b.mul(left)) {
-        root_by_share(a, b, left, right, h)
-      } else {
-        root_by_share(b, a, right, left, h)
-      }
+      if a.mul(right).at_most(b.mul(left)) { root_by_share(a, b, left, right, h) }
     }
   }
 }
@@ -245,9 +210,7 @@ pub proof fn covers_sum_of_exponents(
   first = m.top * n.bottom
   second = n.top * m.bottom
   covering_by_ratio(a, base, m, first, bottom)
-  covering_by_ratio(b, base, n, second, bottom)
   add_ratios(m, n, m.top, m.bottom, n.top, n.bottom)
-  covering_by_ratio(a.mul(b), base, m.add(n), first + second, bottom)
   exponents_add(base, first, second)
   power_of_product(a, b, bottom)
   product_grows(base.power(first), base.power(second), a.power(bottom), b.power(bottom))
@@ -261,6 +224,4 @@ pub proof fn covers_multiple_of_exponent(a: Rational, base: Rational, m: Rationa
   covering_by_ratio(a.power(times), base, m.mul(whole(times)), m.top * times, m.bottom)
   power_keeps_order(base.power(m.top), a.power(m.bottom), times)
   power_of_power(base, m.top, times)
-  power_of_power(a, m.bottom, times)
-  power_of_power(a, times, m.bottom)
 }

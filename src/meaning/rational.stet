@@ -21,10 +21,7 @@ proof fn gcd_scales(a: Int, b: Int, k: Int) {
   decreases b
   claim gcd(k * a, k * b) == k * gcd(a, b)
 
-  if b > 0 {
-    prove (k * a).floor_mod(k * b) == k * a.floor_mod(b)
-    gcd_scales(b, a.floor_mod(b), k)
-  }
+  if b > 0 { gcd_scales(b, a.floor_mod(b), k) }
 }
 
 // a / b, with their greatest common divisor taken out of both.
@@ -56,7 +53,6 @@ pub proof fn equal_by_cross(a: Rational, b: Rational) {
 
   gcd_scales(a.top, a.bottom, b.bottom)
   gcd_scales(b.top, b.bottom, a.bottom)
-  prove a.bottom == b.bottom
 }
 
 // Whether it has the value top / bottom.
@@ -67,8 +63,6 @@ pub spec fn Rational.is_ratio(self, top: Int, bottom: Int) -> Bool {
 pub proof fn equal_ratios(a: Rational, b: Rational, top: Int, bottom: Int) {
   require a.is_ratio(top, bottom), b.is_ratio(top, bottom)
   claim a == b
-
-  prove (a.top * b.bottom - b.top * a.bottom) * bottom == 0
 
   equal_by_cross(a, b)
 }
@@ -112,25 +106,14 @@ pub spec fn Rational.floor(self) -> Int { @top.floor_div(@bottom) }
 pub proof fn add_ratios(a: Rational, b: Rational, p: Int, q: Int, r: Int, s: Int) {
   require a.is_ratio(p, q), b.is_ratio(r, s)
   claim a.add(b).is_ratio(p * s + r * q, q * s)
-
-  c = a.add(b)
-  prove c.top * (a.bottom * b.bottom) == (a.top * b.bottom + b.top * a.bottom) * c.bottom
-  prove (a.top * b.bottom + b.top * a.bottom) * (q * s) == (p * s + r * q) * (a.bottom * b.bottom)
-  same_ratio(c, a.top * b.bottom + b.top * a.bottom, a.bottom * b.bottom, p * s + r * q, q * s)
 }
 
 pub proof fn mul_ratios(a: Rational, b: Rational, p: Int, q: Int, r: Int, s: Int) {
   require a.is_ratio(p, q), b.is_ratio(r, s)
   claim a.mul(b).is_ratio(p * r, q * s)
-
-  prove (a.top * q) * (b.top * s) == (p * a.bottom) * (r * b.bottom)
-
-  same_ratio(a.mul(b), a.top * b.top, a.bottom * b.bottom, p * r, q * s)
 }
 
 pub proof fn same_ratio(a: Rational, p: Int, q: Int, r: Int, s: Int) {
   require a.is_ratio(p, q), s > 0, p * s == r * q
   claim a.is_ratio(r, s)
-
-  prove (a.top * s - r * a.bottom) * q == 0
 }

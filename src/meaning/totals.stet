@@ -14,14 +14,7 @@ pub proof fn total_with_item(parts: [Rational], at: Int, more: Rational) {
   claim total(parts.with_item_at(at, parts[at].add(more))) == total(parts).add(more)
 
   last = parts.size - 1
-  changed = parts.with_item_at(at, parts[at].add(more))
-  if at < last {
-    total_with_item(parts[..last], at, more)
-    prove changed[..last] == parts[..last].with_item_at(at, parts[at].add(more))
-    add_regroups(total(parts[..last]), more, parts[last])
-  } else {
-    prove changed[..last] == parts[..last]
-  }
+  if at < last { total_with_item(parts[..last], at, more) }
 
   add_regroups(total(parts[..last]), parts[last], more)
 }
@@ -31,12 +24,7 @@ pub proof fn total_without_zero(parts: [Rational], at: Int) {
   claim total(parts.swap_removed(at)) == total(parts)
 
   last = parts.size - 1
-  if at < last {
-    total_with_item(parts[..last], at, parts[last])
-    prove parts.swap_removed(at) == parts[..last].with_item_at(at, parts[at].add(parts[last]))
-  } else {
-    prove parts.swap_removed(at) == parts[..last]
-  }
+  if at < last { total_with_item(parts[..last], at, parts[last]) }
 }
 
 pub proof fn total_in_any_order(parts: [Rational], others: [Rational]) {
@@ -45,9 +33,7 @@ pub proof fn total_in_any_order(parts: [Rational], others: [Rational]) {
   claim total(parts) == total(others)
 
   if parts.last() is some(last) {
-    prove others.has(last)
     at = others.find(last) else 0
-    prove is_permutation(parts[..parts.size - 1], others.without(at))
     total_in_any_order(parts[..parts.size - 1], others.without(at))
     total_around(others, at)
   }
@@ -61,10 +47,6 @@ proof fn total_around(parts: [Rational], at: Int) {
   if at < last {
     total_around(parts[..last], at)
     others = parts[..last].without(at)
-    prove parts.without(at)[..last - 1] == others
     add_regroups(total(others), parts[at], parts[last])
-    add_regroups(total(others), parts[last], parts[at])
-  } else {
-    prove parts.without(at) == parts[..last]
   }
 }

@@ -24,14 +24,9 @@ proof fn whole_part_and_root(
   rational.power_of_power(base, hundredths / 100, 100)
   rational.exponents_add(base, hundredths / 100 * 100, hundredths % 100)
   rational.multiple_grows(base.power(hundredths % 100), root.power(100), whole_part.power(100))
-  prove base.power(hundredths).at_most(bound.power(100))
 
   rational.mul_ratios(exponent, rational.whole(100), exponent.top, exponent.bottom, 100, 1)
-  prove scaled.top <= hundredths * scaled.bottom by {
-    unfold scaled.at_most(rational.whole(hundredths))
-  }
 
-  prove exponent.top * 100 <= hundredths * exponent.bottom
   rational.change_exponent(bound, base, hundredths, 100, exponent.top, exponent.bottom)
 }
 
@@ -40,11 +35,8 @@ proof fn above_every_root(root: Rational, base: Rational, hundredths: Int) {
   require base.top > 0, base.at_most(root), root.top >= root.bottom, 0 <= hundredths <= 100
   claim base.power(hundredths).at_most(root.power(100))
 
-  prove rational.whole(1).at_most(root) by { unfold rational.whole(1).at_most(root) }
-
   rational.power_keeps_order(base, root, hundredths)
   rational.power_grows(root, hundredths, 100)
-  rational.order_chains(base.power(hundredths), root.power(hundredths), root.power(100))
 }
 
 spec fn two_to(exponent: Int) -> Int { big.power(2, exponent) }
@@ -115,7 +107,6 @@ proof fn product_fits(a: Int, b: Int, a_digits: Int, b_digits: Int) {
   claim 0 <= a * b < two_to(a_digits + b_digits)
 
   big.exponents_add(2, a_digits, b_digits)
-  product_grows(a, b, two_to(a_digits), two_to(b_digits) - 1)
 }
 
 // A product of whole powers has no more digits than its symbols have, each times its degree.
@@ -141,7 +132,6 @@ proof fn term_fits(factors: [Factor], degrees: Map<Symbol, Int>, at: Point) {
     rational.power_of_whole(x, last.power)
     prove last.value(at) == rational.whole(x.power(last.power))
     rational.whole_arithmetic(term.product_of(earlier, at).top, x.power(last.power))
-    prove value == rational.whole(term.product_of(earlier, at).top * x.power(last.power))
     digits_before_grows(entries, start, last.symbol + 1, at)
     product_fits(
       term.product_of(earlier, at).top,
@@ -228,17 +218,12 @@ proof fn digits_suffice(
   } by {
     end = product.factors[product.factors.size - 1].symbol + 1
     term_fits(product.factors, degrees, at)
-    digits_before_grows(degrees.entry_list(), end, end, at)
     big.power_of_two_is_monotonic(digits_before(degrees.entry_list(), end, at), digits)
-    prove product.value(at) == rational.whole(term.product_of(product.factors, at).top)
-    rational.whole_arithmetic(term.product_of(product.factors, at).top, two_to(digits) - 1)
   }
 
   sum_fits(limit, limit.terms.size, constant_part, most, at)
   has_constant = any i in 0..limit.terms.size { limit.terms.entry_list()[i].key.factors.is_empty() }
   fixed = if has_constant { constant_part } else { rational.whole(0) }
-  digits_before_grows(degrees.entry_list(), 0, 0, at)
-  rational.whole_arithmetic(0, two_to(held) - 1)
   total_fits(limit.value(at), fixed, weight, held, added, digits)
 }
 
@@ -272,8 +257,6 @@ proof fn total_fits(
   rational.order_chains(value, fixed.add(weight.mul(most)), rational.whole(highest))
   prove value.floor() <= highest by { unfold value.at_most(rational.whole(highest)) }
   product_fits(two_to(added), two_to(digits) - 1, added, digits)
-  big.exponents_add(2, held, added + digits)
-  prove highest < two_to(held + added + digits)
   big.bit_size_at_most(value.floor(), held + added + digits)
 }
 
@@ -284,7 +267,6 @@ proof fn root_is_power(root: Rational, base: Rational, hundredths: Int) {
   claim exponent.top >= 0 and exponent.mul(rational.whole(100)).bottom == 1
   claim root.covers_power(base, exponent) == root.covers_root(base, hundredths)
 
-  rational.mul_ratios(exponent, rational.whole(100), hundredths, 100, 100, 1)
   rational.equal_ratios(
     exponent.mul(rational.whole(100)),
     rational.whole(hundredths),
@@ -324,16 +306,9 @@ proof fn logarithm_rises(x: Int, limit: Rational, digits: Rational, logs: Int) {
     rational.whole(bit_size(limit.floor())).at_most(digits)
   claim rational.whole(bit_size(x)).power(logs).at_most(digits.power(logs))
 
-  prove x <= limit.floor() by { unfold rational.whole(x).at_most(limit) }
+  prove x <= limit.floor()
 
   big.bit_size_is_monotonic(x, limit.floor())
-  rational.whole_arithmetic(bit_size(x), bit_size(limit.floor()))
-  rational.order_chains(
-    rational.whole(bit_size(x)),
-    rational.whole(bit_size(limit.floor())),
-    digits,
-  )
-  rational.stays_above_zero(rational.whole(bit_size(x)), digits)
   rational.power_keeps_order(rational.whole(bit_size(x)), digits, logs)
 }
 
@@ -351,7 +326,6 @@ proof fn root_rises(
     bound.covers_root(limit, hundredths)
   claim root.power(hundredths).at_most(bound)
 
-  rational.order_chains(root.power(100), x, limit)
   rational.root_of_less(bound, limit, root.power(100), hundredths)
   rational.power_of_power(root, 100, hundredths)
   rational.power_of_power(root, hundredths, 100)

@@ -1,11 +1,6 @@
 // Lemmas about a formula's value.
 part of formula
 
-// The value of each entry.
-spec fn parts(entries: [MapEntry<Term, Fraction>], at: Point) -> [Rational] {
-  entries.map(entry => entry.value.value().mul(entry.key.value(at)))
-}
-
 // The value of the first `count` terms.
 pub spec fn Formula.value_so_far(self, count: Int, at: Point) -> Rational {
   require 0 <= count <= @terms.size
@@ -83,7 +78,6 @@ proof fn value_after_adding(
     }
   } else if sum.value().top != 0 {
     prove parts(later, at) == parts(before, at) + [more]
-    prove parts(later, at)[..before.size] == parts(before, at)
   }
 }
 
@@ -182,6 +176,30 @@ spec fn all_stand_for(
   }
 }
 
+proof fn one_more_group(
+  groups: Map<Size, Formula>,
+  replacements: [Formula],
+  done: Int,
+  symbol: Symbol,
+  at: Point,
+  to: Point,
+) {
+  require 0 <= done < groups.size, all_stand_for(replacements, groups, symbol, at, to)
+
+  spec rest = groups.entry_list()[done].value
+
+  require rest.has_no_power_of(symbol)
+
+  claim rest.can_multiply(replacements[done], at)
+  claim grouped_value(groups, symbol, done + 1, at, to)
+    == grouped_value(groups, symbol, done, at, to)
+      .add(rest.value(at).mul(replacements[done].value(at)))
+
+  values = group_values(groups.entry_list(), to.reading(symbol), at)
+  prove replacements[done].stands_for(symbol, groups.entry_list()[done].key, at, to)
+  prove values[..done + 1][..done] == values[..done]
+}
+
 proof fn groups_after_adding(
   before: [MapEntry<Size, Formula>],
   later: [MapEntry<Size, Formula>],
@@ -233,7 +251,6 @@ proof fn power_comes_out(
   power = to.reading(factor.symbol).power(factor.power)
   term.ignores_powers(rest, factor.symbol, at, to)
   rational.mul_regroups(others, factor.curve(to), power)
-  rational.mul_regroups(times, rest.value(at), power)
 }
 
 pub proof fn constant_value(subject: Formula, fixed: Rational, at: Point) {

@@ -5,7 +5,6 @@ proof fn has_value(fraction: Fraction, value: Rational, top: Int, bottom: Int) {
   require equals_ratio(fraction, top, bottom), value.is_ratio(top, bottom)
   claim fraction.value() == value
 
-  rational.same_ratio(fraction.value(), fraction.top.value(), fraction.bottom.value(), top, bottom)
   rational.equal_ratios(fraction.value(), value, top, bottom)
 }
 
@@ -25,7 +24,6 @@ proof fn arithmetic(a: Fraction, b: Fraction, result: Fraction) {
 
   rational.add_ratios(a.value(), b.value(), p, q, r, s)
   rational.mul_ratios(a.value(), b.value(), p, q, r, s)
-  rational.mul_ratios(b.value(), rational.whole(-1), r, s, -1, 1)
   rational.add_ratios(a.value(), b.value().neg(), p, q, -r, s)
   if equals_ratio(result, p * s + r * q, q * s) {
     has_value(result, a.value().add(b.value()), p * s + r * q, q * s)
@@ -43,7 +41,6 @@ proof fn arithmetic(a: Fraction, b: Fraction, result: Fraction) {
   if r > 0 and equals_ratio(result, p * s, q * r) {
     rational.same_ratio(result.value(), result.top.value(), result.bottom.value(), p * s, q * r)
     rational.mul_ratios(result.value(), b.value(), p * s, q * r, r, s)
-    rational.same_ratio(result.value().mul(b.value()), p * s * r, q * r * s, p, q)
     rational.equal_ratios(result.value().mul(b.value()), a.value(), p, q)
   }
 }
@@ -51,24 +48,4 @@ proof fn arithmetic(a: Fraction, b: Fraction, result: Fraction) {
 pub proof fn whole_value(fraction: Fraction) {
   about fraction.value()
   claim if fraction.bottom.value() == 1 { fraction.value() == rational.whole(fraction.top.value()) }
-
-  if fraction.bottom.value() == 1 {
-    rational.equal_by_cross(fraction.value(), rational.whole(fraction.top.value()))
-  }
-}
-
-pub proof fn order_of_values(a: Fraction, b: Fraction) {
-  claim a.value().at_most(b.value())
-    == (a.top.value() * b.bottom.value() <= b.top.value() * a.bottom.value())
-
-  rational.order_by_difference(a.value(), b.value())
-  rational.mul_ratios(a.value(), rational.whole(-1), a.top.value(), a.bottom.value(), -1, 1)
-  rational.add_ratios(
-    b.value(),
-    a.value().neg(),
-    b.top.value(),
-    b.bottom.value(),
-    -a.top.value(),
-    a.bottom.value(),
-  )
 }

@@ -27,8 +27,6 @@ proof fn one_step(
 
   here = at.with_size(counter, rational.whole(i))
   next = at.with_size(counter, rational.whole(i + 1))
-  rational.whole_arithmetic(i, 1)
-  prove shifted.value(here) == running_total.value(here.with_size(counter, rational.whole(i + 1)))
   formula.same_readings(
     running_total,
     counter,
@@ -129,7 +127,6 @@ proof fn power_in_falling_powers(x: Rational, degree: Int) {
   if degree > 0 {
     power_in_falling_powers(x, degree - 1)
     one_degree_up(x, degree - 1, degree + 1)
-    prove stirling_sum(x, degree - 1, degree + 1) == stirling_sum(x, degree - 1, degree)
   }
 }
 
@@ -153,15 +150,11 @@ proof fn one_degree_up(x: Rational, degree: Int, count: Int) {
     prove power.mul(x) == rational.whole(k).mul(power).add(falling(x, count))
     rational.mul_regroups(here, power, x)
     rational.mul_distributes(rational.whole(k).mul(power), falling(x, count), here)
-    rational.mul_regroups(here, rational.whole(k), power)
     stays = here.mul(rational.whole(k)).mul(power)
-    prove here.mul(power).mul(x) == stays.add(here.mul(falling(x, count)))
 
     rational.whole_arithmetic(stirling(degree, k), k)
-    rational.whole_arithmetic(stirling(degree, k) * k, stirling(degree, k - 1))
     rational.mul_distributes(here.mul(rational.whole(k)), below, power)
     earlier = stirling_sum(x, degree + 1, k)
-    prove stirling_sum(x, degree + 1, count) == earlier.add(below.mul(power).add(stays))
     rational.add_regroups(earlier, below.mul(power), stays)
     rational.add_regroups(earlier.add(below.mul(power)), stays, here.mul(falling(x, count)))
     rational.mul_distributes(stirling_sum(x, degree, k), here.mul(power), x)

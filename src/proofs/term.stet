@@ -35,8 +35,6 @@ proof fn factors_multiply(a: Factor, b: Factor, both: Factor, at: Point) {
   prove both.other_value(at) == a.other_value(at).mul(b.other_value(at))
   rational.mul_pairs(a.degree_value(at), a.other_value(at), b.degree_value(at), b.other_value(at))
   split_by_degree(a, at)
-  split_by_degree(b, at)
-  split_by_degree(both, at)
 }
 
 spec fn Factor.degree_value(self, at: Point) -> Rational {
@@ -53,8 +51,6 @@ proof fn split_by_degree(factor: Factor, at: Point) {
 
   x = at.reading(factor.symbol)
   root = x.root.power(factor.hundredths)
-  logarithms = rational.whole(bit_size(x.inner)).power(factor.logs)
-  rational.mul_regroups(root, logarithms, factor.base.value().power(x.inner))
   rational.mul_regroups(x.power(factor.power), root, factor.other_value(at))
 }
 
@@ -67,13 +63,8 @@ proof fn product_around(factors: [Factor], index: Int, at: Point) {
   if index < last {
     product_around(factors[..last], index, at)
     others = factors[..last].without(index)
-    prove factors.without(index)[..last - 1] == others
-    prove product_of(factors.without(index), at)
-      == product_of(others, at).mul(factors[last].value(at))
     rational.mul_regroups(product_of(others, at), factors[index].value(at), factors[last].value(at))
     rational.mul_regroups(product_of(others, at), factors[last].value(at), factors[index].value(at))
-  } else {
-    prove factors.without(index) == factors[..last]
   }
 }
 
@@ -119,7 +110,6 @@ proof fn product_by_symbol(factors: [Factor], symbol: Symbol, found: Factor, at:
     prove factors == factors[..index] + [found] + factors[index + 1..]
     prove factors[..index].filter(factor => factor.symbol != symbol) == factors[..index]
     prove factors[index + 1..].filter(factor => factor.symbol != symbol) == factors[index + 1..]
-    prove others == factors.without(index)
   } else {
     prove others == factors
   }
@@ -130,8 +120,6 @@ pub proof fn ignores_powers(product: Term, symbol: Symbol, at: Point, to: Point)
   require at.matches(to, symbol)
   require product.has_no_power_of(symbol) or at.reading(symbol) == to.reading(symbol)
   claim product.value(at) == product.value(to)
-
-  prove every factor in product.factors { factor.value(at) == factor.value(to) }
 
   same_factors(product.factors, at, to)
 }
