@@ -31,6 +31,8 @@ most to a student:
 - A recursion that would only end in an error, by taking a `nat` or a list's length below 0, is
   unknown. So is one that both subtracts and divides, or that calls itself in a loop whose count
   isn't a constant.
+- A line is unknown if its steps depend on a size that grows from call to call, unless that grows by
+  a constant and the recursion subtracts.
 - A recursion that can't be solved makes every line of its function unknown.
 - A line is unknown if its formula would need a power above 100, more than 1,000 terms, a
   coefficient of more than 4,096 bits, or an exponent that isn't linear.

@@ -50,25 +50,62 @@ A bound can be above the true worst case. For example, both sides of an `if` are
 with a `break` is charged for all its passes.
 
 ## What's proved, and what's tested
-Proved:
-- Adding, subtracting, multiplying, dividing and comparing fractions is exact, at any size.
-- Each positive term of a bound grows no faster than some term of its O(...).
-- A target is called met only if each positive term of the bound grows no faster than some term of
-  the target. It's called missed only for terms of the bound of which that isn't true.
-- A function's bound is unknown exactly when one of its lines' bounds is.
+**That a bound never understates the steps is tested, and not proved.** Most of the algebra that it
+rests on is proved, a step at a time. Turning an exercise into those steps is only tested.
 
-Checked on every run: the closed form for each sum of a polynomial rises, from one pass to the next,
-by exactly what's being summed.
+### Proved
+These hold at all sizes. Each is about a step that gives an answer. A step may instead find that its
+formula is too large, and the line is then unknown. That this is rare is only tested.
 
-Only tested:
-- **That a bound never understates the steps.** A separate interpreter counts each line's steps in
-  the tests' exercises and in 600 generated ones, on inputs with sizes up to 16. Closed forms are also
-  compared with sums and recurrences that are worked out a term at a time.
+Formulas:
+- Adding, subtracting, multiplying, dividing and comparing fractions is exact.
+- Adding, subtracting, scaling and multiplying formulas is exact. Where two roots of one size make a
+  whole power, as in n^0.5 n^0.5, the product is only proved at sizes whose 100th root is a
+  fraction.
+- If a formula has no root, it's exact to raise it to a whole power, or to put it in place of the
+  whole powers of a size.
+- A loop's closed form equals its passes added up one at a time, if its ends are whole numbers, in
+  order, with no root. This rests on a check that's made on every call: the closed form has to rise
+  from one pass to the next by exactly what's being summed, or the command panics.
+- A formula that's raised so that it's never negative is at least 0, and at least what it was.
+  Inside loops whose ends are whole numbers with no root, that holds in each pass.
+- The logarithm, the root or the exponential of a polynomial is rounded up, and never down.
+- Putting the most that a value can be in its place never lowers a formula that has no root.
+- What's concluded from a set of inequalities is true wherever they all are.
+
+The report:
+- A function's bound is the sum of its lines' bounds, and is unknown exactly when one of them is.
+- O(...) holds only positive terms of the bound that no other outgrows, and none of them is within
+  another. Every other positive term grows no faster than one of them.
+- The lines that are found for a term are exactly those whose bounds add to it, and there's at least
+  one for each term of O(...).
+- A target is called met exactly when each positive term of the bound grows no faster than some term
+  of the target. A miss names only terms of which that isn't true.
+- A file's exit code is 0 only if each of its functions has no target, or has a bound that meets it.
+  The command's code is no lower than that of any file that it has analyzed.
+
+### Only tested
+- Following the size of each value, the limits and facts that this gives, and what each line is
+  charged for.
+- Putting the proved steps together for a nest of loops, the final raising of a line's bound by what
+  its loops say about the sizes, and sums of logarithms, roots and exponentials.
+- Solving recursions, and putting a call's arguments into its cost.
 - That library calls are charged what they declare, and that unsupported forms come out as unknown.
-- That the order of growth in those proofs is the usual one: logarithms, powers, then exponentials.
-- Parsing, marking the dominant lines, and the printed report.
+- That the order of growth in the proofs is the usual one: logarithms, powers, then exponentials.
+- That a bound is close to the truth. The proofs of rounding would allow one that's far too high.
+- Parsing, and printing the report.
+
+A separate interpreter counts each line's steps in the tests' exercises and in 1,200 generated ones.
+Its counts are held against the printed report, which the tests read with a parser of their own.
+They also check that the printed lines add up, and that the right ones are marked. Sizes go up to
+2^58 for recursions, slices and library calls. A run stops after some 20,000 statements, so long
+loops are only run at sizes up to a few thousand. Closed forms are also compared with sums and
+recurrences that are worked out a term at a time.
 
 ## The code
 `checker` parses and checks an exercise. `walk/` follows the size of each value, and lists what each
 line is charged for. `tally` sums a charge over its loops, and `recursion/` over recursive calls.
 `analysis` drives those, `verdict` compares the result with the target, and `report` prints it.
+
+Claims give a formula its value through `meaning/`, and the longer lemmas are in `src/proofs/`.
+Neither is part of the built program.

@@ -94,6 +94,8 @@ fn run(options: Options) -> u8 {
 }
 
 fn main() -> u8 {
+  claim every run(_) returned code { result == code }
+
   options = cli.read<Options>("growth") catch e { return cli.report(e) }
   run(options) catch e {
     if e.reason is :closed {
