@@ -26,3 +26,7 @@ test "a formula that can't be held exactly is refused" {
     each("n - 1", "k", "n / m", "n / 0", "n^m", "0.5^n", "n^1.585", "log(2^n)", "n^999", "(n", "")
   expect parsed(text) fails Mistake { .. }
 }
+
+test "a huge exponent is a mistake in the file" {
+  expect parsed("n^90000000000000000") fails Mistake { message: "this formula is too large", .. }
+}
