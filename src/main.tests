@@ -1,6 +1,7 @@
 // These tests run the real main on a simulated machine.
 import tasks
 import server/scenarios { CommandResult, run_command, start_command }
+import ./fraction { whole }
 
 const duplicates: Str = embed "../examples/duplicates.algo"
 const duplicates_report: Str = embed "../test/duplicates.out"
@@ -116,4 +117,37 @@ test "damaged input is analyzed or refused" (position: u16, new_byte: u8?) {
   _ = tasks.isolated(limits: tasks.Limits { cpu: :total(5s), memory: 1 << 28 }, () => {
     review(input).text.size catch Mistake(_) { 0 }
   })
+}
+
+// N stands for a number in each of these.
+const formulas_with_numbers: List<Text> = [
+  "N n", "n / N", "n^N", "n^N.5", "N^n", "1.N^n", "N^N", "sqrt(N n + N)", "log(N n + N)",
+  "log(n)^N",
+]
+
+const statements_with_numbers: List<Text> = [
+  "for i in N..N * n by N:\n  work(i)",
+  "work(N)\n work(N * n)\n work(n / N)\n work(n % N)",
+  "if n >= N:\n  f(n - N)\n  f(n - N)",
+  "if n > N:\n  f(n / N)\n  f(n - n / N)",
+  "if n > 0:\n  for i in 0..N:\n   f(n - 1)",
+  "if n > 0:\n  for i in 0..N:\n   f(n / 2)",
+]
+
+test "a number of any length is analyzed or refused, wherever it's written" {
+  bits = each(List.filled_by(70, bits => bits) + [4097])
+  for offset in -1..=1 {
+    number = "{whole(2).pow(bits).add(whole(offset))}"
+    for cost in formulas_with_numbers {
+      source = "library work(n: nat) costs {cost}\nfunction f(n: nat):\n work(n / 3 + 1)"
+      _ = review(source.replace("N", number)) catch e { expect e.line == 1 }
+    }
+
+    for statement in statements_with_numbers {
+      source = "library work(n: nat) costs sqrt(n) log(n) 2^n\nfunction f(n: nat):\n {statement}"
+      _ = review(source.replace("N", number)) catch e {
+        expect e.message == "a loop can't count by 0"
+      }
+    }
+  }
 }
