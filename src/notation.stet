@@ -90,7 +90,7 @@ fn raise(line: Line, base: Formula, exponent: Fraction) -> Formula {
     fail line.mistake("an exponent has at most two decimal places")
   }
 
-  degree = hundredths.to_int() else fail TooLarge {}
+  degree = Size.of(hundredths.to_int() else fail TooLarge {}) else fail TooLarge {}
   if degree % 100 == 0 { return base.pow(degree / 100) }
   if not base.is_polynomial() { fail line.mistake("a fractional power needs a polynomial") }
   root = estimate.curve_at_most(Factor { symbol: 0, hundredths: degree % 100 }, base)
