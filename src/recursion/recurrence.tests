@@ -121,3 +121,7 @@ test "a size that grows while another is halved is unknown" {
   expect rate("n: nat, ys: list[m]", "if n == 0:; return 0;return f(n / 2, ys + [n])")
     == "unknown at line 4: the steps depend on m, which may grow from call to call"
 }
+
+test "Fibonacci may test for 1 before 0" {
+  expect rate("n: nat", "if n == 1 or n == 0:; return n;return f(n - 1) + f(n - 2)") == "O(1.62^n)"
+}
