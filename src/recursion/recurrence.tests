@@ -125,3 +125,41 @@ test "a size that grows while another is halved is unknown" {
 test "Fibonacci may test for 1 before 0" {
   expect rate("n: nat", "if n == 1 or n == 0:; return n;return f(n - 1) + f(n - 2)") == "O(1.62^n)"
 }
+
+// Ways to go on to CALL only if A, B and C are all false.
+const guards: List<Text> = [
+  "if A or B or C:; return 0;CALL",
+  "if A:; return 0;if B:; return 0;if C:; return 0;CALL",
+  "if A:; return 0;elif B or C:; return 0;else:; CALL",
+  "if not A and (not B and not C):; CALL;return 0",
+  "if A:; return 0;if k > 0:; k = 0;for i in 0..1:; if B or C:;  break; CALL;return 0",
+  "done = A or B or C or f(n - STEP, k) > 0;return 0",
+]
+
+test "a recursion is solved just when its base cases leave no gap, in whatever order" {
+  cases: List<(Text, Int)> = [
+    ("n == 0", 0),
+    ("n < 1", 0),
+    ("1 == n", 1),
+    ("n == 2", 2),
+    ("k == 1", -1),
+  ]
+  chosen = [each(cases), each(cases), each(cases)]
+  for guard in guards {
+    for step in 1..=3 {
+      body = guard
+        .replace("CALL", "return f(n - STEP, k)")
+        .replace("STEP", "{step}")
+        .replace("A", chosen[0].0)
+        .replace("B", chosen[1].0)
+        .replace("C", chosen[2].0)
+      has_no_gap = List.filled_by(step, n => n).all(n => chosen.any(((_, stops)) => stops == n))
+      expect rate("n: nat, k: nat", body).starts_with(if has_no_gap { "O(n)" } else { "unknown" })
+    }
+  }
+}
+
+test "a value that's only ruled out on some paths is no base case" {
+  test_for_1 = each("if n == 1:; a = 0", "if n != 1:; a = 0", "a = n == 1 or n > 5")
+  expect rate("n: nat", "{test_for_1};if n == 0:; return 0;return f(n - 2)").starts_with("unknown")
+}
