@@ -31,6 +31,8 @@ most to a student:
 - A recursion that would only end in an error, by taking a `nat` or a list's length below 0, is
   unknown. So is one that both subtracts and divides, or that calls itself in a loop whose count
   isn't a constant.
+- Base cases may be tested in any order, but only the last five `==` tests wait for a later one, as
+  `n == 1` does for `n == 0`. A test that's first stored in a `bool` isn't seen as a base case.
 - A line is unknown if its steps depend on a size that grows from call to call, unless that grows by
   a constant and the recursion subtracts.
 - A recursion that can't be solved makes every line of its function unknown.

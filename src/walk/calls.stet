@@ -12,7 +12,7 @@ fn Walker.call(edit self, name: Str, arguments: [Expression], edit state: State)
 
   if name == @name {
     state.point = @paths.add_call(state.point, @sites.size)
-    @sites.push(Site { line: @line, arguments: values, facts: state.facts, loops: @loops })
+    @sites.push(Site { line: @line, arguments: values, facts: state.known.facts, loops: @loops })
   } else {
     @charge_call(callee, sizes) catch TooLarge(_) {
       @charge("calling `{name}`", :unknown(too_large(@line)))
@@ -30,7 +30,7 @@ fn Walker.call(edit self, name: Str, arguments: [Expression], edit state: State)
 // Returns what the parameter's size is, if it's given this argument and the call goes ahead.
 fn Walker.size_as(edit self, parameter: Parameter, argument: Formula, state: State) -> Formula {
   label = "argument({parameter.name})"
-  if parameter.kind == :int and not @symbols.shows(argument, state.facts) {
+  if parameter.kind == :int and not @symbols.shows(argument, state.known.facts) {
     return @symbols.add(label, :at_most(argument.positive_part()))
   }
 
@@ -69,7 +69,9 @@ fn Walker.result_span(self, callee: Callee, sizes: [Formula], state: State) -> S
     most = estimate.apply(limit, sizes)
     return Span {
       low: none,
-      high: :at_most(if @symbols.shows(most, state.facts) { most } else { most.positive_part() }),
+      high: :at_most(
+        if @symbols.shows(most, state.known.facts) { most } else { most.positive_part() }
+      ),
     }
   }
 

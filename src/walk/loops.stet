@@ -20,7 +20,7 @@ fn Walker.walk_loop(edit self, repetition: Repetition, body: [Statement], edit s
   if repetition is :as_long_as(condition) {
     @charge_step("each test")
     outcome = @test(condition, edit inner)
-    inner.facts.append(outcome.if_true)
+    inner.known = outcome.if_true
   } else {
     @charge_step("each pass")
   }
@@ -77,7 +77,8 @@ fn Walker.open_loop(edit self, repetition: Repetition, edit state: State) -> Pas
       from = @evaluate(range.from, edit state).size
       to = @evaluate(range.to, edit state).size
       (counted, value) = @open_range(range, from, to, state)
-      var inner = State { ..state, facts: state.facts + [value.sub(from), to.sub(value).plus(-1)] }
+      var inner = state
+      inner.known = @with_facts([value.sub(from), to.sub(value).plus(-1)], state.known)
       inner.values[range.counter] = number(value)
       Passes { counted, is_reversed: range.is_reversed, state: inner }
     }
@@ -105,7 +106,7 @@ fn Walker.open_range(
   state: State,
 ) -> (Loop, Formula) {
   is_known = from.symbols().all(symbol => not @symbols.is_unknown(symbol))
-  if range.step == whole(1) and is_known and @symbols.shows(from, state.facts) {
+  if range.step == whole(1) and is_known and @symbols.shows(from, state.known.facts) {
     counted = @count_passes(range.counter, from, to)
     return (counted, variable(counted.counter))
   }

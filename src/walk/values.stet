@@ -1,8 +1,8 @@
 // The sizes of expressions, and what conditions say about them.
 part of walk
 
-// The facts that hold if a condition is true, and if it's false.
-data Outcome { if_true: List<Formula> = [], if_false: List<Formula> = [] }
+// All that's known if a condition is true, and if it's false.
+data Outcome { if_true: Known, if_false: Known }
 
 fn number(take size: Formula) -> Value { Value { kind: :int, size } }
 
@@ -143,65 +143,87 @@ fn Walker.test(edit self, condition: Expression, edit state: State) -> Outcome {
     :binary(:both, left, right) => {
       first = @test(left, edit state)
       second = @test_given(first.if_true, right, edit state)
-      Outcome { if_true: first.if_true + second.if_true }
+      Outcome { if_true: second.if_true, if_false: state.known }
     }
     :binary(:either, left, right) => {
       first = @test(left, edit state)
       second = @test_given(first.if_false, right, edit state)
-      Outcome { if_false: first.if_false + second.if_false }
+      Outcome { if_true: state.known, if_false: second.if_false }
     }
     :binary(operator, left, right) => {
       first = @evaluate(left, edit state)
       second = @evaluate(right, edit state)
       if operator == :is_in { @charge("searching a list", :at_most(second.size)) }
       if second.kind == :int {
-        @compare(operator, second.size.sub(first.size), state)
+        @compare(operator, second.size.sub(first.size), state.known)
       } else {
-        Outcome {}
+        either_way(state.known)
       }
     }
     else => {
       _ = @evaluate(condition, edit state)
-      Outcome {}
+      either_way(state.known)
     }
   }
 }
 
 fn Walker.test_given(
   edit self,
-  known: [Formula],
+  take known: Known,
   condition: Expression,
   edit state: State,
 ) -> Outcome {
-  earlier = state.facts.size
-  state.facts.extend(known)
+  earlier = replace(edit state.known, known)
   outcome = @test(condition, edit state)
-  state.facts.truncate(earlier)
+  state.known = earlier
   outcome
 }
 
 // `gap` is the right side minus the left.
-fn Walker.compare(self, operator: Operator, gap: Formula, state: State) -> Outcome {
+fn Walker.compare(self, operator: Operator, gap: Formula, known: Known) -> Outcome {
   match operator {
-    :below => is_positive(gap)
-    :above => is_positive(gap.neg())
-    :at_least => is_positive(gap).reversed()
-    :at_most => is_positive(gap.neg()).reversed()
-    :equal => @is_zero(gap, state)
-    :unequal => @is_zero(gap, state).reversed()
+    :below => @is_positive(gap, known)
+    :above => @is_positive(gap.neg(), known)
+    :at_least => @is_positive(gap, known).reversed()
+    :at_most => @is_positive(gap.neg(), known).reversed()
+    :equal => @is_zero(gap, known)
+    :unequal => @is_zero(gap, known).reversed()
     else => panic("this operator isn't a comparison")
   }
 }
 
-fn is_positive(size: Formula) -> Outcome {
-  Outcome { if_true: [size.plus(-1)], if_false: [size.neg()] }
+fn Walker.is_positive(self, size: Formula, known: Known) -> Outcome {
+  Outcome {
+    if_true: @with_facts([size.plus(-1)], known),
+    if_false: @with_facts([size.neg()], known),
+  }
 }
 
-// If n >= 0, then n != 0 means n >= 1.
-fn Walker.is_zero(self, size: Formula, state: State) -> Outcome {
-  sides: List<Formula> = [size, size.neg()]
-  settled = sides.filter(side => @symbols.shows(side, state.facts))
-  Outcome { if_true: sides, if_false: settled.map(side => side.plus(-1)) }
+fn Walker.is_zero(self, size: Formula, known: Known) -> Outcome {
+  Outcome { if_true: @with_facts([size, size.neg()], known), if_false: @with_nonzero(size, known) }
 }
+
+// A new fact may give the sign of a number that was only known not to be 0.
+fn Walker.with_facts(self, facts: [Formula], take known: Known) -> Known {
+  var more = Known { facts: known.facts + facts }
+  for size in known.nonzero { more = @with_nonzero(size, more) }
+  more
+}
+
+// Each new fact is tried on all of them. Forgetting the oldest only weakens the conclusions.
+const max_nonzero = 5
+
+// If n >= 0, then n != 0 means n >= 1.
+fn Walker.with_nonzero(self, size: Formula, take known: Known) -> Known {
+  for side in [size, size.neg()] {
+    if @symbols.shows(side, known.facts) { return @with_facts([side.plus(-1)], known) }
+  }
+
+  if known.nonzero.size == max_nonzero { _ = known.nonzero.remove(0) }
+  known.nonzero.push(size)
+  known
+}
+
+fn either_way(known: Known) -> Outcome { Outcome { if_true: known, if_false: known } }
 
 fn Outcome.reversed(take self) -> Outcome { Outcome { if_true: @if_false, if_false: @if_true } }

@@ -46,12 +46,11 @@ pub data Findings {
 // `size` equals a number's value or a list's length. A bool's is 0.
 data Value { kind: Type, size: Formula }
 
-// What's known at one point in the function. Each fact is a whole number that's at least 0.
-data State {
-  values: Map<Text, Value> = Map(),
-  facts: List<Formula> = [],
-  point: Point = paths.start,
-}
+// Each fact is a whole number that's at least 0. Those in `nonzero` aren't 0, but may be negative.
+data Known { facts: List<Formula> = [], nonzero: List<Formula> = [] }
+
+// How things stand at one point in the function.
+data State { values: Map<Text, Value> = Map(), known: Known = Known {}, point: Point = paths.start }
 
 data Jump { state: State, is_break: Bool }
 
@@ -117,7 +116,7 @@ fn Walker.unknown(self, reason: Str) -> Bound { :unknown(Unknown { line: @line, 
 
 fn Walker.move_to(edit self, line: Int, state: State) {
   @line = line
-  @facts = state.facts
+  @facts = state.known.facts
 }
 
 fn Walker.charge(edit self, cause: Str, take steps: Bound, take given: List<Formula> = []) {
@@ -168,7 +167,7 @@ fn Walker.walk_action(edit self, action: Action, take state: State) -> State? {
     :finish(result) => {
       if result is some(expression) {
         value = @evaluate(expression, edit state)
-        @returns.push(Returned { size: value.size, facts: state.facts })
+        @returns.push(Returned { size: value.size, facts: state.known.facts })
       }
 
       return none
@@ -194,26 +193,22 @@ fn State.value(self, name: Str) -> Value {
 fn Walker.walk_choice(edit self, arms: [Arm], otherwise: [Statement], take state: State) -> State? {
   first_line = @line
   first_local = @symbols.next()
-  shared_facts = state.facts.size
+  known_before = state.known
   var ends = List<State>()
   for arm in arms {
     @move_to(arm.line, state)
     @charge_step("the test")
     outcome = @test(arm.condition, edit state)
-    taken = State { ..state, facts: state.facts + outcome.if_true }
+    taken = State { ..state, known: outcome.if_true }
     if @walk_block(arm.body, taken) is some(end) { ends.push(end) }
-    state.facts.append(outcome.if_false)
+    state.known = outcome.if_false
   }
 
   if @walk_block(otherwise, state) is some(end) { ends.push(end) }
   if ends.size <= 1 { return ends.pop() }
 
   @line = first_line
-  var merged = State {
-    facts: ends[0].facts[..shared_facts],
-    point: @paths.join(ends.map(end => end.point)),
-  }
-
+  var merged = State { known: known_before, point: @paths.join(ends.map(end => end.point)) }
   for name, value in ends[0].values {
     values = ends.filter_map(end => end.values.get(name))
     if values.size < ends.size { continue }
