@@ -163,3 +163,8 @@ test "a value that's only ruled out on some paths is no base case" {
   test_for_1 = each("if n == 1:; a = 0", "if n != 1:; a = 0", "a = n == 1 or n > 5")
   expect rate("n: nat", "{test_for_1};if n == 0:; return 0;return f(n - 2)").starts_with("unknown")
 }
+
+test "an index that's only tested with == is said to need a better base case" {
+  expect rate("xs: list[n], i: nat", "if i == n:; return 0;return xs[i] + f(xs, i + 1)")
+    == "unknown at line 4: no base case, such as one with `<=`, stops n - i from falling"
+}
