@@ -168,3 +168,21 @@ test "an index that's only tested with == is said to need a better base case" {
   expect rate("xs: list[n], i: nat", "if i == n:; return 0;return xs[i] + f(xs, i + 1)")
     == "unknown at line 4: no base case, such as one with `<=`, stops n - i from falling"
 }
+
+test "a recursion that's solved with >= is only faulted for its base case with ==" {
+  (low, high, arguments) = each(
+    ("a", "b", "a + 1, b"),
+    ("a", "b", "a, b - 1"),
+    ("a + 1", "b", "a + 2, b"),
+    ("a", "b", "a + 3, b + 1"),
+    ("a", "100", "a + 1, b"),
+    ("a", "b", "(a + b) / 2 + 1, b"),
+    ("a", "b", "a, (a + b) / 2"),
+  )
+  rest = ":; return 0;return f({arguments})"
+  expect rate("a: nat, b: nat", "if {low} >= {high}{rest}").starts_with("O(")
+
+  base_case = each("{low} == {high}", "{high} == {low}", "not {low} != {high}")
+  expect rate("a: nat, b: nat", "if {base_case}{rest}")
+    .starts_with("unknown at line 4: no base case, such as one with `<=`")
+}
