@@ -19,7 +19,10 @@ type Unfit = no_shrinking(line: Int) | unusable(Unknown)
 pub fn find(findings: Findings) -> Measure {
   var stubborn_line = findings.sites[0].line
   var objection: Unknown? = none
-  for candidate in candidates(findings) {
+
+  // What `==` compares is tried too. It may well shrink, and only lack a better base case.
+  unequal = findings.sites[0].nonzero.flat_map(size => [size, size.neg()])
+  for candidate in candidates(findings) + sizes_in(unequal, findings) {
     return fit(candidate, findings) catch Unfit(unfit) {
       match unfit {
         :no_shrinking(line) => stubborn_line = max(stubborn_line, line)
@@ -38,18 +41,9 @@ pub fn find(findings: Findings) -> Measure {
 
 // Tries each size, then what the base cases compare, such as high - low, and then sums of those.
 pub fn candidates(findings: Findings) -> List<Formula> {
-  size_count = findings.symbols.size_count
-  var guarded = List<Formula>()
-  for fact in findings.sites[0].facts {
-    is_linear = fact.terms.all((product, _) => {
-      product.is_one() or (product.as_symbol() is some(symbol) and symbol < findings.first_local)
-    })
-
-    sizes = fact.filter((product, _) => product.as_symbol() is some(symbol) and symbol < size_count)
-    if is_linear and sizes.has_whole_coefficients() { guarded.push_unique(sizes) }
-  }
-
-  var found = List.filled_by(size_count, symbol => variable(symbol)), all = formula.zero()
+  guarded = sizes_in(findings.sites[0].facts, findings)
+  var found = List.filled_by(findings.symbols.size_count, symbol => variable(symbol))
+  var all = formula.zero()
   for sizes in guarded { found.push_unique(sizes) }
   for at, sizes in guarded {
     for earlier in guarded[..at] { found.push_unique(sizes.add(earlier)) }
@@ -58,6 +52,24 @@ pub fn candidates(findings: Findings) -> List<Formula> {
 
   found.push_unique(all)
   found.filter(sizes => not sizes.is_zero())
+}
+
+// Returns the sum or difference of sizes in each linear formula, such as n - i in n - i - 1.
+fn sizes_in(formulas: [Formula], findings: Findings) -> List<Formula> {
+  size_count = findings.symbols.size_count
+  var found = List<Formula>()
+  for each in formulas {
+    is_linear = each.terms.all((product, _) => {
+      product.is_one() or (product.as_symbol() is some(symbol) and symbol < findings.first_local)
+    })
+
+    sizes = each.filter((product, _) => product.as_symbol() is some(symbol) and symbol < size_count)
+    if is_linear and sizes.has_whole_coefficients() and not sizes.is_zero() {
+      found.push_unique(sizes)
+    }
+  }
+
+  found
 }
 
 fn unusable(line: Int, reason: Str) -> Unfit { :unusable(Unknown { line, reason }) }

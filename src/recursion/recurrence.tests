@@ -183,6 +183,11 @@ test "a recursion that's solved with >= is only faulted for its base case with =
   expect rate("a: nat, b: nat", "if {low} >= {high}{rest}").starts_with("O(")
 
   base_case = each("{low} == {high}", "{high} == {low}", "not {low} != {high}")
-  expect rate("a: nat, b: nat", "if {base_case}{rest}")
-    .starts_with("unknown at line 4: no base case, such as one with `<=`")
+  reason = if arguments == "a, b - 1" {
+    "this call may take b below 0, so a base case is missing"
+  } else {
+    "no base case, such as one with `<=`"
+  }
+
+  expect rate("a: nat, b: nat", "if {base_case}{rest}").starts_with("unknown at line 4: {reason}")
 }

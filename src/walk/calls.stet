@@ -12,7 +12,8 @@ fn Walker.call(edit self, name: Str, arguments: [Expression], edit state: State)
 
   if name == @name {
     state.point = @paths.add_call(state.point, @sites.size)
-    @sites.push(Site { line: @line, arguments: values, facts: state.known.facts, loops: @loops })
+    Known { facts, nonzero } = state.known
+    @sites.push(Site { line: @line, arguments: values, facts, nonzero, loops: @loops })
   } else {
     @charge_call(callee, sizes) catch TooLarge(_) {
       @charge("calling `{name}`", :unknown(too_large(@line)))

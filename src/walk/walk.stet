@@ -26,7 +26,13 @@ pub data Charge {
 }
 
 // A place where the function calls itself, with the size of each argument.
-pub data Site { line: Int, arguments: List<Formula>, facts: List<Formula>, loops: List<Loop> }
+pub data Site {
+  line: Int,
+  arguments: List<Formula>,
+  facts: List<Formula>,
+  nonzero: List<Formula>,
+  loops: List<Loop>,
+}
 
 // The size of a returned value, and what's known there.
 pub data Returned { size: Formula, facts: List<Formula> }
