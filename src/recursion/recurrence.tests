@@ -191,3 +191,8 @@ test "a recursion that's solved with >= is only faulted for its base case with =
 
   expect rate("a: nat, b: nat", "if {base_case}{rest}").starts_with("unknown at line 4: {reason}")
 }
+
+test "a call that's returned from a loop is made once" {
+  body = "if n == 0:; return 0;for i in 0..3:; if n % 3 == i:;  return f(n - 1);return 0"
+  expect rate("n: nat", body) == "O(n)"
+}
