@@ -196,3 +196,28 @@ test "a call that's returned from a loop is made once" {
   body = "if n == 0:; return 0;for i in 0..3:; if n % 3 == i:;  return f(n - 1);return 0"
   expect rate("n: nat", body) == "O(n)"
 }
+
+test "a call in loops is counted as often as its line is charged" {
+  ways_on: List<Text> = ["b = 0", "continue", "break", "return 0"]
+  loops =
+    "for i in 0..3:; for j in 0..2:;  if j <= i:;   a = CALL;   {each(ways_on)}; {each(ways_on)}"
+  body = "if n == 0:; return 0;{loops};return 0"
+
+  charged = checks.checked(function("n: nat", body.replace("CALL", "0"))).lines[5].steps
+  :at_most(times) = charged else panic("the loops are counted")
+  expected = if times.text([]) == "1" { "O(n)" } else { "O({times.text([])}^n)" }
+  expect rate("n: nat", body.replace("CALL", "f(n - 1)")) == expected
+}
+
+test "a call in a loop's last pass adds to those before and after it" {
+  (calls, expected) = each(
+    ("for i in 0..3:; if i == 2:;  return f(n - 1); a = f(n - 1);return 0", "O(3^n)"),
+    ("for i in 0..3:; if i < 2:;  a = f(n - 1);  continue; return f(n - 1);return 0", "O(3^n)"),
+    ("for i in 0..n:; a = f(n - 1); break;return f(n - 1)", "O(2^n)"),
+    (
+      "while f(n - 1) > 0:; return 0;return f(n - 1)",
+      "unknown at line 4: a `while` loop has no count of its passes",
+    ),
+  )
+  expect rate("n: nat", "if n == 0:; return 0;{calls}") == expected
+}
