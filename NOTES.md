@@ -27,10 +27,11 @@ most to a student:
 - An irrational base or exponent is rounded up to two decimal places, as in 1.62^n and n^1.59.
 - A library's cost with `log` or a root of anything but a single size is rounded up to a formula of
   the same growth. So log(n + m) is charged as log(n) + log(m) + 1.
-- A line that can only be followed by a `return` or a `break` is charged for one pass of its loop.
+- A line that can only be followed by a `return` or a `break` is charged for one pass of its loop. A
+  recursive call there is counted once too, unless an earlier pass could also have recursed.
 - A recursion that would only end in an error, by taking a `nat` or a list's length below 0, is
-  unknown. So is one that both subtracts and divides, or that calls itself in a loop whose count
-  isn't a constant.
+  unknown. So is one that both subtracts and divides, or that may call itself in every pass of a
+  loop whose count isn't a constant.
 - Base cases may be tested in any order, but only the last five `==` tests wait for a later one, as
   `n == 1` does for `n == 0`. A test that's first stored in a `bool` isn't seen as a base case.
 - A line is unknown if its steps depend on a size that grows from call to call, unless that grows by

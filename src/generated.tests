@@ -241,6 +241,9 @@ fn Writer.recurse(edit self, depth: Int) {
   }
 
   @add(depth + loops, call)
+  if loops > 0 and @rng.chance(0.3) {
+    @add(depth + loops, if @rng.chance(0.5) { "break" } else { "return {@result()}" })
+  }
 }
 
 // Returns the function's lines.

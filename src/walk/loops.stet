@@ -9,6 +9,7 @@ fn Walker.walk_loop(edit self, repetition: Repetition, body: [Statement], edit s
   if repetition is not :as_long_as(_) { @charge_step("starting the loop") }
   passes = @open_loop(repetition, edit state)
   var inner = passes.state
+  first_site = @sites.size
   @loops.push(passes.counted)
   var carried = List<Carried>()
   for name in changed_names(body, state) {
@@ -25,9 +26,18 @@ fn Walker.walk_loop(edit self, repetition: Repetition, body: [Statement], edit s
     @charge_step("each pass")
   }
 
+  after_test = inner.point
   outer_jumps = replace(edit @jumps, [])
   first_assignment = @assignments.size
   if @walk_block(body, inner) is some(end) { @jumps.push(Jump { state: end, is_break: false }) }
+
+  // If no pass can recurse and then go on to another, only the last pass recurses.
+  if @jumps.all(jump => jump.is_break or jump.state.point == state.point) {
+    for edit site in @sites[first_site..] {
+      site.loops.retain(each => each.counter != passes.counted.counter)
+    }
+  }
+
   effects = Effects {
     ends: replace(edit @jumps, outer_jumps).map(jump => jump.state),
     first_assignment,
@@ -35,7 +45,7 @@ fn Walker.walk_loop(edit self, repetition: Repetition, body: [Statement], edit s
   }
 
   @line = header
-  state.point = @paths.join(effects.ends.map(end => end.point) + [state.point])
+  state.point = @paths.join(effects.ends.map(end => end.point) + [after_test])
   for changing in carried {
     value = @settle(changing, effects)
     state.values[changing.name] = value

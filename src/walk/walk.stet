@@ -25,7 +25,8 @@ pub data Charge {
   facts: List<Formula>,
 }
 
-// A place where the function calls itself, with the size of each argument.
+// A place where the function calls itself, with the size of each argument. `loops` leaves out
+// those that only recurse in their last pass.
 pub data Site {
   line: Int,
   arguments: List<Formula>,
