@@ -142,3 +142,8 @@ test "a pass that doesn't reach an inner loop takes away no steps" {
 test "a number that's one of two may be the smaller" {
   expect last_line("if k > 0:; c = n / 2;else:; c = n;for i in c..n:; a = 1") == "n + 1"
 }
+
+test "a list may be read above the line that fills it" {
+  filling = "seen = [];pairs = [];for x in xs:; for y in seen:;  pairs.append(y); seen.append(x)"
+  expect last_line("{filling};for pair in pairs:; a = 1") == "1/2 n^2 - 1/2 n"
+}
