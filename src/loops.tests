@@ -147,3 +147,27 @@ test "a list may be read above the line that fills it" {
   filling = "seen = [];pairs = [];for x in xs:; for y in seen:;  pairs.append(y); seen.append(x)"
   expect last_line("{filling};for pair in pairs:; a = 1") == "1/2 n^2 - 1/2 n"
 }
+
+test "variables that feed each other grow as fast in any order" {
+  (start, changes) = each(
+    ("a = 0;b = 0;c = 0", ["a += 1", "b += a", "c += b"]),
+    ("a = 0;b = 0;c = 0", ["a -= 1", "b += a", "c -= b"]),
+    ("a = [];b = [];c = 0", ["a.append(i)", "b = b + a", "c += len(b)"]),
+    ("a = 0;b = 0;c = 0", ["a += i", "if a > b:;  b = a", "for j in 0..b:;  c += 1"]),
+  )
+  order = each([0, 1, 2], [0, 2, 1], [1, 0, 2], [1, 2, 0], [2, 0, 1], [2, 1, 0])
+  body = order.map(at => "; {changes[at]}").join("")
+  source = "{start};for i in {each("", "reverse ")}0..n:{body};d = filled(c, 0)"
+  expect rate_of("function f(n: nat):\n {source.replace(";", "\n ")}") == "O(n^3)"
+}
+
+test "the variable that's blamed is one that outgrows every polynomial" {
+  (changes, blamed) = each(
+    ("a += a + b; b += 1", "a"),
+    ("b += 1; a += a + b", "a"),
+    ("b += a; a += a", "a"),
+    ("b += a; a += b", "b"),
+  )
+  expect last_line("a = 1;b = 1;for x in xs:; {changes};d = filled(a + b, 0)")
+    == "unknown at line 4: `{blamed}` doesn't change by a known amount in each pass of this loop"
+}
