@@ -166,7 +166,7 @@ test "the variable that's blamed is one that outgrows every polynomial" {
     ("a += a + b; b += 1", "a"),
     ("b += 1; a += a + b", "a"),
     ("b += a; a += a", "a"),
-    ("b += a; a += b", "b"),
+    ("b += a; a += b", "a"),
   )
   expect last_line("a = 1;b = 1;for x in xs:; {changes};d = filled(a + b, 0)")
     == "unknown at line 4: `{blamed}` doesn't change by a known amount in each pass of this loop"

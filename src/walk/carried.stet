@@ -44,23 +44,51 @@ fn Carried.distance(self, symbol: Symbol, size: Formula) -> Formula {
   }
 }
 
-// Limits the variable's symbols, and returns its value after the innermost loop.
-fn Walker.settle(edit self, carried: Carried, effects: Effects) -> Value {
-  gain = @settle_symbol(carried, carried.gain, effects)
-  loss = carried.loss else return Value { kind: :list, size: gain }
-  number(carried.start.size.add(gain).sub(@settle_symbol(carried, loss, effects)))
+// Limits the variables' symbols, and gives each variable its value after the innermost loop.
+fn Walker.settle(edit self, carried: [Carried], effects: Effects, edit state: State) {
+  at_exit = @limit_symbols(carried, effects)
+  for each in carried {
+    gain = @after_loop(each.gain, at_exit)
+    state.values[each.name] = if each.loss is some(loss) {
+      number(each.start.size.add(gain).sub(@after_loop(loss, at_exit)))
+    } else {
+      Value { kind: :list, size: gain }
+    }
+  }
+}
+
+// Sets each symbol's limit at the top of a pass, and returns its limit after the loop.
+//
+// One variable may move by the value of another, so those with no limit are tried again while any
+// gets one. Only the last round gives up on them, when its reasons are the real ones.
+fn Walker.limit_symbols(edit self, carried: [Carried], effects: Effects) -> Map<Symbol, Bound> {
+  var at_exit = Map<Symbol, Bound>(), is_last_round = false
+  loop {
+    limited_before = at_exit.size
+    for each in carried {
+      for symbol in each.gain..=(each.loss else each.gain) {
+        if at_exit.has(symbol) { continue }
+        drift = @drift(each, symbol, effects) catch TooLarge(_) {
+          unchanging(:unknown(too_large(@line)))
+        }
+
+        if drift.at_top is :unknown(_) and not is_last_round { continue }
+        @symbols.set_limit(symbol, drift.at_top)  // allow(slow-guard): it only reads the limit once
+        at_exit[symbol] = drift.at_exit
+      }
+    }
+
+    if is_last_round { return at_exit }
+    is_last_round = at_exit.size == limited_before
+  }
 }
 
 // Returns what takes the symbol's place after the loop.
-fn Walker.settle_symbol(edit self, carried: Carried, symbol: Symbol, effects: Effects) -> Formula {
-  drift = @drift(carried, symbol, effects) catch TooLarge(_) {
-    unchanging(:unknown(too_large(@line)))
-  }
-
-  @symbols.set_limit(symbol, drift.at_top)  // allow(slow-guard): it only reads the limit once
-  if drift.at_exit == :at_most(formula.zero()) { return formula.zero() }
+fn Walker.after_loop(edit self, symbol: Symbol, at_exit: Map<Symbol, Bound>) -> Formula {
+  limit = at_exit.get(symbol) else panic("each carried symbol has been limited")
+  if limit == :at_most(formula.zero()) { return formula.zero() }
   name: Text = @symbols.names[symbol].cut('#').0
-  @symbols.add(name, drift.at_exit)
+  @symbols.add(name, limit)
 }
 
 fn unchanging(limit: Bound) -> Drift { Drift { at_top: limit, at_exit: limit } }

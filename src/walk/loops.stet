@@ -46,11 +46,7 @@ fn Walker.walk_loop(edit self, repetition: Repetition, body: [Statement], edit s
 
   @line = header
   state.point = @paths.join(effects.ends.map(end => end.point) + [after_test])
-  for changing in carried {
-    value = @settle(changing, effects)
-    state.values[changing.name] = value
-  }
-
+  @settle(carried, effects, edit state)
   _ = @loops.pop()
 }
 
