@@ -171,3 +171,8 @@ test "the variable that's blamed is one that outgrows every polynomial" {
   expect last_line("a = 1;b = 1;for x in xs:; {changes};d = filled(a + b, 0)")
     == "unknown at line 4: `{blamed}` doesn't change by a known amount in each pass of this loop"
 }
+
+test "replacing each item by slicing is quadratic" {
+  expect rate_of("function f(xs: list[n]):\n for i in 0..n:\n  xs = xs[..i] + [0] + xs[i + 1..]")
+    == "O(n^2)"
+}
