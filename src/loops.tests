@@ -176,3 +176,37 @@ test "replacing each item by slicing is quadratic" {
   expect rate_of("function f(xs: list[n]):\n for i in 0..n:\n  xs = xs[..i] + [0] + xs[i + 1..]")
     == "O(n^2)"
 }
+
+test "a list that's rebuilt at the same length costs what an unchanged one does" {
+  rebuilt = each(
+    "xs[..]",
+    "xs[1..] + [xs[0]]",
+    "[0] + xs[..len(xs) - 1]",
+    "xs[i..] + xs[..i]",
+    "xs[..i] + [0] + xs[i + 1..]",
+    "xs[..half] + sort(xs[half..])",
+    "xs[..place] + xs[place..]",
+    "xs[1..][1..] + xs[..2]",
+  )
+  start = "for i in 0..m:; half = len(xs) / 2; place = lower_bound(xs, i)"
+  expect last_line("{start}; xs = {rebuilt}") == last_line("{start}; ys = {rebuilt}")
+  expect last_line("{start}; xs = {rebuilt};a = 0 in xs") == "n + 1"
+}
+
+test "a slice with an unknown end is at most a growing list's length" {
+  slice = each("ys[..x]", "ys[x..]", "ys[abs(x)..]", "ys[..abs(x)]", "ys[..len(ys) - abs(x)]")
+  expect rate_of("""
+    library pair_up(xs: list[n]) costs n^2
+    function f(xs: list[n]):
+        ys = []
+        for x in xs:
+            ys.append(x)
+            pair_up({slice})
+    """)
+    == "O(n^3)"
+}
+
+test "a list that's only ever sliced gets no longer" {
+  slice = each("1..", "len(xs) / 2..", "..len(xs) / 2", "len(xs) / 3..", "m - 1..", "k..")
+  expect last_line("for i in 0..m:; xs = xs[{slice}];a = 0 in xs") == "n + 1"
+}
