@@ -207,6 +207,7 @@ test "a slice with an unknown end is at most a growing list's length" {
 }
 
 test "a list that's only ever sliced gets no longer" {
-  slice = each("1..", "len(xs) / 2..", "..len(xs) / 2", "len(xs) / 3..", "m - 1..", "k..")
+  slice =
+    each("1..", "len(xs) / 2..", "..len(xs) / 2", "len(xs) / 3..", "m / 5..", "m - 1..", "k..")
   expect last_line("for i in 0..m:; xs = xs[{slice}];a = 0 in xs") == "n + 1"
 }

@@ -134,6 +134,19 @@ pub fn Symbols.is_bounded(self, subject: Formula) -> Bool {
 
 pub fn Symbols.is_unknown(self, symbol: Symbol) -> Bool { @limits.get(symbol) is some(:unknown(_)) }
 
+// Returns the symbols with no limit that `subject` mentions, itself or through other limits.
+pub fn Symbols.unknowns_behind(self, subject: Formula) -> Set<Symbol> {
+  var waiting = subject.symbols(), seen = Set<Symbol>()
+  while waiting.pop() is some(symbol) {
+    if seen.has(symbol) { continue }
+    seen.add(symbol)
+    if @limits.get(symbol) is some(:at_most(most)) { waiting.append(most.symbols()) }
+  }
+
+  seen.retain(symbol => @is_unknown(symbol))
+  seen
+}
+
 // Leaves out what unknown amounts take away. That can only raise the formula, and it keeps
 // (n - unknown)^2 from turning into n^2 + unknown^2.
 pub fn Symbols.without_unknown_losses(self, subject: Formula) -> Formula {

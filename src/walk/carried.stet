@@ -111,7 +111,10 @@ fn Walker.drift(self, carried: Carried, symbol: Symbol, effects: Effects) -> Dri
   )
   largest_move = @highest_of(moves, current.counter + 1)
   :at_most(move) = largest_move else return unchanging(largest_move)
-  per_pass = tally.lift(move, @loops)
+
+  // Sizes are whole, so one that moves by at most 1/2 gets no further.
+  var per_pass = tally.lift(move, @loops)
+  if per_pass.as_constant() is some(most) { per_pass = formula.constant(most.floor()) }
 
   now = variable(current.counter)
   earlier = if effects.is_reversed {

@@ -93,12 +93,20 @@ fn Walker.evaluate(edit self, expression: Expression, edit state: State) -> Valu
       length = @evaluate(source, edit state).size
       start = if from is some(index) { @evaluate(index, edit state).size } else { formula.zero() }
       end = if to is some(index) { @evaluate(index, edit state).size } else { length }
-      var size = end.sub(start)
-      if not @symbols.is_bounded(size) { size = @symbols.add("len(slice)", :at_most(length)) }
+      size = @slice_size(end.sub(start), length)
       @new_list("copying a slice", size)
     }
     :call(name, arguments) => @call(name, arguments, edit state)
   }
+}
+
+// If a slice's exact size has no bound, the list's length limits it. A list that a loop changes has
+// no bound until the loop is settled, so its length alone is no reason to give up the exact size.
+fn Walker.slice_size(edit self, take exact: Formula, length: Formula) -> Formula {
+  if @symbols.is_bounded(exact) { return exact }
+  follows_length = @symbols.unknowns_behind(length).has_all(@symbols.unknowns_behind(exact))
+    and @symbols.shows(length.sub(exact), [])
+  if follows_length { exact } else { @symbols.add("len(slice)", :at_most(length)) }
 }
 
 fn Walker.list_item(edit self, name: Str) -> Value {
