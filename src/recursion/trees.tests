@@ -80,3 +80,5 @@ test "logarithms, roots and exponentials are summed over a tree" {
     sums.push(sum)
   }
 }
+
+test "three calls on a ninth take the square root" { expect rate(splitting(3, 9), 0) == "O(n^0.5)" }
