@@ -82,3 +82,16 @@ test "logarithms, roots and exponentials are summed over a tree" {
 }
 
 test "three calls on a ninth take the square root" { expect rate(splitting(3, 9), 0) == "O(n^0.5)" }
+
+test "an exponent with two decimal places is exact, whatever the divisor" {
+  root = each(2..=12)
+  (top, bottom) = each((1, 2), (3, 2), (1, 4), (3, 4), (2, 5), (6, 5))
+  calls = Calls { ..in_a_row(1), repeats: [whole(root).pow(top)] }
+  tree = dividing(calls, [ratio(1, root).pow(bottom)])
+  power = "n^{ratio(top, bottom).decimal_text()}"
+  expect rate(tree, 0) == "O({power})"
+
+  // With that much work in each call, every level costs the same.
+  balanced = tree.sum(power_of(1, 100 * top / bottom), 1, 0)
+  expect growth.text(growth.rate(balanced), names) == "O({power} log(n))"
+}
