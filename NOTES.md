@@ -24,7 +24,9 @@ most to a student:
   file's first mistake is the only one that's reported.
 - Growth is compared with every size large, so O(n m) allows n. It's compared a term at a time, so
   O(n^2 + m^2) doesn't allow n m, though O((n + m)^2) does.
-- An irrational base or exponent is rounded up to two decimal places, as in 1.62^n and n^1.59.
+- An irrational base or exponent is rounded up to two decimal places, as in 1.62^n and n^1.59. An
+  exact one may be too, if a recursion divides by more than a million, or if an exponential cost's
+  argument has a coefficient with more than two places: 8^n at n / 3 is charged as 2.03^n.
 - A library's cost with `log` or a root of anything but a single size is rounded up to a formula of
   the same growth. So log(n + m) is charged as log(n) + log(m) + 1.
 - A line that can only be followed by a `return` or a `break` is charged for one pass of its loop. A

@@ -64,7 +64,19 @@ pub fn dividing(calls: Calls, ratios: [Fraction]) -> Tree {
 
 // The most that one level's total of size^(degree / 100) can be, as a multiple of the level above.
 fn Levels.multiplier(self, degree: Int) -> Fraction {
-  @calls.heaviest(@ratios.map(share => power_at_most(share, ratio(degree, 100), 1_000_000)))
+  @calls.heaviest(@ratios.map(share => power_at_most(share, ratio(degree, 100), grid_for(share))))
+}
+
+const finest_grid = 1_000_000
+
+// If a root of the share is a fraction, its bottom divides the share's. So on a grid that's a
+// multiple of that, it isn't rounded.
+fn grid_for(share: Fraction) -> Int {
+  if share.bottom.to_int() is some(bottom) and bottom <= finest_grid {
+    finest_grid / bottom * bottom
+  } else {
+    finest_grid
+  }
 }
 
 fn Levels.is_growing(self, degree: Int) -> Bool { whole(1).is_below(@multiplier(degree)) }
