@@ -30,3 +30,5 @@ test "a formula that can't be held exactly is refused" {
 test "a huge exponent is a mistake in the file" {
   expect parsed("n^90000000000000000") fails Mistake { message: "this formula is too large", .. }
 }
+
+test "n log 2n isn't taken for a square" { expect parsed("n log 2n") fails Mistake { .. } }
