@@ -1,3 +1,4 @@
+import ./growth
 import ./samples { Sample, names, polynomial }
 import ./tokens { Mistake }
 
@@ -32,3 +33,14 @@ test "a huge exponent is a mistake in the file" {
 }
 
 test "n log 2n isn't taken for a square" { expect parsed("n log 2n") fails Mistake { .. } }
+
+test "a logarithm without brackets is refused, or grows as it would with them" {
+  multiplier = each("", "2", "2 ", "2 * ", "1.5 ", "10^3 ", "1/2 ")
+  inner = "{multiplier}{each("n", "n^2", "len(xs)", "n / 2")}"
+  bare = parsed("log {inner}") catch Mistake(e) {
+    expect not multiplier.is_empty() and e.message.contains("brackets")
+    return
+  }
+
+  expect growth.rate(bare) == growth.rate(parsed("log({inner})"))
+}
