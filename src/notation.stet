@@ -43,6 +43,10 @@ fn read_power(edit line: Line, names: [Text]) -> Formula {
 
   if line.peek() == "log" and line.peek(1) != "(" and not names.has("log") {
     line.need("log")
+    if is_number(line.peek()) {
+      fail line.mistake("`log` needs brackets before a number, as in log(2 n)")
+    }
+
     inner = read_power(edit line, names)  // So `log n^2` is log(n^2).
     return logarithm(line, inner)
   }
