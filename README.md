@@ -81,8 +81,10 @@ The report:
   one for each term of O(...).
 - A target is called met exactly when each positive term of the bound grows no faster than some term
   of the target. A miss names only terms of which that isn't true.
-- A file's exit code is 0 only if each of its functions has no target, or has a bound that meets it.
-  The command's code is no lower than that of any file that it has analyzed.
+- A file's exit code is 0 only if each function that was analyzed has no target, or has a bound that
+  meets it. That the analysis leaves out no function is only tested.
+- Unless output is lost, the command tries as many files as it was given, and its code is no lower
+  than any of theirs.
 
 ### Only tested
 - Following the size of each value, the limits and facts that this gives, and what each line is

@@ -57,6 +57,9 @@ fn solve_recursion(findings: Findings) -> Recursion {
 }
 
 fn analyze_function(function: Function, known: Map<Text, Callee>) -> (Analysis, Callee) {
+  // A function is judged by the target that it was written with.
+  claim result.0.target == function.target
+
   findings = results.walk_with_limit(function, known)
   recursion = solve_recursion(findings)
   var lines = Map<Int, LineCost>(), works = List<(Work, Formula)>()

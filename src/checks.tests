@@ -43,6 +43,11 @@ pub fn checked(source: Str) -> Analysis {
 pub fn checked_all(source: Str, runs: Int = 40) -> List<Analysis> {
   program = machine.load(source) catch e { panic("line {e.line}: {e.message}\n{source}") }
   var analyses = analysis.analyze(program.exercise), rng = random.new(source.size)
+  if analyses.map(function => (function.signature, function.target))
+      != program.exercise.functions.map(function => (function.signature, function.target)) {
+    panic("the functions that were analyzed aren't those that were written\n{source}")
+  }
+
   for function in analyses {
     told = report_on(function, source)
     if told.contradiction() is some(complaint) { panic("{complaint}\n{source}") }

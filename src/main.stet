@@ -72,6 +72,11 @@ fn run(options: Options) -> u8 {
     every review_file(_, _) returned code { code <= result }
   }
 
+  // No file is skipped.
+  claim if succeeds and not options.cost_model {
+    review_file.calls.size == max(options.files.size, 1)
+  }
+
   if options.cost_model {
     io.write_stdout("{cost_model_text}\nThe standard library\n\n{checker.standard_library}")
     return 0
@@ -95,6 +100,9 @@ fn run(options: Options) -> u8 {
 
 fn main() -> u8 {
   claim every run(_) returned code { result == code }
+
+  // Once the command line has been read, only a run that comes to 0 exits with 0.
+  claim if result == 0 and cli.report never called { run(_) returned 0 }
 
   options = cli.read<Options>("growth") catch e { return cli.report(e) }
   run(options) catch e {
