@@ -97,12 +97,12 @@ The report:
 - That a bound is close to the truth. The proofs of rounding would allow one that's far too high.
 - Parsing, and printing the report.
 
-A separate interpreter counts each line's steps in the tests' exercises and in 1,200 generated ones.
-Its counts are held against the printed report, which the tests read with a parser of their own.
-They also check that the printed lines add up, and that the right ones are marked. Sizes go up to
-2^58 for recursions, slices and library calls. A run stops after some 20,000 statements, so long
-loops are only run at sizes up to a few thousand. Closed forms are also compared with sums and
-recurrences that are worked out a term at a time.
+A separate interpreter counts each line's steps in the tests' exercises and in 1,200 generated ones,
+with more for as long as `stet test --for` runs. Its counts are held against the printed report,
+which the tests read with a parser of their own. They also check that the printed lines add up, and
+that the right ones are marked. Sizes go up to 2^58 for recursions, slices and library calls. A run
+stops after some 20,000 statements, so long loops are only run at sizes up to a few thousand. Closed
+forms are also compared with sums and recurrences that are worked out a term at a time.
 
 ## The code
 `checker` parses and checks an exercise. `walk/` follows the size of each value, and lists what each

@@ -304,3 +304,9 @@ test "no generated exercise takes more steps than its bound" {
   expect bounded.size >= 30 and solved >= 15
   for form in forms { expect bounded.any(source => source.contains(form)) }
 }
+
+// `stet test --for` keeps drawing new seeds for this one.
+test "nor does an exercise from any other seed" (seed: u32) {
+  set_time_limit(120s)
+  _ = checks.checked_all(exercise(seed), runs: 5)
+}
