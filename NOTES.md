@@ -8,6 +8,15 @@ most to a student:
 - Arithmetic is free, however large the numbers are.
 - Every `while` loop is unknown, since SPEC.md speaks only of counted loops.
 
+SPEC.md is also silent on these, which matter if the exit code is used for grading:
+- Should a loose bound fail a target? It does, as "NOT met", though the solution may be fast enough.
+  README.md lists the usual causes. The alternative is to say "not shown to be met".
+- Should O(n^2 + m^2) allow n m, which is never larger? It doesn't, since terms are compared singly.
+- Should targets and libraries come from a file of the teacher's? They're in the student's file, so
+  deleting the target, or declaring a `sort` that costs 1, exits with 0.
+- Should the analysis have a time limit? It has none. Twenty nested loops take half a second, but
+  forty take 15 s, so a service that runs it needs a limit of its own.
+
 ## Rules that must always hold
 1. My function never takes more steps than its reported bound, on any input, and nor does any line.
 2. Loop sums are worked out in exact fractions. Nothing is rounded down and nothing overflows.
@@ -20,8 +29,8 @@ most to a student:
 
 ## Other rules
 - A function with no target never changes the exit code, even if its bound is unknown.
-- With several files, a mistake in one doesn't stop the others, and the exit code is the highest. A
-  file's first mistake is the only one that's reported.
+- With several files, a mistake in one doesn't stop the others, and the exit code is the highest. Only
+  one of a file's mistakes is reported, and it needn't be the earliest.
 - Growth is compared with every size large, so O(n m) allows n. It's compared a term at a time, so
   O(n^2 + m^2) doesn't allow n m, though O((n + m)^2) does.
 - An irrational base or exponent is rounded up to two decimal places, as in 1.62^n and n^1.59. An
@@ -41,5 +50,6 @@ most to a student:
 - A recursion that can't be solved makes every line of its function unknown.
 - A line is unknown if its formula would need a power above 100, more than 1,000 terms, a
   coefficient of more than 4,096 bits, or an exponent that isn't linear.
-- Blocks and brackets nest up to 100 deep, and an expression's operators up to 500. More than that is
-  a mistake in the file.
+- Blocks nest up to 100 deep, and brackets up to 99, where an operator's right side counts as a level
+  too. Up to 499 operators may follow each other, and a number has up to 5,000 digits. More than that
+  is a mistake in the file.

@@ -34,7 +34,7 @@ language, and examples/ has more exercises. `tmp/main --cost-model` prints the
 [cost model](COST-MODEL.txt) and the cost of each standard library call.
 
 It exits with 0 if every target is met, 1 if one is missed or can't be checked, 2 if a file can't be
-read or has a mistake, and 3 if output was lost.
+read or has a mistake, and 3 if a report couldn't be written.
 
 ## What it can bound
 - **`for` loops** whose ends are made from sizes, outer counters, `+`, `-`, `*`, `%` and division by
@@ -46,8 +46,12 @@ read or has a mistake, and 3 if output was lost.
 Anything else is reported as unknown, with the line and the reason. That includes `while` loops, a
 loop up to a list's item, quicksort, and functions that call each other.
 
-A bound can be above the true worst case. For example, both sides of an `if` are charged, and a loop
-with a `break` is charged for all its passes.
+A bound can be above the true worst case, so a solution that's fast enough can miss its target:
+- Both sides of an `if` are charged in every pass, and a loop with a `break` for all its passes.
+- If two sizes shrink, as in `f(k - 1, n / 2)`, the bound follows the first that has a base case.
+- What a recursion returns is limited by its sizes, even if it's always short.
+- A logarithm or an exponential in a branching recursion is charged at the first call's size. So two
+  calls on halves, with log(n) steps in each, come to O(n log(n)) and not O(n).
 
 ## What's proved, and what's tested
 **That a bound never understates the steps is tested, and not proved.** Most of the algebra that it
