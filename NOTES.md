@@ -1,21 +1,7 @@
 # Notes
 
 ## Open questions
-SPEC.md names neither the teaching language nor the cost model, so this project defines both. If the
-course already has its own, they would have to replace these. Three choices matter
-most to a student:
-- Lists are values, and passing or assigning one is free. In Python, two names can share a list.
-- Arithmetic is free, however large the numbers are.
-- Every `while` loop is unknown, since SPEC.md speaks only of counted loops.
-
-SPEC.md is also silent on these, which matter if the exit code is used for grading:
-- Should a loose bound fail a target? It does, as "NOT met", though the solution may be fast enough.
-  README.md lists the usual causes. The alternative is to say "not shown to be met".
-- Should O(n^2 + m^2) allow n m, which is never larger? It doesn't, since terms are compared singly.
-- Should targets and libraries come from a file of the teacher's? They're in the student's file, so
-  deleting the target, or declaring a `sort` that costs 1, exits with 0.
-- Should the analysis have a time limit? It has none. Twenty nested loops take half a second, but
-  forty take 15 s, so a service that runs it needs a limit of its own.
+None.
 
 ## Rules that must always hold
 1. My function never takes more steps than its reported bound, on any input, and nor does any line.
@@ -23,11 +9,15 @@ SPEC.md is also silent on these, which matter if the exit code is used for gradi
 3. A library call is charged the cost that it declares.
 4. A loop or a recursion that the analyzer can't bound is reported as unknown, and so is whatever
    calls it. It's never given a guess.
-5. I'm told that I meet the target only if no term of my bound grows faster than the target.
+5. I'm told that I meet a target only if my bound stays within a constant multiple of it when every
+   size is large.
 6. The lines' bounds add up to the function's, and the marked lines are those that produce its
    fastest-growing terms.
+7. The order of a recursion's parameters never decides whether it meets its own target.
 
 ## Other rules
+- A bound that misses its target says "NOT met" and exits with 1, even if it's loose. A note directly
+  below says that it's an upper bound. A target that can't be checked has no such note.
 - A function with no target never changes the exit code, even if its bound is unknown.
 - With several files, a mistake in one doesn't stop the others, and the exit code is the highest. Only
   one of a file's mistakes is reported, and it needn't be the earliest.

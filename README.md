@@ -36,6 +36,10 @@ language, and examples/ has more exercises. `tmp/main --cost-model` prints the
 It exits with 0 if every target is met, 1 if one is missed or can't be checked, 2 if a file can't be
 read or has a mistake, and 3 if a report couldn't be written.
 
+**If you grade by the exit code,** check the `target` and `library` lines yourself. They're in the
+student's file, so deleting a target, or declaring a `sort` that costs 1, exits with 0. Set a time
+limit yourself too, since the command has none, and forty nested loops take it some 15 s.
+
 ## What it can bound
 - **`for` loops** whose ends are made from sizes, outer counters, `+`, `-`, `*`, `%` and division by
   a constant. That includes the length of a list that a loop has filled, or a count that it has kept.
