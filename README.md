@@ -13,6 +13,7 @@ function has_duplicate(xs: list[n]) -> bool
   Steps:     at most n^2 + n + 3
   Dominant:  n^2, from lines 6 and 7
   Target:    O(n log(n)) is NOT met: this bound has n^2, which the target doesn't allow
+  Note:      this is an upper bound, and the marked lines may take fewer steps
 
     Line  Steps, at most   Code
        5  n + 1            for i in 0..n:

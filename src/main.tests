@@ -8,6 +8,7 @@ const duplicates_report: Str = embed "../test/duplicates.out"
 const sorting: Str = embed "../examples/sorting.algo"
 const sorting_report: Str = embed "../test/sorting.out"
 const recursion: Str = embed "../examples/recursion.algo"
+const reports = embed "../test/reports/"
 const quick = "function f(n: nat):\n\ttarget O(1)\n\treturn  # at once\n"
 
 fn with_tool(scene: fn()) {
@@ -17,6 +18,23 @@ fn with_tool(scene: fn()) {
     files: [("slow", duplicates), ("quick", quick), ("bad", "\nx")],
     scene,
   )
+}
+
+fn report_file(name: Str) -> Text {
+  (_, contents) = reports.first_where(file => file.0 == name) else panic("there's no {name}")
+  contents.utf8_lossy()
+}
+
+// Runs test/reports/NAME.algo, which has to print NAME.out.
+fn expect_report(name: Str, exit_code: u8) {
+  with_tool(() => {
+    expect run_command("", input: report_file("{name}.algo"))
+      == CommandResult { exit_code, stdout: report_file("{name}.out") }
+  })
+}
+
+test "a miss says that the bound is an upper one" with scenarios {
+  expect_report(each("pairs", "halve_one_base_case"), exit_code: 1)
 }
 
 test "a missed target is explained, and exits with 1" with scenarios {
@@ -65,6 +83,7 @@ test "an unknown bound says why, and only fails if there's a target" with scenar
 
     judged = run_command("-", input: source.replace("# no target", "target O(2^n)"))
     expect judged.exit_code == 1 and judged.stdout.contains("O(2^n) can't be checked")
+    expect not judged.stdout.contains("Note:")
   })
 }
 

@@ -5,7 +5,7 @@ import ./formula { Formula }
 import ./growth
 import ./symbols { Bound, Unknown }
 import ./term { Term }
-import ./verdict
+import ./verdict { Verdict }
 
 // `source` has the lines of the exercise.
 pub fn write(function: Analysis, source: [Str]) -> Text {
@@ -45,15 +45,19 @@ fn summary(function: Analysis, total: Bound, dominant: [Term]) -> Text {
 
   for why in reasons(function.lines) { text.add("  Because:   at line {why.line}, {why.reason}\n") }
   if function.target is some(target) {
-    text.add("  Target:    {comparison(total, target, names)}\n")
+    outcome = verdict.judge(total, target)
+    text.add("  Target:    {comparison(outcome, target, names)}\n")
+    if outcome is :missed(_) {
+      text.add("  Note:      this is an upper bound, and the marked lines may take fewer steps\n")
+    }
   }
 
   text
 }
 
-fn comparison(total: Bound, target: Formula, names: [Text]) -> Text {
+fn comparison(outcome: Verdict, target: Formula, names: [Text]) -> Text {
   wanted = growth.text(growth.rate(target), names)
-  match verdict.judge(total, target) {
+  match outcome {
     :met => "{wanted} is met"
     :missed(excess) => "{wanted} is NOT met: this bound has {excess.map(product => product.text(names)).join(" and ")}, which the target doesn't allow"
     :unknown => "{wanted} can't be checked without a bound"

@@ -3,6 +3,7 @@ function insertion_sort(xs: list[n]) -> list
   Steps:     at most 5/2 n^2 + 1/2 n + 2
   Dominant:  n^2, from lines 6, 7, 9, 10 and 11
   Target:    O(n log(n)) is NOT met: this bound has n^2, which the target doesn't allow
+  Note:      this is an upper bound, and the marked lines may take fewer steps
 
     Line  Steps, at most   Code
        5  n + 1            for i in 1..n:
