@@ -33,6 +33,10 @@ fn expect_report(name: Str, exit_code: u8) {
   })
 }
 
+test "sorting one list and searching it for each item of another meets its target" with scenarios {
+  expect_report("common", exit_code: 0)
+}
+
 test "a miss says that the bound is an upper one" with scenarios {
   expect_report(each("pairs", "halve_one_base_case"), exit_code: 1)
 }

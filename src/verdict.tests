@@ -27,3 +27,13 @@ test "a line that takes from a term doesn't produce it" {
   lines = List.filled_by(3, at => LineCost { line: at + 1, steps: bounds[at] })
   expect lines_producing(term.of_symbol(0), lines) == [1]
 }
+
+test "a term with two sizes may need two terms of the target" {
+  grid = "for i in 0..n:; for j in 0..m:;  a = 1"
+  searches = "b = filled(m, 0);for i in 0..n:; a = lower_bound(b, i)"
+  expect verdict("n^2 + m^2", grid) == "met"
+  expect verdict("n log n + m log m", "a = sort(filled(n, 0) + filled(m, 0))") == "met"
+  expect verdict("n^2 + m", grid) == "missed by O(n m)"
+  expect verdict("n^2 + m", searches) == "missed by O(n log(m))"
+  expect verdict("n^2 + m^2", "{grid};a = filled(n * n * n, 0)") == "missed by O(n^3)"
+}
