@@ -1,5 +1,6 @@
 // Compares how fast terms grow, when all their symbols are large.
 import ./formula { Formula }
+import ./meaning/rational { Rational }
 import ./term { Factor, Term }
 
 // An exponential outgrows every power, and a power outgrows every logarithm.
@@ -33,6 +34,34 @@ pub fn is_within(slow: Term, fast: Term) -> Bool {
 
 pub proof fn within_is_transitive(a: Term, b: Term, c: Term) {
   claim if within(a, b) and within(b, c) { within(a, c) }
+}
+
+spec fn base_of_all(factors: [Factor]) -> Rational {
+  last = factors.last() else return rational.whole(1)
+  base_of_all(factors[..factors.size - 1]).mul(last.base.value())
+}
+
+// Whether the factors' product would grow no faster than `b`, if they all had its symbol.
+spec fn together_no_faster(factors: [Factor], b: Factor) -> Bool {
+  base = base_of_all(factors)
+  degree_gap = 100 * b.power + b.hundredths - factors.sum(a => 100 * a.power + a.hundredths)
+  not b.base.value().at_most(base)
+    or (base.at_most(b.base.value())
+      and (degree_gap > 0 or (degree_gap == 0 and factors.sum(a => a.logs) <= b.logs)))
+}
+
+// A target allows a term that's within one of its own. It also allows a term with several sizes, if
+// that's so with each of them in turn in place of all the others. One of those sizes is the
+// largest, so n m is at most n^2 or m^2.
+pub spec fn allows(target: [Term], product: Term) -> Bool {
+  (any allowed in target { within(product, allowed) })
+    or (product.factors.size > 1 and every a in product.factors {
+      any allowed in target {
+        any b in allowed.factors {
+          a.symbol == b.symbol and together_no_faster(product.factors, b)
+        }
+      }
+    })
 }
 
 // Whether no term is within another, as n is in O(n^2 + n).

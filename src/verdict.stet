@@ -8,12 +8,10 @@ import ./term { Term }
 // `missed` holds the bound's fastest terms that the target doesn't allow.
 pub type Verdict = met | missed(List<Term>) | unknown
 
-// Whether each positive term of `steps` is within some term of the target.
+// Whether the target allows each positive term of `steps`.
 pub spec fn keeps_to(steps: Formula, target: Formula) -> Bool {
   every each, coefficient in steps.terms {
-    if coefficient.top.value() > 0 {
-      any allowed, _ in target.terms { within(each, allowed) }
-    }
+    if coefficient.top.value() > 0 { growth.allows(target.terms.keys(), each) }
   }
 }
 
@@ -23,11 +21,10 @@ pub fn judge(bound: Bound, target: Formula) -> Verdict {
   // A target is met exactly when no term of the bound outgrows it.
   claim if bound is :at_most(steps) { (result is :met) == keeps_to(steps, target) }
 
-  // Nobody is told that they've missed it, except for terms of their bound that are within none of
-  // its own.
+  // Nobody is told that they've missed it, except for terms of their bound that it doesn't allow.
   claim if result is :missed(excess) and bound is :at_most(steps) {
     excess.size > 0 and every each in excess {
-      steps.weight(each).top > 0 and every allowed, _ in target.terms { not within(each, allowed) }
+      steps.weight(each).top > 0 and not growth.allows(target.terms.keys(), each)
     }
   }
 
