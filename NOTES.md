@@ -21,8 +21,7 @@ None.
 - A function with no target never changes the exit code, even if its bound is unknown.
 - With several files, a mistake in one doesn't stop the others, and the exit code is the highest. Only
   one of a file's mistakes is reported, and it needn't be the earliest.
-- Growth is compared with every size large, so O(n m) allows n. It's compared a term at a time, so
-  O(n^2 + m^2) doesn't allow n m, though O((n + m)^2) does.
+- Growth is compared with every size large, so O(n m) allows n.
 - An irrational base or exponent is rounded up to two decimal places, as in 1.62^n and n^1.59. An
   exact one may be too, if a recursion divides by more than a million, or if an exponential cost's
   argument has a coefficient with more than two places: 8^n at n / 3 is charged as 2.03^n.

@@ -58,6 +58,15 @@ A bound can be above the true worst case, so a solution that's fast enough can m
 - A logarithm or an exponential in a branching recursion is charged at the first call's size. So two
   calls on halves, with log(n) steps in each, come to O(n log(n)) and not O(n).
 
+## Meeting a target
+A bound meets its target if the target allows each of its positive terms, by either of two rules:
+- The term grows no faster than one of the target's.
+- The term has several sizes, and the first rule allows it with each of those in turn in place of all
+  the others. So n m meets O(n^2 + m^2), and n log(m) meets O(n log n + m log m).
+
+The second rule needs every one of those forms, so n m misses O(n^2 + m). That's also its limit:
+n log(m) still misses O(n^2 + m), though it never outgrows it, because m log(m) does.
+
 ## What's proved, and what's tested
 **That a bound never understates the steps is tested, and not proved.** Most of the algebra that it
 rests on is proved, a step at a time. Turning an exercise into those steps is only tested.
@@ -88,8 +97,8 @@ The report:
   another. Every other positive term grows no faster than one of them.
 - The lines that are found for a term are exactly those whose bounds add to it, and there's at least
   one for each term of O(...).
-- A target is called met exactly when each positive term of the bound grows no faster than some term
-  of the target. A miss names only terms of which that isn't true.
+- A target is called met exactly when one of the two rules above allows each positive term of the
+  bound. A miss names only terms that neither allows.
 - A file's exit code is 0 only if each function that was analyzed has no target, or has a bound that
   meets it. That the analysis leaves out no function is only tested.
 - Unless output is lost, the command tries as many files as it was given, and its code is no lower
@@ -103,6 +112,7 @@ The report:
 - Solving recursions, and putting a call's arguments into its cost.
 - That library calls are charged what they declare, and that unsupported forms come out as unknown.
 - That the order of growth in the proofs is the usual one: logarithms, powers, then exponentials.
+- That a bound which the two rules allow stays within a constant multiple of its target.
 - That a bound is close to the truth. The proofs of rounding would allow one that's far too high.
 - Parsing, and printing the report.
 

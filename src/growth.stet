@@ -1,7 +1,7 @@
 // Compares how fast terms grow, when all their symbols are large.
 import ./formula { Formula }
 import ./meaning/rational { Rational }
-import ./term { Factor, Term }
+import ./term { Factor, Symbol, Term }
 
 // An exponential outgrows every power, and a power outgrows every logarithm.
 spec fn no_faster(a: Factor, b: Factor) -> Bool {
@@ -32,7 +32,7 @@ pub fn is_within(slow: Term, fast: Term) -> Bool {
   slow.factors.all(a => fast.factors.any(b => a.symbol == b.symbol and is_no_faster(a, b)))
 }
 
-pub proof fn within_is_transitive(a: Term, b: Term, c: Term) {
+proof fn within_is_transitive(a: Term, b: Term, c: Term) {
   claim if within(a, b) and within(b, c) { within(a, c) }
 }
 
@@ -62,6 +62,41 @@ pub spec fn allows(target: [Term], product: Term) -> Bool {
         }
       }
     })
+}
+
+// Returns the term with this symbol in place of each of its own.
+fn in_one_size(product: Term, symbol: Symbol) -> Factor {
+  claim result.base.value() == base_of_all(product.factors)
+  claim 100 * result.power + result.hundredths
+    == product.factors.sum(a => 100 * a.power + a.hundredths)
+  claim result.logs == product.factors.sum(a => a.logs)
+
+  var all = Factor { symbol }
+  for done, factor in product.factors {
+    invariant all.base.value() == base_of_all(product.factors[..done])
+    invariant 100 * all.power + all.hundredths
+      == product.factors[..done].sum(a => 100 * a.power + a.hundredths)
+    invariant all.logs == product.factors[..done].sum(a => a.logs)
+
+    all = all.mul(factor)
+  }
+
+  all
+}
+
+fn is_together_no_faster(product: Term, b: Factor) -> Bool {
+  claim result == together_no_faster(product.factors, b)
+
+  is_no_faster(in_one_size(product, b.symbol), b)
+}
+
+pub fn is_allowed(product: Term, target: [Term]) -> Bool {
+  claim result == allows(target, product)
+
+  target.any(allowed => is_within(product, allowed))
+    or (product.factors.size > 1 and product.factors.all(a => target.any(allowed => {
+      allowed.factors.any(b => a.symbol == b.symbol and is_together_no_faster(product, b))
+    })))
 }
 
 // Whether no term is within another, as n is in O(n^2 + n).

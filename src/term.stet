@@ -75,7 +75,8 @@ pub spec fn Factor.can_multiply(self, other: Factor, at: Point) -> Bool {
     }
 }
 
-fn Factor.mul(self, other: Factor) -> Factor {
+// The result has this factor's symbol.
+pub fn Factor.mul(self, other: Factor) -> Factor {
   claim result.is_product_of(self, other)
   claim if result.power == 0 and result.is_whole_power() { @power == 0 and @is_whole_power() } by {
     rational.mul_ratios(

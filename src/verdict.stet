@@ -1,7 +1,7 @@
 // Compares a function's bound with its target, and finds the lines that matter most.
 import ./analysis { Analysis, LineCost }
 import ./formula { Formula }
-import ./growth { within }
+import ./growth
 import ./symbols { Bound }
 import ./term { Term }
 
@@ -29,19 +29,27 @@ pub fn judge(bound: Bound, target: Formula) -> Verdict {
   }
 
   :at_most(steps) = bound else return :unknown
-  rate = growth.rate(steps)
-  excess = growth.beyond(rate, target.terms.keys())
-  prove every each, _ in steps.terms {
-    every kept in rate {
-      every allowed, _ in target.terms {
-        if within(each, kept) and within(kept, allowed) { within(each, allowed) }
-      }
-    }
-  } by {
-    growth.within_is_transitive(each, kept, allowed)
+  refused = refused_terms(steps, target.terms.keys())
+  excess = growth.fastest(refused.sorted_by(product => product.sort_key()))
+  if excess.is_empty() { :met } else { :missed(excess) }
+}
+
+// Returns the positive terms that the target doesn't allow.
+fn refused_terms(steps: Formula, target: [Term]) -> List<Term> {
+  claim every each in result {
+    steps.weight(each).top > 0 and not growth.allows(target, each)
   }
 
-  if excess.is_empty() { :met } else { :missed(excess) }
+  claim every each, coefficient in steps.terms {
+    if coefficient.top.value() > 0 { growth.allows(target, each) or result.has(each) }
+  }
+
+  var refused = List<Term>()
+  for product, coefficient in steps.terms {
+    if coefficient.sign() > 0 and not growth.is_allowed(product, target) { refused.push(product) }
+  }
+
+  refused
 }
 
 // Whether the function has no target, or is known to meet it.
