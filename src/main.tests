@@ -37,6 +37,10 @@ test "sorting one list and searching it for each item of another meets its targe
   expect_report("common", exit_code: 0)
 }
 
+test "a recursion is bounded by its second size, if that meets its target" with scenarios {
+  expect_report("halve", exit_code: 0)
+}
+
 test "a miss says that the bound is an upper one" with scenarios {
   expect_report(each("pairs", "halve_one_base_case"), exit_code: 1)
 }
