@@ -36,6 +36,9 @@ None.
   `n == 1` does for `n == 0`. A test that's first stored in a `bool` isn't seen as a base case.
 - A line is unknown if its steps depend on a size that grows from call to call, unless that grows by
   a constant and the recursion subtracts.
+- If several sizes would each bound a recursion, or limit its result, the first is used. If that
+  misses the function's target or is unknown, the first that meets it is used, if any does. Callers
+  get the reported bound, and the limit on the result that it rests on.
 - A recursion that can't be solved makes every line of its function unknown.
 - A line is unknown if its formula would need a power above 100, more than 1,000 terms, a
   coefficient of more than 4,096 bits, or an exponent that isn't linear.

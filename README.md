@@ -53,7 +53,8 @@ loop up to a list's item, quicksort, and functions that call each other.
 
 A bound can be above the true worst case, so a solution that's fast enough can miss its target:
 - Both sides of an `if` are charged in every pass, and a loop with a `break` for all its passes.
-- If two sizes shrink, as in `f(k - 1, n / 2)`, the bound follows the first that has a base case.
+- If two sizes shrink to a base case, as in `f(k - 1, n / 2)`, the bound follows the first, unless
+  only another meets the function's own target. Callers are charged the bound that's reported.
 - What a recursion returns is limited by its sizes, even if it's always short.
 - A logarithm or an exponential in a branching recursion is charged at the first call's size. So two
   calls on halves, with log(n) steps in each, come to O(n log(n)) and not O(n).
@@ -110,6 +111,7 @@ The report:
 - Putting the proved steps together for a nest of loops, the final raising of a line's bound by what
   its loops say about the sizes, and sums of logarithms, roots and exponentials.
 - Solving recursions, and putting a call's arguments into its cost.
+- That the order of a recursion's parameters never decides whether it meets its own target.
 - That library calls are charged what they declare, and that unsupported forms come out as unknown.
 - That the order of growth in the proofs is the usual one: logarithms, powers, then exponentials.
 - That a bound which the two rules allow stays within a constant multiple of its target.

@@ -9,6 +9,7 @@ import ./symbols { Bound, Symbols, Unknown, at_line }
 import ./syntax { Exercise, Function, Signature }
 import ./tally { Work }
 import ./term { Term }
+import ./verdict
 import ./walk/walk { Charge, Findings }
 
 // `recursion` explains how the function calls itself, if it does and that was solved.
@@ -61,7 +62,31 @@ fn analyze_function(function: Function, known: Map<Text, Callee>) -> (Analysis, 
   claim result.0.target == function.target
 
   findings = results.walk_with_limit(function, known)
-  recursion = solve_recursion(findings)
+  first = total_lines(function, findings, solve_recursion(findings))
+  if findings.sites.is_empty() or findings.indirect is not none or verdict.passes(first.0) {
+    return first
+  }
+
+  meeting_target(function, known) else first
+}
+
+// Several sizes may each bound a recursion, or limit its result. This tries them all.
+fn meeting_target(function: Function, known: Map<Text, Callee>) -> (Analysis, Callee)? {
+  claim if result is some((analysis, _)) { analysis.target == function.target }
+
+  for findings in results.walk_with_each_limit(function, known) {
+    for solved in recurrence.solve_all(findings) {
+      totaled = total_lines(function, findings, :solved(solved))
+      if verdict.passes(totaled.0) { return totaled }
+    }
+  }
+
+  none
+}
+
+fn total_lines(function: Function, findings: Findings, recursion: Recursion) -> (Analysis, Callee) {
+  claim result.0.target == function.target
+
   var lines = Map<Int, LineCost>(), works = List<(Work, Formula)>()
   for charge in findings.charges {
     var derivation = Derivation { opening: opening(charge, findings.symbols), working: [] }

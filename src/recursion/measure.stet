@@ -3,12 +3,19 @@ import /src/estimate
 import /src/formula { Formula, variable }
 import /src/fraction { Fraction, whole }
 import /src/symbols { Unknown }
-import /src/term
+import /src/term { Symbol }
 import /src/walk/walk { Findings, Site }
 
 // `formula` is a sum or a difference of sizes, such as n or high - low, and `value` equals it in
-// the current call. Only a call whose measure is above `floor` makes further calls.
-pub data Measure { formula: Formula, value: Formula, floor: Fraction, shrinking: Shrinking }
+// the current call. Only a call whose measure is above `floor` makes further calls. Work that
+// depends on the `subtracted` size, such as low, can be written with the measure in its place.
+pub data Measure {
+  formula: Formula,
+  value: Formula,
+  floor: Fraction,
+  shrinking: Shrinking,
+  subtracted: Symbol?,
+}
 
 // Each has an item for each recursive call. A ratio applies to the measure less its floor.
 pub type Shrinking = by_steps(List<Fraction>) | by_ratios(List<Fraction>)
@@ -16,14 +23,12 @@ pub type Shrinking = by_steps(List<Fraction>) | by_ratios(List<Fraction>)
 // A measure may shrink and still be no use. That says more than one that doesn't shrink.
 type Unfit = no_shrinking(line: Int) | unusable(Unknown)
 
+// Returns the first measure that fits.
 pub fn find(findings: Findings) -> Measure {
   var stubborn_line = findings.sites[0].line
   var objection: Unknown? = none
-
-  // What `==` compares is tried too. It may well shrink, and only lack a better base case.
-  unequal = findings.sites[0].nonzero.flat_map(size => [size, size.neg()])
-  for candidate in candidates(findings) + sizes_in(unequal, findings) {
-    return fit(candidate, findings) catch Unfit(unfit) {
+  for candidate in all_candidates(findings) {
+    return fit(candidate, candidate.symbols()[0], findings) catch Unfit(unfit) {
       match unfit {
         :no_shrinking(line) => stubborn_line = max(stubborn_line, line)
         :unusable(why) => if objection is none { objection = why }
@@ -37,6 +42,32 @@ pub fn find(findings: Findings) -> Measure {
     line: stubborn_line,
     reason: "no size shrinks by a constant or a fixed fraction in every recursive call",
   }
+}
+
+// Returns every measure that fits, and so each that `find` would in some order of the parameters.
+pub fn find_all(findings: Findings) -> List<Measure> {
+  var all = List<Measure>()
+  for candidate in all_candidates(findings) {
+    for leading in candidate.symbols() {
+      found = fit(candidate, leading, findings) catch _ { continue }
+      all.push_unique(found)
+      for subtracted in subtracted_sizes(candidate) {
+        all.push_unique(Measure { ..found, subtracted })
+      }
+    }
+  }
+
+  all
+}
+
+// What `==` compares is tried too. It may well shrink, and only lack a better base case.
+fn all_candidates(findings: Findings) -> List<Formula> {
+  unequal = findings.sites[0].nonzero.flat_map(size => [size, size.neg()])
+  candidates(findings) + sizes_in(unequal, findings)
+}
+
+fn subtracted_sizes(sizes: Formula) -> List<Symbol> {
+  sizes.symbols().filter(symbol => sizes.coefficient(term.of_symbol(symbol)) == whole(-1))
 }
 
 // Tries each size, then what the base cases compare, such as high - low, and then sums of those.
@@ -74,7 +105,8 @@ fn sizes_in(formulas: [Formula], findings: Findings) -> List<Formula> {
 
 fn unusable(line: Int, reason: Str) -> Unfit { :unusable(Unknown { line, reason }) }
 
-fn fit(candidate: Formula, findings: Findings) -> Measure {
+// If the candidate is divided, its ratio is taken to be that of its `leading` size.
+fn fit(candidate: Formula, leading: Symbol, findings: Findings) -> Measure {
   symbols = findings.symbols
   name = symbols.text(candidate)
   value = estimate.apply(candidate, findings.parameters)
@@ -84,7 +116,8 @@ fn fit(candidate: Formula, findings: Findings) -> Measure {
     if constant_step(value.sub(next), site, findings) is some(step) {
       steps.push(step)
     } else {
-      ratios.push(ratio_of(candidate, next, site, findings) else fail Unfit.no_shrinking(site.line))
+      share = ratio_of(candidate, leading, next, site, findings)
+      ratios.push(share else fail Unfit.no_shrinking(site.line))
     }
   }
 
@@ -117,6 +150,7 @@ fn fit(candidate: Formula, findings: Findings) -> Measure {
     value,
     floor,
     shrinking: if ratios.is_empty() { :by_steps(steps) } else { :by_ratios(ratios) },
+    subtracted: subtracted_sizes(candidate).first(),
   }
 }
 
@@ -130,11 +164,17 @@ fn constant_step(decrease: Formula, site: Site, findings: Findings) -> Fraction?
 }
 
 // Returns r, if `next` is at most r times the measure plus a constant, and 0 < r < 1.
-fn ratio_of(candidate: Formula, next: Formula, site: Site, findings: Findings) -> Fraction? {
+fn ratio_of(
+  candidate: Formula,
+  leading: Symbol,
+  next: Formula,
+  site: Site,
+  findings: Findings,
+) -> Fraction? {
   :at_most(most) = findings.symbols.highest(next, findings.first_local, site.line) else return none
-  leading = term.of_symbol(candidate.symbols()[0])
-  weight = candidate.coefficient(leading)
-  share = most.coefficient(leading).mul(weight).div(weight.pow(2))  // The weight may be negative.
+  size = term.of_symbol(leading)
+  weight = candidate.coefficient(size)
+  share = most.coefficient(size).mul(weight).div(weight.pow(2))  // The weight may be negative.
   if share.sign() <= 0 or not share.is_below(whole(1)) { return none }
   _ = try findings.symbols.lowest(
     estimate.apply(candidate, findings.parameters).scale(share).sub(next),

@@ -1,6 +1,6 @@
 // Turns the work that a line does in one call into its work in the whole recursion.
 import /src/estimate
-import /src/formula { Formula, constant, variable }
+import /src/formula { Formula, TooLarge, constant, variable }
 import /src/fraction { Fraction, whole }
 import /src/symbols { Unknown }
 import /src/tally { Work }
@@ -16,12 +16,30 @@ pub type Recurrence { findings: read Findings, measure: Measure, most_calls: Fra
 pub fn solve(findings: Findings) -> Recurrence {
   require not findings.sites.is_empty()
 
-  calls = Calls {
-    paths: findings.paths,
-    repeats: findings.sites.map(site => repeats(site, findings)),
+  calls = count_calls(findings)
+  solve_by(measure.find(findings), calls, findings)
+}
+
+// Solves it by each measure that can be used.
+pub fn solve_all(findings: Findings) -> List<Recurrence> {
+  require not findings.sites.is_empty()
+
+  calls = count_calls(findings) catch _ { return [] }
+  var all = List<Recurrence>()
+  for found in measure.find_all(findings) {
+    all.push(solve_by(found, calls, findings) catch TooLarge(_) { continue })
   }
 
-  found = measure.find(findings)
+  all
+}
+
+fn count_calls(findings: Findings) -> Calls {
+  Calls { paths: findings.paths, repeats: findings.sites.map(site => repeats(site, findings)) }
+}
+
+fn solve_by(take found: Measure, calls: Calls, findings: Findings) -> Recurrence {
+  from findings
+
   tree = match found.shrinking {
     :by_steps(steps) => trees.subtracting(calls, steps)
     :by_ratios(ratios) => trees.dividing(calls, ratios)
@@ -99,9 +117,7 @@ fn Recurrence.in_terms_of_size(self, steps: Formula, excess: Formula, known: [Fo
 
   // For high - low, put high - size in place of low. That's exact if none of them is negative.
   symbols = @findings.symbols
-  subtracted =
-    sizes.symbols().first_where(symbol => sizes.coefficient(term.of_symbol(symbol)) == whole(-1))
-  low = subtracted else return steps
+  low = @measure.subtracted else return steps
   is_exact = symbols.shows(excess, known)
     and sizes.symbols().all(symbol => symbols.shows(@findings.parameters[symbol], known))
   if not is_exact { return steps }

@@ -12,22 +12,37 @@ import ./measure
 // Walks the function with the first limit that holds, or else with none.
 pub fn walk_with_limit(function: Function, callees: Map<Text, Callee>) -> Findings {
   plain = walk.walk(function, callees)
-  if plain.sites.is_empty() or plain.result.high is :at_most(_) { return plain }
-
   for guess in guesses(plain) {
-    findings = walk.walk(function, callees, promise: guess)
-    if keeps_to(guess, findings) {
-      return Findings {
-        ..findings,
-        result: Span { low: none, high: :at_most(guess.positive_part()) },
-      }
-    }
+    if walk_within(guess, function, callees) is some(findings) { return findings }
   }
 
   plain
 }
 
+// Walks it with each limit that holds, but for those that only add to an earlier one.
+pub fn walk_with_each_limit(function: Function, callees: Map<Text, Callee>) -> List<Findings> {
+  plain = walk.walk(function, callees)
+  var limits = List<Formula>(), walks = List<Findings>()
+  for guess in guesses(plain) {
+    if limits.any(limit => guess.sub(limit).has_no_minus()) { continue }
+    walks.push(walk_within(guess, function, callees) else continue)
+    limits.push(guess)
+  }
+
+  if walks.is_empty() { [plain] } else { walks }
+}
+
+// Returns none if the limit isn't shown to hold.
+fn walk_within(limit: Formula, function: Function, callees: Map<Text, Callee>) -> Findings? {
+  findings = walk.walk(function, callees, promise: limit)
+  if not keeps_to(limit, findings) { return none }
+  Findings { ..findings, result: Span { low: none, high: :at_most(limit.positive_part()) } }
+}
+
+// There are none unless it recurses, and its result has no limit without one.
 fn guesses(findings: Findings) -> List<Formula> {
+  if findings.sites.is_empty() or findings.result.high is :at_most(_) { return [] }
+
   var shapes = measure.candidates(findings)
   for second in 0..findings.symbols.size_count {
     for first in 0..second { shapes.push_unique(variable(first).add(variable(second))) }
