@@ -41,6 +41,10 @@ test "a recursion is bounded by its second size, if that meets its target" with 
   expect_report("halve", exit_code: 0)
 }
 
+test "a loop may start at an int that has been tested" with scenarios {
+  expect_report("print_from", exit_code: 0)
+}
+
 test "a miss says that the bound is an upper one" with scenarios {
   expect_report(each("pairs", "halve_one_base_case"), exit_code: 1)
 }
