@@ -29,6 +29,10 @@ None.
   the same growth. So log(n + m) is charged as log(n) + log(m) + 1.
 - A line that can only be followed by a `return` or a `break` is charged for one pass of its loop. A
   recursive call there is counted once too, unless an earlier pass could also have recursed.
+- If a line would be unknown because an int may be far below 0, its function is analyzed with each
+  int read as a `nat` wherever the tests so far show that it's at least 0. That goes for arguments and
+  recursions as well as loops. A loop from a number such as j - k, which is tested as a whole, is
+  counted from 0. A test that leaves the int negative, such as `k >= -3`, doesn't help.
 - A recursion that would only end in an error, by taking a `nat` or a list's length below 0, is
   unknown. So is one that both subtracts and divides, or that may call itself in every pass of a
   loop whose count isn't a constant.

@@ -44,6 +44,7 @@ limit yourself too, since the command has none, and forty nested loops take it s
 ## What it can bound
 - **`for` loops** whose ends are made from sizes, outer counters, `+`, `-`, `*`, `%` and division by
   a constant. That includes the length of a list that a loop has filled, or a count that it has kept.
+  A loop may start at an `int` that a test has shown not to be negative, as `if k < 0: return` does.
 - **Calls** of the library, and of other functions that it can bound.
 - **Recursion** with a base case, where every call shrinks one size by a constant, or every call
   shrinks it to a fixed fraction. The size can be a difference or a sum, such as `high - low`.

@@ -61,8 +61,15 @@ fn analyze_function(function: Function, known: Map<Text, Callee>) -> (Analysis, 
   // A function is judged by the target that it was written with.
   claim result.0.target == function.target
 
-  findings = results.walk_with_limit(function, known)
-  first = total_lines(function, findings, solve_recursion(findings))
+  // An int is only read as a nat if need be, since that can also loosen a bound. The square of
+  // len(xs[k..]) is at most n^2 for an int, but is raised to n^2 + k^2 for a nat.
+  var findings = results.walk_with_limit(function, known, uses_signs: false)
+  var first = total_lines(function, findings, solve_recursion(findings))
+  if blames_a_sign(first.0.lines, findings) {
+    findings = results.walk_with_limit(function, known, uses_signs: true)
+    first = total_lines(function, findings, solve_recursion(findings))
+  }
+
   if findings.sites.is_empty() or findings.indirect is not none or verdict.passes(first.0) {
     return first
   }
@@ -70,14 +77,24 @@ fn analyze_function(function: Function, known: Map<Text, Callee>) -> (Analysis, 
   meeting_target(function, known) else first
 }
 
+// Whether a line is unknown because an int may be far below 0.
+fn blames_a_sign(lines: [LineCost], findings: Findings) -> Bool {
+  lines.any(
+    cost => cost.steps is :unknown(_)
+      and findings.below_zero.any(symbol => findings.symbols.limit(symbol) == cost.steps)
+  )
+}
+
 // Several sizes may each bound a recursion, or limit its result. This tries them all.
 fn meeting_target(function: Function, known: Map<Text, Callee>) -> (Analysis, Callee)? {
   claim if result is some((analysis, _)) { analysis.target == function.target }
 
-  for findings in results.walk_with_each_limit(function, known) {
-    for solved in recurrence.solve_all(findings) {
-      totaled = total_lines(function, findings, :solved(solved))
-      if verdict.passes(totaled.0) { return totaled }
+  for uses_signs in [false, true] {
+    for findings in results.walk_with_each_limit(function, known, uses_signs) {
+      for solved in recurrence.solve_all(findings) {
+        totaled = total_lines(function, findings, :solved(solved))
+        if verdict.passes(totaled.0) { return totaled }
+      }
     }
   }
 

@@ -565,6 +565,12 @@ pub fn Formula.filter(self, should_keep: fn(Term, Fraction) -> Bool) -> Formula 
   kept
 }
 
+// Returns what's left where each of these symbols is 0, if none of them is an exponent.
+pub fn Formula.without(self, zeros: [Symbol]) -> Formula {
+  if zeros.is_empty() { return self }
+  @filter((product, _) => not zeros.any(symbol => product.mentions(symbol)))
+}
+
 // The result is at least the formula and at least 0, and it rises with every symbol.
 pub fn Formula.positive_part(self) -> Formula {
   claim result.is_all_positive()

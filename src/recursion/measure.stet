@@ -109,11 +109,11 @@ fn unusable(line: Int, reason: Str) -> Unfit { :unusable(Unknown { line, reason 
 fn fit(candidate: Formula, leading: Symbol, findings: Findings) -> Measure {
   symbols = findings.symbols
   name = symbols.text(candidate)
-  value = estimate.apply(candidate, findings.parameters)
+  value = value_of(candidate, findings)
   var steps = List<Fraction>(), ratios = List<Fraction>()
   for site in findings.sites {
     next = estimate.apply(candidate, site.arguments)
-    if constant_step(value.sub(next), site, findings) is some(step) {
+    if constant_step(value.sub(next).without(site.zeros), site, findings) is some(step) {
       steps.push(step)
     } else {
       share = ratio_of(candidate, leading, next, site, findings)
@@ -152,6 +152,13 @@ fn fit(candidate: Formula, leading: Symbol, findings: Findings) -> Measure {
     shrinking: if ratios.is_empty() { :by_steps(steps) } else { :by_ratios(ratios) },
     subtracted: subtracted_sizes(candidate).first(),
   }
+}
+
+// An int that's subtracted counts as its size, if no call is made while it's negative.
+fn value_of(candidate: Formula, findings: Findings) -> Formula {
+  value = estimate.apply(candidate, findings.parameters)
+  added = value.positive_part().symbols()
+  value.without(added.filter(symbol => findings.sites.all(site => site.zeros.has(symbol))))
 }
 
 // Returns the least that `decrease` can be, if it's between 1 and a constant.

@@ -10,22 +10,30 @@ import /src/walk/walk { Findings }
 import ./measure
 
 // Walks the function with the first limit that holds, or else with none.
-pub fn walk_with_limit(function: Function, callees: Map<Text, Callee>) -> Findings {
-  plain = walk.walk(function, callees)
+pub fn walk_with_limit(
+  function: Function,
+  callees: Map<Text, Callee>,
+  uses_signs: Bool,
+) -> Findings {
+  plain = walk.walk(function, callees, uses_signs)
   for guess in guesses(plain) {
-    if walk_within(guess, function, callees) is some(findings) { return findings }
+    if walk_within(guess, function, callees, uses_signs) is some(findings) { return findings }
   }
 
   plain
 }
 
 // Walks it with each limit that holds, but for those that only add to an earlier one.
-pub fn walk_with_each_limit(function: Function, callees: Map<Text, Callee>) -> List<Findings> {
-  plain = walk.walk(function, callees)
+pub fn walk_with_each_limit(
+  function: Function,
+  callees: Map<Text, Callee>,
+  uses_signs: Bool,
+) -> List<Findings> {
+  plain = walk.walk(function, callees, uses_signs)
   var limits = List<Formula>(), walks = List<Findings>()
   for guess in guesses(plain) {
     if limits.any(limit => guess.sub(limit).has_no_minus()) { continue }
-    walks.push(walk_within(guess, function, callees) else continue)
+    walks.push(walk_within(guess, function, callees, uses_signs) else continue)
     limits.push(guess)
   }
 
@@ -33,8 +41,13 @@ pub fn walk_with_each_limit(function: Function, callees: Map<Text, Callee>) -> L
 }
 
 // Returns none if the limit isn't shown to hold.
-fn walk_within(limit: Formula, function: Function, callees: Map<Text, Callee>) -> Findings? {
-  findings = walk.walk(function, callees, promise: limit)
+fn walk_within(
+  limit: Formula,
+  function: Function,
+  callees: Map<Text, Callee>,
+  uses_signs: Bool,
+) -> Findings? {
+  findings = walk.walk(function, callees, uses_signs, promise: limit)
   if not keeps_to(limit, findings) { return none }
   Findings { ..findings, result: Span { low: none, high: :at_most(limit.positive_part()) } }
 }

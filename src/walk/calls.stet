@@ -12,8 +12,8 @@ fn Walker.call(edit self, name: Str, arguments: [Expression], edit state: State)
 
   if name == @name {
     state.point = @paths.add_call(state.point, @sites.size)
-    Known { facts, nonzero } = state.known
-    @sites.push(Site { line: @line, arguments: values, facts, nonzero, loops: @loops })
+    Known { facts, nonzero, zeros } = state.known
+    @sites.push(Site { line: @line, arguments: values, facts, nonzero, zeros, loops: @loops })
   } else {
     @charge_call(callee, sizes) catch TooLarge(_) {
       @charge("calling `{name}`", :unknown(too_large(@line)))
@@ -31,7 +31,8 @@ fn Walker.call(edit self, name: Str, arguments: [Expression], edit state: State)
 // Returns what the parameter's size is, if it's given this argument and the call goes ahead.
 fn Walker.size_as(edit self, parameter: Parameter, argument: Formula, state: State) -> Formula {
   label = "argument({parameter.name})"
-  if parameter.kind == :int and not @symbols.shows(argument, state.known.facts) {
+  if parameter.kind == :int
+      and (@hides_sign(argument) or not @symbols.shows(argument, state.known.facts)) {
     return @symbols.add(label, :at_most(argument.positive_part()))
   }
 

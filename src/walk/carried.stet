@@ -107,7 +107,9 @@ fn Walker.drift(self, carried: Carried, symbol: Symbol, effects: Effects) -> Dri
 
   // Otherwise, add up the most that each pass can move it.
   moves = effects.ends.map(
-    end => carried.distance(symbol, end.value(carried.name).size).sub(variable(symbol))
+    end => carried.distance(symbol, end.value(carried.name).size)
+      .without(end.known.zeros)
+      .sub(variable(symbol))
   )
   largest_move = @highest_of(moves, current.counter + 1)
   :at_most(move) = largest_move else return unchanging(largest_move)

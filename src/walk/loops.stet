@@ -117,6 +117,12 @@ fn Walker.open_range(
     return (counted, variable(counted.counter))
   }
 
+  // If all that's known is that it starts at 0 or above, its passes are among those from 0.
+  if @hides_sign(from) and @hides_sign(from.sub(to)) and @symbols.shows(from, state.known.facts) {
+    counted = @count_passes(range.counter, formula.zero(), to)
+    return (counted, variable(counted.counter))
+  }
+
   count = @quotient(to.sub(from).add(formula.constant(range.step)).plus(-1), range.step)
   counted = @count_passes("pass({range.counter})", formula.zero(), count)
   (counted, variable(counted.counter).scale(range.step).add(from))

@@ -58,7 +58,7 @@ fn Walker.value_within(edit self, span: Span, kind: Type, name: Str) -> Value {
     if span.high is :at_most(high) { :at_most(high.positive_part()) } else { span.high },
   )
   why = if span.high is :unknown(_) { span.high } else { @unknown("`{name}` may be far below 0") }
-  number(above.sub(@symbols.add("below_zero({name})", why)))
+  @new_int(above, name, why)
 }
 
 fn Walker.unknown_value(edit self, kind: Type, name: Str, take why: Bound) -> Value {
@@ -213,7 +213,8 @@ fn Walker.is_zero(self, size: Formula, known: Known) -> Outcome {
 
 // A new fact may give the sign of a number that was only known not to be 0.
 fn Walker.with_facts(self, facts: [Formula], take known: Known) -> Known {
-  var more = Known { facts: known.facts + facts }
+  var more = Known { facts: known.facts + facts, zeros: known.zeros }
+  if @uses_signs { @learn_signs(facts, edit more) }
   for size in known.nonzero { more = @with_nonzero(size, more) }
   more
 }

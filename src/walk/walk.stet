@@ -1,6 +1,6 @@
 // Goes through a function once, following the size of each value, and lists what each line is
 // charged for. Both sides of an `if` are charged, as though each were always taken.
-part values, loops, carried, calls
+part values, signs, loops, carried, calls
 
 import /src/callees { Callee }
 import /src/estimate
@@ -32,6 +32,7 @@ pub data Site {
   arguments: List<Formula>,
   facts: List<Formula>,
   nonzero: List<Formula>,
+  zeros: List<Symbol>,
   loops: List<Loop>,
 }
 
@@ -42,6 +43,7 @@ pub data Findings {
   symbols: Symbols,
   parameters: List<Formula>,  // What each one equals. For an int, that isn't just its size.
   first_local: Symbol,        // The parameters' values mention only the symbols before this one.
+  below_zero: List<Symbol>,   // Each stands for how far an int is below 0.
   charges: List<Charge>,
   returns: List<Returned>,
   result: Span,
@@ -54,7 +56,8 @@ pub data Findings {
 data Value { kind: Type, size: Formula }
 
 // Each fact is a whole number that's at least 0. Those in `nonzero` aren't 0, but may be negative.
-data Known { facts: List<Formula> = [], nonzero: List<Formula> = [] }
+// `zeros` has the below_zero symbol of each int that isn't.
+data Known { facts: List<Formula> = [], nonzero: List<Formula> = [], zeros: List<Symbol> = [] }
 
 // How things stand at one point in the function.
 data State { values: Map<Text, Value> = Map(), known: Known = Known {}, point: Point = paths.start }
@@ -65,7 +68,10 @@ type Walker {
   callees: read Map<Text, Callee>,
   name: Text,
   promise: Formula?,
+  uses_signs: Bool,
   symbols: Symbols,
+  first_local: Symbol = 0,
+  ints: Map<Symbol, Formula> = Map(),  // The value that each below_zero symbol is part of.
   line: Int,
   facts: List<Formula> = [],  // What's known at the start of that line.
   charges: List<Charge> = [],
@@ -79,23 +85,42 @@ type Walker {
 }
 
 // If there's a `promise`, a recursive call is supposed to return a size that's at most that, or 0.
-pub fn walk(function: Function, callees: Map<Text, Callee>, promise: Formula? = none) -> Findings {
+// If it `uses_signs`, an int is read as a nat wherever it's known not to be negative.
+pub fn walk(
+  function: Function,
+  callees: Map<Text, Callee>,
+  uses_signs: Bool,
+  promise: Formula? = none,
+) -> Findings {
   signature = function.signature
   var walker = Walker {
     callees,
     name: signature.name,
     promise,
+    uses_signs,
     symbols: Symbols(signature.size_names()),
     line: signature.line,
   }
 
   start = walker.enter(signature)
   parameters = signature.parameters.map(parameter => start.value(parameter.name).size)
-  first_local = walker.symbols.next()
+  walker.first_local = walker.symbols.next()
   _ = walker.walk_block(function.body, start)
   result = walker.span_of(walker.returns.map(returned => returned.size), walker.symbols.size_count)
-  Walker { symbols, charges, returns, sites, paths, indirect, .. } = take walker
-  Findings { symbols, parameters, first_local, charges, returns, result, sites, paths, indirect }
+  below_zero = walker.ints.keys()
+  Walker { symbols, first_local, charges, returns, sites, paths, indirect, .. } = take walker
+  Findings {
+    symbols,
+    parameters,
+    first_local,
+    below_zero,
+    charges,
+    returns,
+    result,
+    sites,
+    paths,
+    indirect,
+  }
 }
 
 fn Walker.enter(edit self, signature: Signature) -> State {
@@ -107,7 +132,7 @@ fn Walker.enter(edit self, signature: Signature) -> State {
       :nat => number(size)
       :int => {
         why = @unknown("`{name}` may be far below 0. If it can't be, declare it a `nat`")
-        number(size.sub(@symbols.add("below_zero({name})", why)))
+        @new_int(size, name, why)
       }
       :list => Value { kind: :list, size }
       :bool => truth()
@@ -194,7 +219,8 @@ fn Walker.assign(edit self, name: Str, take value: Value, edit state: State) {
 }
 
 fn State.value(self, name: Str) -> Value {
-  @values.get(name) else panic("the checker has seen that a variable has a value")
+  value = @values.get(name) else panic("the checker has seen that a variable has a value")
+  Value { kind: value.kind, size: value.size.without(@known.zeros) }
 }
 
 fn Walker.walk_choice(edit self, arms: [Arm], otherwise: [Statement], take state: State) -> State? {
@@ -216,13 +242,17 @@ fn Walker.walk_choice(edit self, arms: [Arm], otherwise: [Statement], take state
 
   @line = first_line
   var merged = State { known: known_before, point: @paths.join(ends.map(end => end.point)) }
+  for symbol in ends[0].known.zeros {
+    if ends.all(end => end.known.zeros.has(symbol)) { merged.known.add_zero(symbol) }
+  }
+
   for name, value in ends[0].values {
     values = ends.filter_map(end => end.values.get(name))
     if values.size < ends.size { continue }
     if values.all(other => other == value) {
       merged.values[name] = value
     } else {
-      span = @span_of(values.map(other => other.size), first_local)
+      span = @span_of(ends.map(end => end.value(name).size), first_local)
       merged.values[name] = @value_within(span, value.kind, name)
     }
   }

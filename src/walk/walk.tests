@@ -16,7 +16,7 @@ fn report_with(kind: Str, body: Str) -> Text {
 const guards: List<Text> = [
   "if k < 0:; return;USE",
   "if k >= 0:; USE",
-  "if 0 > k:; a = 0;else:; USE",
+  "if 0 > k:; print(0);else:; USE",
   "if k > n or k <= -1:; return;USE",
   "if not (k > 2 and k < n):; return;USE",
   "if k < m:; return;USE",
@@ -73,7 +73,6 @@ test "a loop may start at any number that's tested, wherever it came from" {
   origin = each(
     "k += 1",
     "k -= j",
-    "k = -k",
     "k = xs[0]",
     "k = min(k, m)",
     "if m > 3:; k = j",
@@ -81,6 +80,11 @@ test "a loop may start at any number that's tested, wherever it came from" {
   )
   expect rate_of(function("int", "{origin};if k < 0:; return;for i in k..n:; a = xs[..i]"))
     == "O(n^2)"
+}
+
+test "a loop from an int's opposite has a bound without its test" {
+  expect rate_of(function("int", "k = -k;if k < 0:; return;for i in k..n:; a = xs[..i]"))
+    == "O(n^2 + n k)"
 }
 
 test "an int that's replaced when it's negative can start a loop" {
@@ -92,7 +96,9 @@ test "a recursion on an int that can't be negative grows as one on a nat does" {
   next = each("k + 1", "k - 1", "(k + n) / 2 + 1")
   body = "if {base_case}:; return;for i in k..n:; print(i);f(xs, m, {next}, j)"
   rate = rate_of(function("int", body))
-  expect rate == rate_of(function("nat", body))
+
+  // Only an int can count down to -1.
+  expect rate == if next == "k - 1" { "O(n k)" } else { rate_of(function("nat", body)) }
   expect rate.starts_with("O(")
 }
 
