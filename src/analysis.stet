@@ -74,7 +74,7 @@ fn analyze_function(function: Function, known: Map<Text, Callee>) -> (Analysis, 
     return first
   }
 
-  meeting_target(function, known) else first
+  meeting_target(function, known, has_ints: not findings.below_zero.is_empty()) else first
 }
 
 // Whether a line is unknown because an int may be far below 0.
@@ -86,10 +86,11 @@ fn blames_a_sign(lines: [LineCost], findings: Findings) -> Bool {
 }
 
 // Several sizes may each bound a recursion, or limit its result. This tries them all.
-fn meeting_target(function: Function, known: Map<Text, Callee>) -> (Analysis, Callee)? {
+fn meeting_target(function: Function, known: Map<Text, Callee>, has_ints: Bool) -> (Analysis, Callee)? {
   claim if result is some((analysis, _)) { analysis.target == function.target }
 
   for uses_signs in [false, true] {
+    if uses_signs and not has_ints { break }
     for findings in results.walk_with_each_limit(function, known, uses_signs) {
       for solved in recurrence.solve_all(findings) {
         totaled = total_lines(function, findings, :solved(solved))

@@ -25,3 +25,14 @@ code=0
 "$PROGRAM" sum.algo 2> err || code=$?
 test "$code" = 2
 grep -q 'sum.algo:2: this expression is too long' err
+
+# Any of twelve sizes bounds this recursion and limits its result, and only the last meets the target.
+awk 'BEGIN {
+  for (i = 1; i <= 12; i++) {
+    sizes = sizes ", a" i ": nat"; tests = tests " or a" i " == 0"; less = less ", a" i " - 1"
+  }
+  print "function f(" substr(sizes, 3) ") -> list:\n target O(a12^2)"
+  print " if " substr(tests, 5) ":\n  return []\n return f(" substr(less, 3) ") + [1]"
+}' > sizes.algo
+"$PROGRAM" sizes.algo > out
+grep -qF 'Bound:     O(a12^2)' out

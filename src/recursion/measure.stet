@@ -54,6 +54,8 @@ pub fn find_all(findings: Findings) -> List<Measure> {
       for subtracted in subtracted_sizes(candidate) {
         all.push_unique(Measure { ..found, subtracted })
       }
+
+      if found.shrinking is :by_steps(_) { break }  // Only a ratio depends on the leading size.
     }
   }
 
