@@ -45,6 +45,10 @@ test "a loop may start at an int that has been tested" with scenarios {
   expect_report("print_from", exit_code: 0)
 }
 
+test "a length that has a name may still be written with len" with scenarios {
+  expect_report("named_length", exit_code: 0)
+}
+
 test "a miss says that the bound is an upper one" with scenarios {
   expect_report(each("pairs", "halve_one_base_case"), exit_code: 1)
 }
