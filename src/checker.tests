@@ -46,3 +46,23 @@ test "an exercise's own name hides a standard one" {
   expect load("function sort():\n sort()").libraries
     .all(library => library.signature.name != "sort")
 }
+
+test "len(xs) means the length's name, wherever a formula takes a size" {
+  header = "f(k: nat, ys: list, xs: list[n], zs: list[m])"
+  polynomials: List<Text> = ["X", "2 X + n", "k X^2 / 2", "(X + len(ys)) * m"]
+  curves: List<Text> = ["log X", "X log(X + k)", "sqrt(X)", "X^1.5", "2^X"]
+  (place, formulas) = each(
+    ("function {header}:\n target O(F)\n return", polynomials + curves),
+    ("library {header} costs F", polynomials + curves),
+    ("library {header} -> list[F] costs 1", polynomials),
+    ("library {header} -> nat[F] costs 1", polynomials),
+  )
+  source = place.replace("F", each(formulas))
+  expect load(source.replace("X", "len(xs)")) == load(source.replace("X", "n"))
+}
+
+test "only a list has a length, and a list isn't a size" {
+  size = each("len(k)", "len(n)", "len(t)", "len(ys)", "xs")
+  expect mistake("library f(k: nat, t: bool, xs: list[n]) costs {size}")
+    .starts_with("1: `{size}` isn't one of this function's sizes")
+}
