@@ -54,7 +54,8 @@ number that's passed or returned as a `nat`, or the end of a function that shoul
 A formula is made of sizes, numbers, `+`, `*` or a space, `/` by a number, `^` a number with up to
 two decimal places, `log`, `sqrt(...)`, and a number `^` a size: `n^2 / 2 + n log n + 1.62^m`.
 Without brackets, `log` takes one size or a power of it, so `log n m` is `log(n) * m`. An exponent is
-one number or one size, so write `4^n` for 2 to the power 2 n.
+one number or one size, so write `4^n` for 2 to the power 2 n. For `xs: list[n]`, `len(xs)` means `n`,
+which is what reports print.
 
 `growth --cost-model` lists the calls that every exercise can use, such as `sort`. An exercise's own
 function or library of the same name takes its place.

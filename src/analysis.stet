@@ -86,7 +86,11 @@ fn blames_a_sign(lines: [LineCost], findings: Findings) -> Bool {
 }
 
 // Several sizes may each bound a recursion, or limit its result. This tries them all.
-fn meeting_target(function: Function, known: Map<Text, Callee>, has_ints: Bool) -> (Analysis, Callee)? {
+fn meeting_target(
+  function: Function,
+  known: Map<Text, Callee>,
+  has_ints: Bool,
+) -> (Analysis, Callee)? {
   claim if result is some((analysis, _)) { analysis.target == function.target }
 
   for uses_signs in [false, true] {

@@ -8,18 +8,18 @@ import ./fraction { Fraction, whole }
 import ./term { Factor, Symbol }
 import ./tokens { Line, is_name, is_number }
 
-// `names` has the name of each symbol that the formula may use.
-pub fn read(edit line: Line, names: [Text]) -> Formula {
+// `names` gives the symbol for each name that the formula may use.
+pub fn read(edit line: Line, names: Map<Text, Symbol>) -> Formula {
   read_sum(edit line, names) catch TooLarge(_) { fail line.mistake("this formula is too large") }
 }
 
-fn read_sum(edit line: Line, names: [Text]) -> Formula {
+fn read_sum(edit line: Line, names: Map<Text, Symbol>) -> Formula {
   var sum = read_product(edit line, names)
   while line.eat("+") { sum.increase(read_product(edit line, names)) }
   sum
 }
 
-fn read_product(edit line: Line, names: [Text]) -> Formula {
+fn read_product(edit line: Line, names: Map<Text, Symbol>) -> Formula {
   var product = read_power(edit line, names)
   loop {
     if line.eat("/") {
@@ -38,7 +38,7 @@ fn starts_factor(token: Str) -> Bool {
   is_name(token) or is_number(token) or token == "len" or token == "("
 }
 
-fn read_power(edit line: Line, names: [Text]) -> Formula {
+fn read_power(edit line: Line, names: Map<Text, Symbol>) -> Formula {
   max_depth 100
 
   if line.peek() == "log" and line.peek(1) != "(" and not names.has("log") {
@@ -67,7 +67,7 @@ fn read_power(edit line: Line, names: [Text]) -> Formula {
   fail line.mistake("only a number above 1 can have a size as its exponent")
 }
 
-fn read_atom(edit line: Line, names: [Text]) -> Formula {
+fn read_atom(edit line: Line, names: Map<Text, Symbol>) -> Formula {
   if is_number(line.peek()) { return formula.constant(read_decimal(edit line)) }
   is_call = line.peek() is "log" | "sqrt" and line.peek(1) == "("
   if not is_call and line.peek() != "(" { return formula.variable(read_size(edit line, names)) }
@@ -101,7 +101,7 @@ fn raise(line: Line, base: Formula, exponent: Fraction) -> Formula {
   base.pow(degree / 100).mul(root)
 }
 
-fn read_size(edit line: Line, names: [Text]) -> Symbol {
+fn read_size(edit line: Line, names: Map<Text, Symbol>) -> Symbol {
   var name = ""
   if line.eat("len") {
     line.need("(")
@@ -112,7 +112,7 @@ fn read_size(edit line: Line, names: [Text]) -> Symbol {
     name = line.next()
   }
 
-  names.find(name) else fail line.mistake(
+  names.get(name) else fail line.mistake(
     "`{name}` isn't one of this function's sizes. To name a list's length, write `xs: list[n]`"
   )
 }

@@ -4,7 +4,7 @@ import ./tokens { Mistake }
 
 fn parsed(text: Str) -> Formula {
   var line = Line(1, text)
-  result = read(edit line, ["n", "m", "i", "len(xs)"])
+  result = read(edit line, samples.symbols_of(["n", "m", "i", "len(xs)"]))
   line.need_end()
   result
 }

@@ -51,14 +51,14 @@ fn read_library(edit line: Line) -> Library {
   signature = read_signature(edit line)
   var result_limit: Formula? = none
   if signature.returns is some(:list | :nat) and line.eat("[") {
-    limit = notation.read(edit line, signature.size_names())
+    limit = notation.read(edit line, signature.size_symbols())
     if not limit.is_polynomial() { fail line.mistake("a result's size has to be a polynomial") }
     result_limit = limit
     line.need("]")
   }
 
   line.need("costs")
-  cost = notation.read(edit line, signature.size_names())
+  cost = notation.read(edit line, signature.size_symbols())
   line.need_end()
   Library { signature, cost, result_limit }
 }
@@ -72,7 +72,7 @@ fn Parser.read_function(edit self, edit header: Line) -> Function {
   if @is_next(indent, "target") and @unread.last() is some(first) and first.peek(1) == "O" {
     var line = @next_line()
     for token in ["target", "O", "("] { line.need(token) }
-    rate = notation.read(edit line, signature.size_names())
+    rate = notation.read(edit line, signature.size_symbols())
     if rate.is_zero() {
       fail line.mistake("a target can't be 0. For constant time, write O(1)")
     }

@@ -5,6 +5,10 @@ import ./term { Factor, Hundredths, Symbol }
 
 pub const names: List<Text> = ["n", "m", "i"]
 
+pub fn symbols_of(sizes: [Text]) -> Map<Text, Symbol> {
+  Map.of_pairs(List.filled_by(sizes.size, at => (sizes[at], Symbol(at))))
+}
+
 pub type Small = Int where 0 <= it <= 9
 pub type Power = Int where 0 <= it <= 2
 pub type Coefficient = Int where -6 <= it <= 6

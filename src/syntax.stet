@@ -1,6 +1,7 @@
 // The teaching language, as a tree.
 import ./formula { Formula }
 import ./fraction { Fraction }
+import ./term { Symbol }
 
 pub data Exercise { libraries: List<Library> = [], functions: List<Function> = [] }
 
@@ -82,4 +83,16 @@ pub fn Signature.size_names(self) -> List<Text> {
     :list => parameter.length_name else "len({parameter.name})"
     :bool => ""
   })
+}
+
+// Each way that an exercise may write a size. For `xs: list[n]`, both n and len(xs) will do.
+pub fn Signature.size_symbols(self) -> Map<Text, Symbol> {
+  var symbols = Map<Text, Symbol>()
+  for symbol, name in @size_names() {
+    symbols[name] = symbol
+    parameter = @parameters[symbol]
+    if parameter.kind == :list { symbols["len({parameter.name})"] = symbol }
+  }
+
+  symbols
 }

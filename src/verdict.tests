@@ -60,7 +60,7 @@ fn product_text(rates: [Rate], sizes: [Text]) -> Text {
 
 fn parsed(text: Str) -> Formula {
   var line = Line(1, text)
-  notation.read(edit line, names)
+  notation.read(edit line, samples.symbols_of(names))
 }
 
 fn meets(bound: Str, target: Str) -> Bool { judge(:at_most(parsed(bound)), parsed(target)) == :met }
