@@ -116,7 +116,8 @@ The report:
 - That library calls are charged what they declare, and that unsupported forms come out as unknown.
 - That the order of growth in the proofs is the usual one: logarithms, powers, then exponentials.
 - That a bound which the two rules allow stays within a constant multiple of its target.
-- That a bound is close to the truth. The proofs of rounding would allow one that's far too high.
+- That a bound is close to the truth. The proofs of rounding would allow one that's far too high, so
+  tests hold logarithms, roots and exponentials to the digit or the hundredth.
 - Parsing, and printing the report.
 
 A separate interpreter counts each line's steps in the tests' exercises and in 1,200 generated ones,

@@ -49,6 +49,10 @@ test "a length that has a name may still be written with len" with scenarios {
   expect_report("named_length", exit_code: 0)
 }
 
+test "a call's exponential, root or logarithm is rounded closely" with scenarios {
+  expect_report("rounding", exit_code: 0)
+}
+
 test "a miss says that the bound is an upper one" with scenarios {
   expect_report(each("pairs", "halve_one_base_case"), exit_code: 1)
 }
