@@ -18,7 +18,7 @@ pub spec fn keeps_to(steps: Formula, target: Formula) -> Bool {
 pub fn judge(bound: Bound, target: Formula) -> Verdict {
   claim (result is :unknown) == (bound is :unknown(_))
 
-  // A target is met exactly when no term of the bound outgrows it.
+  // A target is met exactly when it allows each term of the bound.
   claim if bound is :at_most(steps) { (result is :met) == keeps_to(steps, target) }
 
   // Nobody is told that they've missed it, except for terms of their bound that it doesn't allow.

@@ -56,7 +56,7 @@ pub data Findings {
 data Value { kind: Type, size: Formula }
 
 // Each fact is a whole number that's at least 0. Those in `nonzero` aren't 0, but may be negative.
-// `zeros` has the below_zero symbol of each int that isn't.
+// `zeros` has the below_zero symbol of each int that can't be negative.
 data Known { facts: List<Formula> = [], nonzero: List<Formula> = [], zeros: List<Symbol> = [] }
 
 // How things stand at one point in the function.

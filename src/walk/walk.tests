@@ -126,3 +126,13 @@ test "an int keeps a bound that a nat wouldn't get" {
   )
   expect rate_of(function("int", "if k < 2:; return;{body}")) == expected
 }
+
+test "a list's item that's tested may be subtracted" {
+  expect rate_of(function("int", "for x in xs:; if x >= 0:;  a = filled(n - x, 0)")) == "O(n^2)"
+}
+
+test "a recursion that loops from a tested int may meet its target by either size" {
+  target = each("n m", "n log(j)")
+  body = "if k < 0 or m == 0 or j <= 0:; return;for i in k..n:; print(i);f(xs, m - 1, k, j / 2)"
+  expect rate_of(function("int", "target O({target});{body}")) == "O({target})"
+}
