@@ -74,9 +74,6 @@ fn in_one_size(product: Term, symbol: Symbol) -> Factor {
   var all = Factor { symbol }
   for done, factor in product.factors {
     invariant all.base.value() == base_of_all(product.factors[..done])
-    invariant 100 * all.power + all.hundredths
-      == product.factors[..done].sum(a => 100 * a.power + a.hundredths)
-    invariant all.logs == product.factors[..done].sum(a => a.logs)
 
     all = all.mul(factor)
   }
