@@ -61,8 +61,8 @@ fn analyze_function(function: Function, known: Map<Text, Callee>) -> (Analysis, 
   // A function is judged by the target that it was written with.
   claim result.0.target == function.target
 
-  // An int is only read as a nat if need be, since that can also loosen a bound. The square of
-  // len(xs[k..]) is at most n^2 for an int, but is raised to n^2 + k^2 for a nat.
+  // An int is only read as a nat if need be, since that can also loosen a bound. A quadratic call
+  // on xs[k..] is charged n^2 for an int, but n^2 + k^2 for a nat.
   var findings = results.walk_with_limit(function, known, uses_signs: false)
   var first = total_lines(function, findings, solve_recursion(findings))
   if blames_a_sign(first.0.lines, findings) {

@@ -122,9 +122,11 @@ test "a caller may pass any number to a function that tests it" {
 test "an int keeps a bound that a nat wouldn't get" {
   (body, expected) = each(
     ("ys = xs[k..];for y in ys:; a = y in ys", "O(n^2)"),
+    ("pair_up(xs[k..])", "O(n^2)"),
     ("for i in k - 2..k:; f(xs, m, i, j)", "O(2^k)"),
   )
-  expect rate_of(function("int", "if k < 2:; return;{body}")) == expected
+  library = "library pair_up(xs: list[n]) costs n^2\n"
+  expect rate_of(library + function("int", "if k < 2:; return;{body}")) == expected
 }
 
 test "a list's item that's tested may be subtracted" {
