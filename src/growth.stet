@@ -32,7 +32,7 @@ pub fn is_within(slow: Term, fast: Term) -> Bool {
   slow.factors.all(a => fast.factors.any(b => a.symbol == b.symbol and is_no_faster(a, b)))
 }
 
-proof fn within_is_transitive(a: Term, b: Term, c: Term) {
+pub proof fn within_is_transitive(a: Term, b: Term, c: Term) {
   claim if within(a, b) and within(b, c) { within(a, c) }
 }
 
