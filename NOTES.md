@@ -14,6 +14,7 @@ None.
 6. The lines' bounds add up to the function's, and the marked lines are those that produce its
    fastest-growing terms.
 7. The order of a recursion's parameters never decides whether it meets its own target.
+8. A `while` loop that could run forever on some input is never given a bound.
 
 ## Other rules
 - A bound that misses its target says "NOT met" and exits with 1, even if it's loose. A note directly
@@ -29,6 +30,14 @@ None.
   the same growth. So log(n + m) is charged as log(n) + log(m) + 1.
 - A line that can only be followed by a `return` or a `break` is charged for one pass of its loop. A
   recursive call there is counted once too, unless an earlier pass could also have recursed.
+- A `while` loop is bounded if it counts, narrows one of several gaps, halves, doubles, or squares a
+  rising counter. An inner counting loop whose counter is never moved back is counted once for all
+  its runs. README.md gives these forms.
+- A `while` test, with its calls, is charged once more than the passes, each time at the values that
+  it then sees.
+- If several parts of a test would each bound a `while` loop, the first is used, unless only another
+  meets the function's target.
+- A `while` line's derivation opens with why the loop ends. An unknown line has no derivation.
 - If a line would be unknown because an int may be far below 0, its function is analyzed with each
   int read as a `nat` wherever the tests so far show that it's at least 0. That goes for arguments and
   recursions as well as loops. A loop from a number such as j - k, which is tested as a whole, is
