@@ -107,6 +107,16 @@ test "an unknown bound says why, and only fails if there's a target" with scenar
   })
 }
 
+test "an unknown line has no derivation, whatever its cause" with scenarios {
+  cause = each("for i in 0..x:", "for i in k..n:", "while true:")
+  source = "function f(xs: list[n], k: int):\n for x in xs:\n  {cause}\n   a = x in xs"
+  with_tool(() => {
+    told = run_command("-", input: source).stdout
+    expect told.lines().filter(line => line.starts_with("    Line ")).size == 2
+    expect told.contains("    Line 2: ") and told.contains(" ?     4  unknown ")
+  })
+}
+
 test "bad input exits with 2, and the other files are still analyzed" with scenarios {
   with_tool(() => {
     result = run_command("bad missing quick")

@@ -103,10 +103,11 @@ fn listing(function: Analysis, dominant: [Term], source: [Str]) -> Text {
   unicode.format_table(rows, [:right, :right])
 }
 
-// Leaves out the lines that have one charge and nothing to add up.
+// Leaves out the lines that are unknown, and those that have one charge and nothing to add up.
 fn derivations(function: Analysis, source: [Str]) -> Text {
   var text = function.recursion.map(sentence => "    {sentence}\n").join("")
   for cost in function.lines {
+    if cost.steps is :unknown(_) { continue }
     if cost.derivations is [only] and only.working.is_empty() { continue }
     text.add("    Line {cost.line}: {code_at(source, cost.line).trim_start()}\n")
     for derivation in cost.derivations {
