@@ -57,8 +57,8 @@ test "a search or a slice in a loop adds a factor" {
 }
 
 test "a loop without a known count is unknown" {
-  expect last_line("while m > 0:; m -= 1")
-    == "unknown at line 2: a `while` loop has no count of its passes"
+  expect last_line("while m > 0:; m += 1")
+    == "unknown at line 2: this `while` loop isn't known to get closer to its end in every pass"
   expect last_line("for x in xs:; for i in 0..x:;  a = 1")
     == "unknown at line 2: an item of a list can be any number"
   expect last_line("for i in 1..n:; for j in 0..n / i:;  a = 1")

@@ -92,12 +92,12 @@ test "a met target exits with 0, from a file or standard input" with scenarios {
 }
 
 test "an unknown bound says why, and only fails if there's a target" with scenarios {
-  source = "function f(n: nat):\n # no target\n while n > 0:\n  n -= 1\n return"
+  source = "function f(n: nat):\n # no target\n while n > 0:\n  n += 1\n return"
   with_tool(() => {
     result = run_command("-", input: source)
     expect result.exit_code == 0
     expect result.stdout.contains(
-      "  Because:   at line 3, a `while` loop has no count of its passes\n"
+      "  Because:   at line 3, this `while` loop isn't known to get closer to its end in every pass\n"
     )
     expect result.stdout.contains(" ?     4  unknown ") and result.stdout.contains("       5  1 ")
 

@@ -12,7 +12,7 @@ import ./meaning/point { Point }
 import ./meaning/rational
 import ./term { Symbol }
 
-// Why something has no bound. The reason is a clause, as in "a `while` loop has no count".
+// Why something has no bound. The reason is a clause, as in "`g` has no known bound".
 pub data Unknown { line: Int, reason: Text }
 
 pub type Bound = at_most(Formula) | unknown(Unknown)

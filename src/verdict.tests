@@ -23,7 +23,7 @@ expect verdict("n^1.99 log(n)^5", pairs) == "missed by O(n^2)"
 expect verdict("n m", pairs) == "missed by O(n^2)"
 expect verdict("n^2", "{pairs};for i in 0..m:; a = 1") == "missed by O(m)"
 expect verdict("1", "for i in 0..1000000:; a = 1") == "met"
-expect verdict("2^n", "while n > 0:; n -= 1") == "unknown"
+expect verdict("2^n", "while n > 0:; n += 1") == "unknown"
 
 test "a line that takes from a term doesn't produce it" {
   n = formula.variable(0)

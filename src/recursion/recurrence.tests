@@ -214,9 +214,10 @@ test "a call in a loop's last pass adds to those before and after it" {
     ("for i in 0..3:; if i == 2:;  return f(n - 1); a = f(n - 1);return 0", "O(3^n)"),
     ("for i in 0..3:; if i < 2:;  a = f(n - 1);  continue; return f(n - 1);return 0", "O(3^n)"),
     ("for i in 0..n:; a = f(n - 1); break;return f(n - 1)", "O(2^n)"),
+    ("while f(n - 1) > 0:; return 0;return f(n - 1)", "O(2^n)"),
     (
-      "while f(n - 1) > 0:; return 0;return f(n - 1)",
-      "unknown at line 4: a `while` loop has no count of its passes",
+      "while f(n - 1) > 0:; a = 0;return f(n - 1)",
+      "unknown at line 4: a recursive call is in a loop whose count isn't a constant",
     ),
   )
   expect rate("n: nat", "if n == 0:; return 0;{calls}") == expected

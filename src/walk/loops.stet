@@ -6,7 +6,13 @@ data Passes { counted: Loop, is_reversed: Bool = false, state: State }
 
 fn Walker.walk_loop(edit self, repetition: Repetition, body: [Statement], edit state: State) {
   header = @line
-  if repetition is not :as_long_as(_) { @charge_step("starting the loop") }
+  if repetition is :as_long_as(condition) {
+    @charge_step("the first test")
+    _ = @test(condition, edit state)
+  } else {
+    @charge_step("starting the loop")
+  }
+
   passes = @open_loop(repetition, edit state)
   var inner = passes.state
   first_site = @sites.size
@@ -19,33 +25,39 @@ fn Walker.walk_loop(edit self, repetition: Repetition, body: [Statement], edit s
   }
 
   if repetition is :as_long_as(condition) {
-    @charge_step("each test")
-    outcome = @test(condition, edit inner)
-    inner.known = outcome.if_true
+    inner.known = @suppose(condition, inner)
   } else {
     @charge_step("each pass")
   }
 
-  after_test = inner.point
+  first_local = @symbols.next()
   outer_jumps = replace(edit @jumps, [])
   first_assignment = @assignments.size
   if @walk_block(body, inner) is some(end) { @jumps.push(Jump { state: end, is_break: false }) }
+  jumps = replace(edit @jumps, outer_jumps)
+  @line = header
+
+  onward = jumps.filter(jump => not jump.is_break).map(jump => jump.state)
+  var next_passes = onward.map(end => end.point)
+  if repetition is :as_long_as(condition)
+      and @test_again(condition, onward, inner, first_local) is some(point) {
+    next_passes.push(point)
+  }
 
   // If no pass can recurse and then go on to another, only the last pass recurses.
-  if @jumps.all(jump => jump.is_break or jump.state.point == state.point) {
+  if next_passes.all(point => point == state.point) {
     for edit site in @sites[first_site..] {
       site.loops.retain(each => each.counter != passes.counted.counter)
     }
   }
 
   effects = Effects {
-    ends: replace(edit @jumps, outer_jumps).map(jump => jump.state),
+    ends: jumps.map(jump => jump.state),
     first_assignment,
     is_reversed: passes.is_reversed,
   }
 
-  @line = header
-  state.point = @paths.join(effects.ends.map(end => end.point) + [after_test])
+  state.point = @paths.join(effects.ends.map(end => end.point) + next_passes + [state.point])
   @settle(carried, effects, edit state)
   _ = @loops.pop()
 }
@@ -95,10 +107,7 @@ fn Walker.open_loop(edit self, repetition: Repetition, edit state: State) -> Pas
       inner.values[name] = @list_item(name)
       Passes { counted, state: inner }
     }
-    :as_long_as(_) => {
-      tests = @symbols.add("tests", @unknown("a `while` loop has no count of its passes"))
-      Passes { counted: @count_passes("test", formula.zero(), tests), state }
-    }
+    :as_long_as(_) => @open_while(state)
   }
 }
 

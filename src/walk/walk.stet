@@ -1,6 +1,6 @@
 // Goes through a function once, following the size of each value, and lists what each line is
 // charged for. Both sides of an `if` are charged, as though each were always taken.
-part values, signs, loops, carried, calls
+part values, signs, loops, carried, calls, whiles
 
 import /src/callees { Callee }
 import /src/estimate
@@ -238,9 +238,20 @@ fn Walker.walk_choice(edit self, arms: [Arm], otherwise: [Statement], take state
   }
 
   if @walk_block(otherwise, state) is some(end) { ends.push(end) }
+  @line = first_line
+  @merge(ends, known_before, first_local)
+}
+
+// Returns a state that stands for any one of `ends`, if there are any. Their paths parted when
+// `first_local` was the next symbol.
+fn Walker.merge(
+  edit self,
+  take ends: List<State>,
+  take known_before: Known,
+  first_local: Symbol,
+) -> State? {
   if ends.size <= 1 { return ends.pop() }
 
-  @line = first_line
   var merged = State { known: known_before, point: @paths.join(ends.map(end => end.point)) }
   for symbol in ends[0].known.zeros {
     if ends.all(end => end.known.zeros.has(symbol)) { merged.known.add_zero(symbol) }
