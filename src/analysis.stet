@@ -20,8 +20,14 @@ pub data Analysis {
   recursion: List<Text>,
 }
 
-// All the steps that a line takes, in one call of its function.
-pub data LineCost { line: Int, steps: Bound, derivations: List<Derivation> = [] }
+// All the steps that a line takes, in one call of its function. For a `while` loop, `ending` says
+// why it ends.
+pub data LineCost {
+  line: Int,
+  steps: Bound,
+  ending: Text? = none,
+  derivations: List<Derivation> = [],
+}
 
 // How one of a line's charges was totaled. `opening` says what it's for, and what it takes each
 // time.
@@ -126,6 +132,7 @@ fn total_lines(function: Function, findings: Findings, recursion: Recursion) -> 
     edit cost = lines.get_or_insert(charge.line, LineCost {
       line: charge.line,
       steps: :at_most(formula.zero()),
+      ending: findings.endings.get(charge.line),
     })
 
     cost.steps = add(cost.steps, steps)

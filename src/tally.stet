@@ -18,7 +18,10 @@ import ./term { Symbol }
 
 // The counter takes each whole number from `from`, which is at least 0, up to but not including
 // `to`. Both mention only earlier symbols, and later symbols belong to a single pass.
-pub data Loop { counter: Symbol, from: Formula, to: Formula }
+pub data Loop { counter: Symbol, from: Formula, to: Formula, origin: While? = none }
+
+// The symbols from `first_own` up to the counter only serve to count this loop's passes.
+pub data While { line: Int, first_own: Symbol }
 
 // Whether it could be a pass of the loops, whose ends are whole numbers with no root in them.
 pub spec fn is_pass_of(loops: [Loop], at: Point) -> Bool {
@@ -54,13 +57,22 @@ pub fn total(each_time: Work, loops: [Loop], symbols: Symbols, edit working: Lis
       is_polynomial_in(steps, current.counter) and is_never_backward(current, loops[..depth])
     steps = sum(steps, loops[..depth + 1])
     given.push(current.to.sub(current.from).plus(-1))
-    range = "{symbols.text(current.from)}..{symbols.text(current.to)}"
-    working.push("summed over {symbols.names[current.counter]} in {range}: {symbols.text(steps)}")
+    if current.origin is some(origin) {
+      var unshown = List<Text>()
+      if remove_symbols(edit steps, origin.first_own, symbols, edit unshown) { is_lifted = false }
+    }
+
+    working.push("summed over {current.text(symbols)}: {symbols.text(steps)}")
   }
 
   _ = remove_symbols(edit steps, symbols.size_count, symbols, edit working)
   given.retain(fact => fact.symbols().all(symbol => symbol < symbols.size_count))
   Work { steps, given }
+}
+
+fn Loop.text(self, symbols: Symbols) -> Text {
+  if @origin is some(origin) { return "the passes of line {origin.line}" }
+  "{symbols.names[@counter]} in {symbols.text(@from)}..{symbols.text(@to)}"
 }
 
 // Replaces the symbols from `first` on with their limits, and returns whether there were any.
@@ -131,7 +143,7 @@ fn range_facts(loops: [Loop]) -> List<Formula> {
 
 // Sums lifted steps over the last of the loops. That's exact for a polynomial in its counter.
 pub fn sum(steps: Formula, loops: [Loop]) -> Formula {
-  Loop { counter, from, to } = loops[loops.size - 1]
+  Loop { counter, from, to, origin: _ } = loops[loops.size - 1]
   if is_polynomial_in(steps, counter) { return sums.sum_over(steps, counter, from, to) }
 
   last = to.plus(-1)

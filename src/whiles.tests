@@ -8,6 +8,15 @@ fn function(body: Str) -> Text {
 
 fn rate(body: Str) -> Text { checks.rate_of(function(body)) }
 
+// Returns the last line's bound.
+fn last_line(body: Str) -> Text {
+  analysis = checks.checked(function(body))
+  match analysis.lines[analysis.lines.size - 1].steps {
+    :at_most(steps) => steps.text(analysis.signature.size_names())
+    :unknown(why) => why.reason
+  }
+}
+
 fn is_endless(body: Str) -> Bool {
   rate(body).ends_with("this `while` loop isn't known to get closer to its end in every pass")
 }
@@ -22,4 +31,62 @@ test "a loop that may run forever has no bound" {
   expect is_endless(
     each("while true:; m += 1", "while m > 0:; print(m)", "while k in xs:; if m > 0:;  break")
   )
+}
+
+test "a counting loop has as many passes as a `for` over its gap" {
+  (counting, range) = each(
+    ("i = 0;while i < n:; i += 1", "0..n"),
+    ("i = 0;while i <= n:; i += 3", "0..n + 1 by 3"),
+    ("i = 0;while not (i >= len(xs) or k > 0):; i += 2", "0..n by 2"),
+    ("i = 0;while i < n / 2:; i += 1", "0..n / 2"),
+    ("i = 0;while i < count(xs, 1):; i += 1", "0..count(xs, 1)"),
+    ("while k > 0:; k -= 1", "0..k"),
+    ("while m >= 5:; m -= 2", "4..m by 2"),
+    ("i = 0;j = n;while i < j:; i += 1; j -= 1", "0..n by 2"),
+    ("i = 0;while i < n:; if xs[i] > 0:;  i += 5;  continue; i += 2", "0..n by 2"),
+    ("i = 0;while xs[i] > 0 and i < n:; i += m + 1", "0..n"),
+    ("i = 0;d = 1;while i < n:; i += d; d += 1", "0..n"),
+    ("while len(xs) > 0:; xs = xs[1..]", "0..n"),
+    ("while len(xs) < m:; xs.append(0); for j in 0..2:;  xs.append(j)", "n..m"),
+    ("if k < 0:; return;while k < n:; k += 1", "0..n"),
+  )
+  expect last_line("{counting}; a = 1") == last_line("for i in {range}:; a = 1")
+}
+
+test "a loop that some pass may not bring closer to its end has no bound" {
+  expect is_endless(
+    each(
+      "i = 0;while i < n:; i += m",
+      "i = 0;while i < n:; i += xs[0]",
+      "i = 0;while i < n:; i += 1; n += 1",
+      "i = 0;while i < len(xs):; i += 1; xs.append(0)",
+      "i = 0;while i < n or k > 0:; i += 1",
+      "i = 0;while not (i >= n and k > 0):; i += 1",
+      "i = 0;while i < n:; if k > 0:;  continue; i += 1",
+      "i = 0;while i < n:; i += 1; for j in 0..m:;  i -= 1",
+      "i = 0;while i < n:; for j in 0..m:;  i += 1",
+      "i = 0;d = 3;while i < n:; i += d; d -= 1",
+      "i = 0;while i < xs[0]:; i += 1; xs[0] += 1",
+      "while k * k > 0:; k -= 1",
+    )
+  )
+}
+
+test "a loop whose gap has no limit says why" {
+  expect last_line("while k < n:; k += 1").starts_with("`k` may be far below 0")
+  expect last_line("x = xs[0];while x > 0:; x -= 1") == "an item of a list can be any number"
+}
+
+test "a test is charged once more than the passes, at the values that it sees" {
+  lines = checks.checked(function("i = 0;while 0 not in xs[..i] and i < m:; i += 1")).lines
+
+  // The slices have from 0 to m items, and each is copied and then searched.
+  expect lines[1].steps is :at_most(steps) and steps.text(["n", "m"]) == "m^2 + 2 m + 1"
+}
+
+test "a line that leads out of a `while` loop runs in only one pass" {
+  pairs = "i = 0;while i < n:; j = 0; i += 1; while j < m:;  j += 1;  if j == k:;   "
+  expect last_line("{pairs}return") == "1"
+  expect last_line("{pairs}break") == "n"
+  expect last_line("{pairs}continue") == "n m"
 }

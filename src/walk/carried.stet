@@ -5,8 +5,15 @@
 part of walk
 
 // At the top of a pass, a list's length is `gain`. A number is `gain` above its starting value, or
-// `loss` below it.
-data Carried { name: Text, start: Value, gain: Symbol, loss: Symbol? }
+// `loss` below it. A survey may have found its `trend`, or even its `exact` size there.
+data Carried {
+  name: Text,
+  start: Value,
+  gain: Symbol,
+  loss: Symbol?,
+  trend: Trend? = none,
+  exact: Formula? = none,
+}
 
 // What a walk of the body found: the state at each way out of a pass, and where the body's part of
 // the walker's `assignments` begins.
@@ -28,9 +35,33 @@ fn Walker.carry(edit self, name: Str, take start: Value) -> Carried {
   Carried { name, start, gain, loss: gain + 1 }
 }
 
+// Limits its symbols by what the survey found, before the body is walked.
+fn Walker.follow(edit self, trend: Trend, passes: Passes, edit carried: Carried) {
+  carried.trend = trend
+  carried.exact = passes.exact.get(carried.name)
+  for symbol in carried.symbols() {
+    if not carried.can_grow(symbol, trend.at_top) {
+      @symbols.set_limit(symbol, :at_most(carried.distance(symbol, carried.start.size)))
+    }
+  }
+}
+
+fn Carried.symbols(self) -> List<Symbol> {
+  if @loss is some(loss) { [@gain, loss] } else { [@gain] }
+}
+
+fn Carried.can_grow(self, symbol: Symbol, leeway: Leeway) -> Bool {
+  if symbol == @gain { leeway.may_rise } else { leeway.may_fall }
+}
+
 fn Carried.value(self) -> Value {
+  if @exact is some(size) { return Value { kind: @start.kind, size } }
   loss = @loss else return Value { kind: :list, size: variable(@gain) }
-  number(@start.size.add(variable(@gain)).sub(variable(loss)))
+  moved = variable(@gain).sub(variable(loss))
+  trend = @trend else return number(moved.add(@start.size))
+  number(
+    moved.without(@symbols().filter(each => not @can_grow(each, trend.at_top))).add(@start.size)
+  )
 }
 
 // The gain or the loss that it has, if its size is `size`. A negative one counts as 0.
@@ -66,14 +97,18 @@ fn Walker.limit_symbols(edit self, carried: [Carried], effects: Effects) -> Map<
   loop {
     limited_before = at_exit.size
     for each in carried {
-      for symbol in each.gain..=(each.loss else each.gain) {
+      for symbol in each.symbols() {
         if at_exit.has(symbol) { continue }
         drift = @drift(each, symbol, effects) catch TooLarge(_) {
           unchanging(:unknown(too_large(@line)))
         }
 
-        if drift.at_top is :unknown(_) and not is_last_round { continue }
-        @symbols.set_limit(symbol, drift.at_top)  // allow(slow-guard): it only reads the limit once
+        if drift.at_exit is :unknown(_) and not is_last_round { continue }
+        if @symbols.is_unknown(symbol) {
+          // allow(slow-guard): it only reads the limit once
+          @symbols.set_limit(symbol, drift.at_top)
+        }
+
         at_exit[symbol] = drift.at_exit
       }
     }
@@ -97,6 +132,9 @@ fn Walker.drift(self, carried: Carried, symbol: Symbol, effects: Effects) -> Dri
   current = @loops[@loops.size - 1]
   outer = @loops[..@loops.size - 1]
   initial = carried.distance(symbol, carried.start.size)
+  if carried.trend is some(trend) and not carried.can_grow(symbol, trend.at_exit) {
+    return unchanging(:at_most(initial))
+  }
 
   // If all that's assigned to it has a bound, as in `best = i`, it's at most the largest of those.
   assigned = @assignments[effects.first_assignment..].filter(((name, _)) => name == carried.name)
@@ -106,10 +144,16 @@ fn Walker.drift(self, carried: Carried, symbol: Symbol, effects: Effects) -> Dri
   }
 
   // Otherwise, add up the most that each pass can move it.
+  at_top = if carried.exact is some(size) {
+    carried.distance(symbol, size)
+  } else {
+    variable(symbol)
+  }
+
   moves = effects.ends.map(
     end => carried.distance(symbol, end.value(carried.name).size)
+      .sub(at_top)
       .without(end.known.zeros)
-      .sub(variable(symbol))
   )
   largest_move = @highest_of(moves, current.counter + 1)
   :at_most(move) = largest_move else return unchanging(largest_move)

@@ -1,8 +1,15 @@
 // Loops. The body is walked once, for a pass that could be any of them.
 part of walk
 
-// A loop's passes, whether they go from last to first, and the state at the top of one.
-data Passes { counted: Loop, is_reversed: Bool = false, state: State }
+// A loop's passes, whether they go from last to first, and the state at the top of one. There,
+// the variables in `exact` have those sizes, and each of the `gaps` is at least 1.
+data Passes {
+  counted: Loop,
+  is_reversed: Bool = false,
+  state: State,
+  exact: Map<Text, Formula> = Map(),
+  gaps: List<Gap> = [],
+}
 
 fn Walker.walk_loop(edit self, repetition: Repetition, body: [Statement], edit state: State) {
   header = @line
@@ -13,28 +20,30 @@ fn Walker.walk_loop(edit self, repetition: Repetition, body: [Statement], edit s
     @charge_step("starting the loop")
   }
 
-  passes = @open_loop(repetition, edit state)
+  is_surveyed = repetition is :as_long_as(_) or body.any(statement => has_while(statement.action))
+  survey = if is_surveyed { @survey(repetition, body, state) } else { Survey {} }
+  passes = @open_loop(repetition, survey, edit state)
   var inner = passes.state
   first_site = @sites.size
   @loops.push(passes.counted)
   var carried = List<Carried>()
   for name in changed_names(body, state) {
-    changing = @carry(name, state.value(name))
+    var changing = @carry(name, state.value(name))
+    if survey.trends.get(name) is some(trend) { @follow(trend, passes, edit changing) }
     inner.values[name] = changing.value()
     carried.push(changing)
   }
 
   if repetition is :as_long_as(condition) {
+    @limit_by_gaps(passes, inner) catch TooLarge(_) {}  // What a pass can do still limits them.
     inner.known = @suppose(condition, inner)
   } else {
     @charge_step("each pass")
   }
 
   first_local = @symbols.next()
-  outer_jumps = replace(edit @jumps, [])
   first_assignment = @assignments.size
-  if @walk_block(body, inner) is some(end) { @jumps.push(Jump { state: end, is_break: false }) }
-  jumps = replace(edit @jumps, outer_jumps)
+  jumps = @walk_body(body, inner)
   @line = header
 
   onward = jumps.filter(jump => not jump.is_break).map(jump => jump.state)
@@ -60,6 +69,13 @@ fn Walker.walk_loop(edit self, repetition: Repetition, body: [Statement], edit s
   state.point = @paths.join(effects.ends.map(end => end.point) + next_passes + [state.point])
   @settle(carried, effects, edit state)
   _ = @loops.pop()
+}
+
+// Returns each way out of a pass, but for a `return`.
+fn Walker.walk_body(edit self, body: [Statement], take top: State) -> List<Jump> {
+  outer_jumps = replace(edit @jumps, [])
+  if @walk_block(body, top) is some(end) { @jumps.push(Jump { state: end, is_break: false }) }
+  replace(edit @jumps, outer_jumps)
 }
 
 // How many charges and jumps there were when a statement began.
@@ -89,7 +105,12 @@ fn Walker.charge_once(edit self, statements: [Progress]) {
   }
 }
 
-fn Walker.open_loop(edit self, repetition: Repetition, edit state: State) -> Passes {
+fn Walker.open_loop(
+  edit self,
+  repetition: Repetition,
+  survey: Survey,
+  edit state: State,
+) -> Passes {
   match repetition {
     :count(range) => {
       from = @evaluate(range.from, edit state).size
@@ -107,7 +128,7 @@ fn Walker.open_loop(edit self, repetition: Repetition, edit state: State) -> Pas
       inner.values[name] = @list_item(name)
       Passes { counted, state: inner }
     }
-    :as_long_as(_) => @open_while(state)
+    :as_long_as(_) => @open_while(survey, state)
   }
 }
 

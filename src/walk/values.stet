@@ -103,7 +103,7 @@ fn Walker.evaluate(edit self, expression: Expression, edit state: State) -> Valu
 // If a slice's exact size has no bound, the list's length limits it. A list that a loop changes has
 // no bound until the loop is settled, so its length alone is no reason to give up the exact size.
 fn Walker.slice_size(edit self, take exact: Formula, length: Formula) -> Formula {
-  if @symbols.is_bounded(exact) { return exact }
+  if @is_scout or @symbols.is_bounded(exact) { return exact }
   follows_length = @symbols.unknowns_behind(length).has_all(@symbols.unknowns_behind(exact))
     and @symbols.shows(length.sub(exact), [])
   if follows_length { exact } else { @symbols.add("len(slice)", :at_most(length)) }

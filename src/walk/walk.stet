@@ -1,6 +1,6 @@
 // Goes through a function once, following the size of each value, and lists what each line is
 // charged for. Both sides of an `if` are charged, as though each were always taken.
-part values, signs, loops, carried, calls, whiles
+part values, signs, loops, carried, calls, whiles, gaps, survey, endings
 
 import /src/callees { Callee }
 import /src/estimate
@@ -49,7 +49,8 @@ pub data Findings {
   result: Span,
   sites: List<Site>,
   paths: Paths,
-  indirect: Unknown?,  // A call that leads back to this function through another.
+  indirect: Unknown?,       // A call that leads back to this function through another.
+  endings: Map<Int, Text>,  // Why the `while` loop at each line ends, if it's known to.
 }
 
 // `size` equals a number's value or a list's length. A bool's is 0.
@@ -82,6 +83,8 @@ type Walker {
   sites: List<Site> = [],
   paths: Paths = Paths(),
   indirect: Unknown? = none,
+  reasons: Map<Int, Reason> = Map(),  // Why the `while` loop at each line ends.
+  is_scout: Bool = false,
 }
 
 // If there's a `promise`, a recursive call is supposed to return a size that's at most that, or 0.
@@ -108,6 +111,8 @@ pub fn walk(
   _ = walker.walk_block(function.body, start)
   result = walker.span_of(walker.returns.map(returned => returned.size), walker.symbols.size_count)
   below_zero = walker.ints.keys()
+  endings =
+    Map.of_pairs(walker.reasons.map((line, reason) => (line, reason.sentence(walker.symbols))))
   Walker { symbols, first_local, charges, returns, sites, paths, indirect, .. } = take walker
   Findings {
     symbols,
@@ -120,6 +125,7 @@ pub fn walk(
     sites,
     paths,
     indirect,
+    endings,
   }
 }
 
@@ -195,6 +201,7 @@ fn Walker.walk_action(edit self, action: Action, take state: State) -> State? {
     }
     :evaluate(call) => _ = @evaluate(call, edit state)
     :choose(arms, otherwise) => return @walk_choice(arms, otherwise, state)
+    :repeat(repetition, body) if @is_scout => @pass_over(repetition, body, edit state)
     :repeat(repetition, body) => @walk_loop(repetition, body, edit state)
     :finish(result) => {
       if result is some(expression) {

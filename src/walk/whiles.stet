@@ -3,9 +3,75 @@ part of walk
 
 const no_progress = "this `while` loop isn't known to get closer to its end in every pass"
 
-fn Walker.open_while(edit self, state: State) -> Passes {
-  count = @symbols.add("passes", @unknown(no_progress))
+fn Walker.open_while(edit self, survey: Survey, state: State) -> Passes {
+  first_own = @symbols.next()
+  var passes = if survey.endings.first() is some(ending) {
+    @open_by(ending, survey, state) catch TooLarge(_) {
+      @open_unknown(:unknown(too_large(@line)), state)
+    }
+  } else {
+    @open_unknown(@unknown(no_progress), state)
+  }
+
+  passes.counted.origin = tally.While { line: @line, first_own }
+  passes
+}
+
+fn Walker.open_unknown(edit self, take why: Bound, state: State) -> Passes {
+  count = @symbols.add("passes", why)
   Passes { counted: @count_passes("pass", formula.zero(), count), state }
+}
+
+fn Walker.open_by(edit self, ending: Ending, survey: Survey, state: State) -> Passes {
+  (passes, start) = match ending {
+    :at_once => {
+      once = formula.number(1)
+      (Passes { counted: @count_passes("pass", formula.zero(), once), state }, once)
+    }
+    :counting(gap, step) => {
+      start = gap.at(state)
+      (@open_counting(gap, start, step, survey, state), start)
+    }
+  }
+
+  first_local = if @loops.last() is some(outer) { outer.counter + 1 } else { @symbols.size_count }
+  @reasons[@line] = Reason { ending, start, first_local }
+  passes
+}
+
+// Each variable that moves by a fixed step is written in terms of the loop's counter.
+fn Walker.open_counting(
+  edit self,
+  gap: Gap,
+  start: Formula,
+  step: Fraction,
+  survey: Survey,
+  state: State,
+) -> Passes {
+  count = @quotient(start.add(formula.constant(step)).plus(-1), step)
+  counted = @count_passes("pass", formula.zero(), count)
+  var exact = Map<Text, Formula>()
+  for name, trend in survey.trends {
+    stride = trend.step else continue
+    exact[name] = variable(counted.counter).scale(stride).add(state.value(name).size)
+  }
+
+  Passes { counted, state, exact, gaps: [gap] }
+}
+
+// Limits how far the variables can have moved at the top of a pass, where each gap is at least 1.
+fn Walker.limit_by_gaps(edit self, passes: Passes, top: State) {
+  for gap in passes.gaps {
+    slack = gap.at(top).plus(-1)
+    for symbol in slack.symbols().filter(symbol => symbol > passes.counted.counter) {
+      weight = slack.coefficient(term.of_symbol(symbol)).neg()
+      if weight.sign() <= 0 or not @symbols.is_unknown(symbol) { continue }
+      room = slack.scale(whole(1).div(weight)).add(variable(symbol))
+      if @symbols.highest(room, symbol, @line) is :at_most(most) {
+        @symbols.set_limit(symbol, :at_most(most))
+      }
+    }
+  }
 }
 
 // Returns what's known if the test holds, and charges nothing for it.

@@ -1,0 +1,121 @@
+// The gaps of a `while` test. A comparison's gap is at least 1 while it holds.
+part of walk
+
+// A whole number that depends on the variables that a loop changes. In `shape`, the symbols in
+// `names` stand for those variables, and all the others are from before the loop.
+//
+// A side such as n / 2 is taken at its highest, and the gap is then scaled up to keep it whole.
+data Gap { shape: Formula, names: Map<Symbol, Text>, scale: Fraction = whole(1) }
+
+data Comparison { operator: Operator, left: Expression, right: Expression }
+
+table negation(operator: Operator) -> Operator? {
+  :below    => :at_least
+  :at_most  => :above
+  :above    => :at_most
+  :at_least => :below
+  :equal    => :unequal
+  :unequal  => :equal
+  else      => none
+}
+
+// Returns the comparisons that have to hold for the condition to have this outcome.
+fn comparisons(condition: Expression, outcome: Bool) -> List<Comparison> {
+  if condition is :opposite(inner) { return comparisons(inner, not outcome) }
+  :binary(operator, left, right) = condition else return []
+  if (operator, outcome) is (:both, true) | (:either, false) {
+    return comparisons(left, outcome) + comparisons(right, outcome)
+  }
+
+  opposite = negation(operator) else return []
+  [Comparison { operator: if outcome { operator } else { opposite }, left, right }]
+}
+
+// Returns the gaps in the order that they're written. `changed` names what the loop changes.
+fn Walker.find_gaps(
+  edit self,
+  condition: Expression,
+  changed: [Text],
+  take state: State,
+) -> List<Gap> {
+  var names = Map<Symbol, Text>()
+  for name in changed {
+    kind = state.value(name).kind
+    names[@symbols.next()] = name
+    size = @symbols.add(name, @unknown(no_progress))
+
+    // A number may be negative, so nothing may be concluded from its symbol's being at least 0.
+    state.values[name] = if kind == :list {
+      Value { kind, size }
+    } else {
+      number(size.sub(@symbols.add(name, @unknown(no_progress))))
+    }
+  }
+
+  first_own = @symbols.next()
+  var gaps = List<Gap>()
+  for comparison in comparisons(condition, true) {
+    left = @evaluate(comparison.left, edit state).size
+    difference = @evaluate(comparison.right, edit state).size.sub(left)
+    exact = match comparison.operator {
+      :below => difference
+      :at_most => difference.plus(1)
+      :above => difference.neg()
+      :at_least => difference.neg().plus(1)
+      else => continue
+    }
+
+    gaps.push(@widest(exact, names, first_own, state) else continue)
+  }
+
+  gaps
+}
+
+// Takes the symbols that the test itself has made, from `first_own` on, at their highest. There's
+// no gap unless what's left depends on nothing but the variables' values.
+fn Walker.widest(
+  self,
+  exact: Formula,
+  names: Map<Symbol, Text>,
+  first_own: Symbol,
+  outline: State,
+) -> Gap? {
+  :at_most(most) = @symbols.highest(exact, first_own, @line) else return none
+  var scale = whole(1)
+  if most != exact {
+    for _, coefficient in most.terms {
+      scale = scale.mul(fraction.of_integer(coefficient.mul(scale).bottom))
+    }
+  }
+
+  scaled = most.plus(-1).scale(scale).plus(1)
+  minus_parts = names.values().flat_map(name => outline.value(name).size.symbols()[1..])
+  gap = Gap { shape: scaled.without(minus_parts), names, scale }
+  if gap.at(outline) == scaled { gap } else { none }
+}
+
+// What the gap is, where the variables have these values.
+fn Gap.at(self, state: State) -> Formula {
+  var total = formula.zero()
+  for product, coefficient in @shape.terms {
+    var part = formula.constant(coefficient)
+    for factor in product.factors {
+      part = part.mul(
+        if @names.get(factor.symbol) is some(name) {
+          state.value(name).size.pow(factor.power)
+        } else {
+          formula.of_factor(factor)
+        }
+      )
+    }
+
+    total.increase(part)
+  }
+
+  total.without(state.known.zeros)
+}
+
+// Returns one of its values as the student would measure it.
+fn Gap.unscaled(self, value: Formula) -> Formula {
+  value.plus(-1).scale(whole(1).div(@scale)).plus(1)
+}

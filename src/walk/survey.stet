@@ -1,0 +1,172 @@
+// Finds out what a pass does, before a `while` loop or a loop around one is charged for.
+//
+// A scout walks the body with each variable free to be anything. It then supposes that none has
+// risen or fallen from its start, and gives up each hunch that a pass may break. Those that are
+// left hold in every pass, by induction. A scout's charges and symbols are thrown away.
+part of walk
+
+// Which ways a variable may have moved from its value before the loop.
+data Leeway { may_rise: Bool = true, may_fall: Bool = true }
+
+// If a variable has a `step`, each pass that comes back adds exactly that.
+data Trend { at_top: Leeway = Leeway {}, at_exit: Leeway = Leeway {}, step: Fraction? = none }
+
+// `endings` has each reason that was found for a `while` loop to end, the preferred one first.
+data Survey { trends: Map<Text, Trend> = Map(), endings: List<Ending> = [] }
+
+// One pass that could be any, from its `top` to each end that comes back to the test. What's known
+// at those ends includes the hunches that held.
+data Trial {
+  start: State,
+  top: State,
+  onward: List<State>,
+  trends: Map<Text, Trend>,
+  gaps: List<Gap>,
+}
+
+type Hunch = never_rises(Carried) | never_falls(Carried)
+
+fn has_while(action: Action) -> Bool {
+  match action {
+    :repeat(:as_long_as(_), _) => true
+    :repeat(_, body) => body.any(statement => has_while(statement.action))
+    :choose(arms, otherwise) => arms.any(
+      arm => arm.body.any(statement => has_while(statement.action))
+    ) or otherwise.any(statement => has_while(statement.action))
+    else => false
+  }
+}
+
+fn Walker.survey(self, repetition: Repetition, body: [Statement], take state: State) -> Survey {
+  var scout = Walker {
+    callees: @callees,
+    name: @name,
+    promise: @promise,
+    uses_signs: @uses_signs,
+    symbols: @symbols,
+    first_local: @first_local,
+    ints: @ints,
+    line: @line,
+    is_scout: true,
+  }
+
+  trial = scout.try_pass(repetition, body, edit state)
+  Survey { trends: trial.trends, endings: scout.find_endings(trial) catch TooLarge(_) { [] } }
+}
+
+// A scout only needs to know which ways an inner loop moves each variable. So it walks that loop's
+// body once, and a nest of loops isn't walked exponentially often.
+fn Walker.pass_over(edit self, repetition: Repetition, body: [Statement], edit state: State) {
+  trial = @try_pass(repetition, body, edit state)
+  for name, trend in trial.trends {
+    moved = @carry(name, state.value(name))
+    state.values[name] = moved.value()
+    if not trend.at_exit.may_rise { Hunch.never_rises(moved).assume(edit state.known) }
+    if not trend.at_exit.may_fall { Hunch.never_falls(moved).assume(edit state.known) }
+    state.values[name] = state.value(name)
+  }
+}
+
+fn Walker.try_pass(
+  edit self,
+  repetition: Repetition,
+  body: [Statement],
+  edit state: State,
+) -> Trial {
+  header = @line
+  changed = changed_names(body, state)
+  var top = if repetition is :as_long_as(_) {
+    state
+  } else {
+    @open_loop(repetition, Survey {}, edit state).state
+  }
+
+  var hunches = List<Hunch>(), gaps = List<Gap>()
+  for name in changed {
+    carried = @carry(name, state.value(name))
+    top.values[name] = carried.value()
+    hunches.append([:never_rises(carried), :never_falls(carried)])
+  }
+
+  if repetition is :as_long_as(condition) {
+    gaps = @find_gaps(condition, changed, state) catch TooLarge(_) { [] }
+    top.known = @suppose(condition, top)
+  }
+
+  jumps = @walk_body(body, top)
+  @line = header
+  onward = jumps.filter(jump => not jump.is_break).map(jump => jump.state)
+  loop {
+    ends = onward.map(end => assuming(hunches, end))
+    kept = hunches.filter(hunch => ends.all(end => @keeps(hunch, end)))
+    if kept.size == hunches.size { break }
+    hunches = kept
+  }
+
+  breaks = jumps.filter(jump => jump.is_break).map(jump => assuming(hunches, jump.state))
+  lasting = hunches.filter(hunch => breaks.all(end => @keeps(hunch, end)))
+  var trial = Trial {
+    start: state,
+    top: assuming(hunches, top),
+    onward: onward.map(end => assuming(hunches, end)),
+    trends: Map(),
+    gaps,
+  }
+
+  for name in changed {
+    trial.trends[name] = Trend {
+      at_top: leeway(name, hunches),
+      at_exit: leeway(name, lasting),
+      step: trial.fixed_step(name),
+    }
+  }
+
+  trial
+}
+
+fn Hunch.assume(self, edit known: Known) {
+  match self {
+    :never_rises(carried) if carried.loss is not none => known.add_zero(carried.gain)
+    :never_falls(Carried { loss: some(loss), .. }) => known.add_zero(loss)
+    :never_rises(list) => known.facts.push(list.start.size.sub(variable(list.gain)))
+    :never_falls(list) => known.facts.push(variable(list.gain).sub(list.start.size))
+  }
+}
+
+fn assuming(hunches: [Hunch], take state: State) -> State {
+  for hunch in hunches { hunch.assume(edit state.known) }
+  state
+}
+
+fn Walker.keeps(self, hunch: Hunch, end: State) -> Bool {
+  margin = match hunch {
+    :never_rises(carried) => carried.start.size.sub(end.value(carried.name).size)
+    :never_falls(carried) => end.value(carried.name).size.sub(carried.start.size)
+  }
+
+  @holds(margin, end.known)
+}
+
+fn leeway(name: Str, hunches: [Hunch]) -> Leeway {
+  Leeway {
+    may_rise: not hunches.any(hunch => hunch is :never_rises(carried) and carried.name == name),
+    may_fall: not hunches.any(hunch => hunch is :never_falls(carried) and carried.name == name),
+  }
+}
+
+fn Trial.fixed_step(self, name: Str) -> Fraction? {
+  before = @top.value(name).size
+  steps = @onward.map(end => end.value(name).size.sub(before).without(end.known.zeros))
+  first = try steps.first()
+  if steps.all(step => step == first) { first.as_constant() } else { none }
+}
+
+// Whether a whole number is known to be at least 0.
+fn Walker.holds(self, goal: Formula, known: Known) -> Bool {
+  @symbols.shows(goal.without(known.zeros), known.facts)
+}
+
+// Returns a number that a whole number is never below.
+fn Walker.least(self, goal: Formula, known: Known) -> Fraction? {
+  (try @symbols.lowest(goal.without(known.zeros), known.facts)).ceil()
+}
