@@ -57,6 +57,11 @@ test "a miss says that the bound is an upper one" with scenarios {
   expect_report(each("pairs", "halve_one_base_case"), exit_code: 1)
 }
 
+test "counting loops are derived under the student's own names" with scenarios {
+  (name, exit_code) = each(("while_pairs", u8(1)), ("while_insertion", u8(0)))
+  expect_report(name, exit_code)
+}
+
 test "a missed target is explained, and exits with 1" with scenarios {
   with_tool(() => {
     expect run_command("slow") == CommandResult { exit_code: 1, stdout: duplicates_report }

@@ -8,7 +8,7 @@ part proofs/tally
 import ./estimate
 import ./facts
 import ./formula { Formula, variable }
-import ./fraction { whole }
+import ./fraction { Fraction, whole }
 import ./growth
 import ./meaning/point { Point }
 import ./meaning/rational
@@ -16,9 +16,20 @@ import ./sums
 import ./symbols { Symbols }
 import ./term { Symbol }
 
-// The counter takes each whole number from `from`, which is at least 0, up to but not including
+// The counter takes whole numbers from `from`, which is at least 0, up to but not including
 // `to`. Both mention only earlier symbols, and later symbols belong to a single pass.
-pub data Loop { counter: Symbol, from: Formula, to: Formula, origin: While? = none }
+pub data Loop {
+  counter: Symbol,
+  from: Formula,
+  to: Formula,
+  pace: Pace = :each,
+  origin: While? = none,
+}
+
+// Which of those numbers the counter takes.
+pub type Pace =
+  | each
+  | spaced(step: Fraction)  // `from`, and then one in each `step`, as far as `to` - 1 exactly.
 
 // The symbols from `first_own` up to the counter only serve to count this loop's passes.
 pub data While { line: Int, first_own: Symbol }
@@ -106,7 +117,8 @@ fn is_polynomial_in(steps: Formula, counter: Symbol) -> Bool {
 // doesn't reach it. Its sum then needs no lifting.
 fn is_never_backward(inner: Loop, outer: [Loop]) -> Bool {
   known = range_facts(outer)
-  inner.from.has_whole_coefficients()
+  inner.pace == :each
+    and inner.from.has_whole_coefficients()
     and inner.to.has_whole_coefficients()
     and facts.imply(known, inner.from)
     and facts.imply(known, inner.to.sub(inner.from))
@@ -143,10 +155,11 @@ fn range_facts(loops: [Loop]) -> List<Formula> {
 
 // Sums lifted steps over the last of the loops. That's exact for a polynomial in its counter.
 pub fn sum(steps: Formula, loops: [Loop]) -> Formula {
-  Loop { counter, from, to, origin: _ } = loops[loops.size - 1]
-  if is_polynomial_in(steps, counter) { return sums.sum_over(steps, counter, from, to) }
+  current = loops[loops.size - 1]
+  counter = current.counter
+  if is_polynomial_in(steps, counter) { return current.sum_polynomial(steps) }
 
-  last = to.plus(-1)
+  last = current.to.plus(-1)
   var summand = formula.zero(), geometric = formula.zero()
   for product, coefficient in steps.terms {
     factor = product.factor(counter)
@@ -166,7 +179,29 @@ pub fn sum(steps: Formula, loops: [Loop]) -> Formula {
     }
   }
 
-  sums.sum_over(lift(summand, loops), counter, from, to).add(geometric)
+  current.sum_polynomial(lift(summand, loops)).add(geometric)
+}
+
+fn Loop.sum_polynomial(self, steps: Formula) -> Formula {
+  :spaced(step) = @pace else return sums.sum_over(steps, @counter, @from, @to)
+  by_pass = steps.substitute(@counter, variable(@counter).scale(step).add(@from))
+  sums.sum_over(by_pass, @counter, formula.zero(), @most_passes())
+}
+
+pub fn Loop.most_passes(self) -> Formula {
+  width = @to.sub(@from)
+  if @pace is :spaced(step) { width.plus(-1).scale(whole(1).div(step)).plus(1) } else { width }
+}
+
+// The passes before the one that the counter is at.
+pub fn Loop.so_far(self, is_reversed: Bool) -> Loop {
+  now = variable(@counter)
+  stride = if @pace is :spaced(step) { formula.constant(step) } else { formula.number(1) }
+  if is_reversed {
+    Loop { ..self, from: now.add(stride) }
+  } else {
+    Loop { ..self, to: now.sub(stride).plus(1) }
+  }
 }
 
 // Returns a formula that's at least `steps` and at least 0, in every pass of the loops.

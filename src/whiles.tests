@@ -1,5 +1,6 @@
 import ./checks
 import ./formula
+import ./report
 
 // A semicolon in `body` starts a new line.
 fn function(body: Str) -> Text {
@@ -89,4 +90,48 @@ test "a line that leads out of a `while` loop runs in only one pass" {
   expect last_line("{pairs}return") == "1"
   expect last_line("{pairs}break") == "n"
   expect last_line("{pairs}continue") == "n m"
+}
+
+test "work that depends on a counter with a fixed step is summed as in a `for`" {
+  (start, condition, change, range) = each(
+    ("i = 0", "i < n", "i += 1", "0..n"),
+    ("i = 2", "i < n", "i += 3", "2..n by 3"),
+    ("i = m", "n > i", "i += 1", "m..n"),
+    ("i = n - 1", "i >= 0", "i -= 1", "reverse 0..n"),
+    ("i = k - 1", "i >= 0", "i -= 1", "reverse 0..k"),
+    ("i = 0;c = n", "c > 0", "i += 1; c -= 1", "0..n"),
+    ("i = -2", "i < n", "i += 1", "-2..n"),
+  )
+  work = each("a = filled(i, 0)", "a = xs[i..]", "for j in 0..i:;  a = xs[j..i]")
+  last = "; {work}; {change}"
+  counted = checks.checked(function("{start};while {condition}:{last}")).lines
+  ranged = checks.checked(function("for i in {range}:; {work}")).lines
+  expect counted[counted.size - 1 - change.split(';').count()].steps
+    == ranged[ranged.size - 1].steps
+}
+
+test "a logarithm of a counter is summed too" {
+  expect rate("i = 2;while i < n:; a = sort(xs[..i]); i += {each(1, 3)}") == "O(n^2 log(n))"
+}
+
+test "a counter keeps its name in the derivation, whatever its step" {
+  source = function(
+    each(
+      "i = 0;while i < n:; a = filled(i, 0); i += 2",
+      "i = n;while i > 0:; a = filled(i, 0); i -= 3",
+      "i = k;while i > 0:; a = filled(i, 0); i -= 1",
+    )
+  )
+  expect report.write(checks.checked(source), source.lines()).contains(
+    "calling `filled`, at n in its own sizes: i\n        summed over the passes of line 3: "
+  )
+}
+
+test "two counters that meet are both followed exactly" {
+  expect last_line("i = 0;j = 2 * m;while i < j:; i += 1; j -= 1; for h in i..j:;  a = 1")
+    .starts_with("m^2 ")
+}
+
+test "work that depends on a counter with no fixed step is limited by the test" {
+  expect rate("i = 0;while i < n:; a = xs[..i]; i += xs[i] % m + 1") == "O(n^2)"
 }

@@ -53,7 +53,7 @@ fn repeats(site: Site, findings: Findings) -> Fraction {
   symbols = findings.symbols
   var product = whole(1)
   for each in site.loops {
-    passes = symbols.highest(each.to.sub(each.from), symbols.size_count, site.line)
+    passes = symbols.highest(each.most_passes(), symbols.size_count, site.line)
     count = (if passes is :at_most(most) { most.as_constant() } else { none }) else fail Unknown {
       line: site.line,
       reason: "a recursive call is in a loop whose count isn't a constant",

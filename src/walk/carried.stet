@@ -162,13 +162,7 @@ fn Walker.drift(self, carried: Carried, symbol: Symbol, effects: Effects) -> Dri
   var per_pass = tally.lift(move, @loops)
   if per_pass.as_constant() is some(most) { per_pass = formula.constant(most.floor()) }
 
-  now = variable(current.counter)
-  earlier = if effects.is_reversed {
-    Loop { ..current, from: now.plus(1) }
-  } else {
-    Loop { ..current, to: now }
-  }
-
+  earlier = current.so_far(effects.is_reversed)
   Drift {
     at_top: :at_most(initial.add(tally.sum(per_pass, [earlier]))),
     at_exit: :at_most(initial.add(tally.lift(tally.sum(per_pass, [current]), outer))),

@@ -119,3 +119,6 @@ fn Gap.at(self, state: State) -> Formula {
 fn Gap.unscaled(self, value: Formula) -> Formula {
   value.plus(-1).scale(whole(1).div(@scale)).plus(1)
 }
+
+// The variables in it that the loop changes.
+fn Gap.movers(self) -> List<Text> { @shape.symbols().filter_map(symbol => @names.get(symbol)) }

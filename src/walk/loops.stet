@@ -160,12 +160,15 @@ fn Walker.open_range(
 
 // Makes a counter that runs at least as far as `to`.
 fn Walker.count_passes(edit self, name: Str, from: Formula, to: Formula) -> Loop {
-  var end = @symbols.without_unknown_losses(to)
-  if end != to and not end.has_whole_coefficients() {
-    end = @symbols.add("end({name})", :at_most(end.positive_part()))
-  }
-
+  end = @known_end(name, to)
   counter = @symbols.next()
   _ = @symbols.add(name, :at_most(end.plus(-1)))
   Loop { counter, from, to: end }
+}
+
+// Returns a whole number that's at least `to`, and that no unknown amount takes away from.
+fn Walker.known_end(edit self, name: Str, to: Formula) -> Formula {
+  end = @symbols.without_unknown_losses(to)
+  if end == to or end.has_whole_coefficients() { return end }
+  @symbols.add("end({name})", :at_most(end.positive_part()))
 }

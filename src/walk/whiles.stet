@@ -39,7 +39,8 @@ fn Walker.open_by(edit self, ending: Ending, survey: Survey, state: State) -> Pa
   passes
 }
 
-// Each variable that moves by a fixed step is written in terms of the loop's counter.
+// Each variable that moves by a fixed step is written in terms of the loop's counter. That's one of
+// them where it can be, so that the derivation uses the student's own names.
 fn Walker.open_counting(
   edit self,
   gap: Gap,
@@ -48,15 +49,67 @@ fn Walker.open_counting(
   survey: Survey,
   state: State,
 ) -> Passes {
-  count = @quotient(start.add(formula.constant(step)).plus(-1), step)
-  counted = @count_passes("pass", formula.zero(), count)
-  var exact = Map<Text, Formula>()
-  for name, trend in survey.trends {
-    stride = trend.step else continue
-    exact[name] = variable(counted.counter).scale(stride).add(state.value(name).size)
+  exact_count = @quotient(start.add(formula.constant(step)).plus(-1), step)
+  count = @known_end("pass", exact_count)
+  for name in gap.movers() + survey.trends.keys() {
+    stride = survey.trends.get(name)?.step else continue
+    first = state.value(name)
+    (from, to) = @range_of(first.size, stride, count, count, state)
+      else @range_of(first.size, stride, exact_count, count, state)
+      else continue
+    var counted = @count_passes(size_name(first.kind, name), from, to)
+    length = fraction.larger(stride, stride.neg())
+    if length != whole(1) { counted.pace = :spaced(length) }
+    pass = variable(counted.counter).sub(first.size).scale(stride.div(stride.pow(2)))
+    exact = fixed_sizes(pass, survey, state)
+    return Passes { counted, is_reversed: stride.sign() < 0, state, exact, gaps: [gap] }
   }
 
+  counted = @count_passes("pass", formula.zero(), count)
+  var exact = fixed_sizes(variable(counted.counter), survey, state)
+
+  // Where an outer loop has moved a counter's start, the gap limits it better than the count does.
+  exact.retain((name, size) => not gap.movers().has(name) or not @is_adrift(size))
   Passes { counted, state, exact, gaps: [gap] }
+}
+
+// Returns a range for a variable that takes `passes` strides from `first`, if it can be a counter.
+// An end that isn't known may be moved out, if the range then has `count` numbers in it.
+fn Walker.range_of(
+  self,
+  first: Formula,
+  stride: Fraction,
+  passes: Formula,
+  count: Formula,
+  state: State,
+) -> (Formula, Formula)? {
+  if stride.sign() == 0 { return none }
+  last = passes.plus(-1).scale(stride).add(first)
+  from = if stride.sign() > 0 { first } else { last }
+  to = (if stride.sign() > 0 { last } else { first }).plus(1)
+  low = @symbols.without_unknown_losses(from.neg()).neg()
+  high = @symbols.without_unknown_losses(to)
+  is_usable = (low == from and high == to)
+    or (stride.pow(2) == whole(1)
+      and high.sub(low) == count
+      and low.has_whole_coefficients()
+      and high.has_whole_coefficients())
+  if is_usable and @symbols.shows(low, state.known.facts) { (low, high) } else { none }
+}
+
+// The size of each variable that has a fixed step, after this many passes.
+fn fixed_sizes(passes: Formula, survey: Survey, state: State) -> Map<Text, Formula> {
+  var sizes = Map<Text, Formula>()
+  for name, trend in survey.trends {
+    if trend.step is some(step) { sizes[name] = passes.scale(step).add(state.value(name).size) }
+  }
+
+  sizes
+}
+
+// Whether it has a part with no limit yet, other than how far an int is below 0.
+fn Walker.is_adrift(self, size: Formula) -> Bool {
+  size.symbols().any(symbol => @symbols.is_unknown(symbol) and not @ints.has(symbol))
 }
 
 // Limits how far the variables can have moved at the top of a pass, where each gap is at least 1.
