@@ -62,6 +62,10 @@ test "counting loops are derived under the student's own names" with scenarios {
   expect_report(name, exit_code)
 }
 
+test "a loop that narrows either of two gaps counts their sum" with scenarios {
+  expect_report("while_advance", exit_code: 0)
+}
+
 test "a missed target is explained, and exits with 1" with scenarios {
   with_tool(() => {
     expect run_command("slow") == CommandResult { exit_code: 1, stdout: duplicates_report }

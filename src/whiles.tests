@@ -135,3 +135,37 @@ test "two counters that meet are both followed exactly" {
 test "work that depends on a counter with no fixed step is limited by the test" {
   expect rate("i = 0;while i < n:; a = xs[..i]; i += xs[i] % m + 1") == "O(n^2)"
 }
+
+test "gaps that narrow in turn are added up, without those that don't help" {
+  condition = each(
+    "i < n and j < m",
+    "k > 0 and i < n and xs[i] > 0 and j < m",
+    "i < n and j < m and i < n * n and j - i < 9",
+  )
+  body = each(
+    "if k > i:;  i += 1; else:;  j += 1",
+    "if k > i:;  i += 1;  continue; elif k == i:;  i += 1;  j += 1; else:;  j += 2",
+    "if k > i:;  i += 1; else:;  j += 1; if k > j:;  j += 1; for h in 0..0:;  j += 1",
+  )
+  expect last_line("i = 0;j = 0;while {condition}:; {body}; a = 1") == "n + m"
+}
+
+test "gaps that may all stay as they are, or widen in turn, give no bound" {
+  body = each(
+    "if k > i:;  i += 1; elif k < i:;  j += 1",
+    "if k > i:;  i += 1;  j -= 1; else:;  j += 1;  i -= 1",
+    "if k > i:;  i += 1; else:;  j += 1; if k > j:;  j -= 1",
+  )
+  expect is_endless("i = 0;j = 0;while i < n and j < m:; {body}")
+}
+
+test "a gap may narrow from either side" {
+  expect last_line("i = 0;j = n;while i < j:; if k > i:;  i += 1; else:;  j -= 1; a = 1") == "n"
+  expect rate(
+    "i = 0;while i < len(xs):; if xs[i] > 0:;  i += 1; else:;  xs = xs[..i] + xs[i + 1..]"
+  ) == "O(n^2)"
+}
+
+test "a pass with a great many paths is still bounded" {
+  expect last_line("i = 0;while i < n:{"; if k > i:;  i += 1".repeat(40)}; i += 1") == "n"
+}

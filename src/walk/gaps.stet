@@ -122,3 +122,10 @@ fn Gap.unscaled(self, value: Formula) -> Formula {
 
 // The variables in it that the loop changes.
 fn Gap.movers(self) -> List<Text> { @shape.symbols().filter_map(symbol => @names.get(symbol)) }
+
+// The gaps have to be those of one test. Their sum is at least 1 while it holds.
+fn sum_of(gaps: [Gap]) -> Gap {
+  var shape = formula.zero()
+  for gap in gaps { shape.increase(gap.shape) }
+  Gap { shape, names: gaps[0].names }
+}

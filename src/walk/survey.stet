@@ -48,6 +48,7 @@ fn Walker.survey(self, repetition: Repetition, body: [Statement], take state: St
     ints: @ints,
     line: @line,
     is_scout: true,
+    is_tracing: true,
   }
 
   trial = scout.try_pass(repetition, body, edit state)
@@ -159,14 +160,4 @@ fn Trial.fixed_step(self, name: Str) -> Fraction? {
   steps = @onward.map(end => end.value(name).size.sub(before).without(end.known.zeros))
   first = try steps.first()
   if steps.all(step => step == first) { first.as_constant() } else { none }
-}
-
-// Whether a whole number is known to be at least 0.
-fn Walker.holds(self, goal: Formula, known: Known) -> Bool {
-  @symbols.shows(goal.without(known.zeros), known.facts)
-}
-
-// Returns a number that a whole number is never below.
-fn Walker.least(self, goal: Formula, known: Known) -> Fraction? {
-  (try @symbols.lowest(goal.without(known.zeros), known.facts)).ceil()
 }

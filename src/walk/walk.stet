@@ -1,6 +1,6 @@
 // Goes through a function once, following the size of each value, and lists what each line is
 // charged for. Both sides of an `if` are charged, as though each were always taken.
-part values, signs, loops, carried, calls, whiles, gaps, survey, endings
+part values, signs, loops, carried, calls, whiles, gaps, survey, forks, endings
 
 import /src/callees { Callee }
 import /src/estimate
@@ -85,6 +85,8 @@ type Walker {
   indirect: Unknown? = none,
   reasons: Map<Int, Reason> = Map(),  // Why the `while` loop at each line ends.
   is_scout: Bool = false,
+  is_tracing: Bool = false,  // Whether it keeps `forks`, which only a surveyed loop needs.
+  forks: List<Fork> = [],
 }
 
 // If there's a `promise`, a recursive call is supposed to return a size that's at most that, or 0.
@@ -259,6 +261,10 @@ fn Walker.merge(
 ) -> State? {
   if ends.size <= 1 { return ends.pop() }
 
+  var fork = Fork {
+    branches: ends.map(end => Branch { facts: end.known.facts[known_before.facts.size..] }),
+  }
+
   var merged = State { known: known_before, point: @paths.join(ends.map(end => end.point)) }
   for symbol in ends[0].known.zeros {
     if ends.all(end => end.known.zeros.has(symbol)) { merged.known.add_zero(symbol) }
@@ -270,10 +276,14 @@ fn Walker.merge(
     if values.all(other => other == value) {
       merged.values[name] = value
     } else {
-      span = @span_of(ends.map(end => end.value(name).size), first_local)
-      merged.values[name] = @value_within(span, value.kind, name)
+      sizes = ends.map(end => end.value(name).size)
+      symbol = @symbols.next()
+      any_of = @value_within(@span_of(sizes, first_local), value.kind, name)
+      if @is_tracing and any_of.size.mentions(symbol) { fork.tie(symbol, any_of.size, sizes) }
+      merged.values[name] = any_of
     }
   }
 
+  if @is_tracing { @forks.push(fork) }
   merged
 }

@@ -28,9 +28,9 @@ fn Walker.open_by(edit self, ending: Ending, survey: Survey, state: State) -> Pa
       once = formula.number(1)
       (Passes { counted: @count_passes("pass", formula.zero(), once), state }, once)
     }
-    :counting(gap, step) => {
-      start = gap.at(state)
-      (@open_counting(gap, start, step, survey, state), start)
+    :counting(gaps, step) => {
+      start = sum_of(gaps).at(state)
+      (@open_counting(gaps, start, step, survey, state), start)
     }
   }
 
@@ -43,7 +43,7 @@ fn Walker.open_by(edit self, ending: Ending, survey: Survey, state: State) -> Pa
 // them where it can be, so that the derivation uses the student's own names.
 fn Walker.open_counting(
   edit self,
-  gap: Gap,
+  gaps: [Gap],
   start: Formula,
   step: Fraction,
   survey: Survey,
@@ -51,7 +51,8 @@ fn Walker.open_counting(
 ) -> Passes {
   exact_count = @quotient(start.add(formula.constant(step)).plus(-1), step)
   count = @known_end("pass", exact_count)
-  for name in gap.movers() + survey.trends.keys() {
+  movers = sum_of(gaps).movers()
+  for name in movers + survey.trends.keys() {
     stride = survey.trends.get(name)?.step else continue
     first = state.value(name)
     (from, to) = @range_of(first.size, stride, count, count, state)
@@ -62,15 +63,15 @@ fn Walker.open_counting(
     if length != whole(1) { counted.pace = :spaced(length) }
     pass = variable(counted.counter).sub(first.size).scale(stride.div(stride.pow(2)))
     exact = fixed_sizes(pass, survey, state)
-    return Passes { counted, is_reversed: stride.sign() < 0, state, exact, gaps: [gap] }
+    return Passes { counted, is_reversed: stride.sign() < 0, state, exact, gaps }
   }
 
   counted = @count_passes("pass", formula.zero(), count)
   var exact = fixed_sizes(variable(counted.counter), survey, state)
 
   // Where an outer loop has moved a counter's start, the gap limits it better than the count does.
-  exact.retain((name, size) => not gap.movers().has(name) or not @is_adrift(size))
-  Passes { counted, state, exact, gaps: [gap] }
+  exact.retain((name, size) => not movers.has(name) or not @is_adrift(size))
+  Passes { counted, state, exact, gaps }
 }
 
 // Returns a range for a variable that takes `passes` strides from `first`, if it can be a counter.
