@@ -169,3 +169,32 @@ test "a gap may narrow from either side" {
 test "a pass with a great many paths is still bounded" {
   expect last_line("i = 0;while i < n:{"; if k > i:;  i += 1".repeat(40)}; i += 1") == "n"
 }
+
+test "`!=` counts where its sides can never pass each other" {
+  (counting, passes) = each(
+    ("i = 0;while i != n:; i += 1", "n"),
+    ("i = 0;while not n / 2 == i:; i += 1", "1/2 n"),
+    ("while m != 0:; m -= 1", "m"),
+    ("while len(xs) != 0:; xs = xs[1..]", "n"),
+    ("if m > n:; return;while m != n:; m += 1", "n"),
+    ("i = 0;j = n;while i != j:; if k > i:;  i += 1; else:;  j -= 1", "n"),
+    ("i = 0;j = 0;while i != n and j != m:; if k > i:;  i += 1; else:;  j += 1", "n + m"),
+  )
+  expect last_line("{counting}; a = 1") == passes
+}
+
+test "`!=` gives no bound where they may" {
+  expect is_endless(
+    each(
+      "i = 0;while i != n:; i += 2",
+      "i = 1;while i != n:; i += 1",
+      "while m != n:; m += 1",
+      "while k != 0:; k -= 1",
+      "i = 0;j = n;while i != j:; i += 1; j -= 1",
+      "i = 0;while i != count(xs, i):; i += 1",
+      "i = 0;while i != n:; i += 1; if k > i:;  i += 1",
+      "t = true;u = false;while t != u and m > 0:; m += k",
+      "while m != n:; if m > n:;  m -= n; else:;  n -= m",
+    )
+  )
+}

@@ -5,7 +5,15 @@ part of walk
 // `names` stand for those variables, and all the others are from before the loop.
 //
 // A side such as n / 2 is taken at its highest, and the gap is then scaled up to keep it whole.
-data Gap { shape: Formula, names: Map<Symbol, Text>, scale: Fraction = whole(1) }
+//
+// `a != b` has a gap each way, and one only counts if the sides never pass each other. Its `guard`
+// is the shape of their difference at its lowest, which has to stay above -1.
+data Gap {
+  shape: Formula,
+  names: Map<Symbol, Text>,
+  scale: Fraction = whole(1),
+  guard: Formula? = none,
+}
 
 data Comparison { operator: Operator, left: Expression, right: Expression }
 
@@ -55,8 +63,16 @@ fn Walker.find_gaps(
   first_own = @symbols.next()
   var gaps = List<Gap>()
   for comparison in comparisons(condition, true) {
-    left = @evaluate(comparison.left, edit state).size
-    difference = @evaluate(comparison.right, edit state).size.sub(left)
+    left = @evaluate(comparison.left, edit state)
+    difference = @evaluate(comparison.right, edit state).size.sub(left.size)
+    if comparison.operator == :unequal and left.kind == :int {
+      for side in [difference, difference.neg()] {
+        gap = @widest(side, names, first_own, state) else continue
+        opposite = @widest(side.neg(), names, first_own, state) else continue
+        gaps.push(Gap { ..gap, guard: opposite.unscaled(opposite.shape).neg() })
+      }
+    }
+
     exact = match comparison.operator {
       :below => difference
       :at_most => difference.plus(1)
@@ -113,6 +129,11 @@ fn Gap.at(self, state: State) -> Formula {
   }
 
   total.without(state.known.zeros)
+}
+
+// What has to stay at 0 or above, for it to be a gap at all.
+fn Gap.margin(self, state: State) -> Formula {
+  Gap { shape: @guard else formula.zero(), names: @names }.at(state)
 }
 
 // Returns one of its values as the student would measure it.

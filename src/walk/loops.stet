@@ -35,7 +35,8 @@ fn Walker.walk_loop(edit self, repetition: Repetition, body: [Statement], edit s
   }
 
   if repetition is :as_long_as(condition) {
-    @limit_by_gaps(passes, inner) catch TooLarge(_) {}  // What a pass can do still limits them.
+    // What a pass can do still limits them.
+    @limit_by_gaps(passes, edit inner) catch TooLarge(_) {}
     inner.known = @suppose(condition, inner)
   } else {
     @charge_step("each pass")

@@ -24,7 +24,7 @@ data Trial {
   gaps: List<Gap>,
 }
 
-type Hunch = never_rises(Carried) | never_falls(Carried)
+type Hunch = never_rises(Carried) | never_falls(Carried) | never_passes(gap: Gap, at_top: Formula)
 
 fn has_while(action: Action) -> Bool {
   match action {
@@ -92,6 +92,10 @@ fn Walker.try_pass(
   if repetition is :as_long_as(condition) {
     gaps = @find_gaps(condition, changed, state) catch TooLarge(_) { [] }
     top.known = @suppose(condition, top)
+    for gap in gaps {
+      if gap.guard is none or not @stays_a_gap(gap, state) { continue }
+      hunches.push(:never_passes(gap, gap.at(top) catch TooLarge(_) { continue }))
+    }
   }
 
   jumps = @walk_body(body, top)
@@ -111,7 +115,10 @@ fn Walker.try_pass(
     top: assuming(hunches, top),
     onward: onward.map(end => assuming(hunches, end)),
     trends: Map(),
-    gaps,
+    gaps: gaps.filter(
+      gap => gap.guard is none
+        or hunches.any(hunch => hunch is :never_passes(kept, _) and kept == gap)
+    ),
   }
 
   for name in changed {
@@ -131,6 +138,7 @@ fn Hunch.assume(self, edit known: Known) {
     :never_falls(Carried { loss: some(loss), .. }) => known.add_zero(loss)
     :never_rises(list) => known.facts.push(list.start.size.sub(variable(list.gain)))
     :never_falls(list) => known.facts.push(variable(list.gain).sub(list.start.size))
+    :never_passes(_, at_top) => known.facts.push(at_top.plus(-1))
   }
 }
 
@@ -143,9 +151,14 @@ fn Walker.keeps(self, hunch: Hunch, end: State) -> Bool {
   margin = match hunch {
     :never_rises(carried) => carried.start.size.sub(end.value(carried.name).size)
     :never_falls(carried) => end.value(carried.name).size.sub(carried.start.size)
+    :never_passes(gap, _) => return @stays_a_gap(gap, end)
   }
 
   @holds(margin, end.known)
+}
+
+fn Walker.stays_a_gap(self, gap: Gap, state: State) -> Bool {
+  @holds(gap.margin(state), state.known) catch TooLarge(_) { false }
 }
 
 fn leeway(name: Str, hunches: [Hunch]) -> Leeway {

@@ -114,9 +114,10 @@ fn Walker.is_adrift(self, size: Formula) -> Bool {
 }
 
 // Limits how far the variables can have moved at the top of a pass, where each gap is at least 1.
-fn Walker.limit_by_gaps(edit self, passes: Passes, top: State) {
+fn Walker.limit_by_gaps(edit self, passes: Passes, edit top: State) {
   for gap in passes.gaps {
     slack = gap.at(top).plus(-1)
+    top.known.facts.push_unique(slack)  // A test with `!=` doesn't say so itself.
     for symbol in slack.symbols().filter(symbol => symbol > passes.counted.counter) {
       weight = slack.coefficient(term.of_symbol(symbol)).neg()
       if weight.sign() <= 0 or not @symbols.is_unknown(symbol) { continue }
