@@ -75,7 +75,10 @@ pub fn replace_with_limit(subject: Formula, symbol: Symbol, limit: Formula) -> F
 }
 
 pub spec fn can_replace(subject: Formula, symbol: Symbol, limit: Formula, at: Point) -> Bool {
-  at.is_ordinary() and subject.is_plain(at) and at.reading(symbol).size.at_most(limit.value(at))
+  at.is_ordinary()
+    and subject.is_plain(at)
+    and limit.is_plain(at)
+    and at.reading(symbol).size.at_most(limit.value(at))
 }
 
 // Does for one positive term what `replace_with_limit` does.
@@ -85,6 +88,7 @@ fn term_at_most(product: Term, coefficient: Fraction, symbol: Symbol, limit: For
     if succeeds
         and at.is_ordinary()
         and product.is_plain(at)
+        and limit.is_plain(at)
         and at.reading(symbol).size.at_most(limit.value(at)) {
       result.is_plain(at) and coefficient.value().mul(product.value(at)).at_most(result.value(at))
     }
@@ -93,18 +97,21 @@ fn term_at_most(product: Term, coefficient: Fraction, symbol: Symbol, limit: For
   factor = product.factor(symbol)
   rest = formula.of_term(product.without(symbol), coefficient)
   power = limit.pow(factor.power)
-  curve = curve_at_most(factor, limit)
+  ceiling = polynomial_above(limit)
+  curve = curve_at_most(factor, ceiling)
   bound = rest.mul(power).mul(curve)
   prove every at: Point {
     if at.is_ordinary()
         and product.is_plain(at)
+        and limit.is_plain(at)
         and at.reading(symbol).size.at_most(limit.value(at)) {
       bound.is_plain(at) and coefficient.value().mul(product.value(at)).at_most(bound.value(at))
     }
   } by {
     x = at.reading(symbol).size
-    prove limit.is_plain(at) and rest.is_plain(at)
-    prove is_within_limit(factor, at, limit, at)
+    prove rest.is_plain(at)
+    rational.order_chains(x, limit.value(at), ceiling.value(at))
+    prove is_within_limit(factor, at, ceiling, at)
     rational.stays_above_zero(x, limit.value(at))
     rational.power_keeps_order(x, limit.value(at), factor.power)
     rational.product_grows(
@@ -116,6 +123,33 @@ fn term_at_most(product: Term, coefficient: Fraction, symbol: Symbol, limit: For
     rational.multiple_grows(factor.value(at), power.value(at).mul(curve.value(at)), rest.value(at))
     rational.mul_regroups(coefficient.value(), product.value_without(symbol, at), factor.value(at))
     rational.mul_regroups(rest.value(at), power.value(at), curve.value(at))
+  }
+
+  bound
+}
+
+// Returns a polynomial that's at least `subject`. Neither log(x) nor a root of x is above x.
+pub fn polynomial_above(subject: Formula) -> Formula {
+  if subject.is_polynomial() { return subject }
+
+  var total = formula.zero()
+  for product, coefficient in subject.terms {
+    if product.is_polynomial() {
+      total.add_term(product, coefficient)
+    } else if coefficient.sign() > 0 {
+      total.increase(powers_above(product).scale(coefficient))
+    }
+  }
+
+  total
+}
+
+fn powers_above(product: Term) -> Formula {
+  var bound = number(1)
+  for factor in product.factors {
+    if factor.is_exponential() { fail TooLarge {} }
+    power = factor.power + factor.logs + min(factor.hundredths, 1)
+    bound = bound.mul(formula.variable(factor.symbol).pow(power))
   }
 
   bound

@@ -66,6 +66,12 @@ test "a loop that narrows either of two gaps counts their sum" with scenarios {
   expect_report("while_advance", exit_code: 0)
 }
 
+test "a binary search is logarithmic" with scenarios { expect_report("while_search", exit_code: 0) }
+
+test "loops that may never end are unknown" with scenarios {
+  expect_report("while_unknown", exit_code: 1)
+}
+
 test "a missed target is explained, and exits with 1" with scenarios {
   with_tool(() => {
     expect run_command("slow") == CommandResult { exit_code: 1, stdout: duplicates_report }

@@ -12,6 +12,7 @@ import ./fraction { Fraction, whole }
 import ./growth
 import ./meaning/point { Point }
 import ./meaning/rational
+import ./recursion/trees
 import ./sums
 import ./symbols { Symbols }
 import ./term { Symbol }
@@ -29,7 +30,8 @@ pub data Loop {
 // Which of those numbers the counter takes.
 pub type Pace =
   | each
-  | spaced(step: Fraction)  // `from`, and then one in each `step`, as far as `to` - 1 exactly.
+  | spaced(step: Fraction)      // `from`, and then one in each `step`, as far as `to` - 1 exactly.
+  | geometric(share: Fraction)  // Some from 1 up, each at most that share of the next above it.
 
 // The symbols from `first_own` up to the counter only serve to count this loop's passes.
 pub data While { line: Int, first_own: Symbol }
@@ -157,6 +159,7 @@ fn range_facts(loops: [Loop]) -> List<Formula> {
 pub fn sum(steps: Formula, loops: [Loop]) -> Formula {
   current = loops[loops.size - 1]
   counter = current.counter
+  if current.pace is :geometric(share) { return sum_geometric(steps, share, loops) }
   if is_polynomial_in(steps, counter) { return current.sum_polynomial(steps) }
 
   last = current.to.plus(-1)
@@ -182,6 +185,20 @@ pub fn sum(steps: Formula, loops: [Loop]) -> Formula {
   current.sum_polynomial(lift(summand, loops)).add(geometric)
 }
 
+// Such passes are like the calls of a recursion that divides.
+fn sum_geometric(steps: Formula, share: Fraction, loops: [Loop]) -> Formula {
+  Loop { counter, to, .. } = loops[loops.size - 1]
+  varying = steps.filter((product, _) => product.mentions(counter))
+  steady = lift(steps.sub(varying), loops[..loops.size - 1])
+  tree = trees.dwindling(share)
+  last = to.plus(-1)
+  largest = counter + 1  // The steps mention no later symbol.
+  [passes, rest] = [formula.number(1), varying.positive_part()].map(
+    work => estimate.replace_with_limit(tree.sum(work, counter, largest), largest, last)
+  ) else panic("each has been summed")
+  steady.mul(passes).add(rest)
+}
+
 fn Loop.sum_polynomial(self, steps: Formula) -> Formula {
   :spaced(step) = @pace else return sums.sum_over(steps, @counter, @from, @to)
   by_pass = steps.substitute(@counter, variable(@counter).scale(step).add(@from))
@@ -193,8 +210,9 @@ pub fn Loop.most_passes(self) -> Formula {
   if @pace is :spaced(step) { width.plus(-1).scale(whole(1).div(step)).plus(1) } else { width }
 }
 
-// The passes before the one that the counter is at.
+// Includes the passes before the one that the counter is at.
 pub fn Loop.so_far(self, is_reversed: Bool) -> Loop {
+  if @pace is :geometric(_) { return self }
   now = variable(@counter)
   stride = if @pace is :spaced(step) { formula.constant(step) } else { formula.number(1) }
   if is_reversed {

@@ -198,3 +198,60 @@ test "`!=` gives no bound where they may" {
     )
   )
 }
+
+test "a gap that shrinks to a fixed fraction has logarithmic passes" {
+  search = "a = (i + j) / 2; if xs[a] < k:;  "
+  (halving, passes) = each(
+    ("while m > 0:; m /= 2", "log(m)"),
+    ("while k > 1:; k = (k + 1) / 2", "log(k)"),
+    ("while m != 0:; m /= 10", "log(m)"),
+    ("while m > 0:; m = (m + 1) / 3", "log(m)"),
+    ("while m > 0:; m = 2 * m / 3", "2 log(m)"),
+    ("if k < 2:; return;while m > 0:; m /= k", "log(m)"),
+    ("if k < 0:; return;while k != 0:; k /= 10", "log(k)"),
+    ("while len(xs) > 1:; xs = xs[len(xs) / 2..]", "log(n)"),
+    ("i = 0;j = n;while i < j:; {search}i = a + 1; else:;  j = a", "log(n)"),
+    ("i = 0;j = n;while i != j:; {search}i = a + 1;  continue; j = a", "log(n)"),
+    ("i = 0;j = n;while j - i > 1:; {search}i = a; else:;  j = a", "log(n)"),
+    ("while m > 0:; if m % 2 == 0:;  m /= 2; else:;  m -= 1", "m"),
+  )
+  expect last_line("{halving}; b = 1") == passes
+}
+
+test "a gap that may stop shrinking gives no bound" {
+  search = "a = (i + j) / 2; if xs[a] < k:;  "
+  expect is_endless(
+    each(
+      "while m >= 0:; m /= 2",
+      "while m > 0:; m = (m + 1) / 2",
+      "while m > 1:; m = m / 2 + 1",
+      "while m > 0:; m /= n",
+      "while k < 0:; k /= 2",
+      "while len(xs) > 0:; xs = xs[len(xs) / 2..]",
+      "i = 0;j = n;while i <= j:; {search}i = a + 1; else:;  j = a",
+    )
+  )
+}
+
+test "work that shrinks with the gap is summed as in a recursion" {
+  expect last_line("while m > 0:; m /= 2; for j in 0..m:;  a = 1") == "m"
+  expect rate("while len(xs) > 1:; xs = sort(xs[..len(xs) / 2])") == "O(n log(n))"
+  search =
+    "i = 0;j = n;while i < j:; a = (i + j) / 2; WORK; if xs[a] < k:;  i = a + 1; else:;  j = a"
+  expect rate(search.replace("WORK", "b = xs[i..j]")) == "O(n)"
+  expect rate(search.replace("WORK", "b = xs[{each("..i", "..j", "i..", "j..")}]")) == "O(n log(n))"
+}
+
+test "a logarithmic count can bound later work" {
+  (work, expected) = each(
+    ("for i in 0..c:; for j in 0..i:;  a = 1", "O(log(m)^2)"),
+    ("a = sort(filled(c, 0))", "O(log(m)^2)"),
+    ("d = 0;if k > 0:; d = -c;a = filled(d + 1, 0)", "O(log(m))"),
+  )
+  expect rate("c = 0;while m > 0:; m /= 2; c += 1;{work}") == expected
+}
+
+test "an inner loop may step by an outer counter that's at least 1" {
+  expect rate("i = 2;while i < n:; j = i; while j < n:;  j += i; i += 1") == "O(n^2)"
+  expect is_endless("i = 0;while i < n:; j = i; while j < n:;  j += i; i += 1")
+}

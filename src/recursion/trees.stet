@@ -62,6 +62,13 @@ pub fn dividing(calls: Calls, ratios: [Fraction]) -> Tree {
   :levels(levels)
 }
 
+// The sizes of a loop's passes, if each is at most `share` of the one before.
+pub fn dwindling(share: Fraction) -> Tree {
+  var one_call = Paths()
+  _ = one_call.add_call(paths.start, 0)
+  dividing(Calls { paths: one_call, repeats: [whole(1)] }, [share])
+}
+
 // The most that one level's total of size^(degree / 100) can be, as a multiple of the level above.
 fn Levels.multiplier(self, degree: Int) -> Fraction {
   @calls.heaviest(@ratios.map(share => power_at_most(share, ratio(degree, 100), grid_for(share))))

@@ -4,6 +4,7 @@ part of walk
 type Ending =
   | at_once                                    // No pass comes back to the test.
   | counting(gaps: List<Gap>, step: Fraction)  // Each pass takes at least `step` off their sum.
+  | halving(gap: Gap, share: Fraction)         // Each pass leaves at most that share of it.
 
 // Why a loop ends. `start` is what the sentence says of its size.
 data Reason { ending: Ending, start: Formula, first_local: Symbol }
@@ -13,6 +14,11 @@ fn Walker.find_endings(self, trial: Trial) -> List<Ending> {
 
   var endings = List<Ending>(), never_wider = List<Gap>()
   for gap in trial.gaps {
+    if @share_left(gap, trial) is some(share) {
+      endings.push(:halving(gap, share))
+      continue
+    }
+
     step = @narrowing(gap, trial) else continue
     if step.sign() > 0 { endings.push(:counting([gap], step)) }
     if step.sign() == 0 { never_wider.push(gap) }
@@ -48,6 +54,57 @@ fn Walker.narrowing(self, gap: Gap, trial: Trial) -> Fraction? {
   fraction.smallest(steps)
 }
 
+// Returns a fraction below 1, if no pass leaves more than that share of the gap.
+fn Walker.share_left(self, gap: Gap, trial: Trial) -> Fraction? {
+  before = gap.at(trial.top)
+  var shares = @multipliers(gap, trial).filter(share => share.is_below(whole(1)))
+  largest = try shares.last()
+
+  // A pass that adds a constant too, as n = (n + 1) / 3 does, leaves more of a small gap.
+  shares.append([ratio(1, 2), largest.add(whole(1)).div(whole(2))])
+  shares.sort_with((a, b) => a.is_below(b))
+  shares.dedup()
+  for share in shares.filter(share => share.sign() > 0) {
+    if trial.onward.all(end => @is_within(gap.at(end), share, before, end.known)) { return share }
+  }
+
+  none
+}
+
+// Guesses what a pass multiplies the gap by, from what it does to each term. The least comes first.
+fn Walker.multipliers(self, gap: Gap, trial: Trial) -> List<Fraction> {
+  before = gap.at(trial.top)
+  var found = List<Fraction>()
+  for end in trial.onward {
+    for each in @cases(gap.at(end), end.known) {
+      after = if @symbols.highest(each.size, trial.first_local, @line) is :at_most(most) {
+        most
+      } else {
+        each.size
+      }
+
+      for product, coefficient in before.terms {
+        if not product.is_one() {
+          found.push_unique(signed_ratio(after.coefficient(product), coefficient))
+        }
+      }
+    }
+  }
+
+  found.sort_with((a, b) => a.is_below(b))
+  found
+}
+
+// The divisor may be negative.
+fn signed_ratio(dividend: Fraction, divisor: Fraction) -> Fraction {
+  dividend.mul(divisor).div(divisor.pow(2))
+}
+
+// Whether one whole number is at most that share of another.
+fn Walker.is_within(self, part: Formula, share: Fraction, all: Formula, known: Known) -> Bool {
+  @holds(all.scale(share).sub(part).scale(fraction.of_integer(share.bottom)), known)
+}
+
 // Only the sizes and the outer loops' counters are named, if the rest have limits.
 fn Reason.sentence(self, symbols: Symbols) -> Text {
   start = if symbols.highest(@start, @first_local, 0) is :at_most(most) { most } else { @start }
@@ -55,5 +112,6 @@ fn Reason.sentence(self, symbols: Symbols) -> Text {
     :at_once => "no pass comes back to the test"
     :counting([gap], step) => "the gap starts at no more than {symbols.text(gap.unscaled(start))}, and each pass takes at least {step.div(gap.scale)} off it"
     :counting(_, step) => "the gaps together start at no more than {symbols.text(start)}, and each pass takes at least {step} off them"
+    :halving(gap, share) => "the gap starts at no more than {symbols.text(gap.unscaled(start))}, and each pass shrinks it to at most {share} of itself"
   }
 }

@@ -96,7 +96,8 @@ fn Walker.widest(
   first_own: Symbol,
   outline: State,
 ) -> Gap? {
-  :at_most(most) = @symbols.highest(exact, first_own, @line) else return none
+  :at_most(limit) = @symbols.highest(exact, first_own, @line) else return none
+  most = estimate.polynomial_above(limit)
   var scale = whole(1)
   if most != exact {
     for _, coefficient in most.terms {
@@ -149,4 +150,11 @@ fn sum_of(gaps: [Gap]) -> Gap {
   var shape = formula.zero()
   for gap in gaps { shape.increase(gap.shape) }
   Gap { shape, names: gaps[0].names }
+}
+
+// Returns what the symbol is multiplied by, if that's all that the gap does with it.
+fn Gap.slope(self, symbol: Symbol) -> Fraction? {
+  slope = @shape.coefficient(term.of_symbol(symbol))
+  rest = @shape.sub(variable(symbol).scale(slope))
+  if slope.sign() == 0 or rest.mentions(symbol) { none } else { slope }
 }

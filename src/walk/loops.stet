@@ -9,6 +9,7 @@ data Passes {
   state: State,
   exact: Map<Text, Formula> = Map(),
   gaps: List<Gap> = [],
+  counts_gap: Bool = false,  // Whether the counter equals the only gap.
 }
 
 fn Walker.walk_loop(edit self, repetition: Repetition, body: [Statement], edit state: State) {
@@ -35,8 +36,7 @@ fn Walker.walk_loop(edit self, repetition: Repetition, body: [Statement], edit s
   }
 
   if repetition is :as_long_as(condition) {
-    // What a pass can do still limits them.
-    @limit_by_gaps(passes, edit inner) catch TooLarge(_) {}
+    @fit_top(passes, edit carried, edit inner) catch TooLarge(_) {}  // It only tightens bounds.
     inner.known = @suppose(condition, inner)
   } else {
     @charge_step("each pass")

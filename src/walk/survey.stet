@@ -19,6 +19,7 @@ data Survey { trends: Map<Text, Trend> = Map(), endings: List<Ending> = [] }
 data Trial {
   start: State,
   top: State,
+  first_local: Symbol,  // The symbols from here on were made during the pass.
   onward: List<State>,
   trends: Map<Text, Trend>,
   gaps: List<Gap>,
@@ -98,6 +99,7 @@ fn Walker.try_pass(
     }
   }
 
+  first_local = @symbols.next()
   jumps = @walk_body(body, top)
   @line = header
   onward = jumps.filter(jump => not jump.is_break).map(jump => jump.state)
@@ -113,6 +115,7 @@ fn Walker.try_pass(
   var trial = Trial {
     start: state,
     top: assuming(hunches, top),
+    first_local,
     onward: onward.map(end => assuming(hunches, end)),
     trends: Map(),
     gaps: gaps.filter(

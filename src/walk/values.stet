@@ -15,8 +15,10 @@ fn size_name(kind: Type, name: Str) -> Text {
 // Returns a span that holds each of the sizes, and has no symbol from `first_removed` on.
 fn Walker.span_of(self, sizes: [Formula], first_removed: Symbol) -> Span {
   opposites = sizes.map(size => size.neg())
+
+  // A value is built on the low end, so that has to be a polynomial.
   low: Formula? = match @highest_of(opposites, first_removed) {
-    :at_most(most) => most.neg()
+    :at_most(most) => estimate.polynomial_above(most).neg() catch TooLarge(_) { none }
     :unknown(_) => none
   }
 
@@ -131,11 +133,22 @@ fn Walker.calculate(edit self, operator: Operator, left: Value, right: Formula) 
         return number(@quotient(left.size, divisor))
       }
 
+      if @is_scout {
+        return @value_within(@quotient_span(left.size, right), :int, "quotient")
+      }
+
       @unknown_value(:int, "quotient", @unknown("a divisor has to be a constant above 0"))
     }
     :remainder => number(@symbols.add("remainder", :at_most(right.plus(-1))))
     else => panic("this operator isn't arithmetic")
   }
+}
+
+// A scout can use the fact that dividing never raises a number above itself, or above 0.
+fn Walker.quotient_span(self, dividend: Formula, divisor: Formula) -> Span {
+  if not @symbols.shows(dividend, @facts) { return Span { low: none, high: :at_most(dividend) } }
+  least = fraction.larger(@symbols.lowest(divisor, @facts)?.ceil() else whole(1), whole(1))
+  Span { low: formula.zero(), high: :at_most(dividend.scale(whole(1).div(least))) }
 }
 
 fn Walker.quotient(edit self, dividend: Formula, divisor: Fraction) -> Formula {

@@ -5,7 +5,7 @@ part values, signs, loops, carried, calls, whiles, gaps, survey, forks, endings
 import /src/callees { Callee }
 import /src/estimate
 import /src/formula { Formula, TooLarge, variable }
-import /src/fraction { Fraction, whole }
+import /src/fraction { Fraction, ratio, whole }
 import /src/recursion/paths { Paths, Point }
 import /src/symbols { Bound, Span, Symbols, Unknown, too_large }
 import /src/syntax { Action, Arm, Expression, Function, Operator, Range, Repetition }

@@ -32,6 +32,10 @@ fn Walker.open_by(edit self, ending: Ending, survey: Survey, state: State) -> Pa
       start = sum_of(gaps).at(state)
       (@open_counting(gaps, start, step, survey, state), start)
     }
+    :halving(gap, share) => {
+      start = gap.at(state)
+      (@open_halving(gap, start, share, state), start)
+    }
   }
 
   first_local = if @loops.last() is some(outer) { outer.counter + 1 } else { @symbols.size_count }
@@ -61,7 +65,7 @@ fn Walker.open_counting(
     var counted = @count_passes(size_name(first.kind, name), from, to)
     length = fraction.larger(stride, stride.neg())
     if length != whole(1) { counted.pace = :spaced(length) }
-    pass = variable(counted.counter).sub(first.size).scale(stride.div(stride.pow(2)))
+    pass = variable(counted.counter).sub(first.size).scale(signed_ratio(whole(1), stride))
     exact = fixed_sizes(pass, survey, state)
     return Passes { counted, is_reversed: stride.sign() < 0, state, exact, gaps }
   }
@@ -113,18 +117,61 @@ fn Walker.is_adrift(self, size: Formula) -> Bool {
   size.symbols().any(symbol => @symbols.is_unknown(symbol) and not @ints.has(symbol))
 }
 
-// Limits how far the variables can have moved at the top of a pass, where each gap is at least 1.
-fn Walker.limit_by_gaps(edit self, passes: Passes, edit top: State) {
+// The counter is the gap itself, so that work which shrinks with it can be summed.
+fn Walker.open_halving(
+  edit self,
+  gap: Gap,
+  start: Formula,
+  share: Fraction,
+  state: State,
+) -> Passes {
+  var name = "gap"
+  for symbol, mover in gap.names {
+    if gap.shape == variable(symbol) { name = size_name(state.value(mover).kind, mover) }
+  }
+
+  var counted = @count_passes(name, formula.number(1), start.plus(1))
+  counted.pace = :geometric(share)
+  Passes { counted, state, gaps: [gap], counts_gap: true }
+}
+
+// Adds what the gaps and the survey say about the top of a pass.
+fn Walker.fit_top(edit self, passes: Passes, edit carried: List<Carried>, edit top: State) {
+  counter = passes.counted.counter
+  least = if passes.counts_gap { variable(counter) } else { formula.number(1) }
   for gap in passes.gaps {
-    slack = gap.at(top).plus(-1)
-    top.known.facts.push_unique(slack)  // A test with `!=` doesn't say so itself.
-    for symbol in slack.symbols().filter(symbol => symbol > passes.counted.counter) {
-      weight = slack.coefficient(term.of_symbol(symbol)).neg()
-      if weight.sign() <= 0 or not @symbols.is_unknown(symbol) { continue }
-      room = slack.scale(whole(1).div(weight)).add(variable(symbol))
-      if @symbols.highest(room, symbol, @line) is :at_most(most) {
-        @symbols.set_limit(symbol, :at_most(most))
-      }
+    slack = gap.at(top).sub(least)
+    @limit_by_slack(slack, counter)
+    if passes.counts_gap { solve_for_one(gap, slack, edit carried, edit top) }
+    top.known.facts.push_unique(gap.at(top).plus(-1))  // A test with `!=` doesn't say so itself.
+  }
+
+  for each in carried {
+    (some(size), some(trend)) = (each.exact, each.trend) else continue
+    if not trend.at_top.may_fall { top.known.facts.push(size.sub(each.start.size)) }
+    if not trend.at_top.may_rise { top.known.facts.push(each.start.size.sub(size)) }
+  }
+}
+
+// The slack is 0, which gives one of the gap's variables in terms of the others.
+fn solve_for_one(gap: Gap, slack: Formula, edit carried: List<Carried>, edit top: State) {
+  for symbol in reverse gap.shape.symbols() {
+    (some(name), some(slope)) = (gap.names.get(symbol), gap.slope(symbol)) else continue
+    edit solved = carried.first_where(each => each.name == name) else panic("the loop changes it")
+    solved.exact = top.value(name).size.sub(slack.scale(signed_ratio(whole(1), slope)))
+    top.values[name] = solved.value()
+    return
+  }
+}
+
+// Limits how far the variables can have moved at the top of a pass, where `slack` is at least 0.
+fn Walker.limit_by_slack(edit self, slack: Formula, counter: Symbol) {
+  for symbol in slack.symbols().filter(symbol => symbol > counter) {
+    weight = slack.coefficient(term.of_symbol(symbol)).neg()
+    if weight.sign() <= 0 or not @symbols.is_unknown(symbol) { continue }
+    room = slack.scale(whole(1).div(weight)).add(variable(symbol))
+    if @symbols.highest(room, symbol, @line) is :at_most(most) {
+      @symbols.set_limit(symbol, :at_most(most))
     }
   }
 }
