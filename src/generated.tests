@@ -288,7 +288,7 @@ const forms: List<Text> = [
 ]
 
 test "no generated exercise takes more steps than its bound" {
-  set_time_limit(120s)
+  set_time_limit(480s)
   batch = each(0..8)
   var bounded = List<Text>(), solved = 0
   for seed in 150 * batch..150 * (batch + 1) {

@@ -68,6 +68,10 @@ test "a loop that narrows either of two gaps counts their sum" with scenarios {
 
 test "a binary search is logarithmic" with scenarios { expect_report("while_search", exit_code: 0) }
 
+test "trial division takes a root, and counting digits a logarithm" with scenarios {
+  expect_report("while_digits", exit_code: 0)
+}
+
 test "loops that may never end are unknown" with scenarios {
   expect_report("while_unknown", exit_code: 1)
 }

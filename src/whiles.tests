@@ -255,3 +255,59 @@ test "an inner loop may step by an outer counter that's at least 1" {
   expect rate("i = 2;while i < n:; j = i; while j < n:;  j += i; i += 1") == "O(n^2)"
   expect is_endless("i = 0;while i < n:; j = i; while j < n:;  j += i; i += 1")
 }
+
+test "a counter that's multiplied has logarithmic passes" {
+  (doubling, passes) = each(
+    ("p = 1;while p < n:; p *= 2", "log(n)"),
+    ("p = 3;while 2 * p <= k:; p = 3 * p + 1", "log(k)"),
+    ("p = 1;while p < m:; if k > p:;  p += p; else:;  p *= 5; m -= 1", "log(m)"),
+    ("if m == 0:; return;while m < n:; m *= 2", "log(n)"),
+    ("ys = [0];while len(ys) < m:; ys = ys + ys", "log(m)"),
+    ("i = 0;while 2 * i + 1 < n:; i = 2 * i + 1; if k > i:;  i += 1", "log(n)"),
+  )
+  expect last_line("{doubling}; a = 1") == passes
+}
+
+test "a counter that may not climb, or whose limit may, gives no bound" {
+  expect is_endless(
+    each(
+      "p = 0;while p < n:; p *= 2",
+      "while k < n:; k *= 2",
+      "p = 1;while p < n:; p *= m",
+      "p = 1;while p < n:; p *= 2; n *= 2",
+      "p = 1;while p < n:; if k > p:;  p *= 2",
+      "p = 1;while p != n:; p *= 2",
+      "d = 1;while d * d <= n:; d += m",
+      "d = 1;while d * d <= n:; d += 1; n *= 4",
+      "d = 1;while d * d <= n:; if n % d == 0:;  n /= d; else:;  d += 1",
+    )
+  )
+}
+
+test "work that grows with a doubling counter is summed as in a recursion" {
+  expect last_line("p = 1;while p <= n:; p *= 2; for j in 0..p:;  a = 1") == "4 n"
+  expect rate("p = 1;while p < n:; a = xs[p..]; p *= 2") == "O(n log(n))"
+  expect rate("for i in 0..n:; p = 1; while p < i:;  p *= 2") == "O(n log(n))"
+  expect rate("p = 1;while p < n:; p *= 2;while p > 0:; a = filled(p, 0); p /= 2") == "O(n)"
+}
+
+test "a counter whose square has a limit has its root as the passes" {
+  (squaring, passes) = each(
+    ("d = 1;while d * d < m:; d += 1", "m^0.5"),
+    ("d = 3;while k >= d * d:; d += 2", "k^0.5"),
+    ("d = 2;while d * d <= m:; if m % d == 0:;  m /= d; d += n + 1", "m^0.5"),
+    ("d = 0;while (d + 1) * (d + 1) <= m:; d += 1", "m^0.5"),
+    ("d = 0;while d * d <= m:; d += 1", "m^0.5 + 1"),
+  )
+  expect last_line("{squaring}; a = 1") == passes
+}
+
+test "work that depends on a root is bounded by it" {
+  (work, expected) = each(
+    ("; a = filled(d, 0)", "O(m)"),
+    ("; j = d; while j > 0:;  j /= 2", "O(m^0.5 log(m))"),
+    (";ys = sort(ys)", "O(m^0.5 log(m))"),
+    (";for y in ys:; a = y in ys", "O(m)"),
+  )
+  expect rate("ys = [];d = 1;while d * d <= m:; ys.append(d); d += 1{work}") == expected
+}

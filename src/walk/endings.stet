@@ -2,9 +2,11 @@
 part of walk
 
 type Ending =
-  | at_once                                    // No pass comes back to the test.
+  | at_once  // No pass comes back to the test.
   | counting(gaps: List<Gap>, step: Fraction)  // Each pass takes at least `step` off their sum.
-  | halving(gap: Gap, share: Fraction)         // Each pass leaves at most that share of it.
+  | halving(gap: Gap, share: Fraction)  // Each pass leaves at most that share of it.
+  | doubling(Climb, factor: Fraction)  // Each pass multiplies the counter by at least that.
+  | squaring(Climb)  // The counter rises in each pass, and its square has a limit.
 
 // Why a loop ends. `start` is what the sentence says of its size.
 data Reason { ending: Ending, start: Formula, first_local: Symbol }
@@ -14,8 +16,8 @@ fn Walker.find_endings(self, trial: Trial) -> List<Ending> {
 
   var endings = List<Ending>(), never_wider = List<Gap>()
   for gap in trial.gaps {
-    if @share_left(gap, trial) is some(share) {
-      endings.push(:halving(gap, share))
+    if (@halving(gap, trial) else @find_climb(gap, trial)) is some(ending) {
+      endings.push(ending)
       continue
     }
 
@@ -54,8 +56,7 @@ fn Walker.narrowing(self, gap: Gap, trial: Trial) -> Fraction? {
   fraction.smallest(steps)
 }
 
-// Returns a fraction below 1, if no pass leaves more than that share of the gap.
-fn Walker.share_left(self, gap: Gap, trial: Trial) -> Fraction? {
+fn Walker.halving(self, gap: Gap, trial: Trial) -> Ending? {
   before = gap.at(trial.top)
   var shares = @multipliers(gap, trial).filter(share => share.is_below(whole(1)))
   largest = try shares.last()
@@ -65,7 +66,9 @@ fn Walker.share_left(self, gap: Gap, trial: Trial) -> Fraction? {
   shares.sort_with((a, b) => a.is_below(b))
   shares.dedup()
   for share in shares.filter(share => share.sign() > 0) {
-    if trial.onward.all(end => @is_within(gap.at(end), share, before, end.known)) { return share }
+    if trial.onward.all(end => @is_within(gap.at(end), share, before, end.known)) {
+      return :halving(gap, share)
+    }
   }
 
   none
@@ -113,5 +116,8 @@ fn Reason.sentence(self, symbols: Symbols) -> Text {
     :counting([gap], step) => "the gap starts at no more than {symbols.text(gap.unscaled(start))}, and each pass takes at least {step.div(gap.scale)} off it"
     :counting(_, step) => "the gaps together start at no more than {symbols.text(start)}, and each pass takes at least {step} off them"
     :halving(gap, share) => "the gap starts at no more than {symbols.text(gap.unscaled(start))}, and each pass shrinks it to at most {share} of itself"
+    :doubling(_, factor) => "the counter is multiplied by at least {factor} in each pass, and stays at most {symbols.text(start)}"
+    :squaring(_) =>
+      "the counter rises in each pass, and its square stays at most {symbols.text(start)}"
   }
 }

@@ -1,6 +1,6 @@
 // Goes through a function once, following the size of each value, and lists what each line is
 // charged for. Both sides of an `if` are charged, as though each were always taken.
-part values, signs, loops, carried, calls, whiles, gaps, survey, forks, endings
+part values, signs, loops, carried, calls, whiles, gaps, survey, forks, endings, climbs
 
 import /src/callees { Callee }
 import /src/estimate

@@ -36,6 +36,8 @@ fn Walker.open_by(edit self, ending: Ending, survey: Survey, state: State) -> Pa
       start = gap.at(state)
       (@open_halving(gap, start, share, state), start)
     }
+    :doubling(climb, factor) => (@open_doubling(climb, factor, state), climb.ceiling(state))
+    :squaring(climb) => (@open_squaring(climb, state), climb.ceiling(state))
   }
 
   first_local = if @loops.last() is some(outer) { outer.counter + 1 } else { @symbols.size_count }
@@ -130,7 +132,7 @@ fn Walker.open_halving(
     if gap.shape == variable(symbol) { name = size_name(state.value(mover).kind, mover) }
   }
 
-  var counted = @count_passes(name, formula.number(1), start.plus(1))
+  var counted = @count_passes(name, formula.number(1), @known_end(name, start).plus(1))
   counted.pace = :geometric(share)
   Passes { counted, state, gaps: [gap], counts_gap: true }
 }
