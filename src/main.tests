@@ -72,6 +72,8 @@ test "trial division takes a root, and counting digits a logarithm" with scenari
   expect_report("while_digits", exit_code: 0)
 }
 
+test "a sliding window is linear" with scenarios { expect_report("while_window", exit_code: 0) }
+
 test "loops that may never end are unknown" with scenarios {
   expect_report("while_unknown", exit_code: 1)
 }

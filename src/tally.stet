@@ -25,6 +25,7 @@ pub data Loop {
   to: Formula,
   pace: Pace = :each,
   origin: While? = none,
+  shared: Shared? = none,
 }
 
 // Which of those numbers the counter takes.
@@ -35,6 +36,10 @@ pub type Pace =
 
 // The symbols from `first_own` up to the counter only serve to count this loop's passes.
 pub data While { line: Int, first_own: Symbol }
+
+// The loop has at most `passes` in all, during one run of the outer loops whose symbols are from
+// `first` on. That formula mentions only earlier symbols.
+pub data Shared { first: Symbol, passes: Formula }
 
 // Whether it could be a pass of the loops, whose ends are whole numbers with no root in them.
 pub spec fn is_pass_of(loops: [Loop], at: Point) -> Bool {
@@ -55,17 +60,20 @@ pub data Work { steps: Formula, given: List<Formula> = [] }
 // Each stage of the derivation is added to `working`.
 pub fn total(each_time: Work, loops: [Loop], symbols: Symbols, edit working: List<Text>) -> Work {
   var steps = each_time.steps, given = each_time.given, is_lifted = false
+  var first_summed = symbols.next()
   for depth, current in reverse loops {
-    if remove_symbols(edit steps, current.counter + 1, symbols, edit working) { is_lifted = false }
-    if not is_lifted {
-      lifted = lift(steps, loops[..depth + 1])
-      if lifted != steps {
-        working.push("raised, so that it's never negative: {symbols.text(lifted)}")
-      }
-
-      steps = lifted
+    if current.counter >= first_summed { continue }
+    if current.shared is some(shared) {
+      _ = remove_symbols(edit steps, shared.first, symbols, edit working)
+      raise(edit steps, loops.filter(each => each.counter < shared.first), symbols, edit working)
+      (steps, is_lifted, first_summed) = (steps.mul(shared.passes), false, shared.first)
+      if shared.passes.is_polynomial() { given.push(shared.passes.plus(-1)) }
+      working.push("summed over {current.text(symbols)}, in all its runs: {symbols.text(steps)}")
+      continue
     }
 
+    if remove_symbols(edit steps, current.counter + 1, symbols, edit working) { is_lifted = false }
+    if not is_lifted { raise(edit steps, loops[..depth + 1], symbols, edit working) }
     is_lifted =
       is_polynomial_in(steps, current.counter) and is_never_backward(current, loops[..depth])
     steps = sum(steps, loops[..depth + 1])
@@ -81,6 +89,15 @@ pub fn total(each_time: Work, loops: [Loop], symbols: Symbols, edit working: Lis
   _ = remove_symbols(edit steps, symbols.size_count, symbols, edit working)
   given.retain(fact => fact.symbols().all(symbol => symbol < symbols.size_count))
   Work { steps, given }
+}
+
+fn raise(edit steps: Formula, loops: [Loop], symbols: Symbols, edit working: List<Text>) {
+  lifted = lift(steps, loops)
+  if lifted != steps {
+    working.push("raised, so that it's never negative: {symbols.text(lifted)}")
+  }
+
+  steps = lifted
 }
 
 fn Loop.text(self, symbols: Symbols) -> Text {

@@ -311,3 +311,44 @@ test "work that depends on a root is bounded by it" {
   )
   expect rate("ys = [];d = 1;while d * d <= m:; ys.append(d); d += 1{work}") == expected
 }
+
+test "an inner counter that's never moved back is counted once for all the runs" {
+  (window, passes) = each(
+    ("j = 0;for x in xs:; while j < m and j < x:;  j += 1", "m"),
+    ("j = m;for x in xs:; while j > 0 and j > x:;  j -= 2", "1/2 m + 1/2"),
+    ("j = 0;for i in 0..n:; if j < i:;  j = i; while j < n and xs[j] > k:;  j += 1", "n"),
+    ("j = 0;for i in 0..n:; for h in 0..m:;  while j < i:;   j += 1;  ", "n"),
+    ("i = 0;while i < n:; i += 1; while i < n and xs[i] > k:;  i += 1", "n"),
+    ("i = 0;j = n;while i < j:; i += 1; while i < j and xs[j - 1] > k:;  j -= 1", "n"),
+    ("for i in 0..m:; while len(xs) > 0 and xs[0] > i:;  xs = xs[1..]", "n"),
+    ("j = 0;while m > 0:; m /= 2; while j < n and xs[j] > m:;  j += 1", "n"),
+  )
+  indent = if window.ends_with(";  ") { " " } else { ";  " }
+  expect last_line("{window}{indent}a = 1") == passes
+}
+
+test "an inner counter that may be moved back is counted in each run" {
+  back = each("j = 0", "j -= 1", "j /= 2", "if x > k:;  j = 0", "for h in 0..2:;  j = h")
+  expect rate("j = 0;for x in xs:; {back}; while j < n:;  j += 1") == "O(n^2)"
+}
+
+test "a window is counted for each pass of a loop that starts it again" {
+  expect last_line("for h in 0..m:; j = 0; for x in xs:;  while j < n and xs[j] < x:;   j += 1")
+    == "n m"
+}
+
+test "each run of a window may add a pass that breaks" {
+  lines =
+    checks.checked(function("j = 0;for x in xs:; while j < m:;  if j > x:;   break;  j += 1")).lines
+  expect lines[2..].map(cost => if cost.steps is :at_most(steps) {
+    steps.text(["n", "m"])
+  } else {
+    ""
+  }) == ["2 n + m", "n + m", "n", "n + m"]
+}
+
+test "a window inside another is counted once too" {
+  expect rate(
+    "i = 0;j = 0;for x in xs:; while i < n:;  while j < m and j < x:;   j += 1;  if i > x:;   break;  i += 1"
+  ) == "O(n + m)"
+}

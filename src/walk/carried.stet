@@ -75,9 +75,8 @@ fn Carried.distance(self, symbol: Symbol, size: Formula) -> Formula {
   }
 }
 
-// Limits the variables' symbols, and gives each variable its value after the innermost loop.
-fn Walker.settle(edit self, carried: [Carried], effects: Effects, edit state: State) {
-  at_exit = @limit_symbols(carried, effects)
+// Gives each variable its value after the innermost loop.
+fn Walker.settle(edit self, carried: [Carried], at_exit: Map<Symbol, Bound>, edit state: State) {
   for each in carried {
     gain = @after_loop(each.gain, at_exit)
     state.values[each.name] = if each.loss is some(loss) {

@@ -8,8 +8,11 @@ type Ending =
   | doubling(Climb, factor: Fraction)  // Each pass multiplies the counter by at least that.
   | squaring(Climb)  // The counter rises in each pass, and its square has a limit.
 
-// Why a loop ends. `start` is what the sentence says of its size.
-data Reason { ending: Ending, start: Formula, first_local: Symbol }
+// Why a loop ends. `start` is its gap or its counter's limit, in the pass of the outer loops whose
+// own symbols begin at `first_local`.
+type Reason =
+  | each_run(ending: Ending, start: Formula, first_local: Symbol)
+  | shared(passes: Formula, may_break: Bool)
 
 fn Walker.find_endings(self, trial: Trial) -> List<Ending> {
   if trial.onward.is_empty() { return [:at_once] }
@@ -108,10 +111,22 @@ fn Walker.is_within(self, part: Formula, share: Fraction, all: Formula, known: K
   @holds(all.scale(share).sub(part).scale(fraction.of_integer(share.bottom)), known)
 }
 
-// Only the sizes and the outer loops' counters are named, if the rest have limits.
 fn Reason.sentence(self, symbols: Symbols) -> Text {
-  start = if symbols.highest(@start, @first_local, 0) is :at_most(most) { most } else { @start }
-  match @ending {
+  match self {
+    // Only the sizes and the outer loops' counters are named, if the rest have limits.
+    :each_run(ending, start, first_local) => ending.sentence(
+      if symbols.highest(start, first_local, 0) is :at_most(most) { most } else { start },
+      symbols,
+    )
+    :shared(passes, may_break) => {
+      extra = if may_break { ", and each run may add one that breaks" } else { "" }
+      "the counter is never moved back, so all the loop's runs have at most {symbols.text(passes)} passes between them{extra}"
+    }
+  }
+}
+
+fn Ending.sentence(self, start: Formula, symbols: Symbols) -> Text {
+  match self {
     :at_once => "no pass comes back to the test"
     :counting([gap], step) => "the gap starts at no more than {symbols.text(gap.unscaled(start))}, and each pass takes at least {step.div(gap.scale)} off it"
     :counting(_, step) => "the gaps together start at no more than {symbols.text(start)}, and each pass takes at least {step} off them"

@@ -10,6 +10,7 @@ data Passes {
   exact: Map<Text, Formula> = Map(),
   gaps: List<Gap> = [],
   counts_gap: Bool = false,  // Whether the counter equals the only gap.
+  step: Fraction? = none,    // What each pass takes off the gaps, if the loop counts.
 }
 
 fn Walker.walk_loop(edit self, repetition: Repetition, body: [Statement], edit state: State) {
@@ -24,6 +25,9 @@ fn Walker.walk_loop(edit self, repetition: Repetition, body: [Statement], edit s
   is_surveyed = repetition is :as_long_as(_) or body.any(statement => has_while(statement.action))
   survey = if is_surveyed { @survey(repetition, body, state) } else { Survey {} }
   passes = @open_loop(repetition, survey, edit state)
+  was_tracing = @is_tracing
+  @is_tracing = was_tracing or is_surveyed
+  marks = Marks { charges: @charges.size, moves: @moves.size, sweeps: @sweeps.size }
   var inner = passes.state
   first_site = @sites.size
   @loops.push(passes.counted)
@@ -68,8 +72,18 @@ fn Walker.walk_loop(edit self, repetition: Repetition, body: [Statement], edit s
   }
 
   state.point = @paths.join(effects.ends.map(end => end.point) + next_passes + [state.point])
-  @settle(carried, effects, edit state)
+  at_exit = @limit_symbols(carried, effects)
+  @share_windows(marks, state)
+  @settle(carried, at_exit, edit state)
   _ = @loops.pop()
+  if passes.step is some(step) {
+    may_break = jumps.any(jump => jump.is_break)
+    counter = passes.counted.counter
+    @sweeps.push(Sweep { line: header, counter, gap: sum_of(passes.gaps), step, may_break })
+  }
+
+  @is_tracing = was_tracing
+  if not was_tracing { (@forks, @moves, @sweeps) = ([], [], []) }
 }
 
 // Returns each way out of a pass, but for a `return`.

@@ -1,6 +1,6 @@
 // Goes through a function once, following the size of each value, and lists what each line is
 // charged for. Both sides of an `if` are charged, as though each were always taken.
-part values, signs, loops, carried, calls, whiles, gaps, survey, forks, endings, climbs
+part values, signs, loops, carried, calls, whiles, gaps, survey, forks, endings, climbs, windows
 
 import /src/callees { Callee }
 import /src/estimate
@@ -85,8 +85,10 @@ type Walker {
   indirect: Unknown? = none,
   reasons: Map<Int, Reason> = Map(),  // Why the `while` loop at each line ends.
   is_scout: Bool = false,
-  is_tracing: Bool = false,  // Whether it keeps `forks`, which only a surveyed loop needs.
+  is_tracing: Bool = false,  // Whether it keeps the next three, which only a surveyed loop needs.
   forks: List<Fork> = [],
+  moves: List<Move> = [],
+  sweeps: List<Sweep> = [],
 }
 
 // If there's a `promise`, a recursive call is supposed to return a size that's at most that, or 0.
@@ -224,6 +226,10 @@ fn Walker.walk_action(edit self, action: Action, take state: State) -> State? {
 
 fn Walker.assign(edit self, name: Str, take value: Value, edit state: State) {
   @assignments.push((name, value.size))
+  if @is_tracing and not @is_scout and state.values.has(name) {
+    @moves.push(Move { name, change: value.size.sub(state.value(name).size), known: state.known })
+  }
+
   state.values[name] = value
 }
 

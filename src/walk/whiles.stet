@@ -41,7 +41,7 @@ fn Walker.open_by(edit self, ending: Ending, survey: Survey, state: State) -> Pa
   }
 
   first_local = if @loops.last() is some(outer) { outer.counter + 1 } else { @symbols.size_count }
-  @reasons[@line] = Reason { ending, start, first_local }
+  @reasons[@line] = :each_run(ending, start, first_local)
   passes
 }
 
@@ -69,7 +69,7 @@ fn Walker.open_counting(
     if length != whole(1) { counted.pace = :spaced(length) }
     pass = variable(counted.counter).sub(first.size).scale(signed_ratio(whole(1), stride))
     exact = fixed_sizes(pass, survey, state)
-    return Passes { counted, is_reversed: stride.sign() < 0, state, exact, gaps }
+    return Passes { counted, is_reversed: stride.sign() < 0, state, exact, gaps, step }
   }
 
   counted = @count_passes("pass", formula.zero(), count)
@@ -77,7 +77,7 @@ fn Walker.open_counting(
 
   // Where an outer loop has moved a counter's start, the gap limits it better than the count does.
   exact.retain((name, size) => not movers.has(name) or not @is_adrift(size))
-  Passes { counted, state, exact, gaps }
+  Passes { counted, state, exact, gaps, step }
 }
 
 // Returns a range for a variable that takes `passes` strides from `first`, if it can be a counter.
