@@ -222,6 +222,9 @@ fn Loop.sum_polynomial(self, steps: Formula) -> Formula {
   sums.sum_over(by_pass, @counter, formula.zero(), @most_passes())
 }
 
+// This symbol and those after it are the loop's own, or belong to one of its passes.
+pub fn Loop.first_symbol(self) -> Symbol { @origin?.first_own else @counter }
+
 pub fn Loop.most_passes(self) -> Formula {
   width = @to.sub(@from)
   if @pace is :spaced(step) { width.plus(-1).scale(whole(1).div(step)).plus(1) } else { width }

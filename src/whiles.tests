@@ -352,3 +352,61 @@ test "a window inside another is counted once too" {
     "i = 0;j = 0;for x in xs:; while i < n:;  while j < m and j < x:;   j += 1;  if i > x:;   break;  i += 1"
   ) == "O(n + m)"
 }
+
+const merging = "i = 0;j = 0;zs = [];while i < n and j < m:; if xs[i] <= ys[j]:;  zs.append(xs[i]);  i += 1; else:;  zs.append(ys[j]);  j += 1"
+
+// Ways to copy what's left when one list has run out.
+const leftovers: List<Text> = [
+  "return zs + xs[i..] + ys[j..]",
+  "while i < n:; zs.append(xs[i]); i += 1;while j < m:; zs.append(ys[j]); j += 1;return zs",
+  "for h in i..n:; zs.append(xs[h]);for y in ys[j..]:; zs.append(y);return zs",
+  "if i < n:; zs = zs + xs[i..];if j < m:; zs = zs + ys[j..];return zs",
+  "if i < n:; zs = zs + xs[i..];else:; zs = zs + ys[j..];return zs",
+  "if i < n:; return zs + xs[i..];return zs + ys[j..]",
+]
+
+fn merge_function(body: Str) -> Text {
+  "function join(xs: list[n], ys: list[m]) -> list:\n {body.replace(";", "\n ")}\n"
+}
+
+test "a merge returns no more items than it was given" {
+  body = each(
+    leftovers.map(copying => "{merging};{copying}") + [
+      "zs = [];while len(xs) > 0 and len(ys) > 0:; if xs[0] < ys[0]:;  zs.append(xs[0]);  xs = xs[1..]; else:;  zs.append(ys[0]);  ys = ys[1..];return zs + xs + ys",
+      "j = 0;zs = [];for x in xs:; while j < m and ys[j] < x:;  zs.append(ys[j]);  j += 1; zs.append(x);return zs + ys[j..]",
+      "{merging.replace("; else:", "; elif xs[i] == ys[j]:;  zs = zs + [0, 0];  i += 1;  j += 1; else:")};{leftovers[0]}",
+    ]
+  )
+  caller = "function f(a: list[p], b: list[q]):\n for x in join(a, b):\n  y = x"
+  expect checks.checked(merge_function(body) + caller).lines[1].steps is :at_most(steps)
+    and steps.text(["p", "q"]) == "p + q"
+}
+
+test "a merge sort is O(n log n), with its merge called or written out" {
+  body = "{merging};{each(leftovers)}"
+  start = "function f(all: list[s]) -> list:\n if s <= 1:\n  return all\n xs = f(all[..s / 2])\n ys = f(all[s / 2..])\n"
+  source = each(
+    "{merge_function(body)}{start} return join(xs, ys)",
+    "{start} n = len(xs)\n m = len(ys)\n {body.replace(";", "\n ")}",
+  )
+  expect checks.rate_of(source) == "O(s log(s))"
+}
+
+test "counts and positions from a `while` loop can bound later loops" {
+  (counting, most) = each(
+    ("while m > 0:; m -= 1; if m % 3 == 0:;  c += 2", "2 m"),
+    ("while c < n and xs[c] > 0:; c += 1", "n"),
+    ("i = 0;while i < n:; c += i; i += 1", "1/2 n^2 - 1/2 n"),
+    ("i = 0;j = n;while i < j:; c += 1; if k > i:;  i += 1; else:;  j -= 1", "n"),
+    ("for i in 0..n:; while c <= i and xs[c] > k:;  c += 1", "n"),
+    ("j = 0;for x in xs:; while j < m and j < x:;  j += 1;  c += 3", "3 m"),
+    ("j = 0;for x in xs:; while j < m and j < x:;  j += 2;  c += 1", "1/2 m + 1/2"),
+  )
+  expect last_line("c = 0;{counting};for h in 0..c:; a = 1") == most
+}
+
+test "what a window has built so far is no more than it builds in all" {
+  expect rate(
+    "j = 0;ys = [];for x in xs:; a = x in ys; while j < n and j < x:;  j += 1;  ys.append(j)"
+  ) == "O(n^2)"
+}

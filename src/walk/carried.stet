@@ -15,9 +15,16 @@ data Carried {
   exact: Formula? = none,
 }
 
-// What a walk of the body found: the state at each way out of a pass, and where the body's part of
-// the walker's `assignments` begins.
-data Effects { ends: List<State>, first_assignment: Size, is_reversed: Bool }
+// What a walk of the body found: the state at the top of a pass and at each way out of one, and the
+// counters that other variables may keep pace with.
+data Effects {
+  known_before: List<Formula>,
+  top: State,
+  ends: List<State>,
+  marks: Marks,
+  is_reversed: Bool,
+  advances: List<Advance>,
+}
 
 // The most that a gain or a loss can be.
 data Drift { at_top: Bound, at_exit: Bound }
@@ -75,16 +82,37 @@ fn Carried.distance(self, symbol: Symbol, size: Formula) -> Formula {
   }
 }
 
-// Gives each variable its value after the innermost loop.
-fn Walker.settle(edit self, carried: [Carried], at_exit: Map<Symbol, Bound>, edit state: State) {
+// Gives each variable its value after the innermost loop. Counters come first, so that the limits
+// of the others can mention them.
+fn Walker.settle(
+  edit self,
+  carried: [Carried],
+  take at_exit: Map<Symbol, Bound>,
+  effects: Effects,
+  edit state: State,
+) {
+  first_exit = @symbols.next()
+  counters = Set.of(effects.advances.flat_map(advance => advance.counters.map(each => each.name)))
   for each in carried {
-    gain = @after_loop(each.gain, at_exit)
-    state.values[each.name] = if each.loss is some(loss) {
-      number(each.start.size.add(gain).sub(@after_loop(loss, at_exit)))
-    } else {
-      Value { kind: :list, size: gain }
-    }
+    if counters.has(each.name) { state.values[each.name] = @value_after(each, at_exit) }
   }
+
+  for symbol in first_exit..@symbols.next() { @stops.add(symbol) }
+  for each in carried {
+    if counters.has(each.name) { continue }
+    for symbol in each.symbols() {
+      edit limit = at_exit.get(symbol) else panic("each carried symbol has been limited")
+      limit = @tie(each, symbol, limit, effects, state)
+    }
+
+    state.values[each.name] = @value_after(each, at_exit)
+  }
+}
+
+fn Walker.value_after(edit self, carried: Carried, at_exit: Map<Symbol, Bound>) -> Value {
+  gain = @after_loop(carried.gain, at_exit)
+  loss = carried.loss else return Value { kind: :list, size: gain }
+  number(carried.start.size.add(gain).sub(@after_loop(loss, at_exit)))
 }
 
 // Sets each symbol's limit at the top of a pass, and returns its limit after the loop.
@@ -128,18 +156,20 @@ fn Walker.after_loop(edit self, symbol: Symbol, at_exit: Map<Symbol, Bound>) -> 
 fn unchanging(limit: Bound) -> Drift { Drift { at_top: limit, at_exit: limit } }
 
 fn Walker.drift(self, carried: Carried, symbol: Symbol, effects: Effects) -> Drift {
-  current = @loops[@loops.size - 1]
-  outer = @loops[..@loops.size - 1]
+  current = @innermost()
   initial = carried.distance(symbol, carried.start.size)
   if carried.trend is some(trend) and not carried.can_grow(symbol, trend.at_exit) {
     return unchanging(:at_most(initial))
   }
 
   // If all that's assigned to it has a bound, as in `best = i`, it's at most the largest of those.
-  assigned = @assignments[effects.first_assignment..].filter(((name, _)) => name == carried.name)
+  assigned = @assignments[effects.marks.assignments..].filter(((name, _)) => name == carried.name)
   distances = assigned.map(((_, size)) => carried.distance(symbol, size))
   if @highest_of(distances, current.counter) is :at_most(most) {
-    return unchanging(:at_most(initial.max(most)))
+    is_above = carried.trend is not none
+      and @symbols.lowest(most.sub(initial), effects.known_before) is some(least)
+      and least.sign() >= 0
+    return unchanging(:at_most(if is_above { most } else { @larger(initial, most) }))
   }
 
   // Otherwise, add up the most that each pass can move it.
@@ -161,10 +191,18 @@ fn Walker.drift(self, carried: Carried, symbol: Symbol, effects: Effects) -> Dri
   var per_pass = tally.lift(move, @loops)
   if per_pass.as_constant() is some(most) { per_pass = formula.constant(most.floor()) }
 
-  earlier = current.so_far(effects.is_reversed)
+  @add_up(initial, per_pass, effects)
+}
+
+// Limits what starts at `initial`, and rises in each pass by at most `per_pass`, which is lifted.
+fn Walker.add_up(self, initial: Formula, per_pass: Formula, effects: Effects) -> Drift {
+  current = @innermost()
+  so_far = tally.sum(per_pass, [current.so_far(effects.is_reversed)])
+  in_all = tally.sum(per_pass, [current])
+  lifted = tally.lift(in_all, @loops[..@loops.size - 1])
   Drift {
-    at_top: :at_most(initial.add(tally.sum(per_pass, [earlier]))),
-    at_exit: :at_most(initial.add(tally.lift(tally.sum(per_pass, [current]), outer))),
+    at_top: :at_most(so_far.add(initial)),
+    at_exit: :at_most(@keeping_leftovers(initial, in_all, lifted.add(initial))),
   }
 }
 

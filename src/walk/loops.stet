@@ -27,7 +27,13 @@ fn Walker.walk_loop(edit self, repetition: Repetition, body: [Statement], edit s
   passes = @open_loop(repetition, survey, edit state)
   was_tracing = @is_tracing
   @is_tracing = was_tracing or is_surveyed
-  marks = Marks { charges: @charges.size, moves: @moves.size, sweeps: @sweeps.size }
+  marks = Marks {
+    charges: @charges.size,
+    assignments: @assignments.size,
+    moves: @moves.size,
+    sweeps: @sweeps.size,
+  }
+
   var inner = passes.state
   first_site = @sites.size
   @loops.push(passes.counted)
@@ -47,7 +53,6 @@ fn Walker.walk_loop(edit self, repetition: Repetition, body: [Statement], edit s
   }
 
   first_local = @symbols.next()
-  first_assignment = @assignments.size
   jumps = @walk_body(body, inner)
   @line = header
 
@@ -65,26 +70,34 @@ fn Walker.walk_loop(edit self, repetition: Repetition, body: [Statement], edit s
     }
   }
 
+  sweep = passes.step.map(step => Sweep {
+    line: header,
+    counter: passes.counted.counter,
+    gap: sum_of(passes.gaps),
+    step,
+    may_break: jumps.any(jump => jump.is_break),
+  })
+
   effects = Effects {
+    known_before: state.known.facts,
+    top: inner,
     ends: jumps.map(jump => jump.state),
-    first_assignment,
+    marks,
     is_reversed: passes.is_reversed,
+    advances: advances(sweep, @sweeps[marks.sweeps..], carried),
   }
 
   state.point = @paths.join(effects.ends.map(end => end.point) + next_passes + [state.point])
   at_exit = @limit_symbols(carried, effects)
   @share_windows(marks, state)
-  @settle(carried, at_exit, edit state)
+  @settle(carried, at_exit, effects, edit state)
   _ = @loops.pop()
-  if passes.step is some(step) {
-    may_break = jumps.any(jump => jump.is_break)
-    counter = passes.counted.counter
-    @sweeps.push(Sweep { line: header, counter, gap: sum_of(passes.gaps), step, may_break })
-  }
-
+  if sweep is some(counted) { @sweeps.push(counted) }
   @is_tracing = was_tracing
   if not was_tracing { (@forks, @moves, @sweeps) = ([], [], []) }
 }
+
+fn Walker.innermost(self) -> read Loop { @loops[@loops.size - 1] }
 
 // Returns each way out of a pass, but for a `return`.
 fn Walker.walk_body(edit self, body: [Statement], take top: State) -> List<Jump> {

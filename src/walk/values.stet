@@ -30,7 +30,7 @@ fn Walker.highest_of(self, sizes: [Formula], first_removed: Symbol) -> Bound {
   for size in sizes {
     bound = @symbols.highest(size, first_removed, @line)
     :at_most(most) = bound else return bound
-    highest = if highest is some(earlier) { earlier.max(most) } else { most }
+    highest = if highest is some(earlier) { @larger(earlier, most) } else { most }
   }
 
   :at_most(highest else formula.zero())

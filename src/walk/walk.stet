@@ -1,11 +1,24 @@
 // Goes through a function once, following the size of each value, and lists what each line is
 // charged for. Both sides of an `if` are charged, as though each were always taken.
-part values, signs, loops, carried, calls, whiles, gaps, survey, forks, endings, climbs, windows
+part values
+part signs
+part loops
+part carried
+part calls
+part whiles
+part gaps
+part survey
+part forks
+part endings
+part climbs
+part windows
+part ties
 
 import /src/callees { Callee }
 import /src/estimate
 import /src/formula { Formula, TooLarge, variable }
 import /src/fraction { Fraction, ratio, whole }
+import /src/growth
 import /src/recursion/paths { Paths, Point }
 import /src/symbols { Bound, Span, Symbols, Unknown, too_large }
 import /src/syntax { Action, Arm, Expression, Function, Operator, Range, Repetition }
@@ -84,6 +97,7 @@ type Walker {
   paths: Paths = Paths(),
   indirect: Unknown? = none,
   reasons: Map<Int, Reason> = Map(),  // Why the `while` loop at each line ends.
+  stops: Set<Symbol> = Set(),  // Each is how far a `while` loop's counter had got when it ended.
   is_scout: Bool = false,
   is_tracing: Bool = false,  // Whether it keeps the next three, which only a surveyed loop needs.
   forks: List<Fork> = [],

@@ -8,13 +8,13 @@ data Sweep { line: Int, counter: Symbol, gap: Gap, step: Fraction, may_break: Bo
 data Move { name: Text, change: Formula, known: Known }
 
 // How many of each there were when a loop's body began.
-data Marks { charges: Size, moves: Size, sweeps: Size }
+data Marks { charges: Size, assignments: Size, moves: Size, sweeps: Size }
 
 // Counts the passes of each window in the innermost loop once, for all of that loop's passes.
 // `before` is the state at its start.
 fn Walker.share_windows(edit self, marks: Marks, before: State) {
-  outer = @loops[@loops.size - 1]
-  first = outer.origin?.first_own else outer.counter
+  outer = copy @innermost()
+  first = outer.first_symbol()
   for sweep in copy @sweeps[marks.sweeps..] {
     if not @only_advances(sweep.gap, @moves[marks.moves..], before) { continue }
 
