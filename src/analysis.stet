@@ -3,6 +3,7 @@ import ./callees { Callee, Cost }
 import ./formula { Formula }
 import ./meaning/point { Point }
 import ./meaning/rational { Rational }
+import ./picks
 import ./recursion/recurrence { Recurrence }
 import ./recursion/results
 import ./symbols { Bound, Symbols, Unknown, at_line }
@@ -10,7 +11,7 @@ import ./syntax { Exercise, Function, Signature }
 import ./tally { Work }
 import ./term { Term }
 import ./verdict
-import ./walk/walk { Charge, Findings }
+import ./walk/walk { Approach, Charge, Explanation, Findings, Picks }
 
 // `recursion` explains how the function calls itself, if it does and that was solved.
 pub data Analysis {
@@ -25,7 +26,7 @@ pub data Analysis {
 pub data LineCost {
   line: Int,
   steps: Bound,
-  ending: Text? = none,
+  ending: Explanation? = none,
   derivations: List<Derivation> = [],
 }
 
@@ -67,12 +68,20 @@ fn analyze_function(function: Function, known: Map<Text, Callee>) -> (Analysis, 
   // A function is judged by the target that it was written with.
   claim result.0.target == function.target
 
+  picks.best(picked => analyze_with(picked, function, known))
+}
+
+fn analyze_with(picked: Picks, function: Function, known: Map<Text, Callee>) -> (Analysis, Callee) {
+  claim result.0.target == function.target
+
   // An int is only read as a nat if need be, since that can also loosen a bound. A quadratic call
   // on xs[k..] is charged n^2 for an int, but n^2 + k^2 for a nat.
-  var findings = results.walk_with_limit(function, known, uses_signs: false)
+  var findings =
+    results.walk_with_limit(function, known, Approach { uses_signs: false, picks: picked })
   var first = total_lines(function, findings, solve_recursion(findings))
   if blames_a_sign(first.0.lines, findings) {
-    findings = results.walk_with_limit(function, known, uses_signs: true)
+    findings =
+      results.walk_with_limit(function, known, Approach { uses_signs: true, picks: picked })
     first = total_lines(function, findings, solve_recursion(findings))
   }
 
@@ -80,7 +89,7 @@ fn analyze_function(function: Function, known: Map<Text, Callee>) -> (Analysis, 
     return first
   }
 
-  meeting_target(function, known, has_ints: not findings.below_zero.is_empty()) else first
+  meeting_target(function, known, picked, has_ints: not findings.below_zero.is_empty()) else first
 }
 
 // Whether a line is unknown because an int may be far below 0.
@@ -95,13 +104,17 @@ fn blames_a_sign(lines: [LineCost], findings: Findings) -> Bool {
 fn meeting_target(
   function: Function,
   known: Map<Text, Callee>,
+  picked: Picks,
   has_ints: Bool,
 ) -> (Analysis, Callee)? {
   claim if result is some((analysis, _)) { analysis.target == function.target }
 
   for uses_signs in [false, true] {
     if uses_signs and not has_ints { break }
-    for findings in results.walk_with_each_limit(function, known, uses_signs) {
+    for findings in results.walk_with_each_limit(function, known, Approach {
+      uses_signs,
+      picks: copy picked,
+    }) {
       for solved in recurrence.solve_all(findings) {
         totaled = total_lines(function, findings, :solved(solved))
         if verdict.passes(totaled.0) { return totaled }

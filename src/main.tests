@@ -74,6 +74,10 @@ test "trial division takes a root, and counting digits a logarithm" with scenari
 
 test "a sliding window is linear" with scenarios { expect_report("while_window", exit_code: 0) }
 
+test "a test's second part bounds its loop, if only that meets the target" with scenarios {
+  expect_report("while_find", exit_code: 0)
+}
+
 test "loops that may never end are unknown" with scenarios {
   expect_report("while_unknown", exit_code: 1)
 }

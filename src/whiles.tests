@@ -410,3 +410,41 @@ test "what a window has built so far is no more than it builds in all" {
     "j = 0;ys = [];for x in xs:; a = x in ys; while j < n and j < x:;  j += 1;  ys.append(j)"
   ) == "O(n^2)"
 }
+
+test "the first part of a test is used, unless only another meets the target" {
+  (target, expected) =
+    each(("n", "O(n)"), ("m", "O(m)"), ("n + m", "O(n)"), ("log m", "O(n)"), ("k", "O(k)"))
+  expect rate("target O({target});i = 0;while i < n and i < m and i < k:; i += 1") == expected
+}
+
+test "a part whose gap has no limit is passed over" {
+  first = each("i < x", "k < n")
+  expect rate("x = xs[0];i = 0;while {first} and i < m:; i += 1; k += 1") == "O(m)"
+}
+
+test "the gaps that are added up are those that meet the target" {
+  target = each("n + k", "m + k")
+  merge = "while i < n and i < m and j < k:; if xs[i] > j:;  i += 1; else:;  j += 1"
+  expect rate("target O({target});i = 0;j = 0;{merge}") == "O({target})"
+}
+
+test "each of a function's loops may need its second part" {
+  either = ";i = 0;while i < n and i < m:; i += 1"
+  expect rate("target O(m){either.repeat(8)}") == "O(m)"
+  expect rate("target O(n + m^2){either}; j = 0; while j < n and j < m:;  j += 1") == "O(m^2)"
+}
+
+test "a `while` loop works in a recursion" {
+  (calls, expected) = each(
+    ("i = 0;while i < m:; i += 1;f(xs, m / 2, k);f(xs, m / 2, k)", "O(m log(m))"),
+    ("i = m;while i > 0:; i /= 2;f(xs, m - 1, k)", "O(m log(m))"),
+    ("i = 0;while i < n and i < 2:; i += 1; f(xs, m - 1, k)", "O(2^m)"),
+    ("i = 0;while i < n:; i += 1; if i == k:;  f(xs, m - 1, k);  return", "O(n m)"),
+  )
+  expect rate("if m == 0:; return;{calls}") == expected
+}
+
+test "a recursive call in a test is made once more than the passes" {
+  source = "function f(n: nat) -> nat:\n i = 0\n while n > 0 and f(n - 1) == 0 and i < 2:\n  i += 1\n return 0"
+  expect checks.rate_of(source) == "O(3^n)"
+}

@@ -6,18 +6,18 @@ import /src/callees { Callee }
 import /src/formula { Formula, variable }
 import /src/symbols { Span }
 import /src/syntax { Function }
-import /src/walk/walk { Findings }
+import /src/walk/walk { Approach, Findings }
 import ./measure
 
 // Walks the function with the first limit that holds, or else with none.
 pub fn walk_with_limit(
   function: Function,
   callees: Map<Text, Callee>,
-  uses_signs: Bool,
+  approach: Approach,
 ) -> Findings {
-  plain = walk.walk(function, callees, uses_signs)
+  plain = walk.walk(function, callees, approach)
   for guess in guesses(plain) {
-    if walk_within(guess, function, callees, uses_signs) is some(findings) { return findings }
+    if walk_within(guess, function, callees, approach) is some(findings) { return findings }
   }
 
   plain
@@ -27,13 +27,13 @@ pub fn walk_with_limit(
 pub fn walk_with_each_limit(
   function: Function,
   callees: Map<Text, Callee>,
-  uses_signs: Bool,
+  approach: Approach,
 ) -> List<Findings> {
-  plain = walk.walk(function, callees, uses_signs)
+  plain = walk.walk(function, callees, approach)
   var limits = List<Formula>(), walks = List<Findings>()
   for guess in guesses(plain) {
     if limits.any(limit => guess.sub(limit).has_no_minus()) { continue }
-    walks.push(walk_within(guess, function, callees, uses_signs) else continue)
+    walks.push(walk_within(guess, function, callees, approach) else continue)
     limits.push(guess)
   }
 
@@ -45,9 +45,9 @@ fn walk_within(
   limit: Formula,
   function: Function,
   callees: Map<Text, Callee>,
-  uses_signs: Bool,
+  approach: Approach,
 ) -> Findings? {
-  findings = walk.walk(function, callees, uses_signs, promise: limit)
+  findings = walk.walk(function, callees, approach, promise: limit)
   if not keeps_to(limit, findings) { return none }
   Findings { ..findings, result: Span { low: none, high: :at_most(limit.positive_part()) } }
 }

@@ -29,7 +29,14 @@ fn Walker.find_endings(self, trial: Trial) -> List<Ending> {
     if step.sign() == 0 { never_wider.push(gap) }
   }
 
-  if @together(never_wider, trial) is some(ending) { endings.push(ending) }
+  some(:counting(needed, step)) = @together(never_wider, trial) else return endings
+  endings.push(:counting(needed, step))
+
+  // Another gap may do in place of one of those, as i < m does for i < n.
+  for spared in needed {
+    endings.push_unique(@together(never_wider.filter(gap => gap != spared), trial) else continue)
+  }
+
   endings
 }
 
@@ -109,6 +116,13 @@ fn signed_ratio(dividend: Fraction, divisor: Fraction) -> Fraction {
 // Whether one whole number is at most that share of another.
 fn Walker.is_within(self, part: Formula, share: Fraction, all: Formula, known: Known) -> Bool {
   @holds(all.scale(share).sub(part).scale(fraction.of_integer(share.bottom)), known)
+}
+
+fn Walker.explanations(self) -> Map<Int, Explanation> {
+  Map.of_pairs(@reasons.map((line, reason) => {
+    ways = @ways.get(line) else panic("a loop with a reason has been surveyed")
+    (line, Explanation { sentence: reason.sentence(@symbols), ways })
+  }))
 }
 
 fn Reason.sentence(self, symbols: Symbols) -> Text {

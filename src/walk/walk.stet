@@ -52,6 +52,16 @@ pub data Site {
 // The size of a returned value, and what's known there.
 pub data Returned { size: Formula, facts: List<Formula> }
 
+// Which of the ways to bound it to use, for the `while` loop at each line. It's otherwise the
+// first.
+pub type Picks = Map<Int, Size>
+
+// If a walk `uses_signs`, an int is read as a nat wherever it's known not to be negative.
+pub data Approach { uses_signs: Bool, picks: Picks }
+
+// Why a `while` loop ends, and how many `ways` there were to bound it.
+pub data Explanation { sentence: Text, ways: Size }
+
 pub data Findings {
   symbols: Symbols,
   parameters: List<Formula>,  // What each one equals. For an int, that isn't just its size.
@@ -62,8 +72,8 @@ pub data Findings {
   result: Span,
   sites: List<Site>,
   paths: Paths,
-  indirect: Unknown?,       // A call that leads back to this function through another.
-  endings: Map<Int, Text>,  // Why the `while` loop at each line ends, if it's known to.
+  indirect: Unknown?,              // A call that leads back to this function through another.
+  endings: Map<Int, Explanation>,  // For the `while` loop at each line, if it's known to end.
 }
 
 // `size` equals a number's value or a list's length. A bool's is 0.
@@ -83,6 +93,7 @@ type Walker {
   name: Text,
   promise: Formula?,
   uses_signs: Bool,
+  picks: Picks = Map(),
   symbols: Symbols,
   first_local: Symbol = 0,
   ints: Map<Symbol, Formula> = Map(),  // The value that each below_zero symbol is part of.
@@ -97,6 +108,7 @@ type Walker {
   paths: Paths = Paths(),
   indirect: Unknown? = none,
   reasons: Map<Int, Reason> = Map(),  // Why the `while` loop at each line ends.
+  ways: Map<Int, Size> = Map(),  // How many ways there are to bound it.
   stops: Set<Symbol> = Set(),  // Each is how far a `while` loop's counter had got when it ended.
   is_scout: Bool = false,
   is_tracing: Bool = false,  // Whether it keeps the next three, which only a surveyed loop needs.
@@ -106,11 +118,10 @@ type Walker {
 }
 
 // If there's a `promise`, a recursive call is supposed to return a size that's at most that, or 0.
-// If it `uses_signs`, an int is read as a nat wherever it's known not to be negative.
 pub fn walk(
   function: Function,
   callees: Map<Text, Callee>,
-  uses_signs: Bool,
+  approach: Approach,
   promise: Formula? = none,
 ) -> Findings {
   signature = function.signature
@@ -118,7 +129,8 @@ pub fn walk(
     callees,
     name: signature.name,
     promise,
-    uses_signs,
+    uses_signs: approach.uses_signs,
+    picks: approach.picks,
     symbols: Symbols(signature.size_names()),
     line: signature.line,
   }
@@ -129,8 +141,7 @@ pub fn walk(
   _ = walker.walk_block(function.body, start)
   result = walker.span_of(walker.returns.map(returned => returned.size), walker.symbols.size_count)
   below_zero = walker.ints.keys()
-  endings =
-    Map.of_pairs(walker.reasons.map((line, reason) => (line, reason.sentence(walker.symbols))))
+  endings = walker.explanations()
   Walker { symbols, first_local, charges, returns, sites, paths, indirect, .. } = take walker
   Findings {
     symbols,

@@ -1,0 +1,96 @@
+// Picks which part of each `while` test bounds its loop, where several would.
+import ./analysis { Analysis }
+import ./callees { Callee }
+import ./formula { Formula }
+import ./verdict
+import ./walk/walk { Picks }
+
+// What came of analyzing a function with these picks.
+data Attempt { picks: Picks, analysis: Analysis, callee: Callee }
+
+// Each loop with a choice multiplies the combinations, so only this many are tried.
+const max_combinations = 64
+
+// Each loop takes the first part that gives a bound, unless only another meets the target.
+pub fn best(analyze: fn(Picks) -> (Analysis, Callee)) -> (Analysis, Callee) {
+  first = improve(attempt(Map(), analyze), none, analyze)
+  target = first.analysis.target else return first.outcome()
+  if verdict.passes(first.analysis) { return first.outcome() }
+
+  improved = improve(first, target, analyze)
+  if verdict.passes(improved.analysis) { return improved.outcome() }
+
+  // With a target such as n + m^2, two nested loops may have to change together.
+  for picks in combinations(first.analysis) {
+    other = attempt(picks, analyze)
+    if verdict.passes(other.analysis) { return other.outcome() }
+  }
+
+  first.outcome()
+}
+
+fn attempt(take picks: Picks, analyze: fn(Picks) -> (Analysis, Callee)) -> Attempt {
+  (analysis, callee) = analyze(picks)
+  Attempt { picks, analysis, callee }
+}
+
+fn Attempt.outcome(take self) -> (Analysis, Callee) { (@analysis, @callee) }
+
+// Counts the lines that are unknown, or miss the target.
+fn Attempt.faults(self, target: Formula?) -> Int {
+  @analysis.lines.count(cost => match target {
+    some(wanted) => verdict.judge(cost.steps, wanted) != :met
+    none => cost.steps is :unknown(_)
+  })
+}
+
+// Changes one loop's pick at a time, for as long as that mends a line.
+fn improve(
+  take start: Attempt,
+  target: Formula?,
+  analyze: fn(Picks) -> (Analysis, Callee),
+) -> Attempt {
+  var current = start, faults = current.faults(target)
+  loop {
+    faults_before = faults
+    for (line, count) in choices(current.analysis) {
+      for pick in 0..count {
+        if faults == 0 { return current }
+        if pick == (current.picks.get(line) else 0) { continue }
+        var picks = current.picks
+        picks[line] = pick
+        other = attempt(picks, analyze)
+        if other.faults(target) < faults { (faults, current) = (other.faults(target), other) }
+      }
+    }
+
+    if faults == faults_before { return current }
+  }
+}
+
+// The line of each loop that has a choice, and how many ways there are to bound it.
+fn choices(function: Analysis) -> List<(Int, Size)> {
+  function.lines.filter_map(cost => if cost.ending is some(ending) and ending.ways > 1 {
+    (cost.line, ending.ways)
+  } else {
+    none
+  })
+}
+
+fn combinations(function: Analysis) -> List<Picks> {
+  loops = choices(function)
+  if loops.size < 2 { return [] }
+
+  var all: List<Picks> = [Map()]
+  for (line, count) in loops {
+    all = all.flat_map(earlier => List.filled_by(count, pick => {
+      var picks = earlier
+      picks[line] = pick
+      picks
+    }))
+
+    all.truncate(max_combinations)
+  }
+
+  all
+}
