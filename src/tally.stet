@@ -218,8 +218,9 @@ fn sum_geometric(steps: Formula, share: Fraction, loops: [Loop]) -> Formula {
 
 fn Loop.sum_polynomial(self, steps: Formula) -> Formula {
   :spaced(step) = @pace else return sums.sum_over(steps, @counter, @from, @to)
-  by_pass = steps.substitute(@counter, variable(@counter).scale(step).add(@from))
-  sums.sum_over(by_pass, @counter, formula.zero(), @most_passes())
+  pass = @counter + 1  // The steps mention no later symbol, but the ends may mention the counter.
+  by_pass = steps.substitute(@counter, variable(pass).scale(step).add(@from))
+  sums.sum_over(by_pass, pass, formula.zero(), @most_passes())
 }
 
 // This symbol and those after it are the loop's own, or belong to one of its passes.
@@ -230,16 +231,21 @@ pub fn Loop.most_passes(self) -> Formula {
   if @pace is :spaced(step) { width.plus(-1).scale(whole(1).div(step)).plus(1) } else { width }
 }
 
-// Includes the passes before the one that the counter is at.
-pub fn Loop.so_far(self, is_reversed: Bool) -> Loop {
-  if @pace is :geometric(_) { return self }
-  now = variable(@counter)
-  stride = if @pace is :spaced(step) { formula.constant(step) } else { formula.number(1) }
-  if is_reversed {
-    Loop { ..self, from: now.add(stride) }
-  } else {
-    Loop { ..self, to: now.sub(stride).plus(1) }
+// Bounds the sum of lifted steps over the passes before the one that the counter is at.
+pub fn sum_so_far(steps: Formula, current: Loop, is_reversed: Bool) -> Formula {
+  if current.pace is :geometric(_) or not is_polynomial_in(steps, current.counter) {
+    return sum(steps, [current])
   }
+
+  now = variable(current.counter)
+  stride = formula.constant(if current.pace is :spaced(step) { step } else { whole(1) })
+  earlier = if is_reversed {
+    Loop { ..current, from: now.add(stride) }
+  } else {
+    Loop { ..current, to: now.sub(stride).plus(1) }
+  }
+
+  earlier.sum_polynomial(steps)
 }
 
 // Returns a formula that's at least `steps` and at least 0, in every pass of the loops.

@@ -448,3 +448,13 @@ test "a recursive call in a test is made once more than the passes" {
   source = "function f(n: nat) -> nat:\n i = 0\n while n > 0 and f(n - 1) == 0 and i < 2:\n  i += 1\n return 0"
   expect checks.rate_of(source) == "O(3^n)"
 }
+
+test "what a loop has built so far is limited, whichever way and however fast it counts" {
+  (start, change) = each(("i = 0;while i < m:", "i += 3"), ("i = m;while i > 0:", "i -= 3"))
+  (building, expected) = each(
+    ("c += i", "O(m^3)"),
+    ("c += m - i", "O(m^3)"),
+    ("j = i; while j > 0:;  j /= 2;  c += 1", "O(m^2 log(m))"),
+  )
+  expect rate("c = 0;{start}; a = filled(c, 0); {building}; {change}") == expected
+}

@@ -197,7 +197,7 @@ fn Walker.drift(self, carried: Carried, symbol: Symbol, effects: Effects) -> Dri
 // Limits what starts at `initial`, and rises in each pass by at most `per_pass`, which is lifted.
 fn Walker.add_up(self, initial: Formula, per_pass: Formula, effects: Effects) -> Drift {
   current = @innermost()
-  so_far = tally.sum(per_pass, [current.so_far(effects.is_reversed)])
+  so_far = tally.sum_so_far(per_pass, current, effects.is_reversed)
   in_all = tally.sum(per_pass, [current])
   lifted = tally.lift(in_all, @loops[..@loops.size - 1])
   Drift {
