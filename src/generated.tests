@@ -56,6 +56,54 @@ const recursions: List<Recursion> = [
   Recursion { base_cases: ["a == 0 or b == 0"], calls: ["xs, a - 1, b, k", "xs, a, b - 1, k"] },
 ]
 
+// A way to write a `while` loop with the counters U and V, and any number N. Any start may be
+// paired with any test and any moves, so many of the results never end.
+data WhileForm { starts: List<Text>, tests: List<Text>, moves: List<Text> }
+
+const while_forms: List<WhileForm> = [
+  WhileForm {
+    starts: ["U = 0", "U = 0", "U = N"],
+    tests: ["U < N", "U <= N", "U != n", "U < n / 2", "2 * U < N", "U != b / 2", "not U >= a"],
+    moves: ["U += 1", "U += 1", "U += 2", "U += 3", "U += b + 1", "U += N", "U += 1;V += 2"],
+  },
+  WhileForm {
+    starts: ["U = n", "U = k", "U = N"],
+    tests: ["U > 0", "U >= 0", "U != 0", "U > 1", "U > N", "U / 3 > 0"],
+    moves: [
+      "U -= 1", "U -= 2", "U /= 2", "U /= 3", "U = (U + 1) / 2", "U = 2 * U / 3", "U /= b + 2",
+    ],
+  },
+  WhileForm {
+    starts: ["U = 0;V = n", "U = a;V = b", "U = N;V = N"],
+    tests: ["U < V", "U <= V", "U != V", "V - U > 1"],
+    moves: [
+      "U += 1",
+      "V -= 1",
+      "U += 1;V -= 1",
+      "U = (U + V) / 2 + 1",
+      "U = (U + V) / 2",
+      "V = (U + V) / 2",
+      "V = (U + V) / 2 - 1",
+      "U += 2;V += 1",
+    ],
+  },
+  WhileForm {
+    starts: ["U = 0;V = 0", "U = N;V = 0"],
+    tests: ["U < n and V < b", "U < N and V <= a", "U != a and V != b", "U + V < n + b"],
+    moves: ["U += 1;ys.append(1)", "V += 1;ys.append(1)", "V += 2;p += 1", "U += 1;V += 1"],
+  },
+  WhileForm {
+    starts: ["U = 1", "U = 2", "U = 0", "U = N"],
+    tests: ["U < N", "2 * U + 1 <= a", "U * U <= N", "U * U < b", "(U + 1) * (U + 1) <= a"],
+    moves: ["U *= 2", "U *= 3", "U = 2 * U + 1", "U += 1", "U += 2", "U += U / 2 + 1"],
+  },
+  WhileForm {
+    starts: ["zs = xs", "U = 0"],
+    tests: ["len(zs) > 0", "len(zs) != 0", "len(zs) > 1", "len(zs) < a", "U < len(zs)"],
+    moves: ["zs = zs[1..]", "zs = zs[len(zs) / 2..]", "zs.append(1)", "zs = zs + zs", "U += 1"],
+  },
+]
+
 // The parts of a library's cost, in its sizes u, v and w.
 const costs: List<Text> = [
   "3", "u", "v", "w", "u v / 2", "v^2", "log u", "log(v)^2", "v log v", "u log(u + w)", "sqrt(v)",
@@ -67,6 +115,7 @@ const result_limits: List<Text> = ["u", "v + 2", "u + w", "u / 2", "2 v / 3 + 1"
 type Writer {
   rng: random.Rng,
   has_long_loops: Bool,  // Without them, an exercise can be run at huge sizes.
+  favors_while: Bool = false,
   lines: List<Text> = [],
   counters: List<Text> = [],
   returns_list: Bool = false,
@@ -183,6 +232,7 @@ fn Writer.branch(edit self, depth: Int, take header: Text, may_leave: Bool) {
 }
 
 fn Writer.statement(edit self, depth: Int) {
+  if @favors_while and depth < 4 and @rng.chance(0.3) { return @write_while(depth) }
   match @rng.below(if depth < 5 { 19 } else { 12 }) {
     0..=2 => @add(depth, @number_assignment())
     3..=4 => @add(depth, "{@pick(["ys", "ys", "zs", "zs", "xs"])} = {@items()}")
@@ -233,6 +283,54 @@ fn Writer.repeat(edit self, depth: Int) {
   _ = @counters.pop()
 }
 
+// Its counters may be ones that other loops use too, and it may take them up where they were left.
+fn Writer.write_while(edit self, depth: Int) {
+  form = @rng.choice(while_forms) else panic("there's a choice")
+  names = @pick(["u v", "v u", "w z", "z u"])
+  if @rng.chance(0.6) { @add_code(depth, @pick(form.starts), names) }
+  var condition = @pick(form.tests)
+  if @rng.chance(0.3) { condition = "{condition} and ({@condition()})" }
+  if @rng.chance(0.1) { condition = "({@condition()}) and {condition}" }
+  @add_code(depth, "while {condition}:", names)
+
+  @counters.append([names[..1], names[2..]])
+  if @rng.chance(0.5) { @statement(depth + 1) }
+  if @rng.chance(0.15) {
+    @add_code(depth + 1, "if {@condition()}:; {@pick(["break", "continue"])}", names)
+  }
+
+  if @rng.chance(0.4) {
+    @add(depth + 1, "if {@condition()}:")
+    @add_code(depth + 2, @pick(form.moves), names)
+    if @rng.chance(0.3) { @add(depth + 2, @pick(["break", "continue"])) }
+    @add(depth + 1, "else:")
+    @add_code(depth + 2, @pick(form.moves), names)
+  } else {
+    @add_code(depth + 1, @pick(form.moves), names)
+  }
+
+  if @rng.chance(0.5) { @statement(depth + 1) }
+  if @rng.chance(0.4) {
+    @add_code(depth + 1, @pick(["p += 1", "p += U", "filled(U, 0)", "filled(V - U, 0)"]), names)
+  }
+
+  @counters.truncate(@counters.size - 2)
+  if @rng.chance(0.5) {
+    @add_code(
+      depth,
+      @pick(["filled(U, 0)", "filled(n - U, 0)", "filled(p, 0)", "ys = ys + xs[U..]", "sort(ys)"]),
+      names,
+    )
+  }
+}
+
+// A semicolon starts a new line.
+fn Writer.add_code(edit self, depth: Int, code: Str, names: Str) {
+  for line in code.replace("U", names[..1]).replace("V", names[2..]).split(';') {
+    @add(depth, line.replace("N", @any_number()))
+  }
+}
+
 fn Writer.recurse(edit self, depth: Int) {
   call = "{if @returns_list { @pick(["ys", "zs"]) } else { @pick(["p", "q"]) }} = {@pick(copy @own_calls)}"
   loops = if @rng.chance(0.75) { 0 } else { @rng.between(1, 3) }
@@ -256,7 +354,8 @@ fn Writer.function(edit self, name: Str) -> List<Text> {
     @add(1, start)
   }
 
-  if @rng.chance(if @has_long_loops { 0.5 } else { 0.8 }) {
+  if @favors_while { @add_code(1, "u = 0;v = n;w = 1;z = b", "u v") }
+  if @rng.chance(if @favors_while { 0.15 } else if @has_long_loops { 0.5 } else { 0.8 }) {
     recursion = @rng.choice(recursions) else panic("there's a choice")
     if @rng.chance(0.3) { @block(1) }
     @add(1, "if {@pick(recursion.base_cases)}:")
@@ -272,8 +371,8 @@ fn Writer.function(edit self, name: Str) -> List<Text> {
 }
 
 // The function f may call g, which is above or below it.
-fn exercise(seed: Int) -> Text {
-  var writer = Writer { rng: random.new(seed), has_long_loops: seed % 3 != 0 }
+fn exercise(seed: Int, favors_while: Bool = false) -> Text {
+  var writer = Writer { rng: random.new(seed), has_long_loops: seed % 3 != 0, favors_while }
   writer.library("measure", "nat")
   writer.library("build", "list")
   helper = writer.function("g")
@@ -309,4 +408,32 @@ test "no generated exercise takes more steps than its bound" {
 test "nor does an exercise from any other seed" (seed: u32) {
   set_time_limit(120s)
   _ = checks.checked_all(exercise(seed), runs: 5)
+}
+
+// Part of each sentence on why a loop ends.
+const endings: List<Text> = [
+  "off it", "off them", "shrinks it", "multiplied", "its square", "between them", "one that breaks",
+]
+
+// A run that never ends stops after some 20,000 statements, far more than a small input's bound.
+test "no generated `while` loop takes more steps than its bound" {
+  set_time_limit(480s)
+  batch = each(0..4)
+  var sentences = List<Text>()
+  for seed in 100 * batch..100 * (batch + 1) {
+    for function in checks.checked_all(exercise(seed, favors_while: true), runs: 12) {
+      for cost in function.lines {
+        if cost.steps is :at_most(_) and cost.ending is some(ending) {
+          sentences.push(ending.sentence)
+        }
+      }
+    }
+  }
+
+  for ending in endings { expect sentences.any(sentence => sentence.contains(ending)) }
+}
+
+test "nor does a `while` loop from any other seed" (seed: u32) {
+  set_time_limit(480s)
+  _ = checks.checked_all(exercise(seed, favors_while: true), runs: 5)
 }
