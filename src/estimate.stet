@@ -130,26 +130,103 @@ fn term_at_most(product: Term, coefficient: Fraction, symbol: Symbol, limit: For
 
 // Returns a polynomial that's at least `subject`. Neither log(x) nor a root of x is above x.
 pub fn polynomial_above(subject: Formula) -> Formula {
+  // This leaves out formulas with roots, which are only tested.
+  claim every at: Point {
+    if succeeds and at.is_ordinary() and subject.is_plain(at) {
+      subject.value(at).at_most(result.value(at))
+    }
+  }
+
   if subject.is_polynomial() { return subject }
 
   var total = formula.zero()
   for product, coefficient in subject.terms {
-    if product.is_polynomial() {
-      total.add_term(product, coefficient)
-    } else if coefficient.sign() > 0 {
-      total.increase(powers_above(product).scale(coefficient))
+    spec done = subject.terms.size - _rest.size()
+
+    invariant every at: Point {
+      if at.is_ordinary() and subject.is_plain(at) {
+        subject.value_so_far(done, at).at_most(total.value(at))
+      }
+    }
+
+    spec before = total
+    part = term_above(product, coefficient)
+    total.increase(part)
+    prove every at: Point {
+      if at.is_ordinary() and subject.is_plain(at) {
+        subject.value_so_far(done + 1, at).at_most(total.value(at))
+      }
+    } by {
+      rational.sum_grows(
+        subject.value_so_far(done, at),
+        subject.value_of_entry(done, at),
+        before.value(at),
+        part.value(at),
+      )
     }
   }
 
   total
 }
 
+// Does for one term what `polynomial_above` does.
+fn term_above(product: Term, coefficient: Fraction) -> Formula {
+  claim every at: Point {
+    if succeeds and at.is_ordinary() and product.is_plain(at) {
+      coefficient.value().mul(product.value(at)).at_most(result.value(at))
+    }
+  } by {
+    rational.order_of_zero(coefficient.value().mul(product.value(at)))
+  }
+
+  if product.is_polynomial() { return formula.of_term(product, coefficient) }
+  if coefficient.sign() <= 0 { return formula.zero() }
+  powers = powers_above(product)
+  prove every at: Point {
+    if at.is_ordinary() and product.is_plain(at) {
+      product.value(at).mul(coefficient.value()).at_most(powers.value(at).mul(coefficient.value()))
+    }
+  } by {
+    rational.multiple_grows(product.value(at), powers.value(at), coefficient.value())
+  }
+
+  powers.scale(coefficient)
+}
+
 fn powers_above(product: Term) -> Formula {
+  claim every at: Point {
+    if succeeds and at.is_ordinary() and product.is_plain(at) {
+      product.value(at).at_most(result.value(at))
+    }
+  }
+
   var bound = number(1)
-  for factor in product.factors {
+  for done, factor in product.factors {
+    invariant every at: Point {
+      if at.is_ordinary() and product.is_plain(at) {
+        term.product_of(product.factors[..done], at).at_most(bound.value(at))
+      }
+    }
+
     if factor.is_exponential() { fail TooLarge {} }
-    power = factor.power + factor.logs + min(factor.hundredths, 1)
-    bound = bound.mul(formula.variable(factor.symbol).pow(power))
+    spec before = bound
+    exponent = factor.power + factor.logs + min(factor.hundredths, 1)
+    power = formula.variable(factor.symbol).pow(exponent)
+    bound = bound.mul(power)
+    prove every at: Point {
+      if at.is_ordinary() and product.is_plain(at) {
+        term.product_of(product.factors[..done + 1], at).at_most(bound.value(at))
+      }
+    } by {
+      logarithms_below_powers(factor, at)
+      prove power.is_plain(at) and factor.value(at).at_most(power.value(at))
+      rational.product_grows(
+        term.product_of(product.factors[..done], at),
+        factor.value(at),
+        before.value(at),
+        power.value(at),
+      )
+    }
   }
 
   bound

@@ -35,6 +35,13 @@ pub spec fn Symbols.allows(self, at: Point) -> Bool {
   }
 }
 
+// Whether no limit has a root in it, as the count of a loop up to a square root does.
+pub spec fn Symbols.is_plain(self, at: Point) -> Bool {
+  every _, limit in @limits {
+    if limit is :at_most(most) { most.is_plain(at) }
+  }
+}
+
 pub fn Symbols.new(size_names: [Text]) -> Symbols {
   Symbols {
     names: size_names,
@@ -86,7 +93,7 @@ pub fn Symbols.text(self, subject: Formula) -> Text { subject.text(@names) }
 // Returns a formula that's at least `subject`, and doesn't mention the symbol.
 pub fn Symbols.remove(self, subject: Formula, symbol: Symbol) -> Formula {
   claim every at: Point {
-    if succeeds and @allows(at) and subject.is_plain(at) {
+    if succeeds and @allows(at) and @is_plain(at) and subject.is_plain(at) {
       result.is_plain(at) and subject.value(at).at_most(result.value(at))
     }
   }
@@ -104,14 +111,16 @@ pub fn Symbols.remove(self, subject: Formula, symbol: Symbol) -> Formula {
 pub fn Symbols.highest(self, subject: Formula, first_removed: Symbol, line: Int) -> Bound {
   claim if result is :at_most(most) {
     every at: Point {
-      if @allows(at) and subject.is_plain(at) { subject.value(at).at_most(most.value(at)) }
+      if @allows(at) and @is_plain(at) and subject.is_plain(at) {
+        subject.value(at).at_most(most.value(at))
+      }
     }
   }
 
   var bound = subject
   while bound.symbols().last() is some(last) and last >= first_removed {
     invariant every at: Point {
-      if @allows(at) and subject.is_plain(at) {
+      if @allows(at) and @is_plain(at) and subject.is_plain(at) {
         bound.is_plain(at) and subject.value(at).at_most(bound.value(at))
       }
     }
@@ -119,7 +128,9 @@ pub fn Symbols.highest(self, subject: Formula, first_removed: Symbol, line: Int)
     spec before = bound
     bound = at_line(line, () => @remove(bound, last)) catch why { return :unknown(why) }
     prove every at: Point {
-      if @allows(at) and subject.is_plain(at) { subject.value(at).at_most(bound.value(at)) }
+      if @allows(at) and @is_plain(at) and subject.is_plain(at) {
+        subject.value(at).at_most(bound.value(at))
+      }
     } by {
       rational.order_chains(subject.value(at), before.value(at), bound.value(at))
     }

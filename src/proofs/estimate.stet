@@ -341,3 +341,31 @@ proof fn exponential_rises(base: Rational, x: Int, limit: Rational, bound: Ratio
 
   rational.covers_lower_power(bound, base, limit, rational.whole(x))
 }
+
+proof fn no_more_digits_than_itself(x: Int) {
+  require x >= 0
+  decreases x
+  claim bit_size(x) <= x
+
+  if x > 0 { no_more_digits_than_itself(x / 2) }
+}
+
+proof fn logarithms_below_powers(factor: Factor, at: Point) {
+  require at.is_ordinary(), factor.hundredths == 0, not factor.is_exponential()
+  claim factor.value(at).at_most(at.reading(factor.symbol).size.power(factor.power + factor.logs))
+
+  x = at.reading(factor.symbol)
+  digits = rational.whole(bit_size(x.inner))
+  prove x.size == rational.whole(x.inner) and x.inner >= 0
+  no_more_digits_than_itself(x.inner)
+  rational.whole_arithmetic(bit_size(x.inner), x.inner)
+  rational.power_keeps_order(digits, x.size, factor.logs)
+  prove factor.base.value() == rational.whole(1)
+  prove factor.curve(at) == digits.power(factor.logs)
+  rational.exponents_add(x.size, factor.power, factor.logs)
+  rational.multiple_grows(
+    digits.power(factor.logs),
+    x.size.power(factor.logs),
+    x.size.power(factor.power),
+  )
+}
