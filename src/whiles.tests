@@ -168,6 +168,8 @@ test "a gap may narrow from either side" {
 
 test "a pass with a great many paths is still bounded" {
   expect last_line("i = 0;while i < n:{"; if k > i:;  i += 1".repeat(40)}; i += 1") == "n"
+  search = "i = 0;j = n;while i < j:; a = (i + j) / 2; if xs[a] < k:;  i = a + 1; else:;  j = a"
+  expect last_line("{search}{"; if k > i:;  i += 1".repeat(10)}") == "log(n)"
 }
 
 test "`!=` counts where its sides can never pass each other" {
@@ -457,4 +459,14 @@ test "what a loop has built so far is limited, whichever way and however fast it
     ("j = i; while j > 0:;  j /= 2;  c += 1", "O(m^2 log(m))"),
   )
   expect rate("c = 0;{start}; a = filled(c, 0); {building}; {change}") == expected
+}
+
+test "a gap up to a quotient is added to another as it's written" {
+  expect last_line("i = 0;j = 0;while i < n / 2 and j < m / 3:; if k > i:;  i += 1; else:;  j += 1")
+    == "1/2 n + 1/3 m"
+}
+
+test "a counter that's tested as a whole is counted from 0" {
+  counting = "i = k - xs[0];if i < 0:; return;while i < n:; a = xs[..i]; i += {each(1, 2)}"
+  expect rate(counting) == "O(n^2)"
 }

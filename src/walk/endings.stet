@@ -143,7 +143,10 @@ fn Ending.sentence(self, start: Formula, symbols: Symbols) -> Text {
   match self {
     :at_once => "no pass comes back to the test"
     :counting([gap], step) => "the gap starts at no more than {symbols.text(gap.unscaled(start))}, and each pass takes at least {step.div(gap.scale)} off it"
-    :counting(_, step) => "the gaps together start at no more than {symbols.text(start)}, and each pass takes at least {step} off them"
+    :counting(gaps, step) => {
+      sum = sum_of(gaps)
+      "the gaps together start at no more than {symbols.text(sum.unscaled(start))}, and each pass takes at least {step.div(sum.scale)} off them"
+    }
     :halving(gap, share) => "the gap starts at no more than {symbols.text(gap.unscaled(start))}, and each pass shrinks it to at most {share} of itself"
     :doubling(_, factor) => "the counter is multiplied by at least {factor} in each pass, and stays at most {symbols.text(start)}"
     :squaring(_) =>

@@ -21,11 +21,12 @@ fn Fork.tie(edit self, symbol: Symbol, merged: Formula, sizes: [Formula]) {
   for at, size in sizes { @branches[at].values[symbol] = size.sub(rest) }
 }
 
-fn Fork.split(self, whole_case: Case) -> List<Case> {
-  if not @branches[0].values.any((symbol, _) => whole_case.size.mentions(symbol)) {
-    return [whole_case]
-  }
+// How many of the variables that were merged here the size depends on.
+fn Fork.variables_in(self, size: Formula) -> Int {
+  @branches[0].values.count((symbol, _) => size.mentions(symbol))
+}
 
+fn Fork.split(self, whole_case: Case) -> List<Case> {
   @branches.map(branch => {
     var part = Case { size: whole_case.size, facts: whole_case.facts + branch.facts }
     for symbol, value in branch.values {
@@ -42,6 +43,11 @@ fn Walker.cases(self, size: Formula, known: Known) -> List<Case> {
   var cases: List<Case> = [Case { size, facts: known.facts }]
   for fork in reverse @forks {
     if cases.size >= max_cases { break }
+
+    // Little is lost by merging one variable, so the last cases are kept for those that go
+    // together.
+    fewest = if cases.size < max_cases / 4 { 1 } else { 2 }
+    if cases.all(each => fork.variables_in(each.size) < fewest) { continue }
     cases = cases.flat_map(each => fork.split(each)) catch TooLarge(_) { break }
   }
 

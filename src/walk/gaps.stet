@@ -98,14 +98,8 @@ fn Walker.widest(
 ) -> Gap? {
   :at_most(limit) = @symbols.highest(exact, first_own, @line) else return none
   most = estimate.polynomial_above(limit)
-  var scale = whole(1)
-  if most != exact {
-    for _, coefficient in most.terms {
-      scale = scale.mul(fraction.of_integer(coefficient.mul(scale).bottom))
-    }
-  }
-
-  scaled = most.plus(-1).scale(scale).plus(1)
+  scale = if most == exact { whole(1) } else { common_denominator(most.terms.values()) }
+  scaled = scaled_up(most, scale)
   minus_parts = names.values().flat_map(name => outline.value(name).size.symbols()[1..])
   gap = Gap { shape: scaled.without(minus_parts), names, scale }
   if gap.at(outline) == scaled { gap } else { none }
@@ -138,19 +132,30 @@ fn Gap.margin(self, state: State) -> Formula {
 }
 
 // Returns one of its values as the student would measure it.
-fn Gap.unscaled(self, value: Formula) -> Formula {
-  value.plus(-1).scale(whole(1).div(@scale)).plus(1)
-}
+fn Gap.unscaled(self, value: Formula) -> Formula { scaled_up(value, whole(1).div(@scale)) }
 
 // The variables in it that the loop changes.
 fn Gap.movers(self) -> List<Text> { @shape.symbols().filter_map(symbol => @names.get(symbol)) }
 
 // The gaps have to be those of one test. Their sum is at least 1 while it holds.
 fn sum_of(gaps: [Gap]) -> Gap {
-  var shape = formula.zero()
-  for gap in gaps { shape.increase(gap.shape) }
-  Gap { shape, names: gaps[0].names }
+  var sum = formula.zero()
+  for gap in gaps { sum.increase(gap.unscaled(gap.shape)) }
+  scale = common_denominator(gaps.map(gap => whole(1).div(gap.scale)))
+  Gap { shape: scaled_up(sum, scale), names: gaps[0].names, scale }
 }
+
+fn common_denominator(fractions: [Fraction]) -> Fraction {
+  var common = whole(1)
+  for each in fractions {
+    common = common.mul(fraction.of_integer(each.mul(common).bottom))
+  }
+
+  common
+}
+
+// The result is at least 1 exactly when the gap is.
+fn scaled_up(gap: Formula, scale: Fraction) -> Formula { gap.plus(-1).scale(scale).plus(1) }
 
 // Returns what the symbol is multiplied by, if that's all that the gap does with it.
 fn Gap.slope(self, symbol: Symbol) -> Fraction? {

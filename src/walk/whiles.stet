@@ -33,11 +33,11 @@ fn Walker.open_by(edit self, ending: Ending, survey: Survey, state: State) -> Pa
       (Passes { counted: @count_passes("pass", formula.zero(), once), state }, once)
     }
     :counting(gaps, step) => {
-      start = sum_of(gaps).at(state)
+      start = @starting_gap(sum_of(gaps), state)
       (@open_counting(gaps, start, step, survey, state), start)
     }
     :halving(gap, share) => {
-      start = gap.at(state)
+      start = @starting_gap(gap, state)
       (@open_halving(gap, start, share, state), start)
     }
     :doubling(climb, factor) => (@open_doubling(climb, factor, state), climb.ceiling(state))
@@ -47,6 +47,21 @@ fn Walker.open_by(edit self, ending: Ending, survey: Survey, state: State) -> Pa
   first_local = if @loops.last() is some(outer) { outer.counter + 1 } else { @symbols.size_count }
   @reasons[@line] = :each_run(ending, start, first_local)
   passes
+}
+
+// If all that's known of a counter is that it starts at 0 or above, it's counted from 0.
+fn Walker.starting_gap(self, gap: Gap, take state: State) -> Formula {
+  for symbol, name in gap.names {
+    first = state.value(name).size
+    if gap.slope(symbol)?.sign() == -1
+        and @hides_sign(first)
+        and @hides_sign(gap.at(state).neg())
+        and @symbols.shows(first, state.known.facts) {
+      state.values[name] = number(formula.zero())
+    }
+  }
+
+  gap.at(state)
 }
 
 // Each variable that moves by a fixed step is written in terms of the loop's counter. That's one of
