@@ -67,7 +67,10 @@ pub fn total(each_time: Work, loops: [Loop], symbols: Symbols, edit working: Lis
       _ = remove_symbols(edit steps, shared.first, symbols, edit working)
       raise(edit steps, loops.filter(each => each.counter < shared.first), symbols, edit working)
       (steps, is_lifted, first_summed) = (steps.mul(shared.passes), false, shared.first)
-      if shared.passes.is_polynomial() { given.push(shared.passes.plus(-1)) }
+      if shared.passes.is_polynomial() and shared.passes.has_whole_coefficients() {
+        given.push(shared.passes.plus(-1))
+      }
+
       working.push("summed over {current.text(symbols)}, in all its runs: {symbols.text(steps)}")
       continue
     }

@@ -64,11 +64,9 @@ fn Carried.can_grow(self, symbol: Symbol, leeway: Leeway) -> Bool {
 fn Carried.value(self) -> Value {
   if @exact is some(size) { return Value { kind: @start.kind, size } }
   loss = @loss else return Value { kind: :list, size: variable(@gain) }
-  moved = variable(@gain).sub(variable(loss))
-  trend = @trend else return number(moved.add(@start.size))
-  number(
-    moved.without(@symbols().filter(each => not @can_grow(each, trend.at_top))).add(@start.size)
-  )
+  size = @start.size.add(variable(@gain)).sub(variable(loss))
+  trend = @trend else return number(size)
+  number(size.without(@symbols().filter(each => not @can_grow(each, trend.at_top))))
 }
 
 // The gain or the loss that it has, if its size is `size`. A negative one counts as 0.
@@ -181,8 +179,8 @@ fn Walker.drift(self, carried: Carried, symbol: Symbol, effects: Effects) -> Dri
 
   moves = effects.ends.map(
     end => carried.distance(symbol, end.value(carried.name).size)
-      .sub(at_top)
       .without(end.known.zeros)
+      .sub(at_top.without(end.known.zeros))
   )
   largest_move = @highest_of(moves, current.counter + 1)
   :at_most(move) = largest_move else return unchanging(largest_move)
@@ -201,8 +199,8 @@ fn Walker.add_up(self, initial: Formula, per_pass: Formula, effects: Effects) ->
   in_all = tally.sum(per_pass, [current])
   lifted = tally.lift(in_all, @loops[..@loops.size - 1])
   Drift {
-    at_top: :at_most(so_far.add(initial)),
-    at_exit: :at_most(@keeping_leftovers(initial, in_all, lifted.add(initial))),
+    at_top: :at_most(initial.add(so_far)),
+    at_exit: :at_most(@keeping_leftovers(initial, in_all, initial.add(lifted))),
   }
 }
 
