@@ -36,3 +36,22 @@ awk 'BEGIN {
 }' > sizes.algo
 "$PROGRAM" sizes.algo > out
 grep -qF 'Bound:     O(a12^2)' out
+
+# Each `while` loop is surveyed before it's charged, which mustn't double the work at each level.
+awk 'BEGIN {
+  print "function f(n: nat):"
+  for (i = 1; i <= 40; i++) {
+    printf "%" i "si%d = 0\n%" i "swhile i%d < n:\n%" (i + 1) "si%d += 1\n", "", i, "", i, "", i
+  }
+}' > whiles.algo
+"$PROGRAM" whiles.algo > out
+grep -qF 'Bound:     O(n^40)' out
+
+# A pass has 2^40 paths, and the function's other loops can be bounded in 2^40 ways.
+awk 'BEGIN {
+  print "function f(xs: list[n], m: nat):\n target O(m)\n i = 0\n j = 0\n while i < m and j < m:"
+  for (i = 0; i < 40; i++) print "  if xs[i] < xs[j]:\n   i += 1\n  else:\n   j += 1"
+  for (i = 0; i < 40; i++) print " i = 0\n while i < n and i < m:\n  i += 1"
+}' > paths.algo
+"$PROGRAM" paths.algo > out
+grep -qF 'Bound:     O(m)' out
