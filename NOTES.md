@@ -1,7 +1,8 @@
 # Notes
 
 ## Open questions
-None.
+- Euclid's loop on two `nat`s takes at least 1 off b in each pass, so it fits the counting form, and
+  is O(b). With a target of O(log b) it's told "NOT met". Would "unknown" be kinder?
 
 ## Rules that must always hold
 1. My function never takes more steps than its reported bound, on any input, and nor does any line.
@@ -30,14 +31,17 @@ None.
   the same growth. So log(n + m) is charged as log(n) + log(m) + 1.
 - A line that can only be followed by a `return` or a `break` is charged for one pass of its loop. A
   recursive call there is counted once too, unless an earlier pass could also have recursed.
-- A `while` loop is bounded if it counts, narrows one of several gaps, halves, doubles, or squares a
-  rising counter. An inner counting loop whose counter is never moved back is counted once for all
-  its runs. README.md gives these forms.
-- A `while` test, with its calls, is charged once more than the passes, each time at the values that
-  it then sees.
-- If several parts of a test would each bound a `while` loop, the first is used, unless only another
-  meets the function's target.
-- A `while` line's derivation opens with why the loop ends. An unknown line has no derivation.
+- A `while` line's derivation opens with why the loop ends. Its test is charged at the values that
+  it sees each time, including the time that it fails.
+- A `while` loop in which no path comes back to the test has one pass and one test, whatever the
+  test.
+- A gap is also found under `not`. A side with a quotient or a call in it is taken at its highest.
+- A counter from 0 also doubles if one more than it does, as with `i = 2 * i + 1`. One whose square
+  is tested may start at 0, for one more pass, or be tested as `(d + 1) * (d + 1)`.
+- A part of a `while` test whose gap has no limit is passed over. The sum of several gaps comes
+  after each single part, and leaves out any gap that it doesn't need.
+- To meet a target, each loop's other parts are tried in turn, and then the first 64 combinations of
+  them. If none meets it, the first parts are reported.
 - If a line would be unknown because an int may be far below 0, its function is analyzed with each
   int read as a `nat` wherever the tests so far show that it's at least 0. That goes for arguments and
   recursions as well as loops. A loop from a number such as j - k, which is tested as a whole, is

@@ -39,18 +39,20 @@ read or has a mistake, and 3 if a report couldn't be written.
 
 **If you grade by the exit code,** check the `target` and `library` lines yourself. They're in the
 student's file, so deleting a target, or declaring a `sort` that costs 1, exits with 0. Set a time
-limit yourself too, since the command has none, and forty nested loops take it some 15 s.
+limit yourself too, since the command has none, and forty nested loops take it some 15 s. Fifty
+nested windows, or 300 `while` loops that share a counter, take longer.
 
 ## What it can bound
 - **`for` loops** whose ends are made from sizes, outer counters, `+`, `-`, `*`, `%` and division by
   a constant. That includes the length of a list that a loop has filled, or a count that it has kept.
   A loop may start at an `int` that a test has shown not to be negative, as `if k < 0: return` does.
+- **`while` loops** of the forms in the next section.
 - **Calls** of the library, and of other functions that it can bound.
 - **Recursion** with a base case, where every call shrinks one size by a constant, or every call
   shrinks it to a fixed fraction. The size can be a difference or a sum, such as `high - low`.
 
-Anything else is reported as unknown, with the line and the reason. That includes `while` loops, a
-loop up to a list's item, quicksort, and functions that call each other.
+Anything else is reported as unknown, with the line and the reason. That includes a loop up to a
+list's item, quicksort, and functions that call each other. An unknown line has no derivation.
 
 A bound can be above the true worst case, so a solution that's fast enough can miss its target:
 - Both sides of an `if` are charged in every pass, and a loop with a `break` for all its passes.
@@ -59,6 +61,44 @@ A bound can be above the true worst case, so a solution that's fast enough can m
 - What a recursion returns is limited by its sizes, even if it's always short.
 - A logarithm or an exponential in a branching recursion is charged at the first call's size. So two
   calls on halves, with log(n) steps in each, come to O(n log(n)) and not O(n).
+
+## `while` loops
+A comparison has a *gap*, which is at least 1 while it holds: b - a for `a < b`, b - a + 1 for `a <=
+b`, and likewise for `>` and `>=`. `a != b` has one only if its sides can never pass each other. The
+comparison may be the whole test or any part of an `and`. Either side may move, and may be a list's
+length. "Each pass" means every path that comes back to the test, including by `continue`.
+
+| Form | What has to hold | Passes |
+|-|-|-|
+| Counting | Each pass takes at least a constant off the gap. | As for a `for` over the starting gap, by that step |
+| Several gaps | Each pass narrows one of the gaps, and widens none, as in a merge. | Their sum |
+| Halving | Each pass shrinks the gap to a fixed fraction. | log(gap) for a half or less, and otherwise a multiple of that |
+| Doubling | Each pass multiplies a counter that starts at 1 or more by at least 2, towards a limit n that never rises. | log(n) |
+| Squares | The test is `d * d <= n` or `d * d < n`, n never rises, and d starts at 1 or more and rises in each pass. | n^0.5 |
+| Sliding window | Nothing in the outer loop moves an inner counting loop's counter back. | Counted once for all its runs, and one more in each run if it can `break` |
+
+Work that depends on a counter with a fixed step is summed exactly, and work that shrinks or grows
+with a halving or a doubling is summed as in a recursion. The test is charged once more than the
+passes. Counts and lengths that a loop builds are known afterwards, so a merge of n and m items
+returns at most n + m, and a merge sort meets O(n log(n)). If several parts of a test would each
+bound the loop, the first is used, unless only another meets the function's target.
+
+These loops are unknown, even if they always end:
+- One that ends by a flag, as `while swapped` does, or in which some pass only sets a flag. Use
+  `break` or `return` there.
+- One whose test is an `or`, or whose gap only narrows if an inner loop runs.
+- One with `!=` whose sides meet only because of their parity, or because of what an outer loop
+  does.
+- One whose progress depends on more than 64 combinations of its `if`s.
+
+And these get a bound that can be well above the truth:
+- A loop that's faster than its form. Euclid's on two `nat`s is counted down by 1, so it's O(b), and
+  so is one that halves in some passes and subtracts in others.
+- A loop whose step is a variable, which is counted at the least that the step can be. So a sieve is
+  O(n^1.5), and a bottom-up merge sort is O(n^2).
+- An inner loop whose counter is set afresh or may be moved back, as a stack's top is. It's counted
+  in each run.
+- Work inside a sliding window, which is charged at its most in every pass.
 
 ## Meeting a target
 A bound meets its target if the target allows each of its positive terms, by either of two rules:
@@ -84,13 +124,14 @@ Formulas:
   fraction.
 - If a formula has no root, it's exact to raise it to a whole power, or to put it in place of the
   whole powers of a size.
-- A loop's closed form equals its passes added up one at a time, if its ends are whole numbers, in
-  order, with no root. This rests on a check that's made on every call: the closed form has to rise
-  from one pass to the next by exactly what's being summed, or the command panics.
+- A loop's closed form equals its passes added up one at a time, if it counts by 1 and its ends are
+  whole numbers, in order, with no root. This rests on a check that's made on every call: the closed
+  form has to rise from one pass to the next by exactly what's being summed, or the command panics.
 - A formula that's raised so that it's never negative is at least 0, and at least what it was.
   Inside loops whose ends are whole numbers with no root, that holds in each pass.
 - The logarithm, the root or the exponential of a polynomial is rounded up, and never down.
-- Putting the most that a value can be in its place never lowers a formula that has no root.
+- Putting the most that a value can be in its place never lowers a formula, if neither it nor any
+  value's limit has a root.
 - What's concluded from a set of inequalities is true wherever they all are.
 
 The report:
@@ -111,6 +152,8 @@ The report:
   charged for.
 - Putting the proved steps together for a nest of loops, the final raising of a line's bound by what
   its loops say about the sizes, and sums of logarithms, roots and exponentials.
+- That a `while` loop which could run forever gets no bound. Finding a loop's form, counting its
+  passes, summing over longer steps, halvings and windows, and picking a part of its test.
 - Solving recursions, and putting a call's arguments into its cost.
 - That the order of a recursion's parameters never decides whether it meets its own target.
 - That library calls are charged what they declare, and that unsupported forms come out as unknown.
@@ -120,17 +163,20 @@ The report:
   tests hold logarithms, roots and exponentials to the digit or the hundredth.
 - Parsing, and printing the report.
 
-A separate interpreter counts each line's steps in the tests' exercises and in 1,200 generated ones,
-with more for as long as `stet test --for` runs. Its counts are held against the printed report,
-which the tests read with a parser of their own. They also check that the printed lines add up, and
-that the right ones are marked. Sizes go up to 2^58 for recursions, slices and library calls. A run
-stops after some 20,000 statements, so long loops are only run at sizes up to a few thousand. Closed
-forms are also compared with sums and recurrences that are worked out a term at a time.
+A separate interpreter counts each line's steps in the tests' exercises and in 1,600 generated ones,
+with more for as long as `stet test --for` runs. 400 of those are full of `while` loops, many of
+which never end. Its counts are held against the printed report, which the tests read with a parser
+of their own. They also check that the printed lines add up, and that the right ones are marked.
+Sizes go up to 2^58 for recursions, slices and library calls. A run stops after some 20,000
+statements, so long loops are only run at sizes up to a few thousand. Closed forms are also compared
+with sums and recurrences that are worked out a term at a time.
 
 ## The code
 `checker` parses and checks an exercise. `walk/` follows the size of each value, and lists what each
-line is charged for. `tally` sums a charge over its loops, and `recursion/` over recursive calls.
-`analysis` drives those, `verdict` compares the result with the target, and `report` prints it.
+line is charged for. It first surveys a `while` loop's body, to find why the loop ends. `tally` sums
+a charge over its loops, and `recursion/` over recursive calls. `analysis` drives those, `picks`
+chooses among the parts of `while` tests, `verdict` compares the result with the target, and
+`report` prints it.
 
 Claims give a formula its value through `meaning/`, and the longer lemmas are in `src/proofs/`.
 Neither is part of the built program.
