@@ -111,8 +111,6 @@ fn term_at_most(product: Term, coefficient: Fraction, symbol: Symbol, limit: For
     x = at.reading(symbol).size
     prove rest.is_plain(at)
     rational.order_chains(x, limit.value(at), ceiling.value(at))
-    prove is_within_limit(factor, at, ceiling, at)
-    rational.stays_above_zero(x, limit.value(at))
     rational.power_keeps_order(x, limit.value(at), factor.power)
     rational.product_grows(
       x.power(factor.power),
@@ -175,8 +173,6 @@ fn term_above(product: Term, coefficient: Fraction) -> Formula {
     if succeeds and at.is_ordinary() and product.is_plain(at) {
       coefficient.value().mul(product.value(at)).at_most(result.value(at))
     }
-  } by {
-    rational.order_of_zero(coefficient.value().mul(product.value(at)))
   }
 
   if product.is_polynomial() { return formula.of_term(product, coefficient) }

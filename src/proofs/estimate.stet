@@ -356,12 +356,8 @@ proof fn logarithms_below_powers(factor: Factor, at: Point) {
 
   x = at.reading(factor.symbol)
   digits = rational.whole(bit_size(x.inner))
-  prove x.size == rational.whole(x.inner) and x.inner >= 0
   no_more_digits_than_itself(x.inner)
-  rational.whole_arithmetic(bit_size(x.inner), x.inner)
   rational.power_keeps_order(digits, x.size, factor.logs)
-  prove factor.base.value() == rational.whole(1)
-  prove factor.curve(at) == digits.power(factor.logs)
   rational.exponents_add(x.size, factor.power, factor.logs)
   rational.multiple_grows(
     digits.power(factor.logs),
