@@ -1,8 +1,9 @@
 # Notes
 
 ## Open questions
-- Euclid's loop on two `nat`s takes at least 1 off b in each pass, so it fits the counting form, and
-  is O(b). With a target of O(log b) it's told "NOT met". Would "unknown" be kinder?
+- A loop up to `max(a, b)` is to be counted up to a + b, but that's too few passes if one of them is
+  negative, as in `0..max(n - 5, m)`. Rule 1 comes first, so such an argument is raised until it
+  can't be, which gives n + m. Is that the count that's wanted?
 
 ## Rules that must always hold
 1. My function never takes more steps than its reported bound, on any input, and nor does any line.
@@ -16,6 +17,8 @@
    fastest-growing terms.
 7. The order of a recursion's parameters never decides whether it meets its own target.
 8. A `while` loop that could run forever on some input is never given a bound.
+9. What's known about `min` and `max` never changes the report on an exercise that calls neither.
+10. If my function would meet its target with nothing known about `min` and `max`, it meets it.
 
 ## Other rules
 - A bound that misses its target says "NOT met" and exits with 1, even if it's loose. A note directly
@@ -40,6 +43,10 @@
   is tested may start at 0, for one more pass, or be tested as `(d + 1) * (d + 1)`.
 - A part of a `while` test whose gap has no limit is passed over. The sum of several gaps comes
   after each single part, and leaves out any gap that it doesn't need.
+- A loop that ends at `min(a, b)`, or starts at `max(a, b)`, is counted with a or b in its place. One
+  that ends at `max(a, b)` is counted up to a + b. That goes for a `while` test and a stored value too.
+- An argument with no limit is passed over. Of the rest, the choice with the fewest passes is taken
+  if that's a constant, and otherwise the first arguments, unless only others meet the target.
 - To meet a target, each loop's other parts are tried in turn, and then the first 64 combinations of
   them. If none meets it, the first parts are reported.
 - If a line would be unknown because an int may be far below 0, its function is analyzed with each
