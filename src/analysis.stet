@@ -11,14 +11,16 @@ import ./syntax { Exercise, Function, Signature }
 import ./tally { Work }
 import ./term { Term }
 import ./verdict
-import ./walk/walk { Approach, Charge, Explanation, Findings, Picks }
+import ./walk/walk { Approach, Charge, Findings, Picks, Place }
 
-// `recursion` explains how the function calls itself, if it does and that was solved.
+// `recursion` explains how the function calls itself, if it does and that was solved. `ways` counts
+// the ways to bound each place that has several.
 pub data Analysis {
   signature: Signature,
   target: Formula?,
   lines: List<LineCost>,
   recursion: List<Text>,
+  ways: Map<Place, Size> = Map(),
 }
 
 // All the steps that a line takes, in one call of its function. For a `while` loop, `ending` says
@@ -26,7 +28,7 @@ pub data Analysis {
 pub data LineCost {
   line: Int,
   steps: Bound,
-  ending: Explanation? = none,
+  ending: Text? = none,
   derivations: List<Derivation> = [],
 }
 
@@ -158,6 +160,7 @@ fn total_lines(function: Function, findings: Findings, recursion: Recursion) -> 
     target: function.target,
     lines: lines.values(),
     recursion: if recursion is :solved(solved) { solved.explanation() } else { [] },
+    ways: findings.ways,
   }
 
   cost: Cost = if analysis.total() is :at_most(_) {

@@ -423,9 +423,7 @@ test "no generated `while` loop takes more steps than its bound" {
   for seed in 100 * batch..100 * (batch + 1) {
     for function in checks.checked_all(exercise(seed, favors_while: true), runs: 12) {
       for cost in function.lines {
-        if cost.steps is :at_most(_) and cost.ending is some(ending) {
-          sentences.push(ending.sentence)
-        }
+        if cost.steps is :at_most(_) and cost.ending is some(ending) { sentences.push(ending) }
       }
     }
   }

@@ -53,12 +53,12 @@ fn improve(
   var current = start, faults = current.faults(target)
   loop {
     faults_before = faults
-    for (line, count) in choices(current.analysis) {
+    for place, count in copy current.analysis.ways {
       for pick in 0..count {
         if faults == 0 { return current }
-        if pick == (current.picks.get(line) else 0) { continue }
+        if pick == (current.picks.get(place) else 0) { continue }
         var picks = current.picks
-        picks[line] = pick
+        picks[place] = pick
         other = attempt(picks, analyze)
         if other.faults(target) < faults { (faults, current) = (other.faults(target), other) }
       }
@@ -68,24 +68,14 @@ fn improve(
   }
 }
 
-// The line of each loop that has a choice, and how many ways there are to bound it.
-fn choices(function: Analysis) -> List<(Int, Size)> {
-  function.lines.filter_map(cost => if cost.ending is some(ending) and ending.ways > 1 {
-    (cost.line, ending.ways)
-  } else {
-    none
-  })
-}
-
 fn combinations(function: Analysis) -> List<Picks> {
-  loops = choices(function)
-  if loops.size < 2 { return [] }
+  if function.ways.size < 2 { return [] }
 
   var all: List<Picks> = [Map()]
-  for (line, count) in loops {
+  for place, count in function.ways {
     all = all.flat_map(earlier => List.filled_by(count, pick => {
       var picks = earlier
-      picks[line] = pick
+      picks[place] = pick
       picks
     }))
 

@@ -110,7 +110,7 @@ fn derivations(function: Analysis, source: [Str]) -> Text {
     if cost.steps is :unknown(_) { continue }
     if cost.derivations is [only] and only.working.is_empty() and cost.ending is none { continue }
     text.add("    Line {cost.line}: {code_at(source, cost.line).trim_start()}\n")
-    if cost.ending is some(ending) { text.add("      {ending.sentence}\n") }
+    if cost.ending is some(ending) { text.add("      {ending}\n") }
     for derivation in cost.derivations {
       text.add("      {derivation.opening}\n")
       for stage in derivation.working { text.add("        {stage}\n") }

@@ -118,11 +118,8 @@ fn Walker.is_within(self, part: Formula, share: Fraction, all: Formula, known: K
   @holds(all.scale(share).sub(part).scale(fraction.of_integer(share.bottom)), known)
 }
 
-fn Walker.explanations(self) -> Map<Int, Explanation> {
-  Map.of_pairs(@reasons.map((line, reason) => {
-    ways = @ways.get(line) else panic("a loop with a reason has been surveyed")
-    (line, Explanation { sentence: reason.sentence(@symbols), ways })
-  }))
+fn Walker.explanations(self) -> Map<Int, Text> {
+  Map.of_pairs(@reasons.map((line, reason) => (line, reason.sentence(@symbols))))
 }
 
 fn Reason.sentence(self, symbols: Symbols) -> Text {

@@ -52,15 +52,14 @@ pub data Site {
 // The size of a returned value, and what's known there.
 pub data Returned { size: Formula, facts: List<Formula> }
 
-// Which of the ways to bound it to use, for the `while` loop at each line. It's otherwise the
-// first.
-pub type Picks = Map<Int, Size>
+// Something that may be bounded in several ways.
+pub data Place { line: Int }
+
+// Which of the ways to use at each place. It's otherwise the first.
+pub type Picks = Map<Place, Size>
 
 // If a walk `uses_signs`, an int is read as a nat wherever it's known not to be negative.
 pub data Approach { uses_signs: Bool, picks: Picks }
-
-// Why a `while` loop ends, and how many `ways` there were to bound it.
-pub data Explanation { sentence: Text, ways: Size }
 
 pub data Findings {
   symbols: Symbols,
@@ -72,8 +71,9 @@ pub data Findings {
   result: Span,
   sites: List<Site>,
   paths: Paths,
-  indirect: Unknown?,              // A call that leads back to this function through another.
-  endings: Map<Int, Explanation>,  // For the `while` loop at each line, if it's known to end.
+  indirect: Unknown?,       // A call that leads back to this function through another.
+  endings: Map<Int, Text>,  // Why the `while` loop at each line ends, if it's known to.
+  ways: Map<Place, Size>,   // How many there are, at each place that has several.
 }
 
 // `size` equals a number's value or a list's length. A bool's is 0.
@@ -108,7 +108,7 @@ type Walker {
   paths: Paths = Paths(),
   indirect: Unknown? = none,
   reasons: Map<Int, Reason> = Map(),  // Why the `while` loop at each line ends.
-  ways: Map<Int, Size> = Map(),  // How many ways there are to bound it.
+  ways: Map<Place, Size> = Map(),
   stops: Set<Symbol> = Set(),  // Each is how far a `while` loop's counter had got when it ended.
   is_scout: Bool = false,
   is_tracing: Bool = false,  // Whether it keeps the next three, which only a surveyed loop needs.
@@ -142,7 +142,7 @@ pub fn walk(
   result = walker.span_of(walker.returns.map(returned => returned.size), walker.symbols.size_count)
   below_zero = walker.ints.keys()
   endings = walker.explanations()
-  Walker { symbols, first_local, charges, returns, sites, paths, indirect, .. } = take walker
+  Walker { symbols, first_local, charges, returns, sites, paths, indirect, ways, .. } = take walker
   Findings {
     symbols,
     parameters,
@@ -155,6 +155,7 @@ pub fn walk(
     paths,
     indirect,
     endings,
+    ways,
   }
 }
 
@@ -180,6 +181,12 @@ fn Walker.enter(edit self, signature: Signature) -> State {
 }
 
 fn Walker.unknown(self, reason: Str) -> Bound { :unknown(Unknown { line: @line, reason }) }
+
+// Returns the way that's picked for this place. A walk that reads ints differently may have fewer.
+fn Walker.pick<T: Copy>(edit self, place: Place, ways: [T]) -> T? {
+  if ways.size > 1 { @ways[place] = ways.size }
+  ways.get(@picks.get(place) else 0) else ways.first()
+}
 
 fn Walker.move_to(edit self, line: Int, state: State) {
   @line = line

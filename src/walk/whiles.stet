@@ -5,12 +5,10 @@ const no_progress = "this `while` loop isn't known to get closer to its end in e
 
 fn Walker.open_while(edit self, survey: Survey, state: State) -> Passes {
   first_own = @symbols.next()
-  @ways[@line] = survey.endings.size
-
-  // A walk that reads ints differently may find fewer ways.
-  picked = survey.endings.get(@picks.get(@line) else 0) else survey.endings.first()
-  var passes = if picked is some(ending) {
+  place = Place { line: @line }
+  var passes = if @pick(place, survey.endings) is some(ending) {
     @open_by(ending, survey, state) catch TooLarge(_) {
+      _ = @ways.swap_remove(place)  // The other ways aren't tried.
       @open_unknown(:unknown(too_large(@line)), state)
     }
   } else {
