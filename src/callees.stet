@@ -7,7 +7,13 @@ import ./syntax { Expression, Function, Library, Signature, Statement }
 import ./tally { Work }
 
 // `cost` and `result` are in terms of the callee's own sizes.
-pub data Callee { signature: Signature, cost: Cost, result: Span }
+pub data Callee { signature: Signature, cost: Cost, result: Span, extremum: Extremum? = none }
+
+// The standard calls that return one of their arguments, and which way the other may move it.
+pub table Extremum | direction: Int | symbol_name: Str {
+  min              | -1             | "shortfall"
+  max              | 1              | "extra"
+}
 
 pub type Cost =
   | sum_of(List<Work>)
@@ -21,15 +27,22 @@ pub fn of_library(library: Library) -> Callee {
     unknown_result(library.signature)
   }
 
-  Callee { signature: library.signature, cost: :sum_of([Work { steps: library.cost }]), result }
+  Callee {
+    signature: library.signature,
+    cost: :sum_of([Work { steps: library.cost }]),
+    result,
+    extremum: if library.is_standard { Extremum.from_name(library.signature.name) } else { none },
+  }
 }
 
 pub fn in_progress(signature: Signature) -> Callee {
   Callee { signature, cost: :in_progress, result: unknown_result(signature) }
 }
 
+pub fn no_limit(name: Str) -> Text { "nothing limits the size of what `{name}` returns" }
+
 fn unknown_result(signature: Signature) -> Span {
-  reason = "nothing limits the size of what `{signature.name}` returns"
+  reason = no_limit(signature.name)
   Span { low: none, high: :unknown(Unknown { line: signature.line, reason }) }
 }
 

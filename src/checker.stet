@@ -1,7 +1,7 @@
 // Checks an exercise's names and types, so that the analysis can rely on them.
 import ./parser
 import ./syntax { Action, Arm, Exercise, Expression, Function, Operator, Repetition }
-import ./syntax { Signature, Statement, Type }
+import ./syntax { Library, Signature, Statement, Type }
 import ./tokens { Mistake }
 
 pub const standard_library: Str = embed "standard.algo"
@@ -31,7 +31,7 @@ pub fn load(source: Str) -> Exercise {
   for library in parser.parse(standard_library).libraries {
     if signatures.has(library.signature.name) { continue }
     signatures[library.signature.name] = library.signature
-    exercise.libraries.push(library)
+    exercise.libraries.push(Library { ..library, is_standard: true })
   }
 
   for function in exercise.functions { check_function(function, signatures) }

@@ -145,8 +145,8 @@ pub fn Symbols.is_bounded(self, subject: Formula) -> Bool {
 
 pub fn Symbols.is_unknown(self, symbol: Symbol) -> Bool { @limits.get(symbol) is some(:unknown(_)) }
 
-// Returns the symbols with no limit that `subject` mentions, itself or through other limits.
-pub fn Symbols.unknowns_behind(self, subject: Formula) -> Set<Symbol> {
+// Returns the symbols that `subject` mentions, itself or through their limits.
+pub fn Symbols.behind(self, subject: Formula) -> Set<Symbol> {
   var waiting = subject.symbols(), seen = Set<Symbol>()
   while waiting.pop() is some(symbol) {
     if seen.has(symbol) { continue }
@@ -154,8 +154,14 @@ pub fn Symbols.unknowns_behind(self, subject: Formula) -> Set<Symbol> {
     if @limits.get(symbol) is some(:at_most(most)) { waiting.append(most.symbols()) }
   }
 
-  seen.retain(symbol => @is_unknown(symbol))
   seen
+}
+
+// Returns those of them that have no limit.
+pub fn Symbols.unknowns_behind(self, subject: Formula) -> Set<Symbol> {
+  var found = @behind(subject)
+  found.retain(symbol => @is_unknown(symbol))
+  found
 }
 
 // Leaves out what unknown amounts take away. That can only raise the formula, and it keeps

@@ -14,7 +14,12 @@ pub data Parameter { name: Text, kind: Type, length_name: Text? = none }
 // In a formula about a function, symbol k is the size of its kth parameter.
 pub data Signature { line: Int, name: Text, parameters: List<Parameter>, returns: Type? }
 
-pub data Library { signature: Signature, cost: Formula, result_limit: Formula? }
+pub data Library {
+  signature: Signature,
+  cost: Formula,
+  result_limit: Formula?,
+  is_standard: Bool = false,
+}
 
 pub data Function { signature: Signature, target: Formula?, body: List<Statement> }
 

@@ -2,8 +2,8 @@
 part of walk
 
 fn Walker.call(edit self, name: Str, arguments: [Expression], edit state: State) -> Value {
-  callees = @callees
-  callee = callees.get(name) else panic("a callee is analyzed before its callers")
+  known = @callees
+  callee = known.get(name) else panic("a callee is analyzed before its callers")
   values = arguments.map(argument => @evaluate(argument, edit state).size)
   var sizes = List<Formula>()
   for at, parameter in callee.signature.parameters {
@@ -18,6 +18,10 @@ fn Walker.call(edit self, name: Str, arguments: [Expression], edit state: State)
     @charge_call(callee, sizes) catch TooLarge(_) {
       @charge("calling `{name}`", :unknown(too_large(@line)))
     }
+  }
+
+  if callee.extremum is some(extremum) and @call_extreme(extremum, values) is some(size) {
+    return number(size)
   }
 
   kind = callee.signature.returns else return truth()
@@ -79,7 +83,7 @@ fn Walker.result_span(self, callee: Callee, sizes: [Formula], state: State) -> S
 
   high: Bound = match callee.result.high {
     :at_most(most) => :at_most(estimate.apply(most, sizes))
-    :unknown(_) => @unknown("nothing limits the size of what `{callee.signature.name}` returns")
+    :unknown(_) => @unknown(callees.no_limit(callee.signature.name))
   }
 
   Span { low: callee.result.low.map(least => estimate.apply(least, sizes)), high }

@@ -32,6 +32,7 @@ data Drift { at_top: Bound, at_exit: Bound }
 fn Walker.carry(edit self, name: Str, take start: Value) -> Carried {
   why = @unknown("`{name}` doesn't change by a known amount in each pass of this loop")
   gain = @symbols.next()
+  @unsettled.add(gain)
   if start.kind == :list {
     _ = @symbols.add("len({name})", why)
     return Carried { name, start, gain, loss: none }
@@ -39,6 +40,7 @@ fn Walker.carry(edit self, name: Str, take start: Value) -> Carried {
 
   _ = @symbols.add("gain({name})", why)
   _ = @symbols.add("loss({name})", why)
+  @unsettled.add(gain + 1)
   Carried { name, start, gain, loss: gain + 1 }
 }
 

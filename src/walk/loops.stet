@@ -169,7 +169,7 @@ fn Walker.open_range(
   to: Formula,
   state: State,
 ) -> (Loop, Formula) {
-  is_known = from.symbols().all(symbol => not @symbols.is_unknown(symbol))
+  is_known = not @hides_sign(from) and from.symbols().all(symbol => not @symbols.is_unknown(symbol))
   if range.step == whole(1) and is_known and @symbols.shows(from, state.known.facts) {
     counted = @count_passes(range.counter, from, to)
     return (counted, variable(counted.counter))

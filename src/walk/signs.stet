@@ -28,7 +28,10 @@ fn Known.add_zero(edit self, symbol: Symbol) {
 }
 
 // Whether a number still looks as if it may be far below 0. For example, j - k may be known to be
-// at least 0, when neither j nor k is.
+// at least 0, when neither j nor k is. A `min` looks that way too, since it's written as a
+// difference.
 fn Walker.hides_sign(self, size: Formula) -> Bool {
-  @uses_signs and size.neg().positive_part().symbols().any(symbol => @ints.has(symbol))
+  if not @uses_signs and @extremes.is_empty() { return false }
+  losses = size.neg().positive_part().symbols()
+  losses.any(symbol => (@uses_signs and @ints.has(symbol)) or @extremes.has(symbol))
 }

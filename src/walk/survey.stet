@@ -47,6 +47,8 @@ fn Walker.survey(self, repetition: Repetition, body: [Statement], take state: St
     symbols: @symbols,
     first_local: @first_local,
     ints: @ints,
+    extremes: @extremes,
+    unsettled: @unsettled,
     line: @line,
     is_scout: true,
     is_tracing: true,

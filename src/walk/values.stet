@@ -104,8 +104,11 @@ fn Walker.evaluate(edit self, expression: Expression, edit state: State) -> Valu
 
 // If a slice's exact size has no bound, the list's length limits it. A list that a loop changes has
 // no bound until the loop is settled, so its length alone is no reason to give up the exact size.
+// The length also limits a slice to a `min` or a `max`, whose own limit may be far above it.
 fn Walker.slice_size(edit self, take exact: Formula, length: Formula) -> Formula {
-  if @is_scout or @symbols.is_bounded(exact) { return exact }
+  if @is_scout { return exact }
+  if @has_own_extreme(exact, length) { return @symbols.add("len(slice)", :at_most(length)) }
+  if @symbols.is_bounded(exact) { return exact }
   follows_length = @symbols.unknowns_behind(length).has_all(@symbols.unknowns_behind(exact))
     and @symbols.shows(length.sub(exact), [])
   if follows_length { exact } else { @symbols.add("len(slice)", :at_most(length)) }

@@ -5,6 +5,7 @@ part signs
 part loops
 part carried
 part calls
+part extremes
 part whiles
 part gaps
 part survey
@@ -14,7 +15,7 @@ part climbs
 part windows
 part ties
 
-import /src/callees { Callee }
+import /src/callees { Callee, Extremum }
 import /src/estimate
 import /src/formula { Formula, TooLarge, variable }
 import /src/fraction { Fraction, ratio, whole }
@@ -52,8 +53,9 @@ pub data Site {
 // The size of a returned value, and what's known there.
 pub data Returned { size: Formula, facts: List<Formula> }
 
-// Something that may be bounded in several ways.
-pub data Place { line: Int }
+// Something that may be bounded in several ways: a line's loop, or one of its calls of `min` and
+// `max`, which are numbered from 1.
+pub data Place { line: Int, call: Int = 0 }
 
 // Which of the ways to use at each place. It's otherwise the first.
 pub type Picks = Map<Place, Size>
@@ -97,6 +99,8 @@ type Walker {
   symbols: Symbols,
   first_local: Symbol = 0,
   ints: Map<Symbol, Formula> = Map(),  // The value that each below_zero symbol is part of.
+  extremes: Map<Symbol, Extreme> = Map(),  // The `min` or `max` that each of these was made for.
+  unsettled: Set<Symbol> = Set(),  // These may get a limit once their loop's body has been walked.
   line: Int,
   facts: List<Formula> = [],  // What's known at the start of that line.
   charges: List<Charge> = [],

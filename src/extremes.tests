@@ -1,0 +1,81 @@
+// Exercises that call `min` and `max`.
+import ./checks
+
+// A semicolon in `body` starts a new line.
+fn function(body: Str) -> Text {
+  "function f(xs: list[n], m: nat, k: int):\n {body.replace(";", "\n ")}"
+}
+
+fn rate(body: Str) -> Text { checks.rate_of(function(body)) }
+
+// Returns the last line's bound.
+fn last_line(body: Str) -> Text {
+  analysis = checks.checked(function(body))
+  match analysis.lines[analysis.lines.size - 1].steps {
+    :at_most(steps) => steps.text(analysis.signature.size_names())
+    :unknown(why) => "at line {why.line}, {why.reason}"
+  }
+}
+
+test "a stored value keeps its limit through an `if` or a loop" {
+  (storing, expected) = each(
+    ("size = 0;if k > 0:; size = min(n, m)", "n"),
+    ("size = 0;if k > 0:; size = min(n, 10)", "10"),
+    ("size = min(m, n);if k > 0:; size = min(xs[0], m)", "m"),
+    ("size = 0;if k > 0:; size = max(n - 5, m)", "n + m"),
+    ("size = n;for x in xs:; size = min(size, x)", "n"),
+    ("size = 0;for x in xs:; size = max(size, x % 4)", "3 n"),
+    ("target O(m);size = 0;if k > 0:; size = min(n, m)", "m"),
+    ("target O(n + k);size = 0;if k > 0:; size = min(min(m, k), m * m)", "k"),
+  )
+  expect last_line("{storing};for i in 0..size:; a = 1") == expected
+}
+
+test "a list may be filled as far as a loop goes" {
+  expect rate("ys = filled(min(n, m), 0)") == "O(n)"
+  expect rate("target O(m);ys = filled(min(n, m), 0)") == "O(m)"
+  expect rate("ys = filled(max(n, m) + 1, 0)") == "O(n + m)"
+}
+
+test "a loop stays unknown if its end rests on an item" {
+  (name, arguments) = each(
+    ("min", "xs[0], xs[1]"),
+    ("max", "xs[0], xs[1]"),
+    ("max", "n, xs[0]"),
+    ("max", "xs[0] + 1, n"),
+    ("max", "abs(k), n"),
+    ("min", "max(xs[0], 1), xs[1]"),
+  )
+  loop_to_size = each("for i in 0..size:; a = 1", "i = 0;while i < size:; i += 1")
+  expect last_line("size = {name}({arguments});{loop_to_size}")
+    == "at line 2, nothing limits the size of what `{name}` returns"
+}
+
+test "a loop from a `min` is counted from 0, if that's where it's known to start" {
+  storing = each("first = min(m, n)", "first = min(m, k);if first < 0:; return")
+  expect last_line("{storing};for i in first..n:; for j in i..n:;  a = 1") == "1/2 n^2 + 1/2 n"
+}
+
+test "a loop from a `min` with an item in it stays unknown" {
+  expect last_line("for i in min(m, xs[0])..n:; a = 1")
+    == "at line 2, nothing limits the size of what `min` returns"
+}
+
+test "an exercise's own `min` or `max` isn't taken for the standard one" {
+  name = each("min", "max")
+  looping = function("for i in 0..{name}(n, m):; a = 1")
+  expect checks.rate_of("library {name}(a: int, b: int) -> int costs 1\n{looping}")
+    == "unknown at line 3: nothing limits the size of what `{name}` returns"
+  expect checks.rate_of("function {name}(a: nat, b: nat) -> nat:\n return a * b\n{looping}")
+    == "O(n m)"
+}
+
+test "a slice that ends at either is limited by its list's length" {
+  slice = each("..min(m, n)", "..max(m, 1)", "min(m, 2)..", "..count(filled(min(m, n), 0), 0)")
+  expect last_line("ys = xs[{slice}];a = 0 in ys") == "n + 1"
+}
+
+test "a slice of a list that's as long as a `min` keeps its exact size" {
+  expect last_line("ys = filled(min(m, n), 0);ys = ys[1..];a = 0 in ys") == "m + 1"
+  expect last_line("i = min(m, n);ys = xs[i..i + 2];a = 0 in ys") == "3"
+}
