@@ -36,25 +36,52 @@ pub data LineCost {
 // time.
 pub data Derivation { opening: Text, working: List<Text> }
 
+// Each function's analysis, and what its callers are told.
+type Results = Map<Text, (Analysis, Callee)>
+
 // Returns the functions in the order that they were written.
 pub fn analyze(exercise: Exercise) -> List<Analysis> {
-  var known =
-    Map.of(exercise.libraries, library => (library.signature.name, callees.of_library(library)))
-  var analyses = List<Analysis>()
-  for group in callees.in_order(exercise.functions) {
+  functions = exercise.functions
+  libraries = exercise.libraries.map(callees.of_library)
+
+  // A limit on `min` or `max` can change which sizes a bound is in, and so cost a function or its
+  // callers their targets. So the exercise is also analyzed with them as plain library calls.
+  var plain = Results()
+  if callees.calls_extremum(functions, libraries) {
+    plain = analyze_all(functions, libraries.map(each => Callee { ..each, extremum: none }), Map())
+  }
+
+  var analyses = analyze_all(functions, libraries, plain).map((_, found) => found.0)
+  analyses.sort_by(analysis => analysis.signature.line)
+  analyses
+}
+
+fn analyze_all(functions: [Function], libraries: [Callee], plain: Results) -> Results {
+  var known = Map.of(libraries, library => (library.signature.name, library)), all = Results()
+  for group in callees.in_order(functions) {
     for at in group {
-      signature = exercise.functions[at].signature
+      signature = functions[at].signature
       known[signature.name] = callees.in_progress(signature)
     }
 
-    for (analysis, callee) in group.map(at => analyze_function(exercise.functions[at], known)) {
-      analyses.push(analysis)
-      known[callee.signature.name] = callee
+    for found in group.map(at => analyze_function(functions[at], known)) {
+      name = found.1.signature.name
+      kept = if plain.get(name) is some(other) { no_worse_than(other, found) } else { found }
+      known[name] = kept.1
+      all[name] = kept
     }
   }
 
-  analyses.sort_by(analysis => analysis.signature.line)
-  analyses
+  all
+}
+
+// Returns `found`, unless only the plain analysis meets the target, or only it has a bound.
+fn no_worse_than(plain: (Analysis, Callee), found: (Analysis, Callee)) -> (Analysis, Callee) {
+  claim result == plain or result == found
+  claim if verdict.passes(plain.0) { verdict.passes(result.0) }
+
+  if verdict.passes(plain.0) and not verdict.passes(found.0) { return plain }
+  if plain.0.total() is :at_most(_) and found.0.total() is :unknown(_) { plain } else { found }
 }
 
 type Recursion = absent | solved(Recurrence) | unsolved(Unknown)

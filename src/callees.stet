@@ -89,6 +89,13 @@ pub fn in_order(functions: [Function]) -> List<List<Int>> {
   graph.strongly_connected_components(List.filled_by(functions.size, at => at), edges)
 }
 
+// Whether any of the functions calls the standard `min` or `max`.
+pub fn calls_extremum(functions: [Function], libraries: [Callee]) -> Bool {
+  var names = Set<Text>()
+  for function in functions { collect_calls(function.body, edit names) }
+  libraries.any(library => library.extremum is not none and names.has(library.signature.name))
+}
+
 fn collect_calls(block: [Statement], edit names: Set<Text>) {
   for statement in block {
     match statement.action {

@@ -24,10 +24,11 @@ pub fn bound_of(source: Str) -> Text {
 }
 
 // Returns the last function's O(...), or why it has none.
-pub fn rate_of(source: Str) -> Text {
-  last = checked(source)
-  match last.total() {
-    :at_most(steps) => growth.text(growth.rate(steps), last.signature.size_names())
+pub fn rate_of(source: Str) -> Text { rate_text(checked(source)) }
+
+pub fn rate_text(function: Analysis) -> Text {
+  match function.total() {
+    :at_most(steps) => growth.text(growth.rate(steps), function.signature.size_names())
     :unknown(why) => "unknown at line {why.line}: {why.reason}"
   }
 }

@@ -79,3 +79,25 @@ test "a slice of a list that's as long as a `min` keeps its exact size" {
   expect last_line("ys = filled(min(m, n), 0);ys = ys[1..];a = 0 in ys") == "m + 1"
   expect last_line("i = min(m, n);ys = xs[i..i + 2];a = 0 in ys") == "3"
 }
+
+// Returns the rate of each function, the last of which calls f and has this target.
+fn rates_with_caller(body: Str, target: Str) -> List<Text> {
+  caller = "function g(xs: list[n], m: nat, k: int):\n target O({target})\n f(xs, m, k)"
+  checks.checked_all("{function(body)}\n{caller}").map(checks.rate_text)
+}
+
+test "a caller keeps the target that it meets with nothing known about `min`" {
+  body = "i = 0;while i < min(n, m) and i < k:; i += 1"
+  expect rates_with_caller(body, "k") == ["O(n)", "O(k)"]
+  expect rates_with_caller(body, "n + k") == ["O(n)", "O(n)"]
+  expect rates_with_caller("target O(k);{body}", "k") == ["O(k)", "O(k)"]
+}
+
+test "a function keeps a target that rests on the length of a slice" {
+  capped = "function capped(a: nat, b: nat) -> nat:\n return min(a, b)"
+  expect checks.rate_of("{capped}\n{function("target O(n);ys = xs[..capped(m, n)]")}") == "O(n)"
+}
+
+test "a function keeps a bound that rests on a test of a `min`'s sign" {
+  expect rate("k = min(m, xs[0]);if k < 0:; return;ys = filled(n - k, 0)") == "O(n)"
+}
