@@ -1,5 +1,6 @@
 // Exercises that call `min` and `max`.
 import ./checks
+import ./report
 
 // A semicolon in `body` starts a new line.
 fn function(body: Str) -> Text {
@@ -15,6 +16,93 @@ fn last_line(body: Str) -> Text {
     :at_most(steps) => steps.text(analysis.signature.size_names())
     :unknown(why) => "at line {why.line}, {why.reason}"
   }
+}
+
+// Returns the derivation of the last line, with `ends` in place of ENDS.
+fn last_derivation(body: Str, ends: Str) -> Text {
+  source = function(body.replace("ENDS", ends))
+  told = report.write(checks.checked(source), source.lines())
+  told.cut_text("    Line {source.lines().size}: ").1 else panic("the last line has no derivation")
+}
+
+test "a `for` loop is derived as if the chosen ends had been written" {
+  (written, chosen) = each(
+    ("0..min(n, m)", "0..n"),
+    ("0..min(m, n) - 1", "0..m - 1"),
+    ("reverse 1..min(n, m) by 3", "reverse 1..n by 3"),
+    ("0..m * min(n, i)", "0..m * n"),
+    ("0..min(n / 2, m)", "0..n / 2"),
+    ("0..min(k, n)", "0..k"),
+    ("max(i, m)..n", "i..n"),
+    ("0..n - max(i, m)", "0..n - i"),
+    ("0..max(n, m)", "0..n + m"),
+    ("0..max(n, n + 1)", "0..2 * n + 1"),
+    ("0..max(max(n, 3), min(m, i))", "0..n + 3 + m"),
+    ("0..max(0, n - m)", "0..n - m"),
+    ("i..max(n - 1, i)", "i..n - 1 + i"),
+    // An argument with no limit is passed over.
+    ("0..min(xs[0], n)", "0..n"),
+    ("0..min(abs(k), m)", "0..m"),
+    ("max(xs[0], i)..n", "i..n"),
+    ("max(k, 1)..n", "1..n"),
+    ("max(0, x - 1)..min(n, x + 2)", "0..n"),
+    // The fewest passes are taken, if they're a constant.
+    ("0..min(min(n, 10), min(m, 4))", "0..4"),
+    ("max(0, i - 2)..min(3, i + 3)", "0..3"),
+    ("max(0, i - 2)..min(9, i + 3)", "i - 2..i + 3"),
+    ("max(0, k - 2)..min(n, k + 3)", "k - 2..k + 3"),
+    ("max(0, n - 3)..n", "n - 3..n"),
+    ("i..min(n, 10)", "i..10"),
+  )
+  body = "x = xs[0];for i in 0..n:; for j in ENDS:;  a = filled(j, 0)"
+  expect last_derivation(body, written) == last_derivation(body, chosen)
+}
+
+test "each loop makes its own choice for a stored value" {
+  ends = "low = max(0, i - 2); high = min(n, i + 3)"
+  (range, expected) =
+    each(("low..high", "5 m"), ("0..high", "n m"), ("low..min(n, low + 2)", "2 m"))
+  expect last_line("for i in 0..m:; {ends}; for j in {range}:;  a = 1") == expected
+}
+
+test "a variable that a loop changes is passed over only if it has no limit" {
+  (change, expected) = each(("c += 2", "O(n^2)"), ("c += x", "O(n m)"))
+  expect rate("c = 0;for x in xs:; {change}; for j in 0..min(c, m):;  a = 1") == expected
+}
+
+test "the first arguments are used, unless only others meet the target" {
+  (target, expected) =
+    each(("n", "O(n)"), ("m", "O(m)"), ("k", "O(k)"), ("m + n", "O(n)"), ("1", "O(n)"))
+  end = each("min(min(n, m), k)", "min(n, min(m, k)) / 2")
+  expect rate("target O({target});for i in 0..{end}:; a = 1") == expected
+}
+
+test "each of a function's loops may need its second argument" {
+  either = ";for i in 0..min(n, m):; a = 1"
+  expect rate("target O(m){either.repeat(8)}") == "O(m)"
+  expect rate("target O(n + m^2){either}; for j in 0..min(n, m):;  a = 1") == "O(m^2)"
+  expect rate("target O(n m);for i in 0..n:; for j in max(0, i - m)..min(n, i + m):;  a = 1")
+    == "O(n m)"
+}
+
+test "an argument of `max` that may be negative takes nothing off the other" {
+  (arguments, expected) = each(
+    ("n - 5, m", "n + m"),
+    ("n - 1, 1", "n + 1"),
+    ("n - m, m - n", "n + m"),
+    ("k, n", "n + k"),
+    ("-3, m", "m"),
+    ("n / 2 - 4, m", "1/2 n + m"),
+  )
+  expect last_line("for i in 0..max({arguments}):; a = 1") == expected
+}
+
+test "a loop from a `max` that counts by 3 may take numbers between those that are counted" {
+  expect last_line("for i in max(0, m)..3 by 3:; a = filled(i, 0)") == "3"
+}
+
+test "a loop with a constant choice may hold a recursive call" {
+  expect rate("if m == 0:; return;for i in 0..min(n, 2):; f(xs, m - 1, k)") == "O(2^m)"
 }
 
 test "a stored value keeps its limit through an `if` or a loop" {

@@ -82,6 +82,26 @@ test "loops that may never end are unknown" with scenarios {
   expect_report("while_unknown", exit_code: 1)
 }
 
+test "a loop up to a `min` is counted to the argument that meets its target" with scenarios {
+  expect_report(each("min_either", "min_window"), exit_code: 0)
+}
+
+test "a `min` or a `max` that leaves a constant number of passes is counted so" with scenarios {
+  expect_report("min_constant", exit_code: 0)
+}
+
+test "a loop up to a stored `max` is counted to the sum" with scenarios {
+  expect_report("max_stored", exit_code: 0)
+}
+
+test "an item is passed over in a `min`, and leaves a `max` unknown" with scenarios {
+  expect_report("min_items", exit_code: 1)
+}
+
+test "a `min` is counted to its first argument, if neither meets the target" with scenarios {
+  expect_report("min_missed", exit_code: 1)
+}
+
 test "a missed target is explained, and exits with 1" with scenarios {
   with_tool(() => {
     expect run_command("slow") == CommandResult { exit_code: 1, stdout: duplicates_report }

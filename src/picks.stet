@@ -1,4 +1,5 @@
-// Picks which part of each `while` test bounds its loop, where several would.
+// Picks among the parts of a `while` test, and the arguments of a `min` or a `max`, where several
+// would give a bound.
 import ./analysis { Analysis }
 import ./callees { Callee }
 import ./formula { Formula }
@@ -8,10 +9,10 @@ import ./walk/walk { Picks }
 // What came of analyzing a function with these picks.
 data Attempt { picks: Picks, analysis: Analysis, callee: Callee }
 
-// Each loop with a choice multiplies the combinations, so only this many are tried.
+// Each place with a choice multiplies the combinations, so only this many are tried.
 const max_combinations = 64
 
-// Each loop takes the first part that gives a bound, unless only another meets the target.
+// Each place takes the first way that gives a bound, unless only another meets the target.
 pub fn best(analyze: fn(Picks) -> (Analysis, Callee)) -> (Analysis, Callee) {
   first = improve(attempt(Map(), analyze), none, analyze)
   target = first.analysis.target else return first.outcome()
@@ -44,7 +45,7 @@ fn Attempt.faults(self, target: Formula?) -> Int {
   })
 }
 
-// Changes one loop's pick at a time, for as long as that mends a line.
+// Changes one place's pick at a time, for as long as that mends a line.
 fn improve(
   take start: Attempt,
   target: Formula?,
@@ -72,7 +73,10 @@ fn combinations(function: Analysis) -> List<Picks> {
   if function.ways.size < 2 { return [] }
 
   var all: List<Picks> = [Map()]
-  for place, count in function.ways {
+
+  // The last places change soonest, and a loop's own choice counts for more than its calls' do.
+  for entry in function.ways.entry_list().sorted_by(entry => entry.key.call == 0) {
+    (place, count) = (entry.key, entry.value)
     all = all.flat_map(earlier => List.filled_by(count, pick => {
       var picks = earlier
       picks[place] = pick

@@ -141,9 +141,10 @@ fn Walker.open_loop(
 ) -> Passes {
   match repetition {
     :count(range) => {
-      from = @evaluate(range.from, edit state).size
-      to = @evaluate(range.to, edit state).size
-      (counted, value) = @open_range(range, from, to, state)
+      first = @evaluate(range.from, edit state).size
+      end = @evaluate(range.to, edit state).size
+      (from, to) = @choose_range(first, end, state.known)
+      (counted, value) = @open_range(range, from, to, starts_later: from != first, state: state)
       var inner = state
       inner.known = @with_facts([value.sub(from), to.sub(value).plus(-1)], state.known)
       inner.values[range.counter] = number(value)
@@ -161,12 +162,14 @@ fn Walker.open_loop(
 }
 
 // Returns the loop, and the value of its variable. That's the loop's counter where it can be, so
-// that the derivation uses the student's own names. Otherwise the counter numbers the passes.
+// that the derivation uses the student's own names. Otherwise the counter numbers the passes. If
+// it `starts_later`, its first value may be above `from`.
 fn Walker.open_range(
   edit self,
   range: Range,
   from: Formula,
   to: Formula,
+  starts_later: Bool,
   state: State,
 ) -> (Loop, Formula) {
   is_known = not @hides_sign(from) and from.symbols().all(symbol => not @symbols.is_unknown(symbol))
@@ -183,7 +186,12 @@ fn Walker.open_range(
 
   count = @quotient(to.sub(from).add(formula.constant(range.step)).plus(-1), range.step)
   counted = @count_passes("pass({range.counter})", formula.zero(), count)
-  (counted, variable(counted.counter).scale(range.step).add(from))
+  value = variable(counted.counter).scale(range.step).add(from)
+  if not starts_later or range.step == whole(1) { return (counted, value) }
+
+  // The values that it takes then fall between those that are counted.
+  most_offset = formula.constant(range.step).plus(-1)
+  (counted, value.add(@symbols.add("offset({range.counter})", :at_most(most_offset))))
 }
 
 // Makes a counter that runs at least as far as `to`.

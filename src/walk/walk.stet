@@ -6,6 +6,7 @@ part loops
 part carried
 part calls
 part extremes
+part choices
 part whiles
 part gaps
 part survey

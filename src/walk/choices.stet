@@ -1,0 +1,113 @@
+// Counting a loop as if the arguments of its `min` and `max` had been written in their places.
+//
+// Each choice only widens the loop, so its passes are among those that are counted.
+part of walk
+
+// A loop's gap at its start, and the `ends` that add to it. For a..b, those are -a and b.
+data Extent { ends: List<Formula>, gap: Formula }
+
+// Each call can double the choices. Those that are left out only loosen a bound.
+const max_choices = 64
+
+// Returns the ways to count the loop, the preferred one first. There's always one.
+fn Walker.choices(self, take written: Extent, known: Known) -> List<Extent> {
+  var all = @widenings(written, 0, known)
+  if all.size == 1 { return all }
+  all.sort_with((a, b) => @is_shorter(a.gap, b.gap))
+  if all[0].gap.as_constant() is not none { all.truncate(1) }
+  if all.any(each => @may_have_limit(each.gap)) { all.retain(each => @may_have_limit(each.gap)) }
+  all
+}
+
+// The gaps that are constants come first, and then those that stay within one.
+fn Walker.is_shorter(self, a: Formula, b: Formula) -> Bool {
+  if a.as_constant() is not none or b.as_constant() is not none { return is_smaller_constant(a, b) }
+  :at_most(first) = @symbols.highest(a, @symbols.size_count, @line) else return false
+  :at_most(second) =
+    @symbols.highest(b, @symbols.size_count, @line) else return first.as_constant() is not none
+  is_smaller_constant(first, second)
+}
+
+// Replaces the calls whose symbols are from `first` on, in each way. The first arguments come
+// first.
+fn Walker.widenings(self, take written: Extent, first: Symbol, known: Known) -> List<Extent> {
+  end_count = written.ends.size
+  var found: List<Extent> = [written]
+
+  // A call's arguments only mention earlier calls.
+  for symbol in reverse @extremes.keys() {
+    if symbol < first { break }
+    if found.all(each => not each.gap.mentions(symbol)) { continue }
+    for at in 0..end_count {
+      var wider = List<Extent>()
+      for each in found {
+        ends = @raised(each.ends[at], each.gap, symbol, known) catch TooLarge(_) { [each.ends[at]] }
+        for end in ends {
+          wider.push_unique(each.with_end(at, end.without(known.zeros)))
+        }
+      }
+
+      wider.truncate(max_choices)
+      found = wider
+    }
+  }
+
+  found
+}
+
+fn Extent.with_end(take self, at: Int, take end: Formula) -> Extent {
+  @gap = @gap.add(end.sub(@ends[at]))
+  @ends[at] = end
+  self
+}
+
+// Returns whole numbers that are at least `end` if the loop has any passes, with the symbol's call
+// replaced if it can be. A call that cancels out of the gap is best left alone.
+fn Walker.raised(self, end: Formula, gap: Formula, symbol: Symbol, known: Known) -> List<Formula> {
+  extreme = @extremes.get(symbol) else panic("the symbol was made for a call")
+  slope = end.substitute(symbol, variable(symbol).plus(1)).sub(end)
+  if slope.is_zero()
+      or slope.mentions(symbol)
+      or not slope.has_whole_coefficients()
+      or not gap.mentions(symbol) {
+    return [end]
+  }
+
+  if slope.neg().has_no_minus() {
+    return extreme.usable.map(argument => extreme.put(argument, symbol, end))
+  }
+
+  if not slope.has_no_minus() or extreme.kind == :min or @symbols.is_unknown(symbol) {
+    return [end]
+  }
+
+  // The sum is only as large as one argument if the other isn't negative. That doesn't matter if
+  // the first would leave the loop without a pass.
+  var sum = formula.zero()
+  for at, argument in extreme.arguments {
+    other_gap = extreme.put(extreme.arguments[1 - at], symbol, gap).without(known.zeros)
+    is_idle = @symbols.shows(other_gap.neg(), known.facts)
+    sum.increase(if is_idle { argument } else { @at_least_zero(argument, known) })
+  }
+
+  [extreme.put(sum, symbol, end)]
+}
+
+// Returns what `subject` is if the symbol's call returns `value`.
+fn Extreme.put(self, value: Formula, symbol: Symbol, subject: Formula) -> Formula {
+  subject.substitute(symbol, value.sub(@base).scale(whole(@kind.direction)))
+}
+
+// Returns a whole number that's at least `size`, and at least 0.
+fn Walker.at_least_zero(self, size: Formula, known: Known) -> Formula {
+  least = @symbols.lowest(size, known.facts)?.ceil()
+    else return size.positive_part().map_coefficients(coefficient => coefficient.ceil())
+  if least.sign() < 0 { size.sub(formula.constant(least)) } else { size }
+}
+
+// Returns the ends that a `for` loop is counted between.
+fn Walker.choose_range(edit self, from: Formula, to: Formula, known: Known) -> (Formula, Formula) {
+  ways = @choices(Extent { ends: [from.neg(), to], gap: to.sub(from) }, known)
+  chosen = @pick(Place { line: @line }, ways) else panic("there's always a choice")
+  (chosen.ends[0].neg(), chosen.ends[1])
+}
