@@ -189,3 +189,89 @@ test "a function keeps a target that rests on the length of a slice" {
 test "a function keeps a bound that rests on a test of a `min`'s sign" {
   expect rate("k = min(m, xs[0]);if k < 0:; return;ys = filled(n - k, 0)") == "O(n)"
 }
+
+test "a `while` loop is derived as if the chosen limit had been written" {
+  (written, chosen) = each(
+    ("min(n, m)", "n"),
+    ("min(n, 10)", "10"),
+    ("min(n / 2, m)", "n / 2"),
+    ("min(xs[0], m)", "m"),
+    ("min(k, m) - 1", "k - 1"),
+    ("max(n, m)", "n + m"),
+  )
+  looping = each(
+    "i = 0;while i < ENDS:; i += 1",
+    "size = ENDS;i = 0;while size >= i:; i += 2",
+    "i = 0;while i < ENDS:; i += m + 1",
+    "i = ENDS;while i > 0:; i -= 1",
+    "i = ENDS;while i > 0:; i /= 2",
+    "i = 1;while i < ENDS:; i *= 2",
+    "i = 2;while i * i <= ENDS:; i += 1",
+  )
+  body = "{looping}; a = 1"
+  expect last_derivation(body, written) == last_derivation(body, chosen)
+}
+
+test "a `while` loop's counter may start or stop at a `max`" {
+  (looping, expected) = each(
+    ("j = max(0, i - 2); while j < min(n, i + 3):;  j += 1", "5 m"),
+    ("j = min(n, i + 3); while j > max(0, i - 2):;  j -= 1", "5 m"),
+    ("j = max(xs[0], 0); while j < n:;  j += 1", "n m"),
+    ("j = n; while j > max(xs[0], n - 4):;  j -= 1", "4 m"),
+    ("j = max(k, 1); while j < n:;  j *= 2", "m log(n)"),
+  )
+  expect last_line("for i in 0..m:; {looping};  a = 1") == expected
+}
+
+test "work that depends on a counter from a `max` is summed as if it started at the argument" {
+  work = each("i", "n - i")
+  body = "i = ENDS;while i < n:; a = filled({work}, 0); i += 1; b = filled({work}, 0)"
+  expect last_derivation(body, "max(1, m)") == last_derivation(body, "1")
+}
+
+test "a few passes from a `max` stay cheap, whatever moves in step with the counter" {
+  looping = each(
+    "i = max(0, m);c = 4;while i < 4:; i += 1; c -= 1",
+    "i = max(0, m);while i < 3:; c = i; i += 3",
+    "c = max(0, m);j = 4;while c < j:; c += 1; j -= 1",
+  )
+  expect rate("{looping}; a = filled(c, 0)") == "O(1)"
+}
+
+test "an argument in a `while` test may be one that the loop changes" {
+  (target, limit, expected) =
+    each(("n + m", "j, m", "O(n)"), ("m", "j, m", "O(m)"), ("n", "j, 10", "O(1)"))
+  expect rate("target O({target});i = 0;j = n;while i < min({limit}):; i += 1; j -= 1") == expected
+}
+
+test "each of a merge's limits may need its second argument" {
+  merging = "while i < min(n, k) and j < min(m, k):; if xs[i] > j:;  i += 1; else:;  j += 1"
+  expect rate("i = 0;j = 0;{merging}") == "O(n + m)"
+  expect rate("target O(k);i = 0;j = 0;{merging}") == "O(k)"
+}
+
+test "a window may stop at a `min`" {
+  window = "j = 0;for i in 0..m:; while j < min(n, i + k):;  j += 1"
+  expect last_line(window) == "n"
+  expect last_line("target O(m + k);{window}") == "m + k"
+}
+
+test "`!=` has a gap if the counter starts below both arguments" {
+  expect rate("i = 0;while i != min(n, m):; i += 1") == "O(n)"
+  expect rate("i = min(n, m);while i != 0:; i -= 1") == "O(n)"
+}
+
+test "a loop that may never reach its `min` or `max` has no bound" {
+  endless = each(
+    "i = 1;while i != min(n + 1, m):; i += 1",
+    "i = 0;while i != min(n, k):; i += 1",
+    "i = 0;while i < max(n, i + 1):; i += 1",
+    "i = 0;while i < n:; i = min(i + 1, m)",
+    "i = 0;while min(i, m) < n:; i += 1",
+    "i = min(1, m);while i < n:; i *= 2",
+    "i = n;while i > max(k, -5):; i /= 2",
+    "i = 0;while i < min(xs[0], xs[1]):; i += 1; xs[0] += 1; xs[1] += 1",
+    "i = 0;x = xs[0];while i < max(n, x):; i += 1; x += 1",
+  )
+  expect rate(endless).ends_with("isn't known to get closer to its end in every pass")
+}

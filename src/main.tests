@@ -94,6 +94,10 @@ test "a loop up to a stored `max` is counted to the sum" with scenarios {
   expect_report("max_stored", exit_code: 0)
 }
 
+test "a `min` may be the limit in a `while` test" with scenarios {
+  expect_report("min_while", exit_code: 0)
+}
+
 test "an item is passed over in a `min`, and leaves a `max` unknown" with scenarios {
   expect_report("min_items", exit_code: 1)
 }

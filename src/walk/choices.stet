@@ -64,7 +64,7 @@ fn Extent.with_end(take self, at: Int, take end: Formula) -> Extent {
 // Returns whole numbers that are at least `end` if the loop has any passes, with the symbol's call
 // replaced if it can be. A call that cancels out of the gap is best left alone.
 fn Walker.raised(self, end: Formula, gap: Formula, symbol: Symbol, known: Known) -> List<Formula> {
-  extreme = @extremes.get(symbol) else panic("the symbol was made for a call")
+  extreme = @extreme(symbol)
   slope = end.substitute(symbol, variable(symbol).plus(1)).sub(end)
   if slope.is_zero()
       or slope.mentions(symbol)
@@ -110,4 +110,95 @@ fn Walker.choose_range(edit self, from: Formula, to: Formula, known: Known) -> (
   ways = @choices(Extent { ends: [from.neg(), to], gap: to.sub(from) }, known)
   chosen = @pick(Place { line: @line }, ways) else panic("there's always a choice")
   (chosen.ends[0].neg(), chosen.ends[1])
+}
+
+// A way to count a `while` loop. `starts` has the counters that are counted from further back.
+data Way { ending: Ending, starts: Map<Text, Formula> = Map() }
+
+// Returns the ways to count a loop that has this reason to end, the preferred one first.
+fn Walker.ways_to_count(self, ending: Ending, state: State) -> List<Way> {
+  gaps = ending.gaps()
+  if gaps.is_empty() or @extremes.is_empty() { return [Way { ending }] }
+
+  var sum = Gap { shape: formula.zero(), names: gaps[0].names }
+  for gap in gaps { sum.shape.increase(gap.shape) }
+
+  // A counter's start is an end, if the gap just adds or subtracts it.
+  var counters = List<(Text, Fraction)>()
+  for symbol, name in sum.names {
+    sign = sum.slope(symbol) else continue
+    if sign.pow(2) == whole(1) and gaps.all(gap => gap.scale == whole(1)) {
+      counters.push((name, sign))
+    }
+  }
+
+  // A gap that's been widened narrows by as much as before, but not by the same share.
+  limits = gaps.map(gap => if ending is :halving(_, _) { formula.zero() } else { gap.fixed_part() })
+  ends = limits + counters.map(((name, sign)) => state.value(name).size.scale(sign))
+  @choices(Extent { ends, gap: sum.at(state) }, state.known).map(chosen => {
+    var wider = copy gaps, starts = Map<Text, Formula>()
+    for at, edit gap in wider { gap.shape.increase(chosen.ends[at].sub(limits[at])) }
+    for at in gaps.size..ends.size {
+      (name, sign) = counters[at - gaps.size]
+      if chosen.ends[at] != ends[at] { starts[name] = chosen.ends[at].scale(sign) }
+    }
+
+    Way { ending: ending.with_gaps(wider), starts }
+  })
+}
+
+// The passes are counted from the way's starts, but the body sees each variable as it really is.
+fn Walker.open_way(edit self, way: Way, survey: Survey, state: State) -> Passes {
+  if way.starts.is_empty() { return @open_by(way.ending, survey, state) }
+
+  var moved = state
+  for name, size in way.starts {
+    moved.values[name] = Value { kind: state.value(name).kind, size }
+  }
+
+  var passes = @open_by(way.ending, survey, moved)
+  passes.state = state
+
+  // A lone counter takes the last of the values that are counted, so nothing else keeps pace with
+  // it. Otherwise the passes are the first of those that are counted.
+  if way.ending is :counting(gaps, step)
+      and sum_of(gaps).movers() is [only]
+      and survey.trends.get(only)?.step is some(stride)
+      and passes.exact.get(only) is some(counted) {
+    size = @offset(only, step).scale(whole(stride.sign())).add(counted)
+    passes.exact = Map.of_pairs([(only, size)])
+  } else {
+    passes.exact.retain((name, _) => not way.starts.has(name))
+  }
+
+  passes
+}
+
+// A counter that starts later than it's counted from may fall between the values that are counted.
+fn Walker.offset(edit self, name: Str, step: Fraction) -> Formula {
+  if step == whole(1) { return formula.zero() }
+  @symbols.add("offset({name})", :at_most(formula.constant(step).plus(-1)))
+}
+
+// Returns a comparison's gap for each choice in the calls that it makes anew in each test, whose
+// symbols are from `first_own` on.
+fn Walker.widest_choices(
+  self,
+  exact: Formula,
+  names: Map<Symbol, Text>,
+  first_own: Symbol,
+  outline: State,
+  start: State,
+) -> List<Gap> {
+  gaps = @widenings(Extent { ends: [exact], gap: exact }, first_own, outline.known)
+    .filter_map(each => @widest(each.gap, names, first_own, outline))
+  if gaps.size < 2 { return gaps }
+
+  var ranked = gaps.map(gap => {
+    at_start = gap.unscaled(gap.at(start))
+    (gap, @choices(Extent { ends: [at_start], gap: at_start }, start.known)[0].gap)
+  })
+
+  ranked.sort_with((a, b) => @is_shorter(a.1, b.1))
+  ranked.map(each => each.0)
 }

@@ -8,6 +8,26 @@ type Ending =
   | doubling(Climb, factor: Fraction)  // Each pass multiplies the counter by at least that.
   | squaring(Climb)  // The counter rises in each pass, and its square has a limit.
 
+// The gaps that its count is made from.
+fn Ending.gaps(self) -> List<Gap> {
+  match self {
+    :at_once => []
+    :counting(gaps, _) => gaps
+    :halving(gap, _) => [gap]
+    :doubling(climb, _) | :squaring(climb) => [climb.limit]
+  }
+}
+
+fn Ending.with_gaps(self, gaps: [Gap]) -> Ending {
+  match self {
+    :at_once => :at_once
+    :counting(_, step) => :counting(gaps, step)
+    :halving(_, share) => :halving(gaps[0], share)
+    :doubling(climb, factor) => :doubling(Climb { ..climb, limit: gaps[0] }, factor)
+    :squaring(climb) => :squaring(Climb { ..climb, limit: gaps[0] })
+  }
+}
+
 // Why a loop ends. `start` is its gap or its counter's limit, in the pass of the outer loops whose
 // own symbols begin at `first_local`.
 type Reason =

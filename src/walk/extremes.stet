@@ -17,12 +17,25 @@ fn Extreme.value(self, symbol: Symbol) -> Formula {
   variable(symbol).scale(whole(@kind.direction)).add(@base)
 }
 
+fn Walker.extreme(self, symbol: Symbol) -> read Extreme {
+  @extremes.get(symbol) else panic("the symbol was made for a call")
+}
+
 // Returns none if neither argument has a limit.
 fn Walker.call_extreme(edit self, kind: Extremum, arguments: [Formula]) -> Formula? {
+  // A `while` test is evaluated several times, and a limit that's the same each time is one value.
+  // That's no use for a `max` with no limit.
+  on_line = @extremes.keys().filter(symbol => @extreme(symbol).line == @line)
+  for symbol in on_line {
+    earlier = @extreme(symbol)
+    if earlier.kind != kind or earlier.arguments != arguments { continue }
+    if kind == :min or not @symbols.is_unknown(symbol) { return earlier.value(symbol) }
+  }
+
   usable = arguments.filter(
     each => @may_have_limit(each) or (kind == :max and @may_have_limit(each.neg()))
   )
-  place = Place { line: @line, call: @extremes.count((_, earlier) => earlier.line == @line) + 1 }
+  place = Place { line: @line, call: on_line.size + 1 }
   var bases = copy usable
   bases.sort_with(is_smaller_constant)
   base = try @pick(place, bases)

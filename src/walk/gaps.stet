@@ -40,13 +40,9 @@ fn comparisons(condition: Expression, outcome: Bool) -> List<Comparison> {
 }
 
 // Returns the gaps in the order that they're written. `changed` names what the loop changes.
-fn Walker.find_gaps(
-  edit self,
-  condition: Expression,
-  changed: [Text],
-  take state: State,
-) -> List<Gap> {
-  var names = Map<Symbol, Text>()
+fn Walker.find_gaps(edit self, condition: Expression, changed: [Text], start: State) -> List<Gap> {
+  first_name = @symbols.next()
+  var names = Map<Symbol, Text>(), state = start
   for name in changed {
     kind = state.value(name).kind
     names[@symbols.next()] = name
@@ -61,6 +57,7 @@ fn Walker.find_gaps(
   }
 
   first_own = @symbols.next()
+  for symbol in first_name..first_own { @unsettled.add(symbol) }
   var gaps = List<Gap>()
   for comparison in comparisons(condition, true) {
     left = @evaluate(comparison.left, edit state)
@@ -81,7 +78,7 @@ fn Walker.find_gaps(
       else => continue
     }
 
-    gaps.push(@widest(exact, names, first_own, state) else continue)
+    gaps.append(@widest_choices(exact, names, first_own, state, start))
   }
 
   gaps
@@ -136,6 +133,9 @@ fn Gap.unscaled(self, value: Formula) -> Formula { scaled_up(value, whole(1).div
 
 // The variables in it that the loop changes.
 fn Gap.movers(self) -> List<Text> { @shape.symbols().filter_map(symbol => @names.get(symbol)) }
+
+// The terms that have none of those variables in them.
+fn Gap.fixed_part(self) -> Formula { @shape.without(@names.keys()) }
 
 // The gaps have to be those of one test. Their sum is at least 1 while it holds.
 fn sum_of(gaps: [Gap]) -> Gap {

@@ -187,11 +187,7 @@ fn Walker.open_range(
   count = @quotient(to.sub(from).add(formula.constant(range.step)).plus(-1), range.step)
   counted = @count_passes("pass({range.counter})", formula.zero(), count)
   value = variable(counted.counter).scale(range.step).add(from)
-  if not starts_later or range.step == whole(1) { return (counted, value) }
-
-  // The values that it takes then fall between those that are counted.
-  most_offset = formula.constant(range.step).plus(-1)
-  (counted, value.add(@symbols.add("offset({range.counter})", :at_most(most_offset))))
+  (counted, if starts_later { value.add(@offset(range.counter, range.step)) } else { value })
 }
 
 // Makes a counter that runs at least as far as `to`.

@@ -6,8 +6,12 @@ const no_progress = "this `while` loop isn't known to get closer to its end in e
 fn Walker.open_while(edit self, survey: Survey, state: State) -> Passes {
   first_own = @symbols.next()
   place = Place { line: @line }
-  var passes = if @pick(place, survey.endings) is some(ending) {
-    @open_by(ending, survey, state) catch TooLarge(_) {
+  ways = survey.endings.flat_map(ending => {
+    @ways_to_count(ending, state) catch TooLarge(_) { [Way { ending }] }
+  })
+
+  var passes = if @pick(place, ways) is some(way) {
+    @open_way(way, survey, state) catch TooLarge(_) {
       _ = @ways.swap_remove(place)  // The other ways aren't tried.
       @open_unknown(:unknown(too_large(@line)), state)
     }
