@@ -275,3 +275,13 @@ test "a loop that may never reach its `min` or `max` has no bound" {
   )
   expect rate(endless).ends_with("isn't known to get closer to its end in every pass")
 }
+
+test "another variable doesn't count the passes that a late counter skips" {
+  expect rate("i = max(0, m);c = 0;while i < 9:; i += 1; c -= 1; a = filled(i + c, 0)") == "O(1)"
+}
+
+test "what's left before a `min` may halve, when what's left before its argument doesn't" {
+  halving = "size = min(n, m);i = 0;while i < size:; i += (size - i + 1) / 2"
+  expect rate(halving) == "O(log(n))"
+  expect rate("{halving}; a = filled(n - i, 0)") == "O(n log(n))"
+}

@@ -1,6 +1,9 @@
 // Makes up exercises, and checks that no line of one takes more steps than its bound.
 import random
+import ./analysis
+import ./checker
 import ./checks
+import ./verdict
 
 // A way to recurse: a base case's test, and the arguments that a recursive call may have. Any base
 // case may be paired with any of the calls, so many of the results never end.
@@ -116,6 +119,7 @@ type Writer {
   rng: random.Rng,
   has_long_loops: Bool,  // Without them, an exercise can be run at huge sizes.
   favors_while: Bool = false,
+  favors_extremes: Bool = false,
   lines: List<Text> = [],
   counters: List<Text> = [],
   returns_list: Bool = false,
@@ -137,6 +141,11 @@ fn Writer.number(edit self, depth: Int) -> Text {
 
   left = @number(depth - 1)
   right = @number(@rng.below(depth))
+  if @favors_extremes and @rng.chance(0.5) {
+    other = @pick([right, right, "{right} - 2", "{right} + 3", "xs[0]"])
+    return "{@pick(["min", "max"])}({if @rng.chance(0.5) { "{left}, {other}" } else { "{other}, {left}" }})"
+  }
+
   match @rng.below(20) {
     0..=4 => "({left} + {right})"
     5..=9 => "({left} - {right})"
@@ -434,4 +443,70 @@ test "no generated `while` loop takes more steps than its bound" {
 test "nor does a `while` loop from any other seed" (seed: u32) {
   set_time_limit(480s)
   _ = checks.checked_all(exercise(seed, favors_while: true), runs: 5)
+}
+
+// One loop, which may be inside another, among many calls of `min` and `max`. The function g
+// calls it.
+fn exercise_with_extremes(seed: Int) -> Text {
+  var writer = Writer { rng: random.new(seed), has_long_loops: true, favors_extremes: true }
+  writer.library("measure", "nat")
+  writer.library("build", "list")
+  writer.add(0, "function f(t: bool, xs: list[n], a: nat, b: nat, k: int) -> int:")
+  writer.add_code(1, "ys = [];zs = xs;s = a < b;p = 0;q = a;q = N;u = N;v = n;w = 1;z = b", "u v")
+  var depth = 1
+  if writer.rng.chance(0.3) {
+    writer.add(depth, "for outer in 0..n:")
+    writer.counters.push("outer")
+    depth += 1
+  }
+
+  if writer.rng.chance(0.5) {
+    writer.write_while(depth)
+  } else {
+    range = "{writer.any_number()}..{writer.number(2)}{writer.pick(["", "", " by 3"])}"
+    writer.add(depth, "for i in {range}:")
+    writer.counters.push("i")
+    writer.add_code(depth + 1, writer.pick(["filled(i, 0)", "filled(n - i, 0)", "p += N"]), "u v")
+    if writer.rng.chance(0.3) { writer.statement(depth + 1) }
+  }
+
+  writer.add(1, "return len(filled(p, 0))")
+  writer.add(0, "function g(xs: list[n], a: nat, b: nat, k: int):")
+  writer.add(1, "ys = xs[..f(true, xs, a, b, k)]")
+  writer.lines.join("\n")
+}
+
+// Gives each function that has a bound without `min` and `max` that bound as its target.
+fn with_plain_targets(source: Str) -> Text {
+  own = ["min", "max"].map(name => "\nlibrary {name}(a: int, b: int) -> int costs 1").join("")
+  var lines: List<Text> = source.lines().map(line => "{line}")
+  for plain in analysis.analyze(checker.load("{source}{own}")) {
+    if plain.total() is :unknown(_) { continue }
+    lines[plain.signature.line - 1].add("\n target {checks.rate_text(plain)}")
+  }
+
+  lines.join("\n")
+}
+
+// Returns whether f has a bound only because of what's known about `min` and `max`.
+fn check_extremes(seed: Int, runs: Int) -> Bool {
+  functions = checks.checked_all(with_plain_targets(exercise_with_extremes(seed)), runs)
+  expect functions.all(verdict.passes)
+  functions[0].target is none and functions[0].total() is :at_most(_)
+}
+
+test "no generated loop with `min` or `max` takes more steps than its bound, or loses a target" {
+  set_time_limit(480s)
+  batch = each(0..4)
+  var newly_bounded = 0
+  for seed in 100 * batch..100 * (batch + 1) {
+    if check_extremes(seed, runs: 25) { newly_bounded += 1 }
+  }
+
+  expect newly_bounded >= 20
+}
+
+test "nor does a loop with `min` or `max` from any other seed" (seed: u32) {
+  set_time_limit(480s)
+  _ = check_extremes(seed, runs: 5)
 }
