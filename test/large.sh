@@ -55,3 +55,14 @@ awk 'BEGIN {
 }' > paths.algo
 "$PROGRAM" paths.algo > out
 grep -qF 'Bound:     O(m)' out
+
+# A loop's end has 2^60 choices, and each of forty more loops needs its second argument.
+awk 'BEGIN {
+  print "function f(n: nat, m: nat):\n target O(m)\n size = 0"
+  for (i = 1; i <= 60; i++) print " size += min(m + " i ", 2 * m)"
+  print " for i in 0..size:\n  print(i)"
+  print "function g(n: nat, m: nat):\n target O(m)"
+  for (i = 1; i <= 40; i++) print " for i in 0..min(n, m):\n  print(i)"
+}' > choices.algo
+"$PROGRAM" choices.algo > out
+test "$(grep -c 'Bound: *O(m)$' out)" = 2
