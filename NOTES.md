@@ -43,12 +43,15 @@
   is tested may start at 0, for one more pass, or be tested as `(d + 1) * (d + 1)`.
 - A part of a `while` test whose gap has no limit is passed over. The sum of several gaps comes
   after each single part, and leaves out any gap that it doesn't need.
-- A loop that ends at `min(a, b)`, or starts at `max(a, b)`, is counted with a or b in its place. One
-  that ends at `max(a, b)` is counted up to a + b. That goes for a `while` test and a stored value too.
-- An argument with no limit is passed over. Of the rest, the choice with the fewest passes is taken
-  if that's a constant, and otherwise the first arguments, unless only others meet the target.
-- To meet a target, each loop's other parts are tried in turn, and then the first 64 combinations of
-  them. If none meets it, the first parts are reported.
+- A function that has a bound, or meets its target, only with nothing known about `min` and `max` is
+  reported that way. Its calls are then charged that way too, which may not be the callee's reported
+  bound.
+- A choice in a `min` or a `max` that gives a constant number of passes is the only one that's
+  tried, whatever the target. It doesn't put its part of a `while` test before an earlier part.
+- Outside a loop's ends, as in `filled(min(n, m), 0)` or a `return`, a `min` is limited by a
+  constant argument if it has one, and otherwise by the first that has a limit.
+- To meet a target, each loop's other parts and each `min`'s or `max`'s other argument are tried in
+  turn, and then the first 64 combinations of them. If none meets it, the first are reported.
 - If a line would be unknown because an int may be far below 0, its function is analyzed with each
   int read as a `nat` wherever the tests so far show that it's at least 0. That goes for arguments and
   recursions as well as loops. A loop from a number such as j - k, which is tested as a whole, is

@@ -40,13 +40,15 @@ read or has a mistake, and 3 if a report couldn't be written.
 **If you grade by the exit code,** check the `target` and `library` lines yourself. They're in the
 student's file, so deleting a target, or declaring a `sort` that costs 1, exits with 0. Set a time
 limit yourself too, since the command has none, and forty nested loops take it some 15 s. Fifty
-nested windows, or 300 `while` loops that share a counter, take longer.
+nested windows, or 300 `while` loops that share a counter, take longer, and so can a function with
+dozens of calls of `min` and `max` that misses its target or has an unknown line.
 
 ## What it can bound
 - **`for` loops** whose ends are made from sizes, outer counters, `+`, `-`, `*`, `%` and division by
   a constant. That includes the length of a list that a loop has filled, or a count that it has kept.
   A loop may start at an `int` that a test has shown not to be negative, as `if k < 0: return` does.
 - **`while` loops** of the forms in the next section.
+- **Loops that stop at `min` or `max`,** as in the section after that.
 - **Calls** of the library, and of other functions that it can bound.
 - **Recursion** with a base case, where every call shrinks one size by a constant, or every call
   shrinks it to a fixed fraction. The size can be a difference or a sum, such as `high - low`.
@@ -100,6 +102,46 @@ And these get a bound that can be well above the truth:
   in each run.
 - Work inside a sliding window, which is charged at its most in every pass.
 
+## `min` and `max`
+| A loop that | Is counted as if it |
+|-|-|
+| ends at `min(a, b)` | ended at a, or at b |
+| starts at `max(a, b)` | started at a, or at b |
+| ends at `max(a, b)` | ended at a + b |
+| starts at `min(a, b)` | started at 0, if it's known not to start below that |
+
+The same goes for the limit in a `while` test, for the start of its counter, and for a value that's
+first stored in a variable. Calls may be nested. A `while` loop that counts down is the other way
+around, so it may start at a `min` and stop at a `max`. Each loop makes its own choice:
+1. An argument with no limit, such as a list's item, is passed over.
+2. If some choice gives a constant number of passes, the one with the fewest is taken. So
+   `0..min(n, 10)` has 10, and `max(0, i - 2)..min(n, i + 3)` has 5. Next best is a choice that
+   stays within a constant, as `i..min(n, 10)` does.
+3. Otherwise the first arguments are taken, unless only another choice meets the function's target.
+
+The table and the derivation read as if the chosen ends had been written, and each call still costs
+its step. Where that could count too few steps, more are counted:
+- An argument of `max` that may be negative is raised until it can't be. So `0..max(n - 5, m)` is
+  counted up to n + m. `0..max(n - 5, 0)` needs no raising, since the 0 gives no passes.
+- A counter that starts at a `max` and counts by 3 may be up to 2 above the values that are counted.
+
+These loops are unknown:
+- One up to a `min` of two items, or up to a `max` with an item in it.
+- One from a `min` that may be far below 0.
+- A `while` loop that moves on by a `min`, as in `i = min(i + 4, n)`, or whose limit is a `max` of a
+  number that the loop changes.
+
+And these get a bound that can be well above the truth:
+- A loop up to a running maximum. `best = max(best, i)` is counted as `best += i`.
+- A loop whose ends have more than 64 choices between them, since only the first 64 are tried.
+- A call of a function that had a choice. It's charged the reported bound, whatever the caller's
+  target, so give the function a target of its own.
+- A slice that starts or ends at either, which is charged for its whole list.
+
+A value that's divided, merged by an `if` or passed to a call is limited by the arguments too. Its
+derivation may then name `shortfall(min)` or `extra(max)`, which is how far the result is from the
+chosen argument. An exercise's own `min` or `max` is treated like any other function or library.
+
 ## Meeting a target
 A bound meets its target if the target allows each of its positive terms, by either of two rules:
 - The term grows no faster than one of the target's.
@@ -142,6 +184,9 @@ The report:
   one for each term of O(...).
 - A target is called met exactly when one of the two rules above allows each positive term of the
   bound. A miss names only terms that neither allows.
+- A function is analyzed with and without limits on `min` and `max`, and the analysis that's kept
+  meets the target if the one without them does. That both are made, and that the kept one is what's
+  reported, is only tested.
 - A file's exit code is 0 only if each function that was analyzed has no target, or has a bound that
   meets it. That the analysis leaves out no function is only tested.
 - Unless output is lost, the command tries as many files as it was given, and its code is no lower
@@ -154,6 +199,8 @@ The report:
   its loops say about the sizes, and sums of logarithms, roots and exponentials.
 - That a `while` loop which could run forever gets no bound. Finding a loop's form, counting its
   passes, summing over longer steps, halvings and windows, and picking a part of its test.
+- What `min` and `max` return, the choice of their arguments, and that the chosen ends never count
+  too few passes.
 - Solving recursions, and putting a call's arguments into its cost.
 - That the order of a recursion's parameters never decides whether it meets its own target.
 - That library calls are charged what they declare, and that unsupported forms come out as unknown.
@@ -163,10 +210,11 @@ The report:
   tests hold logarithms, roots and exponentials to the digit or the hundredth.
 - Parsing, and printing the report.
 
-A separate interpreter counts each line's steps in the tests' exercises and in 1,600 generated ones,
+A separate interpreter counts each line's steps in the tests' exercises and in 2,000 generated ones,
 with more for as long as `stet test --for` runs. 400 of those are full of `while` loops, many of
-which never end. Its counts are held against the printed report, which the tests read with a parser
-of their own. They also check that the printed lines add up, and that the right ones are marked.
+which never end, and 400 of `min` and `max`. Its counts are held against the printed report, which
+the tests read with a parser of their own. They also check that the printed lines add up, and that
+the right ones are marked.
 Sizes go up to 2^58 for recursions, slices and library calls. A run stops after some 20,000
 statements, so long loops are only run at sizes up to a few thousand. Closed forms are also compared
 with sums and recurrences that are worked out a term at a time.
@@ -175,8 +223,8 @@ with sums and recurrences that are worked out a term at a time.
 `checker` parses and checks an exercise. `walk/` follows the size of each value, and lists what each
 line is charged for. It first surveys a `while` loop's body, to find why the loop ends. `tally` sums
 a charge over its loops, and `recursion/` over recursive calls. `analysis` drives those, `picks`
-chooses among the parts of `while` tests, `verdict` compares the result with the target, and
-`report` prints it.
+chooses among the parts of `while` tests and the arguments of `min` and `max`, `verdict` compares
+the result with the target, and `report` prints it.
 
 Claims give a formula its value through `meaning/`, and the longer lemmas are in `src/proofs/`.
 Neither is part of the built program.
