@@ -153,50 +153,52 @@ n log(m) still misses O(n^2 + m), though it never outgrows it, because m log(m) 
 
 ## What's proved, and what's tested
 **That a bound never understates the steps is tested, and not proved.** Most of the algebra that it
-rests on is proved, a step at a time. Turning an exercise into those steps is only tested.
+rests on is proved, one operation at a time. Turning an exercise into that algebra is only tested.
 
 ### Proved
-These hold at all sizes. Each is about a step that gives an answer. A step may instead find that its
-formula is too large, and the line is then unknown. That this is rare is only tested.
+These hold at all sizes, whenever the algebra gives an answer. It may instead find that a formula is
+too large, and the line is then unknown. That this is rare is only tested.
 
 Formulas:
 - Adding, subtracting, multiplying, dividing and comparing fractions is exact.
-- Adding, subtracting, scaling and multiplying formulas is exact. Where two roots of one size make a
-  whole power, as in n^0.5 n^0.5, the product is only proved at sizes whose 100th root is a
-  fraction.
-- If a formula has no root, it's exact to raise it to a whole power, or to put it in place of the
-  whole powers of a size.
-- A loop's closed form equals its passes added up one at a time, if it counts by 1 and its ends are
-  whole numbers, in order, with no root. This rests on a check that's made on every call: the closed
-  form has to rise from one pass to the next by exactly what's being summed, or the command panics.
-- A formula that's raised so that it's never negative is at least 0, and at least what it was.
-  Inside loops whose ends are whole numbers with no root, that holds in each pass.
+- Adding, subtracting and scaling formulas is exact.
 - The logarithm, the root or the exponential of a polynomial is rounded up, and never down.
-- Putting the most that a value can be in its place never lowers a formula, if neither it nor any
-  value's limit has a root.
+- A formula that's raised so that it's never negative is at least 0, and at least what it was.
 - What's concluded from a set of inequalities is true wherever they all are.
 
-The report:
+The next four are proved where no formula, limit or loop's end has a root in it, such as n^0.5. With
+a root, count them as only tested.
+- It's exact to multiply formulas, to raise one to a whole power, and to put one in place of a
+  size's whole powers.
+- The formula for a loop's sum equals its passes added up one at a time. That's for a loop that
+  counts by 1 between whole numbers, and doesn't end before it starts. It rests on a check that's
+  made on every call: the formula has to rise from one pass to the next by exactly what's being
+  summed, or the command panics.
+- A formula that's raised inside loops with whole-number ends is at least 0, and at least what it
+  was, in each of their passes.
+- Putting the most that a value can be in its place never lowers a formula.
+
+The results, before they're printed:
 - A function's bound is the sum of its lines' bounds, and is unknown exactly when one of them is.
 - O(...) holds only positive terms of the bound that no other outgrows, and none of them is within
   another. Every other positive term grows no faster than one of them.
-- The lines that are found for a term are exactly those whose bounds add to it, and there's at least
-  one for each term of O(...).
+- The lines that are named for a term are exactly those whose bounds have a positive share of it.
+  Each term of O(...) has at least one.
 - A target is called met exactly when one of the two rules above allows each positive term of the
   bound. A miss names only terms that neither allows.
-- A function is analyzed with and without limits on `min` and `max`, and the analysis that's kept
-  meets the target if the one without them does. That both are made, and that the kept one is what's
-  reported, is only tested.
+- Given a function's results with and without limits on `min` and `max`, the one that's kept meets
+  the target if the one without them does. Working out both, and reporting the kept one, are only
+  tested. So it isn't proved that those limits never cost a function its target.
 - A file's exit code is 0 only if each function that was analyzed has no target, or has a bound that
-  meets it. That the analysis leaves out no function is only tested.
+  meets it. That every function, line and target in the file gets that far is only tested.
 - Unless output is lost, the command tries as many files as it was given, and its code is no lower
   than any of theirs.
 
 ### Only tested
 - Following the size of each value, the limits and facts that this gives, and what each line is
   charged for.
-- Putting the proved steps together for a nest of loops, the final raising of a line's bound by what
-  its loops say about the sizes, and sums of logarithms, roots and exponentials.
+- Putting the proved algebra together for a nest of loops, the final raising of a line's bound by
+  what its loops say about the sizes, and sums of logarithms, roots and exponentials.
 - That a `while` loop which could run forever gets no bound. Finding a loop's form, counting its
   passes, summing over longer steps, halvings and windows, and picking a part of its test.
 - What `min` and `max` return, the choice of their arguments, and that the chosen ends never count
