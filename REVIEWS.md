@@ -116,3 +116,136 @@ It doesn't name these two:
   longer than its list.
 - `for j in 1..min(n, 2) + 1: t += steps(n - j)`, under `if n == 0: return 1`, is unknown because
   "this call may take n below 0, so a base case is missing". The `min` sees to it that it can't.
+
+## 2027-01-08, second review, at 6f31251
+The code is as it was for the first review, so its three bugs stand.
+
+### What was tried
+- Some 150 small exercises, mostly other textbook ways to write one algorithm, held against each form
+  that README.md says it can bound. Some had odd targets or library declarations.
+- 69,000 exercises made by editing those and the tests' own a little at a time, with each line's
+  bound held against a throwaway interpreter. No bound was too low, and nothing panicked.
+- 27,000 of those against the build from before the ticket (b71c858). Both of its "must hold" rules
+  held.
+- 567 rewrites that mean the same: functions in reverse order, comparisons turned round, and tests
+  under `not not`. No O(...) or verdict changed.
+- Links, folders, odd file names, `-` twice, 3,000 files, a file cut at every byte, and a full disk.
+- Functions with up to 32 counters, guards, clamps or parts of a test. The slowest took 4 s.
+
+### Bugs
+Each fails a solution that's fast enough, and exits with 1.
+
+**1. A merge sort is unknown if it merges back into its own list and has one `return`.**
+
+    function merge_sort(xs: list[n]) -> list:
+        target O(n log n)
+        if n > 1:
+            both = merge(merge_sort(xs[..n / 2]), merge_sort(xs[n / 2..]))
+            for k in 0..n:
+                xs[k] = both[k]
+        return xs
+
+- Right answer: the target is met. README.md says that "a merge sort meets O(n log(n))", and this one
+  always returns n items. Lists of 1,024 and 4,096 items took 47,100 and 221,180 steps.
+- It printed: "unknown", because "nothing limits the size of what `merge_sort` returns". So does the
+  usual classroom version, with three `while` loops that write to `xs[k]`. The target is met with
+  `return both` in place of the `for` loop.
+
+**2. A base case that works on `lo..hi` is charged for the whole list, in every call.**
+
+    function sorted_part(xs: list[n], lo: nat, hi: nat) -> list:
+        if hi - lo <= 1:
+            return xs[lo..hi]
+        mid = (lo + hi) / 2
+        return merge(sorted_part(xs, lo, mid), sorted_part(xs, mid, hi))
+
+    function merge_sort(xs: list[n]) -> list:
+        target O(n log n)
+        return sorted_part(xs, 0, n)
+
+- Right answer: the target is met, by the same sentence of README.md. The slice has at most one item.
+  Lists of 1,024 and 4,096 items took 16,382 and 73,726 steps.
+- It printed: `2 n^2 + n log(n) + 11 n + 3`, and "O(n log(n)) is NOT met". It blames
+  `return xs[lo..hi]` for hi^2. With `return []` and `return [xs[lo]]` as base cases, it's met.
+- Likewise, a sum by halves that ends in `for i in lo..hi` once `hi - lo <= 4` is O(hi^2), not O(hi).
+  A binary search that ends in `x in xs[lo..hi]` under that test is O(hi), not O(log(hi)).
+
+**3. Some `while` loops that fit README.md's table are unknown.** None of its exceptions applies.
+Each printed "this `while` loop isn't known to get closer to its end in every pass".
+
+    function digits(n: nat, base: nat) -> nat:
+        target O(log n)
+        if base < 2:
+            return 0
+        p = 1
+        c = 0
+        while p <= n:
+            p *= base
+            c += 1
+        return c
+
+    function winner(xs: list[n]) -> int:
+        target O(n)
+        while len(xs) > 1:
+            ys = []
+            for i in 0..len(xs) / 2:
+                ys.append(max(xs[2 * i], xs[2 * i + 1]))
+            xs = ys
+        return xs[0]
+
+    function sift_down(xs: list[n], i: nat) -> list:
+        target O(log n)
+        while 2 * i + 1 < n:
+            big = i
+            if xs[2 * i + 1] > xs[big]:
+                big = 2 * i + 1
+            if big == i:
+                break
+            i = big
+        return xs
+
+- `digits` should meet its target by Doubling, since each pass multiplies `p` "by at least 2". It does
+  with `p *= 2`. The loop is also unknown inside `for base in 2..11`, though `n /= base` has a bound.
+- `winner` should meet its target by Halving, since either side "may be a list's length". Its gap
+  narrows whether or not the inner loop runs, and with that loop in a helper, such a target is met. A
+  bubble sort that sets `last = 0`, then `last = i` in `for i in 1..end`, and then `end = last`, is
+  unknown too, though it fits Counting.
+- `sift_down` is a heap's, cut down to one child, and is unknown with two as well. It should meet its
+  target by Doubling, since each pass that comes back has set `i = 2 * i + 1`.
+
+**4. A recursion that shrinks a sum is unknown, if each call has a test of its own.**
+
+    function paths(r: nat, c: nat) -> nat:
+        target O(2^r 2^c)
+        if r == 0 and c == 0:
+            return 1
+        total = 0
+        if r > 0:
+            total += paths(r - 1, c)
+        if c > 0:
+            total += paths(r, c - 1)
+        return total
+
+- Right answer: the target is met. Every call takes 1 off r + c, and README.md says that the size
+  "can be a difference or a sum".
+- It printed: "unknown", because "no size shrinks by a constant or a fixed fraction in every recursive
+  call", which isn't so. With `if r + c == 0` as the base case, it's met.
+
+### For the owner to decide
+README.md allows a loose bound, and "unknown" for any other form. These could still cost a student a
+pass. It names the first two.
+- **Skipping over runs misses O(n).** `j = i + 1`, an inner `while` that raises `j`, and then `i = j`
+  is O(n^2).
+- **`while true:` with `if i >= n: break` is unknown,** though README.md tells a student whose loop
+  ends by a flag to use `break`.
+- **A row-by-row edit distance misses O(n m),** with an n^2, if each row starts as `[i]` and is filled
+  by `for j in 1..len(prev)`. It's met with `1..m + 1`.
+- **A test for a small input is ignored.** Two nested loops under `if n <= 16` make a function O(n^2).
+- **Euclid's recursion, `gcd(b, a % b)`, is unknown,** though the ticket keeps O(b) for the loop.
+- **`while len(xs) > 0: xs = remove(xs, 0)` is unknown,** since `remove` is declared to return up to
+  n items. So is a loop up to `abs(n - m)`.
+
+And two for whoever writes a target:
+- **`O(n^1/2)` is read as O(n),** so a linear solution passes. The report does print "O(n) is met".
+- **`O(n log(log(n)))`, a sieve's usual target, is refused** with "`log` needs a polynomial".
+  LANGUAGE.md doesn't give that limit.
