@@ -106,6 +106,10 @@ test "a `min` is counted to its first argument, if neither meets the target" wit
   expect_report("min_missed", exit_code: 1)
 }
 
+test "a merge sort may merge back into its own list" with scenarios {
+  expect_report("merge_back", exit_code: 0)
+}
+
 test "a missed target is explained, and exits with 1" with scenarios {
   with_tool(() => {
     expect run_command("slow") == CommandResult { exit_code: 1, stdout: duplicates_report }
