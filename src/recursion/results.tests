@@ -1,4 +1,5 @@
 import /src/checks { rate_of }
+import /src/growth
 
 const sorting: Str = embed "../../examples/sorting.algo"
 
@@ -51,4 +52,42 @@ test "a call that overshoots its base case doesn't return a list of negative len
         return 0 in threes(0, n)
     """)
     == "unknown at line 9: nothing limits the size of what `threes` returns"
+}
+
+// A semicolon in `body` starts a new line.
+fn function(header: Str, body: Str) -> Text { "function {header}:\n {body.replace(";", "\n ")}" }
+
+// Ways to work through the lists `left` and `right`, in steps that grow as their lengths do.
+const uses_of_halves: List<Text> = [
+  "both = merge(left, right);for k in 0..len(both):; xs[k] = both[k]",
+  "for x in left + right:; xs[0] = x",
+  "i = 0;j = 0;while i < len(left) and j < len(right):; if left[i] <= right[j]:;  xs[i + j] = left[i];  i += 1; else:;  xs[i + j] = right[j];  j += 1;while i < len(left):; xs[i + j] = left[i]; i += 1;while j < len(right):; xs[i + j] = right[j]; j += 1",
+]
+
+test "a recursion may use its calls' results, whether or not its own is made from them" {
+  result = each("left + right", "xs", "reversed(xs)", "xs[1..]", "filled(n, 0)", "xs + xs")
+  body = "left = f(xs[..n / 2]);right = f(xs[n / 2..]);{each(uses_of_halves)}"
+  source = each(
+    "if n <= 1:; return xs;{body};return {result}",
+    "if n > 1:; {body.replace(";", "; ")}; xs = {result};return xs",
+  )
+  expect rate_of(function("f(xs: list[n]) -> list", source)) == "O(n log(n))"
+}
+
+test "a recursion between two ends may use results that are as long as the gap" {
+  base_case = each(
+    "if hi - lo <= 1:; return []",
+    "if hi - lo <= 1:; return filled(hi - lo, 0)",
+    "if hi <= lo:; return [];if hi - lo == 1:; return [xs[lo]]",
+  )
+  halves = "left = f(xs, lo, (lo + hi) / 2);right = f(xs, (lo + hi) / 2, hi)"
+  body = "{base_case};{halves};{uses_of_halves[0]};return xs[lo..hi]"
+  lines = checks.checked(function("f(xs: list, lo: nat, hi: nat) -> list", body)).lines
+  expect lines[lines.size - 4].steps is :at_most(steps)
+    and growth.text(growth.rate(steps), ["n", "lo", "hi"]) == "O(hi log(hi))"
+}
+
+test "a recursion may count up to a number that it returns" {
+  body = "if n == 0:; return 0;for i in 0..f(n - 1):; print(i);return {each("n", "n / 2", "2 * n")}"
+  expect rate_of(function("f(n: nat) -> nat", body)) == "O(n^2)"
 }
