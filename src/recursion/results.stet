@@ -16,7 +16,7 @@ pub fn walk_with_limit(
   approach: Approach,
 ) -> Findings {
   plain = walk.walk(function, callees, approach)
-  for guess in guesses(plain) {
+  for guess in guesses(plain, function.signature.name) {
     if walk_within(guess, function, callees, approach) is some(findings) { return findings }
   }
 
@@ -31,7 +31,7 @@ pub fn walk_with_each_limit(
 ) -> List<Findings> {
   plain = walk.walk(function, callees, approach)
   var limits = List<Formula>(), walks = List<Findings>()
-  for guess in guesses(plain) {
+  for guess in guesses(plain, function.signature.name) {
     if limits.any(limit => guess.sub(limit).has_no_minus()) { continue }
     walks.push(walk_within(guess, function, callees, approach) else continue)
     limits.push(guess)
@@ -52,16 +52,34 @@ fn walk_within(
   Findings { ..findings, result: Span { low: none, high: :at_most(limit.positive_part()) } }
 }
 
-// There are none unless it recurses, and its result has no limit without one.
-fn guesses(findings: Findings) -> List<Formula> {
-  if findings.sites.is_empty() or findings.result.high is :at_most(_) { return [] }
+// There are none unless it recurses, and its result or a line's steps have no limit without one.
+fn guesses(findings: Findings, name: Str) -> List<Formula> {
+  if findings.sites.is_empty() { return [] }
 
   var shapes = measure.candidates(findings)
   for second in 0..findings.symbols.size_count {
     for first in 0..second { shapes.push_unique(variable(first).add(variable(second))) }
   }
 
-  shapes + shapes.map(shape => shape.plus(1))
+  shapes.append(shapes.map(shape => shape.plus(1)))
+  :at_most(most) = findings.result.high else return shapes
+  if not uses_result_of(name, findings) { return [] }
+
+  // The `return`s have a limit of their own. A difference may improve on it, as hi - lo does on hi.
+  shapes.filter(shape => not shape.has_no_minus() and most.sub(shape).has_no_minus()) + [most]
+}
+
+// Whether some steps are unknown for want of a limit on what the function returns.
+fn uses_result_of(name: Str, findings: Findings) -> Bool {
+  symbols = findings.symbols
+  findings.charges.any(charge => {
+    var amounts = charge.loops.map(each => each.to)
+    if charge.steps is :at_most(steps) { amounts.push(steps) }
+    amounts.any(
+      amount => symbols.highest(amount, symbols.size_count, charge.line) is :unknown(why)
+        and why.reason == callees.no_limit(name)
+    )
+  })
 }
 
 // A limit that's negative, as high - low can be, counts as 0.
