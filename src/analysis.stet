@@ -1,9 +1,11 @@
 // Finds a bound for each line of each function, and keeps how it was derived.
-import ./callees { Callee, Cost }
+import ./callees { Callee, Cost, Ordered }
 import ./formula { Formula }
+import ./growth
 import ./meaning/point { Point }
 import ./meaning/rational { Rational }
 import ./picks
+import ./ranges
 import ./recursion/recurrence { Recurrence }
 import ./recursion/results
 import ./symbols { Bound, Symbols, Unknown, at_line }
@@ -58,15 +60,20 @@ pub fn analyze(exercise: Exercise) -> List<Analysis> {
 
 fn analyze_all(functions: [Function], libraries: [Callee], plain: Results) -> Results {
   var known = Map.of(libraries, library => (library.signature.name, library)), all = Results()
+  called = callees.called_by(functions)
   for group in callees.in_order(functions) {
     for at in group {
       signature = functions[at].signature
       known[signature.name] = callees.in_progress(signature)
     }
 
-    for found in group.map(at => analyze_function(functions[at], known)) {
+    for (at, found) in group.map(at => (at, analyze_function(functions[at], known))) {
       name = found.1.signature.name
-      kept = if plain.get(name) is some(other) { no_worse_than(other, found) } else { found }
+      var kept = if plain.get(name) is some(other) { no_worse_than(other, found) } else { found }
+      if called.has(name) and kept.0.recursion.is_empty() {
+        kept.1.ordered = analyze_in_order(functions[at], kept.1, known)
+      }
+
       known[name] = kept.1
       all[name] = kept
     }
@@ -97,28 +104,58 @@ fn analyze_function(function: Function, known: Map<Text, Callee>) -> (Analysis, 
   // A function is judged by the target that it was written with.
   claim result.0.target == function.target
 
-  picks.best(picked => analyze_with(picked, function, known))
+  picks.best(picked => analyze_with(Approach { picks: copy picked }, function, known))
 }
 
-fn analyze_with(picked: Picks, function: Function, known: Map<Text, Callee>) -> (Analysis, Callee) {
+// Analyzes a function that doesn't recurse again, for the calls whose arguments are in order.
+fn analyze_in_order(function: Function, callee: Callee, known: Map<Text, Callee>) -> Ordered? {
+  bases = try ranges.find(callee)
+  untargeted = Function { ..function, target: none }
+  (_, found) = picks.best(picked => {
+    analyze_with(Approach { picks: copy picked, keeps_gaps: true, bases }, untargeted, known)
+  })
+
+  signature = ranges.with_gaps(function.signature, bases)
+  Ordered { bases, signature, cost: found.cost, result: found.result }
+}
+
+fn analyze_with(
+  take approach: Approach,
+  function: Function,
+  known: Map<Text, Callee>,
+) -> (Analysis, Callee) {
   claim result.0.target == function.target
 
   // An int is only read as a nat if need be, since that can also loosen a bound. A quadratic call
   // on xs[k..] is charged n^2 for an int, but n^2 + k^2 for a nat.
-  var findings =
-    results.walk_with_limit(function, known, Approach { uses_signs: false, picks: picked })
+  var findings = results.walk_with_limit(function, known, approach)
   var first = total_lines(function, findings, solve_recursion(findings))
   if blames_a_sign(first.0.lines, findings) {
-    findings =
-      results.walk_with_limit(function, known, Approach { uses_signs: true, picks: picked })
+    approach.uses_signs = true
+    findings = results.walk_with_limit(function, known, approach)
     first = total_lines(function, findings, solve_recursion(findings))
+  }
+
+  // So can keeping a gap, since the square of hi - lo is charged hi^2 + lo^2.
+  if findings.has_gaps and not approach.keeps_gaps {
+    approach.keeps_gaps = true
+    with_gaps = results.walk_with_limit(function, known, approach)
+    other = total_lines(function, with_gaps, solve_recursion(with_gaps))
+    if other.0.is_cheaper_than(first.0) { first = other }
   }
 
   if findings.sites.is_empty() or findings.indirect is not none or verdict.passes(first.0) {
     return first
   }
 
-  meeting_target(function, known, picked, has_ints: not findings.below_zero.is_empty()) else first
+  meeting_target(function, known, approaches(approach.picks, findings)) else first
+}
+
+// Whether its bound grows more slowly, or it's the only one with a bound.
+fn Analysis.is_cheaper_than(self, other: Analysis) -> Bool {
+  :at_most(steps) = @total() else return false
+  :at_most(usual) = other.total() else return true
+  growth.is_slower(steps, usual)
 }
 
 // Whether a line is unknown because an int may be far below 0.
@@ -129,21 +166,24 @@ fn blames_a_sign(lines: [LineCost], findings: Findings) -> Bool {
   )
 }
 
+// Returns each way to walk the function that could make a difference.
+fn approaches(picked: Picks, findings: Findings) -> List<Approach> {
+  var all: List<Approach> = [Approach { picks: picked }]
+  if not findings.below_zero.is_empty() { all.push(Approach { picks: picked, uses_signs: true }) }
+  if findings.has_gaps { all.append(all.map(each => Approach { ..each, keeps_gaps: true })) }
+  all
+}
+
 // Several sizes may each bound a recursion, or limit its result. This tries them all.
 fn meeting_target(
   function: Function,
   known: Map<Text, Callee>,
-  picked: Picks,
-  has_ints: Bool,
+  ways: [Approach],
 ) -> (Analysis, Callee)? {
   claim if result is some((analysis, _)) { analysis.target == function.target }
 
-  for uses_signs in [false, true] {
-    if uses_signs and not has_ints { break }
-    for findings in results.walk_with_each_limit(function, known, Approach {
-      uses_signs,
-      picks: copy picked,
-    }) {
+  for approach in ways {
+    for findings in results.walk_with_each_limit(function, known, approach) {
       for solved in recurrence.solve_all(findings) {
         totaled = total_lines(function, findings, :solved(solved))
         if verdict.passes(totaled.0) { return totaled }

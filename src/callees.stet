@@ -2,12 +2,23 @@
 import graph
 import ./formula { Formula }
 import ./fraction { whole }
+import ./ranges { Bases }
 import ./symbols { Span, Unknown }
 import ./syntax { Expression, Function, Library, Signature, Statement }
 import ./tally { Work }
 
 // `cost` and `result` are in terms of the callee's own sizes.
-pub data Callee { signature: Signature, cost: Cost, result: Span, extremum: Extremum? = none }
+pub data Callee {
+  signature: Signature,
+  cost: Cost,
+  result: Span,
+  extremum: Extremum? = none,
+  ordered: Ordered? = none,
+}
+
+// What holds for a call in which no argument is below its base, and no base is below 0. Each size
+// that has a base is then how far it's above that.
+pub data Ordered { bases: Bases, signature: Signature, cost: Cost, result: Span }
 
 // The standard calls that return one of their arguments, and which way the other may move it.
 pub table Extremum | direction: Int | symbol_name: Str {
@@ -91,9 +102,14 @@ pub fn in_order(functions: [Function]) -> List<List<Int>> {
 
 // Whether any of the functions calls the standard `min` or `max`.
 pub fn calls_extremum(functions: [Function], libraries: [Callee]) -> Bool {
+  names = called_by(functions)
+  libraries.any(library => library.extremum is not none and names.has(library.signature.name))
+}
+
+pub fn called_by(functions: [Function]) -> Set<Text> {
   var names = Set<Text>()
   for function in functions { collect_calls(function.body, edit names) }
-  libraries.any(library => library.extremum is not none and names.has(library.signature.name))
+  names
 }
 
 fn collect_calls(block: [Statement], edit names: Set<Text>) {

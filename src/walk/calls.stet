@@ -5,6 +5,32 @@ fn Walker.call(edit self, name: Str, arguments: [Expression], edit state: State)
   known = @callees
   callee = known.get(name) else panic("a callee is analyzed before its callers")
   values = arguments.map(argument => @evaluate(argument, edit state).size)
+  if callee.ordered is some(ordered) and @in_gaps(values, ordered.bases, state) is some(gaps) {
+    @has_gaps = true
+    if @keeps_gaps {
+      Ordered { signature, cost, result, .. } = ordered
+      return @call_with(Callee { signature, cost, result }, gaps, edit state)
+    }
+  }
+
+  @call_with(callee, values, edit state)
+}
+
+// Measures each argument from its base, if they're all known to be in order.
+fn Walker.in_gaps(self, values: [Formula], bases: Bases, state: State) -> List<Formula>? {
+  var gaps = copy values
+  for high, low in bases {
+    gaps[high] = values[high].sub(values[low])
+    if not [gaps[high], values[low]].all(each => @symbols.shows(each, state.known.facts)) {
+      return none
+    }
+  }
+
+  gaps
+}
+
+fn Walker.call_with(edit self, callee: Callee, values: [Formula], edit state: State) -> Value {
+  name = callee.signature.name
   var sizes = List<Formula>()
   for at, parameter in callee.signature.parameters {
     sizes.push(@size_as(parameter, values[at], state))

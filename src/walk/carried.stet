@@ -199,11 +199,19 @@ fn Walker.add_up(self, initial: Formula, per_pass: Formula, effects: Effects) ->
   current = @innermost()
   so_far = tally.sum_so_far(per_pass, current, effects.is_reversed)
   in_all = tally.sum(per_pass, [current])
-  lifted = tally.lift(in_all, @loops[..@loops.size - 1])
+  is_kept = @keeps_gaps and @is_gap(in_all, effects.known_before)
+  lifted = if is_kept { copy in_all } else { tally.lift(in_all, @loops[..@loops.size - 1]) }
   Drift {
     at_top: :at_most(initial.add(so_far)),
     at_exit: :at_most(@keeping_leftovers(initial, in_all, initial.add(lifted))),
   }
+}
+
+// Whether a count has a size taken off it, as hi - lo has, and is known not to be negative.
+fn Walker.is_gap(self, count: Formula, known: [Formula]) -> Bool {
+  count.neg().positive_part().symbols().any(symbol => symbol < @symbols.size_count)
+    and @symbols.lowest(count, known) is some(least)
+    and least.sign() >= 0
 }
 
 // Returns the numbers and lists from before a loop whose size its body may change.

@@ -16,11 +16,12 @@ part climbs
 part windows
 part ties
 
-import /src/callees { Callee, Extremum }
+import /src/callees { Callee, Extremum, Ordered }
 import /src/estimate
 import /src/formula { Formula, TooLarge, variable }
 import /src/fraction { Fraction, ratio, whole }
 import /src/growth
+import /src/ranges { Bases }
 import /src/recursion/paths { Paths, Point }
 import /src/symbols { Bound, Span, Symbols, Unknown, too_large }
 import /src/syntax { Action, Arm, Expression, Function, Operator, Range, Repetition }
@@ -61,8 +62,15 @@ pub data Place { line: Int, call: Int = 0 }
 // Which of the ways to use at each place. It's otherwise the first.
 pub type Picks = Map<Place, Size>
 
-// If a walk `uses_signs`, an int is read as a nat wherever it's known not to be negative.
-pub data Approach { uses_signs: Bool, picks: Picks }
+// If a walk `uses_signs`, an int is read as a nat wherever it's known not to be negative. If it
+// `keeps_gaps`, a count such as hi - lo isn't raised to hi where they're known to be in order. A
+// parameter with a base is taken to be at least that, and its symbol is how far above.
+pub data Approach {
+  picks: Picks,
+  uses_signs: Bool = false,
+  keeps_gaps: Bool = false,
+  bases: Bases = Map(),
+}
 
 pub data Findings {
   symbols: Symbols,
@@ -77,6 +85,7 @@ pub data Findings {
   indirect: Unknown?,       // A call that leads back to this function through another.
   endings: Map<Int, Text>,  // Why the `while` loop at each line ends, if it's known to.
   ways: Map<Place, Size>,   // How many there are, at each place that has several.
+  has_gaps: Bool,           // Whether a walk that `keeps_gaps` would find any to keep.
 }
 
 // `size` equals a number's value or a list's length. A bool's is 0.
@@ -96,6 +105,8 @@ type Walker {
   name: Text,
   promise: Formula?,
   uses_signs: Bool,
+  keeps_gaps: Bool = false,
+  has_gaps: Bool = false,
   picks: Picks = Map(),
   symbols: Symbols,
   first_local: Symbol = 0,
@@ -135,18 +146,20 @@ pub fn walk(
     name: signature.name,
     promise,
     uses_signs: approach.uses_signs,
+    keeps_gaps: approach.keeps_gaps,
     picks: approach.picks,
     symbols: Symbols(signature.size_names()),
     line: signature.line,
   }
 
-  start = walker.enter(signature)
+  start = walker.enter(signature, approach.bases)
   parameters = signature.parameters.map(parameter => start.value(parameter.name).size)
   walker.first_local = walker.symbols.next()
   _ = walker.walk_block(function.body, start)
   result = walker.span_of(walker.returns.map(returned => returned.size), walker.symbols.size_count)
   below_zero = walker.ints.keys()
   endings = walker.explanations()
+  has_gaps = walker.has_gaps
   Walker { symbols, first_local, charges, returns, sites, paths, indirect, ways, .. } = take walker
   Findings {
     symbols,
@@ -161,16 +174,18 @@ pub fn walk(
     indirect,
     endings,
     ways,
+    has_gaps,
   }
 }
 
-fn Walker.enter(edit self, signature: Signature) -> State {
+fn Walker.enter(edit self, signature: Signature, bases: Bases) -> State {
   var state = State {}
   for symbol, parameter in signature.parameters {
     name = parameter.name
-    size = variable(symbol)
+    size = ranges.size_of(symbol, bases)
     state.values[name] = match parameter.kind {
       :nat => number(size)
+      :int if ranges.is_end(symbol, bases) => number(size)
       :int => {
         why = @unknown("`{name}` may be far below 0. If it can't be, declare it a `nat`")
         @new_int(size, name, why)
