@@ -170,7 +170,10 @@ fn blames_a_sign(lines: [LineCost], findings: Findings) -> Bool {
 fn approaches(picked: Picks, findings: Findings) -> List<Approach> {
   var all: List<Approach> = [Approach { picks: picked }]
   if not findings.below_zero.is_empty() { all.push(Approach { picks: picked, uses_signs: true }) }
-  if findings.has_gaps { all.append(all.map(each => Approach { ..each, keeps_gaps: true })) }
+  if findings.has_gaps {
+    all.append(all.map(each => Approach { ..each, keeps_gaps: true }))
+  }
+
   all
 }
 

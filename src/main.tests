@@ -110,6 +110,10 @@ test "a merge sort may merge back into its own list" with scenarios {
   expect_report("merge_back", exit_code: 0)
 }
 
+test "a base case over lo..hi is charged for what its test allows" with scenarios {
+  expect_report(each("base_loop", "base_search"), exit_code: 0)
+}
+
 test "a missed target is explained, and exits with 1" with scenarios {
   with_tool(() => {
     expect run_command("slow") == CommandResult { exit_code: 1, stdout: duplicates_report }
