@@ -236,3 +236,70 @@ test "a merge sort's base case may return a slice" {
     """)
     == "O(n log(n))"
 }
+
+// Work on the items from LOW up to HIGH.
+const work_on_range: List<Text> = [
+  "for i in LOW..HIGH:;  a = i",
+  "for i in reverse LOW..HIGH by 2:;  a = i",
+  "for i in LOW..HIGH:;  for j in LOW..i:;   a = j",
+  "for i in LOW..HIGH:;  a = xs[i] in xs",
+  "i = LOW; while i < HIGH:;  i += 1",
+  "a = xs[LOW..HIGH]",
+  "a = 0 in xs[LOW..HIGH]",
+  "a = sum(xs[LOW..HIGH])",
+  "pair_up(xs[LOW..HIGH])",
+]
+
+// Returns the bound of the last line of a base case's work, with every size but the list's as n.
+fn base_case_steps(parameters: Str, limit: Str, work: Str, call: Str) -> Text {
+  source = function(parameters, "if {limit}:; {work}; return 0;return {call}")
+  lines = checks.checked("library pair_up(xs: list[n]) costs n^2\n{source}").lines
+  :at_most(steps) = lines[lines.size - 3].steps else return "unknown"
+  steps.text(["m", "n", "n"])
+}
+
+test "a base case over lo..hi is charged as one over 0..n is" {
+  (work, limit) = (each(work_on_range), each("<= 1", "<= 4", "< 9"))
+  (between, below) = each(
+    ("f(xs, lo, (lo + hi) / 2) + f(xs, (lo + hi) / 2, hi)", "f(xs, n / 2) + f(xs, n - n / 2)"),
+    ("f(xs, (lo + hi) / 2, hi)", "f(xs, n - n / 2)"),
+    ("f(xs, lo + 1, hi)", "f(xs, n - 1)"),
+  )
+  on_range = work.replace("LOW", "lo").replace("HIGH", "hi")
+  from_zero = work.replace("LOW", "0").replace("HIGH", "n")
+  expect base_case_steps("xs: list, lo: nat, hi: nat", "hi - lo {limit}", on_range, between)
+    == base_case_steps("xs: list, n: nat", "n {limit}", from_zero, below)
+}
+
+test "a base case may include its upper end, which may be an int" {
+  work = each(work_on_range.filter(code => not code.ends_with("in xs")))
+  on_range = work.replace("LOW", "lo").replace("HIGH", "hi + 1")
+
+  // Anywhere, a loop by 2 up to an int is counted from 0.
+  kind = if work.contains(" by 2") { "nat" } else { each("nat", "int") }
+  source = function(
+    "xs: list, lo: nat, hi: {kind}",
+    "if hi - lo < 3:; {on_range}; return 0;return f(xs, (lo + hi) / 2 + 1, hi)",
+  )
+  expect rate_of("library pair_up(xs: list[n]) costs n^2\n{source}") == "O(log(hi))"
+}
+
+test "a base case is charged in full for work that its test doesn't limit" {
+  (work, expected) = each(
+    ("0..hi", "O(hi)"),
+    ("hi..lo", "O(lo + log(hi))"),
+    ("0..(lo - hi) * (lo - hi)", "O(lo^2 + hi^2)"),
+  )
+  body = "if hi - lo <= 4:; for i in {work}:;  a = i; return 0;return f(lo, (lo + hi) / 2)"
+  expect rate("lo: nat, hi: nat", body) == expected
+}
+
+test "a base case is limited by its test, whichever size bounds the recursion" {
+  work = each(work_on_range.filter(code => not code.ends_with("in xs")))
+  on_range = work.replace("LOW", "lo").replace("HIGH", "hi")
+  source = function(
+    "xs: list, lo: nat, hi: nat",
+    "if hi - lo <= 4:; {on_range}; return 0;return f(xs, lo, hi - 1)",
+  )
+  expect rate_of("library pair_up(xs: list[n]) costs n^2\n{source}") == "O(hi)"
+}
