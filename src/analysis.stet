@@ -270,7 +270,7 @@ fn total_charge(
       [(work, bound)]
     }
     :solved(solved) => {
-      spread = solved.spread(work, charge.facts, charge.line)
+      spread = solved.spread(work, charge)
       parts = spread.parts.map(part => (part, part.bound()))
       var total = formula.zero()
       for (_, bound) in parts { total.increase(bound) }

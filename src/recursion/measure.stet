@@ -68,7 +68,7 @@ fn all_candidates(findings: Findings) -> List<Formula> {
   candidates(findings) + sizes_in(unequal, findings)
 }
 
-fn subtracted_sizes(sizes: Formula) -> List<Symbol> {
+pub fn subtracted_sizes(sizes: Formula) -> List<Symbol> {
   sizes.symbols().filter(symbol => sizes.coefficient(term.of_symbol(symbol)) == whole(-1))
 }
 
@@ -157,7 +157,7 @@ fn fit(candidate: Formula, leading: Symbol, findings: Findings) -> Measure {
 }
 
 // An int that's subtracted counts as its size, if no call is made while it's negative.
-fn value_of(candidate: Formula, findings: Findings) -> Formula {
+pub fn value_of(candidate: Formula, findings: Findings) -> Formula {
   value = estimate.apply(candidate, findings.parameters)
   added = value.positive_part().symbols()
   value.without(added.filter(symbol => findings.sites.all(site => site.zeros.has(symbol))))

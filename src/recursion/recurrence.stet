@@ -2,10 +2,12 @@
 import /src/estimate
 import /src/formula { Formula, TooLarge, constant, variable }
 import /src/fraction { Fraction, whole }
+import /src/growth
 import /src/symbols { Unknown }
 import /src/tally { Work }
 import /src/term { Symbol }
-import /src/walk/walk { Findings, Site }
+import /src/walk/walk { Charge, Findings, Site }
+import ./base_cases
 import ./measure { Measure }
 import ./trees { Calls, Tree }
 
@@ -74,15 +76,24 @@ fn Recurrence.first(self) -> Symbol { @size() + 1 }
 // Work in all the calls, and how it was summed.
 pub data Spread { parts: List<Work>, method: Text }
 
-// `work` is what a line does in one call. The facts hold whenever that line is reached.
-pub fn Recurrence.spread(self, work: Work, facts: [Formula], line: Int) -> Spread {
+// `work` is the charge's total in one call.
+pub fn Recurrence.spread(self, work: Work, charge: Charge) -> Spread {
   symbols = @findings.symbols
-  known = facts + work.given
+  known = charge.facts + work.given
   excess = @measure.value.sub(constant(@measure.floor))
-  each_call = @in_terms_of_size(work.steps, excess, known).positive_part()
+  is_counted = not symbols.shows(excess.neg(), known)
+  var each_call = @in_terms_of_size(work.steps, excess, known).positive_part()
+  if not is_counted {
+    each_call = estimate.replace_with_limit(each_call, @size(), formula.zero())
+  }
+
+  if base_cases.limit(work.steps, known + charge.sizes, @findings) is some(limited)
+      and growth.is_slower(limited, each_call) {
+    each_call = limited
+  }
 
   var counted = formula.zero(), total = formula.zero()
-  if not symbols.shows(excess.neg(), known) { counted.increase(each_call) }
+  if is_counted { counted.increase(each_call) }
   if not symbols.shows(excess.plus(-1), known) {
     // The tree leaves out the calls at or below the floor. There's one of those, and each call that
     // branches adds more.
@@ -93,12 +104,12 @@ pub fn Recurrence.spread(self, work: Work, facts: [Formula], line: Int) -> Sprea
   total.increase(@tree.sum(counted, @size(), @first()))
   always = total.filter((product, _) => not product.mentions(@first()))
   for symbol in total.symbols().filter(symbol => symbol < @size()) {
-    growth = @growth(symbol, line)
-    if growth.sign() > 0 {
+    rise = @growth(symbol, charge.line)
+    if rise.sign() > 0 {
       total = estimate.replace_with_limit(
         total,
         symbol,
-        variable(@first()).scale(growth).add(variable(symbol)),
+        variable(@first()).scale(rise).add(variable(symbol)),
       )
     }
   }

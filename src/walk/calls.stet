@@ -92,7 +92,7 @@ fn Walker.charge_call(edit self, callee: Callee, sizes: [Formula]) {
       "calling `{name}`, at {cost} in its own sizes"
     }
 
-    @charge(cause, :at_most(steps), part.given.map(fact => estimate.apply(fact, sizes)))
+    @charge(cause, :at_most(steps), part.given.map(fact => estimate.apply(fact, sizes)), sizes)
   }
 }
 

@@ -31,11 +31,13 @@ import /src/term { Symbol }
 
 // One thing that a line pays for, in each pass of `loops`. If it `ends_loop`, they leave out a loop
 // that can't go on after it. `steps` and `given` only have to hold in a pass where it takes steps.
+// So do the `sizes` of a call's arguments, which are at least 0.
 pub data Charge {
   line: Int,
   cause: Text,
   steps: Bound,
   given: List<Formula> = [],
+  sizes: List<Formula> = [],
   loops: List<Loop>,
   ends_loop: Bool = false,
   facts: List<Formula>,
@@ -213,8 +215,14 @@ fn Walker.move_to(edit self, line: Int, state: State) {
   @facts = state.known.facts
 }
 
-fn Walker.charge(edit self, cause: Str, take steps: Bound, take given: List<Formula> = []) {
-  @charges.push(Charge { line: @line, cause, steps, given, loops: @loops, facts: @facts })
+fn Walker.charge(
+  edit self,
+  cause: Str,
+  take steps: Bound,
+  take given: List<Formula> = [],
+  sizes: [Formula] = [],
+) {
+  @charges.push(Charge { line: @line, cause, steps, given, sizes, loops: @loops, facts: @facts })
 }
 
 fn Walker.charge_step(edit self, cause: Str) { @charge(cause, :at_most(formula.number(1))) }
