@@ -114,6 +114,10 @@ test "a base case over lo..hi is charged for what its test allows" with scenario
   expect_report(each("base_loop", "base_search"), exit_code: 0)
 }
 
+test "a block of at most 8 is charged as one of 8" with scenarios {
+  expect_report("min_blocks", exit_code: 0)
+}
+
 test "a missed target is explained, and exits with 1" with scenarios {
   with_tool(() => {
     expect run_command("slow") == CommandResult { exit_code: 1, stdout: duplicates_report }
