@@ -285,3 +285,65 @@ test "what's left before a `min` may halve, when what's left before its argument
   expect rate(halving) == "O(log(n))"
   expect rate("{halving}; a = filled(n - i, 0)") == "O(n log(n))"
 }
+
+const helpers = """
+  library pair_up(k: nat) costs k^2
+  function pairs(k: nat):
+   for a in 0..k:
+    for b in 0..a:
+     print(b)
+  function insertion(xs: list, lo: nat, hi: nat):
+   for i in lo + 1..hi:
+    j = i
+    while j > lo and xs[j - 1] > xs[j]:
+     j -= 1
+  """
+
+// Loops over the start i of each block, with WORK in their bodies.
+const block_loops: List<Text> = [
+  "for i in 0..n by 8:; WORK",
+  "for h in 0..n / 8 + 1:; i = 8 * h; WORK",
+  "i = 0;while i < n:; WORK; i += 8",
+]
+
+test "work on a block that a `min` cuts short grows no faster than on a whole one" {
+  set_time_limit(120s)
+  work = each(
+    "pairs(SIZE)",
+    "pair_up(SIZE / 2 + 1)",
+    "a = filled(SIZE * SIZE, 0)",
+    "size = SIZE; for a in 0..size * size * size:;  b = 1",
+    "size = SIZE; for a in 0..size / 2:;  for b in 0..a:;   c = 1",
+    "for j in 0..m by 4:;  for a in 0..SIZE * min(4, m - j):;   b = 1",
+    "insertion(xs, i, i + SIZE)",
+  )
+  body = each(block_loops).replace("WORK", work)
+  (size, width) = each(
+    ("min(n - i, 8)", "8"),
+    ("min(8, n - i)", "8"),
+    ("(min(i + 8, n) - i)", "8"),
+    ("min(m, n - i)", "m"),
+  )
+  expect checks.rate_of("{helpers}\n{function(body.replace("SIZE", size))}")
+    == checks.rate_of("{helpers}\n{function(body.replace("SIZE", width))}")
+}
+
+test "a `min` with a constant is passed to a quadratic function as that constant is" {
+  looping = each(block_loops + ["for i in 0..m:; WORK"])
+  body = looping.replace("WORK", "size = SIZE; {each("pairs", "pair_up")}(size)")
+  [cut, whole] = ["min(n - i, 8)", "8"].map(size => {
+    lines = checks.checked("{helpers}\n{function(body.replace("SIZE", size))}").lines
+    copy lines.max_by(cost => cost.derivations.any(each => each.opening.contains("`pair")))
+  }) else panic("each has been analyzed")
+
+  expect cut == whole
+}
+
+test "a `min` that may be far below 0 may have a large square" {
+  body = each(
+    "size = min(n - m, 8);a = filled(size * size, 0)",
+    "size = 0;if m <= n:; size = min(n - m, 8);else:; size = min(n - m, 8);a = filled(size * size, 0)",
+    "t = m <= n and min(n - m, 8) > 0 or 0 in filled(min(n - m, 8) * min(n - m, 8), 0)",
+  )
+  expect rate(body) == "O(m^2)"
+}
