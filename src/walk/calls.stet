@@ -85,7 +85,7 @@ fn Walker.charge_call(edit self, callee: Callee, sizes: [Formula]) {
     callee.cost else return @charge("calling `{name}`", @unknown("`{name}` has no known bound"))
   for part in parts {
     cost = part.steps.text(callee.signature.size_names())
-    steps = estimate.apply(part.steps, sizes)
+    steps = @apply_cost(part.steps, sizes)
     cause = if cost == @symbols.text(steps) {
       "calling `{name}`"
     } else {

@@ -43,7 +43,8 @@ fn Walker.call_extreme(edit self, kind: Extremum, arguments: [Formula]) -> Formu
   direction = whole(kind.direction)
   other = arguments[0].add(arguments[1]).sub(base)
   limit: Bound = if arguments.all(each => @may_have_limit(each.scale(direction))) {
-    :at_most(other.sub(base).scale(direction).positive_part())
+    excess = other.sub(base).scale(direction)
+    :at_most(if kind == :min { @most_shortfall(excess) } else { excess.positive_part() })
   } else {
     @unknown(callees.no_limit(kind.name))
   }
@@ -53,6 +54,49 @@ fn Walker.call_extreme(edit self, kind: Extremum, arguments: [Formula]) -> Formu
   extreme = Extreme { kind, line: @line, arguments, usable, base }
   @extremes[symbol] = extreme
   extreme.value(symbol)
+}
+
+// Returns a limit that's at least `excess`, and at least 0. In min(n - i, 8), that's 8 + i - n, and
+// i can be left out with n wherever it's known to be no larger.
+fn Walker.most_shortfall(self, excess: Formula) -> Formula {
+  var most = excess.positive_part()
+  if most == excess { return most }
+  for product, _ in excess.positive_part().terms {
+    if product.is_one() { continue }
+    fewer = most.filter((each, _) => each != product)
+    if @symbols.lowest(fewer.sub(excess), @facts) is some(spare) and spare.sign() >= 0 {
+      most = fewer
+    }
+  }
+
+  most
+}
+
+// Returns a call's cost as if each size that a `min` holds to a constant were that constant, if
+// that's never cheaper. Otherwise the square of 8 - shortfall would add the shortfall's own.
+fn Walker.apply_cost(self, cost: Formula, sizes: [Formula]) -> Formula {
+  exact = estimate.apply(cost, sizes)
+  if not exact.positive_part().symbols().any(symbol => @extremes.has(symbol)) { return exact }
+
+  var highest = copy sizes
+  for symbol, edit size in highest {
+    most = size.constant_part().floor()
+    if @hides_sign(size)
+        and size.positive_part().as_constant() is not none
+        and never_falls(cost, symbol) {
+      size = formula.constant(most)
+    }
+  }
+
+  estimate.apply(cost, highest)
+}
+
+// Whether a cost is known never to fall as this size rises.
+fn never_falls(cost: Formula, symbol: Symbol) -> Bool {
+  part = cost.filter((product, _) => product.mentions(symbol))
+  if not part.is_polynomial() { return part.has_no_minus() }
+  rise = part.substitute(symbol, variable(symbol).plus(1)).sub(part)
+  sums.never_negative(rise) == rise
 }
 
 // Orders the constants by their values, and before all else.

@@ -23,6 +23,7 @@ import /src/fraction { Fraction, ratio, whole }
 import /src/growth
 import /src/ranges { Bases }
 import /src/recursion/paths { Paths, Point }
+import /src/sums
 import /src/symbols { Bound, Span, Symbols, Unknown, too_large }
 import /src/syntax { Action, Arm, Expression, Function, Operator, Range, Repetition }
 import /src/syntax { Parameter, Signature, Statement, Type }
