@@ -470,3 +470,8 @@ test "a counter that's tested as a whole is counted from 0" {
   counting = "i = k - xs[0];if i < 0:; return;while i < n:; a = xs[..i]; i += {each(1, 2)}"
   expect rate(counting) == "O(n^2)"
 }
+
+test "a test on one path says nothing about another" {
+  ladder = "if m > 5:;   d = 1;  elif m > 0:;   d = 2;  else:;   return"
+  expect is_endless("i = 0;while i < n:; if k > 0:;  {ladder}; else:;  d = m; i += d")
+}
