@@ -38,7 +38,7 @@ fn Walker.call_with(edit self, callee: Callee, values: [Formula], edit state: St
 
   if name == @name {
     state.point = @paths.add_call(state.point, @sites.size)
-    Known { facts, nonzero, zeros } = state.known
+    Known { facts, nonzero, zeros, .. } = state.known
     @sites.push(Site { line: @line, arguments: values, facts, nonzero, zeros, loops: @loops })
   } else {
     @charge_call(callee, sizes) catch TooLarge(_) {

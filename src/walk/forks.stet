@@ -4,13 +4,15 @@
 // such as that either i or j has risen. So a question about a pass is put to each path in turn.
 part of walk
 
-// Where paths merged. A branch gives each symbol that was made there a value.
-data Fork { branches: List<Branch> }
+// Where paths merged. A branch gives each symbol that was made there a value. The `first` of those
+// names the fork.
+data Fork { first: Symbol, branches: List<Branch> }
 
-data Branch { values: Map<Symbol, Formula> = Map(), facts: List<Formula> }
+// `forks` names those that its path went through.
+data Branch { values: Map<Symbol, Formula> = Map(), facts: List<Formula>, forks: List<Symbol> }
 
-// What a size equals on some paths, and what's known on those.
-data Case { size: Formula, facts: List<Formula> }
+// What a size equals on some paths, what's known on those, and the forks that they went through.
+data Case { size: Formula, facts: List<Formula>, forks: List<Symbol> }
 
 // Each `if` can double the cases. Leaving the earliest merged only weakens the conclusions.
 const max_cases = 64
@@ -27,8 +29,12 @@ fn Fork.variables_in(self, size: Formula) -> Int {
 }
 
 fn Fork.split(self, whole_case: Case) -> List<Case> {
+  if not whole_case.forks.has(@first) { return [whole_case] }
+
   @branches.map(branch => {
-    var part = Case { size: whole_case.size, facts: whole_case.facts + branch.facts }
+    var part = whole_case
+    part.facts.extend(branch.facts)
+    part.forks.extend(branch.forks)
     for symbol, value in branch.values {
       part.size = part.size.substitute(symbol, value)
       part.facts.append([value.sub(variable(symbol)), variable(symbol).sub(value)])
@@ -38,9 +44,15 @@ fn Fork.split(self, whole_case: Case) -> List<Case> {
   })
 }
 
+fn Walker.add_fork(edit self, take fork: Fork, edit known: Known) {
+  if fork.branches[0].values.is_empty() { return }
+  known.forks.push(fork.first)
+  @forks.push(fork)
+}
+
 // Returns cases that cover every path between them.
 fn Walker.cases(self, size: Formula, known: Known) -> List<Case> {
-  var cases: List<Case> = [Case { size, facts: known.facts }]
+  var cases: List<Case> = [Case { size, facts: known.facts, forks: known.forks }]
   for fork in reverse @forks {
     if cases.size >= max_cases { break }
 

@@ -95,8 +95,14 @@ pub data Findings {
 data Value { kind: Type, size: Formula }
 
 // Each fact is a whole number that's at least 0. Those in `nonzero` aren't 0, but may be negative.
-// `zeros` has the below_zero symbol of each int that can't be negative.
-data Known { facts: List<Formula> = [], nonzero: List<Formula> = [], zeros: List<Symbol> = [] }
+// `zeros` has the below_zero symbol of each int that can't be negative. `forks` names those that
+// every path to here went through.
+data Known {
+  facts: List<Formula> = [],
+  nonzero: List<Formula> = [],
+  zeros: List<Symbol> = [],
+  forks: List<Symbol> = [],
+}
 
 // How things stand at one point in the function.
 data State { values: Map<Text, Value> = Map(), known: Known = Known {}, point: Point = paths.start }
@@ -329,7 +335,11 @@ fn Walker.merge(
   if ends.size <= 1 { return ends.pop() }
 
   var fork = Fork {
-    branches: ends.map(end => Branch { facts: end.known.facts[known_before.facts.size..] }),
+    first: @symbols.next(),
+    branches: ends.map(end => Branch {
+      facts: end.known.facts[known_before.facts.size..],
+      forks: end.known.forks[known_before.forks.size..],
+    }),
   }
 
   var merged = State { known: known_before, point: @paths.join(ends.map(end => end.point)) }
@@ -351,6 +361,6 @@ fn Walker.merge(
     }
   }
 
-  if @is_tracing { @forks.push(fork) }
+  if @is_tracing { @add_fork(fork, edit merged.known) }
   merged
 }
