@@ -118,6 +118,15 @@ test "a block of at most 8 is charged as one of 8" with scenarios {
   expect_report("min_blocks", exit_code: 0)
 }
 
+test "a counter may be multiplied by a variable, or go down a heap" with scenarios {
+  expect_report("while_climbs", exit_code: 0)
+}
+
+test "loops that only look like those keep their reports" with scenarios {
+  expect_report("while_near_misses", exit_code: 1)
+  expect_report("while_rising", exit_code: 0)
+}
+
 test "a missed target is explained, and exits with 1" with scenarios {
   with_tool(() => {
     expect run_command("slow") == CommandResult { exit_code: 1, stdout: duplicates_report }

@@ -475,3 +475,23 @@ test "a test on one path says nothing about another" {
   ladder = "if m > 5:;   d = 1;  elif m > 0:;   d = 2;  else:;   return"
   expect is_endless("i = 0;while i < n:; if k > 0:;  {ladder}; else:;  d = m; i += d")
 }
+
+test "a number's digits may be counted in each of several bases" {
+  expect rate("for base in 2..11:; p = 1; while p <= m:;  p *= base") == "O(log(m))"
+}
+
+test "a heap's sift-down may have two children" {
+  left = "big = m; if xs[2 * m + 1] > xs[big]:;  big = 2 * m + 1"
+  right = "if 2 * m + 2 < n and xs[2 * m + 2] > xs[big]:;  big = 2 * m + 2"
+  expect rate("while 2 * m + 1 < n:; {left}; {right}; if big == m:;  break; m = big") == "O(log(n))"
+}
+
+test "a knockout is linear" {
+  round = "ys = []; for i in 0..len(xs) / 2:;  ys.append(max(xs[2 * i], xs[2 * i + 1]))"
+  expect rate("while len(xs) > 1:; {round}; xs = ys") == "O(n)"
+}
+
+test "a bubble sort may end each round at its last swap" {
+  round = "last = 0; for i in 1..end:;  if xs[i - 1] > xs[i]:;   last = i"
+  expect rate("end = n;while end > 1:; {round}; end = last") == "O(n^2)"
+}
