@@ -495,3 +495,55 @@ test "a bubble sort may end each round at its last swap" {
   round = "last = 0; for i in 1..end:;  if xs[i - 1] > xs[i]:;   last = i"
   expect rate("end = n;while end > 1:; {round}; end = last") == "O(n^2)"
 }
+
+// Returns why the last `while` loop ends, and the bounds of its line and those after it.
+fn reading(body: Str) -> List<Text> {
+  analysis = checks.checked(function(body))
+  at = analysis.lines.find_last_where(cost => cost.ending is not none) else return ["unknown"]
+  [copy analysis.lines[at].ending else ""] + analysis.lines[at..].map(cost => match cost.steps {
+    :at_most(steps) => steps.text(analysis.signature.size_names())
+    :unknown(why) => why.reason
+  })
+}
+
+// Ways to reach LOOP with a base that's at least LEAST. `; LOOP` is a level further in.
+const bases: List<Text> = [
+  "base = m;if base < LEAST:; return;LOOP",
+  "base = k;if base >= LEAST:; LOOP",
+  "base = xs[0];if base >= m and m >= LEAST:; LOOP",
+  "base = LEAST;if k > 0:; base = m + LEAST;LOOP",
+  "for base in LEAST..11:; LOOP",
+  "base = LEAST;while base <= 10:; LOOP; base += 1",
+]
+
+fn with_base(setting: Str, least: Int, looping: Str) -> Text {
+  inner = if setting.contains("; LOOP") { looping.replace(";", "; ") } else { looping }
+  setting.replace("LOOP", inner).replace("LEAST", "{least}")
+}
+
+test "multiplying by any number that's known to be at least 2 reads as doubling does" {
+  looping = each(
+    "p = 1;while p <= n:; p *= BY; a = 1",
+    "p = base;while p < n:; a = filled(p, 0); p = BY * p",
+    "p = 1;while p < n:; if xs[p] > 0:;  p *= BY; else:;  p *= 2",
+  )
+  body = with_base(each(bases), 2, looping)
+  expect reading(body.replace("BY", "base")) == reading(body.replace("BY", "2"))
+  expect not rate(body.replace("BY", "base")).starts_with("unknown")
+}
+
+test "multiplying by a number that may be 1, or from 0, gives no bound" {
+  (least, start) = each((1, 1), (2, 0))
+  expect is_endless(with_base(each(bases), least, "p = {start};while p <= n:; p *= base"))
+}
+
+test "a counter may be multiplied by a number that rises from 2, but not one that falls" {
+  expect rate("p = 1;b = 2;while p <= n:; p *= b; b += 1") == "O(log(n))"
+  expect is_endless("p = 1;b = 9;while p <= n:; p *= b; b -= 1")
+}
+
+test "a loop that had a bound by a later part of its test keeps it, unless its target is missed" {
+  looping = "if k < 2:; return;p = 1;c = 0;while p <= n and c < m:; p *= k; c += 1"
+  expect rate(looping) == "O(m)"
+  expect rate("target O(log n);{looping}") == "O(log(n))"
+}
