@@ -27,7 +27,7 @@ fn Walker.find_climb(self, gap: Gap, trial: Trial) -> Ending? {
 fn Walker.doubling(self, gap: Gap, symbol: Symbol, trial: Trial) -> Ending? {
   alone = Gap { shape: variable(symbol), names: gap.names }
   var factors = @multipliers(alone, trial).filter(factor => not factor.is_below(whole(2)))
-  if factors.is_empty() { return none }
+  if factors.is_empty() and @products.is_empty() { return none }
   factors = factors.reversed()
   factors.push_unique(whole(2))
 

@@ -18,6 +18,15 @@ fn Ending.gaps(self) -> List<Gap> {
   }
 }
 
+// Whether this part of the test has nothing more to give.
+fn Ending.rests_on(self, gap: Gap) -> Bool {
+  match self {
+    :at_once => true
+    :counting(_, _) | :halving(_, _) => @gaps().has(gap)
+    :doubling(climb, _) | :squaring(climb) => gap.movers().has(climb.name)
+  }
+}
+
 fn Ending.with_gaps(self, gaps: [Gap]) -> Ending {
   match self {
     :at_once => :at_once

@@ -63,8 +63,27 @@ fn Walker.cases(self, size: Formula, known: Known) -> List<Case> {
     cases = cases.flat_map(each => fork.split(each)) catch TooLarge(_) { break }
   }
 
-  for edit each in cases { each.size = each.size.without(known.zeros) }
+  for edit each in cases {
+    each.size = each.size.without(known.zeros)
+    each.facts.append(@product_facts(each, known.zeros) catch TooLarge(_) { [] })
+  }
+
   cases
+}
+
+// If p is at least 1 and base at least 2, then (p - 1) (base - 2) is at least 0. A product whose
+// symbols the size doesn't mention may be from another path, and is left out.
+fn Walker.product_facts(self, each: Case, zeros: [Symbol]) -> List<Formula> {
+  @products.filter_map(sides => {
+    var fact = formula.number(1)
+    for side in sides.map(written => written.without(zeros)) {
+      if not side.symbols().all(symbol => each.size.mentions(symbol)) { return none }
+      least = try @symbols.lowest(side, each.facts)
+      fact = fact.mul(side.sub(formula.constant(least.ceil())))
+    }
+
+    fact
+  })
 }
 
 // Whether a whole number is known to be at least 0.

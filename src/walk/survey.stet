@@ -3,6 +3,8 @@
 // A scout walks the body with each variable free to be anything. It then supposes that none has
 // risen or fallen from its start, and gives up each hunch that a pass may break. Those that are
 // left hold in every pass, by induction. A scout's charges and symbols are thrown away.
+//
+// If that leaves a `while` test's gap with no use, a second scout looks closer, which takes longer.
 part of walk
 
 // Which ways a variable may have moved from its value before the loop.
@@ -12,7 +14,11 @@ data Leeway { may_rise: Bool = true, may_fall: Bool = true }
 data Trend { at_top: Leeway = Leeway {}, at_exit: Leeway = Leeway {}, step: Fraction? = none }
 
 // `endings` has each reason that was found for a `while` loop to end, the preferred one first.
-data Survey { trends: Map<Text, Trend> = Map(), endings: List<Ending> = [] }
+data Survey {
+  trends: Map<Text, Trend> = Map(),
+  endings: List<Ending> = [],
+  has_idle_gap: Bool = false,  // Whether some part of its test could still give another.
+}
 
 // One pass that could be any, from its `top` to each end that comes back to the test. What's known
 // at those ends includes the hunches that held.
@@ -38,7 +44,25 @@ fn has_while(action: Action) -> Bool {
   }
 }
 
-fn Walker.survey(self, repetition: Repetition, body: [Statement], take state: State) -> Survey {
+fn Walker.survey(self, repetition: Repetition, body: [Statement], state: State) -> Survey {
+  var survey = @scout(repetition, body, state, looks_closer: false)
+  if repetition is not :as_long_as(_) or not survey.has_idle_gap { return survey }
+
+  // The first scout's endings stay in front, since a caller's target may rest on one.
+  closer = @scout(repetition, body, state, looks_closer: true)
+  more = closer.endings.filter(ending => not survey.endings.has(ending))
+  if not more.is_empty() { survey.trends = closer.trends }
+  survey.endings.append(more)
+  survey
+}
+
+fn Walker.scout(
+  self,
+  repetition: Repetition,
+  body: [Statement],
+  take state: State,
+  looks_closer: Bool,
+) -> Survey {
   var scout = Walker {
     callees: @callees,
     name: @name,
@@ -51,11 +75,15 @@ fn Walker.survey(self, repetition: Repetition, body: [Statement], take state: St
     unsettled: @unsettled,
     line: @line,
     is_scout: true,
+    looks_closer,
     is_tracing: true,
   }
 
   trial = scout.try_pass(repetition, body, edit state)
-  Survey { trends: trial.trends, endings: scout.find_endings(trial) catch TooLarge(_) { [] } }
+  endings = scout.find_endings(trial) catch TooLarge(_) { [] }
+  has_idle_gap =
+    endings.is_empty() or trial.gaps.any(gap => endings.all(ending => not ending.rests_on(gap)))
+  Survey { trends: trial.trends, endings, has_idle_gap }
 }
 
 // A scout only needs to know which ways an inner loop moves each variable. So it walks that loop's

@@ -128,8 +128,14 @@ fn Walker.calculate(edit self, operator: Operator, left: Value, right: Formula) 
     :add if left.kind == :list => @new_list("joining lists", left.size.add(right))
     :add => number(left.size.add(right))
     :subtract => number(left.size.sub(right))
-    :multiply => number(left.size.mul(right)) catch TooLarge(_) {
-      @unknown_value(:int, "product", :unknown(too_large(@line)))
+    :multiply => {
+      if @looks_closer and left.size.as_constant() is none and right.as_constant() is none {
+        @products.push([left.size, right])
+      }
+
+      number(left.size.mul(right)) catch TooLarge(_) {
+        @unknown_value(:int, "product", :unknown(too_large(@line)))
+      }
     }
     :divide => {
       if right.as_constant() is some(divisor) and divisor.sign() > 0 {

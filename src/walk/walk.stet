@@ -136,6 +136,8 @@ type Walker {
   ways: Map<Place, Size> = Map(),
   stops: Set<Symbol> = Set(),  // Each is how far a `while` loop's counter had got when it ended.
   is_scout: Bool = false,
+  looks_closer: Bool = false,  // Only a scout does.
+  products: List<[Formula; 2]> = [],  // The sides of each that it then saw.
   is_tracing: Bool = false,  // Whether it keeps the next three, which only a surveyed loop needs.
   forks: List<Fork> = [],
   moves: List<Move> = [],
