@@ -547,3 +547,39 @@ test "a loop that had a bound by a later part of its test keeps it, unless its t
   expect rate(looping) == "O(m)"
   expect rate("target O(log n);{looping}") == "O(log(n))"
 }
+
+// Ways to go on from `at` to `next` only if they differ.
+const unless_unmoved: List<Text> = [
+  "if next == at:;  break; at = next",
+  "if at != next:;  at = next; else:;  return",
+  "if not next != at or k > 0:;  break; at = next",
+  "if next - at == 0:;  break; if k > 0:;  xs[0] = 1; at = next",
+]
+
+test "a pass that stops if it hasn't moved reads as one that always moves" {
+  (looping, moves) = each(
+    ("at = m;while 2 * at + 1 < n:", ["2 * at + 1"]),
+    ("at = 0;while at < n:", ["2 * at + 1", "2 * at + 2"]),
+    ("at = 1;while at <= n:", ["3 * at", "3 * at + 1", "3 * at + 2"]),
+    ("at = n;while at > 0:", ["(at - 1) / 2"]),
+    ("at = 0;while at < n:", ["at + 2", "at + 3"]),
+  )
+  choosing = moves.map(move => "; if xs[at] > k:;  next = {move}").join("")
+  stopping = "{looping}; next = at{choosing}; {each(unless_unmoved)}"
+  expect reading(stopping)[..2] == reading("{looping}; at = {moves[0]}")[..2]
+}
+
+test "a pass that may come back without moving on gives no bound" {
+  stopping = each(
+    "if next == at:;  continue; at = next",
+    "if next != at:;  break; at = next",
+    "if next == at and k > 0:;  break; at = next",
+    "if next == at + 1:;  break; at = next",
+    "if next == at:;  break; if k > 0:;  next = at; at = next",
+    "if k > 0:;  if next == at:;   break; at = next",
+    "if k > 0:;  next = m; if next == at:;  break; at = next",
+  )
+  expect is_endless(
+    "at = 0;while at < n:; next = at; if xs[at] > k:;  next = 2 * at + 1; {stopping}"
+  )
+}
