@@ -12,7 +12,8 @@ data Fork { first: Symbol, branches: List<Branch> }
 data Branch { values: Map<Symbol, Formula> = Map(), facts: List<Formula>, forks: List<Symbol> }
 
 // What a size equals on some paths, what's known on those, and the forks that they went through.
-data Case { size: Formula, facts: List<Formula>, forks: List<Symbol> }
+// Those in `nonzero` aren't 0 there.
+data Case { size: Formula, facts: List<Formula>, forks: List<Symbol>, nonzero: List<Formula> = [] }
 
 // Each `if` can double the cases. Leaving the earliest merged only weakens the conclusions.
 const max_cases = 64
@@ -31,17 +32,22 @@ fn Fork.variables_in(self, size: Formula) -> Int {
 fn Fork.split(self, whole_case: Case) -> List<Case> {
   if not whole_case.forks.has(@first) { return [whole_case] }
 
-  @branches.map(branch => {
+  parts = @branches.map(branch => {
     var part = whole_case
     part.facts.extend(branch.facts)
     part.forks.extend(branch.forks)
     for symbol, value in branch.values {
       part.size = part.size.substitute(symbol, value)
+      for edit amount in part.nonzero { amount = amount.substitute(symbol, value) }
       part.facts.append([value.sub(variable(symbol)), variable(symbol).sub(value)])
     }
 
     part
   })
+
+  // After `if big == i: break`, a path on which big is still i can't be taken.
+  possible = parts.filter(part => not part.nonzero.any(amount => amount.is_zero()))
+  if possible.is_empty() { parts } else { possible }
 }
 
 fn Walker.add_fork(edit self, take fork: Fork, edit known: Known) {
@@ -53,6 +59,9 @@ fn Walker.add_fork(edit self, take fork: Fork, edit known: Known) {
 // Returns cases that cover every path between them.
 fn Walker.cases(self, size: Formula, known: Known) -> List<Case> {
   var cases: List<Case> = [Case { size, facts: known.facts, forks: known.forks }]
+
+  // What's at least 0 isn't -1.
+  if @looks_closer { cases[0].nonzero = known.nonzero + known.facts.map(fact => fact.plus(1)) }
   for fork in reverse @forks {
     if cases.size >= max_cases { break }
 
