@@ -583,3 +583,48 @@ test "a pass that may come back without moving on gives no bound" {
     "at = 0;while at < n:; next = at; if xs[at] > k:;  next = 2 * at + 1; {stopping}"
   )
 }
+
+test "a round that an inner `for` builds reads as one that's made at once" {
+  (range, length) = each(
+    ("0..len(xs) / 2", "len(xs) / 2"),
+    ("0..len(xs) by 2", "(len(xs) + 1) / 2"),
+    ("reverse 1..len(xs) by 3", "(len(xs) + 1) / 3"),
+    ("1..len(xs)", "len(xs) - 1"),
+  )
+  building = each(
+    "ys = []; for i in RANGE:;  ys.append(xs[i]); xs = ys",
+    "ys = []; for i in RANGE:;  if xs[i] > k:;   ys = ys + [0];  elif xs[i] < 0:;   break; xs = ys",
+    "ys = []; for x in filled(LENGTH, 0):;  ys.append(x); xs = ys",
+    "c = 0; for i in RANGE:;  xs[c] = xs[i];  c += 1; xs = xs[..c]",
+  )
+  body = building.replace("RANGE", range).replace("LENGTH", length)
+  expect reading("while len(xs) > 1:; {body}")[..2]
+    == reading("while len(xs) > 1:; xs = filled({length}, 0)")[..2]
+}
+
+test "a round may end wherever an inner `for` last made a note" {
+  (looping, round) = each(
+    ("end = n;while end > 0:", "last = 0; for i in 0..end - 1:;  SWAP last = i + 1; end = last"),
+    ("end = n;while end != 0:", "last = 0; for i in 1..end:;  SWAP last = i; end = last"),
+    ("end = n - 1;while end > 0:", "last = -1; for i in 0..end:;  SWAP last = i; end = last"),
+    ("at = 0;while at < n:", "last = n; for i in reverse at + 1..n:;  SWAP last = i; at = last"),
+    ("end = n;while end > 1:", "old = end; end = 0; for i in 1..old:;  SWAP end = i"),
+  )
+  expect rate("{looping}; {round.replace("SWAP", "if xs[i] > k:;  ")}") == "O(n^2)"
+}
+
+test "an inner `for` that may leave as much as there was gives no bound" {
+  expect is_endless(
+    each(
+      "while len(xs) > 1:; ys = []; for x in xs:;  if x > k:;   ys.append(x); xs = ys",
+      "while len(xs) > 1:; ys = [0]; for i in 0..len(xs) / 2:;  ys.append(i); xs = ys",
+      "while len(xs) > 1:; ys = []; for i in 0..len(xs) / 2:;  ys = ys + [i, i]; xs = ys",
+      "while len(xs) > 1:; ys = []; for i in 0..len(xs) / 2:;  ys = ys + xs; xs = ys",
+      "while len(xs) > 1:; ys = []; for i in 1..len(xs):;  ys.append(i);  if i > k:;   ys.append(i);   break; xs = ys",
+      "while len(xs) > 1:; ys = []; for i in 1..len(xs):;  for j in 0..m:;   ys.append(j); xs = ys",
+      "while m > 1:; last = m; for i in 1..m:;  if i > k:;   last = i; m = last",
+      "while m >= 0:; last = 0; for i in 1..m:;  last = i; m = last",
+      "while m > 0:; c = m; for i in 0..k:;  c -= 1; m = c",
+    )
+  )
+}
