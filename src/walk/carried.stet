@@ -163,8 +163,7 @@ fn Walker.drift(self, carried: Carried, symbol: Symbol, effects: Effects) -> Dri
   }
 
   // If all that's assigned to it has a bound, as in `best = i`, it's at most the largest of those.
-  assigned = @assignments[effects.marks.assignments..].filter(((name, _)) => name == carried.name)
-  distances = assigned.map(((_, size)) => carried.distance(symbol, size))
+  distances = @assigned_distances(carried, symbol, effects.marks.assignments)
   if @highest_of(distances, current.counter) is :at_most(most) {
     is_above = carried.trend is not none
       and @symbols.lowest(most.sub(initial), effects.known_before) is some(least)
@@ -192,6 +191,12 @@ fn Walker.drift(self, carried: Carried, symbol: Symbol, effects: Effects) -> Dri
   if per_pass.as_constant() is some(most) { per_pass = formula.constant(most.floor()) }
 
   @add_up(initial, per_pass, effects)
+}
+
+// The gain or the loss that each assignment from the `first` on has given it.
+fn Walker.assigned_distances(self, carried: Carried, symbol: Symbol, first: Size) -> List<Formula> {
+  assigned = @assignments[first..].filter(((name, _)) => name == carried.name)
+  assigned.map(((_, size)) => carried.distance(symbol, size))
 }
 
 // Limits what starts at `initial`, and rises in each pass by at most `per_pass`, which is lifted.

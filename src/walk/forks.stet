@@ -56,12 +56,26 @@ fn Walker.add_fork(edit self, take fork: Fork, edit known: Known) {
   @forks.push(fork)
 }
 
+// Has a symbol be at most one of the limits, as if each were a path. That says more than a formula
+// that's above them all.
+fn Walker.limit_by_either(edit self, symbol: Symbol, limits: [Formula], edit known: Known) {
+  branches = limits.map(limit => {
+    size = if limit.is_zero() { formula.zero() } else { @symbols.add("reach", :at_most(limit)) }
+    Branch { values: Map.of_pairs([(symbol, size)]), facts: [], forks: [] }
+  })
+
+  @add_fork(Fork { first: symbol, branches }, edit known)
+}
+
 // Returns cases that cover every path between them.
 fn Walker.cases(self, size: Formula, known: Known) -> List<Case> {
   var cases: List<Case> = [Case { size, facts: known.facts, forks: known.forks }]
 
   // What's at least 0 isn't -1.
-  if @looks_closer { cases[0].nonzero = known.nonzero + known.facts.map(fact => fact.plus(1)) }
+  if @looks_closer {
+    cases[0].nonzero = known.nonzero + known.facts.map(fact => fact.plus(1))
+  }
+
   for fork in reverse @forks {
     if cases.size >= max_cases { break }
 

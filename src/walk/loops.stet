@@ -202,8 +202,10 @@ fn Walker.count_passes(edit self, name: Str, from: Formula, to: Formula) -> Loop
   Loop { counter, from, to: end }
 }
 
-// Returns a whole number that's at least `to`, and that no unknown amount takes away from.
+// Returns a whole number that's at least `to`, and that no unknown amount takes away from. A scout
+// that looks closer sums nothing, and needs the end as it is.
 fn Walker.known_end(edit self, name: Str, to: Formula) -> Formula {
+  if @looks_closer { return to }
   end = @symbols.without_unknown_losses(to)
   if end == to or end.has_whole_coefficients() { return end }
   @symbols.add("end({name})", :at_most(end.positive_part()))

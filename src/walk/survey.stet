@@ -21,12 +21,15 @@ data Survey {
 }
 
 // One pass that could be any, from its `top` to each end that comes back to the test. What's known
-// at those ends includes the hunches that held.
+// at those ends includes the hunches that held. A `for` loop has its passes `counted`.
 data Trial {
   start: State,
   top: State,
   first_local: Symbol,  // The symbols from here on were made during the pass.
   onward: List<State>,
+  breaks: List<State>,
+  counted: Loop?,
+  carried: List<Carried>,
   trends: Map<Text, Trend>,
   gaps: List<Gap>,
 }
@@ -89,14 +92,49 @@ fn Walker.scout(
 // A scout only needs to know which ways an inner loop moves each variable. So it walks that loop's
 // body once, and a nest of loops isn't walked exponentially often.
 fn Walker.pass_over(edit self, repetition: Repetition, body: [Statement], edit state: State) {
+  first_assignment = @assignments.size
   trial = @try_pass(repetition, body, edit state)
-  for name, trend in trial.trends {
+  for inner in trial.carried {
+    name = inner.name
+    trend = trial.trends.get(name) else panic("each variable that's carried has a trend")
     moved = @carry(name, state.value(name))
     state.values[name] = moved.value()
+    for at, symbol in inner.symbols() {
+      if @looks_closer
+          and inner.can_grow(symbol, trend.at_exit)
+          and @reach(inner, symbol, trial, first_assignment) is some(most) {
+        limits = [inner.distance(symbol, inner.start.size), most]
+        @limit_by_either(moved.symbols()[at], limits, edit state.known)
+      }
+    }
+
     if not trend.at_exit.may_rise { Hunch.never_rises(moved).assume(edit state.known) }
     if not trend.at_exit.may_fall { Hunch.never_falls(moved).assume(edit state.known) }
     state.values[name] = state.value(name)
   }
+}
+
+// How far a `for` loop can take a variable's gain or loss, if it moves it at all. That's the most
+// that's assigned to it, or else a constant for each pass.
+fn Walker.reach(
+  self,
+  carried: Carried,
+  symbol: Symbol,
+  trial: Trial,
+  first_assignment: Size,
+) -> Formula? {
+  counted = try trial.counted
+  distances = @assigned_distances(carried, symbol, first_assignment)
+  if @highest_of(distances, counted.counter) is :at_most(most) { return most }
+
+  before = carried.distance(symbol, trial.top.value(carried.name).size)
+  moves = (trial.onward + trial.breaks).map(end => {
+    carried.distance(symbol, end.value(carried.name).size).sub(before).without(end.known.zeros)
+  })
+
+  :at_most(move) = @highest_of(moves, counted.counter) else return none
+  per_pass = fraction.larger((try move.as_constant()).floor(), whole(0))
+  counted.most_passes().scale(per_pass).add(carried.distance(symbol, carried.start.size))
 }
 
 fn Walker.try_pass(
@@ -107,17 +145,18 @@ fn Walker.try_pass(
 ) -> Trial {
   header = @line
   changed = changed_names(body, state)
-  var top = if repetition is :as_long_as(_) {
-    state
+  passes: Passes? = if repetition is :as_long_as(_) {
+    none
   } else {
-    @open_loop(repetition, Survey {}, edit state).state
+    @open_loop(repetition, Survey {}, edit state)
   }
 
+  var top = passes?.state else state
   var hunches = List<Hunch>(), gaps = List<Gap>()
-  for name in changed {
-    carried = @carry(name, state.value(name))
-    top.values[name] = carried.value()
-    hunches.append([:never_rises(carried), :never_falls(carried)])
+  carried = changed.map(name => @carry(name, state.value(name)))
+  for each in carried {
+    top.values[each.name] = each.value()
+    hunches.append([:never_rises(each), :never_falls(each)])
   }
 
   if repetition is :as_long_as(condition) {
@@ -147,6 +186,9 @@ fn Walker.try_pass(
     top: assuming(hunches, top),
     first_local,
     onward: onward.map(end => assuming(hunches, end)),
+    breaks,
+    counted: passes?.counted,
+    carried,
     trends: Map(),
     gaps: gaps.filter(
       gap => gap.guard is none
