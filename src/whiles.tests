@@ -532,9 +532,15 @@ test "multiplying by any number that's known to be at least 2 reads as doubling 
   expect not rate(body.replace("BY", "base")).starts_with("unknown")
 }
 
+test "a test may multiply the counter by that number too" {
+  body = with_base(each(bases), 2, "p = 1;while p * base <= n:; p *= base")
+  expect rate("target O(log n);{body}") == "O(log(n))"
+}
+
 test "multiplying by a number that may be 1, or from 0, gives no bound" {
   (least, start) = each((1, 1), (2, 0))
-  expect is_endless(with_base(each(bases), least, "p = {start};while p <= n:; p *= base"))
+  looping = "p = {start};while {each("p", "p * base")} <= n:; p *= base"
+  expect is_endless(with_base(each(bases), least, looping))
 }
 
 test "a counter may be multiplied by a number that rises from 2, but not one that falls" {

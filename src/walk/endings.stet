@@ -18,11 +18,12 @@ fn Ending.gaps(self) -> List<Gap> {
   }
 }
 
-// Whether this part of the test has nothing more to give.
+// Whether this part of the test has nothing more to give. One with a product in it may still climb.
 fn Ending.rests_on(self, gap: Gap) -> Bool {
   match self {
     :at_once => true
-    :counting(_, _) | :halving(_, _) => @gaps().has(gap)
+    :counting(gaps, _) => gaps.has(gap) and gap.shape.terms.all((product, _) => product.factors.size < 2)
+    :halving(halved, _) => halved == gap
     :doubling(climb, _) | :squaring(climb) => gap.movers().has(climb.name)
   }
 }
