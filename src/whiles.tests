@@ -608,18 +608,22 @@ test "a round that an inner `for` builds reads as one that's made at once" {
     == reading("while len(xs) > 1:; xs = filled({length}, 0)")[..2]
 }
 
-test "a round may end wherever an inner `for` last made a note" {
+test "a round may end wherever an inner loop last made a note" {
   (looping, round) = each(
     ("end = n;while end > 0:", "last = 0; for i in 0..end - 1:;  SWAP last = i + 1; end = last"),
     ("end = n;while end != 0:", "last = 0; for i in 1..end:;  SWAP last = i; end = last"),
     ("end = n - 1;while end > 0:", "last = -1; for i in 0..end:;  SWAP last = i; end = last"),
     ("at = 0;while at < n:", "last = n; for i in reverse at + 1..n:;  SWAP last = i; at = last"),
+    (
+      "end = n;while end > 1:",
+      "last = 0; i = 1; while i < end:;  SWAP last = i;  i += 1; end = last",
+    ),
     ("end = n;while end > 1:", "old = end; end = 0; for i in 1..old:;  SWAP end = i"),
   )
   expect rate("{looping}; {round.replace("SWAP", "if xs[i] > k:;  ")}") == "O(n^2)"
 }
 
-test "an inner `for` that may leave as much as there was gives no bound" {
+test "an inner loop that may leave as much as there was gives no bound" {
   expect is_endless(
     each(
       "while len(xs) > 1:; ys = []; for x in xs:;  if x > k:;   ys.append(x); xs = ys",
@@ -629,6 +633,7 @@ test "an inner `for` that may leave as much as there was gives no bound" {
       "while len(xs) > 1:; ys = []; for i in 1..len(xs):;  ys.append(i);  if i > k:;   ys.append(i);   break; xs = ys",
       "while len(xs) > 1:; ys = []; for i in 1..len(xs):;  for j in 0..m:;   ys.append(j); xs = ys",
       "while m > 1:; last = m; for i in 1..m:;  if i > k:;   last = i; m = last",
+      "while m > 1:; last = 0; i = 1; while i < m:;  i += 1;  last = i; m = last",
       "while m >= 0:; last = 0; for i in 1..m:;  last = i; m = last",
       "while m > 0:; c = m; for i in 0..k:;  c -= 1; m = c",
     )

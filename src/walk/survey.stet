@@ -114,8 +114,8 @@ fn Walker.pass_over(edit self, repetition: Repetition, body: [Statement], edit s
   }
 }
 
-// How far a `for` loop can take a variable's gain or loss, if it moves it at all. That's the most
-// that's assigned to it, or else a constant for each pass.
+// How far a loop can take a variable's gain or loss, if it moves it at all. That's the most that's
+// assigned to it, or else a constant for each pass of a `for`.
 fn Walker.reach(
   self,
   carried: Carried,
@@ -123,10 +123,17 @@ fn Walker.reach(
   trial: Trial,
   first_assignment: Size,
 ) -> Formula? {
-  counted = try trial.counted
+  first_own = trial.counted?.counter else trial.carried[0].gain
   distances = @assigned_distances(carried, symbol, first_assignment)
-  if @highest_of(distances, counted.counter) is :at_most(most) { return most }
 
+  // A gap is at least 1 at the top of a pass. So adding the rest of it turns i into its limit.
+  slacks = trial.gaps.map(gap => gap.at(trial.top).plus(-1)) catch TooLarge(_) { [] }
+  for slack in [formula.zero()] + slacks {
+    raised = distances.map(distance => distance.add(slack))
+    if @highest_of(raised, first_own) is :at_most(most) { return most }
+  }
+
+  counted = try trial.counted
   before = carried.distance(symbol, trial.top.value(carried.name).size)
   moves = (trial.onward + trial.breaks).map(end => {
     carried.distance(symbol, end.value(carried.name).size).sub(before).without(end.known.zeros)
