@@ -13,7 +13,7 @@ import ./syntax { Exercise, Function, Signature }
 import ./tally { Work }
 import ./term { Term }
 import ./verdict
-import ./walk/walk { Approach, Charge, Findings, Picks, Place }
+import ./walk/walk { Approach, Charge, Findings, Place }
 
 // `recursion` explains how the function calls itself, if it does and that was solved. `ways` counts
 // the ways to bound each place that has several.
@@ -43,6 +43,23 @@ type Results = Map<Text, (Analysis, Callee)>
 
 // Returns the functions in the order that they were written.
 pub fn analyze(exercise: Exercise) -> List<Analysis> {
+  var all = analyze_exercise(exercise, is_coarse: false)
+
+  // A closer look can let a function meet its target by other sizes, and so cost its callers
+  // theirs.
+  called = callees.called_by(exercise.functions)
+  if all.any((_, found) => not verdict.passes(found.0))
+      and all.any((name, found) => called.has(name) and found.0.target is not none) {
+    for name, coarse in analyze_exercise(exercise, is_coarse: true) {
+      edit found = all.get(name) else panic("both have each function")
+      found = no_worse_than(coarse, found)
+    }
+  }
+
+  all.map((_, found) => found.0).sorted_by(analysis => analysis.signature.line)
+}
+
+fn analyze_exercise(exercise: Exercise, is_coarse: Bool) -> Results {
   functions = exercise.functions
   libraries = exercise.libraries.map(callees.of_library)
 
@@ -50,15 +67,19 @@ pub fn analyze(exercise: Exercise) -> List<Analysis> {
   // callers their targets. So the exercise is also analyzed with them as plain library calls.
   var plain = Results()
   if callees.calls_extremum(functions, libraries) {
-    plain = analyze_all(functions, libraries.map(each => Callee { ..each, extremum: none }), Map())
+    unlimited = libraries.map(each => Callee { ..each, extremum: none })
+    plain = analyze_all(functions, unlimited, Map(), is_coarse)
   }
 
-  var analyses = analyze_all(functions, libraries, plain).map((_, found) => found.0)
-  analyses.sort_by(analysis => analysis.signature.line)
-  analyses
+  analyze_all(functions, libraries, plain, is_coarse)
 }
 
-fn analyze_all(functions: [Function], libraries: [Callee], plain: Results) -> Results {
+fn analyze_all(
+  functions: [Function],
+  libraries: [Callee],
+  plain: Results,
+  is_coarse: Bool,
+) -> Results {
   var known = Map.of(libraries, library => (library.signature.name, library)), all = Results()
   called = callees.called_by(functions)
   for group in callees.in_order(functions) {
@@ -67,10 +88,10 @@ fn analyze_all(functions: [Function], libraries: [Callee], plain: Results) -> Re
       known[signature.name] = callees.in_progress(signature)
     }
 
-    for (at, found) in group.map(at => (at, analyze_function(functions[at], known))) {
+    for (at, found) in group.map(at => (at, analyze_function(functions[at], known, is_coarse))) {
       name = found.1.signature.name
       var kept = if plain.get(name) is some(other) { no_worse_than(other, found) } else { found }
-      if called.has(name) and kept.0.recursion.is_empty() {
+      if called.has(name) and kept.0.recursion.is_empty() and not is_coarse {
         kept.1.ordered = analyze_in_order(functions[at], kept.1, known)
       }
 
@@ -100,11 +121,15 @@ fn solve_recursion(findings: Findings) -> Recursion {
   :solved(solved)
 }
 
-fn analyze_function(function: Function, known: Map<Text, Callee>) -> (Analysis, Callee) {
+fn analyze_function(
+  function: Function,
+  known: Map<Text, Callee>,
+  is_coarse: Bool,
+) -> (Analysis, Callee) {
   // A function is judged by the target that it was written with.
   claim result.0.target == function.target
 
-  picks.best(picked => analyze_with(Approach { picks: copy picked }, function, known))
+  picks.best(picked => analyze_with(Approach { picks: copy picked, is_coarse }, function, known))
 }
 
 // Analyzes a function that doesn't recurse again, for the calls whose arguments are in order.
@@ -148,7 +173,7 @@ fn analyze_with(
     return first
   }
 
-  meeting_target(function, known, approaches(approach.picks, findings)) else first
+  meeting_target(function, known, approaches(approach, findings)) else first
 }
 
 // Whether its bound grows more slowly, or it's the only one with a bound.
@@ -167,9 +192,9 @@ fn blames_a_sign(lines: [LineCost], findings: Findings) -> Bool {
 }
 
 // Returns each way to walk the function that could make a difference.
-fn approaches(picked: Picks, findings: Findings) -> List<Approach> {
-  var all: List<Approach> = [Approach { picks: picked }]
-  if not findings.below_zero.is_empty() { all.push(Approach { picks: picked, uses_signs: true }) }
+fn approaches(tried: Approach, findings: Findings) -> List<Approach> {
+  var all: List<Approach> = [Approach { ..tried, uses_signs: false, keeps_gaps: false }]
+  if not findings.below_zero.is_empty() { all.push(Approach { ..all[0], uses_signs: true }) }
   if findings.has_gaps {
     all.append(all.map(each => Approach { ..each, keeps_gaps: true }))
   }

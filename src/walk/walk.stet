@@ -68,11 +68,15 @@ pub type Picks = Map<Place, Size>
 // If a walk `uses_signs`, an int is read as a nat wherever it's known not to be negative. If it
 // `keeps_gaps`, a count such as hi - lo isn't raised to hi where they're known to be in order. A
 // parameter with a base is taken to be at least that, and its symbol is how far above.
+//
+// One that `is_coarse` has no second scout, finds no gaps to keep, and doesn't limit a `min` or a
+// base case by the tests around it.
 pub data Approach {
   picks: Picks,
   uses_signs: Bool = false,
   keeps_gaps: Bool = false,
   bases: Bases = Map(),
+  is_coarse: Bool = false,
 }
 
 pub data Findings {
@@ -89,6 +93,7 @@ pub data Findings {
   endings: Map<Int, Text>,  // Why the `while` loop at each line ends, if it's known to.
   ways: Map<Place, Size>,   // How many there are, at each place that has several.
   has_gaps: Bool,           // Whether a walk that `keeps_gaps` would find any to keep.
+  is_coarse: Bool,
 }
 
 // `size` equals a number's value or a list's length. A bool's is 0.
@@ -116,6 +121,7 @@ type Walker {
   uses_signs: Bool,
   keeps_gaps: Bool = false,
   has_gaps: Bool = false,
+  is_coarse: Bool,
   picks: Picks = Map(),
   symbols: Symbols,
   first_local: Symbol = 0,
@@ -158,6 +164,7 @@ pub fn walk(
     promise,
     uses_signs: approach.uses_signs,
     keeps_gaps: approach.keeps_gaps,
+    is_coarse: approach.is_coarse,
     picks: approach.picks,
     symbols: Symbols(signature.size_names()),
     line: signature.line,
@@ -170,7 +177,7 @@ pub fn walk(
   result = walker.span_of(walker.returns.map(returned => returned.size), walker.symbols.size_count)
   below_zero = walker.ints.keys()
   endings = walker.explanations()
-  has_gaps = walker.has_gaps
+  has_gaps = walker.has_gaps and not approach.is_coarse
   Walker { symbols, first_local, charges, returns, sites, paths, indirect, ways, .. } = take walker
   Findings {
     symbols,
@@ -186,6 +193,7 @@ pub fn walk(
     endings,
     ways,
     has_gaps,
+    is_coarse: approach.is_coarse,
   }
 }
 
