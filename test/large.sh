@@ -66,3 +66,22 @@ awk 'BEGIN {
 }' > choices.algo
 "$PROGRAM" choices.algo > out
 test "$(grep -c 'Bound: *O(m)$' out)" = 2
+
+# Each helper is analyzed again for indexes that are in order, which mustn't double at each level.
+awk 'BEGIN {
+  print "function f0(lo: nat, hi: nat):\n ys = []\n for i in lo..hi:\n  ys.append(i)\n a = sum(ys)"
+  for (i = 1; i < 1000; i++) printf "function f%d(lo: nat, hi: nat):\n f%d(lo, hi)\n", i, i - 1
+  print "function g(n: nat):\n target O(n)\n for i in 0..n:\n  f999(i, i + 4)"
+}' > ranges.algo
+"$PROGRAM" ranges.algo > out
+
+# A sift-down has four children, and a knockout's round forty inner loops and products.
+awk 'BEGIN {
+  print "function f(xs: list[n], i: nat):\n target O(log n)\n while i < n:\n  big = i"
+  for (i = 1; i <= 4; i++) print "  if xs[4 * i + " i "] > xs[big]:\n   big = 4 * i + " i
+  print "  if big == i:\n   break\n  i = big"
+  print "function g(xs: list[n], k: nat):\n target O(n)\n while len(xs) > 1:"
+  for (i = 0; i < 40; i++) print "  ys = []\n  for i in 0..len(xs) / 2:\n   ys.append(i * k)"
+  print "  xs = ys"
+}' > rounds.algo
+"$PROGRAM" rounds.algo > out
