@@ -1,9 +1,7 @@
 # Notes
 
 ## Open questions
-- A loop up to `max(a, b)` is to be counted up to a + b, but that's too few passes if one of them is
-  negative, as in `0..max(n - 5, m)`. Rule 1 comes first, so such an argument is raised until it
-  can't be, which gives n + m. Is that the count that's wanted?
+None.
 
 ## Rules that must always hold
 1. My function never takes more steps than its reported bound, on any input, and nor does any line.
@@ -19,6 +17,8 @@
 8. A `while` loop that could run forever on some input is never given a bound.
 9. What's known about `min` and `max` never changes the report on an exercise that calls neither.
 10. If my function would meet its target with nothing known about `min` and `max`, it meets it.
+11. A function that met its target before a change to the analyzer still meets it, unless that would
+    break rule 1 or rule 8.
 
 ## Other rules
 - A bound that misses its target says "NOT met" and exits with 1, even if it's loose. A note directly
@@ -46,10 +46,22 @@
 - A function that has a bound, or meets its target, only with nothing known about `min` and `max` is
   reported that way. Its calls are then charged that way too, which may not be the callee's reported
   bound.
+- So is a caller that only meets its target without a closer look at `while` loops, gaps, base cases
+  and `min`s, since that may have its callee meet its own target by other sizes.
+- A counter that's multiplied by a variable is said to be multiplied by at least 2, even if the
+  variable is known to be more.
+- A part of a `while` test that only bounds the loop through a variable multiplier, a pass that stops
+  if it hasn't moved, or an inner loop's result, comes after the other parts.
+- A count of hi - lo items is raised to hi, unless the two are known to be in order and keeping it
+  gives the function a bound that grows more slowly. A helper is then charged by its gaps, as in
+  `8 (hi - lo) + 6`, which isn't its reported bound.
+- A base case's work on lo..hi is charged for the widest gap at which no call recurses, even if its
+  own test is narrower.
 - A choice in a `min` or a `max` that gives a constant number of passes is the only one that's
   tried, whatever the target. It doesn't put its part of a `while` test before an earlier part.
 - Outside a loop's ends, as in `filled(min(n, m), 0)` or a `return`, a `min` is limited by a
-  constant argument if it has one, and otherwise by the first that has a limit.
+  constant argument if it has one, and otherwise by the first that has a limit. A call whose cost
+  has a power of such a size, and never falls as it rises, is charged as if given the constant.
 - To meet a target, each loop's other parts and each `min`'s or `max`'s other argument are tried in
   turn, and then the first 64 combinations of them. If none meets it, the first are reported.
 - If a line would be unknown because an int may be far below 0, its function is analyzed with each

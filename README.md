@@ -51,7 +51,10 @@ dozens of calls of `min` and `max` that misses its target or has an unknown line
 - **Loops that stop at `min` or `max`,** as in the section after that.
 - **Calls** of the library, and of other functions that it can bound.
 - **Recursion** with a base case, where every call shrinks one size by a constant, or every call
-  shrinks it to a fixed fraction. The size can be a difference or a sum, such as `high - low`.
+  shrinks it to a fixed fraction. The size can be a difference or a sum, such as `high - low`. A base
+  case that loops over, slices or searches `low..high` is charged for the most that its test allows.
+  A merge sort may return a new list, merge back into its own, or have a helper that gathers the
+  items between indexes that it's known to pass in order.
 
 Anything else is reported as unknown, with the line and the reason. That includes a loop up to a
 list's item, quicksort, and functions that call each other. An unknown line has no derivation.
@@ -62,20 +65,24 @@ A bound can be above the true worst case, so a solution that's fast enough can m
   only another meets the function's own target. Callers are charged the bound that's reported.
 - What a recursion returns is limited by its sizes, even if it's always short.
 - A logarithm or an exponential in a branching recursion is charged at the first call's size. So two
-  calls on halves, with log(n) steps in each, come to O(n log(n)) and not O(n).
+  calls on halves, with log(n) steps in each, come to O(n log(n)) and not O(n). Likewise, sorting
+  `low..high` in a base case is charged log(high).
 
 ## `while` loops
 A comparison has a *gap*, which is at least 1 while it holds: b - a for `a < b`, b - a + 1 for `a <=
 b`, and likewise for `>` and `>=`. `a != b` has one only if its sides can never pass each other. The
 comparison may be the whole test or any part of an `and`. Either side may move, and may be a list's
-length. "Each pass" means every path that comes back to the test, including by `continue`.
+length. "Each pass" means every path that comes back to the test, including by `continue`. After `if
+big == i: break`, that leaves out the paths on which `big` is still `i`, as in a heap's sift-down. A
+pass may take its progress from an inner loop, as a knockout does from a list of half the length,
+and a bubble sort from its last swap.
 
 | Form | What has to hold | Passes |
 |-|-|-|
 | Counting | Each pass takes at least a constant off the gap. | As for a `for` over the starting gap, by that step |
 | Several gaps | Each pass narrows one of the gaps, and widens none, as in a merge. | Their sum |
 | Halving | Each pass shrinks the gap to a fixed fraction. | log(gap) for a half or less, and otherwise a multiple of that |
-| Doubling | Each pass multiplies a counter that starts at 1 or more by at least 2, towards a limit n that never rises. | log(n) |
+| Doubling | Each pass multiplies a counter that starts at 1 or more by at least 2, towards a limit n that never rises. That may be a variable that's known to be at least 2. | log(n) |
 | Squares | The test is `d * d <= n` or `d * d < n`, n never rises, and d starts at 1 or more and rises in each pass. | n^0.5 |
 | Sliding window | Nothing in the outer loop moves an inner counting loop's counter back. | Counted once for all its runs, and one more in each run if it can `break` |
 
@@ -91,7 +98,11 @@ These loops are unknown, even if they always end:
 - One whose test is an `or`, or whose gap only narrows if an inner loop runs.
 - One with `!=` whose sides meet only because of their parity, or because of what an outer loop
   does.
-- One whose progress depends on more than 64 combinations of its `if`s.
+- One whose progress depends on more than 64 combinations of its `if`s, or a sift-down that picks
+  among more than four children.
+- A knockout that adds an odd item back after its inner loop, or whose inner loop is a `while`. Use
+  `for i in 0..len(xs) by 2` there.
+- One that needs two inner loops together to narrow its gap, as a cocktail shaker sort does.
 
 And these get a bound that can be well above the truth:
 - A loop that's faster than its form. Euclid's on two `nat`s is counted down by 1, so it's O(b), and
@@ -140,7 +151,10 @@ And these get a bound that can be well above the truth:
 
 A value that's divided, merged by an `if` or passed to a call is limited by the arguments too. Its
 derivation may then name `shortfall(min)` or `extra(max)`, which is how far the result is from the
-chosen argument. An exercise's own `min` or `max` is treated like any other function or library.
+chosen argument. For `i in 0..n by 8`, a block of `min(n - i, 8)` or `i..min(i + 8, n)` has a
+constant size, even if it's squared, halved or multiplied by another. A `min` that may be far below
+0 can still have a large square. An exercise's own `min` or `max` is treated like any other function
+or library.
 
 ## Meeting a target
 A bound meets its target if the target allows each of its positive terms, by either of two rules:
@@ -188,7 +202,8 @@ The results, before they're printed:
   bound. A miss names only terms that neither allows.
 - Given a function's results with and without limits on `min` and `max`, the one that's kept meets
   the target if the one without them does. Working out both, and reporting the kept one, are only
-  tested. So it isn't proved that those limits never cost a function its target.
+  tested. So it isn't proved that those limits never cost a function its target. The same
+  goes for its results with and without a closer look at loops, gaps and base cases.
 - A file's exit code is 0 only if each function that was analyzed has no target, or has a bound that
   meets it. That every function, line and target in the file gets that far is only tested.
 - Unless output is lost, the command tries as many files as it was given, and its code is no lower
@@ -203,7 +218,8 @@ The results, before they're printed:
   passes, summing over longer steps, halvings and windows, and picking a part of its test.
 - What `min` and `max` return, the choice of their arguments, and that the chosen ends never count
   too few passes.
-- Solving recursions, and putting a call's arguments into its cost.
+- Solving recursions, limiting their results and their base cases, and putting a call's arguments
+  into its cost, or into its cost for indexes that are in order.
 - That the order of a recursion's parameters never decides whether it meets its own target.
 - That library calls are charged what they declare, and that unsupported forms come out as unknown.
 - That the order of growth in the proofs is the usual one: logarithms, powers, then exponentials.
@@ -214,19 +230,21 @@ The results, before they're printed:
 
 A separate interpreter counts each line's steps in the tests' exercises and in 2,000 generated ones,
 with more for as long as `stet test --for` runs. 400 of those are full of `while` loops, many of
-which never end, and 400 of `min` and `max`. Its counts are held against the printed report, which
-the tests read with a parser of their own. They also check that the printed lines add up, and that
-the right ones are marked.
-Sizes go up to 2^58 for recursions, slices and library calls. A run stops after some 20,000
-statements, so long loops are only run at sizes up to a few thousand. Closed forms are also compared
-with sums and recurrences that are worked out a term at a time.
+which never end, and 400 of `min` and `max`. It also runs some 400 textbook solutions with a slip or
+two in them, and those of 400 loops with trees of `if`s that get a bound. Its counts are held
+against the printed report, which the tests read with a parser of their own. They also check that
+the printed lines add up, and that the right ones are marked. Sizes go up to 2^58 for recursions,
+slices and library calls. A run stops after some 20,000 statements, so long loops are only run at
+sizes up to a few thousand. Closed forms are also compared with sums and recurrences that are worked
+out a term at a time.
 
 ## The code
 `checker` parses and checks an exercise. `walk/` follows the size of each value, and lists what each
 line is charged for. It first surveys a `while` loop's body, to find why the loop ends. `tally` sums
 a charge over its loops, and `recursion/` over recursive calls. `analysis` drives those, `picks`
 chooses among the parts of `while` tests and the arguments of `min` and `max`, `verdict` compares
-the result with the target, and `report` prints it.
+the result with the target, and `report` prints it. `ranges` finds the parameters that a helper
+works between.
 
 Claims give a formula its value through `meaning/`, and the longer lemmas are in `src/proofs/`.
 Neither is part of the built program.
