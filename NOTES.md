@@ -50,8 +50,8 @@ None.
   and `min`s, since that may have its callee meet its own target by other sizes.
 - A counter that's multiplied by a variable is said to be multiplied by at least 2, even if the
   variable is known to be more.
-- A part of a `while` test that only bounds the loop through a variable multiplier, a pass that stops
-  if it hasn't moved, or an inner loop's result, comes after the other parts.
+- A part of a `while` test that only bounds the loop through a variable multiplier, a pass that
+  stops if it hasn't moved, or an inner loop's result, comes after the other parts.
 - A count of hi - lo items is raised to hi, unless the two are known to be in order and keeping it
   gives the function a bound that grows more slowly. A helper is then charged by its gaps, as in
   `8 (hi - lo) + 6`, which isn't its reported bound.

@@ -72,8 +72,9 @@ A bound can be above the true worst case, so a solution that's fast enough can m
 A comparison has a *gap*, which is at least 1 while it holds: b - a for `a < b`, b - a + 1 for `a <=
 b`, and likewise for `>` and `>=`. `a != b` has one only if its sides can never pass each other. The
 comparison may be the whole test or any part of an `and`. Either side may move, and may be a list's
-length. "Each pass" means every path that comes back to the test, including by `continue`. After `if
-big == i: break`, that leaves out the paths on which `big` is still `i`, as in a heap's sift-down. A
+length. "Each pass" means every path that comes back to the test, including by `continue`.
+
+After `if big == i: break`, no path comes back with `big` still at `i`, as in a heap's sift-down. A
 pass may take its progress from an inner loop, as a knockout does from a list of half the length,
 and a bubble sort from its last swap.
 
@@ -82,7 +83,7 @@ and a bubble sort from its last swap.
 | Counting | Each pass takes at least a constant off the gap. | As for a `for` over the starting gap, by that step |
 | Several gaps | Each pass narrows one of the gaps, and widens none, as in a merge. | Their sum |
 | Halving | Each pass shrinks the gap to a fixed fraction. | log(gap) for a half or less, and otherwise a multiple of that |
-| Doubling | Each pass multiplies a counter that starts at 1 or more by at least 2, towards a limit n that never rises. That may be a variable that's known to be at least 2. | log(n) |
+| Doubling | Each pass multiplies a counter that starts at 1 or more by at least 2, towards a limit n that never rises. The factor may be a variable that's known to be at least 2. | log(n) |
 | Squares | The test is `d * d <= n` or `d * d < n`, n never rises, and d starts at 1 or more and rises in each pass. | n^0.5 |
 | Sliding window | Nothing in the outer loop moves an inner counting loop's counter back. | Counted once for all its runs, and one more in each run if it can `break` |
 
@@ -99,7 +100,7 @@ These loops are unknown, even if they always end:
 - One with `!=` whose sides meet only because of their parity, or because of what an outer loop
   does.
 - One whose progress depends on more than 64 combinations of its `if`s, or a sift-down that picks
-  among more than four children.
+  among many children, such as eight.
 - A knockout that adds an odd item back after its inner loop, or whose inner loop is a `while`. Use
   `for i in 0..len(xs) by 2` there.
 - One that needs two inner loops together to narrow its gap, as a cocktail shaker sort does.

@@ -132,7 +132,7 @@ fn analyze_function(
   picks.best(picked => analyze_with(Approach { picks: copy picked, is_coarse }, function, known))
 }
 
-// Analyzes a function that doesn't recurse again, for the calls whose arguments are in order.
+// Analyzes it a second time, for the calls whose arguments are in order. It mustn't recurse.
 fn analyze_in_order(function: Function, callee: Callee, known: Map<Text, Callee>) -> Ordered? {
   bases = try ranges.find(callee)
   untargeted = Function { ..function, target: none }

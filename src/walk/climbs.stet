@@ -27,13 +27,16 @@ fn Walker.find_climb(self, gap: Gap, trial: Trial) -> Ending? {
 fn Walker.doubling(self, gap: Gap, symbol: Symbol, trial: Trial) -> Ending? {
   alone = Gap { shape: variable(symbol), names: gap.names }
   var factors = @multipliers(alone, trial).filter(factor => not factor.is_below(whole(2)))
+
+  // A product gives no guess, but may double it too.
   if factors.is_empty() and @products.is_empty() { return none }
   factors = factors.reversed()
   factors.push_unique(whole(2))
+  widened = @with_least_weight(gap, symbol, trial)
 
   // Going down a heap, i = 2 * i + 1 starts at 0, but doubles i + 1.
   for shift in [whole(0), whole(1)] {
-    climb = @climb(@with_least_weight(gap, symbol, trial), symbol, 1, shift, trial) else continue
+    climb = @climb(widened, symbol, 1, shift, trial) else continue
     if not @holds(climb.counter(trial.start).plus(-1), trial.start.known) { continue }
     before = climb.counter(trial.top)
     for factor in factors {

@@ -22,7 +22,8 @@ fn Ending.gaps(self) -> List<Gap> {
 fn Ending.rests_on(self, gap: Gap) -> Bool {
   match self {
     :at_once => true
-    :counting(gaps, _) => gaps.has(gap) and gap.shape.terms.all((product, _) => product.factors.size < 2)
+    :counting(gaps, _) =>
+      gaps.has(gap) and gap.shape.terms.all((product, _) => product.factors.size < 2)
     :halving(halved, _) => halved == gap
     :doubling(climb, _) | :squaring(climb) => gap.movers().has(climb.name)
   }

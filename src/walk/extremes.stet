@@ -76,7 +76,9 @@ fn Walker.most_shortfall(self, excess: Formula) -> Formula {
 // that's never cheaper. Otherwise the square of 8 - shortfall would add the shortfall's own.
 fn Walker.apply_cost(self, cost: Formula, sizes: [Formula]) -> Formula {
   exact = estimate.apply(cost, sizes)
-  if @is_coarse or not exact.positive_part().symbols().any(symbol => @extremes.has(symbol)) { return exact }
+  if @is_coarse or not exact.positive_part().symbols().any(symbol => @extremes.has(symbol)) {
+    return exact
+  }
 
   var highest = copy sizes
   for symbol, edit size in highest {

@@ -71,7 +71,7 @@ fn Walker.limit_by_either(edit self, symbol: Symbol, limits: [Formula], edit kno
 fn Walker.cases(self, size: Formula, known: Known) -> List<Case> {
   var cases: List<Case> = [Case { size, facts: known.facts, forks: known.forks }]
 
-  // What's at least 0 isn't -1.
+  // A fact is at least 0, so one more than it isn't 0.
   if @looks_closer {
     cases[0].nonzero = known.nonzero + known.facts.map(fact => fact.plus(1))
   }

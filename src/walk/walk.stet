@@ -143,7 +143,7 @@ type Walker {
   stops: Set<Symbol> = Set(),  // Each is how far a `while` loop's counter had got when it ended.
   is_scout: Bool = false,
   looks_closer: Bool = false,  // Only a scout does.
-  products: List<[Formula; 2]> = [],  // The sides of each that it then saw.
+  products: List<[Formula; 2]> = [],  // The two sides of each product that it then sees.
   is_tracing: Bool = false,  // Whether it keeps the next three, which only a surveyed loop needs.
   forks: List<Fork> = [],
   moves: List<Move> = [],
