@@ -339,6 +339,11 @@ test "a `min` with a constant is passed to a quadratic function as that constant
   expect cut == whole
 }
 
+test "a call that costs more for a smaller size is charged for the least that a `min` can be" {
+  visit = "function visit(lo: nat, hi: nat):\n for i in lo..hi:\n  print(i)"
+  expect checks.bound_of("{visit}\n{function("visit(min(n, 8), 20)")}") == "63"
+}
+
 test "a `min` that may be far below 0 may have a large square" {
   body = each(
     "size = min(n - m, 8);a = filled(size * size, 0)",

@@ -127,6 +127,30 @@ test "loops that only look like those keep their reports" with scenarios {
   expect_report("while_rising", exit_code: 0)
 }
 
+test "a cost that falls as a `min` rises isn't charged at the `min`'s constant" with scenarios {
+  expect_report("min_falling_cost", exit_code: 0)
+}
+
+test "a helper whose indexes are in order is charged by their difference" with scenarios {
+  expect_report("range_helper", exit_code: 0)
+}
+
+test "a caller falls back on a simpler analysis, if only that meets its target" with scenarios {
+  expect_report(each("fallback_basic", "fallback_extremes"), exit_code: 0)
+}
+
+test "a knockout's rounds are summed as they halve" with scenarios {
+  expect_report("while_knockout", exit_code: 0)
+}
+
+test "a loop whose step may be 0 on one path is unknown" with scenarios {
+  expect_report("while_ladder", exit_code: 1)
+}
+
+test "a branching recursion is exponential, and a mutual one is unknown" with scenarios {
+  expect_report("recursion_kinds", exit_code: 1)
+}
+
 test "a missed target is explained, and exits with 1" with scenarios {
   with_tool(() => {
     expect run_command("slow") == CommandResult { exit_code: 1, stdout: duplicates_report }
@@ -198,6 +222,22 @@ test "bad input exits with 2, and the other files are still analyzed" with scena
     expect run_command("", input: "# nothing") == CommandResult {
       exit_code: 2,
       stderr: "growth: <stdin>:1: there's no function to analyze\n",
+    }
+  })
+}
+
+test "each file's report has a heading, and a file with a mistake has neither" with scenarios {
+  files: List<(Text, Text)> = [
+    ("first.algo", "function f(n: nat):\n    target O(1)\n    return\n"),
+    ("typo.algo", "function g(n: nat):\n    print(m)\n"),
+    ("last.algo", "function h(n: nat):\n    print(n)\n"),
+  ]
+  with_tool(() => {
+    for (name, source) in files { scenarios.write_file(name, source) }
+    expect run_command("first.algo typo.algo last.algo") == CommandResult {
+      exit_code: 2,
+      stdout: report_file("several_files.out"),
+      stderr: "growth: typo.algo:2: `m` may have no value here\n",
     }
   })
 }
