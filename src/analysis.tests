@@ -1,6 +1,7 @@
 import ./checks { bound_of, report_on, understated_line }
 import ./machine
 import ./items
+import ./shorthand { function, nested }
 import ./verdict
 
 test "making and searching lists is charged by the item" {
@@ -39,10 +40,10 @@ test "the interpreter catches a bound that's too low" {
   source = "function f(xs: list[n]) -> bool:\n return 0 in xs"
   program = machine.load(source)
   arguments: List<machine.Datum> = [:list(items.of([1, 2]))]
-  var function = copy analyze(program.exercise)[0]
-  expect understated_line(program, "f", report_on(function, source), arguments) is none
-  function.lines[0].steps = :at_most(formula.variable(0))
-  expect understated_line(program, "f", report_on(function, source), arguments)
+  var analysis = copy analyze(program.exercise)[0]
+  expect understated_line(program, "f", report_on(analysis, source), arguments) is none
+  analysis.lines[0].steps = :at_most(formula.variable(0))
+  expect understated_line(program, "f", report_on(analysis, source), arguments)
     == "line 2 took 3 steps, over n"
 }
 
@@ -56,7 +57,7 @@ test "a caller keeps its target, though a closer look has its callee meet its ow
     (
       "m + log k",
       "n log k + k",
-      "if k - j <= 1:; zs = filled(k - j, 0); {either.replace(";", "; ")}; return;f(n, m, (j + k) / 2, k)",
+      "if k - j <= 1:; zs = filled(k - j, 0); {nested(either)}; return;f(n, m, (j + k) / 2, k)",
     ),
   )
   helpers = """
@@ -68,7 +69,7 @@ test "a caller keeps its target, though a closer look has its callee meet its ow
      a = 0 in ys
     """
   parameters = "n: nat, m: nat, j: nat, k: nat"
-  callee = "function f({parameters}):\n target O({own})\n {body.replace(";", "\n ")}"
-  caller = "function g({parameters}):\n target O({callers})\n f(n, m, j, k)"
-  expect checks.checked_all("{helpers}\n{callee}\n{caller}").all(verdict.passes)
+  callee = function("f({parameters})", "target O({own});{body}")
+  caller = function("g({parameters})", "target O({callers});f(n, m, j, k)")
+  expect checks.checked_all("{helpers}\n{callee}{caller}").all(verdict.passes)
 }

@@ -2,6 +2,9 @@ import ./analysis
 import ./checker
 import ./checks { bound_of, rate_of }
 import ./machine
+import ./shorthand
+
+const merge_by_indexes: Str = embed "../test/textbook/merge_by_indexes.algo"
 
 test "a library call is charged what it declares" {
   expect bound_of("function f(xs: list[n]) -> list:\n return sort(xs)") == "n log(n) + 1"
@@ -111,7 +114,7 @@ test "what's unknown stays unknown in its callers" {
     == "unknown at line 4: `g` leads back to this function"
 }
 
-// A statement for each place where a call can be. A semicolon starts a new line.
+// A statement for each place where a call can be.
 const calling_statements: List<Text> = [
   "later(n)",
   "a = later(n)",
@@ -144,7 +147,7 @@ const calling_statements: List<Text> = [
 
 test "a function that's defined further down is charged, wherever it's called" {
   statement = each(calling_statements)
-  caller = "function f(xs: list[n]) -> list:\n {statement.replace(";", "\n ")}\n"
+  caller = shorthand.function("f(xs: list[n]) -> list", statement)
   callee = "function later(k: nat) -> nat:\n for i in 0..k * k:\n  continue\n return 0\n"
   _ = checks.checked(caller + callee)
   expect rate_of(callee + caller)
@@ -160,37 +163,5 @@ test "a cost can equal its bound, though the bound's roots aren't fractions" {
 }
 
 test "a merge sort by indexes may copy back as many items as its helper has gathered" {
-  expect rate_of("""
-    function combine(xs: list[n], lo: nat, mid: nat, hi: nat) -> list:
-        tmp = []
-        i = lo
-        j = mid
-        while i < mid and j < hi:
-            if xs[i] <= xs[j]:
-                tmp.append(xs[i])
-                i += 1
-            else:
-                tmp.append(xs[j])
-                j += 1
-        while i < mid:
-            tmp.append(xs[i])
-            i += 1
-        while j < hi:
-            tmp.append(xs[j])
-            j += 1
-        for k in 0..len(tmp):
-            xs[lo + k] = tmp[k]
-        return xs
-    function sort_range(xs: list[n], lo: nat, hi: nat) -> list:
-        if hi - lo <= 1:
-            return xs
-        mid = (lo + hi) / 2
-        xs = sort_range(xs, lo, mid)
-        xs = sort_range(xs, mid, hi)
-        return combine(xs, lo, mid, hi)
-    function merge_sort(xs: list[n]) -> list:
-        target O(n log n)
-        return sort_range(xs, 0, n)
-    """)
-    == "O(n log(n))"
+  expect rate_of(merge_by_indexes) == "O(n log(n))"
 }

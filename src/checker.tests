@@ -1,12 +1,11 @@
+import ./shorthand { function }
+
 fn mistake(source: Str) -> Text {
   _ = load(source) catch e { return "{e.line}: {e.message}" }
   "none"
 }
 
-// A semicolon in `body` starts a new line.
-fn mistake_in(body: Str) -> Text {
-  mistake("function f(xs: list[n], k: nat) -> int:\n {body.replace(";", "\n ")}")
-}
+fn mistake_in(body: Str) -> Text { mistake(function("f(xs: list[n], k: nat) -> int", body)) }
 
 test "a variable needs a value on every path" {
   expect mistake_in("if k > n:; a = 1;else:; a = 2;return a") == "none"

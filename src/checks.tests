@@ -8,6 +8,7 @@ import ./items
 import ./machine { Datum, Program }
 import ./printed { Printed }
 import ./report
+import ./symbols { Bound }
 import ./syntax { Type }
 import ./written
 
@@ -17,8 +18,13 @@ const large_sizes: List<Int> = [40, 100, 1 << 12, 1 << 30, 1 << 58, 1 << 58]
 // Returns the last function's bound, or why it has none.
 pub fn bound_of(source: Str) -> Text {
   last = checked(source)
-  match last.total() {
-    :at_most(steps) => steps.text(last.signature.size_names())
+  bound_text(last.total(), last)
+}
+
+// Writes the bound of a function, or of one of its lines.
+pub fn bound_text(bound: Bound, function: Analysis) -> Text {
+  match bound {
+    :at_most(steps) => steps.text(function.signature.size_names())
     :unknown(why) => "unknown at line {why.line}: {why.reason}"
   }
 }
@@ -27,10 +33,9 @@ pub fn bound_of(source: Str) -> Text {
 pub fn rate_of(source: Str) -> Text { rate_text(checked(source)) }
 
 pub fn rate_text(function: Analysis) -> Text {
-  match function.total() {
-    :at_most(steps) => growth.text(growth.rate(steps), function.signature.size_names())
-    :unknown(why) => "unknown at line {why.line}: {why.reason}"
-  }
+  total = function.total()
+  :at_most(steps) = total else return bound_text(total, function)
+  growth.text(growth.rate(steps), function.signature.size_names())
 }
 
 // Returns the last function of `checked_all`.

@@ -1,26 +1,11 @@
 // Exercises that call `min` and `max`.
 import ./checks
 import ./report
-
-// A semicolon in `body` starts a new line.
-fn function(body: Str) -> Text {
-  "function f(xs: list[n], m: nat, k: int):\n {body.replace(";", "\n ")}"
-}
-
-fn rate(body: Str) -> Text { checks.rate_of(function(body)) }
-
-// Returns the last line's bound.
-fn last_line(body: Str) -> Text {
-  analysis = checks.checked(function(body))
-  match analysis.lines[analysis.lines.size - 1].steps {
-    :at_most(steps) => steps.text(analysis.signature.size_names())
-    :unknown(why) => "at line {why.line}, {why.reason}"
-  }
-}
+import ./shorthand { function, last_line, rate, sample }
 
 // Returns the derivation of the last line, with `ends` in place of ENDS.
 fn last_derivation(body: Str, ends: Str) -> Text {
-  source = function(body.replace("ENDS", ends))
+  source = sample(body.replace("ENDS", ends))
   told = report.write(checks.checked(source), source.lines())
   told.cut_text("    Line {source.lines().size}: ").1 else panic("the last line has no derivation")
 }
@@ -136,7 +121,7 @@ test "a loop stays unknown if its end rests on an item" {
   )
   loop_to_size = each("for i in 0..size:; a = 1", "i = 0;while i < size:; i += 1")
   expect last_line("size = {name}({arguments});{loop_to_size}")
-    == "at line 2, nothing limits the size of what `{name}` returns"
+    == "unknown at line 2: nothing limits the size of what `{name}` returns"
 }
 
 test "a loop from a `min` is counted from 0, if that's where it's known to start" {
@@ -146,12 +131,12 @@ test "a loop from a `min` is counted from 0, if that's where it's known to start
 
 test "a loop from a `min` with an item in it stays unknown" {
   expect last_line("for i in min(m, xs[0])..n:; a = 1")
-    == "at line 2, nothing limits the size of what `min` returns"
+    == "unknown at line 2: nothing limits the size of what `min` returns"
 }
 
 test "an exercise's own `min` or `max` isn't taken for the standard one" {
   name = each("min", "max")
-  looping = function("for i in 0..{name}(n, m):; a = 1")
+  looping = sample("for i in 0..{name}(n, m):; a = 1")
   expect checks.rate_of("library {name}(a: int, b: int) -> int costs 1\n{looping}")
     == "unknown at line 3: nothing limits the size of what `{name}` returns"
   expect checks.rate_of("function {name}(a: nat, b: nat) -> nat:\n return a * b\n{looping}")
@@ -170,8 +155,8 @@ test "a slice of a list that's as long as a `min` keeps its exact size" {
 
 // Returns the rate of each function, the last of which calls f and has this target.
 fn rates_with_caller(body: Str, target: Str) -> List<Text> {
-  caller = "function g(xs: list[n], m: nat, k: int):\n target O({target})\n f(xs, m, k)"
-  checks.checked_all("{function(body)}\n{caller}").map(checks.rate_text)
+  caller = function("g(xs: list[n], m: nat, k: int)", "target O({target});f(xs, m, k)")
+  checks.checked_all(sample(body) + caller).map(checks.rate_text)
 }
 
 test "a caller keeps the target that it meets with nothing known about `min`" {
@@ -183,7 +168,7 @@ test "a caller keeps the target that it meets with nothing known about `min`" {
 
 test "a function keeps a target that rests on the length of a slice" {
   capped = "function capped(a: nat, b: nat) -> nat:\n return min(a, b)"
-  expect checks.rate_of("{capped}\n{function("target O(n);ys = xs[..capped(m, n)]")}") == "O(n)"
+  expect checks.rate_of("{capped}\n{sample("target O(n);ys = xs[..capped(m, n)]")}") == "O(n)"
 }
 
 test "a function keeps a bound that rests on a test of a `min`'s sign" {
@@ -324,15 +309,15 @@ test "work on a block that a `min` cuts short grows no faster than on a whole on
     ("(min(i + 8, n) - i)", "8"),
     ("min(m, n - i)", "m"),
   )
-  expect checks.rate_of("{helpers}\n{function(body.replace("SIZE", size))}")
-    == checks.rate_of("{helpers}\n{function(body.replace("SIZE", width))}")
+  expect checks.rate_of("{helpers}\n{sample(body.replace("SIZE", size))}")
+    == checks.rate_of("{helpers}\n{sample(body.replace("SIZE", width))}")
 }
 
 test "a `min` with a constant is passed to a quadratic function as that constant is" {
   looping = each(block_loops + ["for i in 0..m:; WORK"])
   body = looping.replace("WORK", "size = SIZE; {each("pairs", "pair_up")}(size)")
   [cut, whole] = ["min(n - i, 8)", "8"].map(size => {
-    lines = checks.checked("{helpers}\n{function(body.replace("SIZE", size))}").lines
+    lines = checks.checked("{helpers}\n{sample(body.replace("SIZE", size))}").lines
     copy lines.max_by(cost => cost.derivations.any(each => each.opening.contains("`pair")))
   }) else panic("each has been analyzed")
 
@@ -340,8 +325,8 @@ test "a `min` with a constant is passed to a quadratic function as that constant
 }
 
 test "a call that costs more for a smaller size is charged for the least that a `min` can be" {
-  visit = "function visit(lo: nat, hi: nat):\n for i in lo..hi:\n  print(i)"
-  expect checks.bound_of("{visit}\n{function("visit(min(n, 8), 20)")}") == "63"
+  visit = function("visit(lo: nat, hi: nat)", "for i in lo..hi:; print(i)")
+  expect checks.bound_of(visit + sample("visit(min(n, 8), 20)")) == "63"
 }
 
 test "a `min` that may be far below 0 may have a large square" {

@@ -1,14 +1,6 @@
 import ./checks { bound_of, rate_of }
 import ./formula
-
-// Returns the last line's bound, for a body in which a semicolon starts a new line.
-fn last_line(body: Str) -> Text {
-  function = checks.checked("function f(xs: list[n], m: nat, k: int):\n {body.replace(";", "\n ")}")
-  match function.lines[function.lines.size - 1].steps {
-    :at_most(steps) => steps.text(function.signature.size_names())
-    :unknown(why) => "unknown at line {why.line}: {why.reason}"
-  }
-}
+import ./shorthand { function, last_line }
 
 test "bubble sort" {
   expect bound_of("""
@@ -106,14 +98,14 @@ test "a line that leads out of a loop runs in only one pass" {
 }
 
 test "a line isn't the last in its loop if a `continue` can follow it" {
-  function = checks.checked("""
+  analysis = checks.checked("""
     function f(xs: list[n]):
         for x in xs:
             if x > 0:
                 continue
             return
     """)
-  expect function.lines.map(cost => cost.steps == :at_most(formula.variable(0)))
+  expect analysis.lines.map(cost => cost.steps == :at_most(formula.variable(0)))
     == [false, true, true, false]
 }
 
@@ -158,7 +150,7 @@ test "variables that feed each other grow as fast in any order" {
   order = each([0, 1, 2], [0, 2, 1], [1, 0, 2], [1, 2, 0], [2, 0, 1], [2, 1, 0])
   body = order.map(at => "; {changes[at]}").join("")
   source = "{start};for i in {each("", "reverse ")}0..n:{body};d = filled(c, 0)"
-  expect rate_of("function f(n: nat):\n {source.replace(";", "\n ")}") == "O(n^3)"
+  expect rate_of(function("f(n: nat)", source)) == "O(n^3)"
 }
 
 test "the variable that's blamed is one that outgrows every polynomial" {

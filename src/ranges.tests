@@ -1,8 +1,6 @@
 // Exercises that gather the items between two indexes, and then work through what they've gathered.
 import ./checks { rate_of }
-
-// A semicolon in `body` starts a new line.
-fn function(header: Str, body: Str) -> Text { "function {header}:\n {body.replace(";", "\n ")}\n" }
+import ./shorthand { function }
 
 const merging = "i = lo;j = mid;while i < mid and j < hi:; if xs[i] <= xs[j]:;  tmp.append(xs[i]);  i += 1; else:;  tmp.append(xs[j]);  j += 1"
 

@@ -2,11 +2,11 @@ import random
 import ./checks
 import ./notation
 import ./samples { names }
+import ./shorthand
 import ./tokens { Line }
 
 fn verdict(target: Str, body: Str) -> Text {
-  function =
-    checks.checked("function f(n: nat, m: nat):\n target O({target})\n {body.replace(";", "\n ")}")
+  function = checks.checked(shorthand.function("f(n: nat, m: nat)", "target O({target});{body}"))
   match judge(function.total(), function.target else panic("it has a target")) {
     :met => "met"
     :missed(excess) => "missed by {growth.text(excess, ["n", "m"])}"

@@ -1,22 +1,7 @@
 import ./checks
 import ./formula
 import ./report
-
-// A semicolon in `body` starts a new line.
-fn function(body: Str) -> Text {
-  "function f(xs: list[n], m: nat, k: int):\n {body.replace(";", "\n ")}"
-}
-
-fn rate(body: Str) -> Text { checks.rate_of(function(body)) }
-
-// Returns the last line's bound.
-fn last_line(body: Str) -> Text {
-  analysis = checks.checked(function(body))
-  match analysis.lines[analysis.lines.size - 1].steps {
-    :at_most(steps) => steps.text(analysis.signature.size_names())
-    :unknown(why) => why.reason
-  }
-}
+import ./shorthand { function, last_line, nested, rate, sample }
 
 fn is_endless(body: Str) -> Bool {
   rate(body).ends_with("this `while` loop isn't known to get closer to its end in every pass")
@@ -24,7 +9,7 @@ fn is_endless(body: Str) -> Bool {
 
 test "a test that no pass comes back to is made once" {
   way_out = each("break", "return")
-  lines = checks.checked(function("while k in xs:; {way_out}")).lines
+  lines = checks.checked(sample("while k in xs:; {way_out}")).lines
   expect lines[0].steps == :at_most(formula.variable(0).plus(1))
 }
 
@@ -74,12 +59,13 @@ test "a loop that some pass may not bring closer to its end has no bound" {
 }
 
 test "a loop whose gap has no limit says why" {
-  expect last_line("while k < n:; k += 1").starts_with("`k` may be far below 0")
-  expect last_line("x = xs[0];while x > 0:; x -= 1") == "an item of a list can be any number"
+  expect last_line("while k < n:; k += 1").starts_with("unknown at line 1: `k` may be far below 0")
+  expect last_line("x = xs[0];while x > 0:; x -= 1")
+    == "unknown at line 2: an item of a list can be any number"
 }
 
 test "a test is charged once more than the passes, at the values that it sees" {
-  lines = checks.checked(function("i = 0;while 0 not in xs[..i] and i < m:; i += 1")).lines
+  lines = checks.checked(sample("i = 0;while 0 not in xs[..i] and i < m:; i += 1")).lines
 
   // The slices have from 0 to m items, and each is copied and then searched.
   expect lines[1].steps is :at_most(steps) and steps.text(["n", "m"]) == "m^2 + 2 m + 1"
@@ -104,8 +90,8 @@ test "work that depends on a counter with a fixed step is summed as in a `for`" 
   )
   work = each("a = filled(i, 0)", "a = xs[i..]", "for j in 0..i:;  a = xs[j..i]")
   last = "; {work}; {change}"
-  counted = checks.checked(function("{start};while {condition}:{last}")).lines
-  ranged = checks.checked(function("for i in {range}:; {work}")).lines
+  counted = checks.checked(sample("{start};while {condition}:{last}")).lines
+  ranged = checks.checked(sample("for i in {range}:; {work}")).lines
   expect counted[counted.size - 1 - change.split(';').count()].steps
     == ranged[ranged.size - 1].steps
 }
@@ -115,7 +101,7 @@ test "a logarithm of a counter is summed too" {
 }
 
 test "a counter keeps its name in the derivation, whatever its step" {
-  source = function(
+  source = sample(
     each(
       "i = 0;while i < n:; a = filled(i, 0); i += 2",
       "i = n;while i > 0:; a = filled(i, 0); i -= 3",
@@ -341,7 +327,7 @@ test "a window is counted for each pass of a loop that starts it again" {
 
 test "each run of a window may add a pass that breaks" {
   lines =
-    checks.checked(function("j = 0;for x in xs:; while j < m:;  if j > x:;   break;  j += 1")).lines
+    checks.checked(sample("j = 0;for x in xs:; while j < m:;  if j > x:;   break;  j += 1")).lines
   expect lines[2..].map(cost => if cost.steps is :at_most(steps) {
     steps.text(["n", "m"])
   } else {
@@ -367,9 +353,7 @@ const leftovers: List<Text> = [
   "if i < n:; return zs + xs[i..];return zs + ys[j..]",
 ]
 
-fn merge_function(body: Str) -> Text {
-  "function join(xs: list[n], ys: list[m]) -> list:\n {body.replace(";", "\n ")}\n"
-}
+fn merge_function(body: Str) -> Text { function("join(xs: list[n], ys: list[m]) -> list", body) }
 
 test "a merge returns no more items than it was given" {
   body = each(
@@ -386,10 +370,11 @@ test "a merge returns no more items than it was given" {
 
 test "a merge sort is O(n log n), with its merge called or written out" {
   body = "{merging};{each(leftovers)}"
-  start = "function f(all: list[s]) -> list:\n if s <= 1:\n  return all\n xs = f(all[..s / 2])\n ys = f(all[s / 2..])\n"
+  header = "f(all: list[s]) -> list"
+  start = "if s <= 1:; return all;xs = f(all[..s / 2]);ys = f(all[s / 2..])"
   source = each(
-    "{merge_function(body)}{start} return join(xs, ys)",
-    "{start} n = len(xs)\n m = len(ys)\n {body.replace(";", "\n ")}",
+    merge_function(body) + function(header, "{start};return join(xs, ys)"),
+    function(header, "{start};n = len(xs);m = len(ys);{body}"),
   )
   expect checks.rate_of(source) == "O(s log(s))"
 }
@@ -498,12 +483,10 @@ test "a bubble sort may end each round at its last swap" {
 
 // Returns why the last `while` loop ends, and the bounds of its line and those after it.
 fn reading(body: Str) -> List<Text> {
-  analysis = checks.checked(function(body))
+  analysis = checks.checked(sample(body))
   at = analysis.lines.find_last_where(cost => cost.ending is not none) else return ["unknown"]
-  [copy analysis.lines[at].ending else ""] + analysis.lines[at..].map(cost => match cost.steps {
-    :at_most(steps) => steps.text(analysis.signature.size_names())
-    :unknown(why) => why.reason
-  })
+  bounds = analysis.lines[at..].map(cost => checks.bound_text(cost.steps, analysis))
+  [copy analysis.lines[at].ending else ""] + bounds
 }
 
 // Ways to reach LOOP with a base that's at least LEAST. `; LOOP` is a level further in.
@@ -517,7 +500,7 @@ const bases: List<Text> = [
 ]
 
 fn with_base(setting: Str, least: Int, looping: Str) -> Text {
-  inner = if setting.contains("; LOOP") { looping.replace(";", "; ") } else { looping }
+  inner = if setting.contains("; LOOP") { nested(looping) } else { looping }
   setting.replace("LOOP", inner).replace("LEAST", "{least}")
 }
 

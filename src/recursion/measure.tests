@@ -1,16 +1,12 @@
 import random
 import /src/checks { bound_of, rate_of }
+import /src/shorthand { function }
 import /src/verdict
-
-// A semicolon in `body` starts a new line.
-fn function(header: Str, target: Str, body: Str) -> Text {
-  "function {header}:\n target O({target})\n {body.replace(";", "\n ")}"
-}
 
 test "two sizes that fall together each bound the recursion" {
   target = each("n", "m")
   body = "if n == 0 or m == 0:; return;f(n - 1, m - 1)"
-  expect rate_of(function("f(n: nat, m: nat)", target, body)) == "O({target})"
+  expect rate_of(function("f(n: nat, m: nat)", "target O({target});{body}")) == "O({target})"
 }
 
 const sizes: List<Text> = ["a", "b", "c"]
@@ -22,7 +18,7 @@ fn meets(target: Str, body: Str, arguments: [Text]) -> Bool {
   verdicts = orders.map(order => {
     header = "f({order.map(at => "{sizes[at]}: nat").join(", ")}) -> list"
     call = "f({order.map(at => "{arguments[at]}").join(", ")})"
-    source = function(header, target, body.replace("CALL", call))
+    source = function(header, "target O({target});{body.replace("CALL", call)}")
     verdict.passes(checks.checked_all(source, runs: 4)[0])
   })
 
@@ -68,16 +64,18 @@ test "a size that leaves a line unknown doesn't hide one that meets the target" 
 
 test "the first size is kept unless only another meets the target" {
   body = "if k == 0 or n == 0:; return;f(k - 1, n / 2)"
-  source = function("f(k: nat, n: nat)", each("k", "k + n", "1", "log k"), body)
+  target = each("k", "k + n", "1", "log k")
+  source = function("f(k: nat, n: nat)", "target O({target});{body}")
   expect rate_of(source) == "O(k)"
   expect rate_of(source.replace("target", "#")) == "O(k)"
 }
 
 test "a caller is charged the bound that's reported, whatever its own target" {
   (target, expected) = each(("k", "3 a + 3"), ("log n", "3 log(b) + 3"))
-  callee = function("f(k: nat, n: nat)", target, "if k == 0 or n == 0:; return;f(k - 1, n / 2)")
-  caller = function("g(a: nat, b: nat)", each("a", "log b"), "f(a, b)")
-  expect bound_of("{callee}\n{caller}") == expected
+  body = "if k == 0 or n == 0:; return;f(k - 1, n / 2)"
+  callee = function("f(k: nat, n: nat)", "target O({target});{body}")
+  caller = function("g(a: nat, b: nat)", "target O({each("a", "log b")});f(a, b)")
+  expect bound_of(callee + caller) == expected
 }
 
 const base_cases: List<Text> = [

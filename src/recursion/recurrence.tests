@@ -1,14 +1,16 @@
 import /src/checks { bound_of, rate_of }
+import /src/shorthand
 
-// A semicolon in `body` starts a new line.
-fn function(parameters: Str, body: Str) -> Text {
-  "function f({parameters}) -> int:\n {body.replace(";", "\n ")}"
+const merge_slices: Str = embed "../../test/textbook/merge_slices.algo"
+
+fn recursion(parameters: Str, body: Str) -> Text {
+  shorthand.function("f({parameters}) -> int", body)
 }
 
-fn rate(parameters: Str, body: Str) -> Text { rate_of(function(parameters, body)) }
+fn rate(parameters: Str, body: Str) -> Text { rate_of(recursion(parameters, body)) }
 
 test "one call that subtracts a constant" {
-  expect bound_of(function("n: nat", "if n == 0:; return 1;return n * f(n - 1)")) == "2 n + 2"
+  expect bound_of(recursion("n: nat", "if n == 0:; return 1;return n * f(n - 1)")) == "2 n + 2"
   expect rate("n: int", "if n < -5:; return 1;return f(n - 3)") == "O(n)"
   expect rate("xs: list[n]", "if n == 0:; return 0;return xs[0] + f(xs[1..])") == "O(n^2)"
   expect rate("xs: list[n], i: nat", "if i >= n:; return 0;return xs[i] + f(xs, i + 1)") == "O(n)"
@@ -93,7 +95,7 @@ test "other forms of recursion are unknown" {
 test "a first call that doesn't recurse is charged in full, though a size would have grown" {
   doubling = "function g(k: nat):\n if k > 0:\n  g(k - 1)\n  g(k - 1)\n"
   expect rate_of(
-    doubling + function("n: nat, m: nat", "g(m);if n < 9:; return 0;return f(n - 1, m + 1)")
+    doubling + recursion("n: nat, m: nat", "g(m);if n < 9:; return 0;return f(n - 1, m + 1)")
   ) == "O(n * 2^n * 2^m)"
 }
 
@@ -114,7 +116,7 @@ test "a call is unknown if any loop around it has no constant count" {
 
 test "a recursion goes on down to the lowest base case of any call" {
   body = "if n > 9:; return f(n - 1);if n > 0:; return f(n - 1);return 0"
-  expect bound_of(function("n: nat", body)) == "4 n + 3"
+  expect bound_of(recursion("n: nat", body)) == "4 n + 3"
 }
 
 test "a size that grows while another is halved is unknown" {
@@ -203,7 +205,7 @@ test "a call in loops is counted as often as its line is charged" {
     "for i in 0..3:; for j in 0..2:;  if j <= i:;   a = CALL;   {each(ways_on)}; {each(ways_on)}"
   body = "if n == 0:; return 0;{loops};return 0"
 
-  charged = checks.checked(function("n: nat", body.replace("CALL", "0"))).lines[5].steps
+  charged = checks.checked(recursion("n: nat", body.replace("CALL", "0"))).lines[5].steps
   :at_most(times) = charged else panic("the loops are counted")
   expected = if times.text([]) == "1" { "O(n)" } else { "O({times.text([])}^n)" }
   expect rate("n: nat", body.replace("CALL", "f(n - 1)")) == expected
@@ -223,19 +225,7 @@ test "a call in a loop's last pass adds to those before and after it" {
   expect rate("n: nat", "if n == 0:; return 0;{calls}") == expected
 }
 
-test "a merge sort's base case may return a slice" {
-  expect rate_of("""
-    function sorted_part(xs: list[n], lo: nat, hi: nat) -> list:
-        if hi - lo <= 1:
-            return xs[lo..hi]
-        mid = (lo + hi) / 2
-        return merge(sorted_part(xs, lo, mid), sorted_part(xs, mid, hi))
-    function merge_sort(xs: list[n]) -> list:
-        target O(n log n)
-        return sorted_part(xs, 0, n)
-    """)
-    == "O(n log(n))"
-}
+test "a merge sort's base case may return a slice" { expect rate_of(merge_slices) == "O(n log(n))" }
 
 // Work on the items from LOW up to HIGH.
 const work_on_range: List<Text> = [
@@ -252,7 +242,7 @@ const work_on_range: List<Text> = [
 
 // Returns the bound of the last line of a base case's work, with every size but the list's as n.
 fn base_case_steps(parameters: Str, limit: Str, work: Str, call: Str) -> Text {
-  source = function(parameters, "if {limit}:; {work}; return 0;return {call}")
+  source = recursion(parameters, "if {limit}:; {work}; return 0;return {call}")
   lines = checks.checked("library pair_up(xs: list[n]) costs n^2\n{source}").lines
   :at_most(steps) = lines[lines.size - 3].steps else return "unknown"
   steps.text(["m", "n", "n"])
@@ -277,7 +267,7 @@ test "a base case may include its upper end, which may be an int" {
 
   // Anywhere, a loop by 2 up to an int is counted from 0.
   kind = if work.contains(" by 2") { "nat" } else { each("nat", "int") }
-  source = function(
+  source = recursion(
     "xs: list, lo: nat, hi: {kind}",
     "if hi - lo < 3:; {on_range}; return 0;return f(xs, (lo + hi) / 2 + 1, hi)",
   )
@@ -297,7 +287,7 @@ test "a base case is charged in full for work that its test doesn't limit" {
 test "a base case is limited by its test, whichever size bounds the recursion" {
   work = each(work_on_range.filter(code => not code.ends_with("in xs")))
   on_range = work.replace("LOW", "lo").replace("HIGH", "hi")
-  source = function(
+  source = recursion(
     "xs: list, lo: nat, hi: nat",
     "if hi - lo <= 4:; {on_range}; return 0;return f(xs, lo, hi - 1)",
   )

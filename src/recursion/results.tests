@@ -1,5 +1,6 @@
 import /src/checks { rate_of }
 import /src/growth
+import /src/shorthand { function, nested }
 
 const sorting: Str = embed "../../examples/sorting.algo"
 
@@ -54,9 +55,6 @@ test "a call that overshoots its base case doesn't return a list of negative len
     == "unknown at line 9: nothing limits the size of what `threes` returns"
 }
 
-// A semicolon in `body` starts a new line.
-fn function(header: Str, body: Str) -> Text { "function {header}:\n {body.replace(";", "\n ")}" }
-
 // Ways to work through the lists `left` and `right`, in steps that grow as their lengths do.
 const uses_of_halves: List<Text> = [
   "both = merge(left, right);for k in 0..len(both):; xs[k] = both[k]",
@@ -69,7 +67,7 @@ test "a recursion may use its calls' results, whether or not its own is made fro
   body = "left = f(xs[..n / 2]);right = f(xs[n / 2..]);{each(uses_of_halves)}"
   source = each(
     "if n <= 1:; return xs;{body};return {result}",
-    "if n > 1:; {body.replace(";", "; ")}; xs = {result};return xs",
+    "if n > 1:; {nested(body)}; xs = {result};return xs",
   )
   expect rate_of(function("f(xs: list[n]) -> list", source)) == "O(n log(n))"
 }

@@ -1,14 +1,14 @@
 import /src/checks { rate_of }
 import /src/report
+import /src/shorthand { function, nested }
 
-// A semicolon in `body` starts a new line.
-fn function(kind: Str, body: Str) -> Text {
-  "function f(xs: list[n], m: nat, k: {kind}, j: int):\n {body.replace(";", "\n ")}"
+fn with_k(kind: Str, body: Str) -> Text {
+  function("f(xs: list[n], m: nat, k: {kind}, j: int)", body)
 }
 
 // The report, without its heading.
 fn report_with(kind: Str, body: Str) -> Text {
-  source = function(kind, body)
+  source = with_k(kind, body)
   report.write(checks.checked(source), source.lines()).lines()[1..].join("\n")
 }
 
@@ -39,7 +39,7 @@ const uses_of_k: List<Text> = [
 ]
 
 fn guarded(guard: Str, use: Str) -> Text {
-  body = if guard.ends_with(" USE") { use.replace(";", "; ") } else { use }
+  body = if guard.ends_with(" USE") { nested(use) } else { use }
   "early = k;{guard.replace("USE", body)}"
 }
 
@@ -65,7 +65,7 @@ test "an int that may still be negative is unknown" {
     "if k < 0:; return;k = j;early = j;USE",
   )
   for use in uses_of_k {
-    expect rate_of(function("int", guarded(guard, use))).contains("may be far below 0")
+    expect rate_of(with_k("int", guarded(guard, use))).contains("may be far below 0")
   }
 }
 
@@ -78,37 +78,37 @@ test "a loop may start at any number that's tested, wherever it came from" {
     "if m > 3:; k = j",
     "for x in xs:; k += 1",
   )
-  expect rate_of(function("int", "{origin};if k < 0:; return;for i in k..n:; a = xs[..i]"))
+  expect rate_of(with_k("int", "{origin};if k < 0:; return;for i in k..n:; a = xs[..i]"))
     == "O(n^2)"
 }
 
 test "a loop from an int's opposite has a bound without its test" {
-  expect rate_of(function("int", "k = -k;if k < 0:; return;for i in k..n:; a = xs[..i]"))
+  expect rate_of(with_k("int", "k = -k;if k < 0:; return;for i in k..n:; a = xs[..i]"))
     == "O(n^2 + n k)"
 }
 
 test "an int that's replaced when it's negative can start a loop" {
-  expect rate_of(function("int", "if k < 0:; k = 0;for i in k..n:; a = 1")) == "O(n)"
+  expect rate_of(with_k("int", "if k < 0:; k = 0;for i in k..n:; a = 1")) == "O(n)"
 }
 
 test "a recursion on an int that can't be negative grows as one on a nat does" {
   base_case = each("k < 0 or k >= n", "k >= n or k < 0", "k >= n:; return;a = xs[..];if k < 0")
   next = each("k + 1", "k - 1", "(k + n) / 2 + 1")
   body = "if {base_case}:; return;for i in k..n:; print(i);f(xs, m, {next}, j)"
-  rate = rate_of(function("int", body))
+  rate = rate_of(with_k("int", body))
 
   // Only an int can count down to -1.
-  expect rate == if next == "k - 1" { "O(n k)" } else { rate_of(function("nat", body)) }
+  expect rate == if next == "k - 1" { "O(n k)" } else { rate_of(with_k("nat", body)) }
   expect rate.starts_with("O(")
 }
 
 test "a recursion is unknown if any of its calls may count up from far below 0" {
   body = "if k >= n:; return;if k >= 0:; f(xs, m, k + 2, j);else:; f(xs, m, k + 1, j)"
-  expect rate_of(function("int", body)).contains("`k` may be far below 0")
+  expect rate_of(with_k("int", body)).contains("`k` may be far below 0")
 }
 
 test "a caller may pass any number to a function that tests it" {
-  callee = function("int", "if k < 0:; return;for i in k..n:; a = 1")
+  callee = with_k("int", "if k < 0:; return;for i in k..n:; a = 1")
   call = each(
     "f(ys, 0, a, 0)",
     "f(ys, 0, -5, 0)",
@@ -116,7 +116,7 @@ test "a caller may pass any number to a function that tests it" {
     "if a >= b:\n  f(ys, 0, a - b, 0)",
     "if ys[0] > 0:\n  f(ys, 0, ys[0], 0)",
   )
-  expect rate_of("{callee}\nfunction g(ys: list[p], a: int, b: int):\n {call}") == "O(p)"
+  expect rate_of("{callee}function g(ys: list[p], a: int, b: int):\n {call}") == "O(p)"
 }
 
 test "an int keeps a bound that a nat wouldn't get" {
@@ -126,15 +126,15 @@ test "an int keeps a bound that a nat wouldn't get" {
     ("for i in k - 2..k:; f(xs, m, i, j)", "O(2^k)"),
   )
   library = "library pair_up(xs: list[n]) costs n^2\n"
-  expect rate_of(library + function("int", "if k < 2:; return;{body}")) == expected
+  expect rate_of(library + with_k("int", "if k < 2:; return;{body}")) == expected
 }
 
 test "a list's item that's tested may be subtracted" {
-  expect rate_of(function("int", "for x in xs:; if x >= 0:;  a = filled(n - x, 0)")) == "O(n^2)"
+  expect rate_of(with_k("int", "for x in xs:; if x >= 0:;  a = filled(n - x, 0)")) == "O(n^2)"
 }
 
 test "a recursion that loops from a tested int may meet its target by either size" {
   target = each("n m", "n log(j)")
   body = "if k < 0 or m == 0 or j <= 0:; return;for i in k..n:; print(i);f(xs, m - 1, k, j / 2)"
-  expect rate_of(function("int", "target O({target});{body}")) == "O({target})"
+  expect rate_of(with_k("int", "target O({target});{body}")) == "O({target})"
 }
