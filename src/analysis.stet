@@ -137,10 +137,10 @@ fn analyze_in_order(function: Function, callee: Callee, known: Map<Text, Callee>
   bases = try ranges.find(callee)
   untargeted = Function { ..function, target: none }
   (_, found) = picks.best(picked => {
-    analyze_with(Approach { picks: copy picked, keeps_gaps: true, bases }, untargeted, known)
+    analyze_with(Approach { picks: copy picked, keeps_widths: true, bases }, untargeted, known)
   })
 
-  signature = ranges.with_gaps(function.signature, bases)
+  signature = ranges.with_widths(function.signature, bases)
   Ordered { bases, signature, cost: found.cost, result: found.result }
 }
 
@@ -161,11 +161,11 @@ fn analyze_with(
     first = total_lines(function, findings, solve_recursion(findings))
   }
 
-  // So can keeping a gap, since the square of hi - lo is charged hi^2 + lo^2.
-  if findings.has_gaps and not approach.keeps_gaps {
-    approach.keeps_gaps = true
-    with_gaps = results.walk_with_limit(function, known, approach)
-    other = total_lines(function, with_gaps, solve_recursion(with_gaps))
+  // So can keeping a width, since the square of hi - lo is charged hi^2 + lo^2.
+  if findings.has_widths and not approach.keeps_widths {
+    approach.keeps_widths = true
+    with_widths = results.walk_with_limit(function, known, approach)
+    other = total_lines(function, with_widths, solve_recursion(with_widths))
     if other.0.is_cheaper_than(first.0) { first = other }
   }
 
@@ -193,10 +193,10 @@ fn blames_a_sign(lines: [LineCost], findings: Findings) -> Bool {
 
 // Returns each way to walk the function that could make a difference.
 fn approaches(tried: Approach, findings: Findings) -> List<Approach> {
-  var all: List<Approach> = [Approach { ..tried, uses_signs: false, keeps_gaps: false }]
+  var all: List<Approach> = [Approach { ..tried, uses_signs: false, keeps_widths: false }]
   if not findings.below_zero.is_empty() { all.push(Approach { ..all[0], uses_signs: true }) }
-  if findings.has_gaps {
-    all.append(all.map(each => Approach { ..each, keeps_gaps: true }))
+  if findings.has_widths {
+    all.append(all.map(each => Approach { ..each, keeps_widths: true }))
   }
 
   all

@@ -1,7 +1,7 @@
 // Functions that work between two of their parameters, such as lo and hi.
 //
 // A count of hi - lo items is raised to hi, since it would be negative if they were out of order.
-// So such a function is analyzed again, with hi standing for how far it is above lo. That holds for
+// So such a function is analyzed again, with hi standing for the *width* hi - lo. That holds for
 // the calls whose arguments are known to be in order.
 import ./callees { Callee }
 import ./estimate
@@ -28,10 +28,10 @@ pub fn find(callee: Callee) -> Bases? {
   for part in parts { total.increase(part.steps) }
   sizes = List.filled_by(callee.signature.parameters.size, symbol => size_of(symbol, bases))
 
-  // If only the gaps matter, or the logarithms of the ends, then nothing has been raised.
-  in_gaps = estimate.apply(total, sizes) catch _ { return none }
+  // If only the widths matter, or the logarithms of the ends, then nothing has been raised.
+  in_widths = estimate.apply(total, sizes) catch _ { return none }
   lowest = bases.values().filter(symbol => not bases.has(symbol))
-  is_raised = in_gaps.terms.any((product, _) => lowest.any(low => product.factor(low).power > 0))
+  is_raised = in_widths.terms.any((product, _) => lowest.any(low => product.factor(low).power > 0))
   if is_raised { bases } else { none }
 }
 
@@ -51,7 +51,7 @@ fn chain(symbol: Symbol, bases: Bases) -> List<Symbol> {
   found
 }
 
-// What a parameter equals, where each that has a base stands for its gap.
+// What a parameter equals, where each that has a base stands for its width.
 pub fn size_of(symbol: Symbol, bases: Bases) -> Formula {
   var size = formula.zero()
   for each in chain(symbol, bases) { size.increase(variable(each)) }
@@ -63,8 +63,8 @@ pub fn is_end(symbol: Symbol, bases: Bases) -> Bool {
   bases.any((high, low) => symbol == high or symbol == low)
 }
 
-// Names each size that's a gap, as in (hi - lo).
-pub fn with_gaps(take signature: Signature, bases: Bases) -> Signature {
+// Names each size that's a width, as in (hi - lo).
+pub fn with_widths(take signature: Signature, bases: Bases) -> Signature {
   names = signature.size_names()
   for high, low in bases {
     signature.parameters[high] = Parameter { name: "({names[high]} - {names[low]})", kind: :nat }

@@ -31,7 +31,7 @@ fn by_halves(work: Str) -> Text {
   )
 }
 
-test "work on what's gathered from lo..hi shrinks with the gap, in a helper or not" {
+test "work on what's gathered from lo..hi shrinks with the width, in a helper or not" {
   set_time_limit(120s)
   (gather, use) = ("tmp = [];{each(gatherings)}", each(uses))
   combine = function(helper, "{gather};{use};return xs")
@@ -59,7 +59,7 @@ test "a helper is charged for all that it gathers, if its indexes may be out of 
   expect rate_of(combine + caller) == "O(n^2)"
 }
 
-test "a bound isn't written with a gap where that would make it grow faster" {
+test "a bound isn't written with a width where that would make it grow faster" {
   gather = "tmp = [];for i in lo..hi:; tmp.append(i)"
   pairs = "for x in tmp:; a = x in tmp"
   caller = "f(xs: list, lo: nat, hi: nat)"
@@ -71,7 +71,7 @@ test "a bound isn't written with a gap where that would make it grow faster" {
   expect rate_of(source) == "O(hi^2)"
 }
 
-test "a gap is kept for the size that meets a recursion's target, though it isn't the first" {
+test "a width is kept for the size that meets a recursion's target, though it isn't the first" {
   work = "tmp = [];{gatherings[0]};{uses[0]};mid = (lo + hi) / 2"
   body = "target O(hi);if d == 0 or hi - lo <= 1:; return;{work};f(d - 1, xs, lo, mid)"
   expect rate_of(function("f(d: nat, xs: list, lo: nat, hi: nat)", body)) == "O(hi)"

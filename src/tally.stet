@@ -271,49 +271,49 @@ pub fn lift(steps: Formula, loops: [Loop]) -> Formula {
 
   if facts.imply(known, steps) { return steps }
 
-  // If n > i, then n is i + 1 + gap, for a gap that's at least 0. Written in such gaps, most counts
-  // have no negative terms to lose.
-  var shifted = steps, gaps = List<Gap>()
+  // If n > i, then n is i + 1 + h, for a height h that's at least 0. Written in such heights, most
+  // counts have no negative terms to lose.
+  var shifted = steps, minimums = List<Minimum>()
   for index in 0..known.size {
     invariant every at: Point {
       if is_pass_of(loops, at) {
-        moved_by(gaps, at).is_natural()
-          and are_counts(known, moved_by(gaps, at))
-          and shifted.value(moved_by(gaps, at)) == steps.value(at)
-          and every gap in gaps { gap.floor.is_plain(:origin) }
+        moved_by(minimums, at).is_natural()
+          and are_counts(known, moved_by(minimums, at))
+          and shifted.value(moved_by(minimums, at)) == steps.value(at)
+          and every minimum in minimums { minimum.floor.is_plain(:origin) }
       }
     }
 
-    gap = as_gap(known[index]) else continue
-    shifted = gap.enter(shifted)
-    known = gap.enter_all(known)
-    gaps.push(gap)
+    minimum = as_minimum(known[index]) else continue
+    shifted = minimum.enter(shifted)
+    known = minimum.enter_all(known)
+    minimums.push(minimum)
   }
 
   var lifted = sums.never_negative(shifted)
   spec raised = lifted
-  for index, gap in reverse gaps {
+  for index, minimum in reverse minimums {
     invariant every at: Point {
       if is_pass_of(loops, at) {
-        lifted.value(moved_by(gaps[..index], at)) == raised.value(moved_by(gaps, at))
+        lifted.value(moved_by(minimums[..index], at)) == raised.value(moved_by(minimums, at))
       }
     }
 
-    lifted = gap.leave(lifted)
+    lifted = minimum.leave(lifted)
   }
 
   lifted
 }
 
 // The fact that symbol >= floor.
-type Gap { symbol: Symbol, floor: Formula }
+type Minimum { symbol: Symbol, floor: Formula }
   claim @floor.has_no_power_of(@symbol)
 
-fn as_gap(fact: Formula) -> Gap? {
-  claim if result is some(gap) and fact.is_plain(:origin) { gap.floor.is_plain(:origin) }
-  claim if result is some(gap) {
+fn as_minimum(fact: Formula) -> Minimum? {
+  claim if result is some(minimum) and fact.is_plain(:origin) { minimum.floor.is_plain(:origin) }
+  claim if result is some(minimum) {
     every at: Point {
-      at.reading(gap.symbol).size.sub(gap.floor.value(at)) == fact.value(at)
+      at.reading(minimum.symbol).size.sub(minimum.floor.value(at)) == fact.value(at)
     }
   } by {
     if result is some(found) {
@@ -327,11 +327,11 @@ fn as_gap(fact: Formula) -> Gap? {
   [symbol] = gains.symbols() else return none
   floor = variable(symbol).sub(fact)
   if floor.mentions(symbol) or floor.positive_part().is_zero() { return none }
-  Gap { symbol, floor }
+  Minimum { symbol, floor }
 }
 
 // In the result, the symbol stands for how far it is above its floor.
-fn Gap.enter(self, subject: Formula) -> Formula {
+fn Minimum.enter(self, subject: Formula) -> Formula {
   claim if succeeds and @floor.is_plain(:origin) and subject.is_plain(:origin) {
     result.is_plain(:origin)
   }
@@ -347,7 +347,7 @@ fn Gap.enter(self, subject: Formula) -> Formula {
   subject.substitute(@symbol, variable(@symbol).add(@floor))
 }
 
-fn Gap.enter_all(self, known: [Formula]) -> List<Formula> {
+fn Minimum.enter_all(self, known: [Formula]) -> List<Formula> {
   claim if succeeds { result.size == known.size }
   claim every at: Point {
     if succeeds and @floor.is_plain(:origin) and at.has_plain_powers() and are_counts(known, at) {
@@ -359,7 +359,7 @@ fn Gap.enter_all(self, known: [Formula]) -> List<Formula> {
 }
 
 // Undoes `enter`.
-fn Gap.leave(self, subject: Formula) -> Formula {
+fn Minimum.leave(self, subject: Formula) -> Formula {
   claim every at: Point {
     if succeeds and @floor.is_plain(:origin) and at.has_plain_powers() {
       result.value(at) == subject.value(@moved(at))
@@ -376,10 +376,10 @@ pub fn Work.bound(self) -> Formula {
 
   // (high - low)^2 would be lifted to high^2 + low^2. Given low < high, it's at most high^2.
   for fact in @given {
-    gap = as_gap(fact) else continue
-    widest = variable(gap.symbol).sub(formula.constant(gap.floor.constant_part().ceil()))
-    rising = sums.never_negative(gap.enter(@steps))
-    other = sums.never_negative(rising.substitute(gap.symbol, widest))
+    minimum = as_minimum(fact) else continue
+    widest = variable(minimum.symbol).sub(formula.constant(minimum.floor.constant_part().ceil()))
+    rising = sums.never_negative(minimum.enter(@steps))
+    other = sums.never_negative(rising.substitute(minimum.symbol, widest))
     if growth.is_slower(other, best) { best = other }
   }
 

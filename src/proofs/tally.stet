@@ -1,4 +1,4 @@
-// Lemmas about writing a formula in terms of gaps.
+// Lemmas about writing a formula in terms of how far its symbols are above their floors.
 part of tally
 
 // Whether each fact is a whole number that's at least 0, and has no root.
@@ -11,32 +11,35 @@ spec fn is_count(fact: Formula, at: Point) -> Bool {
 }
 
 // The point at which an entered formula has the value that it had at `at`.
-spec fn Gap.moved(self, at: Point) -> Point {
+spec fn Minimum.moved(self, at: Point) -> Point {
   at.with_size(@symbol, at.reading(@symbol).size.sub(@floor.value(at)))
 }
 
-spec fn moved_by(gaps: [Gap], at: Point) -> Point {
+spec fn moved_by(minimums: [Minimum], at: Point) -> Point {
   claim if at.has_plain_powers() { result.has_plain_powers() }
 
-  last = gaps.last() else return at
-  last.moved(moved_by(gaps[..gaps.size - 1], at))
+  last = minimums.last() else return at
+  last.moved(moved_by(minimums[..minimums.size - 1], at))
 }
 
 // Putting the floor back gives the point that it started from.
-proof fn moves_back(gap: Gap, subject: Formula, at: Point) {
-  require at.has_plain_powers(), gap.floor.has_no_power_of(gap.symbol)
+proof fn moves_back(minimum: Minimum, subject: Formula, at: Point) {
+  require at.has_plain_powers(), minimum.floor.has_no_power_of(minimum.symbol)
 
-  spec there = gap.moved(at)
+  spec there = minimum.moved(at)
   claim subject.value(
-    there.with_size(gap.symbol, there.reading(gap.symbol).size.add(gap.floor.value(there)))
+    there.with_size(
+      minimum.symbol,
+      there.reading(minimum.symbol).size.add(minimum.floor.value(there)),
+    )
   ) == subject.value(at)
 
-  formula.ignores_powers(gap.floor, gap.symbol, at, there)
-  rational.sub_undoes_add(at.reading(gap.symbol).size, gap.floor.value(at))
+  formula.ignores_powers(minimum.floor, minimum.symbol, at, there)
+  rational.sub_undoes_add(at.reading(minimum.symbol).size, minimum.floor.value(at))
   formula.same_readings(
     subject,
-    gap.symbol,
-    there.with_size(gap.symbol, at.reading(gap.symbol).size),
+    minimum.symbol,
+    there.with_size(minimum.symbol, at.reading(minimum.symbol).size),
     at,
   )
 }

@@ -72,7 +72,7 @@ test "a recursion may use its calls' results, whether or not its own is made fro
   expect rate_of(function("f(xs: list[n]) -> list", source)) == "O(n log(n))"
 }
 
-test "a recursion between two ends may use results that are as long as the gap" {
+test "a recursion between two ends may use results that are as long as the width" {
   base_case = each(
     "if hi - lo <= 1:; return []",
     "if hi - lo <= 1:; return filled(hi - lo, 0)",

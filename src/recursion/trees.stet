@@ -109,9 +109,10 @@ fn Levels.sum(self, degree: Int, first: Symbol) -> Formula {
 
   // Take the calls with sizes from 2^k up to 2^(k + 1). A line of descent has at most `per_halving`
   // of them, so their sizes to the critical power total at most that times the first call's. To a
-  // power that's `gap` lower, it's 2^(k gap) times less, and that series sums to at most 2 / gap.
-  gap = ratio(min(@critical - degree, 100), 100)
-  power_of(first, @critical).scale(@per_halving().mul(whole(2)).div(gap).ceil())
+  // power that's `drop` lower, it's 2^(k drop) times less, and that series sums to at most
+  // 2 / drop.
+  drop = ratio(min(@critical - degree, 100), 100)
+  power_of(first, @critical).scale(@per_halving().mul(whole(2)).div(drop).ceil())
 }
 
 fn power_of(symbol: Symbol, degree: Int) -> Formula {

@@ -5,11 +5,11 @@ fn Walker.call(edit self, name: Str, arguments: [Expression], edit state: State)
   known = @callees
   callee = known.get(name) else panic("a callee is analyzed before its callers")
   values = arguments.map(argument => @evaluate(argument, edit state).size)
-  if callee.ordered is some(ordered) and @in_gaps(values, ordered.bases, state) is some(gaps) {
-    @has_gaps = true
-    if @keeps_gaps {
+  if callee.ordered is some(ordered) and @in_widths(values, ordered.bases, state) is some(widths) {
+    @has_widths = true
+    if @keeps_widths {
       Ordered { signature, cost, result, .. } = ordered
-      return @call_with(Callee { signature, cost, result }, gaps, edit state)
+      return @call_with(Callee { signature, cost, result }, widths, edit state)
     }
   }
 
@@ -17,16 +17,16 @@ fn Walker.call(edit self, name: Str, arguments: [Expression], edit state: State)
 }
 
 // Measures each argument from its base, if they're all known to be in order.
-fn Walker.in_gaps(self, values: [Formula], bases: Bases, state: State) -> List<Formula>? {
-  var gaps = copy values
+fn Walker.in_widths(self, values: [Formula], bases: Bases, state: State) -> List<Formula>? {
+  var widths = copy values
   for high, low in bases {
-    gaps[high] = values[high].sub(values[low])
-    if not [gaps[high], values[low]].all(each => @symbols.shows(each, state.known.facts)) {
+    widths[high] = values[high].sub(values[low])
+    if not [widths[high], values[low]].all(each => @symbols.shows(each, state.known.facts)) {
       return none
     }
   }
 
-  gaps
+  widths
 }
 
 fn Walker.call_with(edit self, callee: Callee, values: [Formula], edit state: State) -> Value {

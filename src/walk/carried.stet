@@ -204,7 +204,7 @@ fn Walker.add_up(self, initial: Formula, per_pass: Formula, effects: Effects) ->
   current = @innermost()
   so_far = tally.sum_so_far(per_pass, current, effects.is_reversed)
   in_all = tally.sum(per_pass, [current])
-  is_kept = @keeps_gaps and @is_gap(in_all, effects.known_before)
+  is_kept = @keeps_widths and @is_width(in_all, effects.known_before)
   lifted = if is_kept { copy in_all } else { tally.lift(in_all, @loops[..@loops.size - 1]) }
   Drift {
     at_top: :at_most(initial.add(so_far)),
@@ -212,8 +212,8 @@ fn Walker.add_up(self, initial: Formula, per_pass: Formula, effects: Effects) ->
   }
 }
 
-// Whether a count has a size taken off it, as hi - lo has, and is known not to be negative.
-fn Walker.is_gap(self, count: Formula, known: [Formula]) -> Bool {
+// A width is a count that has a size taken off it, as hi - lo has, and is known not to be negative.
+fn Walker.is_width(self, count: Formula, known: [Formula]) -> Bool {
   count.neg().positive_part().symbols().any(symbol => symbol < @symbols.size_count)
     and @symbols.lowest(count, known) is some(least)
     and least.sign() >= 0

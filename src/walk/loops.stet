@@ -88,8 +88,8 @@ fn Walker.walk_loop(edit self, repetition: Repetition, body: [Statement], edit s
   }
 
   state.point = @paths.join(effects.ends.map(end => end.point) + next_passes + [state.point])
-  if not carried.is_empty() and @is_gap(passes.counted.most_passes(), effects.known_before) {
-    @has_gaps = true
+  if not carried.is_empty() and @is_width(passes.counted.most_passes(), effects.known_before) {
+    @has_widths = true
   }
 
   at_exit = @limit_symbols(carried, effects)

@@ -209,15 +209,15 @@ fn Walker.test_given(
   outcome
 }
 
-// `gap` is the right side minus the left.
-fn Walker.compare(self, operator: Operator, gap: Formula, known: Known) -> Outcome {
+// `difference` is the right side minus the left.
+fn Walker.compare(self, operator: Operator, difference: Formula, known: Known) -> Outcome {
   match operator {
-    :below => @is_positive(gap, known)
-    :above => @is_positive(gap.neg(), known)
-    :at_least => @is_positive(gap, known).reversed()
-    :at_most => @is_positive(gap.neg(), known).reversed()
-    :equal => @is_zero(gap, known)
-    :unequal => @is_zero(gap, known).reversed()
+    :below => @is_positive(difference, known)
+    :above => @is_positive(difference.neg(), known)
+    :at_least => @is_positive(difference, known).reversed()
+    :at_most => @is_positive(difference.neg(), known).reversed()
+    :equal => @is_zero(difference, known)
+    :unequal => @is_zero(difference, known).reversed()
     else => panic("this operator isn't a comparison")
   }
 }

@@ -66,15 +66,15 @@ pub data Place { line: Int, call: Int = 0 }
 pub type Picks = Map<Place, Size>
 
 // If a walk `uses_signs`, an int is read as a nat wherever it's known not to be negative. If it
-// `keeps_gaps`, a count such as hi - lo isn't raised to hi where they're known to be in order. A
+// `keeps_widths`, a count such as hi - lo isn't raised to hi where they're known to be in order. A
 // parameter with a base is taken to be at least that, and its symbol is how far above.
 //
-// One that `is_coarse` has no second scout, finds no gaps to keep, and doesn't limit a `min` or a
+// One that `is_coarse` has no second scout, finds no widths to keep, and doesn't limit a `min` or a
 // base case by the tests around it.
 pub data Approach {
   picks: Picks,
   uses_signs: Bool = false,
-  keeps_gaps: Bool = false,
+  keeps_widths: Bool = false,
   bases: Bases = Map(),
   is_coarse: Bool = false,
 }
@@ -92,7 +92,7 @@ pub data Findings {
   indirect: Unknown?,       // A call that leads back to this function through another.
   endings: Map<Int, Text>,  // Why the `while` loop at each line ends, if it's known to.
   ways: Map<Place, Size>,   // How many there are, at each place that has several.
-  has_gaps: Bool,           // Whether a walk that `keeps_gaps` would find any to keep.
+  has_widths: Bool,         // Whether a walk that `keeps_widths` would find any to keep.
   is_coarse: Bool,
 }
 
@@ -119,8 +119,8 @@ type Walker {
   name: Text,
   promise: Formula?,
   uses_signs: Bool,
-  keeps_gaps: Bool = false,
-  has_gaps: Bool = false,
+  keeps_widths: Bool = false,
+  has_widths: Bool = false,
   is_coarse: Bool,
   picks: Picks = Map(),
   symbols: Symbols,
@@ -163,7 +163,7 @@ pub fn walk(
     name: signature.name,
     promise,
     uses_signs: approach.uses_signs,
-    keeps_gaps: approach.keeps_gaps,
+    keeps_widths: approach.keeps_widths,
     is_coarse: approach.is_coarse,
     picks: approach.picks,
     symbols: Symbols(signature.size_names()),
@@ -177,7 +177,7 @@ pub fn walk(
   result = walker.span_of(walker.returns.map(returned => returned.size), walker.symbols.size_count)
   below_zero = walker.ints.keys()
   endings = walker.explanations()
-  has_gaps = walker.has_gaps and not approach.is_coarse
+  has_widths = walker.has_widths and not approach.is_coarse
   Walker { symbols, first_local, charges, returns, sites, paths, indirect, ways, .. } = take walker
   Findings {
     symbols,
@@ -192,7 +192,7 @@ pub fn walk(
     indirect,
     endings,
     ways,
-    has_gaps,
+    has_widths,
     is_coarse: approach.is_coarse,
   }
 }
