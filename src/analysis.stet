@@ -82,7 +82,7 @@ fn analyze_all(
 ) -> Results {
   var known = Map.of(libraries, library => (library.signature.name, library)), all = Results()
   called = callees.called_by(functions)
-  for group in callees.in_order(functions) {
+  for group in callees.callees_first(functions) {
     for at in group {
       signature = functions[at].signature
       known[signature.name] = callees.in_progress(signature)
@@ -92,7 +92,7 @@ fn analyze_all(
       name = found.1.signature.name
       var kept = if plain.get(name) is some(other) { no_worse_than(other, found) } else { found }
       if called.has(name) and kept.0.recursion.is_empty() and not is_coarse {
-        kept.1.ordered = analyze_in_order(functions[at], kept.1, known)
+        kept.1.ordered = analyze_in_widths(functions[at], kept.1, known)
       }
 
       known[name] = kept.1
@@ -133,7 +133,7 @@ fn analyze_function(
 }
 
 // Analyzes it a second time, for the calls whose arguments are in order. It mustn't recurse.
-fn analyze_in_order(function: Function, callee: Callee, known: Map<Text, Callee>) -> Ordered? {
+fn analyze_in_widths(function: Function, callee: Callee, known: Map<Text, Callee>) -> Ordered? {
   bases = try ranges.find(callee)
   untargeted = Function { ..function, target: none }
   (_, found) = picks.best(picked => {
@@ -180,7 +180,7 @@ fn analyze_with(
 fn Analysis.is_cheaper_than(self, other: Analysis) -> Bool {
   :at_most(steps) = @total() else return false
   :at_most(usual) = other.total() else return true
-  growth.is_slower(steps, usual)
+  growth.is_cheaper(steps, usual)
 }
 
 // Whether a line is unknown because an int may be far below 0.

@@ -86,7 +86,7 @@ pub fn condense(works: [(Work, Formula)]) -> List<Work> {
 
 // Returns the functions' positions, with callees before their callers. Functions that call each
 // other are in one group.
-pub fn in_order(functions: [Function]) -> List<List<Int>> {
+pub fn callees_first(functions: [Function]) -> List<List<Int>> {
   positions = Map.of_pairs(List.filled_by(functions.size, at => (functions[at].signature.name, at)))
   var edges = List<(Int, Int)>()
   for at, function in functions {

@@ -202,7 +202,7 @@ pub fn text(terms: [Term], names: [Text]) -> Text {
   }
 }
 
-// Whether `a` is O(`b`), and not the other way around.
-pub fn is_slower(a: Formula, b: Formula) -> Bool {
+// Whether `a` grows more slowly than `b`: it's O(`b`), and not the other way around.
+pub fn is_cheaper(a: Formula, b: Formula) -> Bool {
   beyond(rate(a), rate(b)).is_empty() and not beyond(rate(b), rate(a)).is_empty()
 }

@@ -380,7 +380,7 @@ pub fn Work.bound(self) -> Formula {
     widest = variable(minimum.symbol).sub(formula.constant(minimum.floor.constant_part().ceil()))
     rising = sums.never_negative(minimum.enter(@steps))
     other = sums.never_negative(rising.substitute(minimum.symbol, widest))
-    if growth.is_slower(other, best) { best = other }
+    if growth.is_cheaper(other, best) { best = other }
   }
 
   best

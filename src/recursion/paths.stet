@@ -4,25 +4,25 @@
 // search and a search of both halves.
 import /src/fraction { Fraction, whole }
 
-// A place in the body. It's reached from earlier points, and may be a call.
-pub type Point = Size
+// A place in the body. It's reached from earlier waypoints, and may be a call.
+pub type Waypoint = Size
 
-data Node { after: List<Point>, call: Size? }
+data Node { after: List<Waypoint>, call: Size? }
 
 pub type Paths { nodes: List<Node> }
 
-pub const start: Point = 0
+pub const start: Waypoint = 0
 
 pub fn Paths.new() -> Paths { Paths { nodes: [Node { after: [], call: none }] } }
 
-pub fn Paths.add_call(edit self, after: Point, call: Size) -> Point {
+pub fn Paths.add_call(edit self, after: Waypoint, call: Size) -> Waypoint {
   @nodes.push(Node { after: [after], call })
   @nodes.size - 1
 }
 
-// Returns a point that's reached from any one of these.
-pub fn Paths.join(edit self, points: [Point]) -> Point {
-  after = Set.of(points).keys()
+// Returns a waypoint that's reached from any one of these.
+pub fn Paths.join(edit self, waypoints: [Waypoint]) -> Waypoint {
+  after = Set.of(waypoints).keys()
   if after is [only] { return only }
   @nodes.push(Node { after, call: none })
   @nodes.size - 1

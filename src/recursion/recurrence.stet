@@ -88,7 +88,7 @@ pub fn Recurrence.spread(self, work: Work, charge: Charge) -> Spread {
   }
 
   if base_cases.limit(work.steps, known + charge.sizes, @findings) is some(limited)
-      and growth.is_slower(limited, each_call) {
+      and growth.is_cheaper(limited, each_call) {
     each_call = limited
   }
 

@@ -3,8 +3,8 @@ import /src/samples { Curve, Power, evaluate, names }
 
 // Calls that are all made, one after another.
 fn in_a_row(count: Int) -> Calls {
-  var route = Paths(), point = paths.start
-  for call in 0..count { point = route.add_call(point, call) }
+  var route = Paths(), waypoint = paths.start
+  for call in 0..count { waypoint = route.add_call(waypoint, call) }
   Calls { paths: route, repeats: List.filled(count, whole(1)) }
 }
 

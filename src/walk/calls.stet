@@ -37,7 +37,7 @@ fn Walker.call_with(edit self, callee: Callee, values: [Formula], edit state: St
   }
 
   if name == @name {
-    state.point = @paths.add_call(state.point, @sites.size)
+    state.waypoint = @paths.add_call(state.waypoint, @sites.size)
     Known { facts, nonzero, zeros, .. } = state.known
     @sites.push(Site { line: @line, arguments: values, facts, nonzero, zeros, loops: @loops })
   } else {
@@ -62,7 +62,7 @@ fn Walker.call_with(edit self, callee: Callee, values: [Formula], edit state: St
 fn Walker.size_as(edit self, parameter: Parameter, argument: Formula, state: State) -> Formula {
   label = "argument({parameter.name})"
   if parameter.kind == :int
-      and (@hides_sign(argument) or not @symbols.shows(argument, state.known.facts)) {
+      and (@looks_negative(argument) or not @symbols.shows(argument, state.known.facts)) {
     return @symbols.add(label, :at_most(argument.positive_part()))
   }
 

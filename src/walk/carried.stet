@@ -214,7 +214,7 @@ fn Walker.add_up(self, initial: Formula, per_pass: Formula, effects: Effects) ->
 
 // A width is a count that has a size taken off it, as hi - lo has, and is known not to be negative.
 fn Walker.is_width(self, count: Formula, known: [Formula]) -> Bool {
-  count.neg().positive_part().symbols().any(symbol => symbol < @symbols.size_count)
+  subtracted_symbols(count).any(symbol => symbol < @symbols.size_count)
     and @symbols.lowest(count, known) is some(least)
     and least.sign() >= 0
 }

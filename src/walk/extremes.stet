@@ -83,7 +83,7 @@ fn Walker.apply_cost(self, cost: Formula, sizes: [Formula]) -> Formula {
   var highest = copy sizes
   for symbol, edit size in highest {
     most = size.constant_part().floor()
-    if @hides_sign(size)
+    if @subtracts_extreme(size)
         and size.positive_part().as_constant() is not none
         and never_falls(cost, symbol) {
       size = formula.constant(most)
@@ -91,6 +91,11 @@ fn Walker.apply_cost(self, cost: Formula, sizes: [Formula]) -> Formula {
   }
 
   estimate.apply(cost, highest)
+}
+
+// Whether it takes off the symbol of a `min` or a `max`, as the value of a `min` does.
+fn Walker.subtracts_extreme(self, size: Formula) -> Bool {
+  not @extremes.is_empty() and subtracted_symbols(size).any(symbol => @extremes.has(symbol))
 }
 
 // Whether a cost is known never to fall as this size rises.

@@ -57,14 +57,14 @@ fn Walker.walk_loop(edit self, repetition: Repetition, body: [Statement], edit s
   @line = header
 
   onward = jumps.filter(jump => not jump.is_break).map(jump => jump.state)
-  var next_passes = onward.map(end => end.point)
+  var next_passes = onward.map(end => end.waypoint)
   if repetition is :as_long_as(condition)
-      and @test_again(condition, onward, inner, first_local) is some(point) {
-    next_passes.push(point)
+      and @test_again(condition, onward, inner, first_local) is some(waypoint) {
+    next_passes.push(waypoint)
   }
 
   // If no pass can recurse and then go on to another, only the last pass recurses.
-  if next_passes.all(point => point == state.point) {
+  if next_passes.all(waypoint => waypoint == state.waypoint) {
     for edit site in @sites[first_site..] {
       site.loops.retain(each => each.counter != passes.counted.counter)
     }
@@ -87,7 +87,8 @@ fn Walker.walk_loop(edit self, repetition: Repetition, body: [Statement], edit s
     advances: advances(sweep, @sweeps[marks.sweeps..], carried),
   }
 
-  state.point = @paths.join(effects.ends.map(end => end.point) + next_passes + [state.point])
+  state.waypoint =
+    @paths.join(effects.ends.map(end => end.waypoint) + next_passes + [state.waypoint])
   if not carried.is_empty() and @is_width(passes.counted.most_passes(), effects.known_before) {
     @has_widths = true
   }
@@ -176,14 +177,17 @@ fn Walker.open_range(
   starts_later: Bool,
   state: State,
 ) -> (Loop, Formula) {
-  is_known = not @hides_sign(from) and from.symbols().all(symbol => not @symbols.is_unknown(symbol))
+  is_known =
+    not @looks_negative(from) and from.symbols().all(symbol => not @symbols.is_unknown(symbol))
   if range.step == whole(1) and is_known and @symbols.shows(from, state.known.facts) {
     counted = @count_passes(range.counter, from, to)
     return (counted, variable(counted.counter))
   }
 
   // If all that's known is that it starts at 0 or above, its passes are among those from 0.
-  if @hides_sign(from) and @hides_sign(from.sub(to)) and @symbols.shows(from, state.known.facts) {
+  if @looks_negative(from)
+      and @looks_negative(from.sub(to))
+      and @symbols.shows(from, state.known.facts) {
     counted = @count_passes(range.counter, formula.zero(), to)
     return (counted, variable(counted.counter))
   }

@@ -27,11 +27,11 @@ fn Known.add_zero(edit self, symbol: Symbol) {
   @facts.push(variable(symbol).neg())
 }
 
-// Whether a number still looks as if it may be far below 0. For example, j - k may be known to be
-// at least 0, when neither j nor k is. A `min` looks that way too, since it's written as a
-// difference.
-fn Walker.hides_sign(self, size: Formula) -> Bool {
-  if not @uses_signs and @extremes.is_empty() { return false }
-  losses = size.neg().positive_part().symbols()
-  losses.any(symbol => (@uses_signs and @ints.has(symbol)) or @extremes.has(symbol))
+// Whether a number's formula makes it look as if it may be far below 0, whatever is known about it.
+// For example, j - k may be known to be at least 0, when neither j nor k is.
+fn Walker.looks_negative(self, size: Formula) -> Bool {
+  (@uses_signs and subtracted_symbols(size).any(symbol => @ints.has(symbol)))
+    or @subtracts_extreme(size)
 }
+
+fn subtracted_symbols(size: Formula) -> List<Symbol> { size.neg().positive_part().symbols() }

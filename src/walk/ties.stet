@@ -119,7 +119,7 @@ fn Walker.is_no_worse(self, other: Formula, plain: Bound, first_removed: Symbol)
   :at_most(most) = @symbols.highest(other, first_removed, @line) else return false
   :at_most(usual) = plain else return true
   :at_most(usual_most) = @symbols.highest(usual, first_removed, @line) else return true
-  usual_most.sub(most).has_no_minus() or growth.is_slower(most, usual_most)
+  usual_most.sub(most).has_no_minus() or growth.is_cheaper(most, usual_most)
 }
 
 // Returns a formula that's at least both.

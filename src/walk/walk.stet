@@ -22,7 +22,7 @@ import /src/formula { Formula, TooLarge, variable }
 import /src/fraction { Fraction, ratio, whole }
 import /src/growth
 import /src/ranges { Bases }
-import /src/recursion/paths { Paths, Point }
+import /src/recursion/paths { Paths, Waypoint }
 import /src/sums
 import /src/symbols { Bound, Span, Symbols, Unknown, too_large }
 import /src/syntax { Action, Arm, Expression, Function, Operator, Range, Repetition }
@@ -110,7 +110,11 @@ data Known {
 }
 
 // How things stand at one point in the function.
-data State { values: Map<Text, Value> = Map(), known: Known = Known {}, point: Point = paths.start }
+data State {
+  values: Map<Text, Value> = Map(),
+  known: Known = Known {},
+  waypoint: Waypoint = paths.start,
+}
 
 data Jump { state: State, is_break: Bool }
 
@@ -352,7 +356,7 @@ fn Walker.merge(
     }),
   }
 
-  var merged = State { known: known_before, point: @paths.join(ends.map(end => end.point)) }
+  var merged = State { known: known_before, waypoint: @paths.join(ends.map(end => end.waypoint)) }
   for symbol in ends[0].known.zeros {
     if ends.all(end => end.known.zeros.has(symbol)) { merged.known.add_zero(symbol) }
   }

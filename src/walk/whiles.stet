@@ -56,8 +56,8 @@ fn Walker.starting_gap(self, gap: Gap, take state: State) -> Formula {
   for symbol, name in gap.names {
     first = state.value(name).size
     if gap.slope(symbol)?.sign() == -1
-        and @hides_sign(first)
-        and @hides_sign(gap.at(state).neg())
+        and @looks_negative(first)
+        and @looks_negative(gap.at(state).neg())
         and @symbols.shows(first, state.known.facts) {
       state.values[name] = number(formula.zero())
     }
@@ -210,7 +210,7 @@ fn Walker.suppose(edit self, condition: Expression, take state: State) -> Known 
   outcome.if_true
 }
 
-// Charges the test that follows a pass, at the values that the pass has left. Returns the point
+// Charges the test that follows a pass, at the values that the pass has left. Returns the waypoint
 // that it reaches. The pass began at `top`, when `first_local` was the next symbol.
 fn Walker.test_again(
   edit self,
@@ -218,10 +218,10 @@ fn Walker.test_again(
   take ends: List<State>,
   top: State,
   first_local: Symbol,
-) -> Point? {
+) -> Waypoint? {
   var state = try @merge(ends, top.known, first_local)
   @move_to(@line, state)
   @charge_step("each later test")
   _ = @test(condition, edit state)
-  state.point
+  state.waypoint
 }
