@@ -78,48 +78,73 @@ pub data Spread { parts: List<Work>, method: Text }
 
 // `work` is the charge's total in one call.
 pub fn Recurrence.spread(self, work: Work, charge: Charge) -> Spread {
-  symbols = @findings.symbols
   known = charge.facts + work.given
-  excess = @measure.value.sub(constant(@measure.floor))
-  is_counted = not symbols.shows(excess.neg(), known)
-  var each_call = @in_terms_of_size(work.steps, excess, known).positive_part()
-  if not is_counted {
-    each_call = estimate.replace_with_limit(each_call, @size(), formula.zero())
-  }
+  reach = @reach(known)
+  each_call = @in_one_call(work.steps, reach, known, charge.sizes)
 
-  if base_cases.limit(work.steps, known + charge.sizes, @findings) is some(limited)
-      and growth.is_cheaper(limited, each_call) {
-    each_call = limited
-  }
+  // The tree leaves out the leaves. There's one of those, and each call that branches adds more.
+  each_leaf = if reach.has_leaves { @at_floor(each_call) } else { formula.zero() }
+  more_leaves = fraction.larger(@most_calls.sub(whole(1)), whole(0))
+  var in_tree = if reach.has_inner_calls { each_call } else { formula.zero() }
+  in_tree.increase(each_leaf.scale(more_leaves))
+  total = each_leaf.add(@tree.sum(in_tree, @size(), @first()))
 
-  var counted = formula.zero(), total = formula.zero()
-  if is_counted { counted.increase(each_call) }
-  if not symbols.shows(excess.plus(-1), known) {
-    // The tree leaves out the calls at or below the floor. There's one of those, and each call that
-    // branches adds more.
-    total = estimate.replace_with_limit(each_call, @size(), formula.zero())
-    counted.increase(total.scale(fraction.larger(@most_calls.sub(whole(1)), whole(0))))
-  }
-
-  total.increase(@tree.sum(counted, @size(), @first()))
   always = total.filter((product, _) => not product.mentions(@first()))
+  rest = @with_growth(total, charge.line).sub(always)
+  parts: List<Work> = [Work { steps: always }, @if_recursing(rest)]
+  Spread { parts, method: @tree.describe(in_tree, @size()) }
+}
+
+// The calls in which a line may run. An inner call is above the floor, and a leaf isn't.
+data Reach { has_inner_calls: Bool, has_leaves: Bool }
+
+fn Recurrence.reach(self, known: [Formula]) -> Reach {
+  excess = @excess()
+  Reach {
+    has_inner_calls: not @findings.symbols.shows(excess.neg(), known),
+    has_leaves: not @findings.symbols.shows(excess.plus(-1), known),
+  }
+}
+
+// How far the current call's measure is above the floor.
+fn Recurrence.excess(self) -> Formula { @measure.value.sub(constant(@measure.floor)) }
+
+// A leaf's size in the tree is 0.
+fn Recurrence.at_floor(self, steps: Formula) -> Formula {
+  estimate.replace_with_limit(steps, @size(), formula.zero())
+}
+
+// Bounds a line's steps in any one call that it runs in. `sizes` are the charge's.
+fn Recurrence.in_one_call(
+  self,
+  steps: Formula,
+  reach: Reach,
+  known: [Formula],
+  sizes: [Formula],
+) -> Formula {
+  // A base case is limited by the measure, which is at its floor there.
+  var by_measure = @in_terms_of_size(steps, known).positive_part()
+  if not reach.has_inner_calls { by_measure = @at_floor(by_measure) }
+
+  // Its test may limit a width that isn't the measure, or that can't be put in the steps exactly.
+  by_test = base_cases.limit(steps, known + sizes, @findings) else return by_measure
+  if growth.is_cheaper(by_test, by_measure) { by_test } else { by_measure }
+}
+
+// Raises each size that grows from call to call to the most that it can reach.
+fn Recurrence.with_growth(self, take total: Formula, line: Int) -> Formula {
   for symbol in total.symbols().filter(symbol => symbol < @size()) {
-    rise = @growth(symbol, charge.line)
-    if rise.sign() > 0 {
-      total = estimate.replace_with_limit(
-        total,
-        symbol,
-        variable(@first()).scale(rise).add(variable(symbol)),
-      )
-    }
+    rise = @rise(symbol, line)
+    if rise.sign() <= 0 { continue }
+    most = variable(@first()).scale(rise).add(variable(symbol))
+    total = estimate.replace_with_limit(total, symbol, most)
   }
 
-  parts: List<Work> = [Work { steps: always }, @if_recursing(total.sub(always))]
-  Spread { parts, method: @tree.describe(counted, @size()) }
+  total
 }
 
 // Rewrites one call's steps with its size in the tree, or 0 if that's negative, where it can.
-fn Recurrence.in_terms_of_size(self, steps: Formula, excess: Formula, known: [Formula]) -> Formula {
+fn Recurrence.in_terms_of_size(self, steps: Formula, known: [Formula]) -> Formula {
   sizes = @measure.formula
   if sizes.symbols() is [only] and sizes == variable(only) {
     limit = variable(@size()).add(constant(fraction.larger(@measure.floor, whole(0))))
@@ -129,7 +154,7 @@ fn Recurrence.in_terms_of_size(self, steps: Formula, excess: Formula, known: [Fo
   // For high - low, put high - size in place of low. That's exact if none of them is negative.
   symbols = @findings.symbols
   low = @measure.subtracted else return steps
-  is_exact = symbols.shows(excess, known)
+  is_exact = symbols.shows(@excess(), known)
     and sizes.symbols().all(symbol => symbols.shows(@findings.parameters[symbol], known))
   if not is_exact { return steps }
   steps.substitute(
@@ -140,7 +165,7 @@ fn Recurrence.in_terms_of_size(self, steps: Formula, excess: Formula, known: [Fo
 
 // The most that a size rises from one call to the next. A chain of calls is no longer than the
 // first call's size, but that would be far too much for one that divides.
-fn Recurrence.growth(self, symbol: Symbol, line: Int) -> Fraction {
+fn Recurrence.rise(self, symbol: Symbol, line: Int) -> Fraction {
   name = @findings.symbols.names[symbol]
   why = Unknown { line, reason: "the steps depend on {name}, which may grow from call to call" }
   var most = whole(0)
