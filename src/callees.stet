@@ -3,7 +3,7 @@ import graph
 import ./formula { Formula }
 import ./fraction { whole }
 import ./ranges { Bases }
-import ./symbols { Span, Unknown }
+import ./symbols { Span, no_limit_on }
 import ./syntax { Expression, Function, Library, Signature, Statement }
 import ./tally { Work }
 
@@ -50,11 +50,8 @@ pub fn in_progress(signature: Signature) -> Callee {
   Callee { signature, cost: :in_progress, result: unknown_result(signature) }
 }
 
-pub fn no_limit(name: Str) -> Text { "nothing limits the size of what `{name}` returns" }
-
 fn unknown_result(signature: Signature) -> Span {
-  reason = no_limit(signature.name)
-  Span { low: none, high: :unknown(Unknown { line: signature.line, reason }) }
+  Span { low: none, high: :unknown(no_limit_on(signature.name, signature.line)) }
 }
 
 // Each caller could otherwise have twice the parts of the function that it calls.

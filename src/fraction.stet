@@ -113,6 +113,11 @@ pub fn Fraction.div(self, other: Fraction) -> Fraction {
   reduced(@top.mul(other.bottom), @bottom.mul(other.top))
 }
 
+// The divisor may be negative, which `div` doesn't allow.
+pub fn signed_ratio(dividend: Fraction, divisor: Fraction) -> Fraction {
+  dividend.mul(divisor).div(divisor.pow(2))
+}
+
 pub fn Fraction.pow(self, exponent: Size) -> Fraction {
   claim result.value() == @value().power(exponent) by {
     rational.power_ratio(@value(), @top.value(), @bottom.value(), exponent)

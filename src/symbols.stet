@@ -12,8 +12,9 @@ import ./meaning/point { Point }
 import ./meaning/rational
 import ./term { Symbol }
 
-// Why something has no bound. The reason is a clause, as in "`g` has no known bound".
-pub data Unknown { line: Int, reason: Text }
+// Why something has no bound. The reason is a clause, as in "`g` has no known bound". If it's
+// that nothing limits what a call returns, `unlimited_result` names the callee.
+pub data Unknown { line: Int, reason: Text, unlimited_result: Text? = none }
 
 pub type Bound = at_most(Formula) | unknown(Unknown)
 
@@ -52,6 +53,11 @@ pub fn Symbols.new(size_names: [Text]) -> Symbols {
 
 pub fn too_large(line: Int) -> Unknown {
   Unknown { line, reason: "the formula for this line is too large to work with" }
+}
+
+pub fn no_limit_on(callee: Str, line: Int) -> Unknown {
+  reason = "nothing limits the size of what `{callee}` returns"
+  Unknown { line, reason, unlimited_result: callee }
 }
 
 // Runs `work`, and turns a formula that's too large into an Unknown at this line.

@@ -1,7 +1,7 @@
 // Finds the size that a recursion shrinks, and how it shrinks it.
 import /src/estimate
 import /src/formula { Formula, variable }
-import /src/fraction { Fraction, whole }
+import /src/fraction { Fraction, signed_ratio, whole }
 import /src/symbols { Unknown }
 import /src/term { Symbol }
 import /src/walk/walk { Findings, Site }
@@ -182,8 +182,7 @@ fn ratio_of(
 ) -> Fraction? {
   :at_most(most) = findings.symbols.highest(next, findings.first_local, site.line) else return none
   size = term.of_symbol(leading)
-  weight = candidate.coefficient(size)
-  share = most.coefficient(size).mul(weight).div(weight.pow(2))  // The weight may be negative.
+  share = signed_ratio(most.coefficient(size), candidate.coefficient(size))
   if share.sign() <= 0 or not share.is_below(whole(1)) { return none }
   _ = try findings.symbols.lowest(
     estimate.apply(candidate, findings.parameters).scale(share).sub(next),

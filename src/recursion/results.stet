@@ -77,7 +77,7 @@ fn uses_result_of(name: Str, findings: Findings) -> Bool {
     if charge.steps is :at_most(steps) { amounts.push(steps) }
     amounts.any(
       amount => symbols.highest(amount, symbols.size_count, charge.line) is :unknown(why)
-        and why.reason == callees.no_limit(name)
+        and why.unlimited_result == name
     )
   })
 }

@@ -109,7 +109,7 @@ fn Walker.result_span(self, callee: Callee, sizes: [Formula], state: State) -> S
 
   high: Bound = match callee.result.high {
     :at_most(most) => :at_most(estimate.apply(most, sizes))
-    :unknown(_) => @unknown(callees.no_limit(callee.signature.name))
+    :unknown(_) => :unknown(no_limit_on(callee.signature.name, @line))
   }
 
   Span { low: callee.result.low.map(least => estimate.apply(least, sizes)), high }

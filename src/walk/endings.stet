@@ -139,11 +139,6 @@ fn Walker.multipliers(self, gap: Gap, trial: Trial) -> List<Fraction> {
   found
 }
 
-// The divisor may be negative.
-fn signed_ratio(dividend: Fraction, divisor: Fraction) -> Fraction {
-  dividend.mul(divisor).div(divisor.pow(2))
-}
-
 // Whether one whole number is at most that share of another.
 fn Walker.is_within(self, part: Formula, share: Fraction, all: Formula, known: Known) -> Bool {
   @holds(all.scale(share).sub(part).scale(fraction.of_integer(share.bottom)), known)

@@ -46,7 +46,7 @@ fn Walker.call_extreme(edit self, kind: Extremum, arguments: [Formula]) -> Formu
     excess = other.sub(base).scale(direction)
     :at_most(if kind == :min { @most_shortfall(excess) } else { excess.positive_part() })
   } else {
-    @unknown(callees.no_limit(kind.name))
+    :unknown(no_limit_on(kind.name, @line))
   }
 
   symbol = @symbols.next()

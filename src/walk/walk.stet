@@ -19,12 +19,12 @@ part ties
 import /src/callees { Callee, Extremum, Ordered }
 import /src/estimate
 import /src/formula { Formula, TooLarge, variable }
-import /src/fraction { Fraction, ratio, whole }
+import /src/fraction { Fraction, ratio, signed_ratio, whole }
 import /src/growth
 import /src/ranges { Bases }
 import /src/recursion/paths { Paths, Waypoint }
 import /src/sums
-import /src/symbols { Bound, Span, Symbols, Unknown, too_large }
+import /src/symbols { Bound, Span, Symbols, Unknown, no_limit_on, too_large }
 import /src/syntax { Action, Arm, Expression, Function, Operator, Range, Repetition }
 import /src/syntax { Parameter, Signature, Statement, Type }
 import /src/tally { Loop }
