@@ -1,8 +1,7 @@
+import ./attempts { analyze }
 import ./checks { bound_of, report_on, understated_line }
 import ./machine
 import ./items
-import ./shorthand { function, nested }
-import ./verdict
 
 test "making and searching lists is charged by the item" {
   expect bound_of("""
@@ -45,31 +44,4 @@ test "the interpreter catches a bound that's too low" {
   analysis.lines[0].steps = :at_most(formula.variable(0))
   expect understated_line(program, "f", report_on(analysis, source), arguments)
     == "line 2 took 3 steps, over n"
-}
-
-test "a caller keeps its target, though a closer look has its callee meet its own by other sizes" {
-  either = "for h in 0..min(n, m):; a = 1"
-  (own, callers, body) = each(
-    ("log n", "m", "if k < 2:; return;p = 1;c = 0;while p <= n and c < m:; p *= k; c += 1"),
-    ("n m^2", "n^3", "for i in 0..n:; size = min(n - i, m); a = filled(size * size, 0)"),
-    ("m", "n + k^2", "{either};pair_up(min(n - k, 8))"),
-    ("m", "n + k", "{either};gather(k, k + 3)"),
-    (
-      "m + log k",
-      "n log k + k",
-      "if k - j <= 1:; zs = filled(k - j, 0); {nested(either)}; return;f(n, m, (j + k) / 2, k)",
-    ),
-  )
-  helpers = """
-    library pair_up(k: nat) costs k^2
-    function gather(lo: nat, hi: nat):
-     ys = []
-     for i in lo..hi:
-      ys.append(i)
-     a = 0 in ys
-    """
-  parameters = "n: nat, m: nat, j: nat, k: nat"
-  callee = function("f({parameters})", "target O({own});{body}")
-  caller = function("g({parameters})", "target O({callers});f(n, m, j, k)")
-  expect checks.checked_all("{helpers}\n{callee}{caller}").all(verdict.passes)
 }

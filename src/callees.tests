@@ -1,4 +1,4 @@
-import ./analysis
+import ./attempts
 import ./checker
 import ./checks { bound_of, rate_of }
 import ./machine
@@ -17,7 +17,7 @@ test "a library call is charged what it declares" {
         for i in 0..solve(xs + xs, k):
             print(i)
     """)
-  expect analysis.analyze(exercise)[0].total() is :at_most(steps)
+  expect attempts.analyze(exercise)[0].total() is :at_most(steps)
     and steps.text(["n", "k"]) == "5 * 2^k + 4/3 n^2 + 8 n + 1"
 }
 
@@ -98,7 +98,7 @@ test "the size of a result follows its function's returns" {
 }
 
 test "a function may be called above its declaration, and with a negative number" {
-  analyses = analysis.analyze(
+  analyses = attempts.analyze(
     checker.load("function f():\n g(-9)\nfunction g(k: int):\n for i in 0..k:\n  k = i")
   )
   expect analyses.map(function => function.signature.name) == ["f", "g"]
@@ -157,7 +157,7 @@ test "a function that's defined further down is charged, wherever it's called" {
 test "a cost can equal its bound, though the bound's roots aren't fractions" {
   source = "library roots(v: nat) costs sqrt(v)\nfunction f(a: nat, b: nat):\n roots(a * b)"
   program = machine.load(source)
-  told = checks.report_on(analysis.analyze(program.exercise)[0], source)
+  told = checks.report_on(attempts.analyze(program.exercise)[0], source)
   expect told.rows[0].text == "a^0.5 b^0.5 + 1"
   expect checks.understated_line(program, "f", told, [:number(2), :number(2)]) is none
 }

@@ -2,6 +2,7 @@
 import big { Integer }
 import random
 import ./analysis { Analysis }
+import ./attempts
 import ./fraction
 import ./growth
 import ./items
@@ -48,7 +49,7 @@ pub fn checked(source: Str) -> Analysis {
 // itself.
 pub fn checked_all(source: Str, runs: Int = 40) -> List<Analysis> {
   program = machine.load(source) catch e { panic("line {e.line}: {e.message}\n{source}") }
-  var analyses = analysis.analyze(program.exercise), rng = random.new(source.size)
+  var analyses = attempts.analyze(program.exercise), rng = random.new(source.size)
   if analyses.map(function => (function.signature, function.target))
       != program.exercise.functions.map(function => (function.signature, function.target)) {
     panic("the functions that were analyzed aren't those that were written\n{source}")

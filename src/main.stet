@@ -5,7 +5,7 @@ import cli
 import io
 import printf
 import system
-import ./analysis
+import ./attempts
 import ./checker
 import ./report
 import ./tokens { Mistake }
@@ -29,7 +29,7 @@ data Reviewed { text: Text, meets_targets: Bool }
 
 fn review(contents: [u8]) -> Reviewed {
   claim if succeeds {
-    any analysis.analyze(_) returned functions {
+    any attempts.analyze(_) returned functions {
       result.meets_targets == every function in functions { verdict.passes(function) }
     }
   }
@@ -40,7 +40,7 @@ fn review(contents: [u8]) -> Reviewed {
     fail Mistake { line: 1, message: "there's no function to analyze" }
   }
 
-  functions = analysis.analyze(exercise)
+  functions = attempts.analyze(exercise)
   lines = source.lines()
   Reviewed {
     text: functions.map(function => report.write(function, lines)).join("\n"),

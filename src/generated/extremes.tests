@@ -1,6 +1,6 @@
 // Generated exercises that are full of `min` and `max`.
 import random
-import /src/analysis
+import /src/attempts
 import /src/checker
 import /src/checks
 import /src/verdict
@@ -41,7 +41,7 @@ fn exercise_with_extremes(seed: Int) -> Text {
 fn with_plain_targets(source: Str) -> Text {
   own = ["min", "max"].map(name => "\nlibrary {name}(a: int, b: int) -> int costs 1").join("")
   var lines: List<Text> = source.lines().map(line => "{line}")
-  for plain in analysis.analyze(checker.load("{source}{own}")) {
+  for plain in attempts.analyze(checker.load("{source}{own}")) {
     if plain.total() is :unknown(_) { continue }
     lines[plain.signature.line - 1].add("\n target {checks.rate_text(plain)}")
   }

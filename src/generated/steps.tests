@@ -1,6 +1,6 @@
 // Generated `while` loops whose step comes from a tree of `if`s.
 import random
-import /src/analysis
+import /src/attempts
 import /src/checks
 import /src/machine { Datum }
 import ./writer { Writer }
@@ -39,7 +39,7 @@ test "no loop that takes its step from a tree of `if`s takes more steps than its
     writer.add(2, "i += d")
     source = writer.lines.join("\n")
     program = machine.load(source)
-    function = analysis.analyze(program.exercise)[0]
+    function = attempts.analyze(program.exercise)[0]
     if function.total() is :unknown(_) { continue }
     bounded += 1
 

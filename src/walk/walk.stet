@@ -72,7 +72,7 @@ pub type Picks = Map<Place, Size>
 // One that `is_coarse` has no second scout, finds no widths to keep, and doesn't limit a `min` or a
 // base case by the tests around it.
 pub data Approach {
-  picks: Picks,
+  picks: Picks = Map(),
   uses_signs: Bool = false,
   keeps_widths: Bool = false,
   bases: Bases = Map(),
@@ -80,6 +80,7 @@ pub data Approach {
 }
 
 pub data Findings {
+  approach: Approach,
   symbols: Symbols,
   parameters: List<Formula>,  // What each one equals. For an int, that isn't just its size.
   first_local: Symbol,        // The parameters' values mention only the symbols before this one.
@@ -93,7 +94,6 @@ pub data Findings {
   endings: Map<Int, Text>,  // Why the `while` loop at each line ends, if it's known to.
   ways: Map<Place, Size>,   // How many there are, at each place that has several.
   has_widths: Bool,         // Whether a walk that `keeps_widths` would find any to keep.
-  is_coarse: Bool,
 }
 
 // `size` equals a number's value or a list's length. A bool's is 0.
@@ -184,6 +184,7 @@ pub fn walk(
   has_widths = walker.has_widths and not approach.is_coarse
   Walker { symbols, first_local, charges, returns, sites, paths, indirect, ways, .. } = take walker
   Findings {
+    approach,
     symbols,
     parameters,
     first_local,
@@ -197,7 +198,6 @@ pub fn walk(
     endings,
     ways,
     has_widths,
-    is_coarse: approach.is_coarse,
   }
 }
 
