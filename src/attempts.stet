@@ -1,7 +1,16 @@
 // Analyzes each function of an exercise in several ways, and decides which attempt is reported.
+//
+// Each step keeps the attempt that it starts with, unless another does better. From the outside in:
+// 1. `analyze` takes the full method, and falls back on the basic one.
+// 2. `analyze_by` takes a method, and falls back on the same one without `min` and `max`.
+// 3. `with_best_picks` takes the first part of each `while` test, and the first argument of each
+//    `min` and `max`. It tries others for a line that's unknown, or a target that's missed.
+// 4. `with_best_reading` reads ints as nats if a line needs it, and keeps widths if that's cheaper.
+// 5. `with_other_measure` solves a recursion by its other sizes, if the first misses the target.
 import ./analysis { Analysis, Attempt, LineCost, Recursion, total_lines }
 import ./callees { Callee, Ordered }
 import ./growth
+import ./methods { Method }
 import ./picks
 import ./ranges
 import ./recursion/recurrence
@@ -16,57 +25,50 @@ type Attempts = Map<Text, Attempt>
 
 // Returns the functions in the order that they were written.
 pub fn analyze(exercise: Exercise) -> List<Analysis> {
-  var all = analyze_exercise(exercise, is_coarse: false)
-
-  // A closer look can let a function meet its target by other sizes, and so cost its callers
-  // theirs.
-  called = callees.called_by(exercise.functions)
-  if all.any((_, found) => not verdict.passes(found.analysis))
-      and all.any((name, found) => called.has(name) and found.analysis.target is not none) {
-    for name, coarse in analyze_exercise(exercise, is_coarse: true) {
-      edit found = all.get(name) else panic("both have each function")
-      found = no_worse_than(coarse, found)
-    }
+  var all = analyze_by(methods.full, exercise)
+  if may_have_cost_a_target(all, exercise) {
+    // Every caller has been charged by now, so this fallback only changes a function's own report.
+    simpler = analyze_by(methods.basic, exercise)
+    for _, edit attempt in all { attempt = with_fallback(attempt, simpler) }
   }
 
-  all.map((_, found) => found.analysis).sorted_by(each => each.signature.line)
+  all.map((_, attempt) => attempt.analysis).sorted_by(each => each.signature.line)
 }
 
-fn analyze_exercise(exercise: Exercise, is_coarse: Bool) -> Attempts {
+// The full method can let a function meet its target by other sizes, and so cost a caller its own.
+fn may_have_cost_a_target(all: Attempts, exercise: Exercise) -> Bool {
+  called = callees.called_by(exercise.functions)
+  all.any((_, attempt) => not verdict.passes(attempt.analysis))
+    and all.any((name, attempt) => called.has(name) and attempt.analysis.target is not none)
+}
+
+fn analyze_by(method: Method, exercise: Exercise) -> Attempts {
   functions = exercise.functions
   libraries = exercise.libraries.map(callees.of_library)
-
-  // A limit on `min` or `max` can change which sizes a bound is in, and so cost a function or its
-  // callers their targets. So the exercise is also analyzed with them as plain library calls.
-  var plain = Attempts()
-  if callees.calls_extremum(functions, libraries) {
-    unlimited = libraries.map(each => Callee { ..each, extremum: none })
-    plain = analyze_all(functions, unlimited, Map(), is_coarse)
+  called = callees.called_by(functions)
+  has_extremes =
+    libraries.any(each => each.extremum is not none and called.has(each.signature.name))
+  simpler = if method.limits_extremes and has_extremes {
+    analyze_by(method.without_extremes(), exercise)
+  } else {
+    Attempts()
   }
 
-  analyze_all(functions, libraries, plain, is_coarse)
-}
-
-fn analyze_all(
-  functions: [Function],
-  libraries: [Callee],
-  plain: Attempts,
-  is_coarse: Bool,
-) -> Attempts {
   var known = Map.of(libraries, library => (library.signature.name, library)), all = Attempts()
-  called = callees.called_by(functions)
-  approach = Approach { is_coarse }
   for group in callees.callees_first(functions) {
     for at in group {
       signature = functions[at].signature
       known[signature.name] = callees.in_progress(signature)
     }
 
-    for (at, found) in group.map(at => (at, with_best_picks(functions[at], known, approach))) {
+    first_attempts =
+      group.map(at => (at, with_best_picks(functions[at], known, Approach { method })))
+    for (at, first) in take first_attempts {
+      // This fallback comes before the function's callers, so they're charged what it keeps.
+      var kept = with_fallback(first, simpler)
       name = functions[at].signature.name
-      var kept = if plain.get(name) is some(other) { no_worse_than(other, found) } else { found }
-      if called.has(name) and kept.analysis.recursion.is_empty() and not is_coarse {
-        kept.callee.ordered = analyze_in_widths(functions[at], kept.callee, known)
+      if method.finds_widths and called.has(name) and kept.analysis.recursion.is_empty() {
+        kept.callee.ordered = analyze_in_widths(functions[at], kept.callee, known, method)
       }
 
       known[name] = kept.callee
@@ -77,24 +79,35 @@ fn analyze_all(
   all
 }
 
-// Returns `found`, unless only the plain analysis meets the target, or only it has a bound.
-fn no_worse_than(plain: Attempt, found: Attempt) -> Attempt {
-  claim result == plain or result == found
-  claim if verdict.passes(plain.analysis) { verdict.passes(result.analysis) }
+// `simpler` has each function's attempt by a simpler method, or is empty if none was needed.
+fn with_fallback(take found: Attempt, simpler: Attempts) -> Attempt {
+  fallback = simpler.get(found.analysis.signature.name) else return found
+  no_worse_than(fallback, found)
+}
 
-  if verdict.passes(plain.analysis) and not verdict.passes(found.analysis) { return plain }
-  if plain.analysis.total() is :at_most(_) and found.analysis.total() is :unknown(_) {
-    plain
+// Returns `found`, unless only the fallback meets the target, or only it has a bound.
+fn no_worse_than(fallback: Attempt, found: Attempt) -> Attempt {
+  claim result == fallback or result == found
+  claim if verdict.passes(fallback.analysis) { verdict.passes(result.analysis) }
+
+  if verdict.passes(fallback.analysis) and not verdict.passes(found.analysis) { return fallback }
+  if fallback.analysis.total() is :at_most(_) and found.analysis.total() is :unknown(_) {
+    fallback
   } else {
     found
   }
 }
 
 // Analyzes it a second time, for the calls whose arguments are in order. It mustn't recurse.
-fn analyze_in_widths(function: Function, callee: Callee, known: Map<Text, Callee>) -> Ordered? {
+fn analyze_in_widths(
+  function: Function,
+  callee: Callee,
+  known: Map<Text, Callee>,
+  method: Method,
+) -> Ordered? {
   bases = try ranges.find(callee)
   untargeted = Function { ..function, target: none }
-  found = with_best_picks(untargeted, known, Approach { keeps_widths: true, bases }).callee
+  found = with_best_picks(untargeted, known, Approach { method, keeps_widths: true, bases }).callee
   signature = ranges.with_widths(function.signature, bases)
   Ordered { bases, signature, cost: found.cost, result: found.result }
 }

@@ -1,7 +1,7 @@
 import ./checks
 import ./shorthand { function, nested }
 
-test "a caller keeps its target, though a closer look has its callee meet its own by other sizes" {
+test "a caller keeps its target, though the full method has its callee meet its own by other sizes" {
   either = "for h in 0..min(n, m):; a = 1"
   (own, callers, body) = each(
     ("log n", "m", "if k < 2:; return;p = 1;c = 0;while p <= n and c < m:; p *= k; c += 1"),

@@ -97,12 +97,6 @@ pub fn callees_first(functions: [Function]) -> List<List<Int>> {
   graph.strongly_connected_components(List.filled_by(functions.size, at => at), edges)
 }
 
-// Whether any of the functions calls the standard `min` or `max`.
-pub fn calls_extremum(functions: [Function], libraries: [Callee]) -> Bool {
-  names = called_by(functions)
-  libraries.any(library => library.extremum is not none and names.has(library.signature.name))
-}
-
 pub fn called_by(functions: [Function]) -> Set<Text> {
   var names = Set<Text>()
   for function in functions { collect_calls(function.body, edit names) }

@@ -8,7 +8,7 @@ import ./measure
 // Returns a limit on one call's steps, if they depend on a width that's too narrow there to
 // recurse. What's `known` holds if it takes any steps.
 pub fn limit(steps: Formula, known: [Formula], findings: Findings) -> Formula? {
-  if steps.has_no_minus() or findings.approach.is_coarse { return none }
+  if steps.has_no_minus() or not findings.approach.method.limits_base_cases { return none }
 
   excess = findings.symbols.size_count  // The steps mention only sizes, so this symbol is free.
   with_steps = known + [steps]

@@ -46,7 +46,9 @@ fn Walker.call_with(edit self, callee: Callee, values: [Formula], edit state: St
     }
   }
 
-  if callee.extremum is some(extremum) and @call_extreme(extremum, values) is some(size) {
+  if @method.limits_extremes
+      and callee.extremum is some(extremum)
+      and @call_extreme(extremum, values) is some(size) {
     return number(size)
   }
 

@@ -60,7 +60,7 @@ fn Walker.call_extreme(edit self, kind: Extremum, arguments: [Formula]) -> Formu
 // i can be left out with n wherever it's known to be no larger.
 fn Walker.most_shortfall(self, excess: Formula) -> Formula {
   var most = excess.positive_part()
-  if most == excess or @is_coarse { return most }
+  if most == excess or not @method.tightens_min { return most }
   for product, _ in excess.positive_part().terms {
     if product.is_one() { continue }
     fewer = most.filter((each, _) => each != product)
@@ -76,7 +76,8 @@ fn Walker.most_shortfall(self, excess: Formula) -> Formula {
 // that's never cheaper. Otherwise the square of 8 - shortfall would add the shortfall's own.
 fn Walker.apply_cost(self, cost: Formula, sizes: [Formula]) -> Formula {
   exact = estimate.apply(cost, sizes)
-  if @is_coarse or not exact.positive_part().symbols().any(symbol => @extremes.has(symbol)) {
+  if not @method.tightens_min
+      or not exact.positive_part().symbols().any(symbol => @extremes.has(symbol)) {
     return exact
   }
 

@@ -49,7 +49,9 @@ fn has_while(action: Action) -> Bool {
 
 fn Walker.survey(self, repetition: Repetition, body: [Statement], state: State) -> Survey {
   var survey = @scout(repetition, body, state, looks_closer: false)
-  if repetition is not :as_long_as(_) or not survey.has_idle_gap or @is_coarse { return survey }
+  if repetition is not :as_long_as(_) or not survey.has_idle_gap or not @method.scouts_twice {
+    return survey
+  }
 
   // The first scout's endings stay in front, since a caller's target may rest on one.
   closer = @scout(repetition, body, state, looks_closer: true)
@@ -77,7 +79,7 @@ fn Walker.scout(
     extremes: @extremes,
     unsettled: @unsettled,
     line: @line,
-    is_coarse: @is_coarse,
+    method: @method,
     is_scout: true,
     looks_closer,
     is_tracing: true,

@@ -21,6 +21,7 @@ import /src/estimate
 import /src/formula { Formula, TooLarge, variable }
 import /src/fraction { Fraction, ratio, signed_ratio, whole }
 import /src/growth
+import /src/methods { Method }
 import /src/ranges { Bases }
 import /src/recursion/paths { Paths, Waypoint }
 import /src/sums
@@ -68,15 +69,12 @@ pub type Picks = Map<Place, Size>
 // If a walk `uses_signs`, an int is read as a nat wherever it's known not to be negative. If it
 // `keeps_widths`, a count such as hi - lo isn't raised to hi where they're known to be in order. A
 // parameter with a base is taken to be at least that, and its symbol is how far above.
-//
-// One that `is_coarse` has no second scout, finds no widths to keep, and doesn't limit a `min` or a
-// base case by the tests around it.
 pub data Approach {
+  method: Method,
   picks: Picks = Map(),
   uses_signs: Bool = false,
   keeps_widths: Bool = false,
   bases: Bases = Map(),
-  is_coarse: Bool = false,
 }
 
 pub data Findings {
@@ -125,7 +123,7 @@ type Walker {
   uses_signs: Bool,
   keeps_widths: Bool = false,
   has_widths: Bool = false,
-  is_coarse: Bool,
+  method: Method,
   picks: Picks = Map(),
   symbols: Symbols,
   first_local: Symbol = 0,
@@ -168,7 +166,7 @@ pub fn walk(
     promise,
     uses_signs: approach.uses_signs,
     keeps_widths: approach.keeps_widths,
-    is_coarse: approach.is_coarse,
+    method: approach.method,
     picks: approach.picks,
     symbols: Symbols(signature.size_names()),
     line: signature.line,
@@ -181,7 +179,7 @@ pub fn walk(
   result = walker.span_of(walker.returns.map(returned => returned.size), walker.symbols.size_count)
   below_zero = walker.ints.keys()
   endings = walker.explanations()
-  has_widths = walker.has_widths and not approach.is_coarse
+  has_widths = walker.has_widths and approach.method.finds_widths
   Walker { symbols, first_local, charges, returns, sites, paths, indirect, ways, .. } = take walker
   Findings {
     approach,
