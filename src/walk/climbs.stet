@@ -50,21 +50,6 @@ fn Walker.doubling(self, gap: Gap, symbol: Symbol, trial: Trial) -> Ending? {
   none
 }
 
-// A test of p * base is read as one of 2 p, if base is at least 2. That only widens the gap, since
-// a counter that doubles isn't negative.
-fn Walker.with_least_weight(self, take gap: Gap, symbol: Symbol, trial: Trial) -> Gap {
-  if not @looks_closer { return gap }
-  rest = gap.shape.without([symbol])
-  weight = rest.sub(gap.shape.substitute(symbol, formula.number(1)))
-  is_fixed = weight.symbols().all(each => not gap.names.has(each))
-    and rest.sub(weight.mul(variable(symbol))) == gap.shape
-  if is_fixed and @symbols.lowest(weight, trial.start.known.facts) is some(least) {
-    gap.shape = rest.sub(variable(symbol).scale(least.floor()))
-  }
-
-  gap
-}
-
 fn Walker.squaring(self, gap: Gap, symbol: Symbol, trial: Trial) -> Ending? {
   square = gap.shape.coefficient(power_term(symbol, 2))
   if square.sign() >= 0 { return none }

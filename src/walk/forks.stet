@@ -56,26 +56,10 @@ fn Walker.add_fork(edit self, take fork: Fork, edit known: Known) {
   @forks.push(fork)
 }
 
-// Has a symbol be at most one of the limits, as if each were a path. That says more than a formula
-// that's above them all.
-fn Walker.limit_by_either(edit self, symbol: Symbol, limits: [Formula], edit known: Known) {
-  branches = limits.map(limit => {
-    size = if limit.is_zero() { formula.zero() } else { @symbols.add("reach", :at_most(limit)) }
-    Branch { values: Map.of_pairs([(symbol, size)]), facts: [], forks: [] }
-  })
-
-  @add_fork(Fork { first: symbol, branches }, edit known)
-}
-
 // Returns cases that cover every path between them.
 fn Walker.cases(self, size: Formula, known: Known) -> List<Case> {
-  var cases: List<Case> = [Case { size, facts: known.facts, forks: known.forks }]
-
-  // A fact is at least 0, so one more than it isn't 0.
-  if @looks_closer {
-    cases[0].nonzero = known.nonzero + known.facts.map(fact => fact.plus(1))
-  }
-
+  nonzero = @known_nonzero(known)
+  var cases: List<Case> = [Case { size, facts: known.facts, forks: known.forks, nonzero }]
   for fork in reverse @forks {
     if cases.size >= max_cases { break }
 
@@ -92,21 +76,6 @@ fn Walker.cases(self, size: Formula, known: Known) -> List<Case> {
   }
 
   cases
-}
-
-// If p is at least 1 and base at least 2, then (p - 1) (base - 2) is at least 0. A product whose
-// symbols the size doesn't mention may be from another path, and is left out.
-fn Walker.product_facts(self, each: Case, zeros: [Symbol]) -> List<Formula> {
-  @products.filter_map(sides => {
-    var fact = formula.number(1)
-    for side in sides.map(written => written.without(zeros)) {
-      if not side.symbols().all(symbol => each.size.mentions(symbol)) { return none }
-      least = try @symbols.lowest(side, each.facts)
-      fact = fact.mul(side.sub(formula.constant(least.ceil())))
-    }
-
-    fact
-  })
 }
 
 // Whether a whole number is known to be at least 0.

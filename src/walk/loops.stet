@@ -25,8 +25,8 @@ fn Walker.walk_loop(edit self, repetition: Repetition, body: [Statement], edit s
   is_surveyed = repetition is :as_long_as(_) or body.any(statement => has_while(statement.action))
   survey = if is_surveyed { @survey(repetition, body, state) } else { Survey {} }
   passes = @open_loop(repetition, survey, edit state)
-  was_tracing = @is_tracing
-  @is_tracing = was_tracing or is_surveyed
+  outer_mode = @mode
+  if is_surveyed { @mode = :surveyed }
   marks = Marks {
     charges: @charges.size,
     assignments: @assignments.size,
@@ -98,8 +98,8 @@ fn Walker.walk_loop(edit self, repetition: Repetition, body: [Statement], edit s
   @settle(carried, at_exit, effects, edit state)
   _ = @loops.pop()
   if sweep is some(counted) { @sweeps.push(counted) }
-  @is_tracing = was_tracing
-  if not was_tracing { (@forks, @moves, @sweeps) = ([], [], []) }
+  @mode = outer_mode
+  if outer_mode == :plain { (@forks, @moves, @sweeps) = ([], [], []) }
 }
 
 fn Walker.innermost(self) -> read Loop { @loops[@loops.size - 1] }
@@ -206,10 +206,9 @@ fn Walker.count_passes(edit self, name: Str, from: Formula, to: Formula) -> Loop
   Loop { counter, from, to: end }
 }
 
-// Returns a whole number that's at least `to`, and that no unknown amount takes away from. A scout
-// that looks closer sums nothing, and needs the end as it is.
+// Returns a whole number that's at least `to`, and that no unknown amount takes away from.
 fn Walker.known_end(edit self, name: Str, to: Formula) -> Formula {
-  if @looks_closer { return to }
+  if @needs_exact_ends() { return to }
   end = @symbols.without_unknown_losses(to)
   if end == to or end.has_whole_coefficients() { return end }
   @symbols.add("end({name})", :at_most(end.positive_part()))

@@ -4,7 +4,7 @@
 // risen or fallen from its start, and gives up each hunch that a pass may break. Those that are
 // left hold in every pass, by induction. A scout's charges and symbols are thrown away.
 //
-// If that leaves a `while` test's gap with no use, a second scout looks closer, which takes longer.
+// If that leaves a `while` test's gap with no use, a second scout works out more.
 part of walk
 
 // Which ways a variable may have moved from its value before the loop.
@@ -48,25 +48,25 @@ fn has_while(action: Action) -> Bool {
 }
 
 fn Walker.survey(self, repetition: Repetition, body: [Statement], state: State) -> Survey {
-  var survey = @scout(repetition, body, state, looks_closer: false)
+  var survey = @scout(:first_scout, repetition, body, state)
   if repetition is not :as_long_as(_) or not survey.has_idle_gap or not @method.scouts_twice {
     return survey
   }
 
   // The first scout's endings stay in front, since a caller's target may rest on one.
-  closer = @scout(repetition, body, state, looks_closer: true)
-  more = closer.endings.filter(ending => not survey.endings.has(ending))
-  if not more.is_empty() { survey.trends = closer.trends }
+  second = @scout(:second_scout, repetition, body, state)
+  more = second.endings.filter(ending => not survey.endings.has(ending))
+  if not more.is_empty() { survey.trends = second.trends }
   survey.endings.append(more)
   survey
 }
 
 fn Walker.scout(
   self,
+  mode: Mode,
   repetition: Repetition,
   body: [Statement],
   take state: State,
-  looks_closer: Bool,
 ) -> Survey {
   var scout = Walker {
     callees: @callees,
@@ -80,9 +80,7 @@ fn Walker.scout(
     unsettled: @unsettled,
     line: @line,
     method: @method,
-    is_scout: true,
-    looks_closer,
-    is_tracing: true,
+    mode,
   }
 
   trial = scout.try_pass(repetition, body, edit state)
@@ -99,52 +97,14 @@ fn Walker.pass_over(edit self, repetition: Repetition, body: [Statement], edit s
   trial = @try_pass(repetition, body, edit state)
   for inner in trial.carried {
     name = inner.name
-    trend = trial.trends.get(name) else panic("each variable that's carried has a trend")
+    trend = trial.trend(name)
     moved = @carry(name, state.value(name))
     state.values[name] = moved.value()
-    for at, symbol in inner.symbols() {
-      if @looks_closer
-          and inner.can_grow(symbol, trend.at_exit)
-          and @reach(inner, symbol, trial, first_assignment) is some(most) {
-        limits = [inner.distance(symbol, inner.start.size), most]
-        @limit_by_either(moved.symbols()[at], limits, edit state.known)
-      }
-    }
-
+    @limit_by_reach(moved, inner, trial, first_assignment, edit state.known)
     if not trend.at_exit.may_rise { Hunch.never_rises(moved).assume(edit state.known) }
     if not trend.at_exit.may_fall { Hunch.never_falls(moved).assume(edit state.known) }
     state.values[name] = state.value(name)
   }
-}
-
-// How far a loop can take a variable's gain or loss, if it moves it at all. That's the most that's
-// assigned to it, or else a constant for each pass of a `for`.
-fn Walker.reach(
-  self,
-  carried: Carried,
-  symbol: Symbol,
-  trial: Trial,
-  first_assignment: Size,
-) -> Formula? {
-  first_own = trial.counted?.counter else trial.carried[0].gain
-  distances = @assigned_distances(carried, symbol, first_assignment)
-
-  // A gap is at least 1 at the top of a pass. So adding the rest of it turns i into its limit.
-  slacks = trial.gaps.map(gap => gap.at(trial.top).plus(-1)) catch TooLarge(_) { [] }
-  for slack in [formula.zero()] + slacks {
-    raised = distances.map(distance => distance.add(slack))
-    if @highest_of(raised, first_own) is :at_most(most) { return most }
-  }
-
-  counted = try trial.counted
-  before = carried.distance(symbol, trial.top.value(carried.name).size)
-  moves = (trial.onward + trial.breaks).map(end => {
-    carried.distance(symbol, end.value(carried.name).size).sub(before).without(end.known.zeros)
-  })
-
-  :at_most(move) = @highest_of(moves, counted.counter) else return none
-  per_pass = fraction.larger((try move.as_constant()).floor(), whole(0))
-  counted.most_passes().scale(per_pass).add(carried.distance(symbol, carried.start.size))
 }
 
 fn Walker.try_pass(
@@ -251,6 +211,10 @@ fn leeway(name: Str, hunches: [Hunch]) -> Leeway {
     may_rise: not hunches.any(hunch => hunch is :never_rises(carried) and carried.name == name),
     may_fall: not hunches.any(hunch => hunch is :never_falls(carried) and carried.name == name),
   }
+}
+
+fn Trial.trend(self, name: Str) -> read Trend {
+  @trends.get(name) else panic("each variable that's carried has a trend")
 }
 
 fn Trial.fixed_step(self, name: Str) -> Fraction? {

@@ -106,7 +106,7 @@ fn Walker.evaluate(edit self, expression: Expression, edit state: State) -> Valu
 // no bound until the loop is settled, so its length alone is no reason to give up the exact size.
 // The length also limits a slice to a `min` or a `max`, whose own limit may be far above it.
 fn Walker.slice_size(edit self, take exact: Formula, length: Formula) -> Formula {
-  if @is_scout { return exact }
+  if @mode.is_scout { return exact }
   if @has_own_extreme(exact, length) { return @symbols.add("len(slice)", :at_most(length)) }
   if @symbols.is_bounded(exact) { return exact }
   follows_length = @symbols.unknowns_behind(length).has_all(@symbols.unknowns_behind(exact))
@@ -129,10 +129,7 @@ fn Walker.calculate(edit self, operator: Operator, left: Value, right: Formula) 
     :add => number(left.size.add(right))
     :subtract => number(left.size.sub(right))
     :multiply => {
-      if @looks_closer and left.size.as_constant() is none and right.as_constant() is none {
-        @products.push([left.size, right])
-      }
-
+      @note_product(left.size, right)
       number(left.size.mul(right)) catch TooLarge(_) {
         @unknown_value(:int, "product", :unknown(too_large(@line)))
       }
@@ -142,7 +139,7 @@ fn Walker.calculate(edit self, operator: Operator, left: Value, right: Formula) 
         return number(@quotient(left.size, divisor))
       }
 
-      if @is_scout {
+      if @mode.is_scout {
         return @value_within(@quotient_span(left.size, right), :int, "quotient")
       }
 

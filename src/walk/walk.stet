@@ -10,6 +10,7 @@ part choices
 part whiles
 part gaps
 part survey
+part second_scout
 part forks
 part endings
 part climbs
@@ -116,6 +117,15 @@ data State {
 
 data Jump { state: State, is_break: Bool }
 
+// A walk that's `surveyed` is inside a loop that scouts have been through. It keeps forks, moves
+// and sweeps, which only such a loop needs, and so do they.
+table Mode     | is_scout: Bool {
+  plain        | false
+  surveyed     | false
+  first_scout  | true
+  second_scout | true
+}
+
 type Walker {
   callees: read Map<Text, Callee>,
   name: Text,
@@ -143,10 +153,8 @@ type Walker {
   reasons: Map<Int, Reason> = Map(),  // Why the `while` loop at each line ends.
   ways: Map<Place, Size> = Map(),
   stops: Set<Symbol> = Set(),  // Each is how far a `while` loop's counter had got when it ended.
-  is_scout: Bool = false,
-  looks_closer: Bool = false,  // Only a scout does.
-  products: List<[Formula; 2]> = [],  // The two sides of each product that it then sees.
-  is_tracing: Bool = false,  // Whether it keeps the next three, which only a surveyed loop needs.
+  mode: Mode = :plain,
+  products: List<[Formula; 2]> = [],  // The two sides of each product that a second scout sees.
   forks: List<Fork> = [],
   moves: List<Move> = [],
   sweeps: List<Sweep> = [],
@@ -284,7 +292,7 @@ fn Walker.walk_action(edit self, action: Action, take state: State) -> State? {
     }
     :evaluate(call) => _ = @evaluate(call, edit state)
     :choose(arms, otherwise) => return @walk_choice(arms, otherwise, state)
-    :repeat(repetition, body) if @is_scout => @pass_over(repetition, body, edit state)
+    :repeat(repetition, body) if @mode.is_scout => @pass_over(repetition, body, edit state)
     :repeat(repetition, body) => @walk_loop(repetition, body, edit state)
     :finish(result) => {
       if result is some(expression) {
@@ -305,7 +313,7 @@ fn Walker.walk_action(edit self, action: Action, take state: State) -> State? {
 
 fn Walker.assign(edit self, name: Str, take value: Value, edit state: State) {
   @assignments.push((name, value.size))
-  if @is_tracing and not @is_scout and state.values.has(name) {
+  if @mode == :surveyed and state.values.has(name) {
     @moves.push(Move { name, change: value.size.sub(state.value(name).size), known: state.known })
   }
 
@@ -368,11 +376,11 @@ fn Walker.merge(
       sizes = ends.map(end => end.value(name).size)
       symbol = @symbols.next()
       any_of = @value_within(@span_of(sizes, first_local), value.kind, name)
-      if @is_tracing and any_of.size.mentions(symbol) { fork.tie(symbol, any_of.size, sizes) }
+      if @mode != :plain and any_of.size.mentions(symbol) { fork.tie(symbol, any_of.size, sizes) }
       merged.values[name] = any_of
     }
   }
 
-  if @is_tracing { @add_fork(fork, edit merged.known) }
+  if @mode != :plain { @add_fork(fork, edit merged.known) }
   merged
 }
