@@ -2,12 +2,12 @@
 part of walk
 
 fn Walker.call(edit self, name: Str, arguments: [Expression], edit state: State) -> Value {
-  known = @callees
+  known = @subject.callees
   callee = known.get(name) else panic("a callee is analyzed before its callers")
   values = arguments.map(argument => @evaluate(argument, edit state).size)
   if callee.ordered is some(ordered) and @in_widths(values, ordered.bases, state) is some(widths) {
-    @has_widths = true
-    if @keeps_widths {
+    @found.has_widths = true
+    if @approach.keeps_widths {
       Ordered { signature, cost, result, .. } = ordered
       return @call_with(Callee { signature, cost, result }, widths, edit state)
     }
@@ -36,17 +36,17 @@ fn Walker.call_with(edit self, callee: Callee, values: [Formula], edit state: St
     sizes.push(@size_as(parameter, values[at], state))
   }
 
-  if name == @name {
-    state.waypoint = @paths.add_call(state.waypoint, @sites.size)
+  if name == @subject.name {
+    state.waypoint = @found.paths.add_call(state.waypoint, @found.sites.size)
     Known { facts, nonzero, zeros, .. } = state.known
-    @sites.push(Site { line: @line, arguments: values, facts, nonzero, zeros, loops: @loops })
+    @found.sites.push(Site { line: @line, arguments: values, facts, nonzero, zeros, loops: @loops })
   } else {
     @charge_call(callee, sizes) catch TooLarge(_) {
       @charge("calling `{name}`", :unknown(too_large(@line)))
     }
   }
 
-  if @method.limits_extremes
+  if @approach.method.limits_extremes
       and callee.extremum is some(extremum)
       and @call_extreme(extremum, values) is some(size) {
     return number(size)
@@ -79,7 +79,7 @@ fn Walker.size_as(edit self, parameter: Parameter, argument: Formula, state: Sta
 fn Walker.charge_call(edit self, callee: Callee, sizes: [Formula]) {
   name = callee.signature.name
   if callee.cost is :in_progress {
-    @indirect = Unknown { line: @line, reason: "`{name}` leads back to this function" }
+    @found.indirect = Unknown { line: @line, reason: "`{name}` leads back to this function" }
     return
   }
 
@@ -99,7 +99,7 @@ fn Walker.charge_call(edit self, callee: Callee, sizes: [Formula]) {
 }
 
 fn Walker.result_span(self, callee: Callee, sizes: [Formula], state: State) -> Span {
-  if callee.signature.name == @name and @promise is some(limit) {
+  if callee.signature.name == @subject.name and @subject.promise is some(limit) {
     most = estimate.apply(limit, sizes)
     return Span {
       low: none,

@@ -32,7 +32,7 @@ data Drift { at_top: Bound, at_exit: Bound }
 fn Walker.carry(edit self, name: Str, take start: Value) -> Carried {
   why = @unknown("`{name}` doesn't change by a known amount in each pass of this loop")
   gain = @symbols.next()
-  @unsettled.add(gain)
+  @origins.unsettled.add(gain)
   if start.kind == :list {
     _ = @symbols.add("len({name})", why)
     return Carried { name, start, gain, loss: none }
@@ -40,7 +40,7 @@ fn Walker.carry(edit self, name: Str, take start: Value) -> Carried {
 
   _ = @symbols.add("gain({name})", why)
   _ = @symbols.add("loss({name})", why)
-  @unsettled.add(gain + 1)
+  @origins.unsettled.add(gain + 1)
   Carried { name, start, gain, loss: gain + 1 }
 }
 
@@ -204,7 +204,7 @@ fn Walker.add_up(self, initial: Formula, per_pass: Formula, effects: Effects) ->
   current = @innermost()
   so_far = tally.sum_so_far(per_pass, current, effects.is_reversed)
   in_all = tally.sum(per_pass, [current])
-  is_kept = @keeps_widths and @is_width(in_all, effects.known_before)
+  is_kept = @approach.keeps_widths and @is_width(in_all, effects.known_before)
   lifted = if is_kept { copy in_all } else { tally.lift(in_all, @loops[..@loops.size - 1]) }
   Drift {
     at_top: :at_most(initial.add(so_far)),

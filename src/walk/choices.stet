@@ -35,7 +35,7 @@ fn Walker.widenings(self, take written: Extent, first: Symbol, known: Known) -> 
   var found: List<Extent> = [written]
 
   // A call's arguments only mention earlier calls.
-  for symbol in reverse @extremes.keys() {
+  for symbol in reverse @origins.extremes.keys() {
     if symbol < first { break }
     if found.all(each => not each.gap.mentions(symbol)) { continue }
     for at in 0..end_count {
@@ -118,7 +118,7 @@ data Way { ending: Ending, starts: Map<Text, Formula> = Map() }
 // Returns the ways to count a loop that has this reason to end, the preferred one first.
 fn Walker.ways_to_count(self, ending: Ending, state: State) -> List<Way> {
   gaps = ending.gaps()
-  if gaps.is_empty() or @extremes.is_empty() { return [Way { ending }] }
+  if gaps.is_empty() or @origins.extremes.is_empty() { return [Way { ending }] }
 
   var sum = Gap { shape: formula.zero(), names: gaps[0].names }
   for gap in gaps { sum.shape.increase(gap.shape) }

@@ -29,7 +29,7 @@ fn Walker.doubling(self, gap: Gap, symbol: Symbol, trial: Trial) -> Ending? {
   var factors = @multipliers(alone, trial).filter(factor => not factor.is_below(whole(2)))
 
   // A product gives no guess, but may double it too.
-  if factors.is_empty() and @products.is_empty() { return none }
+  if factors.is_empty() and @notes.products.is_empty() { return none }
   factors = factors.reversed()
   factors.push_unique(whole(2))
   widened = @with_least_weight(gap, symbol, trial)

@@ -145,7 +145,7 @@ fn Walker.is_within(self, part: Formula, share: Fraction, all: Formula, known: K
 }
 
 fn Walker.explanations(self) -> Map<Int, Text> {
-  Map.of_pairs(@reasons.map((line, reason) => (line, reason.sentence(@symbols))))
+  Map.of_pairs(@found.reasons.map((line, reason) => (line, reason.sentence(@symbols))))
 }
 
 fn Reason.sentence(self, symbols: Symbols) -> Text {

@@ -18,14 +18,14 @@ fn Extreme.value(self, symbol: Symbol) -> Formula {
 }
 
 fn Walker.extreme(self, symbol: Symbol) -> read Extreme {
-  @extremes.get(symbol) else panic("the symbol was made for a call")
+  @origins.extremes.get(symbol) else panic("the symbol was made for a call")
 }
 
 // Returns none if neither argument has a limit.
 fn Walker.call_extreme(edit self, kind: Extremum, arguments: [Formula]) -> Formula? {
   // A `while` test is evaluated several times, and a limit that's the same each time is one value.
   // That's no use for a `max` with no limit.
-  on_line = @extremes.keys().filter(symbol => @extreme(symbol).line == @line)
+  on_line = @origins.extremes.keys().filter(symbol => @extreme(symbol).line == @line)
   for symbol in on_line {
     earlier = @extreme(symbol)
     if earlier.kind != kind or earlier.arguments != arguments { continue }
@@ -52,7 +52,7 @@ fn Walker.call_extreme(edit self, kind: Extremum, arguments: [Formula]) -> Formu
   symbol = @symbols.next()
   _ = @symbols.add("{kind.symbol_name}({kind.name})", limit)
   extreme = Extreme { kind, line: @line, arguments, usable, base }
-  @extremes[symbol] = extreme
+  @origins.extremes[symbol] = extreme
   extreme.value(symbol)
 }
 
@@ -60,7 +60,7 @@ fn Walker.call_extreme(edit self, kind: Extremum, arguments: [Formula]) -> Formu
 // i can be left out with n wherever it's known to be no larger.
 fn Walker.most_shortfall(self, excess: Formula) -> Formula {
   var most = excess.positive_part()
-  if most == excess or not @method.tightens_min { return most }
+  if most == excess or not @approach.method.tightens_min { return most }
   for product, _ in excess.positive_part().terms {
     if product.is_one() { continue }
     fewer = most.filter((each, _) => each != product)
@@ -76,8 +76,8 @@ fn Walker.most_shortfall(self, excess: Formula) -> Formula {
 // that's never cheaper. Otherwise the square of 8 - shortfall would add the shortfall's own.
 fn Walker.apply_cost(self, cost: Formula, sizes: [Formula]) -> Formula {
   exact = estimate.apply(cost, sizes)
-  if not @method.tightens_min
-      or not exact.positive_part().symbols().any(symbol => @extremes.has(symbol)) {
+  if not @approach.method.tightens_min
+      or not exact.positive_part().symbols().any(symbol => @origins.extremes.has(symbol)) {
     return exact
   }
 
@@ -96,7 +96,8 @@ fn Walker.apply_cost(self, cost: Formula, sizes: [Formula]) -> Formula {
 
 // Whether it takes off the symbol of a `min` or a `max`, as the value of a `min` does.
 fn Walker.subtracts_extreme(self, size: Formula) -> Bool {
-  not @extremes.is_empty() and subtracted_symbols(size).any(symbol => @extremes.has(symbol))
+  not @origins.extremes.is_empty()
+    and subtracted_symbols(size).any(symbol => @origins.extremes.has(symbol))
 }
 
 // Whether a cost is known never to fall as this size rises.
@@ -117,7 +118,7 @@ fn is_smaller_constant(a: Formula, b: Formula) -> Bool {
 // Whether it has a limit, or would if the variables that the loops around it change have theirs.
 fn Walker.may_have_limit(self, take size: Formula) -> Bool {
   while size.symbols().last() is some(last) and last >= @symbols.size_count {
-    size = if @unsettled.has(last) and @symbols.is_unknown(last) {
+    size = if @origins.unsettled.has(last) and @symbols.is_unknown(last) {
       size.without([last])
     } else {
       @symbols.remove(size, last) catch _ { return false }
@@ -129,6 +130,8 @@ fn Walker.may_have_limit(self, take size: Formula) -> Bool {
 
 // Whether a size depends on a `min` or a `max` that another doesn't.
 fn Walker.has_own_extreme(self, size: Formula, other: Formula) -> Bool {
-  not @extremes.is_empty()
-    and @symbols.behind(size).difference(@symbols.behind(other)).any(each => @extremes.has(each))
+  not @origins.extremes.is_empty()
+    and @symbols.behind(size)
+      .difference(@symbols.behind(other))
+      .any(each => @origins.extremes.has(each))
 }

@@ -53,14 +53,14 @@ fn Fork.split(self, whole_case: Case) -> List<Case> {
 fn Walker.add_fork(edit self, take fork: Fork, edit known: Known) {
   if fork.branches[0].values.is_empty() { return }
   known.forks.push(fork.first)
-  @forks.push(fork)
+  @notes.forks.push(fork)
 }
 
 // Returns cases that cover every path between them.
 fn Walker.cases(self, size: Formula, known: Known) -> List<Case> {
   nonzero = @known_nonzero(known)
   var cases: List<Case> = [Case { size, facts: known.facts, forks: known.forks, nonzero }]
-  for fork in reverse @forks {
+  for fork in reverse @notes.forks {
     if cases.size >= max_cases { break }
 
     // Little is lost by merging one variable, so the last cases are kept for those that go

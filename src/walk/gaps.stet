@@ -57,7 +57,7 @@ fn Walker.find_gaps(edit self, condition: Expression, changed: [Text], start: St
   }
 
   first_own = @symbols.next()
-  for symbol in first_name..first_own { @unsettled.add(symbol) }
+  for symbol in first_name..first_own { @origins.unsettled.add(symbol) }
   var gaps = List<Gap>()
   for comparison in comparisons(condition, true) {
     left = @evaluate(comparison.left, edit state)

@@ -28,14 +28,14 @@ fn Walker.walk_loop(edit self, repetition: Repetition, body: [Statement], edit s
   outer_mode = @mode
   if is_surveyed { @mode = :surveyed }
   marks = Marks {
-    charges: @charges.size,
+    charges: @found.charges.size,
     assignments: @assignments.size,
-    moves: @moves.size,
-    sweeps: @sweeps.size,
+    moves: @notes.moves.size,
+    sweeps: @notes.sweeps.size,
   }
 
   var inner = passes.state
-  first_site = @sites.size
+  first_site = @found.sites.size
   @loops.push(passes.counted)
   var carried = List<Carried>()
   for name in changed_names(body, state) {
@@ -65,7 +65,7 @@ fn Walker.walk_loop(edit self, repetition: Repetition, body: [Statement], edit s
 
   // If no pass can recurse and then go on to another, only the last pass recurses.
   if next_passes.all(waypoint => waypoint == state.waypoint) {
-    for edit site in @sites[first_site..] {
+    for edit site in @found.sites[first_site..] {
       site.loops.retain(each => each.counter != passes.counted.counter)
     }
   }
@@ -84,22 +84,22 @@ fn Walker.walk_loop(edit self, repetition: Repetition, body: [Statement], edit s
     ends: jumps.map(jump => jump.state),
     marks,
     is_reversed: passes.is_reversed,
-    advances: advances(sweep, @sweeps[marks.sweeps..], carried),
+    advances: advances(sweep, @notes.sweeps[marks.sweeps..], carried),
   }
 
   state.waypoint =
-    @paths.join(effects.ends.map(end => end.waypoint) + next_passes + [state.waypoint])
+    @found.paths.join(effects.ends.map(end => end.waypoint) + next_passes + [state.waypoint])
   if not carried.is_empty() and @is_width(passes.counted.most_passes(), effects.known_before) {
-    @has_widths = true
+    @found.has_widths = true
   }
 
   at_exit = @limit_symbols(carried, effects)
   @share_windows(marks, state)
   @settle(carried, at_exit, effects, edit state)
   _ = @loops.pop()
-  if sweep is some(counted) { @sweeps.push(counted) }
+  if sweep is some(counted) { @notes.sweeps.push(counted) }
   @mode = outer_mode
-  if outer_mode == :plain { (@forks, @moves, @sweeps) = ([], [], []) }
+  if outer_mode == :plain { @notes = Notes {} }
 }
 
 fn Walker.innermost(self) -> read Loop { @loops[@loops.size - 1] }
@@ -118,12 +118,12 @@ data Progress { charges: Size, jumps: Size }
 // `return` runs in just one pass of every loop, and with a `break`, in one pass of the innermost.
 fn Walker.charge_once(edit self, statements: [Progress]) {
   innermost = (@loops.last() else return).counter
-  var end = Progress { charges: @charges.size, jumps: @jumps.size }, may_break = false
+  var end = Progress { charges: @found.charges.size, jumps: @jumps.size }, may_break = false
   for start in statements.reversed() {
     jumps = @jumps[start.jumps..end.jumps]
     if jumps.any(jump => not jump.is_break) { return }
     may_break = may_break or not jumps.is_empty()
-    for edit charge in @charges[start.charges..end.charges] {
+    for edit charge in @found.charges[start.charges..end.charges] {
       before = charge.loops.size
       charge.loops.retain(each => if may_break {
         each.counter != innermost

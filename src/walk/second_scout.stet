@@ -8,14 +8,14 @@ part of walk
 
 fn Walker.note_product(edit self, left: Formula, right: Formula) {
   if @mode == :second_scout and left.as_constant() is none and right.as_constant() is none {
-    @products.push([left, right])
+    @notes.products.push([left, right])
   }
 }
 
 // If p is at least 1 and base at least 2, then (p - 1) (base - 2) is at least 0. A product whose
 // symbols the size doesn't mention may be from another path, and is left out.
 fn Walker.product_facts(self, each: Case, zeros: [Symbol]) -> List<Formula> {
-  @products.filter_map(sides => {
+  @notes.products.filter_map(sides => {
     var fact = formula.number(1)
     for side in sides.map(written => written.without(zeros)) {
       if not side.symbols().all(symbol => each.size.mentions(symbol)) { return none }

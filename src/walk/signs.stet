@@ -7,16 +7,16 @@ part of walk
 fn Walker.new_int(edit self, size: Formula, name: Str, take why: Bound) -> Value {
   below_zero = @symbols.next()
   value = size.sub(@symbols.add("below_zero({name})", why))
-  @ints[below_zero] = value
+  @origins.ints[below_zero] = value
   number(value)
 }
 
 // Finds the ints that can't be negative, now that the `latest` facts are known. Each item that's
 // read from a list is a new int, so only the parameters and those in the latest facts are tried.
 fn Walker.learn_signs(self, latest: [Formula], edit known: Known) {
-  of_parameters = List.filled_by(@first_local, symbol => Symbol(symbol))
+  of_parameters = List.filled_by(@origins.first_local, symbol => Symbol(symbol))
   for symbol in of_parameters + latest.flat_map(fact => fact.symbols()) {
-    value = @ints.get(symbol) else continue
+    value = @origins.ints.get(symbol) else continue
     if not known.zeros.has(symbol) and @symbols.shows(value, known.facts) { known.add_zero(symbol) }
   }
 }
@@ -30,7 +30,7 @@ fn Known.add_zero(edit self, symbol: Symbol) {
 // Whether a number's formula makes it look as if it may be far below 0, whatever is known about it.
 // For example, j - k may be known to be at least 0, when neither j nor k is.
 fn Walker.looks_negative(self, size: Formula) -> Bool {
-  (@uses_signs and subtracted_symbols(size).any(symbol => @ints.has(symbol)))
+  (@approach.uses_signs and subtracted_symbols(size).any(symbol => @origins.ints.has(symbol)))
     or @subtracts_extreme(size)
 }
 

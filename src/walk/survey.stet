@@ -49,7 +49,9 @@ fn has_while(action: Action) -> Bool {
 
 fn Walker.survey(self, repetition: Repetition, body: [Statement], state: State) -> Survey {
   var survey = @scout(:first_scout, repetition, body, state)
-  if repetition is not :as_long_as(_) or not survey.has_idle_gap or not @method.scouts_twice {
+  if repetition is not :as_long_as(_)
+      or not survey.has_idle_gap
+      or not @approach.method.scouts_twice {
     return survey
   }
 
@@ -68,19 +70,15 @@ fn Walker.scout(
   body: [Statement],
   take state: State,
 ) -> Survey {
+  // A scout takes the first way at each place, and keeps no widths.
+  approach = Approach { method: @approach.method, uses_signs: @approach.uses_signs }
   var scout = Walker {
-    callees: @callees,
-    name: @name,
-    promise: @promise,
-    uses_signs: @uses_signs,
-    symbols: @symbols,
-    first_local: @first_local,
-    ints: @ints,
-    extremes: @extremes,
-    unsettled: @unsettled,
-    line: @line,
-    method: @method,
+    subject: @subject,
+    approach,
     mode,
+    symbols: @symbols,
+    origins: @origins,
+    line: @line,
   }
 
   trial = scout.try_pass(repetition, body, edit state)

@@ -79,7 +79,7 @@ fn Walker.rates(
   effects: Effects,
 ) -> List<Fraction> {
   var total = whole(0)
-  for move in @moves[effects.marks.moves..] {
+  for move in @notes.moves[effects.marks.moves..] {
     if move.name != carried.name { continue }
     amount = move.change.as_constant() else continue
     total = total.add(

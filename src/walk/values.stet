@@ -233,7 +233,7 @@ fn Walker.is_zero(self, size: Formula, known: Known) -> Outcome {
 // A new fact may give the sign of a number that was only known not to be 0.
 fn Walker.with_facts(self, facts: [Formula], take known: Known) -> Known {
   var more = Known { facts: known.facts + facts, zeros: known.zeros, forks: known.forks }
-  if @uses_signs { @learn_signs(facts, edit more) }
+  if @approach.uses_signs { @learn_signs(facts, edit more) }
   for size in known.nonzero { more = @with_nonzero(size, more) }
   more
 }

@@ -117,8 +117,7 @@ data State {
 
 data Jump { state: State, is_break: Bool }
 
-// A walk that's `surveyed` is inside a loop that scouts have been through. It keeps forks, moves
-// and sweeps, which only such a loop needs, and so do they.
+// A walk is `surveyed` while it's in a loop that has been scouted. A `plain` one takes no Notes.
 table Mode     | is_scout: Bool {
   plain        | false
   surveyed     | false
@@ -126,38 +125,51 @@ table Mode     | is_scout: Bool {
   second_scout | true
 }
 
-type Walker {
-  callees: read Map<Text, Callee>,
-  name: Text,
-  promise: Formula?,
-  uses_signs: Bool,
-  keeps_widths: Bool = false,
-  has_widths: Bool = false,
-  method: Method,
-  picks: Picks = Map(),
-  symbols: Symbols,
-  first_local: Symbol = 0,
+// The function that's walked, and those that it may call.
+data Subject { name: Text, promise: Formula?, callees: read Map<Text, Callee> }
+
+// What some of the symbols were made for.
+data Origins {
+  first_local: Symbol = 0,  // Those before this one were made for the parameters.
   ints: Map<Symbol, Formula> = Map(),  // The value that each below_zero symbol is part of.
   extremes: Map<Symbol, Extreme> = Map(),  // The `min` or `max` that each of these was made for.
   unsettled: Set<Symbol> = Set(),  // These may get a limit once their loop's body has been walked.
-  line: Int,
-  facts: List<Formula> = [],  // What's known at the start of that line.
+}
+
+// What the walk's Findings will be made from. A scout's is thrown away.
+data Found {
   charges: List<Charge> = [],
-  loops: List<Loop> = [],
-  jumps: List<Jump> = [],  // Each `break` and `continue` so far in the innermost loop.
-  assignments: List<(Text, Formula)> = [],  // Each size that has been given to a variable.
   returns: List<Returned> = [],
   sites: List<Site> = [],
   paths: Paths = Paths(),
   indirect: Unknown? = none,
   reasons: Map<Int, Reason> = Map(),  // Why the `while` loop at each line ends.
   ways: Map<Place, Size> = Map(),
-  stops: Set<Symbol> = Set(),  // Each is how far a `while` loop's counter had got when it ended.
-  mode: Mode = :plain,
-  products: List<[Formula; 2]> = [],  // The two sides of each product that a second scout sees.
+  has_widths: Bool = false,
+}
+
+// What a pass did, in the detail that only a surveyed loop needs.
+data Notes {
   forks: List<Fork> = [],
   moves: List<Move> = [],
   sweeps: List<Sweep> = [],
+  products: List<[Formula; 2]> = [],  // The two sides of each product that a second scout sees.
+}
+
+type Walker {
+  subject: Subject,
+  approach: Approach,
+  mode: Mode = :plain,
+  symbols: Symbols,
+  origins: Origins = Origins {},
+  stops: Set<Symbol> = Set(),  // Each is how far a `while` loop's counter had got when it ended.
+  line: Int,
+  facts: List<Formula> = [],  // What's known at the start of that line.
+  loops: List<Loop> = [],
+  jumps: List<Jump> = [],  // Each `break` and `continue` so far in the innermost loop.
+  assignments: List<(Text, Formula)> = [],  // Each size that has been given to a variable.
+  found: Found = Found {},
+  notes: Notes = Notes {},
 }
 
 // If there's a `promise`, a recursive call is supposed to return a size that's at most that, or 0.
@@ -169,32 +181,27 @@ pub fn walk(
 ) -> Findings {
   signature = function.signature
   var walker = Walker {
-    callees,
-    name: signature.name,
-    promise,
-    uses_signs: approach.uses_signs,
-    keeps_widths: approach.keeps_widths,
-    method: approach.method,
-    picks: approach.picks,
+    subject: Subject { name: signature.name, promise, callees },
+    approach,
     symbols: Symbols(signature.size_names()),
     line: signature.line,
   }
 
   start = walker.enter(signature, approach.bases)
   parameters = signature.parameters.map(parameter => start.value(parameter.name).size)
-  walker.first_local = walker.symbols.next()
+  walker.origins.first_local = walker.symbols.next()
   _ = walker.walk_block(function.body, start)
-  result = walker.span_of(walker.returns.map(returned => returned.size), walker.symbols.size_count)
-  below_zero = walker.ints.keys()
+  returned = walker.found.returns.map(each => each.size)
+  result = walker.span_of(returned, walker.symbols.size_count)
   endings = walker.explanations()
-  has_widths = walker.has_widths and approach.method.finds_widths
-  Walker { symbols, first_local, charges, returns, sites, paths, indirect, ways, .. } = take walker
+  Walker { symbols, origins, found, .. } = take walker
+  Found { charges, returns, sites, paths, indirect, ways, has_widths, .. } = take found
   Findings {
     approach,
     symbols,
     parameters,
-    first_local,
-    below_zero,
+    first_local: origins.first_local,
+    below_zero: origins.ints.keys(),
     charges,
     returns,
     result,
@@ -203,7 +210,7 @@ pub fn walk(
     indirect,
     endings,
     ways,
-    has_widths,
+    has_widths: has_widths and approach.method.finds_widths,
   }
 }
 
@@ -233,8 +240,8 @@ fn Walker.unknown(self, reason: Str) -> Bound { :unknown(Unknown { line: @line, 
 
 // Returns the way that's picked for this place. A walk that reads ints differently may have fewer.
 fn Walker.pick<T: Copy>(edit self, place: Place, ways: [T]) -> T? {
-  if ways.size > 1 { @ways[place] = ways.size }
-  ways.get(@picks.get(place) else 0) else ways.first()
+  if ways.size > 1 { @found.ways[place] = ways.size }
+  ways.get(@approach.picks.get(place) else 0) else ways.first()
 }
 
 fn Walker.move_to(edit self, line: Int, state: State) {
@@ -249,7 +256,15 @@ fn Walker.charge(
   take given: List<Formula> = [],
   sizes: [Formula] = [],
 ) {
-  @charges.push(Charge { line: @line, cause, steps, given, sizes, loops: @loops, facts: @facts })
+  @found.charges.push(Charge {
+    line: @line,
+    cause,
+    steps,
+    given,
+    sizes,
+    loops: @loops,
+    facts: @facts,
+  })
 }
 
 fn Walker.charge_step(edit self, cause: Str) { @charge(cause, :at_most(formula.number(1))) }
@@ -259,7 +274,7 @@ fn Walker.walk_block(edit self, block: [Statement], take state: State) -> State?
   var starts = List<Progress>()
   for statement in block {
     @move_to(statement.line, state)
-    starts.push(Progress { charges: @charges.size, jumps: @jumps.size })
+    starts.push(Progress { charges: @found.charges.size, jumps: @jumps.size })
     state = @walk_action(statement.action, state) else {
       @charge_once(starts)
       return none
@@ -297,7 +312,7 @@ fn Walker.walk_action(edit self, action: Action, take state: State) -> State? {
     :finish(result) => {
       if result is some(expression) {
         value = @evaluate(expression, edit state)
-        @returns.push(Returned { size: value.size, facts: state.known.facts })
+        @found.returns.push(Returned { size: value.size, facts: state.known.facts })
       }
 
       return none
@@ -314,7 +329,11 @@ fn Walker.walk_action(edit self, action: Action, take state: State) -> State? {
 fn Walker.assign(edit self, name: Str, take value: Value, edit state: State) {
   @assignments.push((name, value.size))
   if @mode == :surveyed and state.values.has(name) {
-    @moves.push(Move { name, change: value.size.sub(state.value(name).size), known: state.known })
+    @notes.moves.push(Move {
+      name,
+      change: value.size.sub(state.value(name).size),
+      known: state.known,
+    })
   }
 
   state.values[name] = value
@@ -362,7 +381,11 @@ fn Walker.merge(
     }),
   }
 
-  var merged = State { known: known_before, waypoint: @paths.join(ends.map(end => end.waypoint)) }
+  var merged = State {
+    known: known_before,
+    waypoint: @found.paths.join(ends.map(end => end.waypoint)),
+  }
+
   for symbol in ends[0].known.zeros {
     if ends.all(end => end.known.zeros.has(symbol)) { merged.known.add_zero(symbol) }
   }

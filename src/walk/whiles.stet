@@ -12,7 +12,7 @@ fn Walker.open_while(edit self, survey: Survey, state: State) -> Passes {
 
   var passes = if @pick(place, ways) is some(way) {
     @open_way(way, survey, state) catch TooLarge(_) {
-      _ = @ways.swap_remove(place)  // The other ways aren't tried.
+      _ = @found.ways.swap_remove(place)  // The other ways aren't tried.
       @open_unknown(:unknown(too_large(@line)), state)
     }
   } else {
@@ -47,7 +47,7 @@ fn Walker.open_by(edit self, ending: Ending, survey: Survey, state: State) -> Pa
   }
 
   first_local = if @loops.last() is some(outer) { outer.counter + 1 } else { @symbols.size_count }
-  @reasons[@line] = :each_run(ending, start, first_local)
+  @found.reasons[@line] = :each_run(ending, start, first_local)
   passes
 }
 
@@ -137,7 +137,7 @@ fn fixed_sizes(passes: Formula, survey: Survey, state: State) -> Map<Text, Formu
 
 // Whether it has a part with no limit yet, other than how far an int is below 0.
 fn Walker.is_adrift(self, size: Formula) -> Bool {
-  size.symbols().any(symbol => @symbols.is_unknown(symbol) and not @ints.has(symbol))
+  size.symbols().any(symbol => @symbols.is_unknown(symbol) and not @origins.ints.has(symbol))
 }
 
 // The counter is the gap itself, so that work which shrinks with it can be summed.
@@ -201,12 +201,12 @@ fn Walker.limit_by_slack(edit self, slack: Formula, counter: Symbol) {
 
 // Returns what's known if the test holds, and charges nothing for it.
 fn Walker.suppose(edit self, condition: Expression, take state: State) -> Known {
-  (charges, sites) = (@charges.size, @sites.size)
-  paths_before = replace(edit @paths, Paths())
+  (charges, sites) = (@found.charges.size, @found.sites.size)
+  paths_before = replace(edit @found.paths, Paths())
   outcome = @test(condition, edit state)
-  @charges.truncate(charges)
-  @sites.truncate(sites)
-  @paths = paths_before
+  @found.charges.truncate(charges)
+  @found.sites.truncate(sites)
+  @found.paths = paths_before
   outcome.if_true
 }
 

@@ -15,8 +15,8 @@ data Marks { charges: Size, assignments: Size, moves: Size, sweeps: Size }
 fn Walker.share_windows(edit self, marks: Marks, before: State) {
   outer = copy @innermost()
   first = outer.first_symbol()
-  for sweep in copy @sweeps[marks.sweeps..] {
-    if not @only_advances(sweep.gap, @moves[marks.moves..], before) { continue }
+  for sweep in copy @notes.sweeps[marks.sweeps..] {
+    if not @only_advances(sweep.gap, @notes.moves[marks.moves..], before) { continue }
 
     // The gap's shape has its limit in this run, so this is as far as all the runs can get.
     widest = sweep.gap.at(before) catch TooLarge(_) { continue }
@@ -43,7 +43,7 @@ fn Walker.only_advances(self, gap: Gap, moves: [Move], before: State) -> Bool {
 
 fn Walker.share(edit self, sweep: Sweep, outer: Symbol, shared: tally.Shared, first_charge: Size) {
   var last_passes = List<Charge>(), is_shared = false
-  for edit charge in @charges[first_charge..] {
+  for edit charge in @found.charges[first_charge..] {
     at = charge.loops.find_where(each => each.counter == sweep.counter) else continue
     if charge.loops.all(each => each.counter != outer) { continue }
 
@@ -60,8 +60,8 @@ fn Walker.share(edit self, sweep: Sweep, outer: Symbol, shared: tally.Shared, fi
     is_shared = true
   }
 
-  @charges.append(last_passes)
+  @found.charges.append(last_passes)
   if is_shared {
-    @reasons[sweep.line] = :shared(shared.passes, sweep.may_break)
+    @found.reasons[sweep.line] = :shared(shared.passes, sweep.may_break)
   }
 }
