@@ -13,8 +13,20 @@ data Passes {
   step: Fraction? = none,    // What each pass takes off the gaps, if the loop counts.
 }
 
+// How many of each there were when a loop's body began.
+data Marks { charges: Size, sites: Size, assignments: Size, moves: Size, sweeps: Size }
+
+// The pass that was walked, from its `top` to each of its `jumps`. The loop can go on to another
+// pass from each waypoint in `onward`.
+data Pass {
+  marks: Marks,
+  carried: List<Carried>,
+  top: State,
+  jumps: List<Jump>,
+  onward: List<Waypoint>,
+}
+
 fn Walker.walk_loop(edit self, repetition: Repetition, body: [Statement], edit state: State) {
-  header = @line
   if repetition is :as_long_as(condition) {
     @charge_step("the first test")
     _ = @test(condition, edit state)
@@ -25,53 +37,86 @@ fn Walker.walk_loop(edit self, repetition: Repetition, body: [Statement], edit s
   is_surveyed = repetition is :as_long_as(_) or body.any(statement => has_while(statement.action))
   survey = if is_surveyed { @survey(repetition, body, state) } else { Survey {} }
   passes = @open_loop(repetition, survey, edit state)
+
   outer_mode = @mode
   if is_surveyed { @mode = :surveyed }
-  marks = Marks {
-    charges: @found.charges.size,
-    assignments: @assignments.size,
-    moves: @notes.moves.size,
-    sweeps: @notes.sweeps.size,
-  }
-
-  var inner = passes.state
-  first_site = @found.sites.size
   @loops.push(passes.counted)
-  var carried = List<Carried>()
-  for name in changed_names(body, state) {
-    var changing = @carry(name, state.value(name))
+  pass = @walk_pass(repetition, body, survey, passes, state)
+  @join_passes(pass, edit state)
+  @settle_loop(passes, pass, edit state)
+  _ = @loops.pop()
+  @mode = outer_mode
+  if outer_mode == :plain { @notes = Notes {} }
+}
+
+// Charges one pass of the innermost loop, and any test that follows it. `before` is the state at
+// the loop's start.
+fn Walker.walk_pass(
+  edit self,
+  repetition: Repetition,
+  body: [Statement],
+  survey: Survey,
+  passes: Passes,
+  before: State,
+) -> Pass {
+  marks = @marks()
+  var top = passes.state, carried = List<Carried>()
+  for name in changed_names(body, before) {
+    var changing = @carry(name, before.value(name))
     if survey.trends.get(name) is some(trend) { @follow(trend, passes, edit changing) }
-    inner.values[name] = changing.value()
+    top.values[name] = changing.value()
     carried.push(changing)
   }
 
   if repetition is :as_long_as(condition) {
-    @fit_top(passes, edit carried, edit inner) catch TooLarge(_) {}  // It only tightens bounds.
-    inner.known = @suppose(condition, inner)
+    @fit_top(passes, edit carried, edit top) catch TooLarge(_) {}  // It only tightens bounds.
+    top.known = @suppose(condition, top)
   } else {
     @charge_step("each pass")
   }
 
   first_local = @symbols.next()
-  jumps = @walk_body(body, inner)
-  @line = header
-
-  onward = jumps.filter(jump => not jump.is_break).map(jump => jump.state)
-  var next_passes = onward.map(end => end.waypoint)
+  jumps = @walk_body(body, top)
+  ends = jumps.filter(jump => not jump.is_break).map(jump => jump.state)
+  var onward = ends.map(end => end.waypoint)
   if repetition is :as_long_as(condition)
-      and @test_again(condition, onward, inner, first_local) is some(waypoint) {
-    next_passes.push(waypoint)
+      and @test_again(condition, ends, top, first_local) is some(waypoint) {
+    onward.push(waypoint)
   }
 
+  Pass { marks, carried, top, jumps, onward }
+}
+
+fn Walker.marks(self) -> Marks {
+  Marks {
+    charges: @found.charges.size,
+    sites: @found.sites.size,
+    assignments: @assignments.size,
+    moves: @notes.moves.size,
+    sweeps: @notes.sweeps.size,
+  }
+}
+
+// Takes the paths through the recursive calls on past the innermost loop.
+fn Walker.join_passes(edit self, pass: Pass, edit state: State) {
   // If no pass can recurse and then go on to another, only the last pass recurses.
-  if next_passes.all(waypoint => waypoint == state.waypoint) {
-    for edit site in @found.sites[first_site..] {
-      site.loops.retain(each => each.counter != passes.counted.counter)
+  if pass.onward.all(waypoint => waypoint == state.waypoint) {
+    counter = @innermost().counter
+    for edit site in @found.sites[pass.marks.sites..] {
+      site.loops.retain(each => each.counter != counter)
     }
   }
 
+  ends = pass.jumps.map(jump => jump.state.waypoint)
+  state.waypoint = @found.paths.join(ends + pass.onward + [state.waypoint])
+}
+
+// Limits the variables that the innermost loop changes, now that it's known what a pass does, and
+// gives them their values after it.
+fn Walker.settle_loop(edit self, passes: Passes, take pass: Pass, edit state: State) {
+  Pass { marks, carried, top, jumps, .. } = take pass
   sweep = passes.step.map(step => Sweep {
-    line: header,
+    line: @line,
     counter: passes.counted.counter,
     gap: sum_of(passes.gaps),
     step,
@@ -80,15 +125,13 @@ fn Walker.walk_loop(edit self, repetition: Repetition, body: [Statement], edit s
 
   effects = Effects {
     known_before: state.known.facts,
-    top: inner,
+    top,
     ends: jumps.map(jump => jump.state),
     marks,
     is_reversed: passes.is_reversed,
     advances: advances(sweep, @notes.sweeps[marks.sweeps..], carried),
   }
 
-  state.waypoint =
-    @found.paths.join(effects.ends.map(end => end.waypoint) + next_passes + [state.waypoint])
   if not carried.is_empty() and @is_width(passes.counted.most_passes(), effects.known_before) {
     @found.has_widths = true
   }
@@ -96,18 +139,17 @@ fn Walker.walk_loop(edit self, repetition: Repetition, body: [Statement], edit s
   at_exit = @limit_symbols(carried, effects)
   @share_windows(marks, state)
   @settle(carried, at_exit, effects, edit state)
-  _ = @loops.pop()
   if sweep is some(counted) { @notes.sweeps.push(counted) }
-  @mode = outer_mode
-  if outer_mode == :plain { @notes = Notes {} }
 }
 
 fn Walker.innermost(self) -> read Loop { @loops[@loops.size - 1] }
 
-// Returns each way out of a pass, but for a `return`.
+// Returns each way out of a pass, but for a `return`. The walk is then back at the loop's line.
 fn Walker.walk_body(edit self, body: [Statement], take top: State) -> List<Jump> {
+  header = @line
   outer_jumps = replace(edit @jumps, [])
   if @walk_block(body, top) is some(end) { @jumps.push(Jump { state: end, is_break: false }) }
+  @line = header
   replace(edit @jumps, outer_jumps)
 }
 

@@ -30,8 +30,8 @@ data Trial {
   breaks: List<State>,
   counted: Loop?,
   carried: List<Carried>,
-  trends: Map<Text, Trend>,
   gaps: List<Gap>,
+  trends: Map<Text, Trend> = Map(),
 }
 
 type Hunch = never_rises(Carried) | never_falls(Carried) | never_passes(gap: Gap, at_top: Formula)
@@ -105,13 +105,13 @@ fn Walker.pass_over(edit self, repetition: Repetition, body: [Statement], edit s
   }
 }
 
+// Walks one pass with each variable free to be anything, and finds which hunches it keeps.
 fn Walker.try_pass(
   edit self,
   repetition: Repetition,
   body: [Statement],
   edit state: State,
 ) -> Trial {
-  header = @line
   changed = changed_names(body, state)
   passes: Passes? = if repetition is :as_long_as(_) {
     none
@@ -120,59 +120,82 @@ fn Walker.try_pass(
   }
 
   var top = passes?.state else state
-  var hunches = List<Hunch>(), gaps = List<Gap>()
   carried = changed.map(name => @carry(name, state.value(name)))
-  for each in carried {
-    top.values[each.name] = each.value()
-    hunches.append([:never_rises(each), :never_falls(each)])
-  }
+  for each in carried { top.values[each.name] = each.value() }
 
+  var gaps = List<Gap>()
   if repetition is :as_long_as(condition) {
     gaps = @find_gaps(condition, changed, state) catch TooLarge(_) { [] }
     top.known = @suppose(condition, top)
-    for gap in gaps {
-      if gap.guard is none or not @stays_a_gap(gap, state) { continue }
-      hunches.push(:never_passes(gap, gap.at(top) catch TooLarge(_) { continue }))
-    }
   }
 
+  guesses = @first_hunches(carried, gaps, state, top)
   first_local = @symbols.next()
   jumps = @walk_body(body, top)
-  @line = header
-  onward = jumps.filter(jump => not jump.is_break).map(jump => jump.state)
-  loop {
-    ends = onward.map(end => assuming(hunches, end))
-    kept = hunches.filter(hunch => ends.all(end => @keeps(hunch, end)))
-    if kept.size == hunches.size { break }
-    hunches = kept
-  }
-
-  breaks = jumps.filter(jump => jump.is_break).map(jump => assuming(hunches, jump.state))
-  lasting = hunches.filter(hunch => breaks.all(end => @keeps(hunch, end)))
+  ends = jumps.filter(jump => not jump.is_break).map(jump => jump.state)
+  hunches = @surviving(guesses, ends)
   var trial = Trial {
     start: state,
     top: assuming(hunches, top),
     first_local,
-    onward: onward.map(end => assuming(hunches, end)),
-    breaks,
+    onward: ends.map(end => assuming(hunches, end)),
+    breaks: jumps.filter(jump => jump.is_break).map(jump => assuming(hunches, jump.state)),
     counted: passes?.counted,
     carried,
-    trends: Map(),
-    gaps: gaps.filter(
-      gap => gap.guard is none
-        or hunches.any(hunch => hunch is :never_passes(kept, _) and kept == gap)
-    ),
+    gaps: gaps.filter(gap => is_usable(gap, hunches)),
   }
 
-  for name in changed {
-    trial.trends[name] = Trend {
-      at_top: leeway(name, hunches),
-      at_exit: leeway(name, lasting),
-      step: trial.fixed_step(name),
+  trial.trends = @find_trends(trial, hunches)
+  trial
+}
+
+// Supposes that no variable moves, and that the sides of a `!=` never pass each other if they start
+// in order.
+fn Walker.first_hunches(
+  self,
+  carried: [Carried],
+  gaps: [Gap],
+  start: State,
+  top: State,
+) -> List<Hunch> {
+  var hunches = List<Hunch>()
+  for each in carried { hunches.append([:never_rises(each), :never_falls(each)]) }
+  for gap in gaps {
+    if gap.guard is none or not @stays_a_gap(gap, start) { continue }
+    hunches.push(:never_passes(gap, gap.at(top) catch TooLarge(_) { continue }))
+  }
+
+  hunches
+}
+
+// Gives up hunches until those that are left hold at each end, if they all held at the top.
+fn Walker.surviving(self, take hunches: List<Hunch>, ends: [State]) -> List<Hunch> {
+  loop {
+    supposed = ends.map(end => assuming(hunches, end))
+    kept = hunches.filter(hunch => supposed.all(end => @keeps(hunch, end)))
+    if kept.size == hunches.size { return hunches }
+    hunches = kept
+  }
+}
+
+// The gap of a `!=` only counts if its sides never pass each other.
+fn is_usable(gap: Gap, hunches: [Hunch]) -> Bool {
+  gap.guard is none or hunches.any(hunch => hunch is :never_passes(kept, _) and kept == gap)
+}
+
+// The hunches hold at the top of every pass. Those that each `break` keeps hold after the loop.
+fn Walker.find_trends(self, trial: Trial, hunches: [Hunch]) -> Map<Text, Trend> {
+  lasting = hunches.filter(hunch => trial.breaks.all(end => @keeps(hunch, end)))
+  var trends = Map<Text, Trend>()
+  for each in trial.carried {
+    trends[each.name] = Trend {
+      at_top: leeway(each.name, hunches),
+      at_exit: leeway(each.name, lasting),
+      step: trial.fixed_step(each.name),
     }
   }
 
-  trial
+  trends
 }
 
 fn Hunch.assume(self, edit known: Known) {

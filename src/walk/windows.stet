@@ -7,9 +7,6 @@ data Sweep { line: Int, counter: Symbol, gap: Gap, step: Fraction, may_break: Bo
 // What an assignment added to a variable's size, and what was known there.
 data Move { name: Text, change: Formula, known: Known }
 
-// How many of each there were when a loop's body began.
-data Marks { charges: Size, assignments: Size, moves: Size, sweeps: Size }
-
 // Counts the passes of each window in the innermost loop once, for all of that loop's passes.
 // `before` is the state at its start.
 fn Walker.share_windows(edit self, marks: Marks, before: State) {
