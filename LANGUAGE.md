@@ -31,7 +31,8 @@ other, so a function that changes a list returns it, as in `xs = sort(xs)`.
 - `if e:`, `elif e:` and `else:`.
 - `for i in a..b:` counts from a up to but not including b. `a..b by 3` takes every third number, and
   `reverse a..b` takes the same numbers from last to first. `for x in xs:` visits a list. The range or
-  the list is worked out once, and the loop's variable can't be assigned to.
+  the list is worked out once, and the loop's variable can't be assigned to. `by` takes only a whole
+  number that's written out, so use a `while` loop to step by a variable.
 - `while e:`, `break`, `continue`, `return` and `return e`.
 
 A variable keeps its first type. One that's first set in a loop is gone after it, and one that's
@@ -59,3 +60,11 @@ which is what reports print.
 
 `growth --cost-model` lists the calls that every exercise can use, such as `sort`. An exercise's own
 function or library of the same name takes its place.
+
+### Limits on formulas
+- **An exponent can't be a fraction.** `n^1/2` means n^1 divided by 2, so `O(n^1/2)` is read as O(n),
+  and `O(n^3/2)` as O(n^3). A slow solution can then pass. Write `O(n^0.5)` or `O(sqrt(n))`, and
+  `O(n^1.5)`. The report's `Target` line shows what was read.
+- `log` and `sqrt` take only a polynomial. So a sieve's usual target, `O(n log(log(n)))`, is refused.
+- The size of a library's result has to be a polynomial. So `-> list[n / 2]` is allowed, and
+  `-> list[log n]` isn't.
