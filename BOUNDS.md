@@ -9,8 +9,8 @@ Anything that isn't described here is reported as unknown, with the line and the
 
 ### `for` loops and calls
 A `for` loop gets a bound if its ends are made from sizes, outer counters, `+`, `-`, `*`, `%` and
-division by a constant. That includes the length of a list that a loop has filled, or a count that it
-has kept. A loop may start at an `int` that a test has shown not to be negative, as
+division by a constant. That includes the length of a list that a loop has filled, or a count that
+it has kept. A loop may start at an `int` that a test has shown not to be negative, as
 `if k < 0: return` does.
 
 A call gets a bound if it calls the library, or another function that has one.
@@ -79,8 +79,8 @@ the items between indexes that it's known to pass in order.
 ## Meeting a target
 A bound meets its target if the target allows each of its positive terms, by either of two rules:
 - The term grows no faster than one of the target's.
-- The term has several sizes, and the first rule allows it with each of those in turn in place of all
-  the others. So n m meets O(n^2 + m^2), and n log(m) meets O(n log n + m log m).
+- The term has several sizes, and the first rule allows it with each of those in turn in place of
+  all the others. So n m meets O(n^2 + m^2), and n log(m) meets O(n log n + m log m).
 
 The second rule needs every one of those forms, so n m misses O(n^2 + m).
 
@@ -173,8 +173,8 @@ In a `while` loop:
 - Work inside a sliding window is charged at its most in every pass.
 
 With `min` and `max`:
-- A running maximum, `best = max(best, i)`, is counted as `best += i`. If a loop goes up to it, write
-  `if i > best: best = i`.
+- A running maximum, `best = max(best, i)`, is counted as `best += i`. If a loop goes up to it,
+  write `if i > best: best = i`.
 - If a loop's ends have more than 64 choices between them, only the first 64 are tried.
 - A `while` test that divides both a `min` and its first argument may keep that argument, whatever
   the target. So `i < min(n / 2, m) / 2` misses O(m). Swap the arguments, or use a `for`.
@@ -191,8 +191,8 @@ In a recursion:
 - A logarithm or an exponential in a branching recursion is charged at the first call's size. So two
   calls on halves, with log(n) steps in each, come to O(n log(n)) and not O(n). Likewise, sorting
   `lo..hi` in a base case is charged log(hi).
-- A base case's work on `lo..hi` is charged for the whole list if the base case is tested by an `or`.
-  If each part of that test limits `hi - lo`, give each an `if` of its own.
+- A base case's work on `lo..hi` is charged for the whole list if the base case is tested by an
+  `or`. If each part of that test limits `hi - lo`, give each an `if` of its own.
 - A base case that loops `by 2`, or by any longer step, up to an `int` is charged for the whole list
   too. Make that end a `nat`.
 
@@ -201,6 +201,6 @@ Against a target:
   rule also tries m log(m).
 
 ### Exercises that take long to analyze
-The command has no time limit, and forty nested loops take it some 15 s. Fifty nested windows, or 300
-`while` loops that share a counter, take longer. So can a function with dozens of calls of `min` and
-`max` that misses its target or has an unknown line.
+The command has no time limit, and forty nested loops take it some 15 s. Fifty nested windows, or
+300 `while` loops that share a counter, take longer. So can a function with dozens of calls of `min`
+and `max` that misses its target or has an unknown line.

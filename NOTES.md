@@ -17,13 +17,14 @@ None.
 8. Knowing what `min` and `max` return never costs my function its target.
 
 ## Other rules
+These add to README.md, and to the pages that it names.
 
 ### Reports and exit codes
-- The note that a bound is an upper one follows each "NOT met". A target that can't be checked has
-  no such note.
+- A bound that misses its target says "NOT met", even if it's loose, and a note directly below says
+  that it's an upper bound. A target that can't be checked has no such note.
 - A function with no target never changes the exit code, even if its bound is unknown.
-- With several files, a mistake in one doesn't stop the others, and the exit code is the highest. Only
-  one of a file's mistakes is reported, and it needn't be the earliest.
+- With several files, a mistake in one doesn't stop the others, and the exit code is the highest.
+  Only one of a file's mistakes is reported, and it needn't be the earliest.
 
 ### Which bound is reported
 - A function falls back on its bound with `min` and `max` as plain library calls, if only that meets
@@ -41,9 +42,9 @@ None.
   `max` are tried in turn, and then the first 64 combinations of them. If none meets it, the first
   are reported.
 - If a line would be unknown because an int may be far below 0, its function is analyzed with each
-  int read as a `nat` wherever the tests so far show that it's at least 0. That goes for arguments and
-  recursions as well as loops. A loop from a number such as j - k, which is tested as a whole, is
-  counted from 0. A test that leaves the int negative, such as `k >= -3`, doesn't help.
+  int read as a `nat` wherever the tests so far show that it's at least 0. That goes for arguments
+  and recursions as well as loops. A loop from a number such as j - k, which is tested as a whole,
+  is counted from 0. A test that leaves the int negative, such as `k >= -3`, doesn't help.
 - A count of hi - lo items is raised to hi, unless the two are known to be in order and keeping it
   gives the function a bound that grows more slowly. A helper is then charged by the difference, as
   in `8 (hi - lo) + 6`, which isn't its reported bound.
@@ -55,8 +56,8 @@ None.
 - A line that can only be followed by a `return` or a `break` is charged for one pass of its loop. A
   recursive call there is counted once too, unless an earlier pass could also have recursed. A
   `while` loop in which no path comes back to the test has one pass and one test, whatever the test.
-- A `while` line's derivation opens with why the loop ends. A counter that's multiplied by a variable
-  is said there to be multiplied by at least 2, even if the variable is known to be more.
+- A `while` line's derivation opens with why the loop ends. A counter that's multiplied by a
+  variable is said there to be multiplied by at least 2, even if the variable is known to be more.
 - A `while` test is charged at the values that it sees each time, including the time that it fails.
 - A gap is also found under `not`. A side with a quotient or a call in it is taken at its highest.
 - A counter from 0 also doubles if one more than it does, as with `i = 2 * i + 1`. One whose square
@@ -91,6 +92,6 @@ None.
   the same growth. So log(n + m) is charged as log(n) + log(m) + 1.
 - A line is unknown if its formula would need a power above 100, more than 1,000 terms, a
   coefficient of more than 4,096 bits, or an exponent that isn't linear.
-- Blocks nest up to 100 deep, and brackets up to 99, where an operator's right side counts as a level
-  too. Up to 499 operators may follow each other, and a number has up to 5,000 digits. More than that
-  is a mistake in the file.
+- Blocks nest up to 100 deep, and brackets up to 99, where an operator's right side counts as a
+  level too. Up to 499 operators may follow each other, and a number has up to 5,000 digits. More
+  than that is a mistake in the file.

@@ -8,6 +8,7 @@ const duplicates_report: Str = embed "../test/duplicates.out"
 const sorting: Str = embed "../examples/sorting.algo"
 const sorting_report: Str = embed "../test/sorting.out"
 const recursion: Str = embed "../examples/recursion.algo"
+const readme: Str = embed "../README.md"
 const reports = embed "../test/reports/"
 const quick = "function f(n: nat):\n\ttarget O(1)\n\treturn  # at once\n"
 
@@ -155,6 +156,10 @@ test "a missed target is explained, and exits with 1" with scenarios {
   with_tool(() => {
     expect run_command("slow") == CommandResult { exit_code: 1, stdout: duplicates_report }
   })
+}
+
+test "README.md shows that exercise and its report in full" {
+  for shown in [duplicates, duplicates_report] { expect readme.contains("```\n{shown}```") }
 }
 
 test "the examples of sorting and recursion" with scenarios {
